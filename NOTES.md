@@ -1,0 +1,40 @@
+# Notes
+
+## Open questions
+- **Does someone who stops early count as "missing the strongest"?** Here they get no threshold, but
+  they're listed as "Didn't finish" and left out of the share. Counting them as people who can't
+  taste the blend would make a change of supply look safer than it is. Someone who tastes the
+  strongest and gets it wrong does count, as a person who wouldn't notice.
+- **What is the share between two blends that were tasted?** Here it's the share whose threshold is
+  at or below the proposed blend, so the chart is a staircase, and nothing is interpolated. The
+  screen also says what the next stronger blend got, and says so when a blend is beyond the ladder.
+- **Should lucky guesses be corrected for?** One guess in three is right. The brief's rule makes no
+  correction, so neither does the app, and the results say so.
+
+## Rules that must always hold
+Who may see what:
+- Until a session is closed, only the technicians who run it can see the correct cups.
+- Until a session is closed, nobody can see another person's picks, not even a technician.
+- Nobody who runs a session, or ever has, is on its panel.
+- A panelist can't see a session that they aren't on the panel of.
+- Once a session is closed, its panel and all technicians can see every cup, pick and threshold.
+
+Who may do what:
+- Only a technician can plan a session, or join in running one.
+- Only the technicians who run a session can change it, choose its panel, open it or close it.
+- Only you can make your picks, and only while you're on the panel of an open session.
+- Technicians invite and disable panelists. Only an admin gives roles. An admin is also a technician.
+
+What's saved:
+- Each blend on a ladder is stronger than the one before.
+- A session is prepared, then open, then closed, and never goes back.
+- Once a session is open, its ladder and each tray's correct cups don't change.
+- You pick one cup in each round, from the weakest blend to the strongest, and skip none.
+- A pick is never changed or removed, and nor is the person who made it taken off the panel.
+- Nothing about a closed session changes.
+
+What's worked out:
+- A person's threshold is the weakest blend that they got right along with every stronger one.
+- Someone who missed the strongest blend has no threshold.
+- A person would notice a blend if it's at least as strong as their threshold.
+- A stronger blend is never shown as noticed by fewer people than a weaker one.

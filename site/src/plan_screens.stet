@@ -1,0 +1,105 @@
+// The form in which a technician plans a session.
+import editing { Draft }
+import icons { Icon }
+import locale
+import router
+import ../../share/blend { Ladder, max_rounds }
+import ../../share/plan { Plan, Water }
+import ../../src/sessions
+import ./layout { Field, Shell }
+
+table Preset | label: Str       | ladder: Ladder {
+  doubling   | "Double to 100%" | [3, 6, 12.5, 25, 50, 100]
+  even       | "Even steps"     | [10, 20, 30, 40, 50, 60]
+  faint      | "Faint blends"   | [1, 2, 4, 8, 16]
+}
+
+view NewSession() at "/new" in Shell {
+  var today = locale.local_date(Clock.now())
+  var draft = Draft<Plan>.blank().preset((edit plan) => {
+    if @today is some(day) { plan.day.set(day) }
+    plan.ladder.set(Preset.doubling.ladder)
+  })
+
+  <title>"Plan a session"</title>
+  <h1>"Plan a session"</h1>
+  <form
+    class="plan"
+    edits={edit @draft}
+    key={1}
+    on.submit={
+      _ = await Server.sessions.create(form)
+      router.push("/")
+    }
+  >
+    <PlanFields plan={edit @draft}/>
+    <footer>
+      <button class="primary">"Create session"</button>
+      <button type="button" on.click={router.push("/")}>"Cancel"</button>
+    </footer>
+  </form>
+}
+
+view PlanFields(edit plan: Draft<Plan>) {
+  <div class="field-pair">
+    <Field label="Title" value={edit @plan.title} required/>
+    <Field label="Date" type="date" value={edit @plan.day} required/>
+  </div>
+  <section class="card stack">
+    <hgroup>
+      <h2>"The two waters"</h2>
+      <p>"Give the total dissolved solids (TDS) of both to see each blend in mg/L too."</p>
+    </hgroup>
+    <WaterFields label="Usual water" water={edit @plan.usual_water}/>
+    <WaterFields label="New source" water={edit @plan.new_source}/>
+    <div class="field-pair">
+      <Field
+        label="Proposed blend (% new source)"
+        inputmode="decimal"
+        value={edit @plan.proposed}
+        required
+      />
+    </div>
+  </section>
+  <LadderFields ladder={edit @plan.ladder}/>
+}
+
+view WaterFields(label: Str, edit water: Draft<Water>) {
+  <div class="field-pair">
+    <Field label={label} value={edit @water.name} required/>
+    <Field label="{label} TDS (mg/L)" inputmode="numeric" value={edit @water.solids}/>
+  </div>
+}
+
+view LadderFields(edit ladder: Draft<Ladder>) {
+  <section class="card stack">
+    <hgroup>
+      <h2>"The ladder"</h2>
+      <p>
+        "The percentage of new source in each round's blend. Start where nobody should taste it, and go well past the proposed blend."
+      </p>
+    </hgroup>
+    <div class="rungs" role="group" aria-label="Ladder" tabindex="-1" form-part={edit @ladder}>
+      for i, _ in @ladder key i {
+        <Field label="Round {i + 1}" inputmode="decimal" value={edit @ladder[i]} required/>
+      }
+    </div>
+    <div class="row">
+      <button type="button" disabled={@ladder.size >= max_rounds} on.click={_ = @ladder.add()}>
+        <Icon name={icons.plus}/>
+        "Add a round"
+      </button>
+      <button type="button" disabled={@ladder.size <= 2} on.click={_ = @ladder.pop()}>
+        <Icon name={icons.minus}/>
+        "Remove the last"
+      </button>
+      <div class="row end">
+        for preset in Preset.all {
+          <button type="button" class="ghost small" on.click={@ladder.set(preset.ladder)}>
+            {preset.label}
+          </button>
+        }
+      </div>
+    </div>
+  </section>
+}

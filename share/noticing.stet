@@ -1,0 +1,57 @@
+// Works out how much of a panel would notice a blend.
+import ./blend { Percent }
+import ./threshold { Outcome }
+
+// Those who didn't finish are in neither count, since nobody knows what they would notice.
+pub data Share { noticing: Int, finished: Int } where 0 <= noticing <= finished
+
+pub fn would_notice(outcome: Outcome, blend: Percent) -> Bool {
+  claim result == (outcome is :threshold(weakest) and weakest <= blend)
+
+  match outcome {
+    :threshold(weakest) => blend >= weakest
+    :not_found | :unfinished => false
+  }
+}
+
+pub fn share_at(panel: [Outcome], blend: Percent) -> Share {
+  claim result.noticing == panel.count(outcome => would_notice(outcome, blend))
+  claim result.finished == panel.count(outcome => outcome is not :unfinished)
+
+  var noticing = 0, finished = 0
+  for outcome in panel {
+    if outcome is :unfinished { continue }
+    finished += 1
+    if would_notice(outcome, blend) { noticing += 1 }
+  }
+
+  Share { noticing, finished }
+}
+
+// A stronger blend never looks safer than a weaker one.
+pub proof fn stronger_is_noticed_no_less(panel: [Outcome], weaker: Percent, stronger: Percent) {
+  require weaker <= stronger
+  claim share_at(panel, weaker).noticing <= share_at(panel, stronger).noticing
+  claim share_at(panel, weaker).finished == share_at(panel, stronger).finished
+}
+
+// The nearest whole percentage, or 0 if nobody finished.
+pub fn Share.percent(self) -> Int {
+  if @finished == 0 { 0 } else { (200 * @noticing + @finished) / (2 * @finished) }
+}
+
+// In whole percentages.
+pub data Range { low: Int, high: Int }
+
+// Where the share of all customers is likely to be, if the panel is a fair sample of them. This is
+// Wilson's 95% interval, which still makes sense when few people taste, or none of them notice.
+pub fn Share.likely_range(self) -> Range {
+  if @finished == 0 { return Range { low: 0, high: 100 } }
+
+  (size, hits, z) = (F64(@finished), F64(@noticing), 1.96)
+  middle = (hits + z * z / 2.0) / (size + z * z)
+  reach = z * (hits * (size - hits) / size + z * z / 4.0).sqrt() / (size + z * z)
+  Range { low: whole_percent(middle - reach), high: whole_percent(middle + reach) }
+}
+
+fn whole_percent(fraction: F64) -> Int { (fraction * 100.0).round().to_int_clamped(0, 100) }

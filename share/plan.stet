@@ -24,3 +24,9 @@ pub table Stage | label: Str {
   open          | "Open"
   closed        | "Closed"
 }
+
+// The dissolved solids in a blend, to the nearest mg/L, if those of both waters are known.
+pub fn Plan.solids_in(self, blend: Blend) -> Int? {
+  (usual, new) = (try @usual_water.solids, try @new_source.solids)
+  (usual * (1000 - blend.units) + new * blend.units + 500) / 1000
+}

@@ -3,6 +3,8 @@
 /* The build works out the page's colors from this one. */
 @palette { color: #0b6fa4 }
 
+:root { --water: color-mix(in oklab, var(--primary) 16%, var(--background)) }
+
 .short-form { max-width: 28rem }
 
 .sign-in { width: 100%; max-width: 24rem; margin-inline: auto }

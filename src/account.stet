@@ -10,6 +10,10 @@ pub type UserName = state.UserName
 
 pub fn name_of(db: State, user_id: Str) -> Text { db.names.get(user_id) else "" }
 
+pub fn names_of(db: State, user_ids: [Text]) -> Text {
+  user_ids.map(id => name_of(db, id)).join(", ")
+}
+
 export query my_name(user: User, db: State) -> Text { name_of(db, user.id) }
 
 export query is_technician(user: User) -> Bool { user.role >= Role.technician.rank() }

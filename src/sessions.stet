@@ -1,9 +1,12 @@
 // How technicians plan a session.
+import calls { Edit, Seen }
 import fields
 import time
 import server/backend { Staff, Tx }
 import ../share/plan { Plan, Stage }
+import ./access
 import ./account
+import ./bench { Setup }
 import ./state { Session, State }
 
 pub data Listing { key id: Text, title: Text, day: time.Date, stage: Stage, run_by: Text }
@@ -20,7 +23,7 @@ fn listing(db: State, id: Str, session: Session) -> Listing {
     title: session.plan.title,
     day: session.plan.day,
     stage: session.stage,
-    run_by: session.crew.map(member => account.name_of(db, member)).join(", "),
+    run_by: account.names_of(db, session.crew),
   }
 }
 
@@ -28,4 +31,33 @@ export mutation create(_: Staff, edit db: State, edit tx: Tx, plan: Plan) -> Tex
   id = tx.new_id()
   db.sessions.insert(id, Session { plan, crew: [tx.user_id] })
   id
+}
+
+export query plan_to_edit(staff: Staff, db: State, id: Text) -> Setup {
+  bench.setup_of(id, access.session_to_run(db, staff, id))
+}
+
+export mutation change_plan(staff: Staff, edit db: State, id: Text, change: Edit<Plan>) -> Plan {
+  session = access.session_to_run(db, staff, id)
+  plan = change.over(session.plan)
+  if plan.ladder != session.plan.ladder and session.stage is not :preparing {
+    fail calls.invalid("The ladder can't change now that the session is open.")
+  }
+
+  db.sessions.put(id, Session { ..session, plan })
+  plan
+}
+
+// There's no way to leave a crew, since nobody can forget the correct cups.
+export mutation join_crew(staff: Staff, edit db: State, id: Text) {
+  var session = access.session_to_join(db, staff, id)
+  if session.crew.has(staff.id) { return }
+  session.crew.push(staff.id)
+  db.sessions.put(id, session)
+}
+
+export mutation delete(staff: Staff, edit db: State, seen: Seen<Setup>) {
+  id = seen.value.id
+  seen.check_unchanged(bench.setup_of(id, access.session_to_run(db, staff, id)))
+  db.sessions.remove(id)
 }

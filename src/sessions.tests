@@ -1,7 +1,8 @@
+import calls { Edit, Seen }
 import test_tabs { BrowserTab, css }
 import server/scenarios { anonymous, kill, start }
 import ./account { joined }
-import ./helpers { sample_plan }
+import ./helpers { planned, sample_plan, setup_of }
 import ./main { play }
 import ./people { invited }
 
@@ -21,6 +22,8 @@ test "a technician plans a session, and it's listed" with test_tabs {
     expect tab.is_visible("No sessions have been planned.")
     fill_in_plan(tab)
     tab.click("Create session")
+    expect tab.texts(css(".ladder li")) == ["3%", "6%", "12.5%", "25%", "50%", "100%"]
+    tab.click("Sessions")
     expect tab.texts(css("tbody td")) == ["Summer blend", "1 Mar 2027", "Preparing", "tess"]
   })
 }
@@ -56,5 +59,66 @@ test "a session is created once, even if it's sent again after the server is kil
     start([])
     expect same_call.send(Server.sessions.create(sample_plan())) == id
     expect tess.send(Server.sessions.list()).size == 1
+  })
+}
+
+test "a technician changes the plan, and then deletes the session" with test_tabs {
+  play(() => {
+    (tess, _) = invited("tess", :technician)
+    tab = tess.open_tab("/sessions/{planned(tess)}")
+    expect tab.texts(css(".facts dd"))
+      == ["Mundaring Weir, 200 mg/L", "Leederville bore, 1,000 mg/L", "20% new source"]
+    expect not tab.is_visible("The ladder stops short of the proposed blend.")
+
+    tab.click("Edit the plan")
+    tab.click("Remove the last")
+    tab.click("Remove the last")
+    tab.click("Add a round")
+    tab.type("Round 3", "19.9")
+    tab.click("Save")
+    expect tab.texts(css(".ladder li")) == ["5%", "12.5%", "19.9%"]
+    expect tab.is_visible("The ladder stops short of the proposed blend.")
+
+    tab.click("Delete session")
+    tab.click("Delete")
+    expect tab.is_visible("No sessions have been planned.")
+  })
+}
+
+test "another technician can't change a session until they join in running it" with test_tabs {
+  play(() => {
+    ((tess, _), (tom, _)) = (invited("tess", :technician), invited("tom", :technician))
+    id = planned(tess)
+    renaming = Server.sessions.change_plan(id, Edit.of(sample_plan(), Plan {
+      ..sample_plan(),
+      title: "New",
+    }))
+
+    expect tom.send(renaming) fails e and e.kind is :forbidden
+    expect tom.send(Server.sessions.delete(Seen.of(setup_of(tess, id)))) fails e
+      and e.kind is :forbidden
+
+    tab = tom.open_tab("/sessions/{id}")
+    tab.click("Help run it")
+    expect tab.is_visible("Monday, 1 March 2027 · Run by tess, tom")
+    expect tom.send(renaming).title == "New"
+  })
+}
+
+test "a plan isn't overwritten or deleted from a screen that's out of date" {
+  play(() => {
+    (tess, _) = invited("tess", :technician)
+    id = planned(tess)
+    seen = setup_of(tess, id)
+    _ = tess.send(Server.sessions.change_plan(id, Edit.of(seen.plan, Plan {
+      ..seen.plan,
+      proposed: 30,
+    })))
+
+    late_edit = Edit.of(seen.plan, Plan { ..seen.plan, proposed: 40 })
+    expect tess.send(Server.sessions.change_plan(id, late_edit)) fails e
+      and e.code == "changed_elsewhere"
+    expect tess.send(Server.sessions.delete(Seen.of(seen))) fails e
+      and e.code == "changed_elsewhere"
   })
 }

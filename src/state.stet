@@ -61,5 +61,15 @@ pub State is saved_state.Stored {
       rules.only_crew_changes_sessions(before, after, actor),
     )
     proved require kept_crew
+
+    kept_in_crew =
+      tx.keeps_rule("nobody leaves a session's crew", rules.nobody_leaves_a_crew(before, after))
+    proved require kept_in_crew
+
+    kept_ladders = tx.keeps_rule(
+      "a ladder doesn't change once its session is open",
+      rules.open_ladders_are_fixed(before, after),
+    )
+    proved require kept_ladders
   }
 }

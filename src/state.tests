@@ -38,3 +38,23 @@ test "only the technicians who run a session change it" {
   expect is_allowed(who, :preparing, db => change_session(edit db, it => it.plan.title = "New"))
     == (who == "tess")
 }
+
+test "a technician can join a crew, but can't add someone else or change more as they do" {
+  expect is_allowed("tom", :open, db => change_session(edit db, it => it.crew.push("tom")))
+  expect not is_allowed("tom", :open, db => change_session(edit db, it => it.crew.push("tim")))
+  expect not is_allowed("bo", :open, db => change_session(edit db, it => it.crew.push("bo")))
+  expect not is_allowed("tom", :open, db => change_session(edit db, it => {
+    it.crew.push("tom")
+    it.plan.title = "New"
+  }))
+}
+
+test "nobody leaves a session's crew" {
+  expect not is_allowed("tess", :open, db => change_session(edit db, it => it.crew = ["tom"]))
+}
+
+test "a ladder doesn't change once its session is open" {
+  stage = each(Stage.all)
+  expect is_allowed("tess", stage, db => change_session(edit db, it => it.plan.ladder = [1, 2]))
+    == (stage is :preparing)
+}

@@ -33,6 +33,7 @@ view AllSessions() {
   <data_table.DataTable table={@table} label="All sessions" empty="No sessions have been planned.">
     view cell(listing, field) {
       match field {
+        "title" => <a class="row-link" href="/sessions/{listing.id}">{listing.title}</a>
         "day" => "{locale.date(listing.day)}"
         "stage" => <StageBadge stage={listing.stage}/>
         else => "{@table.cell_text(listing, field)}"

@@ -1,4 +1,4 @@
-// The form in which a technician plans a session.
+// The forms in which a technician plans a session, and changes the plan.
 import editing { Draft }
 import icons { Icon }
 import locale
@@ -28,8 +28,8 @@ view NewSession() at "/new" in Shell {
     edits={edit @draft}
     key={1}
     on.submit={
-      _ = await Server.sessions.create(form)
-      router.push("/")
+      id = await Server.sessions.create(form)
+      router.replace("/sessions/{id}")
     }
   >
     <PlanFields plan={edit @draft}/>
@@ -40,7 +40,30 @@ view NewSession() at "/new" in Shell {
   </form>
 }
 
-view PlanFields(edit plan: Draft<Plan>) {
+view EditSession(id: Text) at "/sessions/{id}/plan" in Shell {
+  live setup = await Server.sessions.plan_to_edit(id)
+  var draft = Draft.of(@setup.plan)
+
+  <title>"Edit the plan"</title>
+  <h1>"Edit the plan"</h1>
+  <form
+    class="plan"
+    edits={edit @draft}
+    key={id}
+    on.submit={
+      await Server.sessions.change_plan(id, form)
+      router.push("/sessions/{id}")
+    }
+  >
+    <PlanFields plan={edit @draft} is_ladder_fixed={@setup.stage is not :preparing}/>
+    <footer>
+      <button class="primary">"Save"</button>
+      <button type="button" on.click={router.push("/sessions/{id}")}>"Cancel"</button>
+    </footer>
+  </form>
+}
+
+view PlanFields(edit plan: Draft<Plan>, is_ladder_fixed: Bool = false) {
   <div class="field-pair">
     <Field label="Title" value={edit @plan.title} required/>
     <Field label="Date" type="date" value={edit @plan.day} required/>
@@ -61,7 +84,11 @@ view PlanFields(edit plan: Draft<Plan>) {
       />
     </div>
   </section>
-  <LadderFields ladder={edit @plan.ladder}/>
+  if is_ladder_fixed {
+    <p class="muted">"The ladder can't change now that the session is open."</p>
+  } else {
+    <LadderFields ladder={edit @plan.ladder}/>
+  }
 }
 
 view WaterFields(label: Str, edit water: Draft<Water>) {

@@ -1,0 +1,34 @@
+// A session's screen. The server decides which of its bodies this person gets.
+import locale
+import ../../src/overview
+import ../../src/sessions
+import ./bench { BenchBody }
+import ./layout { Shell }
+import ./parts { StageBadge }
+
+view SessionScreen(id: Text) at "/sessions/{id}" in Shell {
+  live session = await Server.overview.of(id)
+
+  <title>{@session.title}</title>
+  <header>
+    <hgroup>
+      <h1>{@session.title}</h1>
+      <p>"{locale.date(@session.day, :full)} · Run by {@session.run_by}"</p>
+    </hgroup>
+    <StageBadge stage={@session.stage}/>
+  </header>
+  match @session.body {
+    :bench(bench) => <BenchBody bench={bench}/>
+    :offer_to_help => <OfferToHelp id={id}/>
+  }
+}
+
+view OfferToHelp(id: Text) {
+  <div class="card stack short-form">
+    <h2>"You aren't running this session"</h2>
+    <p>
+      "You'll see its results when it's closed. If you help to run it, you'll see the correct cups, so you can never be on its panel."
+    </p>
+    <button class="primary" on.click={await Server.sessions.join_crew(id)}>"Help run it"</button>
+  </div>
+}

@@ -1,0 +1,28 @@
+// What a session's screen shows, which depends on who is looking and on the session's stage.
+import time
+import server/backend { User }
+import ../share/plan { Stage }
+import ./access
+import ./account
+import ./bench { Bench }
+import ./state { State }
+
+pub data Overview { title: Text, day: time.Date, stage: Stage, run_by: Text, body: Body }
+
+pub type Body = bench(Bench) | offer_to_help
+
+export query of(user: User, db: State, id: Text) -> Overview {
+  session = access.session(db, user, id)
+  body: Body = match access.part_in(user, session) {
+    :crew => :bench(bench.of(id, session))
+    :onlooker | :stranger => :offer_to_help
+  }
+
+  Overview {
+    title: session.plan.title,
+    day: session.plan.day,
+    stage: session.stage,
+    run_by: account.names_of(db, session.crew),
+    body,
+  }
+}

@@ -9,12 +9,13 @@ import ./state { State }
 
 pub data Overview { title: Text, day: time.Date, stage: Stage, run_by: Text, body: Body }
 
-pub type Body = bench(Bench) | offer_to_help
+pub type Body = bench(Bench) | waiting | offer_to_help
 
 export query of(user: User, db: State, id: Text) -> Overview {
   session = access.session(db, user, id)
-  body: Body = match access.part_in(user, session) {
-    :crew => :bench(bench.of(id, session))
+  body: Body = match access.part_in(db, user, id) {
+    :crew => :bench(bench.of(db, id, session))
+    :panel => :waiting
     :onlooker | :stranger => :offer_to_help
   }
 

@@ -34,3 +34,38 @@ pub fn open_ladders_are_fixed(before: State, after: State) -> Bool {
     was.stage is :preparing or now.plan.ladder == was.plan.ladder
   })
 }
+
+pub fn only_crew_changes_trays(before: State, after: State, actor: Actor) -> Bool {
+  after.seats.all_changes(before.seats, (key, _, _) => may_run(before, key.0, actor))
+    and after.odd_cups.all_changes(before.odd_cups, (key, _, _) => may_run(before, key.0, actor))
+}
+
+fn may_run(db: State, id: Str, actor: Actor) -> Bool {
+  session = db.sessions.get(id) else return false
+  actor.is_technician and session.crew.has(actor.id) and session.stage is not :closed
+}
+
+// A latecomer can still be given a tray, and someone who never came can lose theirs.
+pub fn open_trays_are_fixed(before: State, after: State) -> Bool {
+  after.odd_cups.all_changes(before.odd_cups, (key, old_cups, _) => {
+    before.sessions.get(key.0)?.stage == :preparing or old_cups is none or not after.seats.has(key)
+  })
+}
+
+// This could be broken from either side: by seating one of the crew, or by a panelist joining it.
+pub fn crew_is_not_on_panel(before: State, after: State) -> Bool {
+  seats_no_crew = after.seats.all_changes(before.seats, (key, _, seat) => {
+    seat is none or (after.sessions.get(key.0) is some(session) and not session.crew.has(key.1))
+  })
+
+  seats_no_crew and after.sessions.all_changes(before.sessions, (id, old_session, new_session) => {
+    (some(was), some(now)) = (old_session, new_session) else return true
+    now.crew.all(member => was.crew.has(member) or not after.seats.has((id, member)))
+  })
+}
+
+pub fn deleted_sessions_leave_no_seats(before: State, after: State) -> Bool {
+  after.sessions.all_changes(before.sessions, (id, _, new_session) => {
+    new_session is not none or after.seats.count_under(id) == 0
+  })
+}

@@ -34,11 +34,17 @@ export mutation create(_: Staff, edit db: State, edit tx: Tx, plan: Plan) -> Tex
 }
 
 export query plan_to_edit(staff: Staff, db: State, id: Text) -> Setup {
-  bench.setup_of(id, access.session_to_run(db, staff, id))
+  bench.setup_of(db, id, access.session_to_run(db, staff.id, id))
 }
 
-export mutation change_plan(staff: Staff, edit db: State, id: Text, change: Edit<Plan>) -> Plan {
-  session = access.session_to_run(db, staff, id)
+export mutation change_plan(
+  _: Staff,
+  edit db: State,
+  edit tx: Tx,
+  id: Text,
+  change: Edit<Plan>,
+) -> Plan {
+  session = access.session_to_run(db, tx.user_id, id)
   plan = change.over(session.plan)
   if plan.ladder != session.plan.ladder and session.stage is not :preparing {
     fail calls.invalid("The ladder can't change now that the session is open.")
@@ -49,15 +55,17 @@ export mutation change_plan(staff: Staff, edit db: State, id: Text, change: Edit
 }
 
 // There's no way to leave a crew, since nobody can forget the correct cups.
-export mutation join_crew(staff: Staff, edit db: State, id: Text) {
-  var session = access.session_to_join(db, staff, id)
-  if session.crew.has(staff.id) { return }
-  session.crew.push(staff.id)
+export mutation join_crew(_: Staff, edit db: State, edit tx: Tx, id: Text) {
+  var session = access.session_to_join(db, tx.user_id, id)
+  if session.crew.has(tx.user_id) { return }
+  session.crew.push(tx.user_id)
   db.sessions.put(id, session)
 }
 
-export mutation delete(staff: Staff, edit db: State, seen: Seen<Setup>) {
+export mutation delete(_: Staff, edit db: State, edit tx: Tx, seen: Seen<Setup>) {
   id = seen.value.id
-  seen.check_unchanged(bench.setup_of(id, access.session_to_run(db, staff, id)))
+  seen.check_unchanged(bench.setup_of(db, id, access.session_to_run(db, tx.user_id, id)))
+  _ = db.seats.remove_range(:under(id))
+  _ = db.odd_cups.remove_range(:under(id))
   db.sessions.remove(id)
 }

@@ -1,9 +1,12 @@
 // What the server saves, and the rules that it follows. Rows are held in memory, and each change is
 // synced to a log on disk before the reply is sent.
 import server/members
+import server/private_rows { Private }
 import server/saved_state
 import server/store
+import ../share/blend { max_rounds }
 import ../share/plan { Plan, Stage }
+import ../share/threshold { Cup }
 import ./roles { Role }
 import ./rules
 
@@ -15,12 +18,32 @@ pub data Session {
   plan: Plan,
   stage: Stage = :preparing,
   crew: List<Text>,  // the ids of the technicians who run it
+  // A number is never given out twice, since its first tray may already have been poured.
+  last_tray: Int = 0,
 }
 
+// A session's id, and the id of someone on its panel.
+pub type SeatKey = (Text, Text)
+
+pub data Seat { tray: Int }
+
+pub data SeatIndexes { person: store.Index<Text> }
+
+pub SeatIndexes is store.Indexes<SeatKey, Seat> {
+  fn add_keys(edit self, key: SeatKey, _seat: Seat) { @person.add(key.1) }
+}
+
+// Which cup holds the blend in each round. There are enough for the longest ladder, so that a
+// ladder can be edited after its panel is chosen.
+pub type OddCups = List<Cup> where it.size == max_rounds
+
+// Only access.stet can look inside a Private row.
 pub type State {
   // By user id. Show these to others, and not email addresses.
   pub names: store.Table<Text, UserName> = store.Table(),
   pub sessions: store.Table<Text, Session> = store.Table(),  // by id
+  pub seats: store.Table<SeatKey, Seat, store.InMemory, SeatIndexes> = store.Table(),
+  pub odd_cups: store.Table<SeatKey, Private<OddCups>> = store.Table(),  // owned by the session
 }
 
 pub State is store.Tables
@@ -47,7 +70,7 @@ pub State is saved_state.Stored {
   // nothing is saved. `stet prove` shows that no mutation breaks one that has a `proved require`.
   fn rules(before: State, after: State, edit tx: saved_state.Tx) {
     // A new table won't compile until it's listed here.
-    State { names, sessions: _ } = after
+    State { names, sessions: _, seats: _, odd_cups: _ } = after
     actor = rules.Actor { id: tx.user_id, is_technician: tx.role >= Role.technician.rank() }
 
     only_own_name = names.all_changes(before.names, (id, _, _) => id == actor.id)
@@ -71,5 +94,29 @@ pub State is saved_state.Stored {
       rules.open_ladders_are_fixed(before, after),
     )
     proved require kept_ladders
+
+    kept_panels = tx.keeps_rule(
+      "only the technicians who run a session choose its panel and its cups, until it's closed",
+      rules.only_crew_changes_trays(before, after, actor),
+    )
+    proved require kept_panels
+
+    kept_trays = tx.keeps_rule(
+      "a tray's cups don't change once its session is open",
+      rules.open_trays_are_fixed(before, after),
+    )
+    proved require kept_trays
+
+    kept_apart = tx.keeps_rule(
+      "nobody who runs a session is on its panel",
+      rules.crew_is_not_on_panel(before, after),
+    )
+    proved require kept_apart
+
+    kept_tidy = tx.keeps_rule(
+      "a deleted session leaves no panel behind",
+      rules.deleted_sessions_leave_no_seats(before, after),
+    )
+    proved require kept_tidy
   }
 }

@@ -2,11 +2,21 @@
 // rule were weakened or removed.
 import ./helpers { sample_plan }
 
-// Tess runs the session "s".
+// Tess runs the session "s", and Ann is on its panel.
 fn sample_state(stage: Stage) -> State {
   var sample = State {}
   sample.sessions.insert("s", Session { plan: sample_plan(), stage, crew: ["tess"] })
+  seat(edit sample, "ann")
   sample
+}
+
+fn seat(edit db: State, person: Str) {
+  db.seats.put(("s", person), Seat { tray: db.seats.size() + 1 })
+  pour(edit db, person, :a)
+}
+
+fn pour(edit db: State, person: Str, odd_cup: Cup) {
+  db.odd_cups.put(("s", person), Private("s", List.filled(max_rounds, odd_cup)))
 }
 
 // Names that begin with a T are technicians'.
@@ -57,4 +67,30 @@ test "a ladder doesn't change once its session is open" {
   stage = each(Stage.all)
   expect is_allowed("tess", stage, db => change_session(edit db, it => it.plan.ladder = [1, 2]))
     == (stage is :preparing)
+}
+
+test "only the technicians who run a session choose its panel and its cups, until it's closed" {
+  (who, stage) = (each("tess", "tom", "ann"), each(Stage.all))
+  may_choose = who == "tess" and stage is not :closed
+  expect is_allowed(who, stage, db => seat(edit db, "bo")) == may_choose
+  expect is_allowed(who, stage, db => db.seats.remove(("s", "ann"))) == may_choose
+}
+
+test "a tray's cups don't change once its session is open" {
+  (who, stage) = (each("tess", "tom", "ann"), each(Stage.all))
+  expect is_allowed(who, stage, db => pour(edit db, "ann", :b))
+    == (who == "tess" and stage is :preparing)
+}
+
+test "nobody who runs a session is on its panel" {
+  expect not is_allowed("tess", :open, db => seat(edit db, "tess"))
+  expect not is_allowed("tess", :open, db => change_session(edit db, it => it.crew.push("ann")))
+}
+
+test "a deleted session leaves no panel behind" {
+  expect not is_allowed("tess", :preparing, db => db.sessions.remove("s"))
+  expect is_allowed("tess", :preparing, db => {
+    db.sessions.remove("s")
+    db.seats.remove(("s", "ann"))
+  })
 }

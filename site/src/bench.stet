@@ -6,9 +6,11 @@ import ../../share/blend
 import ../../share/plan { Water }
 import ../../src/bench { Bench, Setup }
 import ../../src/sessions
+import ./panel { PanelList }
 
 pub view BenchBody(bench: Bench) {
   <div class="columns">
+    <PanelList bench={bench}/>
     <PlanSummary setup={bench.setup}/>
   </div>
 }

@@ -19,6 +19,7 @@ view SessionScreen(id: Text) at "/sessions/{id}" in Shell {
   </header>
   match @session.body {
     :bench(bench) => <BenchBody bench={bench}/>
+    :waiting => <p class="empty">"You're on the panel. The session hasn't opened yet."</p>
     :offer_to_help => <OfferToHelp id={id}/>
   }
 }

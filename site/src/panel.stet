@@ -1,0 +1,75 @@
+// The list in which technicians choose a session's panel.
+import avatar { Avatar }
+import icons { Icon }
+import text_search
+import widgets/combobox { MultiSelect, Option }
+import widgets/dialog
+import ../../src/bench { Bench, Taster }
+import ../../src/panel
+
+pub view PanelList(bench: Bench) {
+  <section class="wide stack">
+    <h2>"Panel"</h2>
+    if bench.tasters.is_empty() {
+      <p class="empty">
+        "Nobody is on the panel yet. Each person that you add gets a tray of their own."
+      </p>
+    }
+    <ul class="list tasters">
+      for taster in bench.tasters { <TasterRow id={bench.setup.id} taster={taster}/> }
+    </ul>
+    <AddPanelists id={bench.setup.id}/>
+  </section>
+}
+
+view TasterRow(id: Text, taster: Taster) {
+  action remove() {
+    skip if running
+
+    is_sure = await dialog.confirm(
+      "Take {taster.name} off the panel?",
+      detail: "Tray {taster.tray} won't be used. If you add them again, they'll get a new one.",
+      accept: "Take off",
+    )
+    if is_sure { await Server.panel.remove(id, taster.id) }
+  }
+
+  <li tabindex="-1">
+    <Avatar name={taster.name}/>
+    <div><span class="name">{taster.name}</span> <small>"Tray {taster.tray}"</small></div>
+    <button class="ghost icon" aria-label="Remove {taster.name}" on.click={remove()}>
+      <Icon name={icons.x}/>
+    </button>
+  </li>
+}
+
+view AddPanelists(id: Text) {
+  var chosen = List<Option>()
+  var search = ""
+  live candidates = Server.panel.candidates(id)
+  live options = @candidates.map(people => {
+    people
+      .map(person => Option { value: person.id, label: "{person.name} ({person.email})" })
+      .filter(option => text_search.contains(option.label, @search))
+  })
+
+  <form
+    class="add-panelists"
+    on.submit={
+      await Server.panel.add(id, @chosen.map(option => option.value))
+      @chosen = []
+    }
+  >
+    <MultiSelect
+      aria-label="People to add"
+      placeholder="Find people to add"
+      chosen={@chosen}
+      options={@options}
+      no_options="Nobody else matches."
+      on.search={@search = value}
+      on.change={@chosen = value}
+    />
+    <button disabled={@chosen.is_empty()}>"Add to panel"</button>
+  </form>
+  <p class="muted">"Is someone missing? " <a href="/people">"Invite them"</a> " first."</p>
+}

@@ -1,0 +1,78 @@
+// How technicians choose a session's panel. Each panelist gets a numbered tray, with its own order
+// of cups, so that watching a neighbour doesn't help.
+import calls
+import server/backend { After, Staff, Tx }
+import server/private_rows { Private }
+import ../share/blend { max_rounds }
+import ../share/threshold { Cup }
+import ./access
+import ./account
+import ./state { database, OddCups, Seat, SeatKey, State }
+
+pub data Candidate { id: Text, name: Text, email: Text }
+
+// The people who could be added to this session's panel.
+export query candidates(staff: Staff, id: Text) -> List<Candidate> {
+  db = database.state()
+  session = access.session_to_run(db, staff.id, id)
+  database.members()
+    .list().items
+    .filter(member => {
+      not (member.disabled or session.crew.has(member.id) or db.seats.has((id, member.id)))
+    })
+    .map(member => Candidate {
+      id: member.id,
+      name: account.name_of(db, member.id),
+      email: member.name,
+    })
+}
+
+// Every cup is as likely as the others in every round, so no round gives another away.
+fn draw_odd_cups() -> OddCups {
+  var cups = List<Cup>()
+  for _ in 0..max_rounds { cups.push(Cup.all[Random.below(Cup.all.size)]) }
+  cups
+}
+
+// A transaction can't draw random numbers, so they're drawn here and saved by Seating.
+export mutation add(_: Staff, id: Text, people: List<Text>) -> After<Seating, ()> {
+  After(Seating { id, newcomers: people.map(person => (copy person, draw_odd_cups())) })
+}
+
+data Seating { id: Text, newcomers: List<(Text, OddCups)> }
+
+Seating is backend.Change {
+  fn save(self, _: Staff, edit db: State, edit tx: Tx) {
+    var session = access.session_to_run(db, tx.user_id, @id)
+    for (person, odd_cups) in @newcomers {
+      invariant every key: SeatKey {
+        (old db).odd_cups.row(key) is none
+          or identical(db.odd_cups.row(key), (old db).odd_cups.row(key))
+      }
+
+      // A colleague may have just added them, and poured their tray.
+      if db.seats.has((@id, person)) { continue }
+      if tx.members.get(person)?.disabled != false {
+        fail calls.invalid("Someone that you chose no longer has an account.")
+      }
+
+      if session.crew.has(person) {
+        fail calls.invalid(
+          "{account.name_of(db, person)} runs this session, so can't be on its panel."
+        )
+      }
+
+      session.last_tray += 1
+      db.seats.insert((@id, person), Seat { tray: session.last_tray })
+      db.odd_cups.insert((@id, person), Private(@id, odd_cups))
+    }
+
+    db.sessions.put(@id, session)
+  }
+}
+
+export mutation remove(_: Staff, edit db: State, edit tx: Tx, id: Text, person: Text) {
+  _ = access.session_to_run(db, tx.user_id, id)
+  db.seats.remove((id, person))
+  db.odd_cups.remove((id, person))
+}

@@ -1,0 +1,96 @@
+import calls { Seen }
+import tasks
+import test_tabs { css, role }
+import server/scenarios
+import ./account { signed_in }
+import ./helpers { bench_of, planned, setup_of }
+import ./main { play }
+import ./people { invited }
+import ./overview
+import ./sessions
+
+with scenarios
+
+test "a technician puts people on the panel, and takes one off" with test_tabs {
+  play(() => {
+    ((tess, _), _, _) = (invited("tess", :technician), invited("ann"), invited("bo"))
+    tab = tess.open_tab("/sessions/{planned(tess)}")
+    for name in ["bo", "ann"] {
+      tab.type("People to add", name)
+      tab.click(role(:option, "{name} ({name}@example.com)"))
+    }
+
+    tab.click("Add to panel")
+    expect tab.texts(css(".tasters .name")) == ["bo", "ann"]
+    expect tab.texts(css(".tasters small")) == ["Tray 1", "Tray 2"]
+
+    tab.click("Remove bo")
+    tab.click("Take off")
+    expect tab.texts(css(".tasters .name")) == ["ann"]
+    expect tab.texts(css(".tasters small")) == ["Tray 2"]
+  })
+}
+
+test "a tray's number isn't used again, and someone who is taken off loses sight of the session" {
+  play(() => {
+    ((tess, _), (ann, ann_id)) = (invited("tess", :technician), invited("ann"))
+    id = planned(tess)
+    tess.send(Server.panel.add(id, [ann_id]))
+    expect ann.send(Server.overview.of(id)).title == "Bore blend"
+    tess.send(Server.panel.remove(id, ann_id))
+    expect ann.send(Server.overview.of(id)) fails e and e.kind is :not_found
+    tess.send(Server.panel.add(id, [ann_id]))
+    expect setup_of(tess, id).trays == [2]
+  })
+}
+
+test "the crew, the panel and disabled people aren't offered, and can't be added" {
+  play(() => {
+    (tess, tess_id) = invited("tess", :technician)
+    ((_, ann_id), (_, bo_id)) = (invited("ann"), invited("bo"))
+    id = planned(tess)
+    tess.send(Server.panel.add(id, [ann_id, ann_id]))
+    tess.send(Server.people.set_disabled(bo_id, true))
+    expect tess.send(Server.panel.candidates(id)).map(it => it.name) == ["Admin"]
+    expect tess.send(Server.panel.add(id, [tess_id])) fails e
+      and e.message == "tess runs this session, so can't be on its panel."
+    for person in [copy bo_id, "nobody"] {
+      expect tess.send(Server.panel.add(id, [person])) fails e
+        and e.message == "Someone that you chose no longer has an account."
+    }
+
+    expect setup_of(tess, id).trays == [1]
+  })
+}
+
+test "a technician who is on a panel is only a panelist there" {
+  play(() => {
+    ((tess, _), (tom, tom_id)) = (invited("tess", :technician), invited("tom", :technician))
+    id = planned(tess)
+    tess.send(Server.panel.add(id, [tom_id]))
+    expect tom.send(Server.sessions.join_crew(id)) fails e and e.kind is :forbidden
+    expect tom.send(Server.panel.remove(id, tom_id)) fails e and e.kind is :forbidden
+    expect tom.send(Server.overview.of(id)).body is not :bench(_)
+  })
+}
+
+test "two technicians who add the same people at once give each of them one tray" {
+  play(() => {
+    crew = [invited("tess", :technician).0, signed_in("admin")]
+    people = [invited("ann").1, invited("bo").1]
+    id = planned(crew[0])
+    crew[1].send(Server.sessions.join_crew(id))
+    _ = tasks.map_index(2, i => crew[i].post_call(Server.panel.add(id, people)))
+    expect bench_of(crew[0], id).tasters.map(it => (it.name, it.tray)) == [("ann", 1), ("bo", 2)]
+  })
+}
+
+test "a deleted session is gone for its panel too" {
+  play(() => {
+    ((tess, _), (ann, ann_id)) = (invited("tess", :technician), invited("ann"))
+    id = planned(tess)
+    tess.send(Server.panel.add(id, [ann_id]))
+    tess.send(Server.sessions.delete(Seen.of(setup_of(tess, id))))
+    expect ann.send(Server.overview.of(id)) fails e and e.kind is :not_found
+  })
+}

@@ -2,8 +2,9 @@
 // test the user themselves.
 import calls
 import server/backend { User }
+import server/private_rows
 import ./roles { Role }
-import ./state { Session, State }
+import ./state { OddCups, Session, State }
 
 // What someone has to do with a session. An onlooker is a technician who has no other part in it.
 pub type Part = panel | crew | onlooker | stranger
@@ -46,4 +47,19 @@ fn unclosed_session(db: State, id: Str) -> Session {
   saved = db.sessions.get(id) else fail calls.not_found("That session has been deleted.")
   if saved.stage is :closed { fail calls.invalid("This session has been closed.") }
   saved
+}
+
+// ## Secrets
+
+// Returns which cups hold the blends on this person's tray, or none if the user may not know.
+pub fn odd_cups(db: State, user: User, id: Str, person: Str) -> OddCups? {
+  claim if result is not none {
+    db.sessions.row(id) is some(saved)
+      and saved.crew.has(user.id)
+      and db.seats.row((id, user.id)) is none
+  }
+
+  if part_in(db, user, id) is not :crew { return none }
+  stored = try db.odd_cups.get((id, person))
+  copy try stored.read(private_rows.read_as(id))
 }

@@ -5,7 +5,7 @@ import ./state { Session, State }
 
 // What a technician's decision about a session rests on. If a colleague changes any of it first,
 // the decision is refused.
-pub data Setup { key id: Text, stage: Stage, plan: Plan, trays: List<Int> }
+pub data Setup { key id: Text, stage: Stage, plan: Plan, trays: List<Int>, sheet_version: Int }
 
 pub data Taster { key id: Text, name: Text, tray: Int }
 
@@ -17,7 +17,13 @@ pub fn of(db: State, id: Str, session: Session) -> Bench {
 
 pub fn setup_of(db: State, id: Str, session: Session) -> Setup {
   trays = tasters(db, id).map(taster => taster.tray)
-  Setup { id, stage: session.stage, plan: session.plan, trays }
+  Setup {
+    id,
+    stage: session.stage,
+    plan: session.plan,
+    trays,
+    sheet_version: session.sheet_version,
+  }
 }
 
 // A session's panel, in the order of their trays.

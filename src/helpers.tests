@@ -1,10 +1,14 @@
 // What the scenes share.
+import calls { Seen }
 import time
 import server/scenarios { TestClient }
 import ../share/plan { Plan, Water }
 import ./bench { Bench, Setup }
 import ./overview
+import ./panel
+import ./people { invited }
 import ./sessions
+import ./sheet { Tray }
 
 pub fn sample_plan() -> Plan {
   Plan {
@@ -28,3 +32,23 @@ pub fn bench_of(technician: TestClient, id: Str) -> Bench {
 }
 
 pub fn setup_of(technician: TestClient, id: Str) -> Setup { bench_of(technician, id).setup }
+
+// A session that Tess runs. `panel` and `ids` are in the order of the trays.
+pub data Room { id: Text, tess: TestClient, panel: List<TestClient>, ids: List<Text> }
+
+pub fn prepared(names: [Str]) -> Room {
+  (tess, _) = invited("tess", :technician)
+  people = names.map(name => invited(name))
+  room = Room {
+    id: planned(tess),
+    tess,
+    panel: people.map(it => it.0),
+    ids: people.map(it => it.1),
+  }
+
+  room.tess.send(Server.panel.add(room.id, room.ids))
+  room
+}
+
+pub fn Room.seen(self) -> Seen<Setup> { Seen.of(setup_of(@tess, @id)) }
+pub fn Room.trays(self) -> List<Tray> { @tess.send(Server.sheet.of(@id)).trays }

@@ -28,7 +28,7 @@ export query candidates(staff: Staff, id: Text) -> List<Candidate> {
 }
 
 // Every cup is as likely as the others in every round, so no round gives another away.
-fn draw_odd_cups() -> OddCups {
+pub fn draw_odd_cups() -> OddCups {
   var cups = List<Cup>()
   for _ in 0..max_rounds { cups.push(Cup.all[Random.below(Cup.all.size)]) }
   cups

@@ -44,10 +44,14 @@ export mutation change_plan(
   id: Text,
   change: Edit<Plan>,
 ) -> Plan {
-  session = access.session_to_run(db, tx.user_id, id)
+  var session = access.session_to_run(db, tx.user_id, id)
   plan = change.over(session.plan)
-  if plan.ladder != session.plan.ladder and session.stage is not :preparing {
-    fail calls.invalid("The ladder can't change now that the session is open.")
+  if plan.ladder != session.plan.ladder {
+    if session.stage is not :preparing {
+      fail calls.invalid("The ladder can't change now that the session is open.")
+    }
+
+    session.sheet_version += 1
   }
 
   db.sessions.put(id, Session { ..session, plan })

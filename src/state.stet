@@ -20,6 +20,8 @@ pub data Session {
   crew: List<Text>,  // the ids of the technicians who run it
   // A number is never given out twice, since its first tray may already have been poured.
   last_tray: Int = 0,
+  // This goes up whenever trays that have been poured would have to be poured again.
+  sheet_version: Int = 1,
 }
 
 // A session's id, and the id of someone on its panel.

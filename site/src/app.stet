@@ -9,6 +9,7 @@ import ./people_screen
 import ./plan_screens
 import ./reset_screens
 import ./session_screen
+import ./sheet_screen
 import ./sign_in { SignInForm }
 
 // The page's settings, which an ordinary app leaves as they are.

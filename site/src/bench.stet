@@ -38,6 +38,7 @@ view PlanSummary(setup: Setup) {
       <p class="alert warning">"The ladder stops short of the proposed blend."</p>
     }
     <div class="row">
+      <a class="button" href="/sessions/{setup.id}/sheet">"Pouring sheet"</a>
       <a class="button" href="/sessions/{setup.id}/plan">"Edit the plan"</a>
       <button
         class="ghost danger"

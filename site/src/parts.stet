@@ -1,4 +1,6 @@
 // Small views that several screens draw.
+import extra/data_table { Column }
+import ../../share/blend { Blend }
 import ../../share/plan { Stage }
 
 pub view StageBadge(stage: Stage) {
@@ -6,3 +8,13 @@ pub view StageBadge(stage: Stage) {
     {stage.label}
   </span>
 }
+
+// A table's columns for a ladder's rounds. Each one's field is its position on the ladder.
+pub fn round_columns(ladder: [Blend]) -> List<Column> {
+  List.filled_by(ladder.size, round => {
+    data_table.column("{round}", "{round + 1} · {blend.label(ladder[round])}", has_data: false)
+  })
+}
+
+// Returns none for a field that isn't one of `round_columns`.
+pub fn round_in(field: Str) -> Int? { field.to_int() }

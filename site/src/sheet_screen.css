@@ -1,0 +1,23 @@
+.cups { display: inline-flex; gap: 2px; print-color-adjust: exact }
+
+.cups span {
+  display: grid;
+  place-items: center;
+  width: 1.4rem;
+  height: 1.4rem;
+  border: 1px solid var(--border);
+  border-radius: 50%;
+  color: var(--muted-foreground);
+  font-size: .75rem;
+}
+
+.cups .odd {
+  border-color: var(--primary);
+  background: var(--primary);
+  color: var(--primary-foreground);
+  font-weight: 700;
+}
+
+@media print {
+  .screen-only { display: none }
+}

@@ -1,0 +1,54 @@
+// The pouring sheet, which tells a session's technicians where each tray's blends go.
+import calls { Seen }
+import fields
+import server/backend { After, Staff, Tx, User }
+import server/private_rows { Private }
+import ../share/threshold { Cup }
+import ./access
+import ./bench { Setup }
+import ./panel
+import ./state { database, OddCups, State }
+
+pub data Tray { key number: Int, name: Text, odd_cups: List<Cup> }
+
+pub Tray is fields.Fields
+
+pub data Sheet { setup: Setup, trays: List<Tray> }
+
+export query of(staff: Staff, db: State, id: Text) -> Sheet {
+  session = access.session_to_run(db, staff.id, id)
+  trays = bench.tasters(db, id).map(taster => {
+    odd_cups = access.odd_cups(db, User.of_staff(staff), id, taster.id)
+      else panic("the crew can see every tray")
+    Tray { number: taster.tray, name: taster.name, odd_cups: odd_cups[..session.plan.ladder.size] }
+  })
+
+  Sheet { setup: bench.setup_of(db, id, session), trays }
+}
+
+// Draws every tray's cups again, for when a panelist may have seen the sheet.
+export mutation reshuffle(_: Staff, seen: Seen<Setup>) -> After<Reshuffle, ()> {
+  trays = database.state().seats.count_under(seen.value.id)
+  After(Reshuffle { seen, draws: List.filled_by(trays, _ => panel.draw_odd_cups()) })
+}
+
+data Reshuffle { seen: Seen<Setup>, draws: List<OddCups> }
+
+Reshuffle is backend.Change {
+  fn save(self, _: Staff, edit db: State, edit tx: Tx) {
+    id = @seen.value.id
+    var session = access.session_to_run(db, tx.user_id, id)
+    if session.stage is not :preparing {
+      fail calls.invalid("The cups can't be reshuffled now that the session is open.")
+    }
+
+    @seen.check_unchanged(bench.setup_of(db, id, session))
+    for index, key in db.seats.keys_in(:under(id)) {
+      odd_cups = @draws.get(index) else fail calls.invalid("The panel has just changed. Try again.")
+      db.odd_cups.put(key, Private(id, odd_cups))
+    }
+
+    session.sheet_version += 1
+    db.sessions.put(id, session)
+  }
+}

@@ -1,0 +1,72 @@
+import calls { Edit }
+import test_tabs { css }
+import server/scenarios { kill, start }
+import ../share/plan { Plan }
+import ./helpers { prepared, sample_plan }
+import ./main { play }
+import ./people { invited }
+import ./sessions
+
+with scenarios
+
+test "the sheet says how to mix each blend, and which cup it goes in" with test_tabs {
+  play(() => {
+    room = prepared(["ann", "bo"])
+    tab = room.tess.open_tab("/sessions/{room.id}")
+    tab.click("Pouring sheet")
+    expect tab.texts(css(".recipes th"))
+      == ["Round", "Blend", "Leederville bore (mL)", "Mundaring Weir (mL)", "TDS (mg/L)"]
+    expect tab.texts(css(".recipes td")).chunks(5).map(row => row.join(" "))
+      == ["1 5% 50 950 240", "2 12.5% 125 875 300", "3 25% 250 750 400", "4 50% 500 500 600"]
+    expect tab.texts(css(".trays th"))
+      == ["Tray", "Panelist", "1 · 5%", "2 · 12.5%", "3 · 25%", "4 · 50%"]
+    expect tab.texts(css(".trays .odd"))
+      == room.trays().flat_map(tray => tray.odd_cups.map(cup => Text(cup.letter)))
+  })
+}
+
+test "trays differ from one another, and use every cup" {
+  play(() => {
+    room = prepared(["ann", "bo", "cy", "di", "ed", "flo"])
+    trays = room.trays()
+    expect Set.of(trays.map(tray => tray.odd_cups)).size >= 3
+    expect Set.of(trays.flat_map(tray => tray.odd_cups)).size == 3
+  })
+}
+
+test "poured trays stay right when the panel changes, or the server restarts" {
+  play(() => {
+    room = prepared(["ann", "bo"])
+    poured = room.trays()
+    room.tess.send(Server.panel.add(room.id, [copy room.ids[0], invited("cy").1]))
+    kill()
+    start([])
+    expect room.trays()[..2] == poured and room.seen().value.sheet_version == 1
+  })
+}
+
+test "reshuffling or changing the ladder makes a new version of the sheet" with test_tabs {
+  play(() => {
+    room = prepared(["ann", "bo", "cy"])
+    (poured, tab) = (room.trays(), room.tess.open_tab("/sessions/{room.id}/sheet"))
+    tab.click("Reshuffle cups")
+    tab.click("Reshuffle")
+    expect tab.is_visible("Bore blend · Version 2") and room.trays() != poured
+
+    longer = Plan { ..sample_plan(), ladder: [1, 2, 3, 4, 5, 6, 7, 8, 9, 10] }
+    _ = room.tess.send(Server.sessions.change_plan(room.id, Edit.of(sample_plan(), longer)))
+    expect room.seen().value.sheet_version == 3 and room.trays()[0].odd_cups.size == 10
+  })
+}
+
+test "only the technicians who run a session see its sheet, or reshuffle it" {
+  play(() => {
+    room = prepared(["ann"])
+    ((tom, tom_id), (tim, _)) = (invited("tom", :technician), invited("tim", :technician))
+    room.tess.send(Server.panel.add(room.id, [tom_id]))
+    for outsider in [copy room.panel[0], tom, tim] {
+      expect outsider.send(Server.sheet.of(room.id)) fails e and e.kind is :forbidden
+      expect outsider.send(Server.sheet.reshuffle(room.seen())) fails e and e.kind is :forbidden
+    }
+  })
+}

@@ -3,7 +3,10 @@
 /* The build works out the page's colors from this one. */
 @palette { color: #0b6fa4 }
 
-:root { --water: color-mix(in oklab, var(--primary) 16%, var(--background)) }
+:root {
+  --water: color-mix(in oklab, var(--primary) 16%, var(--background));
+  --tint: color-mix(in oklab, var(--primary) 6%, var(--background));
+}
 
 .short-form { max-width: 28rem }
 

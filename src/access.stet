@@ -3,8 +3,10 @@
 import calls
 import server/backend { User }
 import server/private_rows
+import ../share/blend { max_rounds }
+import ../share/threshold { Cup }
 import ./roles { Role }
-import ./state { OddCups, Session, State }
+import ./state { OddCups, Seat, Session, State }
 
 // What someone has to do with a session. An onlooker is a technician who has no other part in it.
 pub type Part = panel | crew | onlooker | stranger
@@ -19,8 +21,14 @@ pub fn part_in(db: State, user: User, id: Str) -> Part {
 // A stranger is told the same whether or not the session exists.
 pub fn session(db: State, user: User, id: Str) -> Session {
   if db.sessions.get(id) is some(saved) and part_in(db, user, id) is not :stranger { return saved }
-  fail calls.not_found("That session has been deleted, or you aren't on its panel.")
+  fail calls.not_found(not_yours)
 }
+
+pub fn own_seat(db: State, person: Str, id: Str) -> Seat {
+  db.seats.get((id, person)) else fail calls.not_found(not_yours)
+}
+
+const not_yours = "That session has been deleted, or you aren't on its panel."
 
 // Returns a session that this technician runs, and that can still be changed. It's for exports
 // that take `Staff`. A mutation passes `tx.user_id`, which is the id that the rules go by.
@@ -62,4 +70,18 @@ pub fn odd_cups(db: State, user: User, id: Str, person: Str) -> OddCups? {
   if part_in(db, user, id) is not :crew { return none }
   stored = try db.odd_cups.get((id, person))
   copy try stored.read(private_rows.read_as(id))
+}
+
+// Returns this person's picks so far, or an empty list if the user may not know them.
+pub fn picks(db: State, user: User, id: Str, person: Str) -> List<Cup> {
+  claim result.is_empty() or person == user.id
+
+  var cups = List<Cup>()
+  if person != user.id { return cups }
+  for round in 0..max_rounds {
+    stored = db.picks.get((id, person, round)) else break
+    cups.push(stored.read(private_rows.read_as(person)) else panic("a pick is its maker's"))
+  }
+
+  cups
 }

@@ -1,13 +1,15 @@
+import calls { Seen }
 import server/access_test { Customer }
 import server/scenarios { anonymous }
 import server/two_worlds
 import ../share/plan { Plan }
 import ./account { joined, signed_in }
-import ./helpers { sample_plan }
+import ./helpers { sample_plan, setup_of }
 import ./main { play }
 import ./people { invited }
 import ./sessions
 import ./panel
+import ./tasting
 
 // This fails if a user can see or change what's another's, or use what's only for staff. It finds
 // each export by itself, including any that's added later.
@@ -50,6 +52,8 @@ fn set_up_users(name: Str) -> Customer {
     (invited("clerk-{name}", :technician), invited("left-{name}", :technician))
   id = admin.send(Server.sessions.create(Plan { ..sample_plan(), title: "{name}'s session" }))
   admin.send(Server.panel.add(id, [user_id, leaver_id]))
+  admin.send(Server.sessions.open(Seen.of(setup_of(admin, id))))
+  user.send(Server.tasting.pick(id, 0, :a))
   Customer {
     people: [user],
     staff: [copy admin, copy clerk],  // They may see every user's data.

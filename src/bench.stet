@@ -7,7 +7,7 @@ import ./state { Session, State }
 // the decision is refused.
 pub data Setup { key id: Text, stage: Stage, plan: Plan, trays: List<Int>, sheet_version: Int }
 
-pub data Taster { key id: Text, name: Text, tray: Int }
+pub data Taster { key id: Text, name: Text, tray: Int, rounds_done: Int }
 
 pub data Bench { setup: Setup, tasters: List<Taster> }
 
@@ -30,7 +30,12 @@ pub fn setup_of(db: State, id: Str, session: Session) -> Setup {
 pub fn tasters(db: State, id: Str) -> List<Taster> {
   panel = db.seats.all().under(id).map(row => {
     person = row.key().1
-    Taster { id: person, name: account.name_of(db, person), tray: row.value().tray }
+    Taster {
+      id: person,
+      name: account.name_of(db, person),
+      tray: row.value().tray,
+      rounds_done: db.rounds_done(id, person),
+    }
   })
 
   panel.sorted_by(taster => taster.tray)

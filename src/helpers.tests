@@ -3,12 +3,14 @@ import calls { Seen }
 import time
 import server/scenarios { TestClient }
 import ../share/plan { Plan, Water }
+import ../share/threshold { Cup }
 import ./bench { Bench, Setup }
 import ./overview
 import ./panel
 import ./people { invited }
 import ./sessions
 import ./sheet { Tray }
+import ./tasting
 
 pub fn sample_plan() -> Plan {
   Plan {
@@ -52,3 +54,22 @@ pub fn prepared(names: [Str]) -> Room {
 
 pub fn Room.seen(self) -> Seen<Setup> { Seen.of(setup_of(@tess, @id)) }
 pub fn Room.trays(self) -> List<Tray> { @tess.send(Server.sheet.of(@id)).trays }
+
+pub fn opened(names: [Str]) -> Room {
+  room = prepared(names)
+  room.tess.send(Server.sessions.open(room.seen()))
+  room
+}
+
+// Has a panelist taste from the first round on. In `marks`, + is a right pick and - a wrong one.
+pub fn Room.taste(self, panelist: Int, marks: Str) {
+  odd_cups = copy @trays()[panelist].odd_cups
+  for round, mark in marks.bytes {
+    cup = if mark == '+' { odd_cups[round] } else { wrong_cup(odd_cups[round]) }
+    @panel[panelist].send(Server.tasting.pick(@id, round, cup))
+  }
+}
+
+pub fn wrong_cup(odd_cup: Cup) -> Cup {
+  if odd_cup is :a { :b } else { :a }
+}

@@ -17,8 +17,8 @@ import ./people
 import ./routes
 import ./state { database }
 
-// Nothing else can look inside a saved tray.
-claim never uses private_rows.read_as except [access.odd_cups]
+// Nothing else can look inside a saved tray or pick.
+claim never uses private_rows.read_as except [access.odd_cups, access.picks]
 
 fn main() {
   system.private_file_modes()  // so that this machine's other users can't read what it saves

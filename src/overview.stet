@@ -6,16 +6,17 @@ import ./access
 import ./account
 import ./bench { Bench }
 import ./state { State }
+import ./tasting { OwnTray }
 
 pub data Overview { title: Text, day: time.Date, stage: Stage, run_by: Text, body: Body }
 
-pub type Body = bench(Bench) | waiting | offer_to_help
+pub type Body = bench(Bench) | tasting(OwnTray) | offer_to_help
 
 export query of(user: User, db: State, id: Text) -> Overview {
   session = access.session(db, user, id)
   body: Body = match access.part_in(db, user, id) {
     :crew => :bench(bench.of(db, id, session))
-    :panel => :waiting
+    :panel => :tasting(tasting.own_tray(db, user, id, session))
     :onlooker | :stranger => :offer_to_help
   }
 

@@ -73,6 +73,10 @@ Seating is backend.Change {
 
 export mutation remove(_: Staff, edit db: State, edit tx: Tx, id: Text, person: Text) {
   _ = access.session_to_run(db, tx.user_id, id)
+  if db.picks.has((id, person, 0)) {
+    fail calls.invalid("{account.name_of(db, person)} has started tasting, so stays on the panel.")
+  }
+
   db.seats.remove((id, person))
   db.odd_cups.remove((id, person))
 }

@@ -1,5 +1,6 @@
 // The rules about saved data. Each compares the State before a change with the State after it, and
 // `State.rules` applies them all to every change.
+import ../share/plan { Stage }
 import ./state { Session, State }
 
 // Whoever is making a change.
@@ -68,4 +69,39 @@ pub fn deleted_sessions_leave_no_seats(before: State, after: State) -> Bool {
   after.sessions.all_changes(before.sessions, (id, _, new_session) => {
     new_session is not none or after.seats.count_under(id) == 0
   })
+}
+
+pub fn stages_only_advance(before: State, after: State) -> Bool {
+  after.sessions.all_changes(before.sessions, (_, old_session, new_session) => {
+    may_follow(old_session?.stage, new_session?.stage)
+  })
+}
+
+// A session has no stage before it's planned, or after it's deleted.
+table may_follow(was: Stage?, now: Stage?) -> Bool {
+  some(:closed)    | _                => false
+  none             | some(:preparing) => true
+  none             | some(_)          => false
+  some(:preparing) | some(:closed)    => false
+  some(:open)      | some(:preparing) => false
+  _                | _                => true
+}
+
+pub fn picks_are_made_in_turn(before: State, after: State, actor: Actor) -> Bool {
+  after.picks.all_changes(before.picks, (key, _, _) => {
+    (id, person, round) = key
+    session = before.sessions.get(id) else return false
+    person == actor.id
+      and before.seats.has((id, person))
+      and session.stage is :open
+      and 0 <= round < session.plan.ladder.size
+      and (round == 0 or before.picks.has((id, person, round - 1)))
+  })
+}
+
+pub fn picks_are_final(before: State, after: State) -> Bool {
+  after.picks.all_old_rows(before.picks, _ => false)
+    and after.seats.all_changes(before.seats, (key, old_seat, _) => {
+      old_seat is none or not after.picks.has((key.0, key.1, 0))
+    })
 }

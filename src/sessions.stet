@@ -66,9 +66,22 @@ export mutation join_crew(_: Staff, edit db: State, edit tx: Tx, id: Text) {
   db.sessions.put(id, session)
 }
 
+export mutation open(_: Staff, edit db: State, edit tx: Tx, seen: Seen<Setup>) {
+  id = seen.value.id
+  session = access.session_to_run(db, tx.user_id, id)
+  if session.stage is :open { return }
+  seen.check_unchanged(bench.setup_of(db, id, session))
+  if db.seats.count_under(id) == 0 { fail calls.invalid("Put someone on the panel first.") }
+  db.sessions.put(id, Session { ..session, stage: :open })
+}
+
 export mutation delete(_: Staff, edit db: State, edit tx: Tx, seen: Seen<Setup>) {
   id = seen.value.id
   seen.check_unchanged(bench.setup_of(db, id, access.session_to_run(db, tx.user_id, id)))
+  if db.picks.count_under(id) > 0 {
+    fail calls.invalid("People have started tasting, so this session can't be deleted.")
+  }
+
   _ = db.seats.remove_range(:under(id))
   _ = db.odd_cups.remove_range(:under(id))
   db.sessions.remove(id)

@@ -46,9 +46,15 @@ pub type State {
   pub sessions: store.Table<Text, Session> = store.Table(),  // by id
   pub seats: store.Table<SeatKey, Seat, store.InMemory, SeatIndexes> = store.Table(),
   pub odd_cups: store.Table<SeatKey, Private<OddCups>> = store.Table(),  // owned by the session
+
+  // By session, panelist and round, which counts from 0. Each is owned by its panelist.
+  pub picks: store.Table<(Text, Text, Int), Private<Cup>> = store.Table(),
 }
 
 pub State is store.Tables
+
+// This says how far someone has got, and nothing about what they picked.
+pub fn State.rounds_done(self, id: Str, person: Str) -> Int { @picks.count_under((id, person)) }
 
 pub const database = saved_state.Database<State>.new()
 
@@ -72,7 +78,7 @@ pub State is saved_state.Stored {
   // nothing is saved. `stet prove` shows that no mutation breaks one that has a `proved require`.
   fn rules(before: State, after: State, edit tx: saved_state.Tx) {
     // A new table won't compile until it's listed here.
-    State { names, sessions: _, seats: _, odd_cups: _ } = after
+    State { names, sessions: _, seats: _, odd_cups: _, picks: _ } = after
     actor = rules.Actor { id: tx.user_id, is_technician: tx.role >= Role.technician.rank() }
 
     only_own_name = names.all_changes(before.names, (id, _, _) => id == actor.id)
@@ -120,5 +126,23 @@ pub State is saved_state.Stored {
       rules.deleted_sessions_leave_no_seats(before, after),
     )
     proved require kept_tidy
+
+    kept_stages = tx.keeps_rule(
+      "a session is prepared, then open, then closed, and then never changes",
+      rules.stages_only_advance(before, after),
+    )
+    proved require kept_stages
+
+    kept_picks = tx.keeps_rule(
+      "only you make your picks, in order, while you're on the panel of an open session",
+      rules.picks_are_made_in_turn(before, after, actor),
+    )
+    proved require kept_picks
+
+    kept_final = tx.keeps_rule(
+      "a pick is never changed or removed, and its maker stays on the panel",
+      rules.picks_are_final(before, after),
+    )
+    proved require kept_final
   }
 }

@@ -2,17 +2,22 @@
 // rule were weakened or removed.
 import ./helpers { sample_plan }
 
-// Tess runs the session "s", and Ann is on its panel.
+// Tess runs the session "s", whose panel is Ann and Cy. Only Cy has made a pick.
 fn sample_state(stage: Stage) -> State {
   var sample = State {}
   sample.sessions.insert("s", Session { plan: sample_plan(), stage, crew: ["tess"] })
-  seat(edit sample, "ann")
+  for person in ["ann", "cy"] { seat(edit sample, person) }
+  if stage is not :preparing { pick(edit sample, "cy", 0) }
   sample
 }
 
 fn seat(edit db: State, person: Str) {
   db.seats.put(("s", person), Seat { tray: db.seats.size() + 1 })
   pour(edit db, person, :a)
+}
+
+fn pick(edit db: State, person: Str, round: Int, cup: Cup = :a) {
+  db.picks.put(("s", person, round), Private(person, cup))
 }
 
 fn pour(edit db: State, person: Str, odd_cup: Cup) {
@@ -91,6 +96,33 @@ test "a deleted session leaves no panel behind" {
   expect not is_allowed("tess", :preparing, db => db.sessions.remove("s"))
   expect is_allowed("tess", :preparing, db => {
     db.sessions.remove("s")
-    db.seats.remove(("s", "ann"))
+    _ = db.seats.remove_range(:under("s"))
   })
+}
+
+test "a session is prepared, then open, then closed, and then never changes" {
+  (was, now) = (each(Stage.all), each(Stage.all))
+  is_permitted = is_allowed("tess", was, db => change_session(edit db, it => {
+    it.stage = now
+    it.plan.title = "New"
+  }))
+
+  expect is_permitted == (was is not :closed and Int(now) - Int(was) is 0 | 1)
+  expect is_allowed("tess", :open, db => {
+    db.sessions.put("new", Session { plan: sample_plan(), stage: now, crew: ["tess"] })
+  }) == (now is :preparing)
+}
+
+test "only you make your picks, in order, while you're on the panel of an open session" {
+  (who, stage, round) = (each("ann", "cy", "tess"), each(Stage.all), each(-1, 0, 1))
+  expect is_allowed(who, stage, db => pick(edit db, "ann", round))
+    == (who == "ann" and stage is :open and round == 0)
+  expect not is_allowed("bo", :open, db => pick(edit db, "bo", 0))
+}
+
+test "a pick is never changed or removed, and its maker stays on the panel" {
+  expect is_allowed("cy", :open, db => pick(edit db, "cy", 1))
+  expect not is_allowed("cy", :open, db => pick(edit db, "cy", 0, cup: :b))
+  expect not is_allowed("cy", :open, db => db.picks.remove(("s", "cy", 0)))
+  expect not is_allowed("tess", :open, db => db.seats.remove(("s", "cy")))
 }

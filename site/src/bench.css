@@ -1,3 +1,6 @@
+.next-step { display: flex; flex-wrap: wrap; align-items: center; gap: .75rem; background: var(--tint) }
+.next-step hgroup { flex: 1 1 18rem; margin: 0 }
+
 .facts { display: grid; grid-template-columns: auto 1fr; gap: .35rem 1rem; margin: 0 }
 .facts dt { color: var(--muted-foreground) }
 .facts dd { margin: 0; overflow-wrap: anywhere }

@@ -1,5 +1,6 @@
 // A session as the technicians who run it see it, until it's closed.
 import calls
+import icons { Icon }
 import router
 import widgets/dialog
 import ../../share/blend
@@ -9,15 +10,62 @@ import ../../src/sessions
 import ./panel { PanelList }
 
 pub view BenchBody(bench: Bench) {
+  if bench.setup.stage is :preparing { <Opening setup={bench.setup}/> }
   <div class="columns">
     <PanelList bench={bench}/>
-    <PlanSummary setup={bench.setup}/>
+    <PlanSummary setup={bench.setup} may_delete={bench.tasters.all(it => it.rounds_done == 0)}/>
   </div>
 }
 
-view PlanSummary(setup: Setup) {
+view Opening(setup: Setup) {
+  live decision = calls.deciding_on(setup)
+
+  action open() {
+    skip if running
+
+    is_sure = await dialog.confirm(
+      "Open the session?",
+      detail: "Check that the trays were poured from version {setup.sheet_version} of the sheet. The ladder and the cups can't change after this.",
+      accept: "Open",
+    )
+    if is_sure { await Server.sessions.open(@decision.seen) }
+  }
+
+  <div class="card next-step">
+    <hgroup>
+      if setup.trays.is_empty() {
+        <h2>"First, choose the panel"</h2>
+        <p>"Then pour their trays from the sheet, and open the session."</p>
+      } else {
+        <h2>"Pour {setup.trays.size.with_noun("tray", "trays")}, and then open the session"</h2>
+        <p>"Nobody can pick a cup until you do."</p>
+      }
+    </hgroup>
+    <SheetLink id={setup.id}/>
+    <button class="primary" disabled={setup.trays.is_empty()} on.click={open()}>
+      "Open session"
+    </button>
+  </div>
+}
+
+view SheetLink(id: Text) {
+  <a class="button" href="/sessions/{id}/sheet">
+    <Icon name={icons.clipboard_list}/>"Pouring sheet"
+  </a>
+}
+
+view PlanSummary(setup: Setup, may_delete: Bool) {
   live plan = setup.plan
   live decision = calls.deciding_on(setup)
+
+  action delete() {
+    skip if running
+
+    if await dialog.confirm("Delete {@plan.title}?", accept: "Delete", is_destructive: true) {
+      await Server.sessions.delete(@decision.seen)
+      router.replace("/")
+    }
+  }
 
   <section class="stack">
     <h2>"Plan"</h2>
@@ -38,19 +86,10 @@ view PlanSummary(setup: Setup) {
       <p class="alert warning">"The ladder stops short of the proposed blend."</p>
     }
     <div class="row">
-      <a class="button" href="/sessions/{setup.id}/sheet">"Pouring sheet"</a>
       <a class="button" href="/sessions/{setup.id}/plan">"Edit the plan"</a>
-      <button
-        class="ghost danger"
-        on.click={
-          if await dialog.confirm("Delete {@plan.title}?", accept: "Delete", is_destructive: true) {
-            await Server.sessions.delete(@decision.seen)
-            router.replace("/")
-          }
-        }
-      >
-        "Delete session"
-      </button>
+      if may_delete {
+        <button class="ghost danger" on.click={delete()}>"Delete session"</button>
+      }
     </div>
   </section>
 }

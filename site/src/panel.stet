@@ -4,7 +4,7 @@ import icons { Icon }
 import text_search
 import widgets/combobox { MultiSelect, Option }
 import widgets/dialog
-import ../../src/bench { Bench, Taster }
+import ../../src/bench { Bench, Setup, Taster }
 import ../../src/panel
 
 pub view PanelList(bench: Bench) {
@@ -16,13 +16,15 @@ pub view PanelList(bench: Bench) {
       </p>
     }
     <ul class="list tasters">
-      for taster in bench.tasters { <TasterRow id={bench.setup.id} taster={taster}/> }
+      for taster in bench.tasters { <TasterRow setup={bench.setup} taster={taster}/> }
     </ul>
     <AddPanelists id={bench.setup.id}/>
   </section>
 }
 
-view TasterRow(id: Text, taster: Taster) {
+view TasterRow(setup: Setup, taster: Taster) {
+  live rounds = setup.plan.ladder.size
+
   action remove() {
     skip if running
 
@@ -31,15 +33,38 @@ view TasterRow(id: Text, taster: Taster) {
       detail: "Tray {taster.tray} won't be used. If you add them again, they'll get a new one.",
       accept: "Take off",
     )
-    if is_sure { await Server.panel.remove(id, taster.id) }
+    if is_sure { await Server.panel.remove(setup.id, taster.id) }
   }
 
   <li tabindex="-1">
     <Avatar name={taster.name}/>
     <div><span class="name">{taster.name}</span> <small>"Tray {taster.tray}"</small></div>
-    <button class="ghost icon" aria-label="Remove {taster.name}" on.click={remove()}>
-      <Icon name={icons.x}/>
-    </button>
+    if setup.stage is :open {
+      <progress
+        class="wide-only"
+        aria-hidden="true"
+        max={@rounds}
+        value={taster.rounds_done}
+      ></progress>
+      <span
+        class="status"
+        class.success={taster.rounds_done == @rounds}
+        class.primary={0 < taster.rounds_done < @rounds}
+      >
+        match taster.rounds_done {
+          0 => "Not started"
+          done if done < @rounds => "{done} of {@rounds}"
+          else => "Finished"
+        }
+      </span>
+    }
+    <span class="remove">
+      if taster.rounds_done == 0 {
+        <button class="ghost icon" aria-label="Remove {taster.name}" on.click={remove()}>
+          <Icon name={icons.x}/>
+        </button>
+      }
+    </span>
   </li>
 }
 

@@ -5,6 +5,7 @@ import ../../src/sessions
 import ./bench { BenchBody }
 import ./layout { Shell }
 import ./parts { StageBadge }
+import ./tasting { TastingBody }
 
 view SessionScreen(id: Text) at "/sessions/{id}" in Shell {
   live session = await Server.overview.of(id)
@@ -19,7 +20,7 @@ view SessionScreen(id: Text) at "/sessions/{id}" in Shell {
   </header>
   match @session.body {
     :bench(bench) => <BenchBody bench={bench}/>
-    :waiting => <p class="empty">"You're on the panel. The session hasn't opened yet."</p>
+    :tasting(tray) => <TastingBody id={id} stage={@session.stage} tray={tray}/>
     :offer_to_help => <OfferToHelp id={id}/>
   }
 }

@@ -1,0 +1,145 @@
+import calls { Edit, Seen }
+import tasks
+import test_tabs { css }
+import server/scenarios { TestClient, becomes_true, wait }
+import ../share/plan { Plan }
+import ../share/threshold { Cup }
+import ./account { joined }
+import ./helpers { opened, planned, prepared, sample_plan, setup_of }
+import ./main { play }
+import ./people { invited }
+import ./overview
+import ./sessions
+import ./sheet
+import ./panel
+
+with scenarios
+
+fn picks_of(panelist: TestClient, id: Str) -> List<Cup> {
+  :tasting(tray) = panelist.send(Server.overview.of(id)).body else panic("they aren't tasting")
+  tray.picks
+}
+
+test "a panelist's screen moves on when the session opens, and takes a pick in each round"
+    with test_tabs {
+  play(() => {
+    room = prepared(["ann", "bo"])
+    (bench, bo) =
+      (room.tess.open_tab("/sessions/{room.id}"), room.panel[1].open_tab("/sessions/{room.id}"))
+    expect bo.is_visible("Tray 2") and bo.is_visible("The session hasn't opened yet")
+    bench.click("Open session")
+    bench.click("Open")
+    expect becomes_true(15s, () => bo.is_visible("Round 1 of 4"))
+
+    for letter in ["B", "C", "C", "A"] {
+      expect bo.is_disabled("Choose a cup")
+      bo.click("Cup A")
+      bo.click("Cup {letter}")
+      bo.click("Lock in cup {letter}")
+    }
+
+    expect bo.is_visible("That's every round. Thank you!")
+    expect bo.texts(css(".rounds li")) == ["1B", "2C", "3C", "4A"]
+  })
+}
+
+test "the technician sees how far each person has got" with test_tabs {
+  play(() => {
+    room = opened(["ann", "bo", "cy"])
+    bench = room.tess.open_tab("/sessions/{room.id}")
+    room.taste(0, "+-+")
+    room.taste(2, "----")
+    wait(15s)
+    expect bench.texts(css(".tasters .status")) == ["3 of 4", "Not started", "Finished"]
+    expect bench.is_visible("Remove bo") and not bench.is_visible("Remove ann")
+    expect not bench.is_visible("Delete session")
+  })
+}
+
+test "a pick is saved once, whatever the network does" with test_tabs {
+  play(() => {
+    room = opened(["ann"])
+    tab = room.panel[0].open_tab("/sessions/{room.id}")
+    tab.click("Cup C")
+    tab.set_network(each(:lost_request(1), :lost_reply(1), :repeat(5s)))
+    tab.click("Lock in cup C")
+    wait(45s)
+    expect tab.is_visible("Round 2 of 4") and picks_of(room.panel[0], room.id) == [:c]
+  })
+}
+
+test "a pick is saved once, even if the server crashes or its disk fails" {
+  play(() => {
+    room = opened(["ann"])
+    same_call = room.panel[0].with_header("idempotency-key", "first-pick")
+    _ = simulate(() => same_call.post_call(Server.tasting.pick(room.id, 0, :b)))
+    same_call.send(Server.tasting.pick(room.id, 0, :b))
+    expect picks_of(room.panel[0], room.id) == [:b]
+  })
+}
+
+test "of three picks that race for one round, just one is kept" {
+  play(() => {
+    room = opened(["ann"])
+    replies =
+      tasks.map_index(3, i => room.panel[0].post_call(Server.tasting.pick(room.id, 0, Cup.all[i])))
+    expect replies.count(reply => reply.status() == 200) == 1
+    winner = replies.find_where(reply => reply.status() == 200) else never
+    expect picks_of(room.panel[0], room.id) == [Cup.all[winner]]
+  })
+}
+
+test "a pick that's early, repeated, out of turn or off the ladder is refused with a reason" {
+  play(() => {
+    room = prepared(["ann"])
+    expect room.panel[0].send(Server.tasting.pick(room.id, 0, :a)) fails e
+      and e.message == "This session hasn't opened yet."
+    room.tess.send(Server.sessions.open(room.seen()))
+    room.taste(0, "+")
+    for (round, reason) in [
+      (0, "You've already picked a cup in round 1, and that pick stands."),
+      (2, "Taste the earlier rounds first."),
+      (4, "There's no such round."),
+      (-1, "There's no such round."),
+    ] {
+      expect room.panel[0].send(Server.tasting.pick(room.id, round, :a)) fails e
+        and e.message == reason
+    }
+
+    for outsider in [joined("mal"), copy room.tess] {
+      expect outsider.send(Server.tasting.pick(room.id, 0, :a)) fails e and e.kind is :not_found
+    }
+  })
+}
+
+test "a session doesn't open with no panel, or after a reshuffle that the technician hasn't seen" {
+  play(() => {
+    room = prepared(["ann"])
+    empty = Seen.of(setup_of(room.tess, planned(room.tess)))
+    expect room.tess.send(Server.sessions.open(empty)) fails e
+      and e.message == "Put someone on the panel first."
+    seen = room.seen()
+    room.tess.send(Server.sheet.reshuffle(seen))
+    expect room.tess.send(Server.sessions.open(seen)) fails e and e.code == "changed_elsewhere"
+  })
+}
+
+test "once tasting has begun, a latecomer can join, but what was served can't be rewritten" {
+  play(() => {
+    room = opened(["ann"])
+    (tess, (bo, bo_id)) = (copy room.tess, invited("bo"))
+    room.taste(0, "+")
+    tess.send(Server.panel.add(room.id, [bo_id]))
+    bo.send(Server.tasting.pick(room.id, 0, :a))
+
+    new_ladder = Edit.of(sample_plan(), Plan { ..sample_plan(), ladder: [1, 2] })
+    expect tess.send(Server.sessions.change_plan(room.id, new_ladder)) fails e
+      and e.message.contains("ladder can't change")
+    expect tess.send(Server.sheet.reshuffle(room.seen())) fails e
+      and e.message.contains("can't be reshuffled")
+    expect tess.send(Server.panel.remove(room.id, bo_id)) fails e
+      and e.message.contains("bo has started tasting")
+    expect tess.send(Server.sessions.delete(room.seen())) fails e
+      and e.message.contains("can't be deleted")
+  })
+}

@@ -58,26 +58,38 @@ fn unclosed_session(db: State, id: Str) -> Session {
 }
 
 // ## Secrets
+// main.stet claims that only `odd_cups` and `picks` look inside a saved tray or pick.
+
+fn may_see_results(db: State, user: User, id: Str) -> Bool {
+  db.sessions.get(id)?.stage == :closed and part_in(db, user, id) is not :stranger
+}
+
+// The claims below use this, so that a slip in `part_in` can't make them true.
+spec fn is_revealed_to(db: State, user: User, id: Str) -> Bool {
+  db.sessions.row(id) is some(saved)
+    and saved.stage is :closed
+    and (db.seats.row((id, user.id)) is not none or user.role >= Role.technician.rank())
+}
 
 // Returns which cups hold the blends on this person's tray, or none if the user may not know.
 pub fn odd_cups(db: State, user: User, id: Str, person: Str) -> OddCups? {
-  claim if result is not none {
+  claim if result is not none and not is_revealed_to(db, user, id) {
     db.sessions.row(id) is some(saved)
       and saved.crew.has(user.id)
       and db.seats.row((id, user.id)) is none
   }
 
-  if part_in(db, user, id) is not :crew { return none }
+  if part_in(db, user, id) is not :crew and not may_see_results(db, user, id) { return none }
   stored = try db.odd_cups.get((id, person))
   copy try stored.read(private_rows.read_as(id))
 }
 
 // Returns this person's picks so far, or an empty list if the user may not know them.
 pub fn picks(db: State, user: User, id: Str, person: Str) -> List<Cup> {
-  claim result.is_empty() or person == user.id
+  claim result.is_empty() or person == user.id or is_revealed_to(db, user, id)
 
   var cups = List<Cup>()
-  if person != user.id { return cups }
+  if person != user.id and not may_see_results(db, user, id) { return cups }
   for round in 0..max_rounds {
     stored = db.picks.get((id, person, round)) else break
     cups.push(stored.read(private_rows.read_as(person)) else panic("a pick is its maker's"))

@@ -73,3 +73,16 @@ pub fn Room.taste(self, panelist: Int, marks: Str) {
 pub fn wrong_cup(odd_cup: Cup) -> Cup {
   if odd_cup is :a { :b } else { :a }
 }
+
+pub fn Room.close(self) { @tess.send(Server.sessions.close(@seen())) }
+
+// A closed session in which each kind of outcome comes up. The ladder is 5, 12.5, 25 and 50%.
+pub fn closed() -> Room {
+  room = opened(["ann", "bo", "cy", "di", "ed", "flo"])
+  for panelist, marks in ["+-++", "+++-", "++++", "++", "--++", "-+-+"] {
+    room.taste(panelist, marks)
+  }
+
+  room.close()
+  room
+}

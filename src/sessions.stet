@@ -75,6 +75,14 @@ export mutation open(_: Staff, edit db: State, edit tx: Tx, seen: Seen<Setup>) {
   db.sessions.put(id, Session { ..session, stage: :open })
 }
 
+export mutation close(_: Staff, edit db: State, edit tx: Tx, seen: Seen<Setup>) {
+  id = seen.value.id
+  session = access.session_to_run(db, tx.user_id, id)
+  if session.stage is :preparing { fail calls.invalid("This session hasn't been opened.") }
+  seen.check_unchanged(bench.setup_of(db, id, session))
+  db.sessions.put(id, Session { ..session, stage: :closed })
+}
+
 export mutation delete(_: Staff, edit db: State, edit tx: Tx, seen: Seen<Setup>) {
   id = seen.value.id
   seen.check_unchanged(bench.setup_of(db, id, access.session_to_run(db, tx.user_id, id)))

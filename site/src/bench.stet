@@ -10,7 +10,11 @@ import ../../src/sessions
 import ./panel { PanelList }
 
 pub view BenchBody(bench: Bench) {
-  if bench.setup.stage is :preparing { <Opening setup={bench.setup}/> }
+  if bench.setup.stage is :preparing {
+    <Opening setup={bench.setup}/>
+  } else {
+    <Closing bench={bench}/>
+  }
   <div class="columns">
     <PanelList bench={bench}/>
     <PlanSummary setup={bench.setup} may_delete={bench.tasters.all(it => it.rounds_done == 0)}/>
@@ -45,6 +49,37 @@ view Opening(setup: Setup) {
     <button class="primary" disabled={setup.trays.is_empty()} on.click={open()}>
       "Open session"
     </button>
+  </div>
+}
+
+view Closing(bench: Bench) {
+  live decision = calls.deciding_on(bench.setup)
+  live unfinished =
+    bench.tasters.filter(taster => taster.rounds_done < bench.setup.plan.ladder.size)
+
+  action close() {
+    skip if running
+
+    var detail =
+      "The panel will see the correct cups and one another's picks. It can't be reopened."
+    if not @unfinished.is_empty() {
+      detail.add(
+        " Not finished, so left out of the share: {@unfinished.map(it => it.name).join(", ")}."
+      )
+    }
+
+    if await dialog.confirm("Close the session?", detail: detail, accept: "Close") {
+      await Server.sessions.close(@decision.seen)
+    }
+  }
+
+  <div class="card next-step">
+    <hgroup>
+      <h2>"{bench.tasters.size - @unfinished.size} of {bench.tasters.size} finished"</h2>
+      <p>"Picks stay hidden from everyone, you included, until you close the session."</p>
+    </hgroup>
+    <SheetLink id={bench.setup.id}/>
+    <button class="primary" on.click={close()}>"Close session"</button>
   </div>
 }
 

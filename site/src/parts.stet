@@ -2,11 +2,20 @@
 import extra/data_table { Column }
 import ../../share/blend { Blend }
 import ../../share/plan { Stage }
+import ../../share/threshold { Outcome }
 
 pub view StageBadge(stage: Stage) {
   <span class="badge" class.success={stage is :open} class.warning={stage is :preparing}>
     {stage.label}
   </span>
+}
+
+pub fn outcome_label(outcome: Outcome) -> Text {
+  match outcome {
+    :threshold(weakest) => blend.label(weakest)
+    :not_found => "None found"
+    :unfinished => "Didn't finish"
+  }
 }
 
 // A table's columns for a ladder's rounds. Each one's field is its position on the ladder.

@@ -5,6 +5,7 @@ import ../../src/sessions
 import ./bench { BenchBody }
 import ./layout { Shell }
 import ./parts { StageBadge }
+import ./results { ResultsBody }
 import ./tasting { TastingBody }
 
 view SessionScreen(id: Text) at "/sessions/{id}" in Shell {
@@ -21,6 +22,7 @@ view SessionScreen(id: Text) at "/sessions/{id}" in Shell {
   match @session.body {
     :bench(bench) => <BenchBody bench={bench}/>
     :tasting(tray) => <TastingBody id={id} stage={@session.stage} tray={tray}/>
+    :results(results) => <ResultsBody results={results}/>
     :offer_to_help => <OfferToHelp id={id}/>
   }
 }

@@ -1,0 +1,65 @@
+// The table of everyone's picks and thresholds.
+import fields
+import extra/data_table { column }
+import ../../share/blend { Blend }
+import ../../share/noticing
+import ../../src/results { Results, Scorecard }
+import ./parts { outcome_label, round_columns, round_in }
+
+// `rank` sorts the keenest tasters first.
+data Line { tray: Int, name: Text, rank: Int, card: Scorecard }
+
+Line is fields.Fields
+
+fn line_for(card: Scorecard) -> Line {
+  rank = match card.outcome {
+    :threshold(weakest) => weakest.units
+    :not_found => Int.max_value() - 1
+    :unfinished => Int.max_value()
+  }
+
+  Line { tray: card.tray, name: card.name, rank, card }
+}
+
+pub view Scorecards(results: Results) {
+  live ladder = results.plan.ladder
+  live lines = results.scorecards.map(line_for)
+  live columns = [column("name", "Panelist"), column("rank", "Threshold")] + round_columns(@ladder)
+  live table =
+    data_table.table(@lines, line => "{line.tray}", @columns, default_sort: "rank", is_paged: false)
+
+  <section class="scorecards stack">
+    <hgroup>
+      <h2>"Everyone's picks"</h2>
+      <p>
+        "The filled picks are each person's unbroken run up to the strongest blend. After a miss, the odd cup is in brackets."
+      </p>
+    </hgroup>
+    <data_table.Table table={@table} label="Everyone's picks" cards={false} class="pin-first">
+      view cell(line, field) {
+        if round_in(field) is some(round) {
+          <Mark card={line.card} round={round} rung={@ladder[round]}/>
+        } else if field == "rank" {
+          <strong class="outcome">{outcome_label(line.card.outcome)}</strong>
+        } else {
+          {line.name}
+          if line.card.is_yours { " " <span class="badge primary">"You"</span> }
+        }
+      }
+    </data_table.Table>
+  </section>
+}
+
+view Mark(card: Scorecard, round: Int, rung: Blend) {
+  live odd_cup = card.odd_cups[round]
+
+  match card.picks.get(round) {
+    none => <span class="mark" title="Not tasted">"–"</span>
+    some(pick) if pick == @odd_cup => {
+      <span class="mark right" class.in-run={noticing.would_notice(card.outcome, rung)}>
+        "✓ {pick.letter}"
+      </span>
+    }
+    some(pick) => <span class="mark">"✗ {pick.letter} ({@odd_cup.letter})"</span>
+  }
+}

@@ -1,0 +1,142 @@
+import calls { Edit }
+import tasks
+import test_tabs { css }
+import server/scenarios { TestClient, becomes_true, kill, start }
+import ./account { joined }
+import ./helpers { closed, opened, prepared, sample_plan, wrong_cup }
+import ./main { play }
+import ./people { invited }
+import ./overview
+import ./sessions
+import ./panel
+import ./sheet
+import ./tasting
+
+with scenarios
+
+fn results_for(reader: TestClient, id: Str) -> Results {
+  :results(results) = reader.send(Server.overview.of(id)).body else panic("it isn't closed")
+  results
+}
+
+test "closing warns of who hasn't finished, and shows a panelist their threshold" with test_tabs {
+  play(() => {
+    room = opened(["ann", "bo"])
+    room.taste(0, "+-++")
+    room.taste(1, "+++")
+    ann = room.panel[0].open_tab("/sessions/{room.id}")
+    bench = room.tess.open_tab("/sessions/{room.id}")
+    expect bench.is_visible("1 of 2 finished")
+    bench.click("Close session")
+    expect bench.has_text(css("dialog"), "Not finished, so left out of the share: bo.")
+    bench.click("Close")
+    expect becomes_true(15s, () => ann.is_visible("Your threshold is 25%"))
+    expect bench.is_visible("Everyone's picks") and bench.count(css(".yours")) == 0
+  })
+}
+
+test "the table has everyone's threshold and picks, keenest first" with test_tabs {
+  play(() => {
+    room = closed()
+    tab = room.panel[1].open_tab("/sessions/{room.id}")
+    expect tab.is_visible("No threshold was found for you")
+    rows = tab.texts(css(".scorecards td")).chunks(6).map(row => {
+      "{row[0]}: {row[1]} {row[2..].map(mark => Text(mark.cut(' ').0)).join("")}"
+    })
+
+    expect rows == [
+      "cy: 5% ✓✓✓✓",
+      "ann: 25% ✓✗✓✓",
+      "ed: 25% ✗✗✓✓",
+      "flo: 50% ✗✓✗✓",
+      "bo You: None found ✓✓✓✗",
+      "di: Didn't finish ✓✓––",
+    ]
+    expect tab.count(css(".in-run")) == 4 + 2 + 2 + 1
+
+    // Ann's second pick is the table's first miss.
+    odd_cup = results_for(room.tess, room.id).scorecards[0].odd_cups[1]
+    expect tab.texts(css(".mark"))[5] == "✗ {wrong_cup(odd_cup).letter} ({odd_cup.letter})"
+  })
+}
+
+test "the panel and every technician see the results, even after a restart, and nobody else does" {
+  play(() => {
+    room = closed()
+    expected = results_for(room.tess, room.id)
+    kill()
+    start([])
+    expect results_for(invited("tom", :technician).0, room.id) == expected
+    as_di = results_for(room.panel[3], room.id).scorecards
+    expect as_di.map(card => card.picks) == expected.scorecards.map(card => card.picks)
+    expect joined("mal").send(Server.overview.of(room.id)) fails e and e.kind is :not_found
+  })
+}
+
+test "only its crew closes a session, once it's open and they've seen who is on the panel" {
+  play(() => {
+    room = prepared(["ann"])
+    expect room.close() fails e and e.message == "This session hasn't been opened."
+    room.tess.send(Server.sessions.open(room.seen()))
+    closing = Server.sessions.close(room.seen())
+    for outsider in [copy room.panel[0], invited("tom", :technician).0] {
+      expect outsider.send(closing) fails e and e.kind is :forbidden
+    }
+
+    room.tess.send(Server.panel.add(room.id, [invited("bo").1]))
+    expect room.tess.send(closing) fails e and e.code == "changed_elsewhere"
+  })
+}
+
+test "nothing about a closed session can be changed" {
+  play(() => {
+    room = opened(["ann"])
+    (seen, (tom, tom_id)) = (room.seen(), invited("tom", :technician))
+    room.close()
+    for call in [
+      Server.sessions.open(seen),
+      Server.sessions.delete(seen),
+      Server.sheet.reshuffle(seen),
+      Server.panel.add(room.id, [tom_id]),
+      Server.panel.remove(room.id, room.ids[0]),
+    ] {
+      expect room.tess.send(call) fails e and e.message == "This session has been closed."
+    }
+
+    renaming = Server.sessions.change_plan(room.id, Edit.of(sample_plan(), sample_plan()))
+    expect room.tess.send(renaming) fails e and e.message == "This session has been closed."
+    expect tom.send(Server.sessions.join_crew(room.id)) fails _
+  })
+}
+
+test "a pick that arrives after the close isn't counted, and its maker is told" with test_tabs {
+  play(() => {
+    room = opened(["ann"])
+    room.taste(0, "+++")
+    tab = room.panel[0].open_tab("/sessions/{room.id}")
+    tab.click("Cup A")
+    tab.set_network(:late_request(2s))
+    tab.click("Lock in cup A")
+    room.close()
+    expect becomes_true(15s, () => tab.is_visible("You didn't finish this session"))
+    expect tab.has_text(css("body"), "The session has been closed, so that pick wasn't saved.")
+  })
+}
+
+test "when last picks race with the close, the results have just those that were accepted" {
+  play(() => {
+    room = opened(["ann", "bo", "cy"])
+    for panelist in 0..3 { room.taste(panelist, "+++") }
+    closing = Server.sessions.close(room.seen())
+    simulate(only: [], () => {
+      replies = tasks.map_index(4, i => {
+        if i == 3 { return room.tess.post_call(closing) }
+        room.panel[i].post_call(Server.tasting.pick(room.id, 3, :a))
+      })
+
+      finished =
+        results_for(room.tess, room.id).scorecards.map(card => card.outcome is not :unfinished)
+      expect finished == replies[..3].map(reply => reply.status() == 200)
+    })
+  })
+}

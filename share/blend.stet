@@ -3,6 +3,9 @@
 pub type Percent = Decimal(1)
 pub type Blend = Percent where 0 < it <= 100, "Enter a percentage from 0.1 to 100."
 
+// A blend, or else the usual water by itself.
+pub type Mix = Percent where 0 <= it <= 100, "Enter a percentage from 0 to 100."
+
 // A palate tires, so a longer ladder would measure fatigue.
 pub const max_rounds = 10
 

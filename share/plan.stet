@@ -1,6 +1,6 @@
 // What a technician says about a session. A form shows the message that follows each `where`.
 import time
-import ./blend { Blend, Ladder }
+import ./blend { Blend, Ladder, Mix }
 
 pub type Name = Text
   where not it.is_blank() and it.char_count() <= 80, "Enter a name of up to 80 characters."
@@ -26,7 +26,7 @@ pub table Stage | label: Str {
 }
 
 // The dissolved solids in a blend, to the nearest mg/L, if those of both waters are known.
-pub fn Plan.solids_in(self, blend: Blend) -> Int? {
+pub fn Plan.solids_in(self, blend: Mix) -> Int? {
   (usual, new) = (try @usual_water.solids, try @new_source.solids)
   (usual * (1000 - blend.units) + new * blend.units + 500) / 1000
 }

@@ -4,6 +4,7 @@
 @palette { color: #0b6fa4 }
 
 :root {
+  --mineral: light-dark(#b4530a, #f5a35c);
   --water: color-mix(in oklab, var(--primary) 16%, var(--background));
   --tint: color-mix(in oklab, var(--primary) 6%, var(--background));
 }

@@ -140,3 +140,64 @@ test "when last picks race with the close, the results have just those that were
     })
   })
 }
+
+// ## The chart
+// In `closed()`, five people finish. Their thresholds are 5, 25, 25 and 50%, and one has none.
+
+test "the chart climbs at each threshold, and starts at the proposed blend" with test_tabs {
+  play(() => {
+    room = closed()
+    tab = room.tess.open_tab("/sessions/{room.id}")
+    expect tab.attribute(css(".line"), "points")
+      == "0.0,100 10.0,100 10.0,80 25.0,80 25.0,80 50.0,80 50.0,40 100.0,40 100.0,20"
+    expect tab.attribute(css(".band"), "points")
+      == "0.0,57 10.0,57 10.0,38 25.0,38 25.0,38 50.0,38 50.0,12 100.0,12 100.0,4 "
+        + "100.0,62 100.0,77 50.0,77 50.0,96 25.0,96 25.0,96 10.0,96 10.0,100 0.0,100"
+    expect tab.texts(css(".tick")) == ["0%", "10%", "20%", "30%", "40%", "50%"]
+    expect tab.attribute(css(".cursor"), "style") == "left: 40%;"
+    expect tab.texts(css(".answer p")) == [
+      "20%",
+      "1 of 5 panelists would notice a blend of 20% (about 360 mg/L).",
+      "Among customers, that's likely to be 4% to 62%.",
+      "This blend wasn't tasted, so more may notice. At the next one up, 25%, it was 3 of 5.",
+    ]
+    expect tab.count(css(".people span")) == 5 and tab.count(css(".notices")) == 1
+    expect tab.texts(css(".stats dd:first-of-type")) == ["5%", "25%", "1", "1"]
+  })
+}
+
+test "any blend can be checked, by typing or sliding" with test_tabs {
+  play(() => {
+    room = closed()
+    tab = room.panel[0].open_tab("/sessions/{room.id}")
+    for (typed, headline) in [("4.9", "0%"), ("24.9", "20%"), ("25", "60%"), ("50", "80%")] {
+      tab.type(css(".answer input"), typed)
+      expect tab.texts(css(".headline")) == [headline]
+    }
+
+    expect tab.count(css(".caveat")) == 0 and tab.count(css(".untested")) == 0
+    tab.type(css(".answer input"), "90")
+    expect tab.texts(css(".headline")) == ["At least 80%"] and tab.is_visible("Not tasted")
+    expect tab.is_visible("That's stronger than any blend that was tasted, so more may notice.")
+
+    tab.type("Slide to a blend", "300")
+    expect tab.is_visible("3 of 5 panelists would notice a blend of 30% (about 440 mg/L).")
+    tab.click("Back to the proposed 20%")
+    expect tab.texts(css(".headline")) == ["20%"]
+  })
+}
+
+test "a session in which nobody finished has no chart, and one where nobody noticed says so"
+    with test_tabs {
+  play(() => {
+    (room, marks) = (opened(["ann"]), each("+++", "+++-"))
+    room.taste(0, marks)
+    room.close()
+    tab = room.tess.open_tab("/sessions/{room.id}")
+    if marks == "+++" {
+      expect tab.is_visible("Nobody finished this session, so there's nothing to chart.")
+    } else {
+      expect tab.texts(css(".stats dd:first-of-type")) == ["Not reached", "Not reached", "1", "0"]
+    }
+  })
+}

@@ -3,12 +3,15 @@ import icons { Icon }
 import locale
 import extra/data_table { column }
 import ../../src/account
+import ../../src/own_sessions
 import ../../src/sessions { Listing }
 import ./layout { Shell }
+import ./panelist_home { OwnSessions }
 import ./parts { StageBadge }
 
 view Home() at "/" in Shell {
   live is_technician = await Server.account.is_technician()
+  live own = await Server.own_sessions.list()
 
   <header>
     <h1>"Sessions"</h1>
@@ -16,7 +19,15 @@ view Home() at "/" in Shell {
       <a class="button primary" href="/new"><Icon name={icons.plus}/>"Plan a session"</a>
     }
   </header>
-  if @is_technician { <AllSessions/> }
+  <OwnSessions sessions={@own}/>
+  if @is_technician {
+    if not @own.is_empty() { <h2>"All sessions"</h2> }
+    <AllSessions/>
+  } else if @own.is_empty() {
+    <p class="empty">
+      "You aren't on a panel yet. When a technician adds you to one, it will appear here."
+    </p>
+  }
 }
 
 view AllSessions() {

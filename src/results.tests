@@ -49,7 +49,7 @@ test "the table has everyone's threshold and picks, keenest first" with test_tab
       "ann: 25% ✓✗✓✓",
       "ed: 25% ✗✗✓✓",
       "flo: 50% ✗✓✗✓",
-      "bo You: None found ✓✓✓✗",
+      "bo (you): None found ✓✓✓✗",
       "di: Didn't finish ✓✓––",
     ]
     expect tab.count(css(".in-run")) == 4 + 2 + 2 + 1

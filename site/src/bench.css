@@ -1,13 +1,13 @@
 .next-step { display: flex; flex-wrap: wrap; align-items: center; gap: .75rem; background: var(--tint) }
 .next-step hgroup { flex: 1 1 18rem; margin: 0 }
 
-.facts { display: grid; grid-template-columns: auto 1fr; gap: .35rem 1rem; margin: 0 }
+.facts { display: block; margin: 0 }
 .facts dt { color: var(--muted-foreground) }
-.facts dd { margin: 0; overflow-wrap: anywhere }
+.facts dd { margin: 0 0 .6rem; overflow-wrap: anywhere }
 
 /* Each blend is a glass, which is fuller the later its round. */
-.ladder { display: flex; gap: .3rem; margin: 0; padding: 0; list-style: none }
-.ladder li { flex: 1; min-width: 0; max-width: 4rem; text-align: center; font-size: .8rem }
+.ladder { display: grid; grid-template-columns: repeat(auto-fill, minmax(2.5rem, 1fr)); gap: .3rem; margin: 0; padding: 0; list-style: none }
+.ladder li { margin: 0; text-align: center; font-size: .8rem }
 .ladder li::before {
   content: "";
   display: block;

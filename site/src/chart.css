@@ -41,7 +41,7 @@
   container-type: inline-size;
 }
 
-@container (max-width: 3rem) {
+@container (max-width: 5rem) {
   .untested span { display: none }
 }
 

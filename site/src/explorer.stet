@@ -17,7 +17,7 @@ pub view Explorer(plan: Plan, panel: List<Outcome>) {
     <div class="answer">
       <label>
         "Blend to check"
-        <span class="input"><input inputmode="decimal" value={edit @chosen}/>"%"</span>
+        <span class="input"><input inputmode="decimal" value={edit @chosen}/><span>"%"</span></span>
       </label>
       <Answer plan={plan} steps={@steps} chosen={@chosen} share={@share}/>
       if @chosen != plan.proposed {

@@ -16,7 +16,7 @@ view Home() at "/" in Shell {
   <header>
     <h1>"Sessions"</h1>
     if @is_technician {
-      <a class="button primary" href="/new"><Icon name={icons.plus}/>"Plan a session"</a>
+      <a class="button primary" href="/sessions/new"><Icon name={icons.plus}/>"Plan a session"</a>
     }
   </header>
   <OwnSessions sessions={@own}/>

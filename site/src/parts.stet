@@ -1,5 +1,5 @@
 // Small views that several screens draw.
-import extra/data_table { Column }
+import extra/data_table { Column, Query }
 import ../../share/blend { Blend }
 import ../../share/plan { Stage }
 import ../../share/threshold { Outcome }
@@ -17,6 +17,9 @@ pub fn outcome_label(outcome: Outcome) -> Text {
     :unfinished => "Didn't finish"
   }
 }
+
+// A panel is read all at once, and printed, so its table has just one page.
+pub const whole_panel = Query { page_size: 1000 }
 
 // A table's columns for a ladder's rounds. Each one's field is its position on the ladder.
 pub fn round_columns(ladder: [Blend]) -> List<Column> {

@@ -14,7 +14,7 @@ table Preset | label: Str       | ladder: Ladder {
   faint      | "Faint blends"   | [1, 2, 4, 8, 16]
 }
 
-view NewSession() at "/new" in Shell {
+view NewSession() at "/sessions/new" in Shell {
   var today = locale.local_date(Clock.now())
   var draft = Draft<Plan>.blank().preset((edit plan) => {
     if @today is some(day) { plan.day.set(day) }
@@ -121,8 +121,9 @@ view LadderFields(edit ladder: Draft<Ladder>) {
         "Remove the last"
       </button>
       <div class="row end">
+        <small class="muted">"Start from"</small>
         for preset in Preset.all {
-          <button type="button" class="ghost small" on.click={@ladder.set(preset.ladder)}>
+          <button type="button" class="small" on.click={@ladder.set(preset.ladder)}>
             {preset.label}
           </button>
         }

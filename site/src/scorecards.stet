@@ -4,7 +4,7 @@ import extra/data_table { column }
 import ../../share/blend { Blend }
 import ../../share/noticing
 import ../../src/results { Results, Scorecard }
-import ./parts { outcome_label, round_columns, round_in }
+import ./parts { outcome_label, round_columns, round_in, whole_panel }
 
 // `rank` sorts the keenest tasters first.
 data Line { tray: Int, name: Text, rank: Int, card: Scorecard }
@@ -22,11 +22,18 @@ fn line_for(card: Scorecard) -> Line {
 }
 
 pub view Scorecards(results: Results) {
+  var query = whole_panel
   live ladder = results.plan.ladder
   live lines = results.scorecards.map(line_for)
   live columns = [column("name", "Panelist"), column("rank", "Threshold")] + round_columns(@ladder)
-  live table =
-    data_table.table(@lines, line => "{line.tray}", @columns, default_sort: "rank", is_paged: false)
+  live table = data_table.table(
+    @lines,
+    line => "{line.tray}",
+    @columns,
+    @query,
+    default_sort: "rank",
+    on.query: @query = value,
+  )
 
   <section class="scorecards stack">
     <hgroup>
@@ -43,7 +50,7 @@ pub view Scorecards(results: Results) {
           <strong class="outcome">{outcome_label(line.card.outcome)}</strong>
         } else {
           {line.name}
-          if line.card.is_yours { " " <span class="badge primary">"You"</span> }
+          if line.card.is_yours { <span class="muted">" (you)"</span> }
         }
       }
     </data_table.Table>

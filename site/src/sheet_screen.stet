@@ -10,7 +10,7 @@ import ../../share/plan { Plan }
 import ../../share/threshold { Cup }
 import ../../src/sheet { Tray }
 import ./layout { Shell }
-import ./parts { round_columns, round_in }
+import ./parts { round_columns, round_in, whole_panel }
 
 view SheetScreen(id: Text) at "/sessions/{id}/sheet" in Shell {
   live sheet = await Server.sheet.of(id)
@@ -77,17 +77,20 @@ view Recipes(plan: Plan) {
     column("solids", "TDS (mg/L)", sortable: false, hidden: plan.solids_in(plan.proposed) is none),
   ]
 
-  live table = data_table.table(@recipes, row => "{row.round}", @columns, is_paged: false)
+  live table = data_table.table(@recipes, row => "{row.round}", @columns)
 
   <section class="recipes stack">
     <hgroup><h2>"1. Mix the blends"</h2><p>"Each row makes one litre."</p></hgroup>
-    <data_table.Table table={@table} label="Blends to mix"/>
+    <data_table.Table table={@table} label="Blends to mix" style.max-width="46rem"/>
   </section>
 }
 
 view Trays(plan: Plan, trays: List<Tray>) {
-  live columns = [column("number", "Tray"), column("name", "Panelist")] + round_columns(plan.ladder)
-  live table = data_table.table(trays, tray => "{tray.number}", @columns, is_paged: false)
+  var query = whole_panel
+  live columns =
+    [column("number", "Tray", width: 64), column("name", "Panelist")] + round_columns(plan.ladder)
+  live table =
+    data_table.table(trays, tray => "{tray.number}", @columns, @query, on.query: @query = value)
 
   <section class="trays stack">
     <hgroup>

@@ -10,19 +10,20 @@ pub fn steps(ladder: [Blend], panel: [Outcome]) -> List<Step> {
   ladder.map(rung => Step { blend: rung, share: noticing.share_at(panel, rung) })
 }
 
-// Each of these divides into five whole steps.
-const axis_ends: List<Blend> = [5, 10, 20, 25, 30, 40, 50, 60, 75, 100]
+// The horizontal axis, which has a tick at each multiple of `gap`.
+pub type Axis { gap: Blend, pub readonly end: Percent }
 
-pub type Axis { pub readonly end: Blend }
+const gaps: List<Blend> = [1, 2, 5, 10]
 
 pub fn Axis.reaching(strongest: Percent) -> Axis {
-  Axis { end: axis_ends.first_where(end => end >= strongest) else 100 }
+  gap = gaps.first_where(it => it * 6 >= strongest) else 20
+  Axis { gap, end: gap * max(1, strongest.units.ceil_div(gap.units)) }
 }
 
-pub fn Axis.x(self, blend: Percent) -> F64 { F64(blend.units * 1000 / @end.units) / 10.0 }
+pub fn Axis.x(self, blend: Percent) -> F64 { F64(blend.units) * 100.0 / F64(@end.units) }
 
 pub fn Axis.ticks(self) -> List<Percent> {
-  List.filled_by(6, i => Percent.units(@end.units * i / 5))
+  List.filled_by(@end.units / @gap.units + 1, i => @gap * i)
 }
 
 pub data Corner { x: F64, y: F64 }
@@ -46,5 +47,5 @@ pub fn points(corners: [Corner]) -> Text {
   corners.map(corner => "{corner.x.to_fixed(1)},{corner.y.to_fixed(0)}").join(" ")
 }
 
-expect Axis.reaching(50).end == 50 and Axis.reaching(50.1).end == 60 and Axis.reaching(0.2).end == 5
-expect Axis.reaching(16).ticks() == [0, 4, 8, 12, 16, 20]
+expect Axis.reaching(50).end == 50 and Axis.reaching(50.1).end == 60 and Axis.reaching(0.2).end == 1
+expect Axis.reaching(16).ticks() == [0, 5, 10, 15, 20] and Axis.reaching(99).end == 100

@@ -4,12 +4,14 @@ import server/scenarios { anonymous }
 import server/two_worlds
 import ../share/plan { Plan }
 import ./account { joined, signed_in }
-import ./helpers { sample_plan, setup_of }
+import ./helpers { opened, prepared, sample_plan, setup_of, wrong_cup }
 import ./main { play }
 import ./people { invited }
 import ./sessions
 import ./panel
 import ./tasting
+import ./sheet
+import ./overview
 
 // This fails if a user can see or change what's another's, or use what's only for staff. It finds
 // each export by itself, including any that's added later.
@@ -22,9 +24,8 @@ test "each route keeps users apart" with scenarios {
 }
 
 // The test above lets a `:shared` route send anything. This one plays a scene twice, changing only
-// a secret, and fails if any route then sends an outsider something different. Copy it for each
-// thing that your app hides, such as a private title or a bid.
-test "only staff can tell what a member's email address is" with scenarios {
+// a secret, and fails if any route then sends an outsider something different. So do the next two.
+test "only technicians can tell what someone's email address is" with scenarios {
   set_time_limit(5m)
   two_worlds.run(play, worlds => {
     (admin, (bo, _)) = (signed_in("admin"), invited("bo"))
@@ -34,6 +35,63 @@ test "only staff can tell what a member's email address is" with scenarios {
       () => admin.post_call(Server.people.invite("Ann", "ann@example.com", :panelist)),
       () => admin.post_call(Server.people.invite("Ann", "amy@example.com", :panelist)),
     )
+  })
+}
+
+// Tom is a technician, but here he's on the panel. Tim is one who has no part in the session.
+test "until it's closed, only a session's crew can tell which cups are correct" with scenarios {
+  set_time_limit(5m)
+  two_worlds.run(play, except: ["POST /_calls/sessions/join_crew"], worlds => {
+    room = prepared(["ann"])
+    ((tom, tom_id), (tim, _)) = (invited("tom", :technician), invited("tim", :technician))
+    room.tess.send(Server.panel.add(room.id, [tom_id]))
+
+    // Both worlds reshuffle once, so their sheets have the same version but not the same cups.
+    seen = room.seen()
+    _ = worlds.secretly_either(
+      owner: room.tess,
+      outsiders: [copy room.panel[0], copy tom, tim, anonymous()],
+      () => room.tess.post_call(Server.sheet.reshuffle(seen)),
+      () => {
+        _ = room.tess.post_call(Server.panel.add(room.id, [copy room.ids[0]]))
+        room.tess.post_call(Server.sheet.reshuffle(seen))
+      },
+    )
+
+    room.tess.send(Server.sessions.open(room.seen()))
+    for round in 0..4 { room.panel[0].send(Server.tasting.pick(room.id, round, :a)) }
+    tom.send(Server.tasting.pick(room.id, 0, :b))
+  })
+}
+
+test "until it's closed, nobody can tell which cup someone else picked" with scenarios {
+  set_time_limit(5m)
+  two_worlds.run(play, except: ["POST /_calls/sessions/close"], worlds => {
+    room = opened(["ann", "bo"])
+    (ann, odd_cup) = (copy room.panel[0], room.trays()[0].odd_cups[3])
+    room.taste(0, "+++")
+    _ = worlds.secretly_either(
+      owner: ann,
+      outsiders: [copy room.panel[1], copy room.tess, signed_in("admin"), anonymous()],
+      () => ann.post_call(Server.tasting.pick(room.id, 3, odd_cup)),
+      () => ann.post_call(Server.tasting.pick(room.id, 3, wrong_cup(odd_cup))),
+    )
+
+    room.taste(1, "++++")
+  })
+}
+
+test "a technician who is demoted loses the sheet, and still can't be on that panel"
+    with scenarios {
+  play(() => {
+    room = prepared(["ann"])
+    (tom, tom_id) = invited("tom", :technician)
+    tom.send(Server.sessions.join_crew(room.id))
+    signed_in("admin").send(Server.people.set_role(tom_id, :panelist))
+    expect tom.send(Server.sheet.of(room.id)) fails e and e.kind is :forbidden
+    expect tom.send(Server.overview.of(room.id)) fails e and e.kind is :not_found
+    expect room.tess.send(Server.panel.add(room.id, [tom_id])) fails e
+      and e.message.contains("runs this session")
   })
 }
 

@@ -141,6 +141,27 @@ test "when last picks race with the close, the results have just those that were
   })
 }
 
+test "the results can be downloaded for a spreadsheet" with test_tabs {
+  play(() => {
+    room = closed()
+    tab = room.tess.open_tab("/sessions/{room.id}")
+    tab.click("Download CSV")
+    file = copy tab.downloads()[0]
+    rows = file.text().lines().map(line => line.split(',').list().map(cell => Text(cell)))
+    expect file.name == "tasting-2027-03-01.csv" and rows.size == 7
+    expect rows[0][1..7].join("|")
+      == "Panelist|Threshold|Odd cup at 5%|Pick at 5%|Odd cup at 12.5%|Pick at 12.5%"
+    expect rows[1..].map(row => row[2])
+      == ["25%", "None found", "5%", "Didn't finish", "25%", "50%"]
+
+    // Ann was right in the first round and wrong in the second. Di stopped after two.
+    odd_cups = copy results_for(room.tess, room.id).scorecards[0].odd_cups
+    expect rows[1][..7].join(" ")
+      == "1 ann 25% {odd_cups[0].letter} {odd_cups[0].letter} {odd_cups[1].letter} {wrong_cup(odd_cups[1]).letter}"
+    expect rows[4][8] == "" and rows[4][10] == ""
+  })
+}
+
 // ## The chart
 // In `closed()`, five people finish. Their thresholds are 5, 25, 25 and 50%, and one has none.
 

@@ -1,10 +1,12 @@
 // The table of everyone's picks and thresholds.
 import fields
+import icons { Icon }
 import extra/data_table { column }
 import ../../share/blend { Blend }
 import ../../share/noticing
 import ../../src/results { Results, Scorecard }
 import ./parts { outcome_label, round_columns, round_in, whole_panel }
+import ./spreadsheet
 
 // `rank` sorts the keenest tasters first.
 data Line { tray: Int, name: Text, rank: Int, card: Scorecard }
@@ -36,12 +38,17 @@ pub view Scorecards(results: Results) {
   )
 
   <section class="scorecards stack">
-    <hgroup>
-      <h2>"Everyone's picks"</h2>
-      <p>
-        "The filled picks are each person's unbroken run up to the strongest blend. After a miss, the odd cup is in brackets."
-      </p>
-    </hgroup>
+    <header>
+      <hgroup>
+        <h2>"Everyone's picks"</h2>
+        <p>
+          "The filled picks are each person's unbroken run up to the strongest blend. After a miss, the odd cup is in brackets."
+        </p>
+      </hgroup>
+      <button class="screen-only" on.click={Files.download(spreadsheet.file_for(results))}>
+        <Icon name={icons.download}/>"Download CSV"
+      </button>
+    </header>
     <data_table.Table table={@table} label="Everyone's picks" cards={false} class="pin-first">
       view cell(line, field) {
         if round_in(field) is some(round) {

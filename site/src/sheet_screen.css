@@ -17,7 +17,3 @@
   color: var(--primary-foreground);
   font-weight: 700;
 }
-
-@media print {
-  .screen-only { display: none }
-}

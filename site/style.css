@@ -9,6 +9,7 @@
   --tint: color-mix(in oklab, var(--primary) 6%, var(--background));
 }
 
+.plain-screen { padding: 2rem 1rem }
 .short-form { max-width: 28rem }
 
 .sign-in { width: 100%; max-width: 24rem; margin-inline: auto }

@@ -1,5 +1,5 @@
 // Joining, signing in, and a user's own account.
-import calls
+import calls { Edit }
 import server/backend { Password, Session, User }
 import ../share/joining { anyone_may_join }
 import ./account_mail
@@ -14,7 +14,15 @@ pub fn names_of(db: State, user_ids: [Text]) -> Text {
   user_ids.map(id => name_of(db, id)).join(", ")
 }
 
-export query my_name(user: User, db: State) -> Text { name_of(db, user.id) }
+export query my_name(user: User, db: State) -> UserName {
+  db.names.get(user.id) else fail calls.not_found()
+}
+
+export mutation rename(user: User, edit db: State, name: Edit<UserName>) -> UserName {
+  new_name = name.over(db.names.get(user.id) else fail calls.not_found())
+  db.names.put(user.id, new_name)
+  new_name
+}
 
 export query is_technician(user: User) -> Bool { user.role >= Role.technician.rank() }
 export query is_admin(user: User) -> Bool { user.role >= Role.admin.rank() }

@@ -9,7 +9,7 @@ view ForgotPassword() at "/forgot-password" in Plain {
   <title>"Forgot your password?"</title>
   <h1>"Forgot your password?"</h1>
   <form
-    class="card"
+    class="card short-form"
     on.submit={
       @is_sent = false
       await Server.reset.send_link(form)
@@ -36,10 +36,12 @@ view ChoosePassword() at "/reset" in Plain {
   if @is_set and router.fragment().is_empty() {
     <p role="status">"Your password has been set."</p>
     // Someone else may be signed in on this browser.
-    <button class="primary" autofocus on.click={Server.sign_out("/")}>"Sign in with it"</button>
+    <button class="primary short-form" autofocus on.click={Server.sign_out("/")}>
+      "Sign in with it"
+    </button>
   } else {
     <form
-      class="card"
+      class="card short-form"
       on.submit={
         await Server.reset.set_password(router.fragment(), form)
         @is_set = true

@@ -3,6 +3,7 @@ import icons { Icon }
 import ../../share/plan { Stage }
 import ../../share/threshold { Cup }
 import ../../src/tasting { OwnTray }
+import ./glass { Glass }
 
 pub view TastingBody(id: Text, stage: Stage, tray: OwnTray) {
   <div class="card tasting" tabindex="-1">
@@ -66,7 +67,7 @@ view Round(id: Text, round: Int, rounds: Int) {
           aria-pressed={@chosen == cup}
           on.click={@chosen = cup}
         >
-          <Glass/>
+          <Glass is_marked={@chosen == cup}/>
           {cup.letter}
         </button>
       }
@@ -76,15 +77,4 @@ view Round(id: Text, round: Int, rounds: Int) {
     </button>
     <small class="muted">"You can't change a pick once it's locked in."</small>
   </form>
-}
-
-view Glass() {
-  <svg viewBox="0 0 60 72" aria-hidden="true">
-    <path
-      class="water"
-      d="M8.2 24 Q19 19 30 24 T51.8 24 L46.5 65 Q46 69 42 69 H18 Q14 69 13.5 65 Z"
-    />
-    <path class="rim" d="M5.5 3 H54.5 L46.5 65 Q46 69 42 69 H18 Q14 69 13.5 65 Z"/>
-    <path class="shine" d="M17 33 L20 58"/>
-  </svg>
 }

@@ -94,3 +94,15 @@ test "a deleted session is gone for its panel too" {
     expect ann.send(Server.overview.of(id)) fails e and e.kind is :not_found
   })
 }
+
+test "someone can be given a tray before they accept, and it keeps their name if they never do" {
+  play(() => {
+    (tess, _) = invited("tess", :technician)
+    id = planned(tess)
+    tess.send(Server.people.invite("Zoe", "zoe@example.com", :panelist))
+    zoe = tess.send(Server.panel.candidates(id)).first_where(it => it.name == "Zoe") else never
+    tess.send(Server.panel.add(id, [copy zoe.id]))
+    tess.send(Server.people.withdraw(zoe.id))
+    expect bench_of(tess, id).tasters.map(it => it.name) == ["Zoe"]
+  })
+}

@@ -16,8 +16,12 @@ test "the sheet says how to mix each blend, and which cup it goes in" with test_
     tab.click("Pouring sheet")
     expect tab.texts(css(".recipes th"))
       == ["Round", "Blend", "Leederville bore (mL)", "Mundaring Weir (mL)", "TDS (mg/L)"]
-    expect tab.texts(css(".recipes td")).chunks(5).map(row => row.join(" "))
-      == ["1 5% 50 950 240", "2 12.5% 125 875 300", "3 25% 250 750 400", "4 50% 500 500 600"]
+    expect tab.texts(css(".recipes td")).chunks(5).map(row => row.join(" ")) == [
+      "Round 1 5% 50 950 240",
+      "Round 2 12.5% 125 875 300",
+      "Round 3 25% 250 750 400",
+      "Round 4 50% 500 500 600",
+    ]
     expect tab.texts(css(".trays th"))
       == ["Tray", "Panelist", "1 · 5%", "2 · 12.5%", "3 · 25%", "4 · 50%"]
     expect tab.texts(css(".trays .odd"))

@@ -13,15 +13,15 @@
 .gridline span { right: calc(100% + .6rem); translate: 0 -50% }
 .tick { top: calc(100% + .5rem); translate: -50% }
 
-.band { fill: var(--primary); opacity: .14 }
-.line { fill: none; stroke: var(--primary); stroke-width: 3; stroke-linejoin: round; vector-effect: non-scaling-stroke }
+.band { fill: var(--primary-text); opacity: .14 }
+.line { fill: none; stroke: var(--primary-text); stroke-width: 3; stroke-linejoin: round; vector-effect: non-scaling-stroke }
 
 .dot {
   width: .7rem;
   height: .7rem;
   border: 2px solid var(--card);
   border-radius: 50%;
-  background: var(--primary);
+  background: var(--primary-text);
   box-sizing: content-box;
   translate: -50% 50%;
 }
@@ -47,6 +47,6 @@
 
 .legend { display: flex; flex-wrap: wrap; gap: .25rem 1.25rem; margin: 0; padding: 0; list-style: none }
 .legend li { display: flex; align-items: center; gap: .45rem; margin: 0; color: var(--muted-foreground); font-size: .85rem }
-.legend span { width: 1.25rem; background: var(--primary); print-color-adjust: exact }
+.legend span { width: 1.25rem; background: var(--primary-text); print-color-adjust: exact }
 .line-key { height: 3px }
 .band-key { height: .8rem; opacity: .2 }

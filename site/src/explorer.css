@@ -39,7 +39,6 @@
 input[type=range] {
   width: calc(100% - var(--plot-start) - var(--plot-end) + 1rem);
   margin-left: calc(var(--plot-start) - .5rem);
-  --primary: var(--mineral);
 }
 
 /* The chart goes first on a phone, so that the slider stays put as the words below it change. */

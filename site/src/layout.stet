@@ -20,7 +20,7 @@ view Layout(children: view()) {
 }
 
 // Goes around the screens that a visitor can see.
-pub view Plain(children: view()) in Layout { <main class="flow">children()</main> }
+pub view Plain(children: view()) in Layout { <main class="flow plain-screen">children()</main> }
 
 // Goes around the screens that need an account.
 pub view Shell(children: view()) in Layout {

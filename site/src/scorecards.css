@@ -1,7 +1,7 @@
 .mark {
   display: inline-block;
-  min-width: 4.25rem;
-  padding: .15rem .5rem;
+  min-width: 3.5rem;
+  padding: .15rem 0;
   border-radius: 1rem;
   color: var(--muted-foreground);
   text-align: center;

@@ -17,3 +17,8 @@
   color: var(--primary-foreground);
   font-weight: 700;
 }
+
+/* On paper only the blend's cup is drawn, so that the longest ladder fits across the page. */
+@media print {
+  .cups span:not(.odd) { display: none }
+}

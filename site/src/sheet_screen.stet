@@ -51,7 +51,7 @@ view SheetScreen(id: Text) at "/sessions/{id}/sheet" in Shell {
   <Trays plan={@setup.plan} trays={@sheet.trays}/>
 }
 
-data Recipe { round: Int, blend: Text, new_source: Int, usual_water: Int, solids: Int? }
+data Recipe { round: Text, blend: Text, new_source: Int, usual_water: Int, solids: Int? }
 
 Recipe is fields.Fields
 
@@ -59,7 +59,7 @@ Recipe is fields.Fields
 fn recipe(plan: Plan, round: Int) -> Recipe {
   rung = plan.ladder[round]
   Recipe {
-    round: round + 1,
+    round: "Round {round + 1}",
     blend: blend.label(rung),
     new_source: rung.units,
     usual_water: 1000 - rung.units,
@@ -77,7 +77,7 @@ view Recipes(plan: Plan) {
     column("solids", "TDS (mg/L)", sortable: false, hidden: plan.solids_in(plan.proposed) is none),
   ]
 
-  live table = data_table.table(@recipes, row => "{row.round}", @columns)
+  live table = data_table.table(@recipes, row => row.round, @columns)
 
   <section class="recipes stack">
     <hgroup><h2>"1. Mix the blends"</h2><p>"Each row makes one litre."</p></hgroup>

@@ -1,10 +1,10 @@
-import calls { Seen }
+import calls { Edit, Seen }
 import server/access_test { Customer }
-import server/scenarios { anonymous }
+import server/scenarios { TestClient, anonymous }
 import server/two_worlds
 import ../share/plan { Plan }
 import ./account { joined, signed_in }
-import ./helpers { opened, prepared, sample_plan, setup_of, wrong_cup }
+import ./helpers { Room, opened, prepared, sample_plan, setup_of, wrong_cup }
 import ./main { play }
 import ./people { invited }
 import ./sessions
@@ -28,13 +28,17 @@ test "each route keeps users apart" with scenarios {
 test "only technicians can tell what someone's email address is" with scenarios {
   set_time_limit(5m)
   two_worlds.run(play, worlds => {
-    (admin, (bo, _)) = (signed_in("admin"), invited("bo"))
+    (admin, room) = (signed_in("admin"), prepared(["bo"]))
+    bo = copy room.panel[0]
     _ = worlds.secretly_either(
       owner: admin,
       outsiders: [bo, anonymous()],
       () => admin.post_call(Server.people.invite("Ann", "ann@example.com", :panelist)),
       () => admin.post_call(Server.people.invite("Ann", "amy@example.com", :panelist)),
     )
+
+    try_running(bo, room)
+    _ = bo.post_call(Server.tasting.pick(room.id, 0, :a))
   })
 }
 
@@ -61,6 +65,7 @@ test "until it's closed, only a session's crew can tell which cups are correct" 
     room.tess.send(Server.sessions.open(room.seen()))
     for round in 0..4 { room.panel[0].send(Server.tasting.pick(room.id, round, :a)) }
     tom.send(Server.tasting.pick(room.id, 0, :b))
+    for outsider in [copy room.panel[0], tom, tim] { try_running(outsider, room) }
   })
 }
 
@@ -78,6 +83,7 @@ test "until it's closed, nobody can tell which cup someone else picked" with sce
     )
 
     room.taste(1, "++++")
+    _ = room.panel[1].post_call(Server.account.rename(Edit.of("bo", "Bo")))
   })
 }
 
@@ -93,6 +99,23 @@ test "a technician who is demoted loses the sheet, and still can't be on that pa
     expect room.tess.send(Server.panel.add(room.id, [tom_id])) fails e
       and e.message.contains("runs this session")
   })
+}
+
+// Sends the calls that two_worlds can't make up by itself, so that their replies are compared too.
+fn try_running(outsider: TestClient, room: Room) {
+  seen = room.seen()
+  _ = outsider.post_call(Server.sessions.create(sample_plan()))
+  _ = outsider.post_call(
+    Server.sessions.change_plan(room.id, Edit.of(sample_plan(), sample_plan()))
+  )
+  for call in [
+    Server.sessions.open(seen),
+    Server.sessions.close(seen),
+    Server.sessions.delete(seen),
+    Server.sheet.reshuffle(seen),
+  ] {
+    _ = outsider.post_call(call)
+  }
 }
 
 // List what a lower role may use after `except`, so that a route that's added later is refused too.

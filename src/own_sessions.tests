@@ -3,7 +3,7 @@ import time
 import server/scenarios { wait }
 import ../share/plan { Plan }
 import ./account { join_by_form }
-import ./helpers { closed, opened, sample_plan }
+import ./helpers { Room, closed, opened, sample_plan }
 import ./main { play }
 import ./panel
 import ./sessions
@@ -46,5 +46,21 @@ test "a panelist's first screen leads to the open session, and then has their th
     wait(15s)
     expect tab.texts(css(".current h2")) == ["Postponed"]
     expect tab.texts(css(".past a")) == ["Bore blend"] and tab.texts(css(".past strong")) == ["25%"]
+  })
+}
+
+test "a panelist's thresholds are listed with the latest first" with test_tabs {
+  play(() => {
+    first = closed()
+    earlier = Plan { ..sample_plan(), title: "Earlier", day: time.Date.of(2026, 6, 1) else never }
+    second = Room { ..first, id: first.tess.send(Server.sessions.create(earlier)) }
+    second.tess.send(Server.panel.add(second.id, second.ids))
+    second.tess.send(Server.sessions.open(second.seen()))
+    second.taste(0, "+++-")
+    second.close()
+
+    tab = first.panel[0].open_tab("/")
+    expect tab.texts(css(".past a")) == ["Bore blend", "Earlier"]
+    expect tab.texts(css(".past strong")) == ["25%", "None found"]
   })
 }

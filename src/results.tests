@@ -174,6 +174,11 @@ test "the chart climbs at each threshold, and starts at the proposed blend" with
     expect tab.attribute(css(".band"), "points")
       == "0.0,57 10.0,57 10.0,38 25.0,38 25.0,38 50.0,38 50.0,12 100.0,12 100.0,4 "
         + "100.0,62 100.0,77 50.0,77 50.0,96 25.0,96 25.0,96 10.0,96 10.0,100 0.0,100"
+    for (x, y) in [(10, 20), (25, 20), (50, 60), (100, 80)] {
+      expect tab.count(css(".dot[style='left: {x}%; bottom: {y}%;']")) == 1
+    }
+
+    expect tab.attribute(css(".cursor .dot"), "style") == "bottom: 20%;"
     expect tab.texts(css(".tick")) == ["0%", "10%", "20%", "30%", "40%", "50%"]
     expect tab.attribute(css(".cursor"), "style") == "left: 40%;"
     expect tab.texts(css(".answer p")) == [
@@ -220,5 +225,16 @@ test "a session in which nobody finished has no chart, and one where nobody noti
     } else {
       expect tab.texts(css(".stats dd:first-of-type")) == ["Not reached", "Not reached", "1", "0"]
     }
+  })
+}
+
+test "exactly half of the panel counts as half" with test_tabs {
+  play(() => {
+    room = opened(["ann", "bo"])
+    room.taste(0, "-+++")
+    room.taste(1, "---+")
+    room.close()
+    tab = room.tess.open_tab("/sessions/{room.id}")
+    expect tab.texts(css(".stats dd:first-of-type")) == ["12.5%", "12.5%", "0", "0"]
   })
 }

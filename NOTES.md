@@ -7,7 +7,7 @@
   strongest and gets it wrong does count, as a person who wouldn't notice.
 - **What is the share between two blends that were tasted?** Here it's the share whose threshold is
   at or below the proposed blend, so the chart is a staircase, and nothing is interpolated. The
-  screen also says what the next stronger blend got, and says so when a blend is beyond the ladder.
+  screen warns if more noticed the next stronger blend, or if a blend is beyond the ladder.
 - **Should lucky guesses be corrected for?** One guess in three is right. The brief's rule makes no
   correction, so neither does the app, and the results say so.
 
@@ -38,3 +38,19 @@ What's worked out:
 - Someone who missed the strongest blend has no threshold.
 - A person would notice a blend if it's at least as strong as their threshold.
 - A stronger blend is never shown as noticed by fewer people than a weaker one.
+
+## Other rules that a user would notice
+- Anyone can create an account, but sees nothing until a technician puts them on a panel.
+- A blend is the percentage of new source, from 0.1 to 100, to one decimal place. A ladder has 2 to
+  10 of them.
+- A session's date is only a label. It opens and closes when a technician says so, and needs at
+  least one panelist to open.
+- A panelist isn't told the blends' strengths, or whether a pick was right, until the close.
+- A latecomer can be added to an open session. Someone who hasn't picked yet can be taken off, and
+  their tray's number isn't used again.
+- Reshuffling the cups or changing the ladder makes a new version of the pouring sheet.
+- All of a plan but its ladder can be corrected until the session is closed.
+- A session can be deleted until someone has picked a cup, or it's closed.
+- A technician can be on the panel of a session that they don't run, and is only a panelist there.
+  One who is demoted loses sight of the sessions that they ran.
+- People can change their own names, and past results show the new one.

@@ -1,4 +1,4 @@
-// How technicians plan a session.
+// How technicians plan a session, and take it from one stage to the next.
 import calls { Edit, Seen }
 import fields
 import time

@@ -28,7 +28,7 @@ test "each route keeps users apart" with scenarios {
 test "only technicians can tell what someone's email address is" with scenarios {
   set_time_limit(5m)
   two_worlds.run(play, worlds => {
-    (admin, room) = (signed_in("admin"), prepared(["bo"]))
+    (admin, room) = (signed_in("admin"), opened(["bo"]))
     bo = copy room.panel[0]
     _ = worlds.secretly_either(
       owner: admin,
@@ -38,7 +38,7 @@ test "only technicians can tell what someone's email address is" with scenarios 
     )
 
     try_running(bo, room)
-    _ = bo.post_call(Server.tasting.pick(room.id, 0, :a))
+    bo.send(Server.tasting.pick(room.id, 0, :a))
   })
 }
 

@@ -12,8 +12,8 @@ import ./session_screen
 import ./sheet_screen
 import ./welcome { Welcome }
 
-// The page's settings, which an ordinary app leaves as they are.
-const config = site.Config {}
+// Every screen waits for the server, so there's nothing worth drawing ahead of time.
+const config = site.Config { render: :in_browser }
 
 // This takes a screen's place if there's no such address, or if a query that the screen awaits is
 // refused.

@@ -29,6 +29,10 @@ export query candidates(staff: Staff, id: Text) -> List<Candidate> {
 
 // Every cup is as likely as the others in every round, so no round gives another away.
 pub fn draw_odd_cups() -> OddCups {
+  // Each round has a draw of its own, of one in three, and nothing else decides its cup.
+  claim before Random.below(choices) { choices == 3 }
+  claim result.map(cup => some(Int(cup))) == Random.below.calls.map(draw => draw.result)
+
   var cups = List<Cup>()
   for _ in 0..max_rounds { cups.push(Cup.all[Random.below(Cup.all.size)]) }
   cups
@@ -36,6 +40,11 @@ pub fn draw_odd_cups() -> OddCups {
 
 // A transaction can't draw random numbers, so they're drawn here and saved by Seating.
 export mutation add(_: Staff, id: Text, people: List<Text>) -> After<Seating, ()> {
+  // Each tray has a draw of its own.
+  claim if succeeds {
+    result.value.newcomers.map(it => some(it.1)) == draw_odd_cups.calls.map(draw => draw.result)
+  }
+
   After(Seating { id, newcomers: people.map(person => (copy person, draw_odd_cups())) })
 }
 

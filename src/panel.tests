@@ -106,3 +106,20 @@ test "someone can be given a tray before they accept, and it keeps their name if
     expect bench_of(tess, id).tasters.map(it => it.name) == ["Zoe"]
   })
 }
+
+test "whatever two rounds held, a guess at a third is right one time in three" {
+  trays = List.filled_by(2700, _ => draw_odd_cups())
+  for third in 0..max_rounds {
+    for second in 0..third {
+      for first in 0..second {
+        var counts = [0; 27]
+        for cups in trays {
+          counts[9 * Int(cups[first]) + 3 * Int(cups[second]) + Int(cups[third])] += 1
+        }
+
+        // Fair draws give each pattern 100 times, give or take 10.
+        expect counts.all(count => 45 <= count <= 160)
+      }
+    }
+  }
+}

@@ -28,6 +28,11 @@ export query of(staff: Staff, db: State, id: Text) -> Sheet {
 
 // Draws every tray's cups again, for when a panelist may have seen the sheet.
 export mutation reshuffle(_: Staff, seen: Seen<Setup>) -> After<Reshuffle, ()> {
+  // Each tray has a draw of its own.
+  claim if succeeds {
+    result.value.draws.map(it => some(it)) == panel.draw_odd_cups.calls.map(draw => draw.result)
+  }
+
   trays = database.state().seats.count_under(seen.value.id)
   After(Reshuffle { seen, draws: List.filled_by(trays, _ => panel.draw_odd_cups()) })
 }

@@ -38,6 +38,30 @@ test "trays differ from one another, and use every cup" {
   })
 }
 
+// This follows the draws all the way to the sheet, which their claims don't.
+test "no tray repeats another, whether it's a newcomer's or has been reshuffled" {
+  play(() => {
+    (room, is_reshuffled) = (prepared(["ann", "bo", "cy"]), each(false, true))
+    longest = Plan { ..sample_plan(), ladder: [1, 2, 3, 4, 5, 6, 7, 8, 9, 10] }
+    _ = room.tess.send(Server.sessions.change_plan(room.id, Edit.of(sample_plan(), longest)))
+    var trays = List<List<Cup>>()
+    for _ in 0..20 {
+      if is_reshuffled {
+        room.tess.send(Server.sheet.reshuffle(room.seen()))
+      } else {
+        for person in room.ids { room.tess.send(Server.panel.remove(room.id, person)) }
+        room.tess.send(Server.panel.add(room.id, room.ids))
+      }
+
+      trays.append(room.trays().map(tray => tray.odd_cups))
+    }
+
+    // There are 59,049 possible trays, so a pair of these 60 might match by chance.
+    expect Set.of(trays).size >= 57
+    for round in 0..10 { expect Set.of(trays.map(cups => cups[round])).size == 3 }
+  })
+}
+
 test "poured trays stay right when the panel changes, or the server restarts" {
   play(() => {
     room = prepared(["ann", "bo"])

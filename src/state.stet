@@ -7,6 +7,7 @@ import server/store
 import ../share/blend { max_rounds }
 import ../share/plan { Plan, Stage }
 import ../share/threshold { Cup }
+import ./invariants
 import ./roles { Role }
 import ./rules
 
@@ -144,5 +145,24 @@ pub State is saved_state.Stored {
       rules.picks_are_final(before, after),
     )
     proved require kept_final
+  }
+
+  // This runs after `rules`, and a new release also runs it on all the rows that it starts with.
+  fn invariants(before: State, after: State, edit checks: saved_state.Checks) {
+    kept_cups = checks.keeps_rule(
+      "every seat has its cups, and no cups are left without a seat",
+      invariants.seats_and_cups_go_together(before, after),
+    )
+    proved require kept_cups
+
+    kept_owners = checks.keeps_rule(
+      "cups belong to their session, and a pick to its maker",
+      invariants.secrets_have_their_owners(before, after),
+    )
+    proved require kept_owners
+
+    proved require if invariants.is_sound(before) and checks.have_passed() {
+      invariants.is_sound(after)
+    }
   }
 }

@@ -1,5 +1,5 @@
 // These tests break each rule on purpose. The mutations never do, so nothing else would notice if a
-// rule were weakened or removed.
+// rule were weakened or removed. Each bad change breaks just one, so that no rule hides another.
 import ./helpers { sample_plan }
 
 // Tess runs the session "s", whose panel is Ann and Cy. Only Cy has made a pick.
@@ -14,6 +14,11 @@ fn sample_state(stage: Stage) -> State {
 fn seat(edit db: State, person: Str) {
   db.seats.put(("s", person), Seat { tray: db.seats.size() + 1 })
   pour(edit db, person, :a)
+}
+
+fn unseat(edit db: State, person: Str) {
+  db.seats.remove(("s", person))
+  db.odd_cups.remove(("s", person))
 }
 
 fn pick(edit db: State, person: Str, round: Int, cup: Cup = :a) {
@@ -78,7 +83,7 @@ test "only the technicians who run a session choose its panel and its cups, unti
   (who, stage) = (each("tess", "tom", "ann"), each(Stage.all))
   may_choose = who == "tess" and stage is not :closed
   expect is_allowed(who, stage, db => seat(edit db, "bo")) == may_choose
-  expect is_allowed(who, stage, db => db.seats.remove(("s", "ann"))) == may_choose
+  expect is_allowed(who, stage, db => unseat(edit db, "ann")) == may_choose
 }
 
 test "a tray's cups don't change once its session is open" {
@@ -96,7 +101,7 @@ test "a deleted session leaves no panel behind" {
   expect not is_allowed("tess", :preparing, db => db.sessions.remove("s"))
   expect is_allowed("tess", :preparing, db => {
     db.sessions.remove("s")
-    _ = db.seats.remove_range(:under("s"))
+    for person in ["ann", "cy"] { unseat(edit db, person) }
   })
 }
 
@@ -124,5 +129,26 @@ test "a pick is never changed or removed, and its maker stays on the panel" {
   expect is_allowed("cy", :open, db => pick(edit db, "cy", 1))
   expect not is_allowed("cy", :open, db => pick(edit db, "cy", 0, cup: :b))
   expect not is_allowed("cy", :open, db => db.picks.remove(("s", "cy", 0)))
-  expect not is_allowed("tess", :open, db => db.seats.remove(("s", "cy")))
+  expect not is_allowed("tess", :open, db => unseat(edit db, "cy"))
+}
+
+test "every seat has its cups, and no cups are left without a seat" {
+  stage = each(Stage.preparing, :open)
+  expect not is_allowed("tess", stage, db => {
+    seat(edit db, "bo")
+    db.odd_cups.remove(("s", "bo"))
+  })
+
+  expect not is_allowed("tess", stage, db => db.odd_cups.remove(("s", "ann")))
+  expect not is_allowed("tess", stage, db => pour(edit db, "bo", :a))
+  expect not is_allowed("tess", stage, db => db.seats.remove(("s", "ann")))
+}
+
+test "cups belong to their session, and a pick to its maker" {
+  expect not is_allowed("tess", :open, db => {
+    seat(edit db, "bo")
+    db.odd_cups.put(("s", "bo"), Private("bo", List.filled(max_rounds, Cup.a)))
+  })
+
+  expect not is_allowed("ann", :open, db => db.picks.put(("s", "ann", 0), Private("s", Cup.a)))
 }

@@ -3,7 +3,12 @@
 import ./state { SeatKey, State }
 
 // What the screens take for granted. It's true whenever the invariants have passed.
-pub spec fn is_sound(db: State) -> Bool { has_cups_for_each_seat(db) and has_right_owners(db) }
+pub spec fn is_sound(db: State) -> Bool {
+  has_cups_for_each_seat(db)
+    and has_right_owners(db)
+    and has_counted_trays(db)
+    and has_no_shared_trays(db)
+}
 
 pub proof fn a_new_server_is_sound() { claim is_sound(State {}) }
 
@@ -43,4 +48,63 @@ pub inline fn secrets_have_their_owners(before: State, after: State) -> Bool {
   cups_do and after.picks.all_changes(before.picks, (key, _, pick) => {
     pick is none or pick?.owner == key.1
   })
+}
+
+spec fn has_counted_trays(db: State) -> Bool {
+  every key: SeatKey {
+    if db.seats.row(key) is some(seat) {
+      db.sessions.row(key.0) is some(session) and seat.tray <= session.last_tray
+    }
+  }
+}
+
+// Every seat has a session, which counts its tray as given out. That count never goes down.
+pub inline fn trays_are_counted(before: State, after: State) -> Bool {
+  seats_are = after.seats.all_changes(before.seats, (key, _, new_seat) => {
+    seat = new_seat else return true
+    after.sessions.get(key.0) is some(session) and seat.tray <= session.last_tray
+  })
+
+  seats_are and after.sessions.all_changes(before.sessions, (id, old_session, new_session) => {
+    match (old_session, new_session) {
+      (some(was), some(now)) => now.last_tray >= was.last_tray
+      (some(_), none) => after.seats.count_under(id) == 0
+      (none, _) => true
+    }
+  })
+}
+
+pub spec fn has_no_shared_trays(db: State) -> Bool {
+  every one: SeatKey {
+    every other: SeatKey {
+      tray = db.seats.row(one)?.tray
+      if one.0 == other.0 and tray is not none and db.seats.row(other)?.tray == tray {
+        one == other
+      }
+    }
+  }
+}
+
+pub inline fn trays_are_not_shared(before: State, after: State) -> Bool {
+  // Every seat is new at a start. A proof can follow this walk, but not the loop in the closure
+  // below.
+  if before.seats.size() == 0 { return all_trays_differ(after) }
+  after.seats.all_changes(before.seats, (key, _, new_seat) => {
+    seat = new_seat else return true
+    is_only_holder(after, key, seat.tray)
+  })
+}
+
+fn all_trays_differ(db: State) -> Bool {
+  claim if result { has_no_shared_trays(db) }
+
+  db.seats.all().to_list().all(((key, seat)) => is_only_holder(db, key, seat.tray))
+}
+
+fn is_only_holder(db: State, key: SeatKey, tray: Int) -> Bool {
+  claim result == every other: SeatKey {
+    if other.0 == key.0 and db.seats.row(other)?.tray == tray { other == key }
+  }
+
+  db.seats.keys_in(:under(key.0)).all(other => other == key or db.seats.get(other)?.tray != tray)
 }

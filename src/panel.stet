@@ -7,6 +7,7 @@ import ../share/blend { max_rounds }
 import ../share/threshold { Cup }
 import ./access
 import ./account
+import ./invariants
 import ./state { database, OddCups, Seat, SeatKey, State }
 
 pub data Candidate { id: Text, name: Text, email: Text }
@@ -53,11 +54,23 @@ data Seating { id: Text, newcomers: List<(Text, OddCups)> }
 Seating is backend.Change {
   fn save(self, _: Staff, edit db: State, edit tx: Tx) {
     var session = access.session_to_run(db, tx.user_id, @id)
+    spec last_before = session.last_tray
     for (person, odd_cups) in @newcomers {
       invariant every key: SeatKey {
         (old db).odd_cups.row(key) is none
           or identical(db.odd_cups.row(key), (old db).odd_cups.row(key))
       }
+
+      invariant session.last_tray >= last_before
+      invariant every key: SeatKey {
+        identical(db.seats.row(key), (old db).seats.row(key))
+          or ((old db).seats.row(key) is none
+            and key.0 == @id
+            and db.seats.row(key) is some(seat)
+            and last_before < seat.tray <= session.last_tray)
+      }
+
+      invariant if invariants.is_sound(old db) { invariants.has_no_shared_trays(db) }
 
       // A colleague may have just added them, and poured their tray.
       if db.seats.has((@id, person)) { continue }

@@ -53,6 +53,16 @@ pub fn open_trays_are_fixed(before: State, after: State) -> Bool {
   })
 }
 
+// A number stands for cups that may already be poured. Whoever was given it later would taste
+// those, and be scored against their own. `invariants.trays_are_counted` keeps `last_tray` right.
+pub fn tray_numbers_are_never_reused(before: State, after: State) -> Bool {
+  after.seats.all_changes(before.seats, (key, old_seat, new_seat) => {
+    seat = new_seat else return true
+    if old_seat is some(was) { return seat.tray == was.tray }
+    before.sessions.get(key.0) is some(session) and seat.tray > session.last_tray
+  })
+}
+
 // This could be broken from either side: by seating one of the crew, or by a panelist joining it.
 pub fn crew_is_not_on_panel(before: State, after: State) -> Bool {
   seats_no_crew = after.seats.all_changes(before.seats, (key, _, seat) => {
@@ -62,12 +72,6 @@ pub fn crew_is_not_on_panel(before: State, after: State) -> Bool {
   seats_no_crew and after.sessions.all_changes(before.sessions, (id, old_session, new_session) => {
     (some(was), some(now)) = (old_session, new_session) else return true
     now.crew.all(member => was.crew.has(member) or not after.seats.has((id, member)))
-  })
-}
-
-pub fn deleted_sessions_leave_no_seats(before: State, after: State) -> Bool {
-  after.sessions.all_changes(before.sessions, (id, _, new_session) => {
-    new_session is not none or after.seats.count_under(id) == 0
   })
 }
 

@@ -116,17 +116,17 @@ pub State is saved_state.Stored {
     )
     proved require kept_trays
 
+    kept_numbers = tx.keeps_rule(
+      "a tray keeps its number, and a newcomer's has never been used",
+      rules.tray_numbers_are_never_reused(before, after),
+    )
+    proved require kept_numbers
+
     kept_apart = tx.keeps_rule(
       "nobody who runs a session is on its panel",
       rules.crew_is_not_on_panel(before, after),
     )
     proved require kept_apart
-
-    kept_tidy = tx.keeps_rule(
-      "a deleted session leaves no panel behind",
-      rules.deleted_sessions_leave_no_seats(before, after),
-    )
-    proved require kept_tidy
 
     kept_stages = tx.keeps_rule(
       "a session is prepared, then open, then closed, and then never changes",
@@ -145,23 +145,36 @@ pub State is saved_state.Stored {
       rules.picks_are_final(before, after),
     )
     proved require kept_final
+
+    // `invariants` guards this. Its proof rests on the rows that a change doesn't read.
+    if not tx.skips_proof {
+      proved require if invariants.is_sound(before) { invariants.has_no_shared_trays(after) }
+    }
   }
 
   // This runs after `rules`, and a new release also runs it on all the rows that it starts with.
   fn invariants(before: State, after: State, edit checks: saved_state.Checks) {
-    kept_cups = checks.keeps_rule(
-      "every seat has its cups, and no cups are left without a seat",
-      invariants.seats_and_cups_go_together(before, after),
-    )
+    has_cups = invariants.seats_and_cups_go_together(before, after)
+    kept_cups =
+      checks.keeps_rule("every seat has its cups, and no cups are left without a seat", has_cups)
     proved require kept_cups
 
-    kept_owners = checks.keeps_rule(
-      "cups belong to their session, and a pick to its maker",
-      invariants.secrets_have_their_owners(before, after),
-    )
+    has_owners = invariants.secrets_have_their_owners(before, after)
+    kept_owners =
+      checks.keeps_rule("cups belong to their session, and a pick to its maker", has_owners)
     proved require kept_owners
 
-    proved require if invariants.is_sound(before) and checks.have_passed() {
+    is_counted = invariants.trays_are_counted(before, after)
+    kept_count =
+      checks.keeps_rule("every seat has a session, which has counted its tray", is_counted)
+    proved require kept_count
+
+    is_unshared = invariants.trays_are_not_shared(before, after)
+    checks.guard_rule("no two people share a tray", is_unshared)
+
+    // So the rows are always sound. The prover doesn't get these answers from `have_passed` alone.
+    all_hold = has_cups and has_owners and is_counted and is_unshared
+    proved require if invariants.is_sound(before) and checks.have_passed() and all_hold {
       invariants.is_sound(after)
     }
   }

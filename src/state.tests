@@ -2,19 +2,24 @@
 // rule were weakened or removed. Each bad change breaks just one, so that no rule hides another.
 import ./helpers { sample_plan }
 
-// Tess runs the session "s", whose panel is Ann and Cy. Only Cy has made a pick.
+// Tess runs the session "s", where Ann has tray 1 and Cy has tray 2. Only Cy has made a pick. Di
+// had tray 3, and was taken off.
 fn sample_state(stage: Stage) -> State {
   var sample = State {}
   sample.sessions.insert("s", Session { plan: sample_plan(), stage, crew: ["tess"] })
-  for person in ["ann", "cy"] { seat(edit sample, person) }
+  for person in ["ann", "cy", "di"] { seat(edit sample, person) }
+  unseat(edit sample, "di")
   if stage is not :preparing { pick(edit sample, "cy", 0) }
   sample
 }
 
 fn seat(edit db: State, person: Str) {
-  db.seats.put(("s", person), Seat { tray: db.seats.size() + 1 })
+  change_session(edit db, it => it.last_tray += 1)
+  give_tray(edit db, person, db.sessions.get("s")?.last_tray else never)
   pour(edit db, person, :a)
 }
+
+fn give_tray(edit db: State, person: Str, tray: Int) { db.seats.put(("s", person), Seat { tray }) }
 
 fn unseat(edit db: State, person: Str) {
   db.seats.remove(("s", person))
@@ -90,6 +95,43 @@ test "a tray's cups don't change once its session is open" {
   (who, stage) = (each("tess", "tom", "ann"), each(Stage.all))
   expect is_allowed(who, stage, db => pour(edit db, "ann", :b))
     == (who == "tess" and stage is :preparing)
+}
+
+test "a tray keeps its number, and a newcomer's has never been used" {
+  (stage, tray) = (each(Stage.preparing, :open), each(0..=4))
+  expect is_allowed("tess", stage, db => {
+    change_session(edit db, it => it.last_tray = 4)
+    give_tray(edit db, "ann", tray)
+  }) == (tray == 1)
+
+  expect is_allowed("tess", stage, db => {
+    seat(edit db, "bo")
+    give_tray(edit db, "bo", tray)
+  }) == (tray == 4)
+}
+
+test "a session counts every tray that it has given out" {
+  expect not is_allowed("tess", :open, db => change_session(edit db, it => it.last_tray = 2))
+  expect not is_allowed("tess", :open, db => {
+    seat(edit db, "bo")
+    give_tray(edit db, "bo", 5)
+  })
+}
+
+test "no two people share a tray, even if they're seated together" {
+  tray = each(4, 5)
+  expect is_allowed("tess", :open, db => {
+    for person in ["bo", "ed"] { seat(edit db, person) }
+    give_tray(edit db, "ed", tray)
+  }) == (tray == 5)
+}
+
+test "a release doesn't start on rows in which two people share a tray" {
+  var stored = sample_state(:open)
+  stored.seats.put(("another session", "bo"), Seat { tray: 1 })
+  expect invariants.trays_are_not_shared(State {}, stored)
+  give_tray(edit stored, "ann", 2)
+  expect not invariants.trays_are_not_shared(State {}, stored)
 }
 
 test "nobody who runs a session is on its panel" {

@@ -53,6 +53,22 @@ pub fn open_trays_are_fixed(before: State, after: State) -> Bool {
   })
 }
 
+// The version is how a technician can tell that a printed sheet, or a poured tray, is out of date.
+pub fn sheet_changes_make_a_new_version(before: State, after: State) -> Bool {
+  cups_do = after.odd_cups.all_changes(before.odd_cups, (key, old_cups, new_cups) => {
+    if old_cups is none or new_cups is none { return true }
+    (some(was), some(now)) =
+      (before.sessions.get(key.0), after.sessions.get(key.0)) else return false
+    now.sheet_version > was.sheet_version
+  })
+
+  cups_do and after.sessions.all_changes(before.sessions, (_, old_session, new_session) => {
+    (some(was), some(now)) = (old_session, new_session) else return true
+    now.sheet_version > was.sheet_version
+      or (now.sheet_version == was.sheet_version and now.plan.ladder == was.plan.ladder)
+  })
+}
+
 // A number stands for cups that may already be poured. Whoever was given it later would taste
 // those, and be scored against their own. `invariants.trays_are_counted` keeps `last_tray` right.
 pub fn tray_numbers_are_never_reused(before: State, after: State) -> Bool {

@@ -7,7 +7,7 @@ import ../share/threshold { Cup }
 import ./access
 import ./bench { Setup }
 import ./panel
-import ./state { database, OddCups, State }
+import ./state { database, OddCups, SeatKey, State }
 
 pub data Tray { key number: Int, name: Text, odd_cups: List<Cup> }
 
@@ -49,6 +49,10 @@ Reshuffle is backend.Change {
 
     @seen.check_unchanged(bench.setup_of(db, id, session))
     for index, key in db.seats.keys_in(:under(id)) {
+      invariant every other: SeatKey {
+        other.0 == id or identical(db.odd_cups.row(other), (old db).odd_cups.row(other))
+      }
+
       odd_cups = @draws.get(index) else fail calls.invalid("The panel has just changed. Try again.")
       db.odd_cups.put(key, Private(id, odd_cups))
     }

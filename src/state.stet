@@ -116,6 +116,12 @@ pub State is saved_state.Stored {
     )
     proved require kept_trays
 
+    kept_versions = tx.keeps_rule(
+      "new cups or a new ladder make a later version of the sheet, and it never goes back",
+      rules.sheet_changes_make_a_new_version(before, after),
+    )
+    proved require kept_versions
+
     kept_numbers = tx.keeps_rule(
       "a tray keeps its number, and a newcomer's has never been used",
       rules.tray_numbers_are_never_reused(before, after),

@@ -80,8 +80,10 @@ test "nobody leaves a session's crew" {
 
 test "a ladder doesn't change once its session is open" {
   stage = each(Stage.all)
-  expect is_allowed("tess", stage, db => change_session(edit db, it => it.plan.ladder = [1, 2]))
-    == (stage is :preparing)
+  expect is_allowed("tess", stage, db => change_session(edit db, it => {
+    it.plan.ladder = [1, 2]
+    it.sheet_version += 1
+  })) == (stage is :preparing)
 }
 
 test "only the technicians who run a session choose its panel and its cups, until it's closed" {
@@ -93,8 +95,29 @@ test "only the technicians who run a session choose its panel and its cups, unti
 
 test "a tray's cups don't change once its session is open" {
   (who, stage) = (each("tess", "tom", "ann"), each(Stage.all))
-  expect is_allowed(who, stage, db => pour(edit db, "ann", :b))
-    == (who == "tess" and stage is :preparing)
+  expect is_allowed(who, stage, db => {
+    pour(edit db, "ann", :b)
+    change_session(edit db, it => it.sheet_version += 1)
+  }) == (who == "tess" and stage is :preparing)
+}
+
+test "new cups or a new ladder make a later version of the sheet, and it never goes back" {
+  step = each(-1, 0, 1)
+  expect is_allowed("tess", :preparing, db => {
+    pour(edit db, "ann", :b)
+    change_session(edit db, it => it.sheet_version += step)
+  }) == (step > 0)
+
+  expect is_allowed("tess", :preparing, db => change_session(edit db, it => {
+    it.plan.ladder = [1, 2]
+    it.sheet_version += step
+  })) == (step > 0)
+
+  expect is_allowed(
+    "tess",
+    :preparing,
+    db => change_session(edit db, it => it.sheet_version += step),
+  ) == (step >= 0)
 }
 
 test "a tray keeps its number, and a newcomer's has never been used" {

@@ -9,7 +9,8 @@ pub data Actor { id: Text, is_technician: Bool }
 pub fn only_crew_changes_sessions(before: State, after: State, actor: Actor) -> Bool {
   after.sessions.all_changes(before.sessions, (_, old_session, new_session) => {
     actor.is_technician and match (old_session, new_session) {
-      (some(was), some(now)) => was.crew.has(actor.id) or is_just_joining(was, now, actor)
+      (some(was), some(now)) => adds_nobody_else(was, now, actor)
+        and (was.crew.has(actor.id) or now == Session { ..was, crew: now.crew })
       (some(was), none) => was.crew.has(actor.id)
       (none, some(now)) => now.crew.size == 1 and now.crew.has(actor.id)
       (none, none) => true
@@ -17,9 +18,9 @@ pub fn only_crew_changes_sessions(before: State, after: State, actor: Actor) -> 
   })
 }
 
-fn is_just_joining(was: Session, now: Session, actor: Actor) -> Bool {
-  now == Session { ..was, crew: now.crew }
-    and now.crew.all(member => member == actor.id or was.crew.has(member))
+// Joining a crew rules out ever being on that panel, so nobody can do it for you.
+fn adds_nobody_else(was: Session, now: Session, actor: Actor) -> Bool {
+  now.crew.all(member => member == actor.id or was.crew.has(member))
 }
 
 pub fn nobody_leaves_a_crew(before: State, after: State) -> Bool {

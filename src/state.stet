@@ -83,10 +83,11 @@ pub State is saved_state.Stored {
     actor = rules.Actor { id: tx.user_id, is_technician: tx.role >= Role.technician.rank() }
 
     only_own_name = names.all_changes(before.names, (id, _, _) => id == actor.id)
-    tx.guard_rule(
+    kept_names = tx.keeps_rule(
       "only a technician can set someone else's name",
       only_own_name or actor.is_technician,
     )
+    proved require kept_names
 
     kept_crew = tx.keeps_rule(
       "only the technicians who run a session change it",

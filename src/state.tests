@@ -34,14 +34,18 @@ fn pour(edit db: State, person: Str, odd_cup: Cup) {
   db.odd_cups.put(("s", person), Private("s", List.filled(max_rounds, odd_cup)))
 }
 
-// Names that begin with a T are technicians'.
-fn is_allowed(user_id: Str, stage: Stage, make_edit: fn(edit State)) -> Bool {
-  role: Role = if user_id.starts_with("t") { :technician } else { :panelist }
-  before = sample_state(stage)
+// Returns the name of the first rule that the change breaks.
+fn broken_rule(before: State, user_id: Str, role: Role, make_edit: fn(edit State)) -> Text? {
   var after = copy before, tx = saved_state.fake_tx(user_id, Moment.epoch(), role.rank())
   make_edit(edit after)
   saved_state.run_rules(before, after, edit tx)
-  tx.broken_rule is none
+  tx.broken_rule.map(rule => "{rule}")
+}
+
+// Names that begin with a T are technicians'.
+fn is_allowed(user_id: Str, stage: Stage, make_edit: fn(edit State)) -> Bool {
+  role: Role = if user_id.starts_with("t") { :technician } else { :panelist }
+  broken_rule(sample_state(stage), user_id, role, make_edit) is none
 }
 
 fn change_session(edit db: State, change: fn(edit Session)) { _ = db.sessions.update("s", change) }
@@ -56,6 +60,9 @@ test "only a technician plans a session, and only in their own name" {
   expect is_allowed("tom", :open, db => db.sessions.put("new", toms))
   expect not is_allowed("tess", :open, db => db.sessions.put("new", toms))
   expect not is_allowed("bo", :open, db => db.sessions.put("new", Session { ..toms, crew: ["bo"] }))
+  expect not is_allowed("tom", :open, db => {
+    db.sessions.put("new", Session { ..toms, crew: ["tom", "tim"] })
+  })
 }
 
 test "only the technicians who run a session change it" {
@@ -64,9 +71,20 @@ test "only the technicians who run a session change it" {
     == (who == "tess")
 }
 
+test "only the technicians who run a session delete it, and not once it's closed" {
+  (who, stage) = (each("tess", "tom"), each(Stage.all))
+  var before = State {}
+  before.sessions.put("s", Session { plan: sample_plan(), stage, crew: ["tess"] })
+  expect (broken_rule(before, who, :technician, db => db.sessions.remove("s")) is none)
+    == (who == "tess" and stage is not :closed)
+}
+
 test "a technician can join a crew, but can't add someone else or change more as they do" {
   expect is_allowed("tom", :open, db => change_session(edit db, it => it.crew.push("tom")))
-  expect not is_allowed("tom", :open, db => change_session(edit db, it => it.crew.push("tim")))
+  expect not is_allowed(each("tom", "tess"), :open, db => {
+    change_session(edit db, it => it.crew.push("tim"))
+  })
+
   expect not is_allowed("bo", :open, db => change_session(edit db, it => it.crew.push("bo")))
   expect not is_allowed("tom", :open, db => change_session(edit db, it => {
     it.crew.push("tom")
@@ -75,7 +93,9 @@ test "a technician can join a crew, but can't add someone else or change more as
 }
 
 test "nobody leaves a session's crew" {
-  expect not is_allowed("tess", :open, db => change_session(edit db, it => it.crew = ["tom"]))
+  expect not is_allowed(each("tess", "tom"), :open, db => {
+    change_session(edit db, it => it.crew = ["tom"])
+  })
 }
 
 test "a ladder doesn't change once its session is open" {
@@ -91,6 +111,15 @@ test "only the technicians who run a session choose its panel and its cups, unti
   may_choose = who == "tess" and stage is not :closed
   expect is_allowed(who, stage, db => seat(edit db, "bo")) == may_choose
   expect is_allowed(who, stage, db => unseat(edit db, "ann")) == may_choose
+}
+
+// A change to just one of these tables also breaks an invariant, so this looks at the rule's name.
+test "a technician who was demoted, or doesn't run a session, can't touch its seats or its cups" {
+  (who, role) = each(("tess", Role.panelist), ("tom", Role.technician))
+  before = sample_state(:preparing)
+  rule = "only the technicians who run a session choose its panel and its cups, until it's closed"
+  expect broken_rule(before, who, role, db => db.seats.remove(("s", "ann"))) == rule
+  expect broken_rule(before, who, role, db => db.odd_cups.remove(("s", "ann"))) == rule
 }
 
 test "a tray's cups don't change once its session is open" {
@@ -160,6 +189,11 @@ test "a release doesn't start on rows in which two people share a tray" {
 test "nobody who runs a session is on its panel" {
   expect not is_allowed("tess", :open, db => seat(edit db, "tess"))
   expect not is_allowed("tess", :open, db => change_session(edit db, it => it.crew.push("ann")))
+
+  // Ann is a technician here, who tries to join the crew herself.
+  expect broken_rule(sample_state(:open), "ann", :technician, db => {
+    change_session(edit db, it => it.crew.push("ann"))
+  }) == "nobody who runs a session is on its panel"
 }
 
 test "a deleted session leaves no panel behind" {
@@ -188,6 +222,12 @@ test "only you make your picks, in order, while you're on the panel of an open s
   expect is_allowed(who, stage, db => pick(edit db, "ann", round))
     == (who == "ann" and stage is :open and round == 0)
   expect not is_allowed("bo", :open, db => pick(edit db, "bo", 0))
+}
+
+test "nobody picks beyond the end of the ladder" {
+  var before = sample_state(:open)
+  for round in 1..4 { pick(edit before, "cy", round) }
+  expect broken_rule(before, "cy", :panelist, db => pick(edit db, "cy", 4)) is not none
 }
 
 test "a pick is never changed or removed, and its maker stays on the panel" {

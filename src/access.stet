@@ -64,19 +64,50 @@ fn may_see_results(db: State, user: User, id: Str) -> Bool {
   db.sessions.get(id)?.stage == :closed and part_in(db, user, id) is not :stranger
 }
 
-// The claims below use this, so that a slip in `part_in` can't make them true.
-spec fn is_revealed_to(db: State, user: User, id: Str) -> Bool {
+// Claims use these two, so that a slip in `part_in` can't make them true.
+pub spec fn is_revealed_to(db: State, user: User, id: Str) -> Bool {
   db.sessions.row(id) is some(saved)
     and saved.stage is :closed
     and (db.seats.row((id, user.id)) is not none or user.role >= Role.technician.rank())
 }
 
+pub spec fn is_run_by(db: State, user: User, id: Str) -> Bool {
+  db.sessions.row(id) is some(saved)
+    and saved.crew.has(user.id)
+    and user.role >= Role.technician.rank()
+    and db.seats.row((id, user.id)) is none
+}
+
+pub spec fn saved_cups(db: State, id: Str, person: Str) -> OddCups? {
+  stored = try db.odd_cups.row((id, person))
+  copy try stored.read(private_rows.read_as(id))
+}
+
+// Whether these are the odd cups on this person's tray, for as many rounds as the ladder has.
+pub spec fn are_served_cups(cups: [Cup], db: State, id: Str, person: Str) -> Bool {
+  db.sessions.row(id) is some(saved)
+    and saved_cups(db, id, person) is some(odd_cups)
+    and cups == odd_cups[..saved.plan.ladder.size]
+}
+
+pub spec fn saved_pick(db: State, id: Str, person: Str, round: Int) -> Cup? {
+  stored = try db.picks.row((id, person, round))
+  copy try stored.read(private_rows.read_as(person))
+}
+
+// Whether these are all of this person's picks, from the first round on.
+pub spec fn are_saved_picks(cups: [Cup], db: State, id: Str, person: Str) -> Bool {
+  cups.size <= max_rounds
+    and (cups.size == max_rounds or db.picks.row((id, person, cups.size)) is none)
+    and every round in 0..cups.size { saved_pick(db, id, person, round) == cups[round] }
+}
+
 // Returns which cups hold the blends on this person's tray, or none if the user may not know.
 pub fn odd_cups(db: State, user: User, id: Str, person: Str) -> OddCups? {
-  claim if result is not none and not is_revealed_to(db, user, id) {
-    db.sessions.row(id) is some(saved)
-      and saved.crew.has(user.id)
-      and db.seats.row((id, user.id)) is none
+  claim if is_run_by(db, user, id) or is_revealed_to(db, user, id) {
+    result == saved_cups(db, id, person)
+  } else {
+    result is none
   }
 
   if part_in(db, user, id) is not :crew and not may_see_results(db, user, id) { return none }
@@ -86,7 +117,11 @@ pub fn odd_cups(db: State, user: User, id: Str, person: Str) -> OddCups? {
 
 // Returns this person's picks so far, or an empty list if the user may not know them.
 pub fn picks(db: State, user: User, id: Str, person: Str) -> List<Cup> {
-  claim result.is_empty() or person == user.id or is_revealed_to(db, user, id)
+  claim if person == user.id or is_revealed_to(db, user, id) {
+    are_saved_picks(result, db, id, person)
+  } else {
+    result.is_empty()
+  }
 
   var cups = List<Cup>()
   if person != user.id and not may_see_results(db, user, id) { return cups }

@@ -28,15 +28,34 @@ pub fn setup_of(db: State, id: Str, session: Session) -> Setup {
 
 // A session's panel, in the order of their trays.
 pub fn tasters(db: State, id: Str) -> List<Taster> {
-  panel = db.seats.all().under(id).map(row => {
-    person = row.key().1
-    Taster {
-      id: person,
-      name: account.name_of(db, person),
-      tray: row.value().tray,
-      rounds_done: db.rounds_done(id, person),
+  // It has everyone on the panel just once, with their own tray and name.
+  claim result.size == db.seats.count_in(:under(id))
+  claim every person: Text {
+    if db.seats.row((id, person)) is not none {
+      any taster in result { taster.id == person }
     }
+  }
+
+  claim every taster in result {
+    db.seats.row((id, taster.id))?.tray == taster.tray
+      and taster.name == account.name_of(db, taster.id)
+  }
+
+  keys = db.seats.keys_in(:under(id))
+  panel = keys.map(key => Taster {
+    id: key.1,
+    name: account.name_of(db, key.1),
+    tray: db.seats.get(key)?.tray else never,
+    rounds_done: db.rounds_done(id, key.1),
   })
+
+  prove every person: Text {
+    if db.seats.row((id, person)) is not none { keys.has((id, person)) }
+  }
+
+  prove every key in keys {
+    any taster in panel { taster.id == key.1 }
+  }
 
   panel.sorted_by(taster => taster.tray)
 }

@@ -4,6 +4,7 @@ import server/backend { User }
 import ../share/plan { Plan }
 import ../share/threshold { Cup, Outcome }
 import ./access
+import ./account
 import ./bench
 import ./state { Session, State }
 
@@ -19,7 +20,42 @@ pub data Scorecard {
 
 pub data Results { plan: Plan, scorecards: List<Scorecard> }
 
+// Whether this is the outcome of this person's own saved picks, against their own saved cups.
+pub spec fn is_outcome_of(outcome: Outcome, picks: [Cup], db: State, id: Str, person: Str) -> Bool {
+  db.sessions.row(id) is some(session)
+    and access.saved_cups(db, id, person) is some(odd_cups)
+    and access.are_saved_picks(picks, db, id, person)
+    and outcome == threshold.outcome(session.plan.ladder, odd_cups, picks)
+}
+
+spec fn is_card_of(card: Scorecard, db: State, user: User, id: Str, person: Str) -> Bool {
+  db.seats.row((id, person))?.tray == card.tray
+    and card.name == account.name_of(db, person)
+    and card.is_yours == (person == user.id)
+    and access.are_served_cups(card.odd_cups, db, id, person)
+    and is_outcome_of(card.outcome, card.picks, db, id, person)
+}
+
+// There's one card for each person on the panel, and no others.
+pub spec fn are_results_of(results: Results, db: State, user: User, id: Str) -> Bool {
+  cards = results.scorecards
+  db.sessions.row(id)?.plan == results.plan
+    and cards.size == db.seats.count_in(:under(id))
+    and (every card in cards {
+      any person: Text { is_card_of(card, db, user, id, person) }
+    })
+    and every person: Text {
+      if db.seats.row((id, person)) is not none {
+        any card in cards { is_card_of(card, db, user, id, person) }
+      }
+    }
+}
+
 pub fn of(db: State, user: User, id: Str, session: Session) -> Results {
+  proved require identical(db.sessions.row(id), some(session))
+    and access.is_revealed_to(db, user, id)
+  claim are_results_of(result, db, user, id)
+
   ladder = session.plan.ladder
   scorecards = bench.tasters(db, id).map(taster => {
     odd_cups =

@@ -11,6 +11,9 @@ pub table Role.rank(self) -> Int {
   :admin      => 5
 }
 
+// The claims about who may see what go by these ranks, as the code does.
+claim Role.panelist.rank() == 0 and 0 < Role.technician.rank() < Role.admin.rank()
+
 pub fn with_rank(rank: Int) -> Role {
   Role.all.filter(role => role.rank() <= rank).max_by(role => role.rank()) else :panelist
 }

@@ -5,6 +5,7 @@ import server/backend { After, Staff, Tx, User }
 import server/private_rows { Private }
 import ../share/threshold { Cup }
 import ./access
+import ./account
 import ./bench { Setup }
 import ./panel
 import ./state { database, OddCups, SeatKey, State }
@@ -15,7 +16,27 @@ pub Tray is fields.Fields
 
 pub data Sheet { setup: Setup, trays: List<Tray> }
 
+spec fn is_tray_of(tray: Tray, db: State, id: Str, person: Str) -> Bool {
+  db.seats.row((id, person))?.tray == tray.number
+    and tray.name == account.name_of(db, person)
+    and access.are_served_cups(tray.odd_cups, db, id, person)
+}
+
 export query of(staff: Staff, db: State, id: Text) -> Sheet {
+  // Each tray is poured with the cups that its panelist will be scored against.
+  claim if succeeds {
+    every tray in result.trays {
+      any person: Text { is_tray_of(tray, db, id, person) }
+    }
+  }
+
+  claim if succeeds {
+    result.trays.size == db.seats.count_in(:under(id))
+      and db.sessions.row(id) is some(saved)
+      and result.setup.sheet_version == saved.sheet_version
+      and result.setup.plan == saved.plan
+  }
+
   session = access.session_to_run(db, staff.id, id)
   trays = bench.tasters(db, id).map(taster => {
     odd_cups = access.odd_cups(db, User.of_staff(staff), id, taster.id)

@@ -10,6 +10,11 @@ import ./state { Session, State }
 // The blends' strengths are left out, so that they can't colour what a panelist expects to taste.
 pub data OwnTray { number: Int, rounds: Int, picks: List<Cup> }
 
+pub spec fn is_own_tray(tray: OwnTray, db: State, user: User, id: Str) -> Bool {
+  db.seats.row((id, user.id))?.tray == tray.number
+    and access.are_saved_picks(tray.picks, db, id, user.id)
+}
+
 pub fn own_tray(db: State, user: User, id: Str, session: Session) -> OwnTray {
   OwnTray {
     number: access.own_seat(db, user.id, id).tray,
@@ -21,20 +26,24 @@ pub fn own_tray(db: State, user: User, id: Str, session: Session) -> OwnTray {
 // `round` counts from 0. The page sends it so that a screen which is behind can't put its pick in
 // a later round.
 export mutation pick(_: User, edit db: State, edit tx: Tx, id: Text, round: Int, cup: Cup) {
+  // The rules would all hold if every pick were refused, so this says just when one is accepted.
+  claim succeeds == is_next_round(old db, tx.user_id, id, round)
+  claim if succeeds { access.saved_pick(db, id, tx.user_id, round) == cup }
+
   check_pick(db, tx.user_id, id, round)
   db.picks.insert((id, tx.user_id, round), Private(tx.user_id, cup))
 }
 
-fn check_pick(db: State, person: Str, id: Str, round: Int) {
-  // The rules would all hold if every pick were refused, so this says just when one is accepted.
-  claim succeeds
-    == (db.seats.row((id, person)) is not none
-      and db.sessions.row(id) is some(saved)
-      and saved.stage is :open
-      and 0 <= round < saved.plan.ladder.size
-      and db.picks.row((id, person, round)) is none
-      and (round == 0 or db.picks.row((id, person, round - 1)) is not none))
+spec fn is_next_round(db: State, person: Str, id: Str, round: Int) -> Bool {
+  db.seats.row((id, person)) is not none
+    and db.sessions.row(id) is some(saved)
+    and saved.stage is :open
+    and 0 <= round < saved.plan.ladder.size
+    and db.picks.row((id, person, round)) is none
+    and (round == 0 or db.picks.row((id, person, round - 1)) is not none)
+}
 
+fn check_pick(db: State, person: Str, id: Str, round: Int) {
   _ = access.own_seat(db, person, id)
   session = db.sessions.get(id) else fail calls.not_found()
   match session.stage {

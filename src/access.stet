@@ -2,7 +2,7 @@
 // test the user themselves.
 import calls
 import server/backend { User }
-import server/private_rows
+import server/private_rows { Private }
 import ../share/blend { max_rounds }
 import ../share/threshold { Cup }
 import ./roles { Role }
@@ -123,10 +123,15 @@ pub fn picks(db: State, user: User, id: Str, person: Str) -> List<Cup> {
     result.is_empty()
   }
 
+  if person != user.id and not may_see_results(db, user, id) { return [] }
+  open_picks(List.filled_by(max_rounds, round => db.picks.get((id, person, round))), person)
+}
+
+// This isn't given the table, so that privacy.stet can tell that it depends on no other row.
+fn open_picks(rows: [Private<Cup>?], person: Str) -> List<Cup> {
   var cups = List<Cup>()
-  if person != user.id and not may_see_results(db, user, id) { return cups }
-  for round in 0..max_rounds {
-    stored = db.picks.get((id, person, round)) else break
+  for row in rows {
+    stored = row else break
     cups.push(stored.read(private_rows.read_as(person)) else panic("a pick is its maker's"))
   }
 

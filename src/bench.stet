@@ -16,7 +16,7 @@ pub fn of(db: State, id: Str, session: Session) -> Bench {
 }
 
 pub fn setup_of(db: State, id: Str, session: Session) -> Setup {
-  trays = tasters(db, id).map(taster => taster.tray)
+  trays = panelists(db, id).map(panelist => panelist.tray)
   Setup {
     id,
     stage: session.stage,
@@ -26,27 +26,37 @@ pub fn setup_of(db: State, id: Str, session: Session) -> Setup {
   }
 }
 
-// A session's panel, in the order of their trays.
 pub fn tasters(db: State, id: Str) -> List<Taster> {
+  panelists(db, id).map(panelist => Taster {
+    id: panelist.id,
+    name: panelist.name,
+    tray: panelist.tray,
+    rounds_done: db.rounds_done(id, panelist.id),
+  })
+}
+
+pub data Panelist { id: Text, name: Text, tray: Int }
+
+// A session's panel, in the order of their trays.
+pub fn panelists(db: State, id: Str) -> List<Panelist> {
   // It has everyone on the panel just once, with their own tray and name.
   claim result.size == db.seats.count_in(:under(id))
   claim every person: Text {
     if db.seats.row((id, person)) is not none {
-      any taster in result { taster.id == person }
+      any panelist in result { panelist.id == person }
     }
   }
 
-  claim every taster in result {
-    db.seats.row((id, taster.id))?.tray == taster.tray
-      and taster.name == account.name_of(db, taster.id)
+  claim every panelist in result {
+    db.seats.row((id, panelist.id))?.tray == panelist.tray
+      and panelist.name == account.name_of(db, panelist.id)
   }
 
   keys = db.seats.keys_in(:under(id))
-  panel = keys.map(key => Taster {
+  panel = keys.map(key => Panelist {
     id: key.1,
     name: account.name_of(db, key.1),
     tray: db.seats.get(key)?.tray else never,
-    rounds_done: db.rounds_done(id, key.1),
   })
 
   prove every person: Text {
@@ -54,8 +64,8 @@ pub fn tasters(db: State, id: Str) -> List<Taster> {
   }
 
   prove every key in keys {
-    any taster in panel { taster.id == key.1 }
+    any panelist in panel { panelist.id == key.1 }
   }
 
-  panel.sorted_by(taster => taster.tray)
+  panel.sorted_by(panelist => panelist.tray)
 }

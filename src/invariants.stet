@@ -12,7 +12,7 @@ pub spec fn is_sound(db: State) -> Bool {
 
 pub proof fn a_new_server_is_sound() { claim is_sound(State {}) }
 
-spec fn has_cups_for_each_seat(db: State) -> Bool {
+pub spec fn has_cups_for_each_seat(db: State) -> Bool {
   every key: SeatKey {
     (db.seats.row(key) is none) == (db.odd_cups.row(key) is none)
   }
@@ -29,7 +29,7 @@ pub inline fn seats_and_cups_go_together(before: State, after: State) -> Bool {
   })
 }
 
-spec fn has_right_owners(db: State) -> Bool {
+pub spec fn has_right_owners(db: State) -> Bool {
   cups_do = every key: SeatKey {
     if db.odd_cups.row(key) is some(cups) { cups.owner == key.0 }
   }

@@ -13,12 +13,30 @@ import server/http
 import server/private_rows
 import server/saved_state
 import ./access
+import ./overview
+import ./own_sessions
+import ./panel
 import ./people
+import ./privacy
 import ./routes
+import ./sheet
 import ./state { database }
+import ./tasting
 
 // Nothing else can look inside a saved tray or pick.
 claim never uses private_rows.read_as except [access.odd_cups, access.picks]
+claim never uses private_rows.Private.read_for_index
+
+// Only these exports get a secret from them. Before you add one, give it a proof in privacy.stet.
+claim never uses access.odd_cups except [overview.of, own_sessions.list, sheet.of]
+claim never uses access.picks except [overview.of, own_sessions.list]
+
+// `==` on a row that's made up would test a guess, and a pick has only three.
+claim never uses private_rows.Private.new except [
+  panel.Seating.save,
+  sheet.Reshuffle.save,
+  tasting.pick,
+]
 
 fn main() {
   system.private_file_modes()  // so that this machine's other users can't read what it saves

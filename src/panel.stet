@@ -71,6 +71,8 @@ Seating is backend.Change {
       }
 
       invariant if invariants.is_sound(old db) { invariants.has_no_shared_trays(db) }
+      invariant if invariants.is_sound(old db) { invariants.has_cups_for_each_seat(db) }
+      invariant if invariants.is_sound(old db) { invariants.has_right_owners(db) }
 
       // A colleague may have just added them, and poured their tray.
       if db.seats.has((@id, person)) { continue }

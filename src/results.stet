@@ -38,17 +38,10 @@ spec fn is_card_of(card: Scorecard, db: State, user: User, id: Str, person: Str)
 
 // There's one card for each person on the panel, and no others.
 pub spec fn are_results_of(results: Results, db: State, user: User, id: Str) -> Bool {
-  cards = results.scorecards
+  (cards, panel) = (results.scorecards, bench.panelists(db, id))
   db.sessions.row(id)?.plan == results.plan
-    and cards.size == db.seats.count_in(:under(id))
-    and (every card in cards {
-      any person: Text { is_card_of(card, db, user, id, person) }
-    })
-    and every person: Text {
-      if db.seats.row((id, person)) is not none {
-        any card in cards { is_card_of(card, db, user, id, person) }
-      }
-    }
+    and cards.size == panel.size
+    and every i in 0..panel.size { is_card_of(cards[i], db, user, id, panel[i].id) }
 }
 
 pub fn of(db: State, user: User, id: Str, session: Session) -> Results {
@@ -57,14 +50,14 @@ pub fn of(db: State, user: User, id: Str, session: Session) -> Results {
   claim are_results_of(result, db, user, id)
 
   ladder = session.plan.ladder
-  scorecards = bench.tasters(db, id).map(taster => {
+  scorecards = bench.panelists(db, id).map(panelist => {
     odd_cups =
-      access.odd_cups(db, user, id, taster.id) else panic("a closed session has no secrets")
-    picks = access.picks(db, user, id, taster.id)
+      access.odd_cups(db, user, id, panelist.id) else panic("a closed session has no secrets")
+    picks = access.picks(db, user, id, panelist.id)
     Scorecard {
-      tray: taster.tray,
-      name: taster.name,
-      is_yours: taster.id == user.id,
+      tray: panelist.tray,
+      name: panelist.name,
+      is_yours: panelist.id == user.id,
       odd_cups: odd_cups[..ladder.size],
       picks,
       outcome: threshold.outcome(ladder, odd_cups, picks),

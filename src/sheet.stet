@@ -7,6 +7,7 @@ import ../share/threshold { Cup }
 import ./access
 import ./account
 import ./bench { Setup }
+import ./invariants
 import ./panel
 import ./state { database, OddCups, SeatKey, State }
 
@@ -38,10 +39,14 @@ export query of(staff: Staff, db: State, id: Text) -> Sheet {
   }
 
   session = access.session_to_run(db, staff.id, id)
-  trays = bench.tasters(db, id).map(taster => {
-    odd_cups = access.odd_cups(db, User.of_staff(staff), id, taster.id)
+  trays = bench.panelists(db, id).map(panelist => {
+    odd_cups = access.odd_cups(db, User.of_staff(staff), id, panelist.id)
       else panic("the crew can see every tray")
-    Tray { number: taster.tray, name: taster.name, odd_cups: odd_cups[..session.plan.ladder.size] }
+    Tray {
+      number: panelist.tray,
+      name: panelist.name,
+      odd_cups: odd_cups[..session.plan.ladder.size],
+    }
   })
 
   Sheet { setup: bench.setup_of(db, id, session), trays }
@@ -73,6 +78,8 @@ Reshuffle is backend.Change {
       invariant every other: SeatKey {
         other.0 == id or identical(db.odd_cups.row(other), (old db).odd_cups.row(other))
       }
+
+      invariant if invariants.is_sound(old db) { invariants.is_sound(db) }
 
       odd_cups = @draws.get(index) else fail calls.invalid("The panel has just changed. Try again.")
       db.odd_cups.put(key, Private(id, odd_cups))

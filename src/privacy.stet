@@ -1,0 +1,167 @@
+// Proves that no reply depends on a cup or a pick that its caller may not know. Each function here
+// makes a call, changes one such secret, and makes the call again. Nothing runs them.
+//
+// They cover every export that main.stet lets read a secret, and the one that saves a pick.
+import server/backend { Staff, Tx, User }
+import server/private_rows { Private }
+import ../share/threshold { Cup }
+import ./access
+import ./bench
+import ./invariants
+import ./overview
+import ./own_sessions
+import ./sheet
+import ./state { OddCups, State }
+import ./tasting
+
+// A refusal could give a secret away too, so it's compared like an answer.
+type Reply<T, E> = answered(T) | refused(E)
+
+fn reply<T, E>(call: fn() -> T fails E) -> Reply<T, E> {
+  :answered(call() catch refusal { return :refused(refusal) })
+}
+
+type Proof = ProofOnly<Bool>
+
+// ## The correct cups
+
+// What the cups on someone's tray might have been instead.
+pub data OtherCups { id: Text, person: Text, cups: OddCups }
+
+spec fn OtherCups.are_hidden_from(self, user: User, db: State) -> Bool {
+  invariants.is_sound(db)
+    and db.seats.row((@id, @person)) is not none
+    and not access.is_run_by(db, user, @id)
+    and not access.is_revealed_to(db, user, @id)
+}
+
+fn OtherCups.swap_in(self, edit db: State) { db.odd_cups.put((@id, @person), Private(@id, @cups)) }
+
+pub fn overview_hides_cups(edit db: State, user: User, id: Text, other: OtherCups) -> Proof
+    fails nothing {
+  proved require other.are_hidden_from(user, db)
+  claim result
+
+  before = reply(() => overview.of(user, db, id))
+  other.swap_in(edit db)
+  after = reply(() => overview.of(user, db, id))
+  proof_only(identical(before, after))
+}
+
+pub fn own_list_hides_cups(edit db: State, user: User, other: OtherCups) -> Proof fails nothing {
+  proved require other.are_hidden_from(user, db)
+  claim result
+
+  before = reply(() => own_sessions.list(user, db))
+  other.swap_in(edit db)
+  after = reply(() => own_sessions.list(user, db))
+  if (before, after) is (:answered(was), :answered(now)) {
+    prove was.size == now.size and every i in 0..was.size { was[i].id == now[i].id }
+    prove every i in 0..was.size { identical(was[i], now[i]) }
+  }
+
+  proof_only(identical(before, after))
+}
+
+pub fn sheet_hides_cups(edit db: State, staff: Staff, id: Text, other: OtherCups) -> Proof
+    fails nothing {
+  proved require other.are_hidden_from(User.of_staff(staff), db)
+  claim result
+
+  before = reply(() => sheet.of(staff, db, id))
+  other.swap_in(edit db)
+  after = reply(() => sheet.of(staff, db, id))
+  proof_only(identical(before, after))
+}
+
+// ## Other people's picks
+
+// What someone might have picked instead. That they've picked isn't a secret.
+pub data OtherPick { id: Text, person: Text, round: Int, cup: Cup }
+
+spec fn OtherPick.is_hidden_from(self, user: User, db: State) -> Bool {
+  invariants.is_sound(db)
+    and db.picks.row((@id, @person, @round)) is not none
+    and @person != user.id
+    and not access.is_revealed_to(db, user, @id)
+}
+
+fn OtherPick.swap_in(self, edit db: State) {
+  db.picks.put((@id, @person, @round), Private(@person, @cup))
+}
+
+pub fn overview_hides_picks(edit db: State, user: User, id: Text, other: OtherPick) -> Proof
+    fails nothing {
+  proved require other.is_hidden_from(user, db)
+  claim result
+
+  before = reply(() => overview.of(user, db, id))
+  other.swap_in(edit db)
+  after = reply(() => overview.of(user, db, id))
+  if (before, after) is (:answered(one), :answered(two))
+      and (one.body, two.body) is (:results(a), :results(b)) {
+    (was, now) = (a.scorecards, b.scorecards)
+    prove id != other.id and was.size == now.size
+    spec panel = bench.panelists(db, id)
+    prove identical(panel, bench.panelists(old db, id))
+    prove every i in 0..was.size { was[i].picks == now[i].picks } by {
+      same_picks(was[i].picks, old db, now[i].picks, db, id, panel[i].id)
+    }
+
+    prove every i in 0..was.size { identical(was[i], now[i]) }
+  }
+
+  proof_only(identical(before, after))
+}
+
+pub fn own_list_hides_picks(edit db: State, user: User, other: OtherPick) -> Proof fails nothing {
+  proved require other.is_hidden_from(user, db)
+  claim result
+
+  before = reply(() => own_sessions.list(user, db))
+  other.swap_in(edit db)
+  after = reply(() => own_sessions.list(user, db))
+  if (before, after) is (:answered(was), :answered(now)) {
+    prove was.size == now.size and every i in 0..was.size { was[i].id == now[i].id }
+    prove every i in 0..was.size { identical(was[i], now[i]) }
+  }
+
+  proof_only(identical(before, after))
+}
+
+proof fn same_picks(was: [Cup], before: State, now: [Cup], after: State, id: Str, person: Str) {
+  require access.are_saved_picks(was, before, id, person)
+  require access.are_saved_picks(now, after, id, person)
+  require every round: Int {
+    identical(before.picks.row((id, person, round)), after.picks.row((id, person, round)))
+  }
+
+  claim was == now
+}
+
+// ## Picking
+
+// The reply to a pick says nothing about the correct cups, or about what anyone has picked.
+pub fn picking_hides_both(
+  db: State,
+  user: User,
+  edit tx: Tx,
+  id: Text,
+  round: Int,
+  cup: Cup,
+  other_cups: OtherCups,
+  other_pick: OtherPick,
+) -> Proof fails nothing {
+  claim result
+
+  var one = copy db, two = copy db
+  other_cups.swap_in(edit two)  // allow(lost-edit): only the replies are compared
+  if db.picks.has((other_pick.id, other_pick.person, other_pick.round)) {
+    other_pick.swap_in(edit two)
+  }
+
+  // allow(lost-edit): only the replies are compared
+  before = reply(() => tasting.pick(user, edit one, edit tx, id, round, cup))
+  after = reply(() => tasting.pick(user, edit two, edit tx, id, round, cup))
+  proof_only(identical(before, after))
+}

@@ -47,7 +47,8 @@ What's worked out:
   least one panelist to open.
 - A panelist isn't told the blends' strengths, or whether a pick was right, until the close.
 - A latecomer can be added to an open session. Someone who hasn't picked yet can be taken off, and
-  their tray's number isn't used again.
+  their tray's number isn't used again. If they're put back they get a new tray, and a pick that
+  was made from the old one is refused.
 - Reshuffling the cups or changing the ladder makes a new version of the pouring sheet.
 - All of a plan but its ladder can be corrected until the session is closed.
 - A session can be deleted until someone has picked a cup, or it's closed.

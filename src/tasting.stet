@@ -24,13 +24,24 @@ pub fn own_tray(db: State, user: User, id: Str, session: Session) -> OwnTray {
 }
 
 // `round` counts from 0. The page sends it so that a screen which is behind can't put its pick in
-// a later round.
-export mutation pick(_: User, edit db: State, edit tx: Tx, id: Text, round: Int, cup: Cup) {
+// a later round. It sends `tray` so that a pick isn't scored against a tray that has replaced the
+// one that was tasted. A page that's still open from an earlier release doesn't send that.
+export mutation pick(
+  _: User,
+  edit db: State,
+  edit tx: Tx,
+  id: Text,
+  round: Int,
+  cup: Cup,
+  tray: Int? = none,
+) {
   // The rules would all hold if every pick were refused, so this says just when one is accepted.
-  claim succeeds == is_next_round(old db, tx.user_id, id, round)
+  claim succeeds
+    == (is_next_round(old db, tx.user_id, id, round)
+      and (tray is none or (old db).seats.row((id, tx.user_id))?.tray == tray))
   claim if succeeds { access.saved_pick(db, id, tx.user_id, round) == cup }
 
-  check_pick(db, tx.user_id, id, round)
+  check_pick(db, tx.user_id, id, round, tray)
   db.picks.insert((id, tx.user_id, round), Private(tx.user_id, cup))
 }
 
@@ -43,13 +54,17 @@ spec fn is_next_round(db: State, person: Str, id: Str, round: Int) -> Bool {
     and (round == 0 or db.picks.row((id, person, round - 1)) is not none)
 }
 
-fn check_pick(db: State, person: Str, id: Str, round: Int) {
-  _ = access.own_seat(db, person, id)
+fn check_pick(db: State, person: Str, id: Str, round: Int, tray: Int?) {
+  seat = access.own_seat(db, person, id)
   session = db.sessions.get(id) else fail calls.not_found()
   match session.stage {
     :preparing => fail calls.invalid("This session hasn't opened yet.")
     :closed => fail calls.invalid("The session has been closed, so that pick wasn't saved.")
     :open => {}
+  }
+
+  if tray is some(tasted) and tasted != seat.tray {
+    fail calls.invalid("You now have tray {seat.tray}, so that pick wasn't saved.")
   }
 
   if not (0 <= round < session.plan.ladder.size) { fail calls.invalid("There's no such round.") }

@@ -5,7 +5,7 @@ import server/scenarios { TestClient, becomes_true, wait }
 import ../share/plan { Plan }
 import ../share/threshold { Cup }
 import ./account { joined }
-import ./helpers { opened, planned, prepared, sample_plan, setup_of }
+import ./helpers { Room, opened, planned, prepared, sample_plan, setup_of }
 import ./main { play }
 import ./people { invited }
 import ./overview
@@ -141,5 +141,43 @@ test "once tasting has begun, a latecomer can join, but what was served can't be
       and e.message.contains("bo has started tasting")
     expect tess.send(Server.sessions.delete(room.seen())) fails e
       and e.message.contains("can't be deleted")
+  })
+}
+
+// Ann is taken off by mistake and put back, which gives her a new tray with other cups.
+fn reseat_ann(room: Room) {
+  room.tess.send(Server.panel.remove(room.id, room.ids[0]))
+  room.tess.send(Server.panel.add(room.id, room.ids))
+}
+
+test "a pick from a tray that has since been replaced isn't scored against the new one"
+    with test_tabs {
+  play(() => {
+    room = opened(["ann"])
+    tab = room.panel[0].open_tab("/sessions/{room.id}")
+    tab.click("Cup A")
+    tab.set_network(:late_request(2s))
+    tab.click("Lock in cup A")
+    reseat_ann(room)
+    tab.set_network(:ok)
+    wait(5s)
+    expect picks_of(room.panel[0], room.id) == []
+    expect tab.has_text(css("body"), "You now have tray 2, so that pick wasn't saved.")
+  })
+}
+
+test "a cup that was chosen from one tray isn't still chosen on the next" with test_tabs {
+  play(() => {
+    room = opened(["ann"])
+    tab = room.panel[0].open_tab("/sessions/{room.id}")
+    tab.click("Cup A")
+    tab.set_network(:offline)
+    reseat_ann(room)
+    tab.set_network(:ok)
+    expect becomes_true(1m, () => tab.is_visible("Tray 2"))
+    expect tab.is_disabled("Choose a cup")
+    tab.click("Cup B")
+    tab.click("Lock in cup B")
+    expect picks_of(room.panel[0], room.id) == [:b]
   })
 }

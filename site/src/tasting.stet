@@ -13,7 +13,13 @@ pub view TastingBody(id: Text, stage: Stage, tray: OwnTray) {
     } else {
       <Progress tray={tray}/>
       if tray.picks.size < tray.rounds {
-        <Round id={id} round={tray.picks.size} rounds={tray.rounds} key={tray.picks.size}/>
+        <Round
+          id={id}
+          tray={tray.number}
+          round={tray.picks.size}
+          rounds={tray.rounds}
+          key={(tray.number, tray.picks.size)}
+        />
       } else {
         <Icon name={icons.circle_check} class="emblem"/>
         <h2>"That's every round. Thank you!"</h2>
@@ -50,10 +56,12 @@ view Progress(tray: OwnTray) {
 }
 
 // A pick is final, so it takes two presses.
-view Round(id: Text, round: Int, rounds: Int) {
+view Round(id: Text, tray: Int, round: Int, rounds: Int) {
   var chosen: Cup? = none
 
-  <form on.submit={if @chosen is some(cup) { await Server.tasting.pick(id, round, cup) }}>
+  <form
+    on.submit={if @chosen is some(cup) { await Server.tasting.pick(id, round, cup, tray: tray) }}
+  >
     <hgroup>
       <h2>"Round {round + 1} of {rounds}"</h2>
       <p>"Sip all three. Which one is different? If you can't tell, guess."</p>

@@ -33,10 +33,14 @@ pub proof fn stronger_is_noticed_no_less(panel: [Outcome], weaker: Percent, stro
   require weaker <= stronger
   claim share_at(panel, weaker).noticing <= share_at(panel, stronger).noticing
   claim share_at(panel, weaker).finished == share_at(panel, stronger).finished
+  claim share_at(panel, weaker).percent() <= share_at(panel, stronger).percent()
 }
 
 // The nearest whole percentage, or 0 if nobody finished.
 pub fn Share.percent(self) -> Int {
+  claim 0 <= result <= 100
+  claim 2 * (result * @finished - 100 * @noticing).abs() <= @finished
+
   if @finished == 0 { 0 } else { (200 * @noticing + @finished) / (2 * @finished) }
 }
 

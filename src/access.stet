@@ -5,6 +5,7 @@ import server/backend { User }
 import server/private_rows { Private }
 import ../share/blend { max_rounds }
 import ../share/threshold { Cup }
+import ./invariants
 import ./roles { Role }
 import ./state { OddCups, Seat, Session, State }
 
@@ -108,6 +109,11 @@ pub fn odd_cups(db: State, user: User, id: Str, person: Str) -> OddCups? {
     result == saved_cups(db, id, person)
   } else {
     result is none
+  }
+
+  // The sheet and the results would panic if someone on the panel had no cups to show.
+  claim if invariants.is_sound(db) and db.seats.row((id, person)) is not none {
+    (result is not none) == (is_run_by(db, user, id) or is_revealed_to(db, user, id))
   }
 
   if part_in(db, user, id) is not :crew and not may_see_results(db, user, id) { return none }

@@ -1,7 +1,8 @@
 import calls { Edit, Seen }
 import server/access_test { Customer }
-import server/scenarios { TestClient, anonymous }
+import server/scenarios { Reply, TestClient, anonymous }
 import server/two_worlds
+import ../share/blend { Ladder }
 import ../share/plan { Plan }
 import ./account { joined, signed_in }
 import ./helpers { Room, opened, prepared, sample_plan, setup_of, wrong_cup }
@@ -85,6 +86,32 @@ test "until it's closed, nobody can tell which cup someone else picked" with sce
     room.taste(1, "++++")
     _ = room.panel[1].post_call(Server.account.rename(Edit.of("bo", "Bo")))
   })
+}
+
+// Tom is a technician, but here he's on the panel.
+test "until it's closed, a panelist can't tell how strong the blends are" with scenarios {
+  set_time_limit(5m)
+  two_worlds.run(play, worlds => {
+    room = prepared(["ann"])
+    (tom, tom_id) = invited("tom", :technician)
+    room.tess.send(Server.panel.add(room.id, [tom_id]))
+    _ = worlds.secretly_either(
+      owner: room.tess,
+      outsiders: [copy room.panel[0], copy tom],
+      () => change_blends(room, [1, 2, 3, 4]),
+      () => change_blends(room, [10, 20, 30, 40]),
+    )
+
+    room.tess.send(Server.sessions.open(room.seen()))
+    for round in 0..4 { room.panel[0].send(Server.tasting.pick(room.id, round, :a)) }
+    tom.send(Server.tasting.pick(room.id, 0, :b))
+    for outsider in [copy room.panel[0], tom] { try_running(outsider, room) }
+  })
+}
+
+fn change_blends(room: Room, ladder: Ladder) -> Reply {
+  changed = Plan { ..sample_plan(), proposed: ladder[1], ladder }
+  room.tess.post_call(Server.sessions.change_plan(room.id, Edit.of(sample_plan(), changed)))
 }
 
 test "a technician who is demoted loses the sheet, and still can't be on that panel"

@@ -49,6 +49,20 @@ test "a technician can't give a role, or change their equals or an admin" with s
   })
 }
 
+// An invitation sets a name and a role, so it mustn't be a way round those rules.
+test "inviting someone again doesn't let a technician demote or rename them" with scenarios {
+  play(() => {
+    ((tess, _), admin, _) = (invited("tess", :technician), signed_in("admin"), invited("ann"))
+    admin.send(Server.people.invite("tom", "tom@example.com", :technician))
+    everyone = admin.send(Server.people.list())
+    for name in ["tom", "admin", "ann"] {
+      expect tess.send(Server.people.invite("Mal", "{name}@example.com", :panelist)) fails _
+    }
+
+    expect admin.send(Server.people.list()) == everyone
+  })
+}
+
 test "an admin can disable another, even the first, but not themselves" with scenarios {
   play(() => {
     ((ann, ann_id), first) = (invited("ann", :admin), signed_in("admin"))

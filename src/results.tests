@@ -151,6 +151,8 @@ test "the results can be downloaded for a spreadsheet" with test_tabs {
     expect file.name == "tasting-2027-03-01.csv" and rows.size == 7
     expect rows[0][1..7].join("|")
       == "Panelist|Threshold|Odd cup at 5%|Pick at 5%|Odd cup at 12.5%|Pick at 12.5%"
+    expect rows[1..].map(row => row[..2].join(" "))
+      == ["1 ann", "2 bo", "3 cy", "4 di", "5 ed", "6 flo"]
     expect rows[1..].map(row => row[2])
       == ["25%", "None found", "5%", "Didn't finish", "25%", "50%"]
 

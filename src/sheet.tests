@@ -29,6 +29,35 @@ test "the sheet says how to mix each blend, and which cup it goes in" with test_
   })
 }
 
+// Ann is put back last, so the trays' numbers match neither their rows nor the order of the names.
+test "each row of the sheet has the number that its panelist is told, and their cups"
+    with test_tabs {
+  play(() => {
+    room = prepared(["ann", "bo"])
+    room.tess.send(Server.panel.remove(room.id, room.ids[0]))
+    room.tess.send(Server.panel.add(room.id, room.ids))
+    tab = room.tess.open_tab("/sessions/{room.id}/sheet")
+    expect tab.texts(css(".trays td")).chunks(6).map(row => row[..2].join(" ")) == ["2 bo", "3 ann"]
+    expect room.panel[0].open_tab("/sessions/{room.id}").is_visible("Tray 3")
+    for row, tray in room.trays() {
+      for round, cup in tray.odd_cups {
+        cell = css(".trays tbody tr:nth-child({row + 1}) td:nth-child({round + 3}) .cups")
+        expect tab.attribute(cell, "aria-label") == "Blend in cup {cup.letter}"
+      }
+    }
+  })
+}
+
+test "opening a session names the version that the trays have to be poured from" with test_tabs {
+  play(() => {
+    room = prepared(["ann"])
+    room.tess.send(Server.sheet.reshuffle(room.seen()))
+    tab = room.tess.open_tab("/sessions/{room.id}")
+    tab.click("Open session")
+    expect tab.has_text(css("dialog"), "poured from version 2 of the sheet")
+  })
+}
+
 test "trays differ from one another, and use every cup" {
   play(() => {
     room = prepared(["ann", "bo", "cy", "di", "ed", "flo"])

@@ -31,7 +31,7 @@ export query list(user: User, db: State) -> List<OwnSession> {
 }
 
 // The ids of this person's sessions.
-pub fn latest_first(db: State, person: Str) -> List<Text> {
+fn latest_first(db: State, person: Str) -> List<Text> {
   claim every id in result { db.seats.row((id, person)) is not none }
   claim every id: Text {
     if db.seats.row((id, person)) is not none { result.has(id) }
@@ -66,7 +66,7 @@ spec fn is_own(listed: OwnSession, db: State, user: User) -> Bool {
     }
 }
 
-pub fn describe(db: State, user: User, id: Str) -> OwnSession {
+fn describe(db: State, user: User, id: Str) -> OwnSession {
   claim if succeeds { result.id == id and is_own(result, db, user) }
 
   session = access.session(db, user, id)

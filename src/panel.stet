@@ -56,6 +56,7 @@ Seating is backend.Change {
     var session = access.session_to_run(db, tx.user_id, @id)
     spec last_before = session.last_tray
     for (person, odd_cups) in @newcomers {
+      // Trays that were there are left alone, and each new one has a later number.
       invariant every key: SeatKey {
         (old db).odd_cups.row(key) is none
           or identical(db.odd_cups.row(key), (old db).odd_cups.row(key))

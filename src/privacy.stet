@@ -1,7 +1,8 @@
 // Proves that no reply depends on a cup or a pick that its caller may not know. Each function here
 // makes a call, changes one such secret, and makes the call again. Nothing runs them.
 //
-// They cover every export that main.stet lets read a secret, and the one that saves a pick.
+// They cover each query for the secrets that main.stet lets it read, and the mutation that saves a
+// pick.
 import server/backend { Staff, Tx, User }
 import server/private_rows { Private }
 import ../share/threshold { Cup }

@@ -26,14 +26,13 @@ spec fn is_tray_of(tray: Tray, db: State, id: Str, person: Str) -> Bool {
 export query of(staff: Staff, db: State, id: Text) -> Sheet {
   // Each tray is poured with the cups that its panelist will be scored against.
   claim if succeeds {
-    every tray in result.trays {
-      any person: Text { is_tray_of(tray, db, id, person) }
-    }
+    (trays, panelists) = (result.trays, bench.panelists(db, id))
+    trays.size == panelists.size
+      and every i in 0..trays.size { is_tray_of(trays[i], db, id, panelists[i].id) }
   }
 
   claim if succeeds {
-    result.trays.size == db.seats.count_in(:under(id))
-      and db.sessions.row(id) is some(saved)
+    db.sessions.row(id) is some(saved)
       and result.setup.sheet_version == saved.sheet_version
       and result.setup.plan == saved.plan
   }

@@ -20,7 +20,7 @@ Who may see what:
 - Once a session is closed, its panel and all technicians can see every cup, pick and threshold.
 
 Who may do what:
-- Only a technician can plan a session, or join in running one.
+- Only a technician can plan a session, or join in running one. Nobody can join for someone else.
 - Only the technicians who run a session can change it, choose its panel, open it or close it.
 - Only you can make your picks, and only while you're on the panel of an open session.
 - Technicians invite and disable panelists. Only an admin gives roles. An admin is also a technician.
@@ -28,6 +28,9 @@ Who may do what:
 What's saved:
 - Each blend on a ladder is stronger than the one before.
 - A session is prepared, then open, then closed, and never goes back.
+- Each round of each tray is drawn by itself, so a guess is right one time in three.
+- Everyone on a panel has cups, and a tray whose number doesn't change and is never anyone else's.
+- Changing a tray's cups or the ladder makes a later version of the pouring sheet.
 - Once a session is open, its ladder and each tray's correct cups don't change.
 - You pick one cup in each round, from the weakest blend to the strongest, and skip none.
 - A pick is never changed or removed, and nor is the person who made it taken off the panel.
@@ -35,6 +38,7 @@ What's saved:
 
 What's worked out:
 - A person's threshold is the weakest blend that they got right along with every stronger one.
+- It comes from their own picks, and the cups that the pouring sheet gives their tray.
 - Someone who missed the strongest blend has no threshold.
 - A person would notice a blend if it's at least as strong as their threshold.
 - A stronger blend is never shown as noticed by fewer people than a weaker one.
@@ -49,7 +53,7 @@ What's worked out:
 - A latecomer can be added to an open session. Someone who hasn't picked yet can be taken off, and
   their tray's number isn't used again. If they're put back they get a new tray, and a pick that
   was made from the old one is refused.
-- Reshuffling the cups or changing the ladder makes a new version of the pouring sheet.
+- Adding or removing a panelist doesn't make a new version of the pouring sheet.
 - All of a plan but its ladder can be corrected until the session is closed.
 - A session can be deleted until someone has picked a cup, or it's closed.
 - A technician can be on the panel of a session that they don't run, and is only a panelist there.

@@ -19,20 +19,30 @@ Open http://127.0.0.1:8081 and sign in. An admin can do all that a technician ca
     stet prove    # proves its claims
     stet accept   # records the saved types, after they change
 
-Start reading at share/threshold.stet, which finds a threshold. src/state.stet has the saved data, src/rules.stet the rules about it, and src/access.stet who may see and do what. The page is in site/.
+Start reading at share/threshold.stet, which finds a threshold. src/state.stet has the saved data, src/rules.stet and src/invariants.stet the rules about it, and src/access.stet who may see and do what. The page is in site/.
 
 ## What's proved
-- **Thresholds.** Given a ladder, the correct cups and someone's picks, their threshold is the weakest blend that they got right along with every stronger one. There's none just when they missed the strongest, or didn't finish. Fetching the right person's cups and picks is only tested.
-- **The share.** It counts those whose threshold is at or below a blend, out of those who finished, and never falls as the blend gets stronger.
-- **Secrets.** Only two functions can read a saved cup or pick. Until a session is closed, one gives its correct cups only to people who run it and aren't on its panel, and the other gives a person's picks only to that person. Afterward they also answer its panel and technicians. That each reply passes them the real caller, and gives nothing away in some other way, is only tested.
+These proofs stop at the server's replies, and say nothing of a call that panics. They trust Stet's libraries to say who is calling, to store rows and to give fair random numbers.
+
+- **Thresholds.** Each threshold that the server sends, in the results or in someone's own list, is worked out from that person's own saved cups and picks. It's the weakest blend that they got right along with every stronger one. There's none just when they missed the strongest, or didn't finish. The results have everyone on the panel once, and the pouring sheet gives each tray the cups that its panelist will be scored against.
+- **The share.** Given a panel's thresholds, it counts those at or below a blend, out of those who finished. Its percentage is the nearest whole one, and neither falls as the blend gets stronger. That the page passes it the right panel and blend is only tested.
+- **The draw.** Each round of each tray has its own draw of one cup in three, when someone is seated and at a reshuffle. That each draw is then saved for just one tray is only tested.
+- **Secrets.** Until a session is closed, its correct cups make no difference to what anyone but the technicians who run it is sent, and nor does a person's pick to what anyone else is sent. That's proved, refusals included, for the three queries that can read a cup, the two that can read a pick, and the reply to a pick (src/privacy.stet). The compiler keeps every other export from reading either. Those could still compare two saved rows, and that they don't is only tested. Nothing covers how long a reply takes.
+- **Who sees a session.** Its screen answers just its panel and technicians, and gives them the results just when it's closed.
 - **Every change to a session.** No mutation can break these, and they're checked again at each save:
-  - Only the technicians who run a session change it, its panel or its cups. Another technician can add themselves to them. None of them can leave, or be on its panel.
+  - Only the technicians who run a session change it, its panel or its cups. Another technician can add themselves to them, but nobody can add someone else. None of them can leave, or be on its panel.
   - A session is prepared, opened and closed in that order. Once it's open, its ladder is fixed, and so are the cups of everyone who stays on the panel. Once it's closed, its plan, panel, cups and picks never change.
+  - A tray keeps its number, and a newcomer's has never been used in that session.
+  - Changing a tray's cups or the ladder makes a later version of the pouring sheet, and the version never goes back.
   - Only you make your picks, in order, while you're on the panel of an open session. A pick is never changed or removed.
-- **Fair picks aren't refused.** The check before a pick passes exactly when it's that panelist's next round of an open session. That the pick is then saved is only tested.
+  - Only a technician sets someone else's name.
+- **The saved rows.** Everyone on a panel has cups, and a tray that nobody shares, in a session that exists. No mutation can break that. It's checked again at each save, and a release won't start on rows that break it. The rules about changes, above, aren't checked on rows that another release saved.
+- **Picks.** One is accepted exactly when it's that panelist's next round of an open session, and any tray that it names is still theirs. The cup that they picked is what's put in the store. That the page names the tray, and that a pick survives a crash, are only tested.
 
 ## What's only tested
-Everything on the page, including the chart, the rounded percentages, the likely range, the recipes and the CSV. So are accounts and roles, and that the cups are shuffled. The tests play several people at once, with stale screens, lost replies, races, crashes and restarts. Others play a session twice with different cups or picks, and compare what outsiders are sent.
+Everything on the page, including the chart, the likely range, the recipes and the CSV. So are accounts and roles, that a technician's fair changes are accepted, that a decision from a stale screen is refused, and that no other reply tells a panelist the blends' strengths or about someone else's session. The tests play several people at once, with stale screens, lost replies, races, crashes and restarts. Others play a session twice with different cups, picks or blends, and compare what outsiders are sent by every export. src/state.tests breaks each rule about saved data on purpose, since a rule that allowed too much would still be proved.
+
+That each blend on a ladder is stronger than the last is checked whenever a ladder is read or made.
 
 ## Stet's parts
 It uses the starter's look, extra/data_table, icons, avatar, and the widgets dialog, toasts and combobox. The chart is drawn by hand, since there's no part for one. The panel and the people are the look's plain lists and not data tables, since each row is a person with buttons. widgets/tabs was left, since the pouring sheet needs an address of its own to be printed and kept out of sight.

@@ -181,3 +181,14 @@ test "a cup that was chosen from one tray isn't still chosen on the next" with t
     expect picks_of(room.panel[0], room.id) == [:b]
   })
 }
+
+test "a pick that doesn't say which tray was tasted isn't scored against the new one" {
+  play(() => {
+    room = opened(["ann"])
+    reseat_ann(room)
+    ann = room.panel[0].with_header("idempotency-key", "first-pick")
+    refusal = ann.post("/_calls/tasting/pick", "\{\"id\":\"{room.id}\",\"round\":0,\"cup\":\"a\"}")
+    expect picks_of(room.panel[0], room.id) == []
+    expect refusal.status() == 400 and refusal.contains("tray")
+  })
+}

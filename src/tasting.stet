@@ -38,7 +38,7 @@ export mutation pick(
   // The rules would all hold if every pick were refused, so this says just when one is accepted.
   claim succeeds
     == (is_next_round(old db, tx.user_id, id, round)
-      and (tray is none or (old db).seats.row((id, tx.user_id))?.tray == tray))
+      and (old db).seats.row((id, tx.user_id))?.tray == tray)
   claim if succeeds { access.saved_pick(db, id, tx.user_id, round) == cup }
 
   check_pick(db, tx.user_id, id, round, tray)

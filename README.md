@@ -37,7 +37,7 @@ These proofs stop at the server's replies, and say nothing of a call that panics
   - Only you make your picks, in order, while you're on the panel of an open session. A pick is never changed or removed.
   - Only a technician sets someone else's name.
 - **The saved rows.** Everyone on a panel has cups, and a tray that nobody shares, in a session that exists. No mutation can break that. It's checked again at each save, and a release won't start on rows that break it. The rules about changes, above, aren't checked on rows that another release saved.
-- **Picks.** One is accepted exactly when it's that panelist's next round of an open session, and any tray that it names is still theirs. The cup that they picked is what's put in the store. That the page names the tray, and that a pick survives a crash, are only tested.
+- **Picks.** One is accepted exactly when it's that panelist's next round of an open session, and the tray that it names is still theirs. The cup that they picked is what's put in the store. That the page names the tray that was tasted, and that a pick survives a crash, are only tested.
 
 ## What's only tested
 Everything on the page, including the chart, the likely range, the recipes and the CSV. So are accounts and roles, that a technician's fair changes are accepted, that a decision from a stale screen is refused, and that no other reply tells a panelist the blends' strengths or about someone else's session. The tests play several people at once, with stale screens, lost replies, races, crashes and restarts. Others play a session twice with different cups, picks or blends, and compare what outsiders are sent by every export. src/state.tests breaks each rule about saved data on purpose, since a rule that allowed too much would still be proved.

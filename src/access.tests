@@ -39,7 +39,7 @@ test "only technicians can tell what someone's email address is" with scenarios 
     )
 
     try_running(bo, room)
-    bo.send(Server.tasting.pick(room.id, 0, :a))
+    bo.send(Server.tasting.pick(room.id, 0, :a, 1))
   })
 }
 
@@ -64,8 +64,11 @@ test "until it's closed, only a session's crew can tell which cups are correct" 
     )
 
     room.tess.send(Server.sessions.open(room.seen()))
-    for round in 0..4 { room.panel[0].send(Server.tasting.pick(room.id, round, :a)) }
-    tom.send(Server.tasting.pick(room.id, 0, :b))
+    for round in 0..4 {
+      room.panel[0].send(Server.tasting.pick(room.id, round, :a, 1))
+    }
+
+    tom.send(Server.tasting.pick(room.id, 0, :b, 2))
     for outsider in [copy room.panel[0], tom, tim] { try_running(outsider, room) }
   })
 }
@@ -79,8 +82,8 @@ test "until it's closed, nobody can tell which cup someone else picked" with sce
     _ = worlds.secretly_either(
       owner: ann,
       outsiders: [copy room.panel[1], copy room.tess, signed_in("admin"), anonymous()],
-      () => ann.post_call(Server.tasting.pick(room.id, 3, odd_cup)),
-      () => ann.post_call(Server.tasting.pick(room.id, 3, wrong_cup(odd_cup))),
+      () => ann.post_call(Server.tasting.pick(room.id, 3, odd_cup, 1)),
+      () => ann.post_call(Server.tasting.pick(room.id, 3, wrong_cup(odd_cup), 1)),
     )
 
     room.taste(1, "++++")
@@ -103,8 +106,11 @@ test "until it's closed, a panelist can't tell how strong the blends are" with s
     )
 
     room.tess.send(Server.sessions.open(room.seen()))
-    for round in 0..4 { room.panel[0].send(Server.tasting.pick(room.id, round, :a)) }
-    tom.send(Server.tasting.pick(room.id, 0, :b))
+    for round in 0..4 {
+      room.panel[0].send(Server.tasting.pick(room.id, round, :a, 1))
+    }
+
+    tom.send(Server.tasting.pick(room.id, 0, :b, 2))
     for outsider in [copy room.panel[0], tom] { try_running(outsider, room) }
   })
 }
@@ -161,7 +167,7 @@ fn set_up_users(name: Str) -> Customer {
   id = admin.send(Server.sessions.create(Plan { ..sample_plan(), title: "{name}'s session" }))
   admin.send(Server.panel.add(id, [user_id, leaver_id]))
   admin.send(Server.sessions.open(Seen.of(setup_of(admin, id))))
-  user.send(Server.tasting.pick(id, 0, :a))
+  user.send(Server.tasting.pick(id, 0, :a, 1))
   Customer {
     people: [user],
     staff: [copy admin, copy clerk],  // They may see every user's data.

@@ -63,10 +63,10 @@ pub fn opened(names: [Str]) -> Room {
 
 // Has a panelist taste from the first round on. In `marks`, + is a right pick and - a wrong one.
 pub fn Room.taste(self, panelist: Int, marks: Str) {
-  odd_cups = copy @trays()[panelist].odd_cups
+  Tray { number, odd_cups, .. } = copy @trays()[panelist]
   for round, mark in marks.bytes {
     cup = if mark == '+' { odd_cups[round] } else { wrong_cup(odd_cups[round]) }
-    @panel[panelist].send(Server.tasting.pick(@id, round, cup))
+    @panel[panelist].send(Server.tasting.pick(@id, round, cup, number))
   }
 }
 

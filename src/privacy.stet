@@ -150,7 +150,7 @@ pub fn picking_hides_both(
   id: Text,
   round: Int,
   cup: Cup,
-  tray: Int?,
+  tray: Int,
   other_cups: OtherCups,
   other_pick: OtherPick,
 ) -> Proof fails nothing {
@@ -163,7 +163,7 @@ pub fn picking_hides_both(
   }
 
   // allow(lost-edit): only the replies are compared
-  before = reply(() => tasting.pick(user, edit one, edit tx, id, round, cup, tray: tray))
-  after = reply(() => tasting.pick(user, edit two, edit tx, id, round, cup, tray: tray))
+  before = reply(() => tasting.pick(user, edit one, edit tx, id, round, cup, tray))
+  after = reply(() => tasting.pick(user, edit two, edit tx, id, round, cup, tray))
   proof_only(identical(before, after))
 }

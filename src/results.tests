@@ -131,7 +131,7 @@ test "when last picks race with the close, the results have just those that were
     simulate(only: [], () => {
       replies = tasks.map_index(4, i => {
         if i == 3 { return room.tess.post_call(closing) }
-        room.panel[i].post_call(Server.tasting.pick(room.id, 3, :a))
+        room.panel[i].post_call(Server.tasting.pick(room.id, 3, :a, i + 1))
       })
 
       finished =

@@ -25,7 +25,7 @@ pub fn own_tray(db: State, user: User, id: Str, session: Session) -> OwnTray {
 
 // `round` counts from 0. The page sends it so that a screen which is behind can't put its pick in
 // a later round. It sends `tray` so that a pick isn't scored against a tray that has replaced the
-// one that was tasted. A page that's still open from an earlier release doesn't send that.
+// one that was tasted.
 export mutation pick(
   _: User,
   edit db: State,
@@ -33,7 +33,7 @@ export mutation pick(
   id: Text,
   round: Int,
   cup: Cup,
-  tray: Int? = none,
+  tray: Int,
 ) {
   // The rules would all hold if every pick were refused, so this says just when one is accepted.
   claim succeeds
@@ -54,7 +54,7 @@ spec fn is_next_round(db: State, person: Str, id: Str, round: Int) -> Bool {
     and (round == 0 or db.picks.row((id, person, round - 1)) is not none)
 }
 
-fn check_pick(db: State, person: Str, id: Str, round: Int, tray: Int?) {
+fn check_pick(db: State, person: Str, id: Str, round: Int, tray: Int) {
   seat = access.own_seat(db, person, id)
   session = db.sessions.get(id) else fail calls.not_found()
   match session.stage {
@@ -63,7 +63,7 @@ fn check_pick(db: State, person: Str, id: Str, round: Int, tray: Int?) {
     :open => {}
   }
 
-  if tray is some(tasted) and tasted != seat.tray {
+  if tray != seat.tray {
     fail calls.invalid("You now have tray {seat.tray}, so that pick wasn't saved.")
   }
 

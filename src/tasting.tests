@@ -72,8 +72,8 @@ test "a pick is saved once, even if the server crashes or its disk fails" {
   play(() => {
     room = opened(["ann"])
     same_call = room.panel[0].with_header("idempotency-key", "first-pick")
-    _ = simulate(() => same_call.post_call(Server.tasting.pick(room.id, 0, :b)))
-    same_call.send(Server.tasting.pick(room.id, 0, :b))
+    _ = simulate(() => same_call.post_call(Server.tasting.pick(room.id, 0, :b, 1)))
+    same_call.send(Server.tasting.pick(room.id, 0, :b, 1))
     expect picks_of(room.panel[0], room.id) == [:b]
   })
 }
@@ -81,8 +81,10 @@ test "a pick is saved once, even if the server crashes or its disk fails" {
 test "of three picks that race for one round, just one is kept" {
   play(() => {
     room = opened(["ann"])
-    replies =
-      tasks.map_index(3, i => room.panel[0].post_call(Server.tasting.pick(room.id, 0, Cup.all[i])))
+    replies = tasks.map_index(
+      3,
+      i => room.panel[0].post_call(Server.tasting.pick(room.id, 0, Cup.all[i], 1)),
+    )
     expect replies.count(reply => reply.status() == 200) == 1
     winner = replies.find_where(reply => reply.status() == 200) else never
     expect picks_of(room.panel[0], room.id) == [Cup.all[winner]]
@@ -92,7 +94,7 @@ test "of three picks that race for one round, just one is kept" {
 test "a pick that's early, repeated, out of turn or off the ladder is refused with a reason" {
   play(() => {
     room = prepared(["ann"])
-    expect room.panel[0].send(Server.tasting.pick(room.id, 0, :a)) fails e
+    expect room.panel[0].send(Server.tasting.pick(room.id, 0, :a, 1)) fails e
       and e.message == "This session hasn't opened yet."
     room.tess.send(Server.sessions.open(room.seen()))
     room.taste(0, "+")
@@ -102,12 +104,12 @@ test "a pick that's early, repeated, out of turn or off the ladder is refused wi
       (4, "There's no such round."),
       (-1, "There's no such round."),
     ] {
-      expect room.panel[0].send(Server.tasting.pick(room.id, round, :a)) fails e
+      expect room.panel[0].send(Server.tasting.pick(room.id, round, :a, 1)) fails e
         and e.message == reason
     }
 
     for outsider in [joined("mal"), copy room.tess] {
-      expect outsider.send(Server.tasting.pick(room.id, 0, :a)) fails e and e.kind is :not_found
+      expect outsider.send(Server.tasting.pick(room.id, 0, :a, 1)) fails e and e.kind is :not_found
     }
   })
 }
@@ -130,7 +132,7 @@ test "once tasting has begun, a latecomer can join, but what was served can't be
     (tess, (bo, bo_id)) = (copy room.tess, invited("bo"))
     room.taste(0, "+")
     tess.send(Server.panel.add(room.id, [bo_id]))
-    bo.send(Server.tasting.pick(room.id, 0, :a))
+    bo.send(Server.tasting.pick(room.id, 0, :a, 2))
 
     new_ladder = Edit.of(sample_plan(), Plan { ..sample_plan(), ladder: [1, 2] })
     expect tess.send(Server.sessions.change_plan(room.id, new_ladder)) fails e

@@ -59,9 +59,7 @@ view Progress(tray: OwnTray) {
 view Round(id: Text, tray: Int, round: Int, rounds: Int) {
   var chosen: Cup? = none
 
-  <form
-    on.submit={if @chosen is some(cup) { await Server.tasting.pick(id, round, cup, tray: tray) }}
-  >
+  <form on.submit={if @chosen is some(cup) { await Server.tasting.pick(id, round, cup, tray) }}>
     <hgroup>
       <h2>"Round {round + 1} of {rounds}"</h2>
       <p>"Sip all three. Which one is different? If you can't tell, guess."</p>

@@ -55,6 +55,12 @@ pub fn prepared(names: [Str]) -> Room {
 pub fn Room.seen(self) -> Seen<Setup> { Seen.of(setup_of(@tess, @id)) }
 pub fn Room.trays(self) -> List<Tray> { @tess.send(Server.sheet.of(@id)).trays }
 
+// Takes someone off and puts them back, which gives them a new tray with other cups.
+pub fn Room.reseat(self, panelist: Int) {
+  @tess.send(Server.panel.remove(@id, @ids[panelist]))
+  @tess.send(Server.panel.add(@id, [copy @ids[panelist]]))
+}
+
 pub fn opened(names: [Str]) -> Room {
   room = prepared(names)
   room.tess.send(Server.sessions.open(room.seen()))

@@ -1,9 +1,9 @@
 import calls { Seen }
 import tasks
 import test_tabs { css, role }
-import server/scenarios
+import server/scenarios { wait }
 import ./account { signed_in }
-import ./helpers { bench_of, planned, setup_of }
+import ./helpers { bench_of, planned, prepared, setup_of }
 import ./main { play }
 import ./people { invited }
 import ./overview
@@ -122,4 +122,20 @@ test "whatever two rounds held, a guess at a third is right one time in three" {
       }
     }
   }
+}
+
+test "a late request to take someone off doesn't take away the tray that they've since been given"
+    with test_tabs {
+  play(() => {
+    room = prepared(["ann"])
+    tab = room.tess.open_tab("/sessions/{room.id}")
+    tab.click("Remove ann")
+    tab.set_network(:late_request(2s))
+    tab.click("Take off")
+    room.reseat(0)
+    tab.set_network(:ok)
+    wait(5s)
+    expect setup_of(room.tess, room.id).trays == [2]
+    expect tab.has_text(css("body"), "ann now has tray 2, so wasn't taken off.")
+  })
 }

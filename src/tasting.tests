@@ -5,7 +5,7 @@ import server/scenarios { TestClient, becomes_true, wait }
 import ../share/plan { Plan }
 import ../share/threshold { Cup }
 import ./account { joined }
-import ./helpers { Room, opened, planned, prepared, sample_plan, setup_of }
+import ./helpers { opened, planned, prepared, sample_plan, setup_of }
 import ./main { play }
 import ./people { invited }
 import ./overview
@@ -126,6 +126,20 @@ test "a session doesn't open with no panel, or after a reshuffle that the techni
   })
 }
 
+test "a technician who poured an old sheet is told so, even if a colleague has opened the session" {
+  play(() => {
+    room = prepared(["ann"])
+    poured = room.seen()
+    room.tess.send(Server.sheet.reshuffle(poured))
+    opening = Server.sessions.open(room.seen())
+    room.tess.send(opening)
+    expect room.tess.send(Server.sessions.open(poured)) fails e and e.code == "changed_elsewhere"
+
+    // One who saw the same sheet has nothing to be told.
+    room.tess.send(opening)
+  })
+}
+
 test "once tasting has begun, a latecomer can join, but what was served can't be rewritten" {
   play(() => {
     room = opened(["ann"])
@@ -146,12 +160,6 @@ test "once tasting has begun, a latecomer can join, but what was served can't be
   })
 }
 
-// Ann is taken off by mistake and put back, which gives her a new tray with other cups.
-fn reseat_ann(room: Room) {
-  room.tess.send(Server.panel.remove(room.id, room.ids[0]))
-  room.tess.send(Server.panel.add(room.id, room.ids))
-}
-
 test "a pick from a tray that has since been replaced isn't scored against the new one"
     with test_tabs {
   play(() => {
@@ -160,7 +168,7 @@ test "a pick from a tray that has since been replaced isn't scored against the n
     tab.click("Cup A")
     tab.set_network(:late_request(2s))
     tab.click("Lock in cup A")
-    reseat_ann(room)
+    room.reseat(0)
     tab.set_network(:ok)
     wait(5s)
     expect picks_of(room.panel[0], room.id) == []
@@ -174,7 +182,7 @@ test "a cup that was chosen from one tray isn't still chosen on the next" with t
     tab = room.panel[0].open_tab("/sessions/{room.id}")
     tab.click("Cup A")
     tab.set_network(:offline)
-    reseat_ann(room)
+    room.reseat(0)
     tab.set_network(:ok)
     expect becomes_true(1m, () => tab.is_visible("Tray 2"))
     expect tab.is_disabled("Choose a cup")
@@ -187,7 +195,7 @@ test "a cup that was chosen from one tray isn't still chosen on the next" with t
 test "a pick that doesn't say which tray was tasted isn't scored against the new one" {
   play(() => {
     room = opened(["ann"])
-    reseat_ann(room)
+    room.reseat(0)
     ann = room.panel[0].with_header("idempotency-key", "first-pick")
     refusal = ann.post("/_calls/tasting/pick", "\{\"id\":\"{room.id}\",\"round\":0,\"cup\":\"a\"}")
     expect picks_of(room.panel[0], room.id) == []

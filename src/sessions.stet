@@ -67,6 +67,13 @@ export mutation join_crew(_: Staff, edit db: State, edit tx: Tx, id: Text) {
 }
 
 export mutation open(_: Staff, edit db: State, edit tx: Tx, seen: Seen<Setup>) {
+  // Whoever is told that it's open has seen the sheet that its picks will be scored against.
+  claim if succeeds {
+    db.sessions.row(seen.value.id) is some(saved)
+      and saved.stage is :open
+      and saved.sheet_version == seen.value.sheet_version
+  }
+
   id = seen.value.id
   session = access.session_to_run(db, tx.user_id, id)
   if session.stage is :open { return }

@@ -1,8 +1,8 @@
 import calls { Edit, Seen }
 import test_tabs { BrowserTab, css }
-import server/scenarios { anonymous, kill, start }
+import server/scenarios { anonymous, kill, start, wait }
 import ./account { joined }
-import ./helpers { planned, sample_plan, setup_of }
+import ./helpers { opened, planned, prepared, sample_plan, setup_of }
 import ./main { play }
 import ./people { invited }
 
@@ -120,5 +120,34 @@ test "a plan isn't overwritten or deleted from a screen that's out of date" {
       and e.code == "changed_elsewhere"
     expect tess.send(Server.sessions.delete(Seen.of(seen))) fails e
       and e.code == "changed_elsewhere"
+  })
+}
+
+// Each button that decides something about a session, with its screen and its dialog's answer.
+table Decision | screen: Str | button: Str      | answer: Str {
+  take_off     | ""          | "Remove ann"     | "Take off"
+  reshuffle    | "/sheet"    | "Reshuffle cups" | "Reshuffle"
+  open         | ""          | "Open session"   | "Open"
+  close        | ""          | "Close session"  | "Close"
+  delete       | ""          | "Delete session" | "Delete"
+}
+
+test "a decision that arrives after its trays have changed does nothing, and its maker is told"
+    with test_tabs {
+  play(() => {
+    (decision, colleague_opens) = (each(Decision.all), each(false, true))
+    room = if decision is :close { opened(["ann"]) } else { prepared(["ann"]) }
+    tab = room.tess.open_tab("/sessions/{room.id}{decision.screen}")
+    tab.click(decision.button)
+    tab.set_network(:late_request(2s))
+    tab.click(decision.answer)
+    room.reseat(0)
+    if colleague_opens { room.tess.send(Server.sessions.open(room.seen())) }
+    before = (room.seen().value, room.trays())
+
+    tab.set_network(:ok)
+    wait(5s)
+    expect (room.seen().value, room.trays()) == before
+    expect tab.is_visible("Dismiss")
   })
 }

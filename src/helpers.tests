@@ -57,7 +57,8 @@ pub fn Room.trays(self) -> List<Tray> { @tess.send(Server.sheet.of(@id)).trays }
 
 // Takes someone off and puts them back, which gives them a new tray with other cups.
 pub fn Room.reseat(self, panelist: Int) {
-  @tess.send(Server.panel.remove(@id, @ids[panelist]))
+  tray = bench_of(@tess, @id).tasters.first_where(it => it.id == @ids[panelist])?.tray else never
+  @tess.send(Server.panel.remove(@id, @ids[panelist], tray))
   @tess.send(Server.panel.add(@id, [copy @ids[panelist]]))
 }
 

@@ -96,8 +96,20 @@ Seating is backend.Change {
   }
 }
 
-export mutation remove(_: Staff, edit db: State, edit tx: Tx, id: Text, person: Text) {
+// `tray` is the one that the technician was told won't be used.
+export mutation remove(_: Staff, edit db: State, edit tx: Tx, id: Text, person: Text, tray: Int) {
+  // No other tray is taken away, since it may have been poured.
+  claim every key: SeatKey {
+    if (old db).seats.row(key) is some(seat) and seat.tray != tray { db.seats.row(key) == seat }
+  }
+
   _ = access.session_to_run(db, tx.user_id, id)
+  if db.seats.get((id, person)) is some(seat) and seat.tray != tray {
+    fail calls.invalid(
+      "{account.name_of(db, person)} now has tray {seat.tray}, so wasn't taken off."
+    )
+  }
+
   if db.picks.has((id, person, 0)) {
     fail calls.invalid("{account.name_of(db, person)} has started tasting, so stays on the panel.")
   }

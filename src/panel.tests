@@ -1,7 +1,7 @@
 import calls { Seen }
 import tasks
 import test_tabs { css, role }
-import server/scenarios { wait }
+import server/scenarios { becomes_true, wait }
 import ./account { signed_in }
 import ./helpers { bench_of, planned, prepared, setup_of }
 import ./main { play }
@@ -37,7 +37,7 @@ test "a tray's number isn't used again, and someone who is taken off loses sight
     id = planned(tess)
     tess.send(Server.panel.add(id, [ann_id]))
     expect ann.send(Server.overview.of(id)).title == "Bore blend"
-    tess.send(Server.panel.remove(id, ann_id))
+    tess.send(Server.panel.remove(id, ann_id, 1))
     expect ann.send(Server.overview.of(id)) fails e and e.kind is :not_found
     tess.send(Server.panel.add(id, [ann_id]))
     expect setup_of(tess, id).trays == [2]
@@ -69,7 +69,7 @@ test "a technician who is on a panel is only a panelist there" {
     id = planned(tess)
     tess.send(Server.panel.add(id, [tom_id]))
     expect tom.send(Server.sessions.join_crew(id)) fails e and e.kind is :forbidden
-    expect tom.send(Server.panel.remove(id, tom_id)) fails e and e.kind is :forbidden
+    expect tom.send(Server.panel.remove(id, tom_id, 1)) fails e and e.kind is :forbidden
     expect tom.send(Server.overview.of(id)).body is not :bench(_)
   })
 }
@@ -122,6 +122,19 @@ test "whatever two rounds held, a guess at a third is right one time in three" {
       }
     }
   }
+}
+
+test "a question about taking someone off ends if they're given another tray" with test_tabs {
+  play(() => {
+    room = prepared(["ann"])
+    tab = room.tess.open_tab("/sessions/{room.id}")
+    tab.click("Remove ann")
+    tab.set_network(:offline)
+    room.reseat(0)
+    tab.set_network(:ok)
+    expect becomes_true(1m, () => tab.texts(css(".tasters small")) == ["Tray 2"])
+    expect not tab.is_visible("Take off")
+  })
 }
 
 test "a late request to take someone off doesn't take away the tray that they've since been given"

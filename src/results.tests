@@ -98,7 +98,7 @@ test "nothing about a closed session can be changed" {
       Server.sessions.delete(seen),
       Server.sheet.reshuffle(seen),
       Server.panel.add(room.id, [tom_id]),
-      Server.panel.remove(room.id, room.ids[0]),
+      Server.panel.remove(room.id, room.ids[0], 1),
     ] {
       expect room.tess.send(call) fails e and e.message == "This session has been closed."
     }

@@ -76,8 +76,16 @@ export mutation open(_: Staff, edit db: State, edit tx: Tx, seen: Seen<Setup>) {
 
   id = seen.value.id
   session = access.session_to_run(db, tx.user_id, id)
-  if session.stage is :open { return }
-  seen.check_unchanged(bench.setup_of(db, id, session))
+  setup = bench.setup_of(db, id, session)
+  if session.stage is :open {
+    // A colleague got there first, which is fine if nothing else has changed.
+    return seen.check_unchanged(
+      Setup { ..setup, stage: seen.value.stage },
+      message: "Someone else has changed this session and opened it. Check the trays against the pouring sheet.",
+    )
+  }
+
+  seen.check_unchanged(setup)
   if db.seats.count_under(id) == 0 { fail calls.invalid("Put someone on the panel first.") }
   db.sessions.put(id, Session { ..session, stage: :open })
 }

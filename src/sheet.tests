@@ -2,7 +2,7 @@ import calls { Edit }
 import test_tabs { css }
 import server/scenarios { kill, start }
 import ../share/plan { Plan }
-import ./helpers { prepared, sample_plan }
+import ./helpers { bench_of, prepared, sample_plan }
 import ./main { play }
 import ./people { invited }
 import ./sessions
@@ -34,8 +34,7 @@ test "each row of the sheet has the number that its panelist is told, and their 
     with test_tabs {
   play(() => {
     room = prepared(["ann", "bo"])
-    room.tess.send(Server.panel.remove(room.id, room.ids[0]))
-    room.tess.send(Server.panel.add(room.id, room.ids))
+    room.reseat(0)
     tab = room.tess.open_tab("/sessions/{room.id}/sheet")
     expect tab.texts(css(".trays td")).chunks(6).map(row => row[..2].join(" ")) == ["2 bo", "3 ann"]
     expect room.panel[0].open_tab("/sessions/{room.id}").is_visible("Tray 3")
@@ -78,7 +77,10 @@ test "no tray repeats another, whether it's a newcomer's or has been reshuffled"
       if is_reshuffled {
         room.tess.send(Server.sheet.reshuffle(room.seen()))
       } else {
-        for person in room.ids { room.tess.send(Server.panel.remove(room.id, person)) }
+        for taster in bench_of(room.tess, room.id).tasters {
+          room.tess.send(Server.panel.remove(room.id, taster.id, taster.tray))
+        }
+
         room.tess.send(Server.panel.add(room.id, room.ids))
       }
 

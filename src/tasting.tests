@@ -153,7 +153,7 @@ test "once tasting has begun, a latecomer can join, but what was served can't be
       and e.message.contains("ladder can't change")
     expect tess.send(Server.sheet.reshuffle(room.seen())) fails e
       and e.message.contains("can't be reshuffled")
-    expect tess.send(Server.panel.remove(room.id, bo_id)) fails e
+    expect tess.send(Server.panel.remove(room.id, bo_id, 2)) fails e
       and e.message.contains("bo has started tasting")
     expect tess.send(Server.sessions.delete(room.seen())) fails e
       and e.message.contains("can't be deleted")

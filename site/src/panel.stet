@@ -16,7 +16,10 @@ pub view PanelList(bench: Bench) {
       </p>
     }
     <ul class="list tasters">
-      for taster in bench.tasters { <TasterRow setup={bench.setup} taster={taster}/> }
+      // A new tray gets a new row, which ends any question about the old one.
+      for taster in bench.tasters key taster.tray {
+        <TasterRow setup={bench.setup} taster={taster}/>
+      }
     </ul>
     <AddPanelists id={bench.setup.id}/>
   </section>
@@ -33,7 +36,7 @@ view TasterRow(setup: Setup, taster: Taster) {
       detail: "Tray {taster.tray} won't be used. If you add them again, they'll get a new one.",
       accept: "Take off",
     )
-    if is_sure { await Server.panel.remove(setup.id, taster.id) }
+    if is_sure { await Server.panel.remove(setup.id, taster.id, taster.tray) }
   }
 
   <li tabindex="-1">

@@ -151,3 +151,18 @@ test "a decision that arrives after its trays have changed does nothing, and its
     expect tab.is_visible("Dismiss")
   })
 }
+
+test "a plan can still be corrected if the session opens while its ladder is being edited"
+    with test_tabs {
+  play(() => {
+    room = prepared(["ann"])
+    tab = room.tess.open_tab("/sessions/{room.id}/plan")
+    tab.type("Title", "New")
+    tab.type("Round 1", "4")
+    room.tess.send(Server.sessions.open(room.seen()))
+    wait(5s)
+    expect tab.is_visible("The ladder can't change now that the session is open.")
+    tab.click("Save")
+    expect room.seen().value.plan == Plan { ..sample_plan(), title: "New" }
+  })
+}

@@ -152,17 +152,27 @@ test "a decision that arrives after its trays have changed does nothing, and its
   })
 }
 
-test "a plan can still be corrected if the session opens while its ladder is being edited"
+test "whatever was done to a ladder when its session opens, the rest of the plan can be saved"
     with test_tabs {
   play(() => {
     room = prepared(["ann"])
     tab = room.tess.open_tab("/sessions/{room.id}/plan")
     tab.type("Title", "New")
-    tab.type("Round 1", "4")
+    if each(true, false) {
+      tab.type("Round 1", each("4", "99", "x", ""))
+    } else {
+      tab.click(each("Add a round", "Remove the last", "Even steps"))
+    }
+
+    served = each(sample_plan(), Plan { ..sample_plan(), ladder: [1, 2, 3] })
+    _ = room.tess.send(Server.sessions.change_plan(room.id, Edit.of(sample_plan(), served)))
     room.tess.send(Server.sessions.open(room.seen()))
     wait(5s)
     expect tab.is_visible("The ladder can't change now that the session is open.")
+
+    // A colleague's change stops the first press.
+    if served != sample_plan() { tab.click("Save") }
     tab.click("Save")
-    expect room.seen().value.plan == Plan { ..sample_plan(), title: "New" }
+    expect room.seen().value.plan == Plan { ..served, title: "New" }
   })
 }

@@ -43,6 +43,14 @@ view NewSession() at "/sessions/new" in Shell {
 view EditSession(id: Text) at "/sessions/{id}/plan" in Shell {
   live setup = await Server.sessions.plan_to_edit(id)
   var draft = Draft.of(@setup.plan)
+  live is_ladder_fixed = @setup.stage is not :preparing
+
+  // If the session opens meanwhile, the ladder's fields go, and so must any edit that's in them.
+  task restore_ladder {
+    run while @is_ladder_fixed
+
+    @draft.ladder.set(@setup.plan.ladder)
+  }
 
   <title>"Edit the plan"</title>
   <h1>"Edit the plan"</h1>
@@ -55,7 +63,7 @@ view EditSession(id: Text) at "/sessions/{id}/plan" in Shell {
       router.push("/sessions/{id}")
     }
   >
-    <PlanFields plan={edit @draft} is_ladder_fixed={@setup.stage is not :preparing}/>
+    <PlanFields plan={edit @draft} is_ladder_fixed={@is_ladder_fixed}/>
     <footer>
       <button class="primary">"Save"</button>
       <button type="button" on.click={router.push("/sessions/{id}")}>"Cancel"</button>

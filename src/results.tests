@@ -1,8 +1,8 @@
 import calls { Edit }
 import tasks
-import test_tabs { css }
+import test_tabs { BrowserTab, css }
 import server/scenarios { TestClient, becomes_true, kill, start }
-import ./account { joined }
+import ./account { UserName, joined }
 import ./helpers { closed, opened, prepared, sample_plan, wrong_cup }
 import ./main { play }
 import ./people { invited }
@@ -238,5 +238,24 @@ test "exactly half of the panel counts as half" with test_tabs {
     room.close()
     tab = room.tess.open_tab("/sessions/{room.id}")
     expect tab.texts(css(".stats dd:first-of-type")) == ["12.5%", "12.5%", "0", "0"]
+  })
+}
+
+// ## Long names
+
+fn right_edge(tab: BrowserTab, target: Str) -> F64 {
+  tab.bounding_boxes(target).map(box => box.x + box.width).max() else panic("it isn't drawn")
+}
+
+test "one person's long name doesn't hide everyone's thresholds on a phone" with test_tabs {
+  play(() => {
+    room = closed()
+    name: UserName = "Annabelle Rose Wickramasinghe-Featherstonehaugh"
+    _ = room.panel[0].send(Server.account.rename(Edit.of("ann", name)))
+    tab = room.panel[1].open_tab("/sessions/{room.id}")
+    tab.resize(390, 800)
+
+    // The names stay put as the table scrolls, so whatever they cover can never be seen.
+    expect right_edge(tab, css(".outcome")) <= 390.0
   })
 }

@@ -2,6 +2,8 @@ import calls { Edit }
 import tasks
 import test_tabs { BrowserTab, css }
 import server/scenarios { TestClient, becomes_true, kill, start }
+import ../share/blend { Ladder }
+import ../share/plan { Name, Water }
 import ./account { UserName, joined }
 import ./helpers { closed, opened, prepared, sample_plan, wrong_cup }
 import ./main { play }
@@ -243,6 +245,10 @@ test "exactly half of the panel counts as half" with test_tabs {
 
 // ## Long names
 
+// In CSS pixels. The paper is A4, less its margins.
+const phone_width = 390
+const paper_width = 718
+
 fn right_edge(tab: BrowserTab, target: Str) -> F64 {
   tab.bounding_boxes(target).map(box => box.x + box.width).max() else panic("it isn't drawn")
 }
@@ -253,9 +259,52 @@ test "one person's long name doesn't hide everyone's thresholds on a phone" with
     name: UserName = "Annabelle Rose Wickramasinghe-Featherstonehaugh"
     _ = room.panel[0].send(Server.account.rename(Edit.of("ann", name)))
     tab = room.panel[1].open_tab("/sessions/{room.id}")
-    tab.resize(390, 800)
+    tab.resize(phone_width, 800)
 
     // The names stay put as the table scrolls, so whatever they cover can never be seen.
-    expect right_edge(tab, css(".outcome")) <= 390.0
+    expect right_edge(tab, css(".outcome")) <= F64(phone_width)
+  })
+}
+
+// Returns the addresses at which something runs off a phone's screen, or off a printed page.
+fn too_wide(tab: BrowserTab, addresses: [Text]) -> List<Text> {
+  var found = List<Text>()
+  for address in addresses {
+    tab.visit(address)
+    for (medium, width) in [("phone", phone_width), ("paper", paper_width)] {
+      tab.resize(width, 800)
+      tab.set_printing(medium == "paper")
+      if tab.overflows_horizontally(css("html")) { found.push("{address} on {medium}") }
+    }
+
+    tab.set_printing(false)
+  }
+
+  found
+}
+
+test "the longest names and ladder fit each of a session's screens, on a phone and on paper"
+    with test_tabs {
+  set_time_limit(2m)
+  play(() => {
+    (room, piece) = (prepared(["ann"]), each("WWWWWWWWWW", "Wickrama W"))
+    (person, name) = (UserName.of(piece.repeat(10)) else never, Name.of(piece.repeat(8)) else never)
+    _ = room.panel[0].send(Server.account.rename(Edit.of("ann", person)))
+    _ = room.tess.send(Server.account.rename(Edit.of("tess", person)))
+    water = Water { name, solids: 35_000 }
+    ladder: Ladder = [10.5, 20.5, 30.5, 40.5, 50.5, 60.5, 70.5, 80.5, 90.5, 99.5]
+    plan = Plan { ..sample_plan(), title: name, usual_water: water, new_source: water, ladder }
+    _ = room.tess.send(Server.sessions.change_plan(room.id, Edit.of(sample_plan(), plan)))
+    room.tess.send(Server.sessions.open(room.seen()))
+    room.taste(0, "---------+")
+
+    (tess, ann) = (room.tess.open_tab("/"), room.panel[0].open_tab("/"))
+    screens: List<Text> = ["/", "/sessions/{room.id}"]
+    expect too_wide(tess, screens + ["/sessions/{room.id}/sheet"]) + too_wide(ann, screens) == []
+
+    room.close()
+    expect too_wide(ann, screens) == []
+    ann.resize(phone_width, 800)
+    expect right_edge(ann, css(".outcome")) <= F64(phone_width)
   })
 }

@@ -9,6 +9,11 @@
   --tint: color-mix(in oklab, var(--primary) 6%, var(--background));
 }
 
+/* A name can be long and have no spaces, and mustn't push anything off the screen or the paper. */
+h1, h2, p, li, td.named { overflow-wrap: anywhere }
+td.named { min-width: 6rem; white-space: normal }
+.own-name { max-width: 14rem; overflow: hidden; text-overflow: ellipsis; white-space: nowrap }
+
 .plain-screen { padding: 2rem 1rem }
 .short-form { max-width: 28rem }
 
@@ -22,4 +27,5 @@ fieldset[name=code] { display: contents }
 
 @media print {
   .screen-only { display: none }
+  :is(.trays, .scorecards) :is(th, td) { padding-inline: .2rem }
 }

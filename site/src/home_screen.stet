@@ -33,10 +33,10 @@ view Home() at "/" in Shell {
 view AllSessions() {
   live listings = Server.sessions.list()
   live columns = [
-    column("title", "Session", cell_class: "wrap"),
+    column("title", "Session", cell_class: "named"),
     column("day", "Date"),
     column("stage", "Stage"),
-    column("run_by", "Run by", cell_class: "wrap"),
+    column("run_by", "Run by", cell_class: "named"),
   ]
 
   live table = data_table.table(@listings, listing => listing.id, @columns, default_sort: "-day")

@@ -10,3 +10,8 @@
 
 .right { background: var(--water); color: var(--foreground) }
 .in-run { background: var(--primary); color: var(--primary-foreground); font-weight: 600 }
+
+/* So that the longest ladder fits across the page. */
+@media print {
+  .mark { min-width: 2.2rem; font-size: .75rem }
+}

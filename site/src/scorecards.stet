@@ -27,7 +27,8 @@ pub view Scorecards(results: Results) {
   var query = whole_panel
   live ladder = results.plan.ladder
   live lines = results.scorecards.map(line_for)
-  live columns = [column("name", "Panelist"), column("rank", "Threshold")] + round_columns(@ladder)
+  live columns = [column("name", "Panelist", cell_class: "named"), column("rank", "Threshold")]
+    + round_columns(@ladder)
   live table = data_table.table(
     @lines,
     line => "{line.tray}",

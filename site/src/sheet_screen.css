@@ -1,3 +1,6 @@
+/* Two of the headings have a water's name. */
+.recipes :global(th *) { overflow-wrap: anywhere; white-space: normal }
+
 .cups { display: inline-flex; gap: 2px; print-color-adjust: exact }
 
 .cups span {

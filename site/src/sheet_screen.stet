@@ -87,8 +87,10 @@ view Recipes(plan: Plan) {
 
 view Trays(plan: Plan, trays: List<Tray>) {
   var query = whole_panel
-  live columns =
-    [column("number", "Tray", width: 64), column("name", "Panelist")] + round_columns(plan.ladder)
+  live columns = [
+    column("number", "Tray", width: 64),
+    column("name", "Panelist", cell_class: "named"),
+  ] + round_columns(plan.ladder)
   live table =
     data_table.table(trays, tray => "{tray.number}", @columns, @query, on.query: @query = value)
 

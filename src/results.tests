@@ -217,6 +217,21 @@ test "any blend can be checked, by typing or sliding" with test_tabs {
   })
 }
 
+test "the slider stays under the pointer as it's dragged down from a blend beyond the ladder"
+    with test_tabs {
+  play(() => {
+    room = closed()
+    (tab, slider) = (room.tess.open_tab("/sessions/{room.id}"), "Slide to a blend")
+    tab.type(css(".answer input"), "90")
+    box = tab.bounding_box(slider)
+    tab.point_at(slider, box.width * 0.89, box.height / 2.0)
+    tab.pointer_down()
+    for part in [0.78, 0.75] { tab.point_at(slider, box.width * part, box.height / 2.0) }
+    tab.pointer_up()
+    expect 74.0 <= (tab.value(css(".answer input")).to_float() else never) <= 76.0
+  })
+}
+
 test "a session in which nobody finished has no chart, and one where nobody noticed says so"
     with test_tabs {
   play(() => {

@@ -232,6 +232,27 @@ test "the slider stays under the pointer as it's dragged down from a blend beyon
   })
 }
 
+test "whatever was typed, sliding never changes the scale, and going back restores it"
+    with test_tabs {
+  play(() => {
+    room = closed()
+    (tab, slider) = (room.tess.open_tab("/sessions/{room.id}"), "Slide to a blend")
+    at_first = tab.texts(css(".tick"))
+    for typed in ["0", "50", "50.1", "61", "100"] {
+      tab.type(css(".answer input"), typed)
+      (ticks, end) = (tab.texts(css(".tick")), tab.attribute(slider, "max")?.to_int() else never)
+      for percent in reverse 0..=end / 10 by 5 {
+        tab.type(slider, "{percent * 10}")
+        expect tab.has_text(css(".verdict"), "a blend of {percent}% ")
+        expect tab.texts(css(".tick")) == ticks and tab.attribute(slider, "max") == "{end}"
+      }
+
+      tab.click("Back to the proposed 20%")
+      expect tab.texts(css(".tick")) == at_first
+    }
+  })
+}
+
 test "a session in which nobody finished has no chart, and one where nobody noticed says so"
     with test_tabs {
   play(() => {

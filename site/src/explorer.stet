@@ -9,19 +9,25 @@ import ./staircase { Axis, Step }
 
 pub view Explorer(plan: Plan, panel: List<Outcome>) {
   var chosen: Mix = plan.proposed
+
+  // The axis reaches this, and not `chosen`, or its scale would change under a slider that's held.
+  var typed: Mix = plan.proposed
   live steps = staircase.steps(plan.ladder, panel)
   live share = noticing.share_at(panel, @chosen)
-  live axis = Axis.reaching(max(max(plan.ladder.max() else 0, plan.proposed), @chosen))
+  live axis = Axis.reaching(max(max(plan.ladder.max() else 0, plan.proposed), @typed))
 
   <section class="card explorer">
     <div class="answer">
       <label>
         "Blend to check"
-        <span class="input"><input inputmode="decimal" value={edit @chosen}/><span>"%"</span></span>
+        <span class="input">
+          <input inputmode="decimal" value={edit @chosen} on.input={@typed = @chosen}/>
+          <span>"%"</span>
+        </span>
       </label>
       <Answer plan={plan} steps={@steps} chosen={@chosen} share={@share}/>
       if @chosen != plan.proposed {
-        <button class="link" on.click={@chosen = plan.proposed}>
+        <button class="link" on.click={(@chosen, @typed) = (plan.proposed, plan.proposed)}>
           "Back to the proposed {blend.label(plan.proposed)}"
         </button>
       }

@@ -166,6 +166,24 @@ test "the results can be downloaded for a spreadsheet" with test_tabs {
   })
 }
 
+test "the sheet and the results have a row for everyone, however large the panel" with test_tabs {
+  set_time_limit(2m)
+  play(() => {
+    room = opened(["ann"])
+    for i in 0..1000 {
+      room.tess.send(Server.people.invite("p{i}", "p{i}@example.com", :panelist))
+    }
+
+    everyone = room.tess.send(Server.panel.candidates(room.id)).map(it => it.id)
+    room.tess.send(Server.panel.add(room.id, everyone))
+    tab = room.tess.open_tab("/sessions/{room.id}/sheet")
+    expect tab.count(css(".trays tbody tr")) == 1 + everyone.size
+    room.close()
+    tab.visit("/sessions/{room.id}")
+    expect tab.count(css(".scorecards tbody tr")) == 1 + everyone.size
+  })
+}
+
 // ## The chart
 // In `closed()`, five people finish. Their thresholds are 5, 25, 25 and 50%, and one has none.
 

@@ -18,8 +18,8 @@ pub fn outcome_label(outcome: Outcome) -> Text {
   }
 }
 
-// A panel is read all at once, and printed, so its table has just one page.
-pub const whole_panel = Query { page_size: 1000 }
+// A panel is read all at once, and printed, so its table has just one page, of the largest size.
+pub const whole_panel = Query { page_size: 0xffff_ffff }
 
 // A table's columns for a ladder's rounds. Each one's field is its position on the ladder.
 pub fn round_columns(ladder: [Blend]) -> List<Column> {

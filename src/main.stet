@@ -31,6 +31,11 @@ claim never uses private_rows.Private.read_for_index
 claim never uses access.odd_cups except [overview.of, own_sessions.list, sheet.of]
 claim never uses access.picks except [overview.of, own_sessions.list]
 
+// Those go by the State that they're given, so a caller could pass a copy in which it's all closed.
+claim never uses overview.of except [overview.add_routes]
+claim never uses own_sessions.list except [own_sessions.add_routes]
+claim never uses sheet.of except [sheet.add_routes]
+
 // `==` on a row that's made up would test a guess, and a pick has only three.
 claim never uses private_rows.Private.new except [
   panel.Seating.save,

@@ -4,8 +4,9 @@ import server/scenarios { Reply, TestClient, anonymous }
 import server/two_worlds
 import ../share/blend { Ladder }
 import ../share/plan { Plan }
+import ../share/threshold { Cup }
 import ./account { joined, signed_in }
-import ./helpers { Room, opened, prepared, sample_plan, setup_of, wrong_cup }
+import ./helpers { Room, opened, planned, prepared, sample_plan, setup_of, wrong_cup }
 import ./main { play }
 import ./people { invited }
 import ./sessions
@@ -25,7 +26,7 @@ test "each route keeps users apart" with scenarios {
 }
 
 // The test above lets a `:shared` route send anything. This one plays a scene twice, changing only
-// a secret, and fails if any route then sends an outsider something different. So do the next two.
+// a secret, and fails if any route then sends an outsider something different. So do the next four.
 test "only technicians can tell what someone's email address is" with scenarios {
   set_time_limit(5m)
   two_worlds.run(play, worlds => {
@@ -89,6 +90,40 @@ test "until it's closed, nobody can tell which cup someone else picked" with sce
     room.taste(1, "++++")
     _ = room.panel[1].post_call(Server.account.rename(Edit.of("bo", "Bo")))
   })
+}
+
+// Any code can compare two of a person's picks with `==`, and those of a closed session are known.
+test "until it's closed, nobody can tell whether someone has repeated a pick" with scenarios {
+  set_time_limit(5m)
+  two_worlds.run(play, except: ["POST /_calls/sessions/close"], worlds => {
+    earlier = opened(["ann"])
+    ann = copy earlier.panel[0]
+    _ = pick_each(ann, earlier.id, [:a, :a, :a])
+    earlier.close()
+
+    room = Room { ..earlier, id: planned(earlier.tess) }
+    room.tess.send(Server.panel.add(room.id, room.ids))
+    room.tess.send(Server.sessions.open(room.seen()))
+    _ = worlds.secretly_either(
+      owner: ann,
+      outsiders: [copy room.tess],
+      () => pick_each(ann, room.id, [:a, :a, :a]),
+      () => pick_each(ann, room.id, [:b, :c, :a]),
+    )
+
+    _ = room.tess.post_call(Server.account.rename(Edit.of("tess", "Tess")))
+    _ = room.tess.post_call(Server.people.withdraw(room.ids[0]))
+  })
+}
+
+// Picks from tray 1, and returns the last reply.
+fn pick_each(panelist: TestClient, id: Str, cups: [Cup]) -> Reply {
+  last = cups.size - 1
+  for round in 0..last {
+    panelist.send(Server.tasting.pick(id, round, cups[round], 1))
+  }
+
+  panelist.post_call(Server.tasting.pick(id, last, cups[last], 1))
 }
 
 // Tom is a technician, but here he's on the panel.

@@ -51,8 +51,21 @@ export mutation add(_: Staff, id: Text, people: List<Text>) -> After<Seating, ()
 
 data Seating { id: Text, newcomers: List<(Text, OddCups)> }
 
+spec fn has_own_draws(newcomers: [(Text, OddCups)], before: State, after: State, id: Str) -> Bool {
+  every person: Text {
+    if before.seats.row((id, person)) is none and after.seats.row((id, person)) is not none {
+      any newcomer in newcomers {
+        newcomer.0 == person and access.saved_cups(after, id, person) == newcomer.1
+      }
+    }
+  }
+}
+
 Seating is backend.Change {
   fn save(self, _: Staff, edit db: State, edit tx: Tx) {
+    // Each new tray is given a draw that was made for its panelist.
+    claim if succeeds { has_own_draws(@newcomers, old db, db, @id) }
+
     var session = access.session_to_run(db, tx.user_id, @id)
     spec last_before = session.last_tray
     for (person, odd_cups) in @newcomers {
@@ -62,6 +75,7 @@ Seating is backend.Change {
           or identical(db.odd_cups.row(key), (old db).odd_cups.row(key))
       }
 
+      invariant has_own_draws(@newcomers, old db, db, @id)
       invariant session.last_tray >= last_before
       invariant every key: SeatKey {
         identical(db.seats.row(key), (old db).seats.row(key))

@@ -66,6 +66,13 @@ data Reshuffle { seen: Seen<Setup>, draws: List<OddCups> }
 
 Reshuffle is backend.Change {
   fn save(self, _: Staff, edit db: State, edit tx: Tx) {
+    // Each tray is given the draw that was made for it.
+    claim if succeeds {
+      every i, key in (old db).seats.keys_in(:under(@seen.value.id)) {
+        access.saved_cups(db, key.0, key.1) == @draws.get(i)
+      }
+    }
+
     id = @seen.value.id
     var session = access.session_to_run(db, tx.user_id, id)
     if session.stage is not :preparing {
@@ -73,7 +80,9 @@ Reshuffle is backend.Change {
     }
 
     @seen.check_unchanged(bench.setup_of(db, id, session))
-    for index, key in db.seats.keys_in(:under(id)) {
+    keys = db.seats.keys_in(:under(id))
+    for index, key in keys {
+      invariant every i in 0..index { access.saved_cups(db, id, keys[i].1) == @draws.get(i) }
       invariant every other: SeatKey {
         other.0 == id or identical(db.odd_cups.row(other), (old db).odd_cups.row(other))
       }

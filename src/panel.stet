@@ -114,7 +114,9 @@ Seating is backend.Change {
 export mutation remove(_: Staff, edit db: State, edit tx: Tx, id: Text, person: Text, tray: Int) {
   // No other tray is taken away, since it may have been poured.
   claim every key: SeatKey {
-    if (old db).seats.row(key) is some(seat) and seat.tray != tray { db.seats.row(key) == seat }
+    if (old db).seats.row(key) is some(seat) and (key.0, key.1, seat.tray) != (id, person, tray) {
+      db.seats.row(key) == seat
+    }
   }
 
   _ = access.session_to_run(db, tx.user_id, id)

@@ -8,6 +8,17 @@
 - **What is the share between two blends that were tasted?** Here it's the share whose threshold is
   at or below the proposed blend, so the chart is a staircase, and nothing is interpolated. The
   screen warns if more noticed the next stronger blend, or if a blend is beyond the ladder.
+- **Should the likely range be wider between two blends that were tasted?** Here it's the range of
+  the weaker one. So if all of ten people first notice 10%, the screen says of 9.9% that "0% to 28%"
+  of customers are likely to, above its warning that more may. That can make a proposed blend look
+  safer than it is. The range could run up to the top of the stronger blend's instead.
+- **Should changing a plan's waters make a new version of the pouring sheet?** Here it doesn't, since
+  the app can't tell a corrected name from a different source. So trays that were mixed from the old
+  source still match the version, and the results name the new one. Any change to a water's name
+  could make a new version instead, and be refused once the session is open.
+- **Should an admin be allowed on a panel?** Here they are. But an admin can make a second account a
+  technician, and any technician who isn't on the panel can join in running the session and see its
+  cups. Their name then shows under "Run by". Joining could need the crew's consent instead.
 - **Should lucky guesses be corrected for?** One guess in three is right. The brief's rule makes no
   correction, so neither does the app, and the results say so.
 
@@ -52,9 +63,11 @@ What's worked out:
 - A panelist isn't told the blends' strengths, or whether a pick was right, until the close.
 - A latecomer can be added to an open session. Someone who hasn't picked yet can be taken off, and
   their tray's number isn't used again. If they're put back they get a new tray, and a pick that
-  was made from the old one is refused.
+  was made from the old one is refused. So is a late request to take them off the old one.
+- Opening a session that a colleague has just opened is only refused if something else has changed.
 - Adding or removing a panelist doesn't make a new version of the pouring sheet.
-- All of a plan but its ladder can be corrected until the session is closed.
+- All of a plan but its ladder can be corrected until the session is closed. If it opens while
+  someone is editing the ladder, that edit is dropped, and the rest of their form can be saved.
 - A session can be deleted until someone has picked a cup, or it's closed.
 - A technician can be on the panel of a session that they don't run, and is only a panelist there.
   One who is demoted loses sight of the sessions that they ran.

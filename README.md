@@ -26,8 +26,8 @@ These proofs stop at the server's replies, and say nothing of a call that panics
 
 - **Thresholds.** Each threshold that the server sends, in the results or in someone's own list, is worked out from that person's own saved cups and picks. It's the weakest blend that they got right along with every stronger one. There's none just when they missed the strongest, or didn't finish. The results have everyone on the panel once, and the pouring sheet gives each tray the cups that its panelist will be scored against.
 - **The share.** Given a panel's thresholds, it counts those at or below a blend, out of those who finished. Its percentage is the nearest whole one, and neither falls as the blend gets stronger. That the page passes it the right panel and blend is only tested.
-- **The draw.** Each round of each tray has its own draw of one cup in three, when someone is seated and at a reshuffle. That each draw is then saved for just one tray is only tested.
-- **Secrets.** Until a session is closed, its correct cups make no difference to what anyone but the technicians who run it is sent, and nor does a person's pick to what anyone else is sent. That's proved, refusals included, for the three queries that can read a cup, the two that can read a pick, and the reply to a pick (src/privacy.stet). The compiler keeps every other export from reading either. Those could still compare two saved rows, and that they don't is only tested. Nothing covers how long a reply takes.
+- **The draw.** Each round of each tray has its own draw of one cup in three, when someone is seated and at a reshuffle, and each tray is saved with a draw that was made for it.
+- **Secrets.** Until a session is closed, its correct cups make no difference to what anyone but the technicians who run it is sent, and nor does a person's pick to what anyone else is sent. That's proved, refusals included, for the three queries that can read a cup, the two that can read a pick, and the reply to a pick (src/privacy.stet). The compiler keeps every other export from reading either, and those in other files from calling these queries. Any export could still compare two of a person's picks, or two trays, with `==`. That none compares picks is only tested. Nothing covers how long a reply takes.
 - **Who sees a session.** Its screen answers just its panel and technicians, and gives them the results just when it's closed.
 - **Every change to a session.** No mutation can break these, and they're checked again at each save:
   - Only the technicians who run a session change it, its panel or its cups. Another technician can add themselves to them, but nobody can add someone else. None of them can leave, or be on its panel.
@@ -37,10 +37,11 @@ These proofs stop at the server's replies, and say nothing of a call that panics
   - Only you make your picks, in order, while you're on the panel of an open session. A pick is never changed or removed.
   - Only a technician sets someone else's name.
 - **The saved rows.** Everyone on a panel has cups, and a tray that nobody shares, in a session that exists. No mutation can break that. It's checked again at each save, and a release won't start on rows that break it. The rules about changes, above, aren't checked on rows that another release saved.
+- **Stale screens.** Whoever is told that they've opened a session had its sheet's current version, and taking someone off removes no tray but the one that was named. That the page sends what it showed is only tested.
 - **Picks.** One is accepted exactly when it's that panelist's next round of an open session, and the tray that it names is still theirs. The cup that they picked is what's put in the store. That the page names the tray that was tasted, and that a pick survives a crash, are only tested.
 
 ## What's only tested
-Everything on the page, including the chart, the likely range, the recipes and the CSV. So are accounts and roles, that a technician's fair changes are accepted, that a decision from a stale screen is refused, and that no other reply tells a panelist the blends' strengths or about someone else's session. The tests play several people at once, with stale screens, lost replies, races, crashes and restarts. Others play a session twice with different cups, picks or blends, and compare what outsiders are sent by every export. src/state.tests breaks each rule about saved data on purpose, since a rule that allowed too much would still be proved.
+Everything on the page, including the chart, the likely range, the recipes, the CSV, and that long names fit on a phone and on paper. So are accounts and roles, that a technician's fair changes are accepted, that any other decision about a session is refused if its screen is stale, and that no other reply tells a panelist the blends' strengths or about someone else's session. The tests play several people at once, with stale screens, lost replies, races, crashes and restarts. Others play a session twice with different cups, picks or blends, and compare what outsiders are sent by every export. src/state.tests breaks each rule about saved data on purpose, since a rule that allowed too much would still be proved.
 
 That each blend on a ladder is stronger than the last is checked whenever a ladder is read or made.
 

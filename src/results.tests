@@ -5,7 +5,7 @@ import server/scenarios { TestClient, becomes_true, kill, start }
 import ../share/blend { Ladder }
 import ../share/plan { Name, Water }
 import ./account { UserName, joined }
-import ./helpers { closed, opened, prepared, sample_plan, wrong_cup }
+import ./helpers { Room, closed, opened, prepared, sample_plan, wrong_cup }
 import ./main { play }
 import ./people { invited }
 import ./overview
@@ -294,6 +294,97 @@ test "exactly half of the panel counts as half" with test_tabs {
     room.close()
     tab = room.tess.open_tab("/sessions/{room.id}")
     expect tab.texts(css(".stats dd:first-of-type")) == ["12.5%", "12.5%", "0", "0"]
+  })
+}
+
+// ## The customers' range
+
+// A closed session with a panelist for each of `marks`.
+fn tasted(marks: [Str]) -> Room {
+  room = opened(List.filled_by(marks.size, i => "p{i}").map(name => name[..]))
+  for panelist, own_marks in marks { room.taste(panelist, own_marks) }
+  room.close()
+  room
+}
+
+// Their thresholds are 5, 5, 12.5, 25, 25, 25 and 50%. One has none, and one didn't finish.
+const nine_panelists: [Str] = ["++++", "++++", "-+++", "--++", "--++", "--++", "---+", "+++-", "++"]
+
+fn check_blend(tab: BrowserTab, typed: Str) { tab.type(css(".answer input"), typed) }
+
+fn shows_range(tab: BrowserTab, low: Int, high: Int) -> Bool {
+  tab.texts(css(".range")) == ["Among customers, that's likely to be {low}% to {high}%."]
+}
+
+test "a blend just below the one that everyone noticed doesn't look safe" with test_tabs {
+  play(() => {
+    room = tasted(["-+++"; 10])
+    tab = room.tess.open_tab("/sessions/{room.id}")
+    for (typed, low, high) in [
+      ("3", 0, 28), ("5", 0, 28), ("5.1", 0, 100), ("12.5", 72, 100), ("20", 72, 100),
+      ("12.4", 0, 100),
+    ] {
+      check_blend(tab, typed)
+      expect shows_range(tab, low, high)
+    }
+
+    expect tab.has_text(css(".verdict"), "0 of 10 panelists would notice a blend of 12.4%")
+  })
+}
+
+test "an untasted blend's range spans its neighbors', in words and on the chart" with test_tabs {
+  play(() => {
+    room = tasted(nine_panelists)
+    tab = room.tess.open_tab("/sessions/{room.id}")
+    for (typed, low, high) in [
+      ("0.1", 0, 59), ("5", 7, 59), ("5.1", 7, 69), ("12.5", 14, 69), ("30", 41, 98),
+      ("50", 53, 98), ("20", 14, 93),
+    ] {
+      check_blend(tab, typed)
+      expect shows_range(tab, low, high)
+    }
+
+    expect tab.texts(css(".headline")) == ["38%"] and tab.has_text(css(".verdict"), "3 of 8 ")
+    expect band_at(tab, 40.0) == [14, 93]
+  })
+}
+
+// The percentages at which the band's edges pass over `x`, which is from 0 to 100 across the chart.
+fn band_at(tab: BrowserTab, x: F64) -> List<Int> {
+  points = tab.attribute(css(".band"), "points") else panic("there's no band")
+  corners = points.words().list().map(corner => {
+    (across, down) = corner.cut(',')
+    (across.to_float() else never, 100 - (down?.to_int() else never))
+  })
+
+  var heights = List<Int>()
+  for i, from in corners {
+    to = corners[(i + 1) % corners.size]
+    if (from.0 < x) == (to.0 < x) { continue }
+    expect from.1 == to.1
+    heights.push(from.1)
+  }
+
+  heights.sorted()
+}
+
+test "there's no range for the usual water, or beyond the ladder" with test_tabs {
+  play(() => {
+    room = tasted(nine_panelists)
+    tab = room.tess.open_tab("/sessions/{room.id}")
+    check_blend(tab, "0")
+    expect tab.texts(css(".answer p")) == [
+      "0%",
+      "0 of 8 panelists would notice a blend of 0% (about 200 mg/L).",
+      "That's the usual water, so there's nothing to notice.",
+    ]
+
+    check_blend(tab, "50.1")
+    expect tab.texts(css(".answer p")) == [
+      "At least 88%",
+      "7 of 8 panelists would notice a blend of 50.1% (about 601 mg/L).",
+      "That's stronger than any blend that was tasted, so more may notice.",
+    ]
   })
 }
 

@@ -1,5 +1,5 @@
 // Works out how much of a panel would notice a blend.
-import ./blend { Percent }
+import ./blend { Ladder, Mix, Percent }
 import ./threshold { Outcome }
 
 // Those who didn't finish are in neither count, since nobody knows what they would notice.
@@ -59,3 +59,25 @@ pub fn Share.likely_range(self) -> Range {
 }
 
 fn whole_percent(fraction: F64) -> Int { (fraction * 100.0).round().to_int_clamped(0, 100) }
+
+// The likely range for any blend. There's none for the usual water, or beyond the ladder.
+pub fn range_at(ladder: Ladder, panel: [Outcome], blend: Mix) -> Range? {
+  claim (result is none) == (blend == 0 or blend > ladder[ladder.size - 1])
+  claim if ladder.any(rung => rung == blend) { result == tasted_range(panel, blend) }
+  claim if 0 < blend < ladder[0] {
+    result == Range { low: 0, high: tasted_range(panel, ladder[0]).high }
+  }
+
+  claim every round in 1..ladder.size {
+    (weaker, stronger) = (ladder[round - 1], ladder[round])
+    if weaker < blend < stronger {
+      result?.low == tasted_range(panel, weaker).low
+        and result?.high == tasted_range(panel, stronger).high
+    }
+  }
+
+  if ladder.all(rung => rung < blend) { return none }
+  tasted_range(panel, blend)
+}
+
+fn tasted_range(panel: [Outcome], rung: Percent) -> Range { share_at(panel, rung).likely_range() }

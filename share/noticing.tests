@@ -1,3 +1,5 @@
+import ./blend { Blend, max_rounds }
+
 const panel: List<Outcome> = [
   :threshold(25), :not_found, :threshold(5), :unfinished, :threshold(25),
 ]
@@ -29,4 +31,30 @@ test "the likely range agrees with published Wilson intervals" {
 test "the likely range always has the panel's own share in it" (noticing: u8, others: u8) {
   share = Share { noticing, finished: Int(noticing) + others }
   expect share.likely_range().low <= share.percent() <= share.likely_range().high
+}
+
+// A blend, in tenths of a percent.
+type Tenths = Int where 1 <= it <= 1000
+
+test "wherever between two tasted blends people really begin to notice, the range allows for it" (
+  tenths: List<Tenths>,
+  true_thresholds: List<Tenths>,
+) {
+  rungs = Set.of(tenths + [125, 500]).keys().map(it => Blend(Percent.units(it)))
+  ladder = Ladder.of(rungs[..min(rungs.size, max_rounds)].sorted()) else never
+  truth = true_thresholds.map(it => Outcome.threshold(Blend(Percent.units(it))))
+  measured = true_thresholds.map(it => {
+    ladder.first_where(rung => rung.units >= it).map(rung => Outcome.threshold(rung))
+      else :not_found
+  })
+
+  var last = Range { low: 0, high: 0 }
+  for units in 1..=ladder[ladder.size - 1].units {
+    mix = Mix(Percent.units(units))
+    shown = range_at(ladder, measured, mix) else panic("it's within the ladder")
+    if_tasted = share_at(truth, mix).likely_range()
+    expect shown.low <= if_tasted.low and if_tasted.high <= shown.high
+    expect last.low <= shown.low and last.high <= shown.high
+    last = shown
+  }
 }

@@ -349,6 +349,19 @@ test "an untasted blend's range spans its neighbors', in words and on the chart"
   })
 }
 
+test "for any panel, the chart's band has the range that's given in words" with test_tabs {
+  play(() => {
+    kinds: [Str] = ["++++", "-+++", "--++", "---+", "----"]
+    room = tasted([each(kinds), each(kinds), "++"])
+    tab = room.tess.open_tab("/sessions/{room.id}")
+    for blend in [0.1, 4.9, 5.1, 12.4, 12.6, 24.9, 25.1, 49.9] {
+      check_blend(tab, blend.to_fixed(1))
+      [low, high] = band_at(tab, blend * 2.0) else panic("a band has two edges")
+      expect shows_range(tab, low, high)
+    }
+  })
+}
+
 // The percentages at which the band's edges pass over `x`, which is from 0 to 100 across the chart.
 fn band_at(tab: BrowserTab, x: F64) -> List<Int> {
   points = tab.attribute(css(".band"), "points") else panic("there's no band")

@@ -25,7 +25,7 @@ pub view Explorer(plan: Plan, panel: List<Outcome>) {
           <span>"%"</span>
         </span>
       </label>
-      <Answer plan={plan} steps={@steps} chosen={@chosen} share={@share}/>
+      <Answer plan={plan} panel={panel} steps={@steps} chosen={@chosen} share={@share}/>
       if @chosen != plan.proposed {
         <button class="link" on.click={(@chosen, @typed) = (plan.proposed, plan.proposed)}>
           "Back to the proposed {blend.label(plan.proposed)}"
@@ -51,9 +51,8 @@ pub view Explorer(plan: Plan, panel: List<Outcome>) {
   </section>
 }
 
-view Answer(plan: Plan, steps: List<Step>, chosen: Mix, share: Share) {
+view Answer(plan: Plan, panel: List<Outcome>, steps: List<Step>, chosen: Mix, share: Share) {
   live next_step = steps.first_where(step => step.blend >= chosen)
-  live range = share.likely_range()
 
   <div class="stack" role="status">
     <p class="headline">
@@ -75,7 +74,9 @@ view Answer(plan: Plan, steps: List<Step>, chosen: Mix, share: Share) {
         "That's stronger than any blend that was tasted, so more may notice."
       </p>
       some(step) => {
-        <p class="range">"Among customers, that's likely to be {@range.low}% to {@range.high}%."</p>
+        if noticing.range_at(plan.ladder, panel, chosen) is some(range) {
+          <p class="range">"Among customers, that's likely to be {range.low}% to {range.high}%."</p>
+        }
         if step.share != share and chosen > 0 {
           <p class="caveat">
             "This blend wasn't tasted, so more may notice. At the next one up, {blend.label(step.blend)}, it was {step.share.noticing} of {step.share.finished}."

@@ -8,10 +8,6 @@
 - **What is the share between two blends that were tasted?** Here it's the share whose threshold is
   at or below the proposed blend, so the chart is a staircase, and nothing is interpolated. The
   screen warns if more noticed the next stronger blend, or if a blend is beyond the ladder.
-- **Should the likely range be wider between two blends that were tasted?** Here it's the range of
-  the weaker one. So if all of ten people first notice 10%, the screen says of 9.9% that "0% to 28%"
-  of customers are likely to, above its warning that more may. That can make a proposed blend look
-  safer than it is. The range could run up to the top of the stronger blend's instead.
 - **Should changing a plan's waters make a new version of the pouring sheet?** Here it doesn't, since
   the app can't tell a corrected name from a different source. So trays that were mixed from the old
   source still match the version, and the results name the new one. Any change to a water's name
@@ -53,6 +49,8 @@ What's worked out:
 - Someone who missed the strongest blend has no threshold.
 - A person would notice a blend if it's at least as strong as their threshold.
 - A stronger blend is never shown as noticed by fewer people than a weaker one.
+- For an untasted blend above 0% and within the ladder, the customers' likely range covers the ranges
+  of the tasted blends on either side. Neither end of it falls as the blend gets stronger.
 
 ## Other rules that a user would notice
 - Anyone can create an account, but sees nothing until a technician puts them on a panel.
@@ -71,4 +69,7 @@ What's worked out:
 - A session can be deleted until someone has picked a cup, or it's closed.
 - A technician can be on the panel of a session that they don't run, and is only a panelist there.
   One who is demoted loses sight of the sessions that they ran.
+- At a tasted blend, the likely range is the 95% Wilson interval of the panel's count. Between two, it
+  runs from the bottom of the weaker one's to the top of the stronger one's, and below the weakest,
+  from 0% to the top of that one's. There's none at 0% or beyond the ladder. The chart's band agrees.
 - People can change their own names, and past results show the new one.

@@ -49,7 +49,8 @@ pub data Range { low: Int, high: Int }
 
 // Where the share of all customers is likely to be, if the panel is a fair sample of them. This is
 // Wilson's 95% interval, which still makes sense when few people taste, or none of them notice.
-pub fn Share.likely_range(self) -> Range {
+// It's private because it only holds for a blend that was tasted.
+fn Share.likely_range(self) -> Range {
   if @finished == 0 { return Range { low: 0, high: 100 } }
 
   (size, hits, z) = (F64(@finished), F64(@noticing), 1.96)
@@ -76,8 +77,22 @@ pub fn range_at(ladder: Ladder, panel: [Outcome], blend: Mix) -> Range? {
     }
   }
 
-  if ladder.all(rung => rung < blend) { return none }
-  tasted_range(panel, blend)
+  if blend == 0 { return none }
+  round = try ladder.find_where(rung => rung >= blend)
+  if ladder[round] == blend {
+    tasted_range(panel, blend)
+  } else {
+    range_below(ladder, panel, round)
+  }
+}
+
+// The likely range for the blends between this round's and the one before, or the usual water.
+// Nobody tasted those, so whoever first noticed this round's might notice all of them, or none.
+pub fn range_below(ladder: Ladder, panel: [Outcome], round: Int) -> Range {
+  require 0 <= round < ladder.size
+
+  low = if round == 0 { 0 } else { tasted_range(panel, ladder[round - 1]).low }
+  Range { low, high: tasted_range(panel, ladder[round]).high }
 }
 
 fn tasted_range(panel: [Outcome], rung: Percent) -> Range { share_at(panel, rung).likely_range() }

@@ -194,8 +194,8 @@ test "the chart climbs at each threshold, and starts at the proposed blend" with
     expect tab.attribute(css(".line"), "points")
       == "0.0,100 10.0,100 10.0,80 25.0,80 25.0,80 50.0,80 50.0,40 100.0,40 100.0,20"
     expect tab.attribute(css(".band"), "points")
-      == "0.0,57 10.0,57 10.0,38 25.0,38 25.0,38 50.0,38 50.0,12 100.0,12 100.0,4 "
-        + "100.0,62 100.0,77 50.0,77 50.0,96 25.0,96 25.0,96 10.0,96 10.0,100 0.0,100"
+      == "0.0,38 10.0,38 10.0,38 25.0,38 25.0,12 50.0,12 50.0,4 100.0,4 "
+        + "100.0,77 50.0,77 50.0,96 25.0,96 25.0,96 10.0,96 10.0,100 0.0,100"
     for (x, y) in [(10, 20), (25, 20), (50, 60), (100, 80)] {
       expect tab.count(css(".dot[style='left: {x}%; bottom: {y}%;']")) == 1
     }
@@ -206,7 +206,7 @@ test "the chart climbs at each threshold, and starts at the proposed blend" with
     expect tab.texts(css(".answer p")) == [
       "20%",
       "1 of 5 panelists would notice a blend of 20% (about 360 mg/L).",
-      "Among customers, that's likely to be 4% to 62%.",
+      "Among customers, that's likely to be 4% to 88%.",
       "This blend wasn't tasted, so more may notice. At the next one up, 25%, it was 3 of 5.",
     ]
     expect tab.count(css(".people span")) == 5 and tab.count(css(".notices")) == 1
@@ -346,6 +346,7 @@ test "an untasted blend's range spans its neighbors', in words and on the chart"
 
     expect tab.texts(css(".headline")) == ["38%"] and tab.has_text(css(".verdict"), "3 of 8 ")
     expect band_at(tab, 40.0) == [14, 93]
+    expect tab.has_text(css(".method"), "the bottom of the weaker one's to the top of the stronger")
   })
 }
 

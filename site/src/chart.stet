@@ -5,9 +5,6 @@ import ../../share/noticing { Share }
 import ./staircase { Axis, Step, points }
 
 pub view Chart(axis: Axis, steps: List<Step>, chosen: Percent, share: Share) {
-  live line = axis.corners(steps, it => it.percent())
-  live band = axis.corners(steps, it => it.likely_range().high)
-    + axis.corners(steps, it => it.likely_range().low).reversed()
   live tested_to = axis.x(steps.last()?.blend else 0)
 
   <div class="plot" role="img" aria-label={describe(steps)}>
@@ -18,8 +15,8 @@ pub view Chart(axis: Axis, steps: List<Step>, chosen: Percent, share: Share) {
       <div class="untested" style.left="{@tested_to}%"><span>"Not tasted"</span></div>
     }
     <svg viewBox="0 0 100 100" preserveAspectRatio="none">
-      <polygon class="band" points={points(@band)}/>
-      <polyline class="line" points={points(@line)}/>
+      <polygon class="band" points={points(axis.band(steps))}/>
+      <polyline class="line" points={points(axis.line(steps))}/>
     </svg>
     for i, step in steps key i {
       <span

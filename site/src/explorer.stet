@@ -69,19 +69,20 @@ view Answer(plan: Plan, panel: List<Outcome>, steps: List<Step>, chosen: Mix, sh
         <span class.notices={person < share.noticing}><Icon name={icons.user_round}/></span>
       }
     </div>
+    if noticing.range_at(plan.ladder, panel, chosen) is some(range) {
+      <p class="range">"Among customers, that's likely to be {range.low}% to {range.high}%."</p>
+    }
     match @next_step {
       none => <p class="caveat">
         "That's stronger than any blend that was tasted, so more may notice."
       </p>
-      some(step) => {
-        if noticing.range_at(plan.ladder, panel, chosen) is some(range) {
-          <p class="range">"Among customers, that's likely to be {range.low}% to {range.high}%."</p>
-        }
-        if step.share != share and chosen > 0 {
-          <p class="caveat">
-            "This blend wasn't tasted, so more may notice. At the next one up, {blend.label(step.blend)}, it was {step.share.noticing} of {step.share.finished}."
-          </p>
-        }
+      some(_) if chosen == 0 => <p class="caveat">
+        "That's the usual water, so there's nothing to notice."
+      </p>
+      some(step) => if step.share != share {
+        <p class="caveat">
+          "This blend wasn't tasted, so more may notice. At the next one up, {blend.label(step.blend)}, it was {step.share.noticing} of {step.share.finished}."
+        </p>
       }
     }
   </div>

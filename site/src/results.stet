@@ -59,7 +59,10 @@ view Method(plan: Plan) {
         "One guess in three is right, and that isn't corrected for. So the share runs high at the strongest blend or two."
       </li>
       <li>
-        "The likely range is a 95% Wilson interval. It allows for the panel's size, and assumes that the panel tastes as customers do."
+        "At a blend that was tasted, the likely range is a 95% Wilson interval. It allows for the panel's size, and assumes that the panel tastes as customers do."
+      </li>
+      <li>
+        "Between two tasted blends, the panel can't say where people begin to notice. So the range runs from the bottom of the weaker one's to the top of the stronger one's. Below the weakest, it runs from 0% to the top of that one's. There's no range for the usual water, or beyond the strongest blend."
       </li>
     </ul>
   </section>

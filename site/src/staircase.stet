@@ -1,13 +1,17 @@
 // The chart's geometry. It's drawn in a square of 100 by 100, whose y is 0 at the top.
-import ../../share/blend { Blend, Percent }
-import ../../share/noticing { Share }
+import ../../share/blend { Blend, Ladder, Percent }
+import ../../share/noticing { Range, Share }
 import ../../share/threshold { Outcome }
 
-// The share that would notice a blend that was tasted.
-pub data Step { blend: Blend, share: Share }
+// The share that would notice a blend that was tasted, and the range of those that lead up to it.
+pub data Step { blend: Blend, share: Share, range_below: Range }
 
-pub fn steps(ladder: [Blend], panel: [Outcome]) -> List<Step> {
-  ladder.map(rung => Step { blend: rung, share: noticing.share_at(panel, rung) })
+pub fn steps(ladder: Ladder, panel: [Outcome]) -> List<Step> {
+  List.filled_by(ladder.size, round => Step {
+    blend: ladder[round],
+    share: noticing.share_at(panel, ladder[round]),
+    range_below: noticing.range_below(ladder, panel, round),
+  })
 }
 
 // The horizontal axis, which has a tick at each multiple of `gap`.
@@ -28,19 +32,36 @@ pub fn Axis.ticks(self) -> List<Percent> {
 
 pub data Corner { x: F64, y: F64 }
 
-// The corners of a line that stays level from one blend to the next, and ends at the strongest.
-// `height` gives a share's percentage.
-pub fn Axis.corners(self, steps: [Step], height: fn(Share) -> Int) -> List<Corner> {
-  first = steps.first() else return []
-  var y = F64(100 - height(Share { noticing: 0, finished: first.share.finished }))
-  var corners: List<Corner> = [Corner { x: 0.0, y }]
+fn Axis.corner(self, blend: Percent, height: Int) -> Corner {
+  Corner { x: @x(blend), y: F64(100 - height) }
+}
+
+// The panel's share, which stays level from one blend to the next, and ends at the strongest.
+pub fn Axis.line(self, steps: [Step]) -> List<Corner> {
+  var height = 0, corners: List<Corner> = [@corner(0, 0)]
   for step in steps {
-    corners.push(Corner { x: @x(step.blend), y })
-    y = F64(100 - height(step.share))
-    corners.push(Corner { x: @x(step.blend), y })
+    corners.push(@corner(step.blend, height))
+    height = step.share.percent()
+    corners.push(@corner(step.blend, height))
   }
 
   corners
+}
+
+// The outline of the likely range, along its top and then back along its bottom. At a tasted blend,
+// what the stretches on either side have in common is that blend's own range.
+pub fn Axis.band(self, steps: [Step]) -> List<Corner> {
+  var top = List<Corner>(), bottom = List<Corner>(), weaker: Percent = 0
+  for step in steps {
+    for end in [weaker, step.blend] {
+      top.push(@corner(end, step.range_below.high))
+      bottom.push(@corner(end, step.range_below.low))
+    }
+
+    weaker = step.blend
+  }
+
+  top + bottom.reversed()
 }
 
 pub fn points(corners: [Corner]) -> Text {

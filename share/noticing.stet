@@ -64,16 +64,16 @@ fn whole_percent(fraction: F64) -> Int { (fraction * 100.0).round().to_int_clamp
 // The likely range for any blend. There's none for the usual water, or beyond the ladder.
 pub fn range_at(ladder: Ladder, panel: [Outcome], blend: Mix) -> Range? {
   claim (result is none) == (blend == 0 or blend > ladder[ladder.size - 1])
-  claim if ladder.any(rung => rung == blend) { result == tasted_range(panel, blend) }
+  claim if ladder.any(rung => rung == blend) { result == share_at(panel, blend).likely_range() }
   claim if 0 < blend < ladder[0] {
-    result == Range { low: 0, high: tasted_range(panel, ladder[0]).high }
+    result == Range { low: 0, high: share_at(panel, ladder[0]).likely_range().high }
   }
 
   claim every round in 1..ladder.size {
     (weaker, stronger) = (ladder[round - 1], ladder[round])
     if weaker < blend < stronger {
-      result?.low == tasted_range(panel, weaker).low
-        and result?.high == tasted_range(panel, stronger).high
+      result?.low == share_at(panel, weaker).likely_range().low
+        and result?.high == share_at(panel, stronger).likely_range().high
     }
   }
 
@@ -96,3 +96,53 @@ pub fn range_below(ladder: Ladder, panel: [Outcome], round: Int) -> Range {
 }
 
 fn tasted_range(panel: [Outcome], rung: Percent) -> Range { share_at(panel, rung).likely_range() }
+
+// The proofs below assume this. The interval is worked out in floats, so it's only tested.
+spec fn interval_rises_with_count(panel: [Outcome]) -> Bool {
+  finished = panel.count(outcome => outcome is not :unfinished)
+  every fewer: Share {
+    every more: Share {
+      if fewer.finished == more.finished == finished and fewer.noticing <= more.noticing {
+        is_no_lower(more.likely_range(), fewer.likely_range())
+      }
+    }
+  }
+}
+
+spec fn is_no_lower(range: Range, other: Range) -> Bool {
+  range.low >= other.low and range.high >= other.high
+}
+
+proof fn tasted_ranges_rise(ladder: Ladder, panel: [Outcome]) {
+  require interval_rises_with_count(panel)
+  claim every i in 0..ladder.size {
+    every j in 0..=i {
+      is_no_lower(tasted_range(panel, ladder[i]), tasted_range(panel, ladder[j]))
+    }
+  } by {
+    stronger_is_noticed_no_less(panel, ladder[j], ladder[i])
+  }
+}
+
+pub proof fn range_never_falls(ladder: Ladder, panel: [Outcome], weaker: Mix, stronger: Mix) {
+  require interval_rises_with_count(panel) and weaker <= stronger
+  claim if range_at(ladder, panel, weaker) is some(was)
+      and range_at(ladder, panel, stronger) is some(now) {
+    is_no_lower(now, was)
+  }
+
+  tasted_ranges_rise(ladder, panel)
+}
+
+// An untasted blend's range covers that of a tasted one, if no other was tasted between them.
+pub proof fn range_covers_neighbors(ladder: Ladder, panel: [Outcome], blend: Mix, neighbor: Mix) {
+  require interval_rises_with_count(panel) and ladder.any(rung => rung == neighbor)
+  require every rung in ladder { not (blend <= rung < neighbor or neighbor < rung <= blend) }
+  claim if range_at(ladder, panel, blend) is some(range) {
+    range_at(ladder, panel, neighbor) is some(tasted)
+      and range.low <= tasted.low
+      and tasted.high <= range.high
+  }
+
+  tasted_ranges_rise(ladder, panel)
+}

@@ -33,6 +33,15 @@ test "the likely range always has the panel's own share in it" (noticing: u8, ot
   expect share.likely_range().low <= share.percent() <= share.likely_range().high
 }
 
+test "neither end of the likely range falls as more notice, on any panel of up to 2,000" {
+  for finished in 1..=2000 {
+    ranges = List.filled_by(finished + 1, noticing => Share { noticing, finished }.likely_range())
+    expect every i in 1..=finished {
+      ranges[i - 1].low <= ranges[i].low and ranges[i - 1].high <= ranges[i].high
+    }
+  }
+}
+
 // A blend, in tenths of a percent.
 type Tenths = Int where 1 <= it <= 1000
 

@@ -1,5 +1,5 @@
 // What the scenes share.
-import calls { Seen }
+import calls { Edit, Seen }
 import time
 import server/scenarios { TestClient }
 import ../share/plan { Plan, Water }
@@ -54,6 +54,14 @@ pub fn prepared(names: [Str]) -> Room {
 
 pub fn Room.seen(self) -> Seen<Setup> { Seen.of(setup_of(@tess, @id)) }
 pub fn Room.trays(self) -> List<Tray> { @tess.send(Server.sheet.of(@id)).trays }
+
+// Has Tess save a change to the plan as it now stands.
+pub fn Room.change_plan(self, change: fn(edit Plan)) {
+  was = @seen().value.plan
+  var plan = copy was
+  change(edit plan)
+  _ = @tess.send(Server.sessions.change_plan(@id, Edit.of(was, plan)))
+}
 
 // Takes someone off and puts them back, which gives them a new tray with other cups.
 pub fn Room.reseat(self, panelist: Int) {

@@ -1,6 +1,7 @@
 import calls { Edit, Seen }
 import test_tabs { BrowserTab, css }
 import server/scenarios { anonymous, kill, start, wait }
+import ../share/plan { Water }
 import ./account { joined }
 import ./helpers { opened, planned, prepared, sample_plan, setup_of }
 import ./main { play }
@@ -174,5 +175,45 @@ test "whatever was done to a ladder when its session opens, the rest of the plan
     if served != sample_plan() { tab.click("Save") }
     tab.click("Save")
     expect room.seen().value.plan == Plan { ..served, title: "New" }
+  })
+}
+
+test "a session isn't opened for trays that were mixed before a water was renamed" with test_tabs {
+  play(() => {
+    (room, (tom, _)) = (prepared(["ann"]), invited("tom", :technician))
+    tom.send(Server.sessions.join_crew(room.id))
+    tab = room.tess.open_tab("/sessions/{room.id}")
+    tab.click("Open session")
+    expect tab.has_text(css("dialog"), "poured from version 1 of the sheet")
+
+    renamed = Plan { ..sample_plan(), new_source: Water { name: "Desal plant", solids: 1000 } }
+    _ = tom.send(Server.sessions.change_plan(room.id, Edit.of(sample_plan(), renamed)))
+
+    // Her page may or may not have heard by the time that she answers.
+    if each(true, false) { wait(5s) }
+    tab.click("Open")
+    expect room.seen().value.stage is :preparing and tab.is_visible("Dismiss")
+    tab.click("Open session")
+    expect tab.has_text(css("dialog"), "poured from version 2 of the sheet")
+  })
+}
+
+test "if a session opens while a water is being renamed, the rest of the plan can be saved"
+    with test_tabs {
+  play(() => {
+    (room, (tom, _)) = (prepared(["ann"]), invited("tom", :technician))
+    tom.send(Server.sessions.join_crew(room.id))
+    tab = room.tess.open_tab("/sessions/{room.id}/plan")
+    tab.type("Title", "New")
+    tab.type(each("Usual water", "New source"), each("Canning Dam", " ", ""))
+    tom.send(Server.sessions.open(room.seen()))
+    wait(5s)
+    for (label, name) in [("Usual water", "Mundaring Weir"), ("New source", "Leederville bore")] {
+      expect tab.is_disabled(label) and tab.value(label) == name
+      expect not tab.is_disabled("{label} TDS (mg/L)")
+    }
+
+    tab.click("Save")
+    expect room.seen().value.plan == Plan { ..sample_plan(), title: "New" }
   })
 }

@@ -2,7 +2,7 @@ import calls { Edit }
 import test_tabs { css }
 import server/scenarios { kill, start }
 import ../share/plan { Plan }
-import ./helpers { bench_of, prepared, sample_plan }
+import ./helpers { bench_of, opened, prepared, sample_plan }
 import ./main { play }
 import ./people { invited }
 import ./sessions
@@ -115,6 +115,51 @@ test "reshuffling or changing the ladder makes a new version of the sheet" with 
     longer = Plan { ..sample_plan(), ladder: [1, 2, 3, 4, 5, 6, 7, 8, 9, 10] }
     _ = room.tess.send(Server.sessions.change_plan(room.id, Edit.of(sample_plan(), longer)))
     expect room.seen().value.sheet_version == 3 and room.trays()[0].odd_cups.size == 10
+  })
+}
+
+test "a save that renames a water makes one new version, with the same cups" with test_tabs {
+  play(() => {
+    room = prepared(["ann", "bo"])
+    (poured, tab) = (room.trays(), room.tess.open_tab("/sessions/{room.id}/plan"))
+    tab.type("New source", "Desal plant")
+    tab.click("Save")
+    tab.click("Pouring sheet")
+    expect tab.is_visible("Bore blend · Version 2") and room.trays() == poured
+    expect tab.texts(css(".recipes th")).has("Desal plant (mL)")
+
+    room.change_plan(plan => {
+      plan.usual_water.name = "Canning Dam"
+      plan.ladder = [1, 2, 3, 4]
+    })
+
+    expect room.seen().value.sheet_version == 3 and room.trays() == poured
+    room.change_plan(plan => {
+      (plan.title, plan.proposed) = ("New", 30)
+      (plan.usual_water.solids, plan.new_source.solids) = (250, 950)
+    })
+
+    expect room.seen().value.sheet_version == 3
+  })
+}
+
+test "an open session's waters keep their names, but their TDS can be corrected" {
+  play(() => {
+    (room, is_usual) = (opened(["ann"]), each(true, false))
+    before = room.seen().value
+    expect room.change_plan(plan => {
+      plan.title = "New"
+      if is_usual {
+        plan.usual_water.name = "Canning Dam"
+      } else {
+        plan.new_source.name = "Desal plant"
+      }
+    }) fails e and e.message == "The waters' names can't change now that the session is open."
+
+    expect room.seen().value == before
+
+    room.change_plan(plan => plan.new_source.solids = 950)
+    expect room.seen().value.plan.new_source.solids == 950 and room.seen().value.sheet_version == 1
   })
 }
 

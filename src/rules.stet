@@ -1,6 +1,6 @@
 // The rules about saved data. Each compares the State before a change with the State after it, and
 // `State.rules` applies them all to every change.
-import ../share/plan { Stage }
+import ../share/plan { Plan, Stage }
 import ./state { Session, State }
 
 // Whoever is making a change.
@@ -37,6 +37,18 @@ pub fn open_ladders_are_fixed(before: State, after: State) -> Bool {
   })
 }
 
+// Otherwise the results could name a water that the panel never tasted.
+pub fn open_waters_keep_their_names(before: State, after: State) -> Bool {
+  after.sessions.all_changes(before.sessions, (_, old_session, new_session) => {
+    (some(was), some(now)) = (old_session, new_session) else return true
+    was.stage is :preparing or names_same_waters(was.plan, now.plan)
+  })
+}
+
+fn names_same_waters(was: Plan, now: Plan) -> Bool {
+  now.usual_water.name == was.usual_water.name and now.new_source.name == was.new_source.name
+}
+
 pub fn only_crew_changes_trays(before: State, after: State, actor: Actor) -> Bool {
   after.seats.all_changes(before.seats, (key, _, _) => may_run(before, key.0, actor))
     and after.odd_cups.all_changes(before.odd_cups, (key, _, _) => may_run(before, key.0, actor))
@@ -65,8 +77,9 @@ pub fn sheet_changes_make_a_new_version(before: State, after: State) -> Bool {
 
   cups_do and after.sessions.all_changes(before.sessions, (_, old_session, new_session) => {
     (some(was), some(now)) = (old_session, new_session) else return true
+    is_mixed_alike = now.plan.ladder == was.plan.ladder and names_same_waters(was.plan, now.plan)
     now.sheet_version > was.sheet_version
-      or (now.sheet_version == was.sheet_version and now.plan.ladder == was.plan.ladder)
+      or (now.sheet_version == was.sheet_version and is_mixed_alike)
   })
 }
 

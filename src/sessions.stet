@@ -37,6 +37,12 @@ export query plan_to_edit(staff: Staff, db: State, id: Text) -> Setup {
   bench.setup_of(db, id, access.session_to_run(db, staff.id, id))
 }
 
+spec fn is_mixed_alike(was: Plan, now: Plan) -> Bool {
+  now.ladder == was.ladder
+    and now.usual_water.name == was.usual_water.name
+    and now.new_source.name == was.new_source.name
+}
+
 export mutation change_plan(
   _: Staff,
   edit db: State,
@@ -44,6 +50,14 @@ export mutation change_plan(
   id: Text,
   change: Edit<Plan>,
 ) -> Plan {
+  // A save makes one new version of the sheet if trays would be mixed differently, and else none.
+  claim if succeeds {
+    (old db).sessions.row(id) is some(was)
+      and db.sessions.row(id) is some(now)
+      and now.plan == result
+      and now.sheet_version == was.sheet_version + if is_mixed_alike(was.plan, now.plan) { 0 } else { 1 }
+  }
+
   var session = access.session_to_run(db, tx.user_id, id)
   plan = change.over(session.plan)
   if plan.ladder != session.plan.ladder {

@@ -105,6 +105,12 @@ pub State is saved_state.Stored {
     )
     proved require kept_ladders
 
+    kept_waters = tx.keeps_rule(
+      "a session's waters keep their names once it's open",
+      rules.open_waters_keep_their_names(before, after),
+    )
+    proved require kept_waters
+
     kept_panels = tx.keeps_rule(
       "only the technicians who run a session choose its panel and its cups, until it's closed",
       rules.only_crew_changes_trays(before, after, actor),
@@ -118,7 +124,7 @@ pub State is saved_state.Stored {
     proved require kept_trays
 
     kept_versions = tx.keeps_rule(
-      "new cups or a new ladder make a later version of the sheet, and it never goes back",
+      "new cups, a new ladder or a renamed water make a later version of the sheet, and it never goes back",
       rules.sheet_changes_make_a_new_version(before, after),
     )
     proved require kept_versions

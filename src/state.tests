@@ -106,6 +106,27 @@ test "a ladder doesn't change once its session is open" {
   })) == (stage is :preparing)
 }
 
+fn rename_water(edit session: Session, is_usual: Bool) {
+  edit water = if is_usual { session.plan.usual_water } else { session.plan.new_source }
+  water.name = "Desal plant"
+}
+
+test "a session's waters keep their names once it's open" {
+  (stage, is_usual) = (each(Stage.all), each(true, false))
+  expect is_allowed("tess", stage, db => change_session(edit db, it => {
+    rename_water(edit it, is_usual)
+    it.sheet_version += 1
+  })) == (stage is :preparing)
+}
+
+test "a renamed water makes a later version of the sheet" {
+  (step, is_usual) = (each(-1, 0, 1), each(true, false))
+  expect is_allowed("tess", :preparing, db => change_session(edit db, it => {
+    rename_water(edit it, is_usual)
+    it.sheet_version += step
+  })) == (step > 0)
+}
+
 test "only the technicians who run a session choose its panel and its cups, until it's closed" {
   (who, stage) = (each("tess", "tom", "ann"), each(Stage.all))
   may_choose = who == "tess" and stage is not :closed

@@ -8,10 +8,6 @@
 - **What is the share between two blends that were tasted?** Here it's the share whose threshold is
   at or below the proposed blend, so the chart is a staircase, and nothing is interpolated. The
   screen warns if more noticed the next stronger blend, or if a blend is beyond the ladder.
-- **Should changing a plan's waters make a new version of the pouring sheet?** Here it doesn't, since
-  the app can't tell a corrected name from a different source. So trays that were mixed from the old
-  source still match the version, and the results name the new one. Any change to a water's name
-  could make a new version instead, and be refused once the session is open.
 - **Should an admin be allowed on a panel?** Here they are. But an admin can make a second account a
   technician, and any technician who isn't on the panel can join in running the session and see its
   cups. Their name then shows under "Run by". Joining could need the crew's consent instead.
@@ -37,8 +33,9 @@ What's saved:
 - A session is prepared, then open, then closed, and never goes back.
 - Each round of each tray is drawn by itself, so a guess is right one time in three.
 - Everyone on a panel has cups, and a tray whose number doesn't change and is never anyone else's.
-- Changing a tray's cups or the ladder makes a later version of the pouring sheet.
-- Once a session is open, its ladder and each tray's correct cups don't change.
+- Changing a tray's cups, the ladder or a water's name makes a later version of the pouring sheet. So
+  two sheets of a session with the same version name the same waters.
+- Once a session is open, its ladder, its waters' names and each tray's correct cups don't change.
 - You pick one cup in each round, from the weakest blend to the strongest, and skip none.
 - A pick is never changed or removed, and nor is the person who made it taken off the panel.
 - Nothing about a closed session changes.
@@ -64,8 +61,11 @@ What's worked out:
   was made from the old one is refused. So is a late request to take them off the old one.
 - Opening a session that a colleague has just opened is only refused if something else has changed.
 - Adding or removing a panelist doesn't make a new version of the pouring sheet.
-- All of a plan but its ladder can be corrected until the session is closed. If it opens while
-  someone is editing the ladder, that edit is dropped, and the rest of their form can be saved.
+- A save that changes the ladder, either water's name or all three makes one new version, with the
+  same cups. Any change to a name counts, even to its spelling.
+- The title, date, proposed blend and both TDS figures can be corrected until the close, and make no
+  new version. If a session opens while someone is editing its ladder or a water's name, that edit is
+  dropped, and the rest of their form can be saved.
 - A session can be deleted until someone has picked a cup, or it's closed.
 - A technician can be on the panel of a session that they don't run, and is only a panelist there.
   One who is demoted loses sight of the sessions that they ran.

@@ -55,14 +55,21 @@ export mutation change_plan(
     (old db).sessions.row(id) is some(was)
       and db.sessions.row(id) is some(now)
       and now.plan == result
-      and now.sheet_version == was.sheet_version + if is_mixed_alike(was.plan, now.plan) { 0 } else { 1 }
+      and now.sheet_version
+        == was.sheet_version + if is_mixed_alike(was.plan, now.plan) { 0 } else { 1 }
   }
 
   var session = access.session_to_run(db, tx.user_id, id)
   plan = change.over(session.plan)
-  if plan.ladder != session.plan.ladder {
+  has_new_ladder = plan.ladder != session.plan.ladder
+
+  // A corrected spelling can't be told from another source, so any change to a name counts.
+  has_new_water = plan.usual_water.name != session.plan.usual_water.name
+    or plan.new_source.name != session.plan.new_source.name
+  if has_new_ladder or has_new_water {
     if session.stage is not :preparing {
-      fail calls.invalid("The ladder can't change now that the session is open.")
+      part = if has_new_ladder { "ladder" } else { "waters' names" }
+      fail calls.invalid("The {part} can't change now that the session is open.")
     }
 
     session.sheet_version += 1

@@ -213,7 +213,43 @@ test "if a session opens while a water is being renamed, the rest of the plan ca
       expect not tab.is_disabled("{label} TDS (mg/L)")
     }
 
+    expect tab.is_visible("The waters' names can't change now that the session is open.")
     tab.click("Save")
     expect room.seen().value.plan == Plan { ..sample_plan(), title: "New" }
+  })
+}
+
+type Meanwhile = save_is_late | colleague_renames | page_reloads | goes_away_and_back
+
+test "however a form learns that its session has opened, a typed name doesn't block it"
+    with test_tabs {
+  play(() => {
+    (room, meanwhile) = (prepared(["ann"]), each(Meanwhile.all))
+    tab = room.tess.open_tab("/sessions/{room.id}/plan")
+    tab.type("Title", "New")
+    tab.type("Usual water", "Canning Dam")
+    match meanwhile {
+      :save_is_late => {
+        tab.set_network(:late_request(2s))
+        tab.click("Save")
+      }
+      :colleague_renames => room.change_plan(plan => plan.usual_water.name = "Serpentine Dam")
+      :page_reloads => tab.set_network(:offline)
+      :goes_away_and_back => tab.click("Sessions")
+    }
+
+    room.tess.send(Server.sessions.open(room.seen()))
+    served = room.seen().value.plan
+    tab.set_network(:ok)
+    if meanwhile is :page_reloads { tab.reload() }
+    if meanwhile is :goes_away_and_back { tab.back() }
+    wait(5s)
+    expect tab.value("Usual water") == served.usual_water.name
+    expect tab.value("Title") == "New"
+
+    // A colleague's change stops the first press.
+    if meanwhile is :colleague_renames { tab.click("Save") }
+    tab.click("Save")
+    expect room.seen().value.plan == Plan { ..served, title: "New" }
   })
 }

@@ -43,13 +43,15 @@ view NewSession() at "/sessions/new" in Shell {
 view EditSession(id: Text) at "/sessions/{id}/plan" in Shell {
   live setup = await Server.sessions.plan_to_edit(id)
   var draft = Draft.of(@setup.plan)
-  live is_ladder_fixed = @setup.stage is not :preparing
+  live is_open = @setup.stage is not :preparing
 
-  // If the session opens meanwhile, the ladder's fields go, and so must any edit that's in them.
-  task restore_ladder {
-    run while @is_ladder_fixed
+  // If the session opens meanwhile, an edit to what's now fixed could be neither saved nor undone.
+  task restore_fixed_parts {
+    run while @is_open
 
     @draft.ladder.set(@setup.plan.ladder)
+    @draft.usual_water.name.set(@setup.plan.usual_water.name)
+    @draft.new_source.name.set(@setup.plan.new_source.name)
   }
 
   <title>"Edit the plan"</title>
@@ -63,7 +65,7 @@ view EditSession(id: Text) at "/sessions/{id}/plan" in Shell {
       router.push("/sessions/{id}")
     }
   >
-    <PlanFields plan={edit @draft} is_ladder_fixed={@is_ladder_fixed}/>
+    <PlanFields plan={edit @draft} is_open={@is_open}/>
     <footer>
       <button class="primary">"Save"</button>
       <button type="button" on.click={router.push("/sessions/{id}")}>"Cancel"</button>
@@ -71,7 +73,7 @@ view EditSession(id: Text) at "/sessions/{id}/plan" in Shell {
   </form>
 }
 
-view PlanFields(edit plan: Draft<Plan>, is_ladder_fixed: Bool = false) {
+view PlanFields(edit plan: Draft<Plan>, is_open: Bool = false) {
   <div class="field-pair">
     <Field label="Title" value={edit @plan.title} required/>
     <Field label="Date" type="date" value={edit @plan.day} required/>
@@ -81,8 +83,11 @@ view PlanFields(edit plan: Draft<Plan>, is_ladder_fixed: Bool = false) {
       <h2>"The two waters"</h2>
       <p>"Give the total dissolved solids (TDS) of both to see each blend in mg/L too."</p>
     </hgroup>
-    <WaterFields label="Usual water" water={edit @plan.usual_water}/>
-    <WaterFields label="New source" water={edit @plan.new_source}/>
+    <WaterFields label="Usual water" water={edit @plan.usual_water} is_name_fixed={is_open}/>
+    <WaterFields label="New source" water={edit @plan.new_source} is_name_fixed={is_open}/>
+    if is_open {
+      <p class="muted">"The waters' names can't change now that the session is open."</p>
+    }
     <div class="field-pair">
       <Field
         label="Proposed blend (% new source)"
@@ -92,16 +97,16 @@ view PlanFields(edit plan: Draft<Plan>, is_ladder_fixed: Bool = false) {
       />
     </div>
   </section>
-  if is_ladder_fixed {
+  if is_open {
     <p class="muted">"The ladder can't change now that the session is open."</p>
   } else {
     <LadderFields ladder={edit @plan.ladder}/>
   }
 }
 
-view WaterFields(label: Str, edit water: Draft<Water>) {
+view WaterFields(label: Str, edit water: Draft<Water>, is_name_fixed: Bool) {
   <div class="field-pair">
-    <Field label={label} value={edit @water.name} required/>
+    <Field label={label} value={edit @water.name} disabled={is_name_fixed} required/>
     <Field label="{label} TDS (mg/L)" inputmode="numeric" value={edit @water.solids}/>
   </div>
 }

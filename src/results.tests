@@ -402,6 +402,31 @@ test "there's no range for the usual water, or beyond the ladder" with test_tabs
   })
 }
 
+// ## The box for a blend
+
+const entry_problem = "Enter a percentage from 0 to 100, to one decimal place."
+
+// The chart's cursor gives a share too.
+fn answers_nothing(tab: BrowserTab) -> Bool {
+  tab.texts(css(".answer .field-error")) == [entry_problem]
+    and tab.count(css(".headline, .verdict, .people, .range, .caveat, .cursor")) == 0
+}
+
+test "an entry that isn't a blend gets a message, and no other blend's answer" with test_tabs {
+  play(() => {
+    room = tasted(nine_panelists)
+    tab = room.tess.open_tab("/sessions/{room.id}")
+    for typed in ["12.55", "101", "30%", "abc", ""] {
+      check_blend(tab, typed)
+      expect answers_nothing(tab)
+    }
+
+    check_blend(tab, "25")
+    expect tab.texts(css(".headline")) == ["75%"] and tab.has_text(css(".verdict"), "6 of 8 ")
+    expect shows_range(tab, 41, 93) and not tab.is_visible(entry_problem)
+  })
+}
+
 // ## Long names
 
 // In CSS pixels. The paper is A4, less its margins.

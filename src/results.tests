@@ -2,7 +2,7 @@ import calls { Edit }
 import tasks
 import test_tabs { BrowserTab, css }
 import server/scenarios { TestClient, becomes_true, kill, start }
-import ../share/blend { Ladder }
+import ../share/blend { Ladder, Percent }
 import ../share/plan { Name, Water }
 import ./account { UserName, joined }
 import ./helpers { Room, closed, opened, prepared, sample_plan, wrong_cup }
@@ -424,6 +424,64 @@ test "an entry that isn't a blend gets a message, and no other blend's answer" w
     check_blend(tab, "25")
     expect tab.texts(css(".headline")) == ["75%"] and tab.has_text(css(".verdict"), "6 of 8 ")
     expect shows_range(tab, 41, 93) and not tab.is_visible(entry_problem)
+  })
+}
+
+type Tenths = Int where 0 <= it <= 1000
+type Spoiler = extra_digit | percent_sign | minus | too_large | blank
+type Move = enter(Tenths) | mistype(Tenths, Spoiler) | slide(Tenths) | go_back | leave_the_box
+
+fn mistyped(percent: Percent, spoiler: Spoiler) -> Text {
+  match spoiler {
+    :extra_digit => "{percent}5"
+    :percent_sign => "{percent}%"
+    :minus => "-{percent + 0.1}"
+    :too_large => "{percent + 100.1}"
+    :blank => " "
+  }
+}
+
+test "whatever is typed, slid or pressed, the answer is for the blend in the box, or there's none" (
+  moves: List<Move>,
+) with test_tabs {
+  play(() => {
+    room = tasted(["--++"])
+    tab = room.tess.open_tab("/sessions/{room.id}")
+    var in_box: Text = "20.0", chosen: Percent? = 20
+    for move in moves {
+      match move {
+        :enter(tenths) => {
+          (in_box, chosen) = ("{Percent.units(tenths)}", Percent.units(tenths))
+          check_blend(tab, in_box)
+        }
+        :mistype(tenths, spoiler) => {
+          (in_box, chosen) = (mistyped(Percent.units(tenths), spoiler), none)
+          check_blend(tab, in_box)
+        }
+        :slide(tenths) => {
+          // The slider always reaches 50%, in steps of 0.5%.
+          units = tenths / 10 * 5
+          if tab.value("Slide to a blend") == "{units}" { continue }
+          (in_box, chosen) = ("{Percent.units(units)}", Percent.units(units))
+          tab.type("Slide to a blend", "{units}")
+        }
+        :go_back => if chosen != 20 {
+          (in_box, chosen) = ("20.0", 20)
+          tab.click("Back to the proposed 20%")
+        }
+        :leave_the_box => tab.click(css(".figure h2"))
+      }
+
+      if chosen is some(percent) {
+        expect tab.has_text(css(".verdict"), "a blend of {blend.label(percent)} ")
+        expect tab.has_text(css(".headline"), "100%") == (percent >= 25)
+        expect tab.count(css(".field-error")) == 0 and tab.count(css(".cursor")) == 1
+      } else {
+        expect answers_nothing(tab)
+      }
+
+      expect tab.value(css(".answer input")) == in_box
+    }
   })
 }
 

@@ -72,4 +72,7 @@ What's worked out:
 - At a tasted blend, the likely range is the 95% Wilson interval of the panel's count. Between two, it
   runs from the bottom of the weaker one's to the top of the stronger one's, and below the weakest,
   from 0% to the top of that one's. There's none at 0% or beyond the ladder. The chart's band agrees.
+- While "Blend to check" holds anything but a number from 0 to 100 with at most one decimal place, it
+  says so, and there's no share, range or cursor for a chosen blend. 12.50 counts as two places. A
+  valid entry, the slider or going back to the proposed blend clears that.
 - People can change their own names, and past results show the new one.

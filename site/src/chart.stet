@@ -4,7 +4,7 @@ import ../../share/blend { Percent }
 import ../../share/noticing { Share }
 import ./staircase { Axis, Step, points }
 
-pub view Chart(axis: Axis, steps: List<Step>, chosen: Percent, share: Share) {
+pub view Chart(axis: Axis, steps: List<Step>, children: view()) {
   live tested_to = axis.x(steps.last()?.blend else 0)
 
   <div class="plot" role="img" aria-label={describe(steps)}>
@@ -25,12 +25,17 @@ pub view Chart(axis: Axis, steps: List<Step>, chosen: Percent, share: Share) {
         style.bottom="{step.share.percent()}%"
       ></span>
     }
-    <div class="cursor" style.left="{axis.x(chosen)}%">
-      <span class="dot" style.bottom="{share.percent()}%"></span>
-    </div>
+    children()
     for i, tick in axis.ticks() key i {
       <span class="tick" style.left="{axis.x(tick)}%">{blend.label(tick)}</span>
     }
+  </div>
+}
+
+// Marks a blend and its share. It goes inside a Chart.
+pub view Cursor(axis: Axis, chosen: Percent, share: Share) {
+  <div class="cursor" style.left="{axis.x(chosen)}%">
+    <span class="dot" style.bottom="{share.percent()}%"></span>
   </div>
 }
 

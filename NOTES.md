@@ -1,18 +1,7 @@
 # Notes
 
 ## Open questions
-- **Does someone who stops early count as "missing the strongest"?** Here they get no threshold, but
-  they're listed as "Didn't finish" and left out of the share. Counting them as people who can't
-  taste the blend would make a change of supply look safer than it is. Someone who tastes the
-  strongest and gets it wrong does count, as a person who wouldn't notice.
-- **What is the share between two blends that were tasted?** Here it's the share whose threshold is
-  at or below the proposed blend, so the chart is a staircase, and nothing is interpolated. The
-  screen warns if more noticed the next stronger blend, or if a blend is beyond the ladder.
-- **Should an admin be allowed on a panel?** Here they are. But an admin can make a second account a
-  technician, and any technician who isn't on the panel can join in running the session and see its
-  cups. Their name then shows under "Run by". Joining could need the crew's consent instead.
-- **Should lucky guesses be corrected for?** One guess in three is right. The brief's rule makes no
-  correction, so neither does the app, and the results say so.
+None.
 
 ## Rules that must always hold
 Who may see what:
@@ -27,6 +16,7 @@ Who may do what:
 - Only the technicians who run a session can change it, choose its panel, open it or close it.
 - Only you can make your picks, and only while you're on the panel of an open session.
 - Technicians invite and disable panelists. Only an admin gives roles. An admin is also a technician.
+- An admin may be on a panel, and joining a crew needs no consent.
 
 What's saved:
 - Each blend on a ladder is stronger than the one before.
@@ -43,8 +33,11 @@ What's saved:
 What's worked out:
 - A person's threshold is the weakest blend that they got right along with every stronger one.
 - It comes from their own picks, and the cups that the pouring sheet gives their tray.
-- Someone who missed the strongest blend has no threshold.
+- Someone who missed the strongest blend has no threshold, and counts as not noticing.
+- Someone who stops early has no threshold, is listed as "Didn't finish", and is left out of the share.
+- Lucky guesses don't alter anyone's threshold or the panel's count. The results say so.
 - A person would notice a blend if it's at least as strong as their threshold.
+- So the panel's share is a staircase, with nothing interpolated.
 - A stronger blend is never shown as noticed by fewer people than a weaker one.
 - For an untasted blend above 0% and within the ladder, the customers' likely range covers the ranges
   of the tasted blends on either side. Neither end of it falls as the blend gets stronger.
@@ -69,6 +62,7 @@ What's worked out:
 - A session can be deleted until someone has picked a cup, or it's closed.
 - A technician can be on the panel of a session that they don't run, and is only a panelist there.
   One who is demoted loses sight of the sessions that they ran.
+- The results warn if more noticed the next stronger blend, or if a blend is beyond the ladder.
 - At a tasted blend, the likely range is the 95% Wilson interval of the panel's count. Between two, it
   runs from the bottom of the weaker one's to the top of the stronger one's, and below the weakest,
   from 0% to the top of that one's. There's none at 0% or beyond the ladder. The chart's band agrees.

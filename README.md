@@ -6,7 +6,9 @@ A web app for a water tasting panel. It finds each person's threshold for a mine
 2. Once the session is open, each **panelist** picks the odd cup of three in every round, on their own phone. The technician sees how far they've got, but not what they picked.
 3. When the technician closes it, the panel sees everyone's picks and thresholds, and a chart of the share who would notice any blend. The picks can be downloaded as CSV.
 
-NOTES.md has the rules, and the questions that the brief left open.
+NOTES.md has the rules. Two limits are worth knowing:
+- **A misspelt water stays so once the session is open.** The app can't tell a corrected spelling from another source. Before then, changing a name makes a new version of the pouring sheet.
+- **Admins are trusted.** One who is on a panel could make a second account a technician, join the crew with it, and see the cups.
 
 ## Starting it
 It's written in Stet, and its tests and `stet run --watch` need Node 22.15 or later.
@@ -26,22 +28,24 @@ These proofs stop at the server's replies, and say nothing of a call that panics
 
 - **Thresholds.** Each threshold that the server sends, in the results or in someone's own list, is worked out from that person's own saved cups and picks. It's the weakest blend that they got right along with every stronger one. There's none just when they missed the strongest, or didn't finish. The results have everyone on the panel once, and the pouring sheet gives each tray the cups that its panelist will be scored against.
 - **The share.** Given a panel's thresholds, it counts those at or below a blend, out of those who finished. Its percentage is the nearest whole one, and neither falls as the blend gets stronger. That the page passes it the right panel and blend is only tested.
+- **The customers' range.** Given a ladder and a panel's thresholds, a tasted blend gets the interval of its own count. One between two gets the bottom of the weaker one's and the top of the stronger one's, and one below the weakest gets 0% to the top of that one's. There's none just at 0% and beyond the ladder. If the interval rises with the count, then an untasted blend's range covers its neighbors', and neither end falls as the blend gets stronger. The interval itself is only tested: against published ones, and that it rises on every panel of up to 2,000.
 - **The draw.** Each round of each tray has its own draw of one cup in three, when someone is seated and at a reshuffle, and each tray is saved with a draw that was made for it.
 - **Secrets.** Until a session is closed, its correct cups make no difference to what anyone but the technicians who run it is sent, and nor does a person's pick to what anyone else is sent. That's proved, refusals included, for the three queries that can read a cup, the two that can read a pick, and the reply to a pick (src/privacy.stet). The compiler keeps every other export from reading either, and those in other files from calling these queries. Any export could still compare two of a person's picks, or two trays, with `==`. That none compares picks is only tested. Nothing covers how long a reply takes.
 - **Who sees a session.** Its screen answers just its panel and technicians, and gives them the results just when it's closed.
 - **Every change to a session.** No mutation can break these, and they're checked again at each save:
   - Only the technicians who run a session change it, its panel or its cups. Another technician can add themselves to them, but nobody can add someone else. None of them can leave, or be on its panel.
-  - A session is prepared, opened and closed in that order. Once it's open, its ladder is fixed, and so are the cups of everyone who stays on the panel. Once it's closed, its plan, panel, cups and picks never change.
+  - A session is prepared, opened and closed in that order. Once it's open, its ladder and its waters' names are fixed, and so are the cups of everyone who stays on the panel. Once it's closed, its plan, panel, cups and picks never change.
   - A tray keeps its number, and a newcomer's has never been used in that session.
-  - Changing a tray's cups or the ladder makes a later version of the pouring sheet, and the version never goes back.
+  - Changing a tray's cups, the ladder or a water's name makes a later version of the pouring sheet, and the version never goes back. So two sheets of a session with the same version name the same waters, unless one is from a release before this rule.
   - Only you make your picks, in order, while you're on the panel of an open session. A pick is never changed or removed.
   - Only a technician sets someone else's name.
+- **Saving a plan.** A save that's accepted makes exactly one new version if it changes the ladder or a water's name, and otherwise none. That the cups stay the same is only tested.
 - **The saved rows.** Everyone on a panel has cups, and a tray that nobody shares, in a session that exists. No mutation can break that. It's checked again at each save, and a release won't start on rows that break it. The rules about changes, above, aren't checked on rows that another release saved.
 - **Stale screens.** Whoever is told that they've opened a session had its sheet's current version, and taking someone off removes no tray but the one that was named. That the page sends what it showed is only tested.
 - **Picks.** One is accepted exactly when it's that panelist's next round of an open session, and the tray that it names is still theirs. The cup that they picked is what's put in the store. That the page names the tray that was tasted, and that a pick survives a crash, are only tested.
 
 ## What's only tested
-Everything on the page, including the chart, the likely range, the recipes, the CSV, and that long names fit on a phone and on paper. So are accounts and roles, that a technician's fair changes are accepted, that any other decision about a session is refused if its screen is stale, and that no other reply tells a panelist the blends' strengths or about someone else's session. The tests play several people at once, with stale screens, lost replies, races, crashes and restarts. Others play a session twice with different cups, picks or blends, and compare what outsiders are sent by every export. src/state.tests breaks each rule about saved data on purpose, since a rule that allowed too much would still be proved.
+Everything on the page, including the chart and its band, the box for a blend, the recipes, the CSV, and that long names fit on a phone and on paper. So are accounts and roles, that a technician's fair changes are accepted, that any other decision about a session is refused if its screen is stale, and that no other reply tells a panelist the blends' strengths or about someone else's session. The tests play several people at once, with stale screens, lost replies, races, crashes and restarts. Others play a session twice with different cups, picks or blends, and compare what outsiders are sent by every export. src/state.tests breaks each rule about saved data on purpose, since a rule that allowed too much would still be proved.
 
 That each blend on a ladder is stronger than the last is checked whenever a ladder is read or made.
 

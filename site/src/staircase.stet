@@ -48,8 +48,8 @@ pub fn Axis.line(self, steps: [Step]) -> List<Corner> {
   corners
 }
 
-// The outline of the likely range, along its top and then back along its bottom. At a tasted blend,
-// what the stretches on either side have in common is that blend's own range.
+// The outline of the likely range, along its top and then back along its bottom. Where two
+// stretches meet, what they have in common is that tasted blend's own range.
 pub fn Axis.band(self, steps: [Step]) -> List<Corner> {
   var top = List<Corner>(), bottom = List<Corner>(), weaker: Percent = 0
   for step in steps {

@@ -35,7 +35,7 @@ What's worked out:
 - It comes from their own picks, and the cups that the pouring sheet gives their tray.
 - Someone who missed the strongest blend has no threshold, and counts as not noticing.
 - Someone who stops early has no threshold, is listed as "Didn't finish", and is left out of the share.
-- Lucky guesses don't alter anyone's threshold or the panel's count. The results say so.
+- Nobody's threshold is altered to allow for lucky guesses, nor the panel's count. The results say so.
 - A person would notice a blend if it's at least as strong as their threshold.
 - So the panel's share is a staircase, with nothing interpolated.
 - A stronger blend is never shown as noticed by fewer people than a weaker one.
@@ -54,7 +54,7 @@ What's worked out:
   was made from the old one is refused. So is a late request to take them off the old one.
 - Opening a session that a colleague has just opened is only refused if something else has changed.
 - Adding or removing a panelist doesn't make a new version of the pouring sheet.
-- A save that changes the ladder, either water's name or all three makes one new version, with the
+- A save that changes the ladder or either water's name makes just one new version, with the
   same cups. Any change to a name counts, even to its spelling.
 - The title, date, proposed blend and both TDS figures can be corrected until the close, and make no
   new version. If a session opens while someone is editing its ladder or a water's name, that edit is

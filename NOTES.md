@@ -10,6 +10,7 @@ Who may see what:
 - Nobody who runs a session, or ever has, is on its panel.
 - A panelist can't see a session that they aren't on the panel of.
 - Once a session is closed, its panel and all technicians can see every cup, pick and threshold.
+- Only technicians can see a study, and it tells nobody a secret of a session that isn't closed.
 
 Who may do what:
 - Only a technician can plan a session, or join in running one. Nobody can join for someone else.
@@ -17,6 +18,7 @@ Who may do what:
 - Only you can make your picks, and only while you're on the panel of an open session.
 - Technicians invite and disable panelists. Only an admin gives roles. An admin is also a technician.
 - An admin may be on a panel, and joining a crew needs no consent.
+- Only a technician can start, change or delete a study, and any of them can.
 
 What's saved:
 - Each blend on a ladder is stronger than the one before.
@@ -29,6 +31,9 @@ What's saved:
 - You pick one cup in each round, from the weakest blend to the strongest, and skip none.
 - A pick is never changed or removed, and nor is the person who made it taken off the panel.
 - Nothing about a closed session changes.
+- A study holds at least one session, and none twice. They're all closed, and have the same ladder,
+  usual water and new source.
+- A change to a study changes no session.
 
 What's worked out:
 - A person's threshold is the weakest blend that they got right along with every stronger one.
@@ -41,6 +46,11 @@ What's worked out:
 - A stronger blend is never shown as noticed by fewer people than a weaker one.
 - For an untasted blend above 0% and within the ladder, the customers' likely range covers the ranges
   of the tasted blends on either side. Neither end of it falls as the blend gets stronger.
+- A study counts each account once. Its threshold is the middle one of the sittings that the person
+  finished, or the later of the middle two, with "None found" last.
+- A study's figures don't depend on the order in which its sessions were added. With one session,
+  they're that session's figures.
+- No blend up to the one that a study advises has a likely range whose top is above its limit.
 
 ## Other rules that a user would notice
 - Anyone can create an account, but sees nothing until a technician puts them on a panel.
@@ -70,3 +80,21 @@ What's worked out:
   says so, and there's no share, range or cursor for a chosen blend. 12.50 counts as two places. A
   valid entry, the slider or going back to the proposed blend clears that.
 - People can change their own names, and past results show the new one.
+- With more than 40 people who finished, a session or a study has no row of person icons.
+- A study starts with its session's title and proposed blend, and a limit of 25%. The limit is a whole
+  percentage from 1 to 99.
+- A study's title, proposed blend and limit are each saved by themselves, so changes to different
+  ones are both kept. If two technicians change the same one, the second is asked which to keep.
+- Deleting a study is refused if a colleague has changed it since it was shown.
+- Only the sessions that can join a study are offered, and any other is refused with the reason. One
+  that isn't closed is refused for that alone. Adding one twice changes nothing, and nor does
+  removing it twice. A session can be in several studies.
+- Waters' names are compared ignoring capitals, spaces at either end, and how an accent was typed. A
+  study spells them as its earliest session does.
+- A study's sessions are in date order, and those of one day in the order that they were planned.
+- A study shows mg/L only if all its sessions give the same two TDS figures.
+- Someone who finished none of a study's sessions is listed as "Didn't finish", and left out of the share.
+- A study advises the strongest tasted blend whose range, as shown, has a top no higher than the limit.
+  If there's none, and too few finished even supposing that nobody noticed, it says how many it takes.
+  If nobody finished, it has no chart or totals.
+- A study's CSV has the table's rows, in the order shown, and names the two waters in its heading.

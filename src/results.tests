@@ -402,6 +402,20 @@ test "there's no range for the usual water, or beyond the ladder" with test_tabs
   })
 }
 
+test "the person icons are left out once more than 40 have finished" with test_tabs {
+  set_time_limit(2m)
+  play(() => {
+    last = each("++", "----")
+    room = tasted(List<Str>.filled(40, "++++") + [last])
+    tab = room.tess.open_tab("/sessions/{room.id}")
+    if last == "++" {
+      expect tab.count(css(".people span")) == 40 and shows_range(tab, 91, 100)
+    } else {
+      expect tab.count(css(".people")) == 0 and shows_range(tab, 87, 100)
+    }
+  })
+}
+
 // ## The box for a blend
 
 const entry_problem = "Enter a percentage from 0 to 100, to one decimal place."

@@ -78,6 +78,9 @@ pub view Explorer(plan: Plan, panel: List<Outcome>) {
   </section>
 }
 
+// Any more would push the range out of sight.
+const max_icons = 40
+
 view Answer(plan: Plan, panel: List<Outcome>, steps: List<Step>, chosen: Mix) {
   live share = noticing.share_at(panel, chosen)
   live next_step = steps.first_where(step => step.blend >= chosen)
@@ -91,11 +94,13 @@ view Answer(plan: Plan, panel: List<Outcome>, steps: List<Step>, chosen: Mix) {
     if plan.solids_in(chosen) is some(solids) { " (about {solids.with_commas()} mg/L)" }
     "."
   </p>
-  <div class="people" aria-hidden="true">
-    for person in 0..@share.finished {
-      <span class.notices={person < @share.noticing}><Icon name={icons.user_round}/></span>
-    }
-  </div>
+  if @share.finished <= max_icons {
+    <div class="people" aria-hidden="true">
+      for person in 0..@share.finished {
+        <span class.notices={person < @share.noticing}><Icon name={icons.user_round}/></span>
+      }
+    </div>
+  }
   if noticing.range_at(plan.ladder, panel, chosen) is some(range) {
     <p class="range">"Among customers, that's likely to be {range.low}% to {range.high}%."</p>
   }

@@ -44,3 +44,12 @@ spec fn is_right_from(ladder: [Blend], odd_cups: [Cup], picks: [Cup], weakest: B
     ladder[round] < weakest or picks.get(round) == odd_cups.get(round)
   }
 }
+
+// Orders outcomes from the weakest threshold to the strongest, then none found, then unfinished.
+pub fn Outcome.rank(self) -> Int {
+  match self {
+    :threshold(weakest) => weakest.units
+    :not_found => Int.max_value() - 1
+    :unfinished => Int.max_value()
+  }
+}

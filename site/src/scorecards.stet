@@ -14,13 +14,7 @@ data Line { tray: Int, name: Text, rank: Int, card: Scorecard }
 Line is fields.Fields
 
 fn line_for(card: Scorecard) -> Line {
-  rank = match card.outcome {
-    :threshold(weakest) => weakest.units
-    :not_found => Int.max_value() - 1
-    :unfinished => Int.max_value()
-  }
-
-  Line { tray: card.tray, name: card.name, rank, card }
+  Line { tray: card.tray, name: card.name, rank: card.outcome.rank(), card }
 }
 
 pub view Scorecards(results: Results) {

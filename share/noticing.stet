@@ -97,8 +97,11 @@ pub fn range_below(ladder: Ladder, panel: [Outcome], round: Int) -> Range {
 
 fn tasted_range(panel: [Outcome], rung: Percent) -> Range { share_at(panel, rung).likely_range() }
 
+// The range of a tasted blend that none of this many people noticed.
+pub fn unnoticed_range(finished: Size) -> Range { Share { noticing: 0, finished }.likely_range() }
+
 // The proofs below assume this. The interval is worked out in floats, so it's only tested.
-spec fn interval_rises_with_count(panel: [Outcome]) -> Bool {
+pub spec fn interval_rises_with_count(panel: [Outcome]) -> Bool {
   finished = panel.count(outcome => outcome is not :unfinished)
   every fewer: Share {
     every more: Share {

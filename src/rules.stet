@@ -139,3 +139,15 @@ pub fn picks_are_final(before: State, after: State) -> Bool {
       old_seat is none or not after.picks.has((key.0, key.1, 0))
     })
 }
+
+pub fn only_technicians_change_studies(before: State, after: State, actor: Actor) -> Bool {
+  after.studies.all_changes(before.studies, (_, _, _) => actor.is_technician)
+}
+
+pub fn studies_change_no_session(before: State, after: State) -> Bool {
+  after.studies.all_changes(before.studies, (_, _, _) => false)
+    or (after.sessions.all_changes(before.sessions, (_, _, _) => false)
+      and after.seats.all_changes(before.seats, (_, _, _) => false)
+      and after.odd_cups.all_changes(before.odd_cups, (_, _, _) => false)
+      and after.picks.all_changes(before.picks, (_, _, _) => false))
+}

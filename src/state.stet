@@ -4,8 +4,9 @@ import server/members
 import server/private_rows { Private }
 import server/saved_state
 import server/store
-import ../share/blend { max_rounds }
-import ../share/plan { Plan, Stage }
+import ../share/advice { Limit }
+import ../share/blend { Blend, max_rounds }
+import ../share/plan { Name, Plan, Stage }
 import ../share/threshold { Cup }
 import ./invariants
 import ./roles { Role }
@@ -40,6 +41,24 @@ pub SeatIndexes is store.Indexes<SeatKey, Seat> {
 // ladder can be edited after its panel is chosen.
 pub type OddCups = List<Cup> where it.size == max_rounds
 
+// Its ladder and its waters are those of its sessions.
+pub data Study { title: Name, proposed: Blend, limit: Limit, sessions: SessionIds }
+
+// They're sorted, so that none is there twice, and nothing can tell which was added first.
+pub type SessionIds = List<Text> where not it.is_empty() and are_ascending(it)
+
+fn are_ascending(ids: [Text]) -> Bool {
+  claim result == (every i in 0..ids.size {
+    every j in 0..i { ids[j] < ids[i] }
+  })
+
+  for i in 1..ids.size {
+    if ids[i] <= ids[i - 1] { return false }
+  }
+
+  true
+}
+
 // Only access.stet can look inside a Private row.
 pub type State {
   // By user id. Show these to others, and not email addresses.
@@ -50,6 +69,7 @@ pub type State {
 
   // By session, panelist and round, which counts from 0. Each is owned by its panelist.
   pub picks: store.Table<(Text, Text, Int), Private<Cup>> = store.Table(),
+  pub studies: store.Table<Text, Study> = store.Table(),  // by id
 }
 
 pub State is store.Tables
@@ -79,7 +99,7 @@ pub State is saved_state.Stored {
   // nothing is saved. `stet prove` shows that no mutation breaks one that has a `proved require`.
   fn rules(before: State, after: State, edit tx: saved_state.Tx) {
     // A new table won't compile until it's listed here.
-    State { names, sessions: _, seats: _, odd_cups: _, picks: _ } = after
+    State { names, sessions: _, seats: _, odd_cups: _, picks: _, studies: _ } = after
     actor = rules.Actor { id: tx.user_id, is_technician: tx.role >= Role.technician.rank() }
 
     only_own_name = names.all_changes(before.names, (id, _, _) => id == actor.id)
@@ -159,6 +179,18 @@ pub State is saved_state.Stored {
     )
     proved require kept_final
 
+    kept_studies = tx.keeps_rule(
+      "only technicians change a study",
+      rules.only_technicians_change_studies(before, after, actor),
+    )
+    proved require kept_studies
+
+    kept_sessions = tx.keeps_rule(
+      "a change to a study changes no session",
+      rules.studies_change_no_session(before, after),
+    )
+    proved require kept_sessions
+
     // `invariants` guards this. Its proof rests on the rows that a change doesn't read.
     if not tx.skips_proof {
       proved require if invariants.is_sound(before) { invariants.has_no_shared_trays(after) }
@@ -189,6 +221,14 @@ pub State is saved_state.Stored {
     all_hold = has_cups and has_owners and is_counted and is_unshared
     proved require if invariants.is_sound(before) and checks.have_passed() and all_hold {
       invariants.is_sound(after)
+    }
+
+    are_matched = invariants.studies_hold_matching_sessions(before, after)
+    checks.guard_rule("a study holds only closed sessions that match", are_matched)
+    proved require if invariants.has_sound_studies(before)
+        and checks.have_passed()
+        and are_matched {
+      invariants.has_sound_studies(after)
     }
   }
 }

@@ -1,5 +1,6 @@
 // These tests break each rule on purpose. The mutations never do, so nothing else would notice if a
 // rule were weakened or removed. Each bad change breaks just one, so that no rule hides another.
+import ../share/plan { Water }
 import ./helpers { sample_plan }
 
 // Tess runs the session "s", where Ann has tray 1 and Cy has tray 2. Only Cy has made a pick. Di
@@ -277,4 +278,78 @@ test "cups belong to their session, and a pick to its maker" {
   })
 
   expect not is_allowed("ann", :open, db => db.picks.put(("s", "ann", 0), Private("s", Cup.a)))
+}
+
+// ## Studies
+
+// "a" is closed, and Tess runs "s" with the same plan.
+fn with_closed_session(stage: Stage) -> State {
+  var sample = sample_state(stage)
+  sample.sessions.insert("a", Session { plan: sample_plan(), stage: :closed, crew: ["tess"] })
+  sample
+}
+
+fn put_study(edit db: State, sessions: SessionIds) {
+  db.studies.put("study", Study { title: "Study", proposed: 20, limit: 25, sessions })
+}
+
+test "only technicians start, change or delete a study" {
+  (role, empty) = (each(Role.all), with_closed_session(:closed))
+  var started = copy empty
+  put_study(edit started, ["a"])
+  for broken in [
+    broken_rule(empty, "tom", role, db => put_study(edit db, ["a"])),
+    broken_rule(started, "tom", role, db => put_study(edit db, ["a", "s"])),
+    broken_rule(started, "tom", role, db => db.studies.remove("study")),
+  ] {
+    expect (broken is none) == (role is not :panelist)
+  }
+}
+
+test "a change to a study changes no session" {
+  (before, kind) = (with_closed_session(:preparing), each("plan", "panel", "cups", "nothing"))
+  broken = broken_rule(before, "tess", :technician, db => {
+    put_study(edit db, ["a"])
+    if kind == "plan" { change_session(edit db, it => it.plan.title = "New") }
+    if kind == "panel" { unseat(edit db, "ann") }
+    if kind == "cups" {
+      pour(edit db, "ann", :b)
+      change_session(edit db, it => it.sheet_version += 1)
+    }
+  })
+
+  expect (broken is none) == (kind == "nothing")
+  expect broken_rule(with_closed_session(:open), "ann", :technician, db => {
+    put_study(edit db, ["a"])
+    pick(edit db, "ann", 0)
+  }) is not none
+}
+
+test "a study holds only closed sessions" {
+  stage = each(Stage.all)
+  for held in [SessionIds(["s"]), SessionIds(["a", "s"])] {
+    broken =
+      broken_rule(with_closed_session(stage), "tom", :technician, db => put_study(edit db, held))
+    expect (broken is none) == (stage is :closed)
+  }
+
+  expect not is_allowed("tom", :closed, db => put_study(edit db, ["s", "unknown"]))
+}
+
+fn may_share_a_study(change: fn(edit Plan)) -> Bool {
+  var before = with_closed_session(:closed)
+  change_session(edit before, it => change(edit it.plan))
+  broken_rule(before, "tom", :technician, db => put_study(edit db, ["a", "s"])) is none
+}
+
+test "a study's sessions have the same ladder and waters" {
+  expect not may_share_a_study(plan => plan.ladder = [5, 12.5, 25, 60])
+  expect not may_share_a_study(plan => plan.usual_water.name = "Desal plant")
+  expect not may_share_a_study(plan => plan.new_source.name = "Desal plant")
+  expect may_share_a_study(plan => plan.new_source = Water { name: "LEEDERVILLE BORE" })
+}
+
+test "a study has at least one session, and has them in order and just once" {
+  expect SessionIds.of(["a", "b"]) is not none and SessionIds.of([]) is none
+  expect SessionIds.of(["a", "a"]) is none and SessionIds.of(["b", "a"]) is none
 }

@@ -7,7 +7,7 @@ import ../share/blend { max_rounds }
 import ../share/threshold { Cup }
 import ./invariants
 import ./roles { Role }
-import ./state { OddCups, Seat, Session, State }
+import ./state { OddCups, Seat, Session, State, Study }
 
 // What someone has to do with a session. An onlooker is a technician who has no other part in it.
 pub type Part = panel | crew | onlooker | stranger
@@ -55,6 +55,23 @@ pub fn session_to_join(db: State, technician_id: Str, id: Str) -> Session {
 fn unclosed_session(db: State, id: Str) -> Session {
   saved = db.sessions.get(id) else fail calls.not_found("That session has been deleted.")
   if saved.stage is :closed { fail calls.invalid("This session has been closed.") }
+  saved
+}
+
+// ## Studies
+// These are for exports that take `Staff`, since every technician may see and change every study.
+
+pub fn study(db: State, id: Str) -> Study {
+  db.studies.get(id) else fail calls.not_found("That study has been deleted.")
+}
+
+// A technician may be on the panel of a session that isn't closed, so is told nothing else about it.
+pub fn session_to_study(db: State, id: Str) -> Session {
+  saved = db.sessions.get(id) else fail calls.not_found("That session has been deleted.")
+  if saved.stage is not :closed {
+    fail calls.invalid("That session isn't closed, so it can't be in a study.")
+  }
+
   saved
 }
 

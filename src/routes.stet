@@ -11,6 +11,7 @@ import ./reset
 import ./sessions
 import ./sheet
 import ./state { database }
+import ./studies
 import ./tasting
 
 // To keep one user from filling the server, add `calls_per_tenant` (`stet doc OVERLOAD`).
@@ -30,6 +31,7 @@ pub fn add(edit router: backend.Router) {
   reset.add_routes(edit router)
   sessions.add_routes(edit router)
   sheet.add_routes(edit router)
+  studies.add_routes(edit router)
   tasting.add_routes(edit router)
   backend.add_sign_out(edit router, database)
   router.background(() => account_mail.send_codes(database))

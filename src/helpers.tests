@@ -2,7 +2,7 @@
 import calls { Edit, Seen }
 import time
 import server/scenarios { TestClient }
-import ../share/plan { Plan, Water }
+import ../share/plan { Name, Plan, Water }
 import ../share/threshold { Cup }
 import ./bench { Bench, Setup }
 import ./overview
@@ -10,6 +10,7 @@ import ./panel
 import ./people { invited }
 import ./sessions
 import ./sheet { Tray }
+import ./studies
 import ./tasting
 
 pub fn sample_plan() -> Plan {
@@ -100,4 +101,76 @@ pub fn closed() -> Room {
 
   room.close()
   room
+}
+
+// ## Several sittings
+
+// Tess, and the client and the id of everyone whom she has put on a panel, by name.
+pub data Lab { tess: TestClient, people: Map<Text, (TestClient, Text)> = Map() }
+
+pub fn new_lab() -> Lab { Lab { tess: invited("tess", :technician).0 } }
+
+pub fn Lab.client(self, name: Str) -> TestClient { copy (@people.get(name) else never).0 }
+
+// Has Tess run a session and close it, and returns its id. `panel` has each one's name and marks.
+pub fn Lab.sitting(edit self, plan: Plan, panel: [(Str, Str)]) -> Text {
+  for (name, _) in panel {
+    if not @people.has(name) { @people[name] = invited(name) }
+  }
+
+  people = panel.map(((name, _)) => copy (@people.get(name) else never))
+  room = Room {
+    id: @tess.send(Server.sessions.create(plan)),
+    tess: @tess,
+    panel: people.map(it => it.0),
+    ids: people.map(it => it.1),
+  }
+
+  room.tess.send(Server.panel.add(room.id, room.ids))
+  room.tess.send(Server.sessions.open(room.seen()))
+  for panelist, (_, marks) in panel { room.taste(panelist, marks) }
+  room.close()
+  copy room.id
+}
+
+pub fn plan_for(title: Name, day_in_march: Int) -> Plan {
+  Plan { ..sample_plan(), title, day: time.Date.of(2027, 3, day_in_march) else never }
+}
+
+pub data Week { lab: Lab, monday: Text, tuesday: Text, wednesday: Text }
+
+// Three sittings that share some people. They're planned out of order, so their ids are too.
+//
+//          Monday         Tuesday        Wednesday
+//     ann  5%             25%            12.5%
+//     bo   12.5%          12.5%
+//     cy   25%            None found     5%
+//     di   None found                    50%
+//     ed   Didn't finish  25%
+//     flo  50%                           Didn't finish
+//     gus                 Didn't finish
+//     hal                 50%
+//     ivy                                25%
+pub fn week() -> Week {
+  var lab = new_lab()
+  tuesday = lab.sitting(plan_for("Tuesday", 2), [
+    ("hal", "---+"), ("gus", ""), ("ed", "+-++"), ("cy", "+++-"), ("bo", "-+++"), ("ann", "--++"),
+  ])
+
+  wednesday = lab.sitting(plan_for("Wednesday", 3), [
+    ("ann", "-+++"), ("cy", "++++"), ("di", "++-+"), ("flo", "+++"), ("ivy", "--++"),
+  ])
+
+  monday = lab.sitting(plan_for("Monday", 1), [
+    ("ann", "++++"), ("bo", "-+++"), ("cy", "--++"), ("di", "----"), ("ed", "++"), ("flo", "---+"),
+  ])
+
+  Week { lab, monday, tuesday, wednesday }
+}
+
+// Has Tess start a study from the first of these and add the rest in turn, and returns its id.
+pub fn Lab.study_of(self, session_ids: [Text]) -> Text {
+  id = @tess.send(Server.studies.start(session_ids[0]))
+  for later in session_ids[1..] { @tess.send(Server.studies.add_sessions(id, [copy later])) }
+  id
 }

@@ -17,7 +17,7 @@ export query list(_: Staff, db: State) -> List<Listing> {
   db.sessions.all().reversed().map(row => listing(db, row.key(), row.value()))
 }
 
-fn listing(db: State, id: Str, session: Session) -> Listing {
+pub fn listing(db: State, id: Str, session: Session) -> Listing {
   Listing {
     id,
     title: session.plan.title,

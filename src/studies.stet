@@ -1,11 +1,13 @@
 // How technicians keep studies. Any of them can change any study.
 import calls { Edit, Seen }
 import fields
+import unicode
 import server/backend { Staff, Tx }
 import ../share/advice { Limit }
 import ../share/blend { Blend }
-import ../share/plan { Name }
+import ../share/plan { Name, Plan, Water }
 import ./access
+import ./sessions { Listing }
 import ./state { Session, State, Study }
 
 pub data StudyListing { key id: Text, title: Text, new_source: Text, sessions: Int }
@@ -44,6 +46,60 @@ export mutation start(_: Staff, edit db: State, edit tx: Tx, session_id: Text) -
   id
 }
 
+// ## Its sessions
+
+// Returns how a session's plan differs from a study's, or none if they can be combined.
+fn mismatch(db: State, study: Study, plan: Plan) -> Text? {
+  held = db.sessions.get(study.sessions[0])?.plan else panic("a closed session is never deleted")
+  if plan.ladder != held.ladder { return "ladder" }
+  if not is_same_water(plan.usual_water, held.usual_water) { return "usual water" }
+  if not is_same_water(plan.new_source, held.new_source) { return "new source" }
+  none
+}
+
+fn is_same_water(one: Water, other: Water) -> Bool {
+  unicode.name_key(one.name) == unicode.name_key(other.name)
+}
+
+// The sessions that could be added to this study, by date.
+export query candidates(_: Staff, db: State, id: Text) -> List<Listing> {
+  study = access.study(db, id)
+  db.sessions.all()
+    .to_list()
+    .filter(((session_id, session)) => {
+      session.stage is :closed
+        and not study.sessions.has(session_id)
+        and mismatch(db, study, session.plan) is none
+    })
+    .map(((session_id, session)) => sessions.listing(db, session_id, session))
+    .sorted_by(listing => listing.day)
+}
+
+export mutation add_sessions(_: Staff, edit db: State, id: Text, session_ids: List<Text>) {
+  study = access.study(db, id)
+  var held: List<Text> = copy study.sessions
+  for session_id in session_ids {
+    if mismatch(db, study, access.session_to_study(db, session_id).plan) is some(part) {
+      fail calls.invalid("That session's {part} isn't the same as this study's.")
+    }
+
+    if not held.has(session_id) { held.push(session_id) }
+  }
+
+  db.studies.put(id, Study { ..study, sessions: held.sorted() })
+}
+
+export mutation remove_session(_: Staff, edit db: State, id: Text, session_id: Text) {
+  study = access.study(db, id)
+  others = study.sessions.filter(held => held != session_id)
+  if others.is_empty() {
+    fail calls.invalid("A study needs a session, so its last can't be removed.")
+  }
+
+  db.studies.put(id, Study { ..study, sessions: others })
+}
+
+// ## Its settings
 // Each of these three is saved by itself, so that it can't clash with a change to another.
 
 export mutation rename(_: Staff, edit db: State, id: Text, change: Edit<Name>) -> Name {
@@ -66,6 +122,8 @@ export mutation set_limit(_: Staff, edit db: State, id: Text, change: Edit<Limit
   db.studies.put(id, Study { ..study, limit })
   limit
 }
+
+// ## Deleting it
 
 // What a decision to delete a study rests on. If a colleague changes any of it first, that's
 // refused.

@@ -1,9 +1,10 @@
 import tasks
 import server/scenarios
-import server/scenarios { kill }
-import ./helpers { Room, closed, opened, prepared }
+import server/scenarios { TestClient, kill }
+import ./helpers { Room, Week, closed, new_lab, opened, planned, prepared, sample_plan, week }
 import ./main { play }
 import ./overview
+import ./panel
 import ./people { invited }
 import ./studies
 
@@ -83,5 +84,118 @@ test "deleting a study leaves its session, and any other study of it" {
     expect tess.send(Server.overview.of(room.id)) == results
     expect tess.send(Server.studies.set_limit(id, Edit.of(25, 30))) fails e
       and e.message == "That study has been deleted."
+  })
+}
+
+// ## Its sessions
+
+fn offered(technician: TestClient, id: Str) -> List<Text> {
+  technician.send(Server.studies.candidates(id)).map(it => it.title)
+}
+
+fn sizes(technician: TestClient) -> List<Int> {
+  technician.send(Server.studies.list()).map(it => it.sessions)
+}
+
+test "a session can be in several studies, and adding or removing it twice changes nothing" {
+  play(() => {
+    (Week { lab, monday, tuesday, wednesday }, (tom, _)) = (week(), invited("tom", :technician))
+    (other, id) = (lab.study_of([copy tuesday]), lab.study_of([copy wednesday]))
+    expect offered(tom, id) == ["Monday", "Tuesday"]
+    for _ in 0..2 {
+      tom.send(Server.studies.add_sessions(id, [copy tuesday, copy monday, copy tuesday]))
+      expect offered(tom, id) == [] and sizes(tom) == [3, 1]
+    }
+
+    for _ in 0..2 {
+      tom.send(Server.studies.remove_session(id, tuesday))
+      expect offered(tom, id) == ["Tuesday"] and sizes(tom) == [2, 1]
+    }
+
+    expect tom.send(Server.studies.remove_session(other, tuesday)) fails e
+      and e.message == "A study needs a session, so its last can't be removed."
+  })
+}
+
+test "a session with another ladder or other waters is neither offered nor accepted" {
+  play(() => {
+    var lab = new_lab()
+    (plan, panel) = (sample_plan(), [("ann", "++++")])
+    id = lab.study_of([lab.sitting(plan, panel)])
+    shouted = Water { name: "LEEDERVILLE BORE", solids: 950 }
+    alike = lab.sitting(Plan { ..plan, title: "Alike", new_source: shouted }, panel)
+    for (other, part) in [
+      (Plan { ..plan, ladder: [5, 12.5, 25, 60] }, "ladder"),
+      (Plan { ..plan, ladder: [5, 12.5, 25, 50, 100] }, "ladder"),
+      (Plan { ..plan, new_source: Water { ..plan.new_source, name: "Desal plant" } }, "new source"),
+      (Plan { ..plan, usual_water: plan.new_source, new_source: plan.usual_water }, "usual water"),
+    ] {
+      adding = Server.studies.add_sessions(id, [copy alike, lab.sitting(other, panel)])
+      expect lab.tess.send(adding) fails e
+        and e.message == "That session's {part} isn't the same as this study's."
+    }
+
+    expect offered(lab.tess, id) == ["Alike"] and sizes(lab.tess) == [1]
+    lab.tess.send(Server.studies.add_sessions(id, [alike]))
+    expect sizes(lab.tess) == [2]
+  })
+}
+
+test is_same_water {
+  Water { name: "Évian bore" }, Water { name: "éVIAN BORE " } => true
+  Water { name: "Évian bore" }, Water { name: "Evian bore" }  => false
+}
+
+test "a technician on an open session's panel is only told that it isn't closed" {
+  play(() => {
+    (done, (tom, tom_id)) = (closed(), invited("tom", :technician))
+    id = tom.send(Server.studies.start(done.id))
+    room = Room { ..done, id: planned(done.tess), panel: [copy tom], ids: [tom_id] }
+    room.change_plan(plan => plan.ladder[3] = each(50, 60))
+    room.tess.send(Server.panel.add(room.id, room.ids))
+    room.tess.send(Server.sessions.open(room.seen()))
+    room.taste(0, each("", "++++", "+-"))
+
+    reason = "That session isn't closed, so it can't be in a study."
+    expect tom.send(Server.studies.start(room.id)) fails e and e.message == reason
+    expect tom.send(Server.studies.add_sessions(id, [copy room.id])) fails e and e.message == reason
+    expect offered(tom, id) == [] and sizes(tom) == [1]
+  })
+}
+
+test "when two technicians each remove one of two sessions, one is refused" {
+  play(() => {
+    (Week { lab, monday, tuesday, .. }, (tom, _)) = (week(), invited("tom", :technician))
+    id = lab.study_of([copy monday, copy tuesday])
+    simulate(only: [], () => {
+      replies = tasks.map_index(2, i => {
+        if i == 0 {
+          return lab.tess.post_call(Server.studies.remove_session(id, monday))
+        }
+
+        tom.post_call(Server.studies.remove_session(id, tuesday))
+      })
+
+      expect replies.count(reply => reply.status() == 200) == 1 and sizes(tom) == [1]
+      expect replies.count(reply => reply.contains("its last can't be removed")) == 1
+      expect offered(tom, id)[0] == if replies[0].status() == 200 { "Monday" } else { "Tuesday" }
+    })
+  })
+}
+
+test "sessions that are added and removed at the same moment as other changes are all kept" {
+  play(() => {
+    (Week { lab, monday, tuesday, wednesday }, (tom, _)) = (week(), invited("tom", :technician))
+    id = lab.study_of([copy monday, copy tuesday])
+    simulate(only: [], () => {
+      replies = tasks.map_index(3, i => match i {
+        0 => lab.tess.post_call(Server.studies.remove_session(id, monday))
+        1 => tom.post_call(Server.studies.add_sessions(id, [copy wednesday]))
+        else => tom.post_call(Server.studies.rename(id, Edit.of("Monday", "Summer")))
+      })
+
+      expect replies.all(reply => reply.status() == 200) and offered(tom, id) == ["Monday"]
+      expect tom.send(Server.studies.list())[0].title == "Summer"
+    })
   })
 }

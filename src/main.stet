@@ -13,6 +13,7 @@ import server/http
 import server/private_rows
 import server/saved_state
 import ./access
+import ./findings
 import ./overview
 import ./own_sessions
 import ./panel
@@ -28,10 +29,11 @@ claim never uses private_rows.read_as except [access.odd_cups, access.picks]
 claim never uses private_rows.Private.read_for_index
 
 // Only these exports get a secret from them. Before you add one, give it a proof in privacy.stet.
-claim never uses access.odd_cups except [overview.of, own_sessions.list, sheet.of]
-claim never uses access.picks except [overview.of, own_sessions.list]
+claim never uses access.odd_cups except [findings.of, overview.of, own_sessions.list, sheet.of]
+claim never uses access.picks except [findings.of, overview.of, own_sessions.list]
 
 // Those go by the State that they're given, so a caller could pass a copy in which it's all closed.
+claim never uses findings.of except [findings.add_routes]
 claim never uses overview.of except [overview.add_routes]
 claim never uses own_sessions.list except [own_sessions.add_routes]
 claim never uses sheet.of except [sheet.add_routes]

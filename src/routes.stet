@@ -3,6 +3,7 @@ import server/backend
 import server/http
 import ./account
 import ./account_mail
+import ./findings
 import ./overview
 import ./own_sessions
 import ./panel
@@ -24,6 +25,7 @@ pub fn config() -> http.Config {
 // A file's add_routes serves its queries and mutations.
 pub fn add(edit router: backend.Router) {
   account.add_routes(edit router)
+  findings.add_routes(edit router)
   overview.add_routes(edit router)
   own_sessions.add_routes(edit router)
   panel.add_routes(edit router)

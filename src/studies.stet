@@ -8,7 +8,7 @@ import ../share/blend { Blend }
 import ../share/plan { Name, Plan, Water }
 import ./access
 import ./sessions { Listing }
-import ./state { Session, State, Study }
+import ./state { State, Study }
 
 pub data StudyListing { key id: Text, title: Text, new_source: Text, sessions: Int }
 
@@ -20,17 +20,20 @@ export query list(_: Staff, db: State) -> List<StudyListing> {
     StudyListing {
       id: row.key(),
       title: study.title,
-      new_source: sessions_of(db, study)[0].1.plan.new_source.name,
+      new_source: plan_of(db, by_date(db, study)[0]).new_source.name,
       sessions: study.sessions.size,
     }
   })
 }
 
-// A study's sessions and their ids, by date. Those of one day are in the order they were planned.
-pub fn sessions_of(db: State, study: Study) -> List<(Text, Session)> {
-  study.sessions
-    .map(id => (copy id, db.sessions.get(id) else panic("a closed session is never deleted")))
-    .sorted_by(((_, session)) => session.plan.day)
+// The ids of a study's sessions. Those of one day stay in the order that they were planned.
+pub fn by_date(db: State, study: Study) -> List<Text> {
+  study.sessions.sorted_by(id => plan_of(db, id).day)
+}
+
+// The plan of a session that's in a study.
+pub fn plan_of(db: State, session_id: Str) -> Plan {
+  db.sessions.get(session_id)?.plan else panic("a closed session is never deleted")
 }
 
 export mutation start(_: Staff, edit db: State, edit tx: Tx, session_id: Text) -> Text {
@@ -50,7 +53,7 @@ export mutation start(_: Staff, edit db: State, edit tx: Tx, session_id: Text) -
 
 // Returns how a session's plan differs from a study's, or none if they can be combined.
 fn mismatch(db: State, study: Study, plan: Plan) -> Text? {
-  held = db.sessions.get(study.sessions[0])?.plan else panic("a closed session is never deleted")
+  held = plan_of(db, study.sessions[0])
   if plan.ladder != held.ladder { return "ladder" }
   if not is_same_water(plan.usual_water, held.usual_water) { return "usual water" }
   if not is_same_water(plan.new_source, held.new_source) { return "new source" }

@@ -1,8 +1,10 @@
 import calls { Edit, Seen }
-import server/scenarios { TestClient, anonymous, kill, start }
+import test_tabs { BrowserTab, css }
+import server/scenarios { TestClient, anonymous, becomes_true, kill, start }
+import ../share/advice { Limit }
 import ../share/plan { Water }
 import ./account { signed_in }
-import ./helpers { Week, closed, new_lab, plan_for, week }
+import ./helpers { Lab, Week, closed, new_lab, plan_for, week }
 import ./main { play }
 import ./overview
 import ./own_sessions
@@ -108,5 +110,156 @@ test "a panelist, a visitor and a technician who was demoted can't see or change
         .reversed()
         .filter_map(it => it.outcome)
       == [:threshold(5), :threshold(25), :threshold(12.5)]
+  })
+}
+
+// ## The page
+
+// The share, who would notice, and the likely range.
+fn answer(tab: BrowserTab) -> List<Text> { tab.texts(css(".headline, .verdict, .range")) }
+
+fn totals(tab: BrowserTab) -> List<Text> { tab.texts(css(".stats dd:first-of-type")) }
+
+fn figures(tab: BrowserTab) -> List<Text> {
+  tab.texts(css(".answer p, .stats dd"))
+    + [".line", ".band"].map(shape => tab.attribute(css(shape), "points") else panic("no chart"))
+}
+
+test "a study starts with its session's figures, which move as more are added" with test_tabs {
+  play(() => {
+    (Week { lab, monday, tuesday, wednesday }, (tom, _)) = (week(), invited("tom", :technician))
+    tab = lab.tess.open_tab("/sessions/{monday}")
+    mondays = figures(tab)
+    tab.click("Start a study")
+    id = copy tom.send(Server.studies.list())[0].id
+    expect tab.address() == "/studies/{id}" and figures(tab) == mondays
+    expect answer(tab) == [
+      "40%",
+      "2 of 5 panelists would notice a blend of 20% (about 360 mg/L).",
+      "Among customers, that's likely to be 12% to 88%.",
+    ]
+
+    lab.tess.send(Server.studies.add_sessions(id, [tuesday]))
+    tab.reload()
+    expect answer(tab) == [
+      "14%",
+      "1 of 7 panelists would notice a blend of 20% (about 360 mg/L).",
+      "Among customers, that's likely to be 3% to 75%.",
+    ]
+
+    for _ in 0..2 { tom.send(Server.studies.add_sessions(id, [copy wednesday])) }
+    expect becomes_true(15s, () => tab.has_text(css("main header"), "3 sessions · 9 people"))
+    expect answer(tab) == [
+      "25%",
+      "2 of 8 panelists would notice a blend of 20% (about 360 mg/L).",
+      "Among customers, that's likely to be 7% to 86%.",
+    ]
+    expect tab.has_text(css(".caveat"), "At the next one up, 25%, it was 5 of 8.")
+    tab.type(css(".answer input"), "25")
+    expect answer(tab) == [
+      "63%",
+      "5 of 8 panelists would notice a blend of 25% (about 400 mg/L).",
+      "Among customers, that's likely to be 31% to 86%.",
+    ]
+    expect totals(tab) == ["12.5%", "25%", "1", "1"]
+    expect tab.has_text(css(".method"), "the middle one, or the later of the middle two")
+    expect tab.has_text(css(".method"), "a top no higher than the limit")
+  })
+}
+
+// What a study's page says once its limit has been changed to this.
+fn advice_at(lab: Lab, id: Str, limit: Limit) -> Text {
+  was = lab.tess.send(Server.findings.of(id)).outline.limit
+  _ = lab.tess.send(Server.studies.set_limit(id, Edit.of(was, limit)))
+  tab = lab.tess.open_tab("/studies/{id}")
+  said = tab.texts(css(".advice p")).join(" ")
+  tab.close()
+  said
+}
+
+fn up_to(blend: Str, limit: Int) -> Text {
+  "Up to a blend of {blend}, at most {limit}% of customers are likely to notice."
+}
+
+test "a small study says how many people it takes, until the limit is high enough" with test_tabs {
+  play(() => {
+    Week { lab, monday, tuesday, wednesday } = week()
+    id = lab.study_of([monday, tuesday, wednesday])
+    expect advice_at(lab, id, 25)
+      == "This study can't show that any blend keeps within 25%. That takes at least 12 people who finish, and it has 8."
+    expect advice_at(lab, id, 31)
+      == "This study can't show that any blend keeps within 31%. That takes at least 9 people who finish, and it has 8."
+    expect advice_at(lab, id, 32) == up_to("5%", 32) and advice_at(lab, id, 58) == up_to("5%", 58)
+    expect advice_at(lab, id, 59) == up_to("12.5%", 59)
+  })
+}
+
+// A study of one session, in which each group is a number of people and the marks that they got.
+fn study_with(edit lab: Lab, groups: [(Size, Str)]) -> Text {
+  marks = groups.flat_map(((people, own_marks)) => List.filled(people, own_marks))
+  names = List.filled_by(marks.size, i => "p{i}")
+  panel = List.filled_by(marks.size, i => (names[i][..], marks[i]))
+  lab.study_of([lab.sitting(plan_for("Monday", 1), panel)])
+}
+
+test "a study of forty advises each blend in turn as the limit rises" with test_tabs {
+  set_time_limit(2m)
+  play(() => {
+    var lab = new_lab()
+    id = study_with(edit lab, [(2, "-+++"), (6, "--++"), (12, "---+"), (20, "----")])
+    for (limit, blend) in [(9, "5%"), (16, "5%"), (17, "12.5%"), (34, "12.5%"), (35, "25%")] {
+      expect advice_at(lab, id, limit) == up_to(blend, limit)
+    }
+
+    expect advice_at(lab, id, 65) == "{up_to("50%", 65)} Nothing stronger was tasted."
+    expect advice_at(lab, id, 8)
+      == "This study can't show that any blend keeps within 8%. That takes at least 42 people who finish, and it has 40."
+  })
+}
+
+test "a study that has enough people, too many of whom notice, doesn't ask for more"
+    with test_tabs {
+  set_time_limit(2m)
+  play(() => {
+    var lab = new_lab()
+    half = each(10, 6)  // Twelve people are just enough.
+    id = study_with(edit lab, [(half, "++++"), (half, "----")])
+    expect advice_at(lab, id, 25) == "This study can't show that any blend keeps within 25%."
+  })
+}
+
+test "a study in which nobody finished has two sentences and no chart" with test_tabs {
+  play(() => {
+    var lab = new_lab()
+    id = study_with(edit lab, [(2, "+++")])
+    expect advice_at(lab, id, 25)
+      == "This study can't show that any blend keeps within 25%. That takes at least 12 people who finish, and it has 0."
+    expect advice_at(lab, id, 99)
+      == "This study can't show that any blend keeps within 99%. That takes at least 1 person who finishes, and it has 0."
+    expect lab.tess.open_tab("/studies/{id}").count(css(".explorer, .stats")) == 0
+  })
+}
+
+test "only technicians are offered studies, and one who is demoted loses sight of them"
+    with test_tabs {
+  play(() => {
+    (Week { lab, monday, .. }, (tom, tom_id)) = (week(), invited("tom", :technician))
+    tab = tom.open_tab("/")
+    tab.click("Studies")
+    expect tab.has_text(css("main"), "There are no studies.")
+    id = lab.study_of([copy monday])
+    expect becomes_true(15s, () => tab.texts(css("td")) == ["Monday", "Leederville bore", "1"])
+    tab.click("Monday")
+    expect tab.count(css(".advice")) == 1
+
+    signed_in("admin").send(Server.people.set_role(tom_id, :panelist))
+    expect becomes_true(15s, () => tab.count(css(".advice")) == 0)
+
+    ann = lab.client("ann").open_tab("/sessions/{monday}")
+    expect not ann.is_visible("Studies") and not ann.is_visible("Start a study")
+    for address in ["/studies", "/studies/{id}"] {
+      ann.visit(address)
+      expect ann.is_visible("Go to your sessions") and not ann.screen().contains("Monday")
+    }
   })
 }

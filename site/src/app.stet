@@ -10,6 +10,8 @@ import ./plan_screens
 import ./reset_screens
 import ./session_screen
 import ./sheet_screen
+import ./studies_screen
+import ./study_screen
 import ./welcome { Welcome }
 
 // Every screen waits for the server, so there's nothing worth drawing ahead of time.

@@ -40,6 +40,10 @@ pub view Shell(children: view()) in Layout {
           "Sessions"
         </a>
         if @is_technician {
+          <a href="/studies" aria-current={if @area == "studies" { "page" }}>
+            <Icon name={icons.layers}/>
+            "Studies"
+          </a>
           <a href="/people" aria-current={if @area == "people" { "page" }}>
             <Icon name={icons.users}/>
             "People"

@@ -25,7 +25,7 @@ pub view ResultsBody(results: Results) {
   <Method plan={results.plan}/>
 }
 
-view Totals(plan: Plan, panel: List<Outcome>) {
+pub view Totals(plan: Plan, panel: List<Outcome>) {
   live steps = staircase.steps(plan.ladder, panel)
   live first = @steps.first_where(step => step.share.noticing > 0)
   live half = @steps.first_where(step => 2 * step.share.noticing >= step.share.finished)
@@ -48,7 +48,8 @@ view Totals(plan: Plan, panel: List<Outcome>) {
 
 fn label_of(step: Step?) -> Text { step.map(it => blend.label(it.blend)) else "Not reached" }
 
-view Method(plan: Plan) {
+// `children` are any more points to make.
+pub view Method(plan: Plan, children: view() = view() {}) {
   <section class="method">
     <h2>"How to read this"</h2>
     <ul>
@@ -64,6 +65,7 @@ view Method(plan: Plan) {
       <li>
         "Between two tasted blends, the panel can't say where people begin to notice. So the range runs from the bottom of the weaker one's to the top of the stronger one's. Below the weakest, it runs from 0% to the top of that one's. There's no range for the usual water, or beyond the strongest blend."
       </li>
+      children()
     </ul>
   </section>
 }

@@ -1,7 +1,11 @@
 // A session's screen. The server decides which of its bodies this person gets.
+import icons { Icon }
 import locale
+import router
+import ../../src/account
 import ../../src/overview
 import ../../src/sessions
+import ../../src/studies
 import ./bench { BenchBody }
 import ./layout { Shell }
 import ./parts { StageBadge }
@@ -10,6 +14,7 @@ import ./tasting { TastingBody }
 
 view SessionScreen(id: Text) at "/sessions/{id}" in Shell {
   live session = await Server.overview.of(id)
+  live is_technician = await Server.account.is_technician()
 
   <title>{@session.title}</title>
   <header>
@@ -18,6 +23,7 @@ view SessionScreen(id: Text) at "/sessions/{id}" in Shell {
       <p>"{locale.date(@session.day, :full)} · Run by {@session.run_by}"</p>
     </hgroup>
     <StageBadge stage={@session.stage}/>
+    if @is_technician and @session.stage is :closed { <StartStudy session_id={id}/> }
   </header>
   match @session.body {
     :bench(bench) => <BenchBody bench={bench}/>
@@ -25,6 +31,19 @@ view SessionScreen(id: Text) at "/sessions/{id}" in Shell {
     :results(results) => <ResultsBody results={results}/>
     :offer_to_help => <OfferToHelp id={id}/>
   }
+}
+
+view StartStudy(session_id: Text) {
+  <button
+    class="screen-only"
+    on.click={
+      id = await Server.studies.start(session_id)
+      router.push("/studies/{id}")
+    }
+  >
+    <Icon name={icons.layers}/>
+    "Start a study"
+  </button>
 }
 
 view OfferToHelp(id: Text) {

@@ -4,10 +4,11 @@ import server/scenarios { TestClient, anonymous, becomes_true, kill, start }
 import ../share/advice { Limit }
 import ../share/plan { Water }
 import ./account { signed_in }
-import ./helpers { Lab, Week, closed, new_lab, plan_for, week }
+import ./helpers { Lab, Week, closed, new_lab, opened, plan_for, week }
 import ./main { play }
 import ./overview
 import ./own_sessions
+import ./panel
 import ./people { invited }
 
 with scenarios
@@ -261,5 +262,70 @@ test "only technicians are offered studies, and one who is demoted loses sight o
       ann.visit(address)
       expect ann.is_visible("Go to your sessions") and not ann.screen().contains("Monday")
     }
+  })
+}
+
+// ## The table
+
+const week_rows: List<Text> = [
+  "ann|12.5%|5%|25%|12.5%",
+  "bo|12.5%|12.5%|12.5%|",
+  "cy|25%|25%|None found|5%",
+  "ed|25%|Didn't finish|25%|",
+  "ivy|25%|||25%",
+  "flo|50%|50%||Didn't finish",
+  "hal|50%||50%|",
+  "di|None found|None found||50%",
+  "gus|Didn't finish||Didn't finish|",
+]
+
+fn table_rows(tab: BrowserTab) -> List<Text> {
+  tab.texts(css(".participants td"))
+    .chunks(tab.count(css(".participants thead th")))
+    .list()
+    .map(row => row.join("|"))
+}
+
+test "the table has each person's thresholds, under sessions that are in date order"
+    with test_tabs {
+  play(() => {
+    Week { lab, monday, tuesday, wednesday } = week()
+    id = lab.study_of([wednesday, copy tuesday, copy monday])
+    tab = lab.tess.open_tab("/studies/{id}")
+    expect table_rows(tab) == week_rows
+    expect tab.texts(css("th a")) == ["Monday", "Tuesday", "Wednesday"]
+
+    // The columns move up when one goes.
+    lab.tess.send(Server.studies.remove_session(id, monday))
+    expect becomes_true(15s, () => tab.texts(css("th a")) == ["Tuesday", "Wednesday"])
+    expect table_rows(tab)[0] == "bo|12.5%|12.5%|" and table_rows(tab).has("ann|25%|25%|12.5%")
+    tab.click(css("th a", text: "Tuesday"))
+    expect tab.address() == "/sessions/{tuesday}" and tab.is_visible("Everyone's picks")
+  })
+}
+
+test "the table can be downloaded for a spreadsheet, which names the waters" with test_tabs {
+  play(() => {
+    Week { lab, monday, tuesday, wednesday } = week()
+    tab = lab.tess.open_tab("/studies/{lab.study_of([wednesday, tuesday, monday])}")
+    tab.click("Download CSV")
+    file = copy tab.downloads()[0]
+    rows = file.text().lines().map(line => line.replace(",", "|"))
+    expect file.name == "study-2027-03-01.csv" and rows[1..] == week_rows
+    expect rows[0].ends_with(
+      "Panelist|Threshold in the study (Leederville bore blended into Mundaring Weir)|Monday (2027-03-01)|Tuesday (2027-03-02)|Wednesday (2027-03-03)"
+    )
+  })
+}
+
+test "a study whose only panel was empty still has a page" with test_tabs {
+  play(() => {
+    room = opened(["ann"])
+    room.tess.send(Server.panel.remove(room.id, room.ids[0], 1))
+    room.close()
+    tab = room.tess.open_tab("/sessions/{room.id}")
+    tab.click("Start a study")
+    expect tab.is_visible("That takes at least 12 people who finish, and it has 0.")
+    expect tab.is_visible("Nobody was on these sessions' panels.")
   })
 }

@@ -1,7 +1,8 @@
-// A session's results as a CSV file, with a row for each person.
+// A session's results, or a study's, as a CSV file, with a row for each person.
 import browser
 import csv
 import ../../share/blend
+import ../../src/findings { Findings, Participant }
 import ../../src/results { Results, Scorecard }
 import ./parts { outcome_label }
 
@@ -14,10 +15,11 @@ pub fn file_for(results: Results) -> File {
   var sheet = csv.Writer.for_people(',', [:general, :words])
   sheet.write_row(heading)
   for card in results.scorecards { sheet.write_row(row_for(card)) }
-
-  // Without the byte-order mark, Excel misreads accented names.
-  File(["\u{feff}{sheet.take_text()}"], "tasting-{results.plan.day}.csv")
+  file_of(sheet, "tasting-{results.plan.day}.csv")
 }
+
+// Without the byte-order mark, Excel misreads accented names.
+fn file_of(take sheet: csv.Writer, name: Str) -> File { File(["\u{feff}{sheet.take_text()}"], name) }
 
 fn row_for(card: Scorecard) -> List<Text> {
   var cells: List<Text> = ["{card.tray}", copy card.name, outcome_label(card.outcome)]
@@ -27,4 +29,18 @@ fn row_for(card: Scorecard) -> List<Text> {
   }
 
   cells
+}
+
+// `people` are the study's, in the order to list them.
+pub fn file_for_study(study: Findings, people: [Participant]) -> File {
+  waters = "{study.plan.new_source.name} blended into {study.plan.usual_water.name}"
+  heading: List<Text> = ["Panelist", "Threshold in the study ({waters})"]
+  var sheet = csv.Writer.for_people(',', [:words])
+  sheet.write_row(heading + study.sittings.map(sitting => "{sitting.title} ({sitting.day})"))
+  for person in people {
+    cells: List<Text> = [copy person.name, outcome_label(person.outcome)]
+    sheet.write_row(cells + person.by_sitting.map(outcome => outcome.map(outcome_label) else ""))
+  }
+
+  file_of(sheet, "study-{study.plan.day}.csv")
 }

@@ -5,6 +5,7 @@ import ../../share/threshold { Outcome }
 import ../../src/findings
 import ./explorer { Explorer }
 import ./layout { Shell }
+import ./participants { Participants }
 import ./results { Method, Totals }
 
 view StudyScreen(id: Text) at "/studies/{id}" in Shell {
@@ -26,6 +27,7 @@ view StudyScreen(id: Text) at "/studies/{id}" in Shell {
     <Explorer key={@plan.proposed.units} plan={@plan} panel={@panel}/>
     <Totals plan={@plan} panel={@panel}/>
   }
+  <Participants study={@study}/>
   <Method plan={@plan}>
     <li>
       "Each person counts once, however many sessions they were at. Their thresholds from the sessions that they finished are put in order from weakest to strongest, with “None found” last. Their threshold in the study is the middle one, or the later of the middle two. Someone who finished none is left out of the share."

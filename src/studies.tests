@@ -1,7 +1,11 @@
 import tasks
+import test_tabs { BrowserTab, css }
 import server/scenarios
-import server/scenarios { TestClient, kill }
-import ./helpers { Room, Week, closed, new_lab, opened, planned, prepared, sample_plan, week }
+import server/scenarios { TestClient, becomes_true, kill }
+import ./findings
+import ./helpers {
+  Room, Week, closed, new_lab, opened, plan_for, planned, prepared, sample_plan, week,
+}
 import ./main { play }
 import ./overview
 import ./panel
@@ -197,5 +201,104 @@ test "sessions that are added and removed at the same moment as other changes ar
       expect replies.all(reply => reply.status() == 200) and offered(tom, id) == ["Monday"]
       expect tom.send(Server.studies.list())[0].title == "Summer"
     })
+  })
+}
+
+// ## On the page
+
+fn saved_outline(technician: TestClient, id: Str) -> Outline {
+  technician.send(Server.findings.of(id)).outline
+}
+
+const limit_field = "Limit (% who may notice)"
+
+fn add_on_page(tab: BrowserTab, titles: [Str]) {
+  for title in titles {
+    tab.type("Sessions to add", title)
+    tab.click(css("[role=option]"))
+  }
+
+  tab.click("Add to study")
+}
+
+test "sessions are added and removed on the page, and the figures follow" with test_tabs {
+  play(() => {
+    var Week { lab, monday, .. } = week()
+    shouted = Water { name: "LEEDERVILLE BORE", solids: 950 }
+    _ = lab.sitting(Plan { ..plan_for("Thursday", 4), new_source: shouted }, [("jo", "++++")])
+    _ = lab.sitting(Plan { ..plan_for("Friday", 5), ladder: [5, 12.5, 25, 60] }, [("jo", "++++")])
+    tab = lab.tess.open_tab("/studies/{lab.study_of([monday])}")
+    expect tab.count(css(".sittings button")) == 0
+    tab.type("Sessions to add", "day")
+    expect tab.texts(css("[role=option]")).map(it => Text(it.cut(' ').0))
+      == ["Tuesday", "Wednesday", "Thursday"]
+
+    add_on_page(tab, ["Wed", "Tue"])
+    expect tab.is_visible("2 of 8 panelists would notice a blend of 20% (about 360 mg/L).")
+    add_on_page(tab, ["Thu"])
+    expect tab.is_visible("3 of 9 panelists would notice a blend of 20%.")
+    tab.click("Remove Thursday (4 Mar 2027)")
+    expect tab.is_visible("2 of 8 panelists would notice a blend of 20% (about 360 mg/L).")
+  })
+}
+
+test "two technicians' forms for different settings are both saved at the first press"
+    with test_tabs {
+  play(() => {
+    (room, (tom, _)) = (closed(), invited("tom", :technician))
+    id = tom.send(Server.studies.start(room.id))
+    (hers, his) = (room.tess.open_tab("/studies/{id}"), tom.open_tab("/studies/{id}"))
+    hers.type("Title", "Summer")
+    his.type(limit_field, "70")
+    his.click("Save the limit")
+    hers.click("Save the title")
+    his.type("Proposed blend (% new source)", "30")
+    his.click("Save the proposed blend")
+    expect saved_outline(tom, id)
+      == Outline { ..new_outline(id, room), title: "Summer", proposed: 30, limit: 70 }
+
+    expect becomes_true(15s, () => hers.has_text(css(".verdict"), "a blend of 30% "))
+    expect hers.has_text(css(".advice"), "Up to a blend of 12.5%, at most 70%")
+    expect hers.value(limit_field) == "70" and his.texts(css("h1")) == ["Summer"]
+  })
+}
+
+test "a limit that isn't a whole percentage from 1 to 99 is refused" with test_tabs {
+  play(() => {
+    room = closed()
+    id = room.tess.send(Server.studies.start(room.id))
+    tab = room.tess.open_tab("/studies/{id}")
+    for typed in ["0", "100", "12.5", "", "99", "1"] {
+      is_fair = typed == "99" or typed == "1"
+      tab.type(limit_field, typed)
+      tab.click("Save the limit")
+      expect tab.count(css(".settings .field-error")) == if is_fair { 0 } else { 1 }
+      expect "{saved_outline(room.tess, id).limit}" == if is_fair { typed } else { "25" }
+    }
+
+    // The server refuses them too.
+    for (limit, status) in [("0", 400), ("100", 400), ("12.5", 400), ("50", 200)] {
+      body = "\{\"id\":\"{id}\",\"change\":\{\"was\":1,\"now\":{limit}}}"
+      expect room.tess.post("/_calls/studies/set_limit", body).status() == status
+    }
+  })
+}
+
+test "a study is deleted after a question, and its sessions' results stay as they were"
+    with test_tabs {
+  play(() => {
+    (Week { lab, monday, tuesday, .. }, (tom, _)) = (week(), invited("tom", :technician))
+    results = [copy monday, copy tuesday].map(it => tom.send(Server.overview.of(it)))
+    id = lab.study_of([copy monday, copy tuesday])
+    (hers, his) = (lab.tess.open_tab("/studies/{id}"), tom.open_tab("/studies/{id}"))
+    hers.click("Delete study")
+    hers.click("Cancel")
+    expect sizes(tom) == [2]
+
+    hers.click("Delete study")
+    hers.click("Delete")
+    expect hers.address() == "/studies" and sizes(tom) == []
+    expect becomes_true(15s, () => his.is_visible("That study has been deleted."))
+    expect [monday, tuesday].map(it => tom.send(Server.overview.of(it))) == results
   })
 }

@@ -7,6 +7,7 @@ import ./explorer { Explorer }
 import ./layout { Shell }
 import ./participants { Participants }
 import ./results { Method, Totals }
+import ./study_settings { Settings, SittingList }
 
 view StudyScreen(id: Text) at "/studies/{id}" in Shell {
   live study = await Server.findings.of(id)
@@ -27,6 +28,10 @@ view StudyScreen(id: Text) at "/studies/{id}" in Shell {
     <Explorer key={@plan.proposed.units} plan={@plan} panel={@panel}/>
     <Totals plan={@plan} panel={@panel}/>
   }
+  <div class="columns screen-only">
+    <SittingList id={id} sittings={@study.sittings}/>
+    <Settings study={@study.outline}/>
+  </div>
   <Participants study={@study}/>
   <Method plan={@plan}>
     <li>

@@ -10,7 +10,7 @@
 }
 
 /* A name can be long and have no spaces, and mustn't push anything off the screen or the paper. */
-h1, h2, p, li, td.named { overflow-wrap: anywhere }
+h1, h2, p, li, td.named, .multi-select { overflow-wrap: anywhere }
 td.named { min-width: 6rem; white-space: normal }
 .own-name { max-width: 14rem; overflow: hidden; text-overflow: ellipsis; white-space: nowrap }
 

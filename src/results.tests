@@ -5,7 +5,7 @@ import server/scenarios { TestClient, becomes_true, kill, start }
 import ../share/blend { Ladder, Percent }
 import ../share/plan { Name, Water }
 import ./account { UserName, joined }
-import ./helpers { Room, closed, opened, prepared, sample_plan, wrong_cup }
+import ./helpers { Lab, Room, closed, opened, prepared, sample_plan, wrong_cup }
 import ./main { play }
 import ./people { invited }
 import ./overview
@@ -539,7 +539,7 @@ fn too_wide(tab: BrowserTab, addresses: [Text]) -> List<Text> {
   found
 }
 
-test "the longest names and ladder fit each of a session's screens, on a phone and on paper"
+test "the longest names and ladder fit a session's screens and a study's, on a phone and on paper"
     with test_tabs {
   set_time_limit(2m)
   play(() => {
@@ -562,5 +562,15 @@ test "the longest names and ladder fit each of a session's screens, on a phone a
     expect too_wide(ann, screens) == []
     ann.resize(phone_width, 800)
     expect right_edge(ann, css(".outcome")) <= F64(phone_width)
+
+    var lab = Lab { tess: room.tess }
+    later = List.filled_by(3, _ => lab.sitting(plan, [("bo", "++")]))
+    study = lab.study_of([copy room.id] + later[..2])
+    expect too_wide(tess, screens + ["/studies", "/studies/{study}"]) == []
+    tess.resize(phone_width, 800)
+    expect right_edge(tess, css(".outcome")) <= F64(phone_width)
+    tess.type("Sessions to add", "W")
+    tess.click(css("[role=option]"))
+    expect not tess.overflows_horizontally(css("html"))
   })
 }

@@ -2,6 +2,7 @@
 import fields
 import icons { Icon }
 import locale
+import unicode
 import extra/data_table { column }
 import ../../src/findings { Findings, Participant }
 import ./parts { outcome_label, whole_panel }
@@ -14,8 +15,9 @@ Line is fields.Fields
 
 pub view Participants(study: Findings) {
   var query = whole_panel
-  live lines =
-    study.people.map(person => Line { name: person.name, rank: person.outcome.rank(), person })
+  live lines = study.people
+    .sorted_by(person => unicode.name_key(person.name))
+    .map(person => Line { name: person.name, rank: person.outcome.rank(), person })
 
   // A sitting's field is its position among the sittings.
   live columns = [column("name", "Panelist", cell_class: "named"), column("rank", "In the study")]
@@ -27,7 +29,7 @@ pub view Participants(study: Findings) {
     line => line.person.id,
     @columns,
     @query,
-    default_sort: "rank,name",
+    default_sort: "rank",
     on.query: @query = value,
   )
 

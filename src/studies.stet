@@ -89,6 +89,7 @@ export mutation add_sessions(_: Staff, edit db: State, id: Text, session_ids: Li
     if not held.has(session_id) { held.push(session_id) }
   }
 
+  // allow(slow-guard): a study has few sessions
   db.studies.put(id, Study { ..study, sessions: held.sorted() })
 }
 
@@ -99,6 +100,7 @@ export mutation remove_session(_: Staff, edit db: State, id: Text, session_id: T
     fail calls.invalid("A study needs a session, so its last can't be removed.")
   }
 
+  // allow(slow-guard): a study has few sessions
   db.studies.put(id, Study { ..study, sessions: others })
 }
 

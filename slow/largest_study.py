@@ -1,0 +1,149 @@
+#!/usr/bin/env python3
+"""Runs a study of 20 sessions, each with 300 people and ten rounds, through the built server.
+
+    stet build && slow/largest_study.py tmp/main [EARLIER_BUILD]
+
+It checks each threshold against a plain model, and that each of a study's calls is quick. Given an
+earlier build, it has that one save the sessions, which shows that saved data still loads.
+"""
+import contextlib
+import http.client
+import json
+import os
+import random
+import re
+import socket
+import subprocess
+import sys
+import tempfile
+import time
+import uuid
+from concurrent.futures import ThreadPoolExecutor
+
+SESSIONS, PEOPLE, PASSWORD, MOST_SECONDS = 20, 300, "a-long-password", 0.5
+LADDER = [1, 2, 4, 8, 12.5, 20, 30, 50, 75, 100]
+
+with socket.socket() as probe:
+    probe.bind(("127.0.0.1", 0))
+    PORT = probe.getsockname()[1]
+
+
+def wait_for(find):
+    for _ in range(600):
+        with contextlib.suppress(OSError):
+            if found := find():
+                return found
+        time.sleep(0.1)
+    sys.exit("gave up waiting for the server")
+
+
+@contextlib.contextmanager
+def serving(program, folder):
+    settings = dict(
+        PORT=str(PORT), DATA=f"{folder}/data", SMTP="log",
+        ADMIN_EMAIL="admin@example.com", ADMIN_PASSWORD=PASSWORD,
+    )
+    with open(f"{folder}/log", "a") as log:
+        server = subprocess.Popen([program], env=os.environ | settings, stdout=log, stderr=log)
+    try:
+        wait_for(lambda: socket.create_connection(("127.0.0.1", PORT)).close() is None)
+        yield
+    finally:
+        server.terminate()
+        server.wait()
+
+
+class Client:
+    """Each has a loopback address of its own, as people have their own phones."""
+
+    def __init__(self, number):
+        self.address, self.cookie = f"127.0.{1 + number // 200}.{1 + number % 200}", ""
+
+    def call(self, name, /, **arguments):
+        link = http.client.HTTPConnection("127.0.0.1", PORT, 60, (self.address, 0))
+        link.request("POST", f"/_calls/{name}", json.dumps(arguments), {
+            "Content-Type": "application/json", "Cookie": self.cookie,
+            "Idempotency-Key": str(uuid.uuid4()),
+        })
+        reply = link.getresponse()
+        body = reply.read()
+        link.close()
+        assert reply.status == 200, (name, reply.status, body)
+        self.cookie = (reply.getheader("Set-Cookie") or self.cookie).split(";")[0]
+        return json.loads(body)
+
+    def timed(self, name, /, **arguments):
+        began = time.monotonic()
+        result = self.call(name, **arguments)
+        seconds = time.monotonic() - began
+        print(f"{name}: {seconds * 1000:.0f} ms")
+        assert seconds < MOST_SECONDS
+        return result
+
+
+def invite(admin, number, folder):
+    email, person = f"p{number}@example.com", Client(number)
+    admin.call("people/invite", name=f"Person {number}", email=email, role="panelist")
+    mail = re.compile(rf"\b{email}.*?/reset#([\w.-]+)", re.S)
+    code = wait_for(lambda: mail.search(open(f"{folder}/log").read()))[1]
+    person.call("reset/set_password", code=code, password=PASSWORD)
+    person.call("account/sign_in", email=email, password=PASSWORD)
+    return person
+
+
+def hold_session(admin, people, day, found):
+    """Adds to `found` the round that each finisher was right from, and returns the session's id."""
+    id = admin.call("sessions/create", plan=dict(
+        title=f"Sitting {day}", day=f"2027-03-{day:02}", proposed=20, ladder=LADDER,
+        usual_water=dict(name="Mundaring Weir", solids=200),
+        new_source=dict(name="Leederville bore", solids=1000),
+    ))
+    admin.call("panel/add", id=id, people=list(people))
+    seen = lambda: admin.call("sessions/plan_to_edit", id=id)
+    admin.call("sessions/open", seen=seen())
+
+    def taste(person, tray):
+        draw = random.Random(f"{day} {tray['number']}")
+        right_from, has_finished = draw.randint(0, len(LADDER)), draw.random() < 0.95
+        for round, odd in enumerate(tray["odd_cups"][:None if has_finished else -1]):
+            cup = odd if round >= right_from else "b" if odd == "a" else "a"
+            people[person].call("tasting/pick", id=id, round=round, cup=cup, tray=tray["number"])
+        if has_finished:
+            found[person].append(right_from)
+
+    with ThreadPoolExecutor(16) as pool:
+        list(pool.map(taste, people, admin.call("sheet/of", id=id)["trays"]))
+    admin.call("sessions/close", seen=seen())
+    return id
+
+
+def expected(rounds):
+    middle = sorted(rounds)[len(rounds) // 2]
+    return "not_found" if middle == len(LADDER) else {"threshold": LADDER[middle]}
+
+
+def check_study(admin, sessions, found):
+    id = admin.timed("studies/start", session_id=sessions[-1])
+    assert len(admin.timed("studies/candidates", id=id)) == SESSIONS - 1
+    admin.timed("studies/add_sessions", id=id, session_ids=sessions)
+    admin.timed("studies/set_limit", id=id, change=dict(was=25, now=10))
+    study = admin.timed("findings/of", id=id)
+    assert [sitting["id"] for sitting in study["sittings"]] == sessions
+    assert len(study["people"]) == PEOPLE
+    assert all(person["outcome"] == expected(found[person["id"]]) for person in study["people"])
+    admin.timed("studies/list")
+    admin.timed("studies/remove_session", id=id, session_id=sessions[0])
+    admin.timed("studies/delete", seen=admin.call("findings/of", id=id)["outline"])
+
+
+with tempfile.TemporaryDirectory() as folder:
+    admin = Client(PEOPLE)
+    with serving(sys.argv[-1], folder):
+        admin.call("account/sign_in", email="admin@example.com", password=PASSWORD)
+        clients = {f"p{i}@example.com": invite(admin, i, folder) for i in range(PEOPLE)}
+        listed = admin.call("people/list")
+        people = {it["id"]: clients[it["email"]] for it in listed if it["email"] in clients}
+        found = {person: [] for person in people}
+        sessions = [hold_session(admin, people, day, found) for day in range(1, SESSIONS + 1)]
+    with serving(sys.argv[1], folder):
+        check_study(admin, sessions, found)

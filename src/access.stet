@@ -65,7 +65,8 @@ pub fn study(db: State, id: Str) -> Study {
   db.studies.get(id) else fail calls.not_found("That study has been deleted.")
 }
 
-// A technician may be on the panel of a session that isn't closed, so is told nothing else about it.
+// A technician may be on the panel of a session that isn't closed, so is told nothing else about
+// it.
 pub fn session_to_study(db: State, id: Str) -> Session {
   saved = db.sessions.get(id) else fail calls.not_found("That session has been deleted.")
   if saved.stage is not :closed {

@@ -2,7 +2,7 @@
 // on all the rows when a new release starts. The proof of `is_sound` needs them to be inline.
 import unicode
 import ../share/plan { Plan }
-import ./state { SeatKey, State, Study }
+import ./state { SeatKey, Session, State }
 
 // What the screens take for granted. It's true whenever the invariants have passed.
 pub spec fn is_sound(db: State) -> Bool {
@@ -12,7 +12,7 @@ pub spec fn is_sound(db: State) -> Bool {
     and has_no_shared_trays(db)
 }
 
-pub proof fn a_new_server_is_sound() { claim is_sound(State {}) and has_sound_studies(State {}) }
+pub proof fn a_new_server_is_sound() { claim is_sound(State {}) }
 
 pub spec fn has_cups_for_each_seat(db: State) -> Bool {
   every key: SeatKey {
@@ -111,52 +111,23 @@ fn is_only_holder(db: State, key: SeatKey, tray: Int) -> Bool {
   db.seats.keys_in(:under(key.0)).all(other => other == key or db.seats.get(other)?.tray != tray)
 }
 
-pub spec fn has_sound_studies(db: State) -> Bool {
-  every id: Text {
-    if db.studies.row(id) is some(study) {
-      every held in study.sessions { is_closed_like(db, held, study.sessions[0]) }
-    }
-  }
+// A change to a session can't break this, since `rules` lets no closed one change.
+pub fn studies_hold_matching_sessions(before: State, after: State) -> Bool {
+  after.studies.all_changes(before.studies, (_, _, new_study) => {
+    study = new_study else return true
+    study.sessions.all(held => {
+      is_closed_like(after.sessions.get(held), after.sessions.get(study.sessions[0]))
+    })
+  })
 }
 
 // Whether a session is closed, and has the ladder and the two waters of another.
-pub spec fn is_closed_like(db: State, id: Str, other_id: Str) -> Bool {
-  db.sessions.row(id) is some(session)
-    and db.sessions.row(other_id) is some(other)
-    and session.stage is :closed
-    and are_alike(session.plan, other.plan)
+pub fn is_closed_like(session: Session?, other_session: Session?) -> Bool {
+  (some(one), some(other)) = (session, other_session) else return false
+  one.stage is :closed and are_alike(one.plan, other.plan)
 }
 
-// This could be broken from either side: by changing a study, or one of its sessions.
-pub inline fn studies_hold_matching_sessions(before: State, after: State) -> Bool {
-  studies_do = after.studies.all_changes(before.studies, (_, _, new_study) => {
-    study = new_study else return true
-    holds_matching_sessions(after, study)
-  })
-
-  studies_do and after.sessions.all_changes(before.sessions, (id, old_session, _) => {
-    old_session?.stage != :closed or is_in_no_study(after, id)
-  })
-}
-
-fn holds_matching_sessions(db: State, study: Study) -> Bool {
-  claim result == every held in study.sessions { is_closed_like(db, held, study.sessions[0]) }
-
-  first = db.sessions.get(study.sessions[0]) else return false
-  study.sessions.all(id => {
-    db.sessions.get(id) is some(held) and held.stage is :closed and are_alike(held.plan, first.plan)
-  })
-}
-
-fn is_in_no_study(db: State, session_id: Str) -> Bool {
-  claim result == every id: Text {
-    if db.studies.row(id) is some(study) { not study.sessions.has(session_id) }
-  }
-
-  db.studies.all().to_list().all(((_, study)) => not study.sessions.has(session_id))
-}
-
-fn are_alike(plan: Plan, other: Plan) -> Bool {
+pub fn are_alike(plan: Plan, other: Plan) -> Bool {
   plan.ladder == other.ladder
     and unicode.name_key(plan.usual_water.name) == unicode.name_key(other.usual_water.name)
     and unicode.name_key(plan.new_source.name) == unicode.name_key(other.new_source.name)

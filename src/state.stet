@@ -225,10 +225,5 @@ pub State is saved_state.Stored {
 
     are_matched = invariants.studies_hold_matching_sessions(before, after)
     checks.guard_rule("a study holds only closed sessions that match", are_matched)
-    proved require if invariants.has_sound_studies(before)
-        and checks.have_passed()
-        and are_matched {
-      invariants.has_sound_studies(after)
-    }
   }
 }

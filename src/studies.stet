@@ -7,8 +7,9 @@ import ../share/advice { Limit }
 import ../share/blend { Blend }
 import ../share/plan { Name, Plan, Water }
 import ./access
+import ./invariants { is_closed_like }
 import ./sessions { Listing }
-import ./state { State, Study }
+import ./state { SessionIds, State, Study }
 
 pub data StudyListing { key id: Text, title: Text, new_source: Text, sessions: Int }
 
@@ -33,10 +34,18 @@ pub fn by_date(db: State, study: Study) -> List<Text> {
 
 // The plan of a session that's in a study.
 pub fn plan_of(db: State, session_id: Str) -> Plan {
-  db.sessions.get(session_id)?.plan else panic("a closed session is never deleted")
+  claim db.sessions.row(session_id) is some(saved)
+    and saved.stage is :closed
+    and result == saved.plan
+
+  session = db.sessions.get(session_id) else panic("a closed session is never deleted")
+  if session.stage is not :closed { panic("a study holds only closed sessions") }
+  session.plan
 }
 
 export mutation start(_: Staff, edit db: State, edit tx: Tx, session_id: Text) -> Text {
+  claim succeeds == ((old db).sessions.row(session_id)?.stage == :closed)
+
   plan = access.session_to_study(db, session_id).plan
   id = tx.new_id()
   db.studies.insert(id, Study {
@@ -53,6 +62,9 @@ export mutation start(_: Staff, edit db: State, edit tx: Tx, session_id: Text) -
 
 // Returns how a session's plan differs from a study's, or none if they can be combined.
 fn mismatch(db: State, study: Study, plan: Plan) -> Text? {
+  claim db.sessions.row(study.sessions[0]) is some(first)
+    and (result is none) == invariants.are_alike(plan, first.plan)
+
   held = plan_of(db, study.sessions[0])
   if plan.ladder != held.ladder { return "ladder" }
   if not is_same_water(plan.usual_water, held.usual_water) { return "usual water" }
@@ -79,21 +91,58 @@ export query candidates(_: Staff, db: State, id: Text) -> List<Listing> {
 }
 
 export mutation add_sessions(_: Staff, edit db: State, id: Text, session_ids: List<Text>) {
+  // They're accepted just if they're all closed and match, and then join those that it had.
+  claim succeeds
+    == ((old db).studies.row(id) is some(was) and every added in session_ids {
+      is_closed_like((old db).sessions.row(added), (old db).sessions.row(was.sessions[0]))
+    })
+
+  claim if succeeds {
+    (old db).studies.row(id) is some(was)
+      and db.studies.row(id) is some(now)
+      and now == Study { ..was, sessions: now.sessions }
+      and every held: Text {
+        now.sessions.has(held) == (was.sessions.has(held) or session_ids.has(held))
+      }
+  }
+
   study = access.study(db, id)
-  var held: List<Text> = copy study.sessions
   for session_id in session_ids {
     if mismatch(db, study, access.session_to_study(db, session_id).plan) is some(part) {
       fail calls.invalid("That session's {part} isn't the same as this study's.")
     }
-
-    if not held.has(session_id) { held.push(session_id) }
   }
 
-  // allow(slow-guard): a study has few sessions
-  db.studies.put(id, Study { ..study, sessions: held.sorted() })
+  db.studies.put(id, Study { ..study, sessions: joined(study.sessions, session_ids) })
+}
+
+fn joined(held: SessionIds, added: [Text]) -> SessionIds {
+  claim every id: Text { result.has(id) == (held.has(id) or added.has(id)) }
+
+  var ids: List<Text> = copy held
+  for done, id in added {
+    invariant every other: Text {
+      ids.has(other) == (held.has(other) or added[..done].has(other))
+    }
+
+    if not ids.has(id) { ids.push(id) }
+  }
+
+  ids.sorted()  // allow(slow-guard): a study has few sessions
 }
 
 export mutation remove_session(_: Staff, edit db: State, id: Text, session_id: Text) {
+  claim succeeds
+    == ((old db).studies.row(id) is some(was) and was.sessions.any(held => held != session_id))
+  claim if succeeds {
+    (old db).studies.row(id) is some(was)
+      and db.studies.row(id) is some(now)
+      and now == Study { ..was, sessions: now.sessions }
+      and every held: Text {
+        now.sessions.has(held) == (was.sessions.has(held) and held != session_id)
+      }
+  }
+
   study = access.study(db, id)
   others = study.sessions.filter(held => held != session_id)
   if others.is_empty() {
@@ -108,6 +157,10 @@ export mutation remove_session(_: Staff, edit db: State, id: Text, session_id: T
 // Each of these three is saved by itself, so that it can't clash with a change to another.
 
 export mutation rename(_: Staff, edit db: State, id: Text, change: Edit<Name>) -> Name {
+  claim if succeeds {
+    (old db).studies.row(id) is some(was) and db.studies.row(id) == Study { ..was, title: result }
+  }
+
   study = access.study(db, id)
   title = change.over(study.title)
   db.studies.put(id, Study { ..study, title })
@@ -115,6 +168,11 @@ export mutation rename(_: Staff, edit db: State, id: Text, change: Edit<Name>) -
 }
 
 export mutation set_proposed(_: Staff, edit db: State, id: Text, change: Edit<Blend>) -> Blend {
+  claim if succeeds {
+    (old db).studies.row(id) is some(was)
+      and db.studies.row(id) == Study { ..was, proposed: result }
+  }
+
   study = access.study(db, id)
   proposed = change.over(study.proposed)
   db.studies.put(id, Study { ..study, proposed })
@@ -122,6 +180,10 @@ export mutation set_proposed(_: Staff, edit db: State, id: Text, change: Edit<Bl
 }
 
 export mutation set_limit(_: Staff, edit db: State, id: Text, change: Edit<Limit>) -> Limit {
+  claim if succeeds {
+    (old db).studies.row(id) is some(was) and db.studies.row(id) == Study { ..was, limit: result }
+  }
+
   study = access.study(db, id)
   limit = change.over(study.limit)
   db.studies.put(id, Study { ..study, limit })

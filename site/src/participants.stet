@@ -24,6 +24,7 @@ pub view Participants(study: Findings) {
     + List.filled_by(study.sittings.size, i => {
       column("{i}", study.sittings[i].title, has_data: false)
     })
+
   live table = data_table.table(
     @lines,
     line => line.person.id,

@@ -19,7 +19,9 @@ pub fn file_for(results: Results) -> File {
 }
 
 // Without the byte-order mark, Excel misreads accented names.
-fn file_of(take sheet: csv.Writer, name: Str) -> File { File(["\u{feff}{sheet.take_text()}"], name) }
+fn file_of(take sheet: csv.Writer, name: Str) -> File {
+  File(["\u{feff}{sheet.take_text()}"], name)
+}
 
 fn row_for(card: Scorecard) -> List<Text> {
   var cells: List<Text> = ["{card.tray}", copy card.name, outcome_label(card.outcome)]

@@ -3,9 +3,10 @@ import time
 import server/backend { Staff, User }
 import ../share/combining
 import ../share/plan { Plan }
-import ../share/threshold { Outcome }
+import ../share/threshold { Cup, Outcome }
 import ./access
 import ./account
+import ./results
 import ./state { State, Study }
 import ./studies { Outline, plan_of }
 
@@ -24,17 +25,66 @@ pub data Findings {
 }
 
 export query of(staff: Staff, db: State, id: Text) -> Findings {
+  claim succeeds == (db.studies.row(id) is not none)
+  claim if succeeds {
+    db.studies.row(id) is some(study)
+      and result.outline.limit == study.limit
+      and are_sittings_of(result.sittings, db, study)
+      and has_everyone_once(result.people, db, study.sessions)
+      and every person in result.people { is_own_row(person, db, result.sittings) }
+  }
+
   (user, study) = (User.of_staff(staff), access.study(db, id))
   session_ids = studies.by_date(db, study)
+  sittings = session_ids.map(it => sitting(db, it))
+  prove sittings.map(it => it.id) == session_ids
   Findings {
     outline: studies.outline_of(id, study),
     plan: joint_plan(study, session_ids.map(it => plan_of(db, it))),
-    sittings: session_ids.map(it => sitting(db, it)),
+    sittings,
     people: everyone_in(db, session_ids).map(person => participant(db, user, session_ids, person)),
   }
 }
 
+spec fn are_sittings_of(sittings: [Sitting], db: State, study: Study) -> Bool {
+  is_permutation(sittings.map(it => it.id), study.sessions)
+    and every held in sittings { db.sessions.row(held.id)?.stage == :closed }
+}
+
+spec fn has_everyone_once(people: [Participant], db: State, session_ids: [Text]) -> Bool {
+  are_apart = every i in 0..people.size {
+    every j in 0..i { people[j].id != people[i].id }
+  }
+
+  are_apart and every person: Text {
+    people.any(it => it.id == person) == is_on_a_panel(db, session_ids, person)
+  }
+}
+
+spec fn is_on_a_panel(db: State, session_ids: [Text], person: Str) -> Bool {
+  any id in session_ids { db.seats.row((id, person)) is not none }
+}
+
+// Each threshold is from this person's own cups and picks, and theirs in the study combines those.
+pub spec fn is_own_row(person: Participant, db: State, sittings: [Sitting]) -> Bool {
+  person.outcome == combining.combined(person.by_sitting.filter_map(it => it))
+    and person.by_sitting.size == sittings.size
+    and every i in 0..sittings.size {
+      is_own_cell(person.by_sitting[i], db, sittings[i].id, person.id)
+    }
+}
+
+pub spec fn is_own_cell(cell: Outcome?, db: State, id: Str, person: Str) -> Bool {
+  outcome = cell else return db.seats.row((id, person)) is none
+  db.seats.row((id, person)) is not none
+    and any picks: List<Cup> { results.is_outcome_of(outcome, picks, db, id, person) }
+}
+
 fn sitting(db: State, id: Str) -> Sitting {
+  claim db.sessions.row(id) is some(saved)
+    and saved.stage is :closed
+    and result == Sitting { id, title: saved.plan.title, day: saved.plan.day }
+
   plan = plan_of(db, id)
   Sitting { id, title: plan.title, day: plan.day }
 }
@@ -54,12 +104,28 @@ fn solids_of(plan: Plan) -> (Int?, Int?) { (plan.usual_water.solids, plan.new_so
 
 // The id of each account that's on any of these sessions' panels.
 fn everyone_in(db: State, session_ids: [Text]) -> List<Text> {
-  var people = Set<Text>()
-  for id in session_ids {
-    for key in db.seats.keys_in(:under(id)) { people.add(key.1) }
+  claim every i in 0..result.size {
+    every j in 0..i { result[j] != result[i] }
   }
 
-  people.keys()
+  claim every person: Text { result.has(person) == is_on_a_panel(db, session_ids, person) }
+
+  people = session_ids.flat_map(id => panel_of(db, id))
+  prove every person: Text { people.has(person) == is_on_a_panel(db, session_ids, person) }
+  Set.of(people).keys()
+}
+
+fn panel_of(db: State, id: Str) -> List<Text> {
+  claim every person: Text {
+    result.has(person) == (db.seats.row((id, person)) is not none)
+  }
+
+  keys = db.seats.keys_in(:under(id))
+  prove every person: Text {
+    keys.has((id, person)) == (db.seats.row((id, person)) is not none)
+  }
+
+  keys.map(key => copy key.1)
 }
 
 fn participant(db: State, user: User, session_ids: [Text], person: Str) -> Participant {
@@ -73,6 +139,8 @@ fn participant(db: State, user: User, session_ids: [Text], person: Str) -> Parti
 }
 
 fn outcome_in(db: State, user: User, id: Str, person: Str) -> Outcome? {
+  claim is_own_cell(result, db, id, person)
+
   if not db.seats.has((id, person)) { return none }
   odd_cups = access.odd_cups(db, user, id, person) else panic("a closed session has no secrets")
   threshold.outcome(plan_of(db, id).ladder, odd_cups, access.picks(db, user, id, person))

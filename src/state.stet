@@ -47,6 +47,13 @@ pub data Study { title: Name, proposed: Blend, limit: Limit, sessions: SessionId
 // They're sorted, so that none is there twice, and nothing can tell which was added first.
 pub type SessionIds = List<Text> where not it.is_empty() and are_ascending(it)
 
+pub proof fn order_of_adding_is_not_saved(one: SessionIds, other: SessionIds) {
+  require every id: Text { one.has(id) == other.has(id) }
+  claim identical(one, other)
+
+  same_members_sorted(one, other, (a, b) => a < b)
+}
+
 fn are_ascending(ids: [Text]) -> Bool {
   claim result == (every i in 0..ids.size {
     every j in 0..i { ids[j] < ids[i] }

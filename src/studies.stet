@@ -29,7 +29,9 @@ export query list(_: Staff, db: State) -> List<StudyListing> {
 
 // The ids of a study's sessions. Those of one day stay in the order that they were planned.
 pub fn by_date(db: State, study: Study) -> List<Text> {
-  study.sessions.sorted_by(id => plan_of(db, id).day)
+  claim is_permutation(result, study.sessions)
+
+  study.sessions.sorted_by(id => db.sessions.get(id)?.plan.day else panic("it's never deleted"))
 }
 
 // The plan of a session that's in a study.

@@ -14,6 +14,8 @@ import ./panel
 import ./tasting
 import ./sheet
 import ./overview
+import ./findings
+import ./studies
 
 // This fails if a user can see or change what's another's, or use what's only for staff. It finds
 // each export by itself, including any that's added later.
@@ -26,7 +28,7 @@ test "each route keeps users apart" with scenarios {
 }
 
 // The test above lets a `:shared` route send anything. This one plays a scene twice, changing only
-// a secret, and fails if any route then sends an outsider something different. So do the next four.
+// a secret, and fails if any route then sends an outsider something different. So do the next five.
 test "only technicians can tell what someone's email address is" with scenarios {
   set_time_limit(5m)
   two_worlds.run(play, worlds => {
@@ -100,6 +102,7 @@ test "until it's closed, nobody can tell whether someone has repeated a pick" wi
     ann = copy earlier.panel[0]
     _ = pick_each(ann, earlier.id, [:a, :a, :a])
     earlier.close()
+    study = earlier.tess.send(Server.studies.start(earlier.id))
 
     room = Room { ..earlier, id: planned(earlier.tess) }
     room.tess.send(Server.panel.add(room.id, room.ids))
@@ -113,6 +116,8 @@ test "until it's closed, nobody can tell whether someone has repeated a pick" wi
 
     _ = room.tess.post_call(Server.account.rename(Edit.of("tess", "Tess")))
     _ = room.tess.post_call(Server.people.withdraw(room.ids[0]))
+    _ = room.tess.post_call(Server.studies.add_sessions(study, [copy room.id]))
+    _ = room.tess.post_call(Server.findings.of(study))
   })
 }
 
@@ -147,6 +152,35 @@ test "until it's closed, a panelist can't tell how strong the blends are" with s
 
     tom.send(Server.tasting.pick(room.id, 0, :b, 2))
     for outsider in [copy room.panel[0], tom] { try_running(outsider, room) }
+  })
+}
+
+// The open session's ladder matches the study's in just one of the worlds.
+test "a study doesn't tell a technician the ladder of an open session that they're tasting"
+    with scenarios {
+  set_time_limit(5m)
+  two_worlds.run(play, worlds => {
+    (earlier, (tom, tom_id)) = (opened(["ann"]), invited("tom", :technician))
+    earlier.close()
+    study = tom.send(Server.studies.start(earlier.id))
+    room = Room { ..earlier, id: planned(earlier.tess) }
+    room.tess.send(Server.panel.add(room.id, [tom_id]))
+    _ = worlds.secretly_either(
+      owner: room.tess,
+      outsiders: [copy tom],
+      () => change_blends(room, [5, 12.5, 25, 50]),
+      () => change_blends(room, [5, 12.5, 25, 60]),
+    )
+
+    room.tess.send(Server.sessions.open(room.seen()))
+    tom.send(Server.tasting.pick(room.id, 0, :a, 1))
+    _ = tom.post_call(Server.studies.start(room.id))
+    _ = tom.post_call(Server.studies.add_sessions(study, [copy room.id]))
+    _ = tom.post_call(Server.studies.candidates(study))
+    _ = tom.post_call(Server.findings.of(study))
+    _ = tom.post_call(Server.account.rename(Edit.of("tom", "Tom")))
+    _ = tom.post_call(Server.people.withdraw(earlier.ids[0]))
+    try_running(tom, room)
   })
 }
 

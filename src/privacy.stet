@@ -5,9 +5,10 @@
 // pick.
 import server/backend { Staff, Tx, User }
 import server/private_rows { Private }
-import ../share/threshold { Cup }
+import ../share/threshold { Cup, Outcome }
 import ./access
 import ./bench
+import ./findings { Findings, is_own_cell, is_own_row }
 import ./invariants
 import ./overview
 import ./own_sessions
@@ -75,6 +76,21 @@ pub fn sheet_hides_cups(edit db: State, staff: Staff, id: Text, other: OtherCups
   proof_only(identical(before, after))
 }
 
+pub fn study_hides_cups(edit db: State, staff: Staff, id: Text, other: OtherCups) -> Proof
+    fails nothing {
+  proved require db.sessions.row(other.id)?.stage != :closed
+  claim result
+
+  before = reply(() => findings.of(staff, db, id))
+  other.swap_in(edit db)
+  after = reply(() => findings.of(staff, db, id))
+  if (before, after) is (:answered(was), :answered(now)) {
+    proof same_findings(was, old db, now, db)
+  }
+
+  proof_only(identical(before, after))
+}
+
 // ## Other people's picks
 
 // What someone might have picked instead. That they've picked isn't a secret.
@@ -130,6 +146,21 @@ pub fn own_list_hides_picks(edit db: State, user: User, other: OtherPick) -> Pro
   proof_only(identical(before, after))
 }
 
+pub fn study_hides_picks(edit db: State, staff: Staff, id: Text, other: OtherPick) -> Proof
+    fails nothing {
+  proved require db.sessions.row(other.id)?.stage != :closed
+  claim result
+
+  before = reply(() => findings.of(staff, db, id))
+  other.swap_in(edit db)
+  after = reply(() => findings.of(staff, db, id))
+  if (before, after) is (:answered(was), :answered(now)) {
+    proof same_findings(was, old db, now, db)
+  }
+
+  proof_only(identical(before, after))
+}
+
 proof fn same_picks(was: [Cup], before: State, now: [Cup], after: State, id: Str, person: Str) {
   require access.are_saved_picks(was, before, id, person)
   require access.are_saved_picks(now, after, id, person)
@@ -138,6 +169,65 @@ proof fn same_picks(was: [Cup], before: State, now: [Cup], after: State, id: Str
   }
 
   claim was == now
+}
+
+// ## Studies
+
+// Whether a session has the same plan, panel, cups and picks in two States.
+spec fn is_same_session(before: State, after: State, id: Str) -> Bool {
+  identical(before.sessions.row(id), after.sessions.row(id)) and every person: Text {
+    identical(before.seats.row((id, person)), after.seats.row((id, person)))
+      and identical(before.odd_cups.row((id, person)), after.odd_cups.row((id, person)))
+      and every round: Int {
+        identical(before.picks.row((id, person, round)), after.picks.row((id, person, round)))
+      }
+  }
+}
+
+proof fn same_findings(was: Findings, before: State, now: Findings, after: State) {
+  require identical(was.sittings, now.sittings) and was.people.size == now.people.size
+  require every sitting in was.sittings { is_same_session(before, after, sitting.id) }
+  require every i in 0..was.people.size {
+    (one, other) = (was.people[i], now.people[i])
+    (one.id, one.name) == (other.id, other.name)
+      and is_own_row(one, before, was.sittings)
+      and is_own_row(other, after, now.sittings)
+  }
+
+  claim identical(was.people, now.people)
+
+  prove every i in 0..was.people.size {
+    identical(was.people[i].by_sitting, now.people[i].by_sitting)
+  } by {
+    (one, other) = (was.people[i].by_sitting, now.people[i].by_sitting)
+    prove every j in 0..one.size { identical(one[j], other[j]) } by {
+      same_cell(one[j], before, other[j], after, was.sittings[j].id, was.people[i].id)
+    }
+  }
+
+  prove every i in 0..was.people.size { identical(was.people[i], now.people[i]) }
+}
+
+proof fn same_cell(
+  was: Outcome?,
+  before: State,
+  now: Outcome?,
+  after: State,
+  id: Str,
+  person: Str,
+) {
+  require is_own_cell(was, before, id, person) and is_own_cell(now, after, id, person)
+  require is_same_session(before, after, id)
+  claim identical(was, now)
+
+  prove every one: List<Cup> {
+    every other: List<Cup> {
+      if access.are_saved_picks(one, before, id, person)
+          and access.are_saved_picks(other, after, id, person) {
+        one == other
+      }
+    }
+  }
 }
 
 // ## Picking

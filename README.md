@@ -5,8 +5,11 @@ A web app for a water tasting panel. It finds each person's threshold for a mine
 1. A **technician** plans a ladder of blends and chooses a panel. Each panelist gets a numbered tray with its own random order of cups, and a printable sheet says what to mix and where to pour it.
 2. Once the session is open, each **panelist** picks the odd cup of three in every round, on their own phone. The technician sees how far they've got, but not what they picked.
 3. When the technician closes it, the panel sees everyone's picks and thresholds, and a chart of the share who would notice any blend. The picks can be downloaded as CSV.
+4. Technicians can combine closed sessions into a **study**, which gives each person one threshold and says how strong a blend can be. They start one from a session's results.
 
-NOTES.md has the rules. Two limits are worth knowing:
+NOTES.md has the rules. These limits are worth knowing:
+- **A session can join a study only if it's closed, and has the study's ladder, usual water and new source.** Names are compared ignoring capitals, so a water that's spelt another way keeps its session out.
+- **A study of many sessions has a table that's too wide to print.** Its CSV has every column.
 - **A misspelt water stays so once the session is open.** The app can't tell a corrected spelling from another source. Before then, changing a name makes a new version of the pouring sheet.
 - **Admins are trusted.** One who is on a panel could make a second account a technician, join the crew with it, and see the cups.
 
@@ -21,7 +24,7 @@ Open http://127.0.0.1:8081 and sign in. An admin can do all that a technician ca
     stet prove    # proves its claims
     stet accept   # records the saved types, after they change
 
-Start reading at share/threshold.stet, which finds a threshold. src/state.stet has the saved data, src/rules.stet and src/invariants.stet the rules about it, and src/access.stet who may see and do what. The page is in site/.
+Start reading at share/threshold.stet, which finds a threshold. share/combining.stet and share/advice.stet do a study's sums. src/state.stet has the saved data, src/rules.stet and src/invariants.stet the rules about it, and src/access.stet who may see and do what. The page is in site/.
 
 ## What's proved
 These proofs stop at the server's replies, and say nothing of a call that panics. They trust Stet's libraries to say who is calling, to store rows and to give fair random numbers.
@@ -30,7 +33,7 @@ These proofs stop at the server's replies, and say nothing of a call that panics
 - **The share.** Given a panel's thresholds, it counts those at or below a blend, out of those who finished. Its percentage is the nearest whole one, and neither falls as the blend gets stronger. That the page passes it the right panel and blend is only tested.
 - **The customers' range.** Given a ladder and a panel's thresholds, a tasted blend gets the interval of its own count. One between two gets the bottom of the weaker one's and the top of the stronger one's, and one below the weakest gets 0% to the top of that one's. There's none just at 0% and beyond the ladder. If the interval rises with the count, then an untasted blend's range covers its neighbors', and neither end falls as the blend gets stronger. The interval itself is only tested: against published ones, and that it rises on every panel of up to 2,000.
 - **The draw.** Each round of each tray has its own draw of one cup in three, when someone is seated and at a reshuffle, and each tray is saved with a draw that was made for it.
-- **Secrets.** Until a session is closed, its correct cups make no difference to what anyone but the technicians who run it is sent, and nor does a person's pick to what anyone else is sent. That's proved, refusals included, for the three queries that can read a cup, the two that can read a pick, and the reply to a pick (src/privacy.stet). The compiler keeps every other export from reading either, and those in other files from calling these queries. Any export could still compare two of a person's picks, or two trays, with `==`. That none compares picks is only tested. Nothing covers how long a reply takes.
+- **Secrets.** Until a session is closed, its correct cups make no difference to what anyone but the technicians who run it is sent, and nor does a person's pick to what anyone else is sent. That's proved, refusals included, for the four queries that can read a cup, the three that can read a pick, and the reply to a pick (src/privacy.stet). The compiler keeps every other export from reading either, and those in other files from calling these queries. Any export could still compare two of a person's picks, or two trays, with `==`. That none compares picks is only tested. Nothing covers how long a reply takes.
 - **Who sees a session.** Its screen answers just its panel and technicians, and gives them the results just when it's closed.
 - **Every change to a session.** No mutation can break these, and they're checked again at each save:
   - Only the technicians who run a session change it, its panel or its cups. Another technician can add themselves to them, but nobody can add someone else. None of them can leave, or be on its panel.
@@ -43,14 +46,17 @@ These proofs stop at the server's replies, and say nothing of a call that panics
 - **The saved rows.** Everyone on a panel has cups, and a tray that nobody shares, in a session that exists. No mutation can break that. It's checked again at each save, and a release won't start on rows that break it. The rules about changes, above, aren't checked on rows that another release saved.
 - **Stale screens.** Whoever is told that they've opened a session had its sheet's current version, and taking someone off removes no tray but the one that was named. That the page sends what it showed is only tested.
 - **Picks.** One is accepted exactly when it's that panelist's next round of an open session, and the tray that it names is still theirs. The cup that they picked is what's put in the store. That the page names the tray that was tasted, and that a pick survives a crash, are only tested.
+- **A study's thresholds.** It has one row for each account that's on any of its sessions' panels, and no others. Each cell is from that person's own cups and picks, and is blank just if they weren't on that panel. Their threshold in the study is one of those, and they count as noticing a blend just if they did in more than half of the sittings that they finished. With one sitting, it's that sitting's. Two studies with the same sessions save the same list of them, so nothing can depend on the order in which they were added.
+- **The advice.** Given a ladder, a panel's thresholds and a limit, it's a tasted blend, and no blend up to it, tasted or not, has a range whose top is above the limit. There's none just when the weakest blend's top is above the limit. If the interval rises with the count, no stronger tasted blend is within the limit. The number of people that it takes is the fewest whose range would keep within the limit if none noticed. That the page passes the right ladder, panel and limit, and words the answer rightly, is only tested.
+- **Keeping a study.** Only technicians change one, and that changes no session. One is started just from a closed session. Sessions are added just when they're all closed and have its ladder and waters, and one is removed just when that leaves another. Adding or removing a session, or saving a setting, leaves the rest of the study as it was. That every saved study holds only closed sessions that match is checked at each save, and when a release starts.
 
 ## What's only tested
-Everything on the page, including the chart and its band, the box for a blend, the recipes, the CSV, and that long names fit on a phone and on paper. So are accounts and roles, that a technician's fair changes are accepted, that any other decision about a session is refused if its screen is stale, and that no other reply tells a panelist the blends' strengths or about someone else's session. The tests play several people at once, with stale screens, lost replies, races, crashes and restarts. Others play a session twice with different cups, picks or blends, and compare what outsiders are sent by every export. src/state.tests breaks each rule about saved data on purpose, since a rule that allowed too much would still be proved.
+Everything on the page, including the chart and its band, the box for a blend, the recipes, the CSV files, and that long names fit on a phone and on paper. So are accounts and roles, that a technician's fair changes are accepted, that any other decision about a session is refused if its screen is stale, and that no other reply tells a panelist the blends' strengths or about someone else's session. For a study, so are that only technicians can see it, which sessions it offers, their date order, and when it shows mg/L. The tests play several people at once, with stale screens, lost replies, races, crashes and restarts. Others play a session twice with different cups, picks or blends, and compare what outsiders are sent by every export. src/state.tests breaks each rule about saved data on purpose, since a rule that allowed too much would still be proved. slow/largest_study.py, which is run by hand, checks and times a study of 20 sessions and 300 people on the built server.
 
 That each blend on a ladder is stronger than the last is checked whenever a ladder is read or made.
 
 ## Stet's parts
-It uses the starter's look, extra/data_table, icons, avatar, and the widgets dialog, toasts and combobox. The chart is drawn by hand, since there's no part for one. The panel and the people are the look's plain lists and not data tables, since each row is a person with buttons. widgets/tabs was left, since the pouring sheet needs an address of its own to be printed and kept out of sight.
+It uses the starter's look, extra/data_table, icons, avatar, and the widgets dialog, toasts and combobox. The chart is drawn by hand, since there's no part for one. The panel, the people and a study's sessions are the look's plain lists and not data tables, since each row is a name with buttons. widgets/tabs was left, since the pouring sheet needs an address of its own to be printed and kept out of sight.
 
 ## Putting it online
 Stet's pages are experimental, and `stet doc KNOWN.pages` lists their known bugs.

@@ -167,9 +167,18 @@ test "a technician on an open session's panel is only told that it isn't closed"
   })
 }
 
+// Sessions that nobody tasted. They're quick to set up, so a race can be run in more orders.
+fn quiet_week() -> Week {
+  var lab = new_lab()
+  monday = lab.sitting(plan_for("Monday", 1), [("ann", "")])
+  tuesday = lab.sitting(plan_for("Tuesday", 2), [("ann", "")])
+  wednesday = lab.sitting(plan_for("Wednesday", 3), [("ann", "")])
+  Week { lab, monday, tuesday, wednesday }
+}
+
 test "when two technicians each remove one of two sessions, one is refused" {
   play(() => {
-    (Week { lab, monday, tuesday, .. }, (tom, _)) = (week(), invited("tom", :technician))
+    (Week { lab, monday, tuesday, .. }, (tom, _)) = (quiet_week(), invited("tom", :technician))
     id = lab.study_of([copy monday, copy tuesday])
     simulate(only: [], () => {
       replies = tasks.map_index(2, i => {
@@ -189,7 +198,8 @@ test "when two technicians each remove one of two sessions, one is refused" {
 
 test "sessions that are added and removed at the same moment as other changes are all kept" {
   play(() => {
-    (Week { lab, monday, tuesday, wednesday }, (tom, _)) = (week(), invited("tom", :technician))
+    (Week { lab, monday, tuesday, wednesday }, (tom, _)) =
+      (quiet_week(), invited("tom", :technician))
     id = lab.study_of([copy monday, copy tuesday])
     simulate(only: [], () => {
       replies = tasks.map_index(3, i => match i {
@@ -260,6 +270,20 @@ test "two technicians' forms for different settings are both saved at the first 
     expect becomes_true(15s, () => hers.has_text(css(".verdict"), "a blend of 30% "))
     expect hers.has_text(css(".advice"), "Up to a blend of 12.5%, at most 70%")
     expect hers.value(limit_field) == "70" and his.texts(css("h1")) == ["Summer"]
+  })
+}
+
+test "when two technicians change the same setting, the second is stopped and shown the other's"
+    with test_tabs {
+  play(() => {
+    (room, (tom, _)) = (closed(), invited("tom", :technician))
+    id = tom.send(Server.studies.start(room.id))
+    tab = room.tess.open_tab("/studies/{id}")
+    tab.type("Title", "Winter")
+    _ = tom.send(Server.studies.rename(id, Edit.of("Bore blend", "Summer")))
+    tab.click("Save the title")
+    expect saved_outline(tom, id).title == "Summer" and tab.value("Title") == "Winter"
+    expect tab.has_text(css(".settings"), "Summer")
   })
 }
 

@@ -1,7 +1,10 @@
 # Notes
 
 ## Open questions
-None.
+- What should happen when a technician runs a session again whose panel they were on? The ticket has
+  them run the new one and keeps the same panel, but nobody who runs a session may be on its panel.
+  For now the session is made, and they're left off and told so. To taste again, they ask a colleague
+  to press the button.
 
 ## Rules that must always hold
 Who may see what:
@@ -14,6 +17,7 @@ Who may see what:
 
 Who may do what:
 - Only a technician can plan a session, or join in running one. Nobody can join for someone else.
+- Only a technician can run a session again, and only a closed one. Any of them can.
 - Only the technicians who run a session can change it, choose its panel, open it or close it.
 - Only you can make your picks, and only while you're on the panel of an open session.
 - Technicians invite and disable panelists. Only an admin gives roles. An admin is also a technician.
@@ -31,6 +35,9 @@ What's saved:
 - You pick one cup in each round, from the weakest blend to the strongest, and skip none.
 - A pick is never changed or removed, and nor is the person who made it taken off the panel.
 - Nothing about a closed session changes.
+- Running a session again changes nothing in the old session, or in any study.
+- Its new cups are drawn afresh, so the old results tell nobody where an odd cup will be.
+- One press of "Run it again" makes one whole session, with its panel, or nothing.
 - A study holds at least one session, and none twice. They're all closed, and have the same ladder,
   usual water and new source.
 - A change to a study changes no session.
@@ -70,6 +77,13 @@ What's worked out:
   new version. If a session opens while someone is editing its ladder or a water's name, that edit is
   dropped, and the rest of their form can be saved.
 - A session can be deleted until someone has picked a cup, or it's closed.
+- "Run it again" makes an ordinary session that's being prepared, is in no study, and is run just by
+  whoever pressed it. It has the old plan, with the date on their device at the moment of the press,
+  and version 1 of the pouring sheet.
+- It has the old panel, including anyone who didn't finish or hasn't accepted their invitation. Trays
+  are numbered from 1 without gaps, in the old trays' order. Anyone whose account is disabled or gone
+  is left off, even if that leaves nobody, and so is whoever pressed.
+- Who was left off is told once, in a notice that stays until it's dismissed or the page is reloaded.
 - A technician can be on the panel of a session that they don't run, and is only a panelist there.
   One who is demoted loses sight of the sessions that they ran.
 - The results warn if more noticed the next stronger blend, or if a blend is beyond the ladder.

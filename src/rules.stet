@@ -50,12 +50,16 @@ fn names_same_waters(was: Plan, now: Plan) -> Bool {
 }
 
 pub fn only_crew_changes_trays(before: State, after: State, actor: Actor) -> Bool {
-  after.seats.all_changes(before.seats, (key, _, _) => may_run(before, key.0, actor))
-    and after.odd_cups.all_changes(before.odd_cups, (key, _, _) => may_run(before, key.0, actor))
+  after.seats.all_changes(before.seats, (key, _, _) => may_run(before, after, key.0, actor))
+    and after.odd_cups.all_changes(
+      before.odd_cups,
+      (key, _, _) => may_run(before, after, key.0, actor),
+    )
 }
 
-fn may_run(db: State, id: Str, actor: Actor) -> Bool {
-  session = db.sessions.get(id) else return false
+// A session that's run again is made along with its panel, so it has no earlier row to go by.
+fn may_run(before: State, after: State, id: Str, actor: Actor) -> Bool {
+  session = before.sessions.get(id) else after.sessions.get(id) else return false
   actor.is_technician and session.crew.has(actor.id) and session.stage is not :closed
 }
 
@@ -89,7 +93,8 @@ pub fn tray_numbers_are_never_reused(before: State, after: State) -> Bool {
   after.seats.all_changes(before.seats, (key, old_seat, new_seat) => {
     seat = new_seat else return true
     if old_seat is some(was) { return seat.tray == was.tray }
-    before.sessions.get(key.0) is some(session) and seat.tray > session.last_tray
+    if before.sessions.get(key.0) is some(session) { return seat.tray > session.last_tray }
+    after.sessions.has(key.0) and seat.tray > 0  // A new session has used none.
   })
 }
 

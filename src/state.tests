@@ -144,6 +144,37 @@ test "a technician who was demoted, or doesn't run a session, can't touch its se
   expect broken_rule(before, who, role, db => db.odd_cups.remove(("s", "ann"))) == rule
 }
 
+// Makes a session and its panel in one change, as running one again does. Bo is on the panel.
+fn make_with_panel(edit db: State, crew: Str, tray: Int = 1, stage: Stage = :preparing) {
+  db.sessions.put("s", Session { plan: sample_plan(), stage, crew: [crew], last_tray: 1 })
+  give_tray(edit db, "bo", tray)
+  pour(edit db, "bo", :a)
+}
+
+test "a session is made with its panel only by a technician who then runs it, and isn't on it" {
+  (who, crew, role) = (each("tess", "bo"), each("tess", "tom", "bo"), each(Role.all))
+  expect (broken_rule(State {}, who, role, db => make_with_panel(edit db, crew)) is none)
+    == (who == "tess" and crew == "tess" and role is not :panelist)
+}
+
+test "a session that's made with its panel is being prepared, and counts its trays from 1" {
+  (tray, stage) = (each(0..=2), each(Stage.all))
+  broken = broken_rule(State {}, "tess", :technician, db => {
+    make_with_panel(edit db, "tess", tray: tray, stage: stage)
+  })
+
+  expect (broken is none) == (tray == 1 and stage is :preparing)
+}
+
+test "nobody is seated in a session that doesn't exist, or by a technician who joins as they do" {
+  rule = "only the technicians who run a session choose its panel and its cups, until it's closed"
+  expect broken_rule(State {}, "tess", :technician, db => give_tray(edit db, "bo", 1)) == rule
+  expect broken_rule(sample_state(:preparing), "tom", :technician, db => {
+    change_session(edit db, it => it.crew.push("tom"))
+    unseat(edit db, "ann")
+  }) == rule
+}
+
 test "a tray's cups don't change once its session is open" {
   (who, stage) = (each("tess", "tom", "ann"), each(Stage.all))
   expect is_allowed(who, stage, db => {

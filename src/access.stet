@@ -52,6 +52,17 @@ pub fn session_to_join(db: State, technician_id: Str, id: Str) -> Session {
   saved
 }
 
+// Returns a session that any technician may run again. They may be on the panel of one that isn't
+// closed, so are told nothing else about it.
+pub fn session_to_run_again(db: State, id: Str) -> Session {
+  saved = db.sessions.get(id) else fail calls.not_found("That session has been deleted.")
+  if saved.stage is not :closed {
+    fail calls.invalid("That session isn't closed, so it can't be run again.")
+  }
+
+  saved
+}
+
 fn unclosed_session(db: State, id: Str) -> Session {
   saved = db.sessions.get(id) else fail calls.not_found("That session has been deleted.")
   if saved.stage is :closed { fail calls.invalid("This session has been closed.") }

@@ -9,6 +9,7 @@ import ./account { joined, signed_in }
 import ./helpers { Room, opened, planned, prepared, sample_plan, setup_of, wrong_cup }
 import ./main { play }
 import ./people { invited }
+import ./reruns
 import ./sessions
 import ./panel
 import ./tasting
@@ -82,15 +83,17 @@ test "until it's closed, nobody can tell which cup someone else picked" with sce
     room = opened(["ann", "bo"])
     (ann, odd_cup) = (copy room.panel[0], room.trays()[0].odd_cups[3])
     room.taste(0, "+++")
+    outsiders = [copy room.panel[1], copy room.tess, signed_in("admin"), anonymous()]
     _ = worlds.secretly_either(
       owner: ann,
-      outsiders: [copy room.panel[1], copy room.tess, signed_in("admin"), anonymous()],
+      outsiders: outsiders,
       () => ann.post_call(Server.tasting.pick(room.id, 3, odd_cup, 1)),
       () => ann.post_call(Server.tasting.pick(room.id, 3, wrong_cup(odd_cup), 1)),
     )
 
     room.taste(1, "++++")
     _ = room.panel[1].post_call(Server.account.rename(Edit.of("bo", "Bo")))
+    for outsider in outsiders { try_running_again(outsider, room) }
   })
 }
 
@@ -210,6 +213,7 @@ fn try_running(outsider: TestClient, room: Room) {
   _ = outsider.post_call(
     Server.sessions.change_plan(room.id, Edit.of(sample_plan(), sample_plan()))
   )
+  try_running_again(outsider, room)
   for call in [
     Server.sessions.open(seen),
     Server.sessions.close(seen),
@@ -217,6 +221,14 @@ fn try_running(outsider: TestClient, room: Room) {
     Server.sheet.reshuffle(seen),
   ] {
     _ = outsider.post_call(call)
+  }
+}
+
+// two_worlds takes the refusal of an unclosed session for a bad date, so it needs another reply
+// too.
+fn try_running_again(outsider: TestClient, room: Room) {
+  for id in [copy room.id, "unknown"] {
+    _ = outsider.post_call(Server.reruns.start(id, sample_plan().day))
   }
 }
 
@@ -242,7 +254,7 @@ fn set_up_users(name: Str) -> Customer {
     staff: [copy admin, copy clerk],  // They may see every user's data.
     staff_only: [
       "/_calls/people/*", "/_calls/sessions/*", "/_calls/panel/*", "/_calls/sheet/*",
-      "/_calls/studies/*", "/_calls/findings/*",
+      "/_calls/studies/*", "/_calls/findings/*", "/_calls/reruns/*",
     ],
     refused: [(signed_out, "/_calls/account/my_name"), (clerk, only_for_admins)],
     leavers: [(leaver, admin.new_call(Server.people.set_disabled(leaver_id, true)))],

@@ -49,7 +49,7 @@ export mutation add(_: Staff, id: Text, people: List<Text>) -> After<Seating, ()
   After(Seating { id, newcomers: people.map(person => (copy person, draw_odd_cups())) })
 }
 
-data Seating { id: Text, newcomers: List<(Text, OddCups)> }
+pub data Seating { id: Text, newcomers: List<(Text, OddCups)> }
 
 spec fn has_own_draws(newcomers: [(Text, OddCups)], before: State, after: State, id: Str) -> Bool {
   every person: Text {
@@ -61,7 +61,7 @@ spec fn has_own_draws(newcomers: [(Text, OddCups)], before: State, after: State,
   }
 }
 
-Seating is backend.Change {
+pub Seating is backend.Change {
   fn save(self, _: Staff, edit db: State, edit tx: Tx) {
     // Each new tray is given a draw that was made for its panelist.
     claim if succeeds { has_own_draws(@newcomers, old db, db, @id) }

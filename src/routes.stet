@@ -8,6 +8,7 @@ import ./overview
 import ./own_sessions
 import ./panel
 import ./people
+import ./reruns
 import ./reset
 import ./sessions
 import ./sheet
@@ -30,6 +31,7 @@ pub fn add(edit router: backend.Router) {
   own_sessions.add_routes(edit router)
   panel.add_routes(edit router)
   people.add_routes(edit router)
+  reruns.add_routes(edit router)
   reset.add_routes(edit router)
   sessions.add_routes(edit router)
   sheet.add_routes(edit router)

@@ -1,0 +1,272 @@
+import tasks
+import server/scenarios
+import server/scenarios { TestClient, kill }
+import ../share/threshold { Cup }
+import ./account { signed_in }
+import ./bench { Setup }
+import ./findings
+import ./helpers { Room, bench_of, opened, plan_for, planned, prepared, setup_of }
+import ./main { play }
+import ./overview
+import ./people { invited }
+import ./reruns
+import ./sessions
+import ./sheet
+import ./studies
+
+with scenarios
+
+// The ticket's session, whose sheet reached version 3. Cy had tray 1, Ann 2, Ed 4 and Bo 5. Di had
+// tray 3 and was taken off, and Ed didn't finish. Their accounts are made in another order.
+fn monday() -> Room {
+  (tess, _) = invited("tess", :technician)
+  [ann, bo, cy, di, ed] = ["ann", "bo", "cy", "di", "ed"].map(name => invited(name)) else never
+  room = Room {
+    id: tess.send(Server.sessions.create(plan_for("Monday", 1))),
+    tess,
+    panel: [cy.0, ann.0, ed.0, bo.0],
+    ids: [cy.1, ann.1, ed.1, bo.1],
+  }
+
+  tess.send(Server.panel.add(room.id, [cy.1, ann.1, di.1, ed.1, bo.1]))
+  tess.send(Server.panel.remove(room.id, di.1, 3))
+  for _ in 0..2 { tess.send(Server.sheet.reshuffle(room.seen())) }
+  expect room.seen().value.sheet_version == 3
+  tess.send(Server.sessions.open(room.seen()))
+  for panelist, marks in ["++++", "-+++", "++", "+++-"] { room.taste(panelist, marks) }
+  room.close()
+  room
+}
+
+fn eighth_of_march() -> time.Date { time.Date.of(2027, 3, 8) else never }
+
+fn run_again(technician: TestClient, id: Str) -> Rerun {
+  technician.send(Server.reruns.start(id, eighth_of_march()))
+}
+
+fn trays_of(technician: TestClient, id: Str) -> List<Text> {
+  technician.send(Server.sheet.of(id)).trays.map(it => "{it.name} {it.number}")
+}
+
+const whole_panel: List<Text> = ["cy 1", "ann 2", "ed 3", "bo 4"]
+
+fn session_count(technician: TestClient) -> Int { technician.send(Server.sessions.list()).size }
+
+test "the new session has the old plan and panel, takes a newcomer, and outlasts a restart" {
+  play(() => {
+    Room { id: old_id, tess, .. } = monday()
+    Rerun { id, lost_accounts, is_runner_left_off } = run_again(tess, old_id)
+    expect lost_accounts == [] and not is_runner_left_off
+    expect trays_of(tess, id) == whole_panel
+
+    tess.send(Server.panel.add(id, [invited("flo").1]))
+    kill()
+    scenarios.start([])
+    plan = plan_for("Monday", 8)
+    expect setup_of(tess, id)
+      == Setup { id, stage: :preparing, plan, trays: [1, 2, 3, 4, 5], sheet_version: 1 }
+    expect trays_of(tess, id) == whole_panel + ["flo 5"]
+    expect bench_of(tess, id).tasters.all(it => it.rounds_done == 0)
+  })
+}
+
+test "whoever ran it again runs it alone, until a colleague joins in" {
+  play(() => {
+    (Room { id: old_id, tess, .. }, (tim, _)) = (monday(), invited("tim", :technician))
+    id = run_again(tim, old_id).id
+    expect tess.send(Server.overview.of(id)).run_by == "tim"
+    expect tess.send(Server.sheet.of(id)) fails e and e.kind is :forbidden
+    tess.send(Server.sessions.join_crew(id))
+    expect tess.send(Server.sheet.of(id)) == tim.send(Server.sheet.of(id))
+  })
+}
+
+test "the new session can be edited and deleted, which leaves the old one alone" {
+  play(() => {
+    earlier = monday()
+    results = earlier.tess.send(Server.overview.of(earlier.id))
+    room = Room { ..earlier, id: run_again(earlier.tess, earlier.id).id }
+    room.change_plan(plan => plan.ladder = [1, 2])
+    expect room.seen().value.sheet_version == 2
+    room.tess.send(Server.sessions.delete(room.seen()))
+    expect session_count(room.tess) == 1
+    expect room.tess.send(Server.overview.of(earlier.id)) == results
+  })
+}
+
+// ## Who is left off
+
+test "whoever is disabled is left off and named, and the other trays close up" {
+  play(() => {
+    Room { id: old_id, tess, ids, .. } = monday()
+    tess.send(Server.people.set_disabled(ids[1], true))
+    rerun = run_again(tess, old_id)
+    expect rerun.lost_accounts == ["ann"] and not rerun.is_runner_left_off
+    expect trays_of(tess, rerun.id) == ["cy 1", "ed 2", "bo 3"]
+
+    tess.send(Server.people.set_disabled(ids[1], false))
+    expect trays_of(tess, run_again(tess, old_id).id) == whole_panel
+  })
+}
+
+test "with everyone disabled, the new session can't open until someone is added" {
+  play(() => {
+    earlier = monday()
+    tess = copy earlier.tess
+    for person in earlier.ids { tess.send(Server.people.set_disabled(person, true)) }
+    rerun = run_again(tess, earlier.id)
+    expect rerun.lost_accounts == ["cy", "ann", "ed", "bo"] and trays_of(tess, rerun.id) == []
+
+    room = Room { ..earlier, id: rerun.id }
+    expect tess.send(Server.sessions.open(room.seen())) fails e
+      and e.message == "Put someone on the panel first."
+    tess.send(Server.panel.add(room.id, [invited("flo").1]))
+    tess.send(Server.sessions.open(room.seen()))
+    expect trays_of(tess, room.id) == ["flo 1"]
+  })
+}
+
+test "someone who hasn't accepted keeps their place, unless their invitation is withdrawn" {
+  play(() => {
+    room = opened(["ann"])
+    tess = copy room.tess
+    tess.send(Server.people.invite("Zoe", "zoe@example.com", :panelist))
+    zoe = tess.send(Server.panel.candidates(room.id)).first_where(it => it.name == "Zoe") else never
+    tess.send(Server.panel.add(room.id, [copy zoe.id]))
+    room.close()
+    expect trays_of(tess, run_again(tess, room.id).id) == ["ann 1", "Zoe 2"]
+
+    tess.send(Server.people.withdraw(zoe.id))
+    rerun = run_again(tess, room.id)
+    expect rerun.lost_accounts == ["Zoe"] and trays_of(tess, rerun.id) == ["ann 1"]
+  })
+}
+
+test "a technician who was on the panel is left off only if they run it again themselves" {
+  play(() => {
+    room = monday()
+    signed_in("admin").send(Server.people.set_role(room.ids[1], :technician))
+    ann = signed_in("ann")
+    rerun = run_again(ann, room.id)
+    expect rerun.is_runner_left_off and rerun.lost_accounts == []
+    expect trays_of(ann, rerun.id) == ["cy 1", "ed 2", "bo 3"]
+
+    id = run_again(room.tess, room.id).id
+    expect trays_of(room.tess, id) == whole_panel
+    expect ann.send(Server.sheet.of(id)) fails e and e.kind is :forbidden
+  })
+}
+
+// ## What must hold
+
+test "in 50 runs, each of Cy's rounds has its odd cup in every place" {
+  play(() => {
+    Room { id, tess, .. } = monday()
+    sheets = List.filled_by(50, _ => tess.send(Server.sheet.of(run_again(tess, id).id)).trays)
+    for round in 0..4 {
+      expect Cup.all.all(cup => sheets.any(trays => trays[0].odd_cups[round] == cup))
+    }
+
+    expect sheets.any(trays => trays[0].odd_cups != trays[1].odd_cups)
+  })
+}
+
+test "the old results and their study stay as they were, and the study then accepts the new one" {
+  play(() => {
+    earlier = monday()
+    tess = copy earlier.tess
+    study = tess.send(Server.studies.start(earlier.id))
+    (results, found) =
+      (tess.send(Server.overview.of(earlier.id)), tess.send(Server.findings.of(study)))
+    room = Room { ..earlier, id: run_again(tess, earlier.id).id }
+    tess.send(Server.sessions.open(room.seen()))
+    for panelist in 0..4 { room.taste(panelist, "--++") }
+    for is_closed in [false, true] {
+      if is_closed { room.close() }
+      expect tess.send(Server.overview.of(earlier.id)) == results
+      expect tess.send(Server.findings.of(study)) == found
+    }
+
+    expect tess.send(Server.studies.candidates(study)).map(it => it.id) == [copy room.id]
+    tess.send(Server.studies.add_sessions(study, [copy room.id]))
+    expect tess.send(Server.findings.of(study)).sittings.map(it => it.id) == [earlier.id, room.id]
+  })
+}
+
+test "a panelist is refused, and so is a session that's being prepared, open or deleted" {
+  play(() => {
+    room = monday()
+    expect run_again(room.panel[1], room.id) fails e and e.kind is :forbidden
+
+    (tess, later) = (copy room.tess, Room { ..room, id: planned(room.tess) })
+    tess.send(Server.panel.add(later.id, later.ids))
+    for is_open in [false, true] {
+      if is_open { tess.send(Server.sessions.open(later.seen())) }
+      expect run_again(tess, later.id) fails e
+        and e.message == "That session isn't closed, so it can't be run again."
+    }
+
+    tess.send(Server.sessions.delete(later.seen()))
+    expect run_again(tess, later.id) fails e and e.message == "That session has been deleted."
+    expect session_count(tess) == 1
+  })
+}
+
+test "one request makes one whole session or none, even if the server crashes or its disk fails" {
+  set_time_limit(2m)
+  play(() => {
+    room = opened(["bo", "ann"])
+    room.close()
+    same_call = room.tess.with_header("idempotency-key", "one-press")
+    _ = simulate(() => same_call.post_call(Server.reruns.start(room.id, eighth_of_march())))
+    made = room.tess.send(Server.sessions.list()).filter(it => it.id != room.id)
+    expect made.size <= 1 and made.all(it => trays_of(room.tess, it.id) == ["bo 1", "ann 2"])
+
+    id = run_again(same_call, room.id).id
+    expect session_count(room.tess) == 2 and trays_of(room.tess, id) == ["bo 1", "ann 2"]
+  })
+}
+
+test "two technicians who run it again as someone is disabled each get a whole session" {
+  set_time_limit(2m)
+  play(() => {
+    room = opened(["bo", "ann"])
+    room.close()
+    crew = [copy room.tess, signed_in("admin")]
+    simulate(only: [], () => {
+      reruns = tasks.map_index(3, i => {
+        if i < 2 { return some(run_again(crew[i], room.id)) }
+        crew[0].send(Server.people.set_disabled(room.ids[0], true))
+        none
+      })
+
+      expect session_count(room.tess) == 3
+      for i in 0..2 {
+        Rerun { id, lost_accounts, .. } = copy reruns[i] else never
+        expect (lost_accounts == [] and trays_of(crew[i], id) == ["bo 1", "ann 2"])
+          or (lost_accounts == ["bo"] and trays_of(crew[i], id) == ["ann 1"])
+      }
+    })
+  })
+}
+
+test "a request that races a latecomer and the close is refused, or gets the final panel" {
+  set_time_limit(2m)
+  play(() => {
+    (room, (_, bo_id)) = (opened(["ann"]), invited("bo"))
+    simulate(only: [], () => {
+      replies = tasks.map_index(2, i => {
+        if i == 0 {
+          return room.tess.post_call(Server.reruns.start(room.id, eighth_of_march()))
+        }
+
+        room.tess.send(Server.panel.add(room.id, [copy bo_id]))
+        room.tess.post_call(Server.sessions.close(room.seen()))
+      })
+
+      made = room.tess.send(Server.sessions.list()).filter(it => it.id != room.id)
+      expect (replies[0].status(), made.size) is (200, 1) | (400, 0)
+      expect made.all(it => trays_of(room.tess, it.id) == ["ann 1", "bo 2"])
+    })
+  })
+}

@@ -14,6 +14,10 @@ h1, h2, p, li, td.named, .multi-select { overflow-wrap: anywhere }
 td.named { min-width: 6rem; white-space: normal }
 .own-name { max-width: 14rem; overflow: hidden; text-overflow: ellipsis; white-space: nowrap }
 
+/* A warning stays until it's dismissed, and may name a whole panel. It keeps clear of a phone's nav. */
+.toasts:has([data-kind=warning]) { --toasts-inset: auto 1rem 4.5rem auto }
+.toast[data-kind=warning] { align-items: start; max-height: 35dvh; overflow-y: auto; overflow-wrap: anywhere }
+
 .plain-screen { padding: 2rem 1rem }
 .short-form { max-width: 28rem }
 

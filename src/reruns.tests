@@ -1,8 +1,11 @@
+import calls { Edit }
 import tasks
+import test_tabs { BrowserTab, css, open_blank_tab }
 import server/scenarios
-import server/scenarios { TestClient, kill }
+import server/scenarios { TestClient, becomes_true, kill, wait }
 import ../share/threshold { Cup }
-import ./account { signed_in }
+import ./account
+import ./account { UserName, signed_in }
 import ./bench { Setup }
 import ./findings
 import ./helpers { Room, bench_of, opened, plan_for, planned, prepared, setup_of }
@@ -268,5 +271,151 @@ test "a request that races a latecomer and the close is refused, or gets the fin
       expect (replies[0].status(), made.size) is (200, 1) | (400, 0)
       expect made.all(it => trays_of(room.tess, it.id) == ["ann 1", "bo 2"])
     })
+  })
+}
+
+// ## The button
+
+fn shown_trays(tab: BrowserTab) -> List<Text> { tab.texts(css(".tasters li > div")) }
+
+fn notices(tab: BrowserTab) -> List<Text> {
+  tab.texts(css("[data-kind=warning]")).map(it => it.replace(" ×", ""))
+}
+
+test "one press goes to the new session, which has the date of the press" with test_tabs {
+  play(() => {
+    room = monday()
+    tab = room.tess.open_tab("/sessions/{room.id}")
+    wait(168h)
+    tab.click("Run it again")
+    expect tab.address() == "/sessions/{room.tess.send(Server.sessions.list())[0].id}"
+    expect tab.texts(css("main > header :is(h1, p, .badge)"))
+      == ["Monday", "Monday, 8 March 2027 · Run by tess", "Preparing"]
+    expect tab.texts(css(".facts dd"))
+      == ["Mundaring Weir, 200 mg/L", "Leederville bore, 1,000 mg/L", "20% new source"]
+    expect tab.texts(css(".ladder li")) == ["5%", "12.5%", "25%", "50%"]
+    expect shown_trays(tab) == ["cy Tray 1", "ann Tray 2", "ed Tray 3", "bo Tray 4"]
+    expect notices(tab) == [] and not tab.is_visible("Run it again")
+  })
+}
+
+test "at 7 am in Perth, the new session has Perth's date and not UTC's" with test_tabs {
+  play(() => {
+    (room, (tim, _)) = (monday(), invited("tim", :technician))
+    wait(182h)
+    expect time.date(Clock.now()) == eighth_of_march()
+    open_blank_tab(browser: "perth").set_time_zone("Australia/Perth")
+    tab = tim.open_tab("/sessions/{room.id}", browser: "perth")
+    tab.click("Run it again")
+    expect tab.is_visible("Tuesday, 9 March 2027 · Run by tim")
+  })
+}
+
+test "the technician is told who was left off, until they dismiss it" with test_tabs {
+  play(() => {
+    room = monday()
+    room.tess.send(Server.people.set_disabled(room.ids[1], true))
+    tab = room.tess.open_tab("/sessions/{room.id}")
+    tab.click("Run it again")
+    wait(5m)
+    expect shown_trays(tab) == ["cy Tray 1", "ed Tray 2", "bo Tray 3"]
+    expect notices(tab) == ["Left off the panel, since their account is disabled or gone: ann."]
+    tab.click("Dismiss")
+    expect becomes_true(2s, () => notices(tab) == [])
+  })
+}
+
+test "a technician who was on the panel is told that they were left off, and who else was"
+    with test_tabs {
+  play(() => {
+    room = monday()
+    signed_in("admin").send(Server.people.set_role(room.ids[1], :technician))
+    for i in [0, 2, 3] {
+      room.tess.send(Server.people.set_disabled(room.ids[i], true))
+    }
+
+    tab = signed_in("ann").open_tab("/sessions/{room.id}")
+    tab.click("Run it again")
+    expect notices(tab) == [
+      "Left off the panel, since their account is disabled or gone: cy, ed, bo.",
+      "You were left off the panel, since you run this session.",
+    ]
+    expect shown_trays(tab) == [] and tab.is_disabled("Open session")
+  })
+}
+
+test "a press that's sent twice makes one session, and a later press makes another" with test_tabs {
+  play(() => {
+    room = monday()
+    room.tess.send(Server.people.set_disabled(room.ids[1], true))
+    tab = room.tess.open_tab("/sessions/{room.id}")
+    tab.set_network(each(:lost_reply(1), :lost_request(1), :repeat(5s)))
+    tab.click("Run it again")
+    wait(45s)
+    expect session_count(room.tess) == 2 and shown_trays(tab).size == 3 and notices(tab).size == 1
+
+    tab.set_network(:ok)
+    tab.back()
+    tab.click("Run it again")
+    expect session_count(room.tess) == 3
+  })
+}
+
+test "pressing again on a slow connection, while the old screen still shows, makes no more"
+    with test_tabs {
+  play(() => {
+    room = monday()
+    tab = room.tess.open_tab("/sessions/{room.id}")
+    tab.set_network(:late_reply(3s), only: each("reruns/start", "overview/of"))
+    for _ in 0..20 {
+      if tab.is_visible("Run it again") and tab.is_enabled("Run it again") {
+        tab.click("Run it again")
+      }
+
+      wait(500ms)
+    }
+
+    wait(30s)
+    expect session_count(room.tess) == 2 and shown_trays(tab).size == 4
+  })
+}
+
+test "a panelist has no button, and nor has a session that isn't closed" with test_tabs {
+  play(() => {
+    room = opened(["ann"])
+    (hers, anns) =
+      (room.tess.open_tab("/sessions/{room.id}"), room.panel[0].open_tab("/sessions/{room.id}"))
+    expect not hers.is_visible("Run it again")
+    room.close()
+    expect becomes_true(15s, () => hers.is_visible("Run it again") and anns.is_visible("Closed"))
+    expect not anns.is_visible("Run it again")
+  })
+}
+
+test "the button isn't printed, and on a phone it works and a long notice fits above the nav"
+    with test_tabs {
+  set_time_limit(2m)
+  play(() => {
+    (room, long_name) =
+      (opened(["a", "b", "c", "d", "e", "f", "g"]), UserName.of("W".repeat(100)) else never)
+    room.close()
+    for i, person in room.panel {
+      _ = person.send(
+        Server.account.rename(Edit.of(person.send(Server.account.my_name()), long_name))
+      )
+      room.tess.send(Server.people.set_disabled(room.ids[i], true))
+    }
+
+    tab = room.tess.open_tab("/sessions/{room.id}")
+    tab.set_printing(true)
+    expect not tab.is_visible("Run it again")
+    tab.set_printing(false)
+    tab.resize(390, 700)
+    tab.tap("Run it again")
+    expect becomes_true(5s, () => tab.is_visible("Preparing"))
+
+    (notice, nav) = (tab.bounding_box(css(".toast")), tab.bounding_box(css(".shell nav")))
+    expect notice.x >= 0.0 and notice.y >= 0.0 and notice.y + notice.height <= nav.y
+    expect not tab.overflows_horizontally(css(".toast"))
   })
 }

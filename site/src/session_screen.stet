@@ -2,8 +2,10 @@
 import icons { Icon }
 import locale
 import router
+import widgets/toasts
 import ../../src/account
 import ../../src/overview
+import ../../src/reruns
 import ../../src/sessions
 import ../../src/studies
 import ./bench { BenchBody }
@@ -23,7 +25,10 @@ view SessionScreen(id: Text) at "/sessions/{id}" in Shell {
       <p>"{locale.date(@session.day, :full)} · Run by {@session.run_by}"</p>
     </hgroup>
     <StageBadge stage={@session.stage}/>
-    if @is_technician and @session.stage is :closed { <StartStudy session_id={id}/> }
+    if @is_technician and @session.stage is :closed {
+      <RunAgain session_id={id}/>
+      <StartStudy session_id={id}/>
+    }
   </header>
   match @session.body {
     :bench(bench) => <BenchBody bench={bench}/>
@@ -32,6 +37,31 @@ view SessionScreen(id: Text) at "/sessions/{id}" in Shell {
     :offer_to_help => <OfferToHelp id={id}/>
   }
 }
+
+view RunAgain(session_id: Text) {
+  fn run_again() {
+    today = locale.local_date(Clock.now()) else panic("a browser knows its own time zone")
+    rerun = await Server.reruns.start(session_id, today)
+    router.push("/sessions/{rerun.id}")
+    if rerun.is_runner_left_off {
+      warn("You were left off the panel, since you run this session.")
+    }
+
+    if not rerun.lost_accounts.is_empty() {
+      warn(
+        "Left off the panel, since their account is disabled or gone: {rerun.lost_accounts.join(", ")}."
+      )
+    }
+  }
+
+  <button class="screen-only" on.click={await run_again()}>
+    <Icon name={icons.repeat}/>
+    "Run it again"
+  </button>
+}
+
+// It stays until it's dismissed, since nothing else says who is missing.
+fn warn(text: Str) { toasts.show(text, kind: :warning, duration: 0s) }
 
 view StartStudy(session_id: Text) {
   <button

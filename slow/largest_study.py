@@ -3,8 +3,9 @@
 
     stet build && slow/largest_study.py tmp/main [EARLIER_BUILD]
 
-It checks each threshold against a plain model, and that each of a study's calls is quick. Given an
-earlier build, it has that one save the sessions, which shows that saved data still loads.
+It checks each threshold against a plain model, and that each of a study's calls is quick. Then it
+runs one of the sessions again. Given an earlier build, it has that one save the sessions, which
+shows that saved data still loads.
 """
 import contextlib
 import http.client
@@ -59,11 +60,11 @@ class Client:
     def __init__(self, number):
         self.address, self.cookie = f"127.0.{1 + number // 200}.{1 + number % 200}", ""
 
-    def call(self, name, /, **arguments):
+    def call(self, name, key=None, /, **arguments):
         link = http.client.HTTPConnection("127.0.0.1", PORT, 60, (self.address, 0))
         link.request("POST", f"/_calls/{name}", json.dumps(arguments), {
             "Content-Type": "application/json", "Cookie": self.cookie,
-            "Idempotency-Key": str(uuid.uuid4()),
+            "Idempotency-Key": key or str(uuid.uuid4()),
         })
         reply = link.getresponse()
         body = reply.read()
@@ -81,9 +82,14 @@ class Client:
         return result
 
 
+def name_of(number):
+    """It's as long as a name can be, in characters and nearly in bytes."""
+    return f"Person {number} ".ljust(100, "\N{DROPLET}")
+
+
 def invite(admin, number, folder):
     email, person = f"p{number}@example.com", Client(number)
-    admin.call("people/invite", name=f"Person {number}", email=email, role="panelist")
+    admin.call("people/invite", name=name_of(number), email=email, role="panelist")
     mail = re.compile(rf"\b{email}.*?/reset#([\w.-]+)", re.S)
     code = wait_for(lambda: mail.search(open(f"{folder}/log").read()))[1]
     person.call("reset/set_password", code=code, password=PASSWORD)
@@ -136,6 +142,25 @@ def check_study(admin, sessions, found):
     admin.timed("studies/delete", seen=admin.call("findings/of", id=id)["outline"])
 
 
+def check_reruns(admin, id, people):
+    """Runs it again with nobody disabled, then every other person, and then everyone."""
+    names = {it["id"]: it["name"] for it in admin.call("people/list")}
+    results = admin.call("overview/of", id=id)
+    for disabled in [[], people[::2], people]:
+        for person in disabled:
+            admin.call("people/set_disabled", id=person, is_disabled=True)
+        rerun = admin.timed("reruns/start", id=id, today="2027-04-01")
+        assert rerun["lost_accounts"] == [names[it] for it in disabled]
+        trays = admin.call("sheet/of", id=rerun["id"])["trays"]
+        kept = [names[it] for it in people if it not in disabled]
+        assert [(it["number"], it["name"]) for it in trays] == list(enumerate(kept, 1))
+
+    # Even the longest reply is kept for a request that's sent again.
+    press = lambda: admin.call("reruns/start", "one-press", id=id, today="2027-04-01")
+    assert press() == press()
+    assert admin.call("overview/of", id=id) == results
+
+
 with tempfile.TemporaryDirectory() as folder:
     admin = Client(PEOPLE)
     with serving(sys.argv[-1], folder):
@@ -147,3 +172,4 @@ with tempfile.TemporaryDirectory() as folder:
         sessions = [hold_session(admin, people, day, found) for day in range(1, SESSIONS + 1)]
     with serving(sys.argv[1], folder):
         check_study(admin, sessions, found)
+        check_reruns(admin, sessions[0], list(people))

@@ -52,6 +52,9 @@ pub fn panelists(db: State, id: Str) -> List<Panelist> {
       and panelist.name == account.name_of(db, panelist.id)
   }
 
+  claim result.all_distinct(panelist => panelist.id)
+  claim every i in 1..result.size { result[i - 1].tray <= result[i].tray }
+
   keys = db.seats.keys_in(:under(id))
   panel = keys.map(key => Panelist {
     id: key.1,
@@ -67,5 +70,11 @@ pub fn panelists(db: State, id: Str) -> List<Panelist> {
     any panelist in panel { panelist.id == key.1 }
   }
 
+  prove panel.all_distinct(panelist => panelist.id)
+  proof permutation_distinct(
+    panel.sorted_by(panelist => panelist.tray),
+    panel,
+    panelist => panelist.id,
+  )
   panel.sorted_by(panelist => panelist.tray)
 }

@@ -19,6 +19,7 @@ import ./own_sessions
 import ./panel
 import ./people
 import ./privacy
+import ./reruns
 import ./routes
 import ./sheet
 import ./state { database }
@@ -44,6 +45,9 @@ claim never uses private_rows.Private.new except [
   sheet.Reshuffle.save,
   tasting.pick,
 ]
+
+// This makes such a row from any cups that it's given.
+claim never uses panel.Seating.save except [panel.add_routes, reruns.Copying.save]
 
 fn main() {
   system.private_file_modes()  // so that this machine's other users can't read what it saves

@@ -8,7 +8,7 @@ import ../share/threshold { Cup }
 import ./access
 import ./account
 import ./invariants
-import ./state { database, OddCups, Seat, SeatKey, State }
+import ./state { database, OddCups, Seat, SeatKey, Session, State }
 
 pub data Candidate { id: Text, name: Text, email: Text }
 
@@ -61,14 +61,81 @@ spec fn has_own_draws(newcomers: [(Text, OddCups)], before: State, after: State,
   }
 }
 
+// Whether none of them has a tray yet, and none is listed twice.
+pub spec fn are_all_new(newcomers: [(Text, OddCups)], db: State, id: Str) -> Bool {
+  every i in 0..newcomers.size {
+    db.seats.row((id, newcomers[i].0)) is none
+      and every j in 0..i { newcomers[j].0 != newcomers[i].0 }
+  }
+}
+
+// Whether they have the trays that follow `last_tray`, in order, each with its own draw.
+spec fn are_seated_in_turn(
+  newcomers: [(Text, OddCups)],
+  db: State,
+  id: Str,
+  last_tray: Int,
+) -> Bool {
+  every i in 0..newcomers.size {
+    db.seats.row((id, newcomers[i].0))?.tray == last_tray + i + 1
+      and access.saved_cups(db, id, newcomers[i].0) == newcomers[i].1
+  }
+}
+
+// Whether nothing has changed but this session, its seats and its cups.
+pub spec fn differ_only_in(id: Str, before: State, after: State) -> Bool {
+  identical(after, State {
+    ..before,
+    sessions: after.sessions,
+    seats: after.seats,
+    odd_cups: after.odd_cups,
+  })
+    and after.sessions.differs_only_at(before.sessions, id)
+    and every key: SeatKey {
+      key.0 == id
+        or (identical(after.seats.row(key), before.seats.row(key))
+          and identical(after.odd_cups.row(key), before.odd_cups.row(key)))
+    }
+}
+
 pub Seating is backend.Change {
   fn save(self, _: Staff, edit db: State, edit tx: Tx) {
+    // A fair choice is never refused.
+    claim if (old db).sessions.row(@id) is some(was)
+        and was.stage is not :closed
+        and was.crew.has(tx.user_id)
+        and @newcomers.all(
+          it => (old tx).members.get(it.0)?.disabled == false and not was.crew.has(it.0)
+        ) {
+      succeeds
+    }
+
     // Each new tray is given a draw that was made for its panelist.
     claim if succeeds { has_own_draws(@newcomers, old db, db, @id) }
+    claim if succeeds and are_all_new(@newcomers, old db, @id) {
+      (old db).sessions.row(@id) is some(was)
+        and are_seated_in_turn(@newcomers, db, @id, was.last_tray)
+    }
+
+    // Nobody else is seated, and nothing else changes.
+    claim if succeeds {
+      every person: Text {
+        if db.seats.row((@id, person)) is not none {
+          (old db).seats.row((@id, person)) is not none or @newcomers.any(it => it.0 == person)
+        }
+      }
+    }
+
+    claim if succeeds {
+      differ_only_in(@id, old db, db)
+        and (old db).sessions.row(@id) is some(was)
+        and db.sessions.row(@id) is some(now)
+        and now == Session { ..was, last_tray: now.last_tray }
+    }
 
     var session = access.session_to_run(db, tx.user_id, @id)
     spec last_before = session.last_tray
-    for (person, odd_cups) in @newcomers {
+    for done, (person, odd_cups) in @newcomers {
       // Trays that were there are left alone, and each new one has a later number.
       invariant every key: SeatKey {
         (old db).odd_cups.row(key) is none
@@ -83,6 +150,18 @@ pub Seating is backend.Change {
             and key.0 == @id
             and db.seats.row(key) is some(seat)
             and last_before < seat.tray <= session.last_tray)
+      }
+
+      invariant every other: Text {
+        if db.seats.row((@id, other)) is not none {
+          (old db).seats.row((@id, other)) is not none
+            or any i in 0..done { @newcomers[i].0 == other }
+        }
+      }
+
+      invariant if are_all_new(@newcomers, old db, @id) {
+        session.last_tray == last_before + done
+          and are_seated_in_turn(@newcomers[..done], db, @id, last_before)
       }
 
       invariant if invariants.is_sound(old db) { invariants.has_no_shared_trays(db) }

@@ -3,7 +3,8 @@ import time
 import server/backend { After, Staff, Tx }
 import ../share/plan { Plan }
 import ./access
-import ./bench
+import ./bench { Panelist }
+import ./invariants
 import ./panel { Seating }
 import ./state { database, OddCups, Session, State }
 
@@ -16,6 +17,13 @@ pub data Rerun {
 
 // `today` comes from the page, since the server doesn't know where the technician is.
 export mutation start(_: Staff, id: Text, today: time.Date) -> After<Copying, Rerun> {
+  claim if succeeds { result.value.old_id == id and result.value.today == today }
+
+  // Each tray has a draw of its own, and nothing else decides its cups.
+  claim if succeeds {
+    result.value.draws.map(it => some(it)) == panel.draw_odd_cups.calls.map(draw => draw.result)
+  }
+
   // Once it's closed its panel can't grow, so these draws will be enough when they're saved.
   db = database.state()
   _ = access.session_to_run_again(db, id)
@@ -25,24 +33,94 @@ export mutation start(_: Staff, id: Text, today: time.Date) -> After<Copying, Re
 
 data Copying { old_id: Text, today: time.Date, draws: List<OddCups> }
 
+spec fn stays(tx: Tx, person: Str) -> Bool {
+  person != tx.user_id and tx.members.get(person) is some(member) and not member.disabled
+}
+
 Copying is backend.Change {
   fn save(self, staff: Staff, edit db: State, edit tx: Tx) -> Rerun {
+    claim succeeds == ((old db).sessions.row(@old_id)?.stage == :closed)
+
+    // It makes one new session, and leaves every other and every study as it was.
+    claim if succeeds {
+      (old db).sessions.row(result.id) is none and panel.differ_only_in(result.id, old db, db)
+    }
+
+    // It has a closed session's plan, but for the date, and just the caller runs it.
+    claim if succeeds {
+      (old db).sessions.row(@old_id) is some(was)
+        and was.stage is :closed
+        and db.sessions.row(result.id) is some(now)
+        and now.plan == Plan { ..was.plan, day: @today }
+        and now.stage is :preparing
+        and now.sheet_version == 1
+        and now.crew == [tx.user_id]
+    }
+
+    // Its panel is the old one, less the caller and anyone without an account.
+    claim if succeeds and invariants.is_sound(old db) {
+      every person: Text {
+        (db.seats.row((result.id, person)) is not none)
+          == ((old db).seats.row((@old_id, person)) is not none and stays(old tx, person))
+      }
+    }
+
+    // They have trays from 1 in the old order, and each has the cups that were drawn for that tray.
+    claim if succeeds and invariants.is_sound(old db) {
+      every i, panelist in bench.panelists(old db, @old_id).filter(it => stays(old tx, it.id)) {
+        db.seats.row((result.id, panelist.id))?.tray == i + 1
+          and access.saved_cups(db, result.id, panelist.id) == @draws.get(i)
+      }
+    }
+
+    // Nobody is left off without a word.
+    claim if succeeds {
+      every it in bench.panelists(old db, @old_id) {
+        stays(old tx, it.id)
+          or result.lost_accounts.has(it.name)
+          or (it.id == tx.user_id and result.is_runner_left_off)
+      }
+    }
+
     plan = Plan { ..access.session_to_run_again(db, @old_id).plan, day: @today }
-    old_panel = bench.panelists(db, @old_id)
-    lost = old_panel.filter(it => not has_account(tx, it.id))
-    kept = old_panel.filter(it => has_account(tx, it.id) and it.id != tx.user_id)
+    kept = kept_panel(db, tx, @old_id)
+    lost_accounts = names_without_accounts(db, tx, @old_id)
 
     id = tx.new_id()
     db.sessions.insert(id, Session { plan, crew: [tx.user_id] })
     newcomers = List.filled_by(kept.size, i => (copy kept[i].id, copy @draws[i]))
-    Seating { id, newcomers }.save(staff, edit db, edit tx)
+    prove if invariants.is_sound(old db) { panel.are_all_new(newcomers, db, id) }
+    seating = Seating { id, newcomers }
+    seating.save(staff, edit db, edit tx)
+    prove if invariants.is_sound(old db) {
+      every i in 0..kept.size {
+        seating.newcomers[i].0 == kept[i].id
+          and db.seats.row((id, seating.newcomers[i].0))?.tray == i + 1
+      }
+    }
 
-    Rerun {
-      id,
-      lost_accounts: lost.map(it => it.name),
-      is_runner_left_off: db.seats.has((@old_id, tx.user_id)),
+    Rerun { id, lost_accounts, is_runner_left_off: db.seats.has((@old_id, tx.user_id)) }
+  }
+}
+
+// Those on a session's panel who can be on the caller's new one, in the order of their trays.
+fn kept_panel(db: State, tx: Tx, id: Str) -> List<Panelist> {
+  claim identical(result, bench.panelists(db, id).filter(it => stays(tx, it.id)))
+  claim result.all_distinct(it => it.id)
+  claim every it in result { db.seats.row((id, it.id)) is not none and stays(tx, it.id) }
+  claim every person: Text {
+    if db.seats.row((id, person)) is not none and stays(tx, person) {
+      any it in result { it.id == person }
     }
   }
+
+  bench.panelists(db, id).filter(it => has_account(tx, it.id) and it.id != tx.user_id)
+}
+
+fn names_without_accounts(db: State, tx: Tx, id: Str) -> List<Text> {
+  claim every it in bench.panelists(db, id) { has_account(tx, it.id) or result.has(it.name) }
+
+  bench.panelists(db, id).filter(it => not has_account(tx, it.id)).map(it => it.name)
 }
 
 fn has_account(tx: Tx, person: Str) -> Bool { tx.members.get(person)?.disabled == false }

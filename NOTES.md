@@ -65,7 +65,8 @@ What's worked out:
   10 of them.
 - A session's date is only a label. It opens and closes when a technician says so, and needs at
   least one panelist to open.
-- A panelist isn't told the blends' strengths, or whether a pick was right, until the close.
+- A panelist isn't told the blends' strengths, or whether a pick was right, until the close. If a
+  session is run again, its panel can still read the ladder in the old results.
 - A latecomer can be added to an open session. Someone who hasn't picked yet can be taken off, and
   their tray's number isn't used again. If they're put back they get a new tray, and a pick that
   was made from the old one is refused. So is a late request to take them off the old one.

@@ -6,11 +6,14 @@ A web app for a water tasting panel. It finds each person's threshold for a mine
 2. Once the session is open, each **panelist** picks the odd cup of three in every round, on their own phone. The technician sees how far they've got, but not what they picked.
 3. When the technician closes it, the panel sees everyone's picks and thresholds, and a chart of the share who would notice any blend. The picks can be downloaded as CSV.
 4. Technicians can combine closed sessions into a **study**, which gives each person one threshold and says how strong a blend can be. They start one from a session's results.
+5. For the next sitting, any technician presses **Run it again** on a closed session's results. That makes a new session with the same plan and panel, today's date and new cups.
 
 NOTES.md has the rules. These limits are worth knowing:
 - **A session can join a study only if it's closed, and has the study's ladder, usual water and new source.** Names are compared ignoring capitals, so a water that's spelt another way keeps its session out.
 - **A study of many sessions has a table that's too wide to print.** Its CSV has every column.
 - **A misspelt water stays so once the session is open.** The app can't tell a corrected spelling from another source. Before then, changing a name makes a new version of the pouring sheet.
+- **A technician who runs a session again can't taste in it,** since they'll see its cups. If they were on the old panel, they're left off and told so.
+- **A panel that sits again can know the ladder,** from the old session's results. Those tell them nothing about the new cups.
 - **Admins are trusted.** One who is on a panel could make a second account a technician, join the crew with it, and see the cups.
 
 ## Starting it
@@ -46,12 +49,13 @@ These proofs stop at the server's replies, and say nothing of a call that panics
 - **The saved rows.** Everyone on a panel has cups, and a tray that nobody shares, in a session that exists. No mutation can break that. It's checked again at each save, and a release won't start on rows that break it. The rules about changes, above, aren't checked on rows that another release saved.
 - **Stale screens.** Whoever is told that they've opened a session had its sheet's current version, and taking someone off removes no tray but the one that was named. That the page sends what it showed is only tested.
 - **Picks.** One is accepted exactly when it's that panelist's next round of an open session, and the tray that it names is still theirs. The cup that they picked is what's put in the store. That the page names the tray that was tasted, and that a pick survives a crash, are only tested.
+- **Running a session again.** The change is accepted just if the old session is closed. It adds one session, and changes no other session, no pick and no study. The new one is being prepared, is run by the caller alone, and has version 1 of the sheet and the old plan with the date that was sent. Its panel is the old one, less the caller and anyone whose account is disabled or gone, and the reply tells of each who is left off. Trays are numbered from 1 in the old order, and each has a new draw of its own. That a closed session gets as far as that change, with enough draws, is only tested. So is that the page sends the technician's own date and shows who was left off, and that one press makes one whole session or none through lost replies and crashes.
 - **A study's thresholds.** It has one row for each account that's on any of its sessions' panels, and no others. Each cell is from that person's own cups and picks, and is blank just if they weren't on that panel. Their threshold in the study is one of those, and they count as noticing a blend just if they did in more than half of the sittings that they finished. With one sitting, it's that sitting's. Two studies with the same sessions save the same list of them, so nothing can depend on the order in which they were added.
 - **The advice.** Given a ladder, a panel's thresholds and a limit, it's a tasted blend, and no blend up to it, tasted or not, has a range whose top is above the limit. There's none just when the weakest blend's top is above the limit. If the interval rises with the count, no stronger tasted blend is within the limit. The number of people that it takes is the fewest whose range would keep within the limit if none noticed. That the page passes the right ladder, panel and limit, and words the answer rightly, is only tested.
 - **Keeping a study.** Only technicians change one, and that changes no session. One is started just from a closed session. Sessions are added just when they're all closed and have its ladder and waters, and one is removed just when that leaves another. Adding or removing a session, or saving a setting, leaves the rest of the study as it was. That every saved study holds only closed sessions that match is checked at each save, and when a release starts.
 
 ## What's only tested
-Everything on the page, including the chart and its band, the box for a blend, the recipes, the CSV files, and that long names fit on a phone and on paper. So are accounts and roles, that a technician's fair changes are accepted, that any other decision about a session is refused if its screen is stale, and that no other reply tells a panelist the blends' strengths or about someone else's session. For a study, so are that only technicians can see it, which sessions it offers, their date order, and when it shows mg/L. The tests play several people at once, with stale screens, lost replies, races, crashes and restarts. Others play a session twice with different cups, picks or blends, and compare what outsiders are sent by every export. src/state.tests breaks each rule about saved data on purpose, since a rule that allowed too much would still be proved. slow/largest_study.py, which is run by hand, checks and times a study of 20 sessions and 300 people on the built server.
+Everything on the page, including the chart and its band, the box for a blend, the recipes, the CSV files, and that long names fit on a phone and on paper. So are accounts and roles, that a technician's fair changes are accepted, that any other decision about a session is refused if its screen is stale, and that no other reply tells a panelist the blends' strengths or about someone else's session. For a study, so are that only technicians can see it, which sessions it offers, their date order, and when it shows mg/L. The tests play several people at once, with stale screens, lost replies, races, crashes and restarts. Others play a session twice with different cups, picks or blends, and compare what outsiders are sent by every export. src/state.tests breaks each rule about saved data on purpose, since a rule that allowed too much would still be proved. slow/largest_study.py, which is run by hand, checks and times a study of 20 sessions and 300 people on the built server, and runs one of them again.
 
 That each blend on a ladder is stronger than the last is checked whenever a ladder is read or made.
 

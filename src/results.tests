@@ -458,6 +458,7 @@ fn mistyped(percent: Percent, spoiler: Spoiler) -> Text {
 test "whatever is typed, slid or pressed, the answer is for the blend in the box, or there's none" (
   moves: List<Move>,
 ) with test_tabs {
+  set_time_limit(2m)
   play(() => {
     room = tasted(["--++"])
     tab = room.tess.open_tab("/sessions/{room.id}")

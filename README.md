@@ -30,34 +30,45 @@ Open http://127.0.0.1:8081 and sign in. An admin can do all that a technician ca
 Start reading at share/threshold.stet, which finds a threshold. share/combining.stet and share/advice.stet do a study's sums. src/state.stet has the saved data, src/rules.stet and src/invariants.stet the rules about it, and src/access.stet who may see and do what. The page is in site/.
 
 ## What's proved
-These proofs stop at the server's replies, and say nothing of a call that panics. They trust Stet's libraries to say who is calling, to store rows and to give fair random numbers.
+All of these proofs have the same limits:
+- **They don't cover the page.** The share, the range and the advice are proved as sums. That the page gives them the right panel, ladder, blend and limit is only tested, as is all that it shows and sends.
+- **They say nothing of a call that panics.** What happens after a crash or a lost reply is only tested.
+- **They trust Stet's libraries** to say who is calling, to store rows and to give fair random numbers.
 
-- **Thresholds.** Each threshold that the server sends, in the results or in someone's own list, is worked out from that person's own saved cups and picks. It's the weakest blend that they got right along with every stronger one. There's none just when they missed the strongest, or didn't finish. The results have everyone on the panel once, and the pouring sheet gives each tray the cups that its panelist will be scored against.
-- **The share.** Given a panel's thresholds, it counts those at or below a blend, out of those who finished. Its percentage is the nearest whole one, and neither falls as the blend gets stronger. That the page passes it the right panel and blend is only tested.
-- **The customers' range.** Given a ladder and a panel's thresholds, a tasted blend gets the interval of its own count. One between two gets the bottom of the weaker one's and the top of the stronger one's, and one below the weakest gets 0% to the top of that one's. There's none just at 0% and beyond the ladder. If the interval rises with the count, then an untasted blend's range covers its neighbors', and neither end falls as the blend gets stronger. The interval itself is only tested: against published ones, and that it rises on every panel of up to 2,000.
-- **The draw.** Each round of each tray has its own draw of one cup in three, when someone is seated and at a reshuffle, and each tray is saved with a draw that was made for it.
-- **Secrets.** Until a session is closed, its correct cups make no difference to what anyone but the technicians who run it is sent, and nor does a person's pick to what anyone else is sent. That's proved, refusals included, for the four queries that can read a cup, the three that can read a pick, and the reply to a pick (src/privacy.stet). The compiler keeps every other export from reading either, and those in other files from calling these queries. Any export could still compare two of a person's picks, or two trays, with `==`. That none compares picks is only tested. Nothing covers how long a reply takes.
-- **Who sees a session.** Its screen answers just its panel and technicians, and gives them the results just when it's closed.
-- **Every change to a session.** No mutation can break these, and they're checked again at each save:
-  - Only the technicians who run a session change it, its panel or its cups. Another technician can add themselves to them, but nobody can add someone else. None of them can leave, or be on its panel.
-  - A session is prepared, opened and closed in that order. Once it's open, its ladder and its waters' names are fixed, and so are the cups of everyone who stays on the panel. Once it's closed, its plan, panel, cups and picks never change.
-  - A tray keeps its number, and a newcomer's has never been used in that session.
-  - Changing a tray's cups, the ladder or a water's name makes a later version of the pouring sheet, and the version never goes back. So two sheets of a session with the same version name the same waters, unless one is from a release before this rule.
-  - Only you make your picks, in order, while you're on the panel of an open session. A pick is never changed or removed.
-  - Only a technician sets someone else's name.
-- **Saving a plan.** A save that's accepted makes exactly one new version if it changes the ladder or a water's name, and otherwise none. That the cups stay the same is only tested.
-- **The saved rows.** Everyone on a panel has cups, and a tray that nobody shares, in a session that exists. No mutation can break that. It's checked again at each save, and a release won't start on rows that break it. The rules about changes, above, aren't checked on rows that another release saved.
-- **Stale screens.** Whoever is told that they've opened a session had its sheet's current version, and taking someone off removes no tray but the one that was named. That the page sends what it showed is only tested.
-- **Picks.** One is accepted exactly when it's that panelist's next round of an open session, and the tray that it names is still theirs. The cup that they picked is what's put in the store. That the page names the tray that was tasted, and that a pick survives a crash, are only tested.
-- **Running a session again.** The change is accepted just if the old session is closed. It adds one session, and changes no other session, no pick and no study. The new one is being prepared, is run by the caller alone, and has version 1 of the sheet and the old plan with the date that was sent. Its panel is the old one, less the caller and anyone whose account is disabled or gone, and the reply tells of each who is left off. Trays are numbered from 1 in the old order, and each has a new draw of its own. That a closed session gets as far as that change, with enough draws, is only tested. So is that the page sends the technician's own date and shows who was left off, and that one press makes one whole session or none through lost replies and crashes.
-- **A study's thresholds.** It has one row for each account that's on any of its sessions' panels, and no others. Each cell is from that person's own cups and picks, and is blank just if they weren't on that panel. Their threshold in the study is one of those, and they count as noticing a blend just if they did in more than half of the sittings that they finished. With one sitting, it's that sitting's. Two studies with the same sessions save the same list of them, so nothing can depend on the order in which they were added.
-- **The advice.** Given a ladder, a panel's thresholds and a limit, it's a tasted blend, and no blend up to it, tasted or not, has a range whose top is above the limit. There's none just when the weakest blend's top is above the limit. If the interval rises with the count, no stronger tasted blend is within the limit. The number of people that it takes is the fewest whose range would keep within the limit if none noticed. That the page passes the right ladder, panel and limit, and words the answer rightly, is only tested.
-- **Keeping a study.** Only technicians change one, and that changes no session. One is started just from a closed session. Sessions are added just when they're all closed and have its ladder and waters, and one is removed just when that leaves another. Adding or removing a session, or saving a setting, leaves the rest of the study as it was. That every saved study holds only closed sessions that match is checked at each save, and when a release starts.
+### The figures
+- **A threshold** is the weakest blend that a person got right along with every stronger one, going by their own saved cups and picks. They have none exactly when they missed the strongest, or didn't finish. The results list everyone on the panel once.
+- **The share** counts those whose threshold is at or below a blend, out of those who finished, to the nearest whole percent. It never falls as the blend gets stronger.
+- **The customers' range** at a tasted blend is the interval for that blend's count. Between two tasted blends, it runs from the bottom of the weaker one's to the top of the stronger one's. Below the weakest, it runs from 0% to the top of that one's. Only 0% and blends beyond the ladder have none.
+- **A study** has one row for each account on its sessions' panels. Each cell is from that person's own cups and picks, and is blank only if they weren't on that panel. Their threshold in the study is one of those. They count as noticing a blend exactly when they did in more than half of the sittings that they finished. The order in which sessions were added makes no difference.
+- **The advice** is a tasted blend. No blend up to it, tasted or not, has a range whose top, as shown, is above the limit. There's no advice exactly when the weakest blend's top is above it. The number of people that "it takes" is the fewest whose range would keep within the limit if none noticed.
+
+**The formula for the interval is only tested,** and every range and the advice rest on it. Tests compare it with published intervals, and check that it rises with the count on every panel of up to 2,000. Given that it rises, it's proved that an untasted blend's range covers its neighbors', that neither end of a range falls as the blend gets stronger, and that no tasted blend stronger than the advised one is within the limit.
+
+### Secrets
+- **Until a session is closed,** the replies that can read its correct cups give nothing of them away, except to the technicians who run it. Those that can read a pick give nothing of it away, except to its maker. That includes refusals, and the reply to a pick (src/privacy.stet).
+- **No other reply can read a cup or a pick.** One could still tell whether two trays, or two of a person's picks, are the same. That none does so for picks is only tested. Nothing covers how long a reply takes.
+- **A session's screen** is only for its panel and technicians, and has the results exactly when it's closed.
+
+### Sessions
+- **Who changes one.** Only the technicians who run a session change it, its panel or its cups. Another technician can join them, but nobody can add someone else. None of them can leave, or be on its panel.
+- **Its stages.** It's prepared, opened and closed, in that order. Once it's open, its ladder, its waters' names and the cups of everyone who stays on the panel are fixed. Once it's closed, its plan, panel, cups and picks never change.
+- **Trays.** Everyone on a panel has cups, and a tray that nobody shares. A tray keeps its number, and a newcomer's has never been used in that session. Taking someone off removes only the tray that was named.
+- **The draw.** Each round of each tray has its own draw of one cup in three, when someone is seated and at a reshuffle.
+- **The pouring sheet** gives each tray the cups that its panelist will be scored against. New cups for a tray make a later version of it. Saving the plan makes exactly one new version if the ladder or a water's name changes, and otherwise none. That such a save keeps the cups is only tested.
+- **The sheet's version** never goes back, and a request to open a session is refused unless it names the current one. **It only tells apart the sheets of one session.** A session that's run again has the same title and starts at version 1 with other cups, so its sheet can be mistaken for the old one's.
+- **Picks.** Only you make yours. One is accepted exactly when it's your next round of an open session, and the tray that it names is still yours. It's saved as you made it, and is never changed or removed.
+- **Running a session again** needs a technician and a closed session. It adds one session, and changes no other, nor any pick or study. The new one is being prepared, is run by that technician alone, and has the old plan with the date that was sent. It has the old panel, less that technician and anyone whose account is disabled or gone, and the reply tells of those who are left off. Trays are numbered from 1 in the old order, each with a new draw. That a request for a closed session succeeds is only tested.
+- **Names.** Only a technician can set someone else's.
+
+### Keeping a study
+- Only technicians change a study, and doing so changes no session.
+- A study can be started from any closed session, and from no other. Sessions are added exactly when they're all closed, and have its ladder and waters. Any but the last can be removed.
+- Adding or removing a session, or saving a setting, leaves the rest of the study as it was.
 
 ## What's only tested
-Everything on the page, including the chart and its band, the box for a blend, the recipes, the CSV files, and that long names fit on a phone and on paper. So are accounts and roles, that a technician's fair changes are accepted, that any other decision about a session is refused if its screen is stale, and that no other reply tells a panelist the blends' strengths or about someone else's session. For a study, so are that only technicians can see it, which sessions it offers, their date order, and when it shows mg/L. The tests play several people at once, with stale screens, lost replies, races, crashes and restarts. Others play a session twice with different cups, picks or blends, and compare what outsiders are sent by every export. src/state.tests breaks each rule about saved data on purpose, since a rule that allowed too much would still be proved. slow/largest_study.py, which is run by hand, checks and times a study of 20 sessions and 300 people on the built server, and runs one of them again.
+Everything on the page, including the chart and its band, the box for a blend, the recipes, the CSV files, and that long names fit on a phone and on paper. So are accounts and roles, that a technician's fair changes are accepted, that any other decision about a session is refused if its screen is stale, and that no other reply tells a panelist the blends' strengths or about someone else's session. For a study, so are that only technicians can see it, which sessions it offers, their date order, the names on its rows, the ladder and waters that it shows, and when it shows mg/L. The tests play several people at once, with stale screens, lost replies, races, crashes and restarts. Others play a session twice with different cups, picks or blends, and compare what outsiders are sent by every export. src/state.tests breaks each rule about saved data on purpose, since a rule that allowed too much would still be proved. slow/largest_study.py, which is run by hand, checks and times a study of 20 sessions and 300 people on the built server, and runs one of them again.
 
-That each blend on a ladder is stronger than the last is checked whenever a ladder is read or made.
+Some rules are checked as the app runs. That each blend on a ladder is stronger than the last is checked whenever a ladder is read or made. That a study holds only closed sessions that match, and that every panelist has cups and a tray of their own, are checked at each save and when a release starts. The rules about changes aren't checked on what an earlier release saved, so two of a session's sheets from before the rule about waters' names may share a version and name different waters.
 
 ## Stet's parts
 It uses the starter's look, extra/data_table, icons, avatar, and the widgets dialog, toasts and combobox. The chart is drawn by hand, since there's no part for one. The panel, the people and a study's sessions are the look's plain lists and not data tables, since each row is a name with buttons. widgets/tabs was left, since the pouring sheet needs an address of its own to be printed and kept out of sight.

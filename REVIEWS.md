@@ -31,3 +31,28 @@ Sittings that are made on the same day also share their date. And on paper, only
 - **A printed study drops sessions without saying so.** On upright A4, a study of ten printed nine of their columns. README.md gives this limit, but the paper doesn't.
 - **A doubled space keeps a session out of a study for good.** "Leederville bore" with two spaces in it isn't offered, and is refused as another source. README.md gives the limit for misspellings, but this one is hard to see.
 - **An admin on a panel can get the cups,** by inviting a second account as a technician and joining the crew with it. I did, and saw the admin's own tray. The owner has already accepted this.
+
+## 9 January 2027, again, of 416960d
+The code is the same, so the two bugs above still stand. I looked where that review didn't, in scenes, in Chromium and on the built server:
+- **Accounts.** Invitations that are repeated, expired or deleted, namesakes, a technician who is demoted or disabled with the sheet open, and a panelist signing in after a technician, with Back and a second tab.
+- **Running the server.** 60 people signing in and picking from one address, a kill in the middle of that, a second server on the same data, and a journal that's cut short, altered or missing. Every accepted pick was kept, and the server refused to start on damaged data.
+- **Mail.** A relay that's down across a restart, and one bad address among good ones. The good ones were delivered.
+- **The page.** Picks made offline, a waiting phone through a half-hour outage, two edits to one ladder, nine tabs, 130 sessions, 150 people to choose from, German numbers, dark and high-contrast screens, and printing in dark mode or with a notice showing.
+
+`stet release` passes. I couldn't try its `--verify`, `stet deploy docker` or out/backup, since this toolchain lacks the tools for them.
+
+I found no wrong sum, leaked cup or pick, lost data or panic. There's one small bug.
+
+### Bug 3. On a dark screen, the sheet's instruction is the wrong way round
+**Input.** A technician whose device is in dark mode opens a pouring sheet, to pour from the screen.
+
+**Right answer.** The instruction describes the cup that gets the blend, since picks are scored against that cup.
+
+**What it did.** It said "The dark cup gets that round's blend. The other two get Mundaring Weir." But the blend's cup is the bright one, blue with a white letter, and the two cups of usual water are nearly black. "The other two" lets a careful reader work it out. In high-contrast mode no cup is dark, and only a bold letter marks the blend. Printing from dark mode gave a light page.
+
+### For the owner to decide
+- **Two sheets of one session and version can give a person different cups.** Print version 1, take Ann off, and put her back. She has tray 5 with new cups, but the printed sheet has "1 Ann", and opening still asks only for version 1. I had her pick every blend on the tray that bears her name. In three tries she got "None found", 50% and 50%, where 5% was right. NOTES.md says that changing the panel makes no new version. The question about taking her off does warn of a new tray, and her phone shows its number, but the check before opening passes.
+- **A panel doesn't show who can no longer sign in.** Invite Flo at a mistyped address, put her on a panel, delete that invitation, and invite her properly. The panel still lists "Flo, Tray 1" with no mark, and the session opens, but the real Flo has no session. Someone who is disabled after being seated has no mark either.
+- **Inviting a second person at the same address replaces the first, without a word.** Invite Chris Lee at a shared mailbox, and then Dana Wu at it before he accepts. Both times it says "Their invitation is on its way", but People then lists only Dana. Likewise, an admin who invites a technician again, and leaves the role at its default, makes them a panelist.
+- **Namesakes can't be told apart on a panel.** Two people called Ann differ only by tray number, since the address that's shown while choosing them isn't shown afterwards. A panelist can also take another's name at any time.
+- **An invitation that can't be delivered looks like any other.** When the relay refused an address, only the server's log said so, and the person stayed "Invited".

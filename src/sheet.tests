@@ -1,10 +1,11 @@
 import calls { Edit }
-import test_tabs { css }
+import test_tabs { BrowserTab, css }
 import server/scenarios { kill, start }
 import ../share/plan { Plan }
 import ./helpers { bench_of, opened, prepared, sample_plan }
 import ./main { play }
 import ./people { invited }
+import ./reruns
 import ./sessions
 
 with scenarios
@@ -172,5 +173,32 @@ test "only the technicians who run a session see its sheet, or reshuffle it" {
       expect outsider.send(Server.sheet.of(room.id)) fails e and e.kind is :forbidden
       expect outsider.send(Server.sheet.reshuffle(room.seen())) fails e and e.kind is :forbidden
     }
+  })
+}
+
+// ## Telling sheets apart
+
+fn heading(tab: BrowserTab) -> Text { tab.texts(css("main > header p")).join(" ") }
+
+fn question_before_opening(tab: BrowserTab, id: Str) -> Text {
+  tab.visit("/sessions/{id}")
+  tab.click("Open session")
+  question = tab.texts(css("dialog p")).join(" ")
+  tab.click("Cancel")
+  question
+}
+
+test "a session that's run again that day has another sheet, and asks for that one" with test_tabs {
+  play(() => {
+    room = prepared(["ann", "bo", "cy", "di"])
+    tab = room.tess.open_tab("/sessions/{room.id}/sheet")
+    (old_heading, old_question) = (heading(tab), question_before_opening(tab, room.id))
+    room.tess.send(Server.sessions.open(room.seen()))
+    room.close()
+
+    id = room.tess.send(Server.reruns.start(room.id, sample_plan().day)).id
+    tab.visit("/sessions/{id}/sheet")
+    expect heading(tab) != old_heading
+    expect question_before_opening(tab, id) != old_question
   })
 }

@@ -2,7 +2,7 @@ import calls { Edit }
 import test_tabs { BrowserTab, css }
 import server/scenarios { kill, start }
 import ../share/plan { Plan }
-import ./helpers { bench_of, opened, prepared, sample_plan }
+import ./helpers { Room, bench_of, opened, planned, prepared, sample_plan }
 import ./main { play }
 import ./people { invited }
 import ./reruns
@@ -200,5 +200,76 @@ test "a session that's run again that day has another sheet, and asks for that o
     tab.visit("/sessions/{id}/sheet")
     expect heading(tab) != old_heading
     expect question_before_opening(tab, id) != old_question
+  })
+}
+
+type Person = ann | bo | cy
+
+type Step =
+  | plan_another
+  | run_again
+  | delete_and_plan
+  | reshuffle
+  | open
+  | add(Person)
+  | take_off(Person)
+  | restart
+
+type Steps = List<Step> where it.size <= 12
+
+// Every session has the same plan, so only what's meant to tell sheets apart can do so.
+fn take_step(edit room: Room, edit ever_seated: Set<(Text, Text)>, step: Step) {
+  (tess, is_preparing) = (copy room.tess, room.seen().value.stage is :preparing)
+  tasters = bench_of(tess, room.id).tasters
+  for taster in tasters { ever_seated.add((copy room.id, copy taster.id)) }
+  match step {
+    :plan_another | :delete_and_plan => {
+      if step is :delete_and_plan { tess.send(Server.sessions.delete(room.seen())) }
+      room.id = planned(tess)
+      tess.send(Server.panel.add(room.id, room.ids[..2]))
+    }
+    :run_again => if not tasters.is_empty() {
+      tess.send(Server.sessions.open(room.seen()))
+      room.close()
+      room.id = tess.send(Server.reruns.start(room.id, sample_plan().day)).id
+    }
+    :reshuffle => if is_preparing { tess.send(Server.sheet.reshuffle(room.seen())) }
+    :open => if not tasters.is_empty() { tess.send(Server.sessions.open(room.seen())) }
+    :add(person) => if not ever_seated.has((copy room.id, copy room.ids[Int(person)])) {
+      tess.send(Server.panel.add(room.id, [copy room.ids[Int(person)]]))
+    }
+    :take_off(person) => if tasters.first_where(it => it.id == room.ids[Int(person)]) is some(it) {
+      tess.send(Server.panel.remove(room.id, it.id, it.tray))
+    }
+    :restart => {
+      kill()
+      start([])
+    }
+  }
+}
+
+test "sheets that are headed alike never give a person or a tray different cups" (steps: Steps)
+    with test_tabs {
+  set_time_limit(3m)
+  play(() => {
+    var room = prepared(["ann", "bo"]), ever_seated = Set<(Text, Text)>()
+    room.ids.push(invited("cy").1)
+    tab = room.tess.open_tab("/")
+
+    // The first row that was seen under each heading for each name, and for each tray's number.
+    var printed = Map<(Text, Text), List<Text>>()
+    for done in 0..=steps.size {
+      tab.visit("/sessions/{room.id}/sheet")
+      for row in 1..=room.trays().size {
+        line = ".trays tbody tr:nth-child({row})"
+        cells = tab.texts(css("{line} :is(td:nth-child(-n + 2), .odd)"))
+        expect cells.size == 6
+        for label in cells[..2] {
+          expect printed.get_or_insert((heading(tab), copy label), cells) == cells
+        }
+      }
+
+      if steps.get(done) is some(step) { take_step(edit room, edit ever_seated, step) }
+    }
   })
 }

@@ -26,6 +26,7 @@ Who may do what:
 
 What's saved:
 - Each blend on a ladder is stronger than the one before.
+- No two sessions ever have the same number, even after a deletion, and a session's number never changes.
 - A session is prepared, then open, then closed, and never goes back.
 - Each round of each tray is drawn by itself, so a guess is right one time in three.
 - Everyone on a panel has cups, and a tray whose number doesn't change and is never anyone else's.
@@ -63,6 +64,8 @@ What's worked out:
 - Anyone can create an account, but sees nothing until a technician puts them on a panel.
 - A blend is the percentage of new source, from 0.1 to 100, to one decimal place. A ladder has 2 to
   10 of them.
+- Sessions are numbered 1, 2, 3 and so on as they're made, across all technicians. Any that were saved
+  without a number get one as the server starts, in the order that they were made.
 - A session's date is only a label. It opens and closes when a technician says so, and needs at
   least one panelist to open.
 - A panelist isn't told the blends' strengths, or whether a pick was right, until the close. If a

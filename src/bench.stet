@@ -1,11 +1,19 @@
 // What the technicians who run a session see of it until it's closed.
 import ../share/plan { Plan, Stage }
 import ./account
+import ./numbering
 import ./state { Session, State }
 
 // What a technician's decision about a session rests on. If a colleague changes any of it first,
 // the decision is refused.
-pub data Setup { key id: Text, stage: Stage, plan: Plan, trays: List<Int>, sheet_version: Int }
+pub data Setup {
+  key id: Text,
+  number: Int,
+  stage: Stage,
+  plan: Plan,
+  trays: List<Int>,
+  sheet_version: Int,
+}
 
 pub data Taster { key id: Text, name: Text, tray: Int, rounds_done: Int }
 
@@ -19,6 +27,7 @@ pub fn setup_of(db: State, id: Str, session: Session) -> Setup {
   trays = panelists(db, id).map(panelist => panelist.tray)
   Setup {
     id,
+    number: numbering.number_of(db, id),
     stage: session.stage,
     plan: session.plan,
     trays,

@@ -6,7 +6,8 @@ import ./access
 import ./bench { Panelist }
 import ./invariants
 import ./panel { Seating }
-import ./state { database, OddCups, Session, State }
+import ./sessions
+import ./state { database, OddCups, State }
 
 // The new session, and who is missing from its panel.
 pub data Rerun {
@@ -43,7 +44,9 @@ Copying is backend.Change {
 
     // It makes one new session, and leaves every other and every study as it was.
     claim if succeeds {
-      (old db).sessions.row(result.id) is none and panel.differ_only_in(result.id, old db, db)
+      (old db).sessions.row(result.id) is none
+        and db.numbers.differs_only_at((old db).numbers, result.id)
+        and panel.differ_only_in(result.id, State { ..old db, numbers: db.numbers }, db)
     }
 
     // It has a closed session's plan, but for the date, and just the caller runs it.
@@ -86,8 +89,7 @@ Copying is backend.Change {
     kept = kept_panel(db, tx, @old_id)
     lost_accounts = names_without_accounts(db, tx, @old_id)
 
-    id = tx.new_id()
-    db.sessions.insert(id, Session { plan, crew: [tx.user_id] })
+    id = sessions.save_new(edit db, edit tx, plan)
     newcomers = List.filled_by(kept.size, i => (copy kept[i].id, copy @draws[i]))
     prove if invariants.is_sound(old db) { panel.are_all_new(newcomers, db, id) }
     seating = Seating { id, newcomers }

@@ -67,7 +67,7 @@ test "the new session has the old plan and panel, takes a newcomer, and outlasts
     scenarios.start([])
     plan = plan_for("Monday", 8)
     expect setup_of(tess, id)
-      == Setup { id, stage: :preparing, plan, trays: [1, 2, 3, 4, 5], sheet_version: 1 }
+      == Setup { id, number: 2, stage: :preparing, plan, trays: [1, 2, 3, 4, 5], sheet_version: 1 }
     expect trays_of(tess, id) == whole_panel + ["flo 5"]
     expect bench_of(tess, id).tasters.all(it => it.rounds_done == 0)
   })

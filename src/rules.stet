@@ -30,6 +30,23 @@ pub fn nobody_leaves_a_crew(before: State, after: State) -> Bool {
   })
 }
 
+// A session that was saved before there were numbers is given one later, as the server starts.
+pub fn sessions_are_numbered_in_turn(before: State, after: State) -> Bool {
+  have_numbers = after.sessions.all_changes(before.sessions, (id, old_session, _) => {
+    old_session is not none or (after.numbers.has(id) and not before.numbers.has(id))
+  })
+
+  have_numbers and after.numbers.all_changes(before.numbers, (id, old_number, new_number) => {
+    (none, some(number)) = (old_number, new_number) else return true
+    after.sessions.has(id) and before.numbers.size() < number <= after.numbers.size()
+  })
+}
+
+// A printed sheet can outlast its session, and mustn't pass for a later one's.
+pub fn session_numbers_are_final(before: State, after: State) -> Bool {
+  after.numbers.all_old_rows(before.numbers, _ => false)
+}
+
 pub fn open_ladders_are_fixed(before: State, after: State) -> Bool {
   after.sessions.all_changes(before.sessions, (_, old_session, new_session) => {
     (some(was), some(now)) = (old_session, new_session) else return true

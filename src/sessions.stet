@@ -7,9 +7,17 @@ import ../share/plan { Plan, Stage }
 import ./access
 import ./account
 import ./bench { Setup }
+import ./numbering
 import ./state { Session, State }
 
-pub data Listing { key id: Text, title: Text, day: time.Date, stage: Stage, run_by: Text }
+pub data Listing {
+  key id: Text,
+  number: Int,
+  title: Text,
+  day: time.Date,
+  stage: Stage,
+  run_by: Text,
+}
 
 pub Listing is fields.Fields
 
@@ -20,6 +28,7 @@ export query list(_: Staff, db: State) -> List<Listing> {
 pub fn listing(db: State, id: Str, session: Session) -> Listing {
   Listing {
     id,
+    number: numbering.number_of(db, id),
     title: session.plan.title,
     day: session.plan.day,
     stage: session.stage,
@@ -28,8 +37,14 @@ pub fn listing(db: State, id: Str, session: Session) -> Listing {
 }
 
 export mutation create(_: Staff, edit db: State, edit tx: Tx, plan: Plan) -> Text {
+  save_new(edit db, edit tx, plan)
+}
+
+// Saves a session that the caller runs, and returns its id.
+pub fn save_new(edit db: State, edit tx: Tx, plan: Plan) -> Text {
   id = tx.new_id()
   db.sessions.insert(id, Session { plan, crew: [tx.user_id] })
+  numbering.give_next(edit db, id)
   id
 }
 
@@ -92,6 +107,7 @@ export mutation open(_: Staff, edit db: State, edit tx: Tx, seen: Seen<Setup>) {
   claim if succeeds {
     db.sessions.row(seen.value.id) is some(saved)
       and saved.stage is :open
+      and db.numbers.row(seen.value.id) == seen.value.number
       and saved.sheet_version == seen.value.sheet_version
   }
 

@@ -33,6 +33,7 @@ export query of(staff: Staff, db: State, id: Text) -> Sheet {
 
   claim if succeeds {
     db.sessions.row(id) is some(saved)
+      and db.numbers.row(id) == result.setup.number
       and result.setup.sheet_version == saved.sheet_version
       and result.setup.plan == saved.plan
   }

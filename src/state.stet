@@ -9,6 +9,7 @@ import ../share/blend { Blend, max_rounds }
 import ../share/plan { Name, Plan, Stage }
 import ../share/threshold { Cup }
 import ./invariants
+import ./numbering
 import ./roles { Role }
 import ./rules
 
@@ -24,6 +25,12 @@ pub data Session {
   last_tray: Int = 0,
   // This goes up whenever trays that have been poured would have to be poured again.
   sheet_version: Int = 1,
+}
+
+pub data NumberIndexes { number: store.Index<Int> }
+
+pub NumberIndexes is store.Indexes<Text, Int> {
+  fn add_keys(edit self, _id: Text, number: Int) { @number.add_unique(number) }
 }
 
 // A session's id, and the id of someone on its panel.
@@ -71,6 +78,9 @@ pub type State {
   // By user id. Show these to others, and not email addresses.
   pub names: store.Table<Text, UserName> = store.Table(),
   pub sessions: store.Table<Text, Session> = store.Table(),  // by id
+
+  // Each session's number, by its id. A deleted session's stays, so that it's never used again.
+  pub numbers: store.Table<Text, Int, store.InMemory, NumberIndexes> = store.Table(),
   pub seats: store.Table<SeatKey, Seat, store.InMemory, SeatIndexes> = store.Table(),
   pub odd_cups: store.Table<SeatKey, Private<OddCups>> = store.Table(),  // owned by the session
 
@@ -106,7 +116,7 @@ pub State is saved_state.Stored {
   // nothing is saved. `stet prove` shows that no mutation breaks one that has a `proved require`.
   fn rules(before: State, after: State, edit tx: saved_state.Tx) {
     // A new table won't compile until it's listed here.
-    State { names, sessions: _, seats: _, odd_cups: _, picks: _, studies: _ } = after
+    State { names, sessions: _, numbers: _, seats: _, odd_cups: _, picks: _, studies: _ } = after
     actor = rules.Actor { id: tx.user_id, is_technician: tx.role >= Role.technician.rank() }
 
     only_own_name = names.all_changes(before.names, (id, _, _) => id == actor.id)
@@ -125,6 +135,18 @@ pub State is saved_state.Stored {
     kept_in_crew =
       tx.keeps_rule("nobody leaves a session's crew", rules.nobody_leaves_a_crew(before, after))
     proved require kept_in_crew
+
+    kept_numbered = tx.keeps_rule(
+      "a new session takes the next number",
+      rules.sessions_are_numbered_in_turn(before, after),
+    )
+    proved require kept_numbered
+
+    kept_for_good = tx.keeps_rule(
+      "a session's number never changes, and outlasts it",
+      rules.session_numbers_are_final(before, after),
+    )
+    proved require kept_for_good
 
     kept_ladders = tx.keeps_rule(
       "a ladder doesn't change once its session is open",
@@ -201,6 +223,9 @@ pub State is saved_state.Stored {
     // `invariants` guards this. Its proof rests on the rows that a change doesn't read.
     if not tx.skips_proof {
       proved require if invariants.is_sound(before) { invariants.has_no_shared_trays(after) }
+
+      // The table's unique index guards this.
+      proved require if numbering.are_distinct(before) { numbering.are_distinct(after) }
     }
   }
 

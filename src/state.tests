@@ -7,11 +7,16 @@ import ./helpers { sample_plan }
 // had tray 3, and was taken off.
 fn sample_state(stage: Stage) -> State {
   var sample = State {}
-  sample.sessions.insert("s", Session { plan: sample_plan(), stage, crew: ["tess"] })
+  add_session(edit sample, "s", Session { plan: sample_plan(), stage, crew: ["tess"] })
   for person in ["ann", "cy", "di"] { seat(edit sample, person) }
   unseat(edit sample, "di")
   if stage is not :preparing { pick(edit sample, "cy", 0) }
   sample
+}
+
+fn add_session(edit db: State, id: Str, session: Session) {
+  db.sessions.insert(id, session)
+  db.numbers.insert(id, db.numbers.size() + 1)
 }
 
 fn seat(edit db: State, person: Str) {
@@ -58,11 +63,15 @@ test "only a technician can set someone else's name" {
 
 test "only a technician plans a session, and only in their own name" {
   toms = Session { plan: sample_plan(), crew: ["tom"] }
-  expect is_allowed("tom", :open, db => db.sessions.put("new", toms))
-  expect not is_allowed("tess", :open, db => db.sessions.put("new", toms))
-  expect not is_allowed("bo", :open, db => db.sessions.put("new", Session { ..toms, crew: ["bo"] }))
+  expect is_allowed("tom", :open, db => add_session(edit db, "new", toms))
+  expect not is_allowed("tess", :open, db => add_session(edit db, "new", toms))
+  expect not is_allowed("bo", :open, db => add_session(edit db, "new", Session {
+    ..toms,
+    crew: ["bo"],
+  }))
+
   expect not is_allowed("tom", :open, db => {
-    db.sessions.put("new", Session { ..toms, crew: ["tom", "tim"] })
+    add_session(edit db, "new", Session { ..toms, crew: ["tom", "tim"] })
   })
 }
 
@@ -96,6 +105,31 @@ test "a technician can join a crew, but can't add someone else or change more as
 test "nobody leaves a session's crew" {
   expect not is_allowed(each("tess", "tom"), :open, db => {
     change_session(edit db, it => it.crew = ["tom"])
+  })
+}
+
+test "a new session takes the next number, and not a deleted one's" {
+  var before = sample_state(:open)
+  before.numbers.insert("deleted", 2)
+  (id, number) = (each("new", "deleted"), each(none, some(0), some(3), some(4)))
+  broken = broken_rule(before, "tess", :technician, db => {
+    db.sessions.put(id, Session { plan: sample_plan(), crew: ["tess"] })
+    if number is some(given) { db.numbers.put(id, given) }
+  })
+
+  expect (broken is none) == (id == "new" and number == 3)
+}
+
+test "no number is spent without a session" {
+  expect not is_allowed("tess", :open, db => db.numbers.put("nothing", 2))
+}
+
+test "a session's number never changes, and outlasts it" {
+  expect not is_allowed("tess", :preparing, db => db.numbers.put("s", 2))
+  expect not is_allowed("tess", :preparing, db => {
+    db.sessions.remove("s")
+    db.numbers.remove("s")
+    for person in ["ann", "cy"] { unseat(edit db, person) }
   })
 }
 
@@ -146,7 +180,7 @@ test "a technician who was demoted, or doesn't run a session, can't touch its se
 
 // Makes a session and its panel in one change, as running one again does. Bo is on the panel.
 fn make_with_panel(edit db: State, crew: Str, tray: Int = 1, stage: Stage = :preparing) {
-  db.sessions.put("s", Session { plan: sample_plan(), stage, crew: [crew], last_tray: 1 })
+  add_session(edit db, "s", Session { plan: sample_plan(), stage, crew: [crew], last_tray: 1 })
   give_tray(edit db, "bo", tray)
   pour(edit db, "bo", :a)
 }
@@ -266,7 +300,7 @@ test "a session is prepared, then open, then closed, and then never changes" {
 
   expect is_permitted == (was is not :closed and Int(now) - Int(was) is 0 | 1)
   expect is_allowed("tess", :open, db => {
-    db.sessions.put("new", Session { plan: sample_plan(), stage: now, crew: ["tess"] })
+    add_session(edit db, "new", Session { plan: sample_plan(), stage: now, crew: ["tess"] })
   }) == (now is :preparing)
 }
 
@@ -316,7 +350,7 @@ test "cups belong to their session, and a pick to its maker" {
 // "a" is closed, and Tess runs "s" with the same plan.
 fn with_closed_session(stage: Stage) -> State {
   var sample = sample_state(stage)
-  sample.sessions.insert("a", Session { plan: sample_plan(), stage: :closed, crew: ["tess"] })
+  add_session(edit sample, "a", Session { plan: sample_plan(), stage: :closed, crew: ["tess"] })
   sample
 }
 

@@ -1,0 +1,2 @@
+
+3753919023 28852 51 2 4846

@@ -1,0 +1,117 @@
+import tasks
+import server/scenarios
+import server/scenarios { TestClient, kill, start, wait }
+import ./account { signed_in }
+import ./findings
+import ./helpers { Room, opened, planned, sample_plan, setup_of }
+import ./main { play, play_on }
+import ./overview
+import ./people { invited }
+import ./reruns
+import ./sessions
+import ./studies
+
+with scenarios
+
+test "numbers count up across technicians, and a deleted session's isn't used again" {
+  play(() => {
+    (room, (tim, _)) = (opened(["ann"]), invited("tim", :technician))
+    (tess, running_again) = (copy room.tess, Server.reruns.start(room.id, sample_plan().day))
+    expect room.seen().value.number == 1
+    room.close()
+    second = Room { ..room, id: tess.send(running_again).id }
+    expect second.seen().value.number == 2
+    tess.send(Server.sessions.delete(second.seen()))
+    kill()
+    start([])
+    expect setup_of(tim, planned(tim)).number == 3
+
+    one_press = tess.with_header("idempotency-key", "one-press")
+    for _ in 0..2 {
+      expect setup_of(tess, one_press.send(running_again).id).number == 4
+    }
+
+    expect setup_of(tess, planned(tess)).number == 5
+  })
+}
+
+test "sessions that are planned and run again at the same moment each get the next number" {
+  play(() => {
+    room = opened(["ann"])
+    room.close()
+    crew = [copy room.tess, signed_in("admin"), copy room.tess]
+    simulate(only: [], () => {
+      numbers = tasks.map_index(3, i => {
+        if i < 2 { return setup_of(crew[i], planned(crew[i])).number }
+        setup_of(crew[i], crew[i].send(Server.reruns.start(room.id, sample_plan().day)).id).number
+      })
+
+      expect numbers.sorted() == [2, 3, 4]
+    })
+  })
+}
+
+// ## Sessions that were saved before there were numbers
+
+// The last release that had no numbers wrote these in a scene. Tess planned Tuesday and reshuffled
+// it. Then she held Wednesday and Monday, in that order, and made a study of those two.
+const earlier_data = embed "data_before_numbers/"
+
+fn play_on_earlier_data(scene: fn()) {
+  paths = earlier_data.map(file => "data/{file.0}")
+  play_on(List.filled_by(paths.size, i => (paths[i][..], earlier_data[i].1)), () => {
+    wait(25h)  // Every scene uses the same idempotency keys, so that one's have to expire.
+    scene()
+  })
+}
+
+fn numbered(technician: TestClient) -> List<Text> {
+  technician.send(Server.sessions.list()).map(it => "{it.number} {it.title}").sorted()
+}
+
+fn id_of(technician: TestClient, title: Str) -> Text {
+  technician.send(Server.sessions.list()).first_where(it => it.title == title)?.id else never
+}
+
+test "earlier sessions are numbered in the order that they were made, for good" {
+  play_on_earlier_data(() => {
+    tess = signed_in("tess")
+    expect numbered(tess) == ["1 Tuesday", "2 Wednesday", "3 Monday"]
+    first = Room { id: id_of(tess, "Tuesday"), tess, panel: [], ids: [] }
+    first.change_plan(plan => {
+      (plan.title, plan.day) = ("Friday", plan.day.plus_days(3) else never)
+    })
+
+    _ = planned(tess)
+    kill()
+    start([])
+    expect numbered(tess) == ["1 Friday", "2 Wednesday", "3 Monday", "4 Bore blend"]
+  })
+}
+
+// What's expected here is what that release answered.
+test "numbering them leaves their cups, versions, picks and results, and their study's" {
+  play_on_earlier_data(() => {
+    tess = signed_in("tess")
+    tuesday = Room { id: id_of(tess, "Tuesday"), tess, panel: [], ids: [] }
+    expect tuesday.seen().value.sheet_version == 2
+    expect tuesday.trays().map(it => (it.number, it.name, it.odd_cups))
+      == [(1, "ann", [:a, :a, :b, :a]), (2, "bo", [:c, :c, :a, :a])]
+
+    cards = ["Wednesday", "Monday"].flat_map(title => {
+      :results(results) = tess.send(Server.overview.of(id_of(tess, title))).body else never
+      results.scorecards.map(it => (it.name, it.odd_cups, it.picks, it.outcome))
+    })
+
+    expect cards == [
+      ("ann", [:a, :b, :b, :c], [:b, :b, :b, :c], :threshold(12.5)),
+      ("bo", [:a, :c, :a, :a], [:a, :c, :a, :b], :not_found),
+      ("ann", [:b, :a, :a, :b], [:b, :a, :a, :b], :threshold(5)),
+      ("bo", [:a, :a, :b, :c], [:a, :a], :unfinished),
+    ]
+
+    study = tess.send(Server.findings.of(tess.send(Server.studies.list())[0].id))
+    expect study.people.map(it => (it.name, it.outcome))
+      == [("ann", :threshold(12.5)), ("bo", :not_found)]
+  })
+}

@@ -184,7 +184,7 @@ test "a session isn't opened for trays that were mixed before a water was rename
     tom.send(Server.sessions.join_crew(room.id))
     tab = room.tess.open_tab("/sessions/{room.id}")
     tab.click("Open session")
-    expect tab.has_text(css("dialog"), "poured from version 1 of the sheet")
+    expect tab.has_text(css("dialog"), "poured from the sheet for session 1, version 1.")
 
     renamed = Plan { ..sample_plan(), new_source: Water { name: "Desal plant", solids: 1000 } }
     _ = tom.send(Server.sessions.change_plan(room.id, Edit.of(sample_plan(), renamed)))
@@ -194,7 +194,7 @@ test "a session isn't opened for trays that were mixed before a water was rename
     tab.click("Open")
     expect room.seen().value.stage is :preparing and tab.is_visible("Dismiss")
     tab.click("Open session")
-    expect tab.has_text(css("dialog"), "poured from version 2 of the sheet")
+    expect tab.has_text(css("dialog"), "poured from the sheet for session 1, version 2.")
   })
 }
 

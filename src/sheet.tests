@@ -54,7 +54,7 @@ test "opening a session names the version that the trays have to be poured from"
     room.tess.send(Server.sheet.reshuffle(room.seen()))
     tab = room.tess.open_tab("/sessions/{room.id}")
     tab.click("Open session")
-    expect tab.has_text(css("dialog"), "poured from version 2 of the sheet")
+    expect tab.has_text(css("dialog"), "poured from the sheet for session 1, version 2.")
   })
 }
 
@@ -111,7 +111,8 @@ test "reshuffling or changing the ladder makes a new version of the sheet" with 
     (poured, tab) = (room.trays(), room.tess.open_tab("/sessions/{room.id}/sheet"))
     tab.click("Reshuffle cups")
     tab.click("Reshuffle")
-    expect tab.is_visible("Bore blend · Version 2") and room.trays() != poured
+    expect tab.is_visible("Bore blend · 1 March 2027 · Session 1 · Version 2")
+      and room.trays() != poured
 
     longer = Plan { ..sample_plan(), ladder: [1, 2, 3, 4, 5, 6, 7, 8, 9, 10] }
     _ = room.tess.send(Server.sessions.change_plan(room.id, Edit.of(sample_plan(), longer)))
@@ -126,7 +127,8 @@ test "a save that renames a water makes one new version, with the same cups" wit
     tab.type("New source", "Desal plant")
     tab.click("Save")
     tab.click("Pouring sheet")
-    expect tab.is_visible("Bore blend · Version 2") and room.trays() == poured
+    expect tab.is_visible("Bore blend · 1 March 2027 · Session 1 · Version 2")
+      and room.trays() == poured
     expect tab.texts(css(".recipes th")).has("Desal plant (mL)")
 
     room.change_plan(plan => {
@@ -192,14 +194,15 @@ test "a session that's run again that day has another sheet, and asks for that o
   play(() => {
     room = prepared(["ann", "bo", "cy", "di"])
     tab = room.tess.open_tab("/sessions/{room.id}/sheet")
-    (old_heading, old_question) = (heading(tab), question_before_opening(tab, room.id))
+    expect heading(tab) == "Bore blend · 1 March 2027 · Session 1 · Version 1"
+    expect question_before_opening(tab, room.id).contains("the sheet for session 1, version 1.")
     room.tess.send(Server.sessions.open(room.seen()))
     room.close()
 
     id = room.tess.send(Server.reruns.start(room.id, sample_plan().day)).id
     tab.visit("/sessions/{id}/sheet")
-    expect heading(tab) != old_heading
-    expect question_before_opening(tab, id) != old_question
+    expect heading(tab) == "Bore blend · 1 March 2027 · Session 2 · Version 1"
+    expect question_before_opening(tab, id).contains("the sheet for session 2, version 1.")
   })
 }
 

@@ -29,7 +29,7 @@ view Opening(setup: Setup) {
 
     is_sure = await dialog.confirm(
       "Open the session?",
-      detail: "Check that the trays were poured from version {setup.sheet_version} of the sheet. The waters' names, the ladder and the cups can't change after this.",
+      detail: "Check that the trays were poured from the sheet for session {setup.number}, version {setup.sheet_version}. The waters' names, the ladder and the cups can't change after this.",
       accept: "Open",
     )
     if is_sure { await Server.sessions.open(@decision.seen) }

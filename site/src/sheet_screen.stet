@@ -3,6 +3,7 @@
 import calls
 import fields
 import icons { Icon }
+import locale
 import extra/data_table { column }
 import widgets/dialog
 import ../../share/blend
@@ -15,6 +16,7 @@ import ./parts { round_columns, round_in, whole_panel }
 view SheetScreen(id: Text) at "/sessions/{id}/sheet" in Shell {
   live sheet = await Server.sheet.of(id)
   live setup = @sheet.setup
+  live identity = "Session {@setup.number} · Version {@setup.sheet_version}"
   live decision = calls.deciding_on(@setup)
 
   action reshuffle() {
@@ -33,7 +35,7 @@ view SheetScreen(id: Text) at "/sessions/{id}/sheet" in Shell {
   <header>
     <hgroup>
       <h1>"Pouring sheet"</h1>
-      <p>"{@setup.plan.title} · Version {@setup.sheet_version}"</p>
+      <p>"{@setup.plan.title} · {locale.date(@setup.plan.day, :long)} · {@identity}"</p>
     </hgroup>
     if @setup.stage is :preparing and not @sheet.trays.is_empty() {
       <button class="screen-only" on.click={reshuffle()}>

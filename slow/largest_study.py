@@ -7,72 +7,22 @@ It checks each threshold against a plain model, and that each of a study's calls
 runs one of the sessions again. Given an earlier build, it has that one save the sessions, which
 shows that saved data still loads.
 """
-import contextlib
-import http.client
-import json
 import os
 import random
 import re
-import socket
-import subprocess
 import sys
 import tempfile
 import time
-import uuid
 from concurrent.futures import ThreadPoolExecutor
 
-SESSIONS, PEOPLE, PASSWORD, MOST_SECONDS = 20, 300, "a-long-password", 0.5
+sys.path.append(os.path.join(os.path.dirname(__file__), "../test"))
+from built_server import PASSWORD, Client, serving, wait_for
+
+SESSIONS, PEOPLE, MOST_SECONDS = 20, 300, 0.5
 LADDER = [1, 2, 4, 8, 12.5, 20, 30, 50, 75, 100]
 
-with socket.socket() as probe:
-    probe.bind(("127.0.0.1", 0))
-    PORT = probe.getsockname()[1]
 
-
-def wait_for(find):
-    for _ in range(600):
-        with contextlib.suppress(OSError):
-            if found := find():
-                return found
-        time.sleep(0.1)
-    sys.exit("gave up waiting for the server")
-
-
-@contextlib.contextmanager
-def serving(program, folder):
-    settings = dict(
-        PORT=str(PORT), DATA=f"{folder}/data", SMTP="log",
-        ADMIN_EMAIL="admin@example.com", ADMIN_PASSWORD=PASSWORD,
-    )
-    with open(f"{folder}/log", "a") as log:
-        server = subprocess.Popen([program], env=os.environ | settings, stdout=log, stderr=log)
-    try:
-        wait_for(lambda: socket.create_connection(("127.0.0.1", PORT)).close() is None)
-        yield
-    finally:
-        server.terminate()
-        server.wait()
-
-
-class Client:
-    """Each has a loopback address of its own, as people have their own phones."""
-
-    def __init__(self, number):
-        self.address, self.cookie = f"127.0.{1 + number // 200}.{1 + number % 200}", ""
-
-    def call(self, name, key=None, /, **arguments):
-        link = http.client.HTTPConnection("127.0.0.1", PORT, 60, (self.address, 0))
-        link.request("POST", f"/_calls/{name}", json.dumps(arguments), {
-            "Content-Type": "application/json", "Cookie": self.cookie,
-            "Idempotency-Key": key or str(uuid.uuid4()),
-        })
-        reply = link.getresponse()
-        body = reply.read()
-        link.close()
-        assert reply.status == 200, (name, reply.status, body)
-        self.cookie = (reply.getheader("Set-Cookie") or self.cookie).split(";")[0]
-        return json.loads(body)
-
+class Timer(Client):
     def timed(self, name, /, **arguments):
         began = time.monotonic()
         result = self.call(name, **arguments)
@@ -162,7 +112,7 @@ def check_reruns(admin, id, people):
 
 
 with tempfile.TemporaryDirectory() as folder:
-    admin = Client(PEOPLE)
+    admin = Timer(PEOPLE)
     with serving(sys.argv[-1], folder):
         admin.call("account/sign_in", email="admin@example.com", password=PASSWORD)
         clients = {f"p{i}@example.com": invite(admin, i, folder) for i in range(PEOPLE)}

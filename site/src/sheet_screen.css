@@ -1,3 +1,12 @@
+.running-head { display: none }
+.running-head p { margin-block: .5rem; font-weight: 600 }
+
+/* A browser repeats a table's header on every page, so on paper the whole sheet is a table. */
+@media print {
+  :global(main):has(> .running-head) { display: table; table-layout: fixed; width: 100%; padding-block: 0 }
+  .running-head { display: table-header-group; break-inside: avoid }
+}
+
 /* Two of the headings have a water's name. */
 .recipes :global(th *) { overflow-wrap: anywhere; white-space: normal }
 

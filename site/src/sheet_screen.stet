@@ -31,6 +31,7 @@ view SheetScreen(id: Text) at "/sessions/{id}/sheet" in Shell {
   }
 
   <title>"Pouring sheet"</title>
+  <div class="running-head"><p>{@identity}</p></div>
   <nav><a href="/sessions/{id}">"← Back to the session"</a></nav>
   <header>
     <hgroup>

@@ -1,12 +1,13 @@
 import calls { Seen }
 import tasks
 import test_tabs { css, role }
-import server/scenarios { becomes_true, wait }
+import server/scenarios { becomes_true, kill, start, wait }
 import ./account { signed_in }
-import ./helpers { bench_of, planned, prepared, setup_of }
+import ./helpers { Room, bench_of, opened, planned, prepared, sample_plan, setup_of }
 import ./main { play }
 import ./people { invited }
 import ./overview
+import ./reruns
 import ./sessions
 
 with scenarios
@@ -150,5 +151,57 @@ test "a late request to take someone off doesn't take away the tray that they've
     wait(5s)
     expect setup_of(room.tess, room.id).trays == [2]
     expect tab.has_text(css("body"), "ann now has tray 2, so wasn't taken off.")
+  })
+}
+
+// ## Putting someone back
+
+fn version_and_trays(room: Room) -> (Int, List<Int>) {
+  setup = room.seen().value
+  (setup.sheet_version, setup.trays)
+}
+
+test "putting someone back makes a new version, but taking them off or adding a newcomer doesn't" {
+  play(() => {
+    room = prepared(["ann", "bo", "cy", "di"])
+    room.tess.send(Server.panel.remove(room.id, room.ids[0], 1))
+    room.tess.send(Server.panel.add(room.id, [invited("ed").1]))
+    expect version_and_trays(room) == (1, [2, 3, 4, 5])
+    (seen, poured) = (room.seen(), room.trays())
+
+    kill()
+    start([])
+    room.tess.send(Server.panel.add(room.id, room.ids[..1]))
+    expect version_and_trays(room) == (2, [2, 3, 4, 5, 6])
+    expect room.trays()[..4] == poured and room.trays()[4].name == "ann"
+    expect room.tess.send(Server.sessions.open(seen)) fails e and e.code == "changed_elsewhere"
+  })
+}
+
+test "putting two people back in an open session makes one version, and picks stand" {
+  play(() => {
+    room = opened(["ann", "bo", "cy", "di"])
+    room.taste(3, "++++")
+    for i in 0..2 {
+      room.tess.send(Server.panel.remove(room.id, room.ids[i], i + 1))
+    }
+
+    room.tess.send(Server.panel.add(room.id, room.ids[..2]))
+    expect version_and_trays(room) == (2, [3, 4, 5, 6])
+
+    // Cy never left, and Ann is already back.
+    poured = room.trays()
+    for i in [2, 0] {
+      room.tess.send(Server.panel.add(room.id, [copy room.ids[i]]))
+    }
+
+    expect room.trays() == poured and room.seen().value.sheet_version == 2
+
+    room.close()
+    :results(results) = room.tess.send(Server.overview.of(room.id)).body else never
+    expect results.scorecards.map(it => it.outcome)
+      == [:unfinished, :threshold(5), :unfinished, :unfinished]
+    again = room.tess.send(Server.reruns.start(room.id, sample_plan().day)).id
+    expect version_and_trays(Room { ..room, id: again }) == (1, [1, 2, 3, 4])
   })
 }

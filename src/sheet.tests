@@ -221,10 +221,9 @@ type Step =
 type Steps = List<Step> where it.size <= 12
 
 // Every session has the same plan, so only what's meant to tell sheets apart can do so.
-fn take_step(edit room: Room, edit ever_seated: Set<(Text, Text)>, step: Step) {
+fn take_step(edit room: Room, step: Step) {
   (tess, is_preparing) = (copy room.tess, room.seen().value.stage is :preparing)
   tasters = bench_of(tess, room.id).tasters
-  for taster in tasters { ever_seated.add((copy room.id, copy taster.id)) }
   match step {
     :plan_another | :delete_and_plan => {
       if step is :delete_and_plan { tess.send(Server.sessions.delete(room.seen())) }
@@ -238,9 +237,7 @@ fn take_step(edit room: Room, edit ever_seated: Set<(Text, Text)>, step: Step) {
     }
     :reshuffle => if is_preparing { tess.send(Server.sheet.reshuffle(room.seen())) }
     :open => if not tasters.is_empty() { tess.send(Server.sessions.open(room.seen())) }
-    :add(person) => if not ever_seated.has((copy room.id, copy room.ids[Int(person)])) {
-      tess.send(Server.panel.add(room.id, [copy room.ids[Int(person)]]))
-    }
+    :add(person) => tess.send(Server.panel.add(room.id, [copy room.ids[Int(person)]]))
     :take_off(person) => if tasters.first_where(it => it.id == room.ids[Int(person)]) is some(it) {
       tess.send(Server.panel.remove(room.id, it.id, it.tray))
     }
@@ -255,7 +252,7 @@ test "sheets that are headed alike never give a person or a tray different cups"
     with test_tabs {
   set_time_limit(3m)
   play(() => {
-    var room = prepared(["ann", "bo"]), ever_seated = Set<(Text, Text)>()
+    var room = prepared(["ann", "bo"])
     room.ids.push(invited("cy").1)
     tab = room.tess.open_tab("/")
 
@@ -272,7 +269,7 @@ test "sheets that are headed alike never give a person or a tray different cups"
         }
       }
 
-      if steps.get(done) is some(step) { take_step(edit room, edit ever_seated, step) }
+      if steps.get(done) is some(step) { take_step(edit room, step) }
     }
   })
 }

@@ -32,6 +32,7 @@ What's saved:
 - Everyone on a panel has cups, and a tray whose number doesn't change and is never anyone else's.
 - Changing a tray's cups, the ladder or a water's name makes a later version of the pouring sheet. So
   two sheets of a session with the same version name the same waters.
+- Two sheets with the same session number and version never give a person, or a tray, different cups.
 - Once a session is open, its ladder, its waters' names and each tray's correct cups don't change.
 - You pick one cup in each round, from the weakest blend to the strongest, and skip none.
 - A pick is never changed or removed, and nor is the person who made it taken off the panel.
@@ -76,7 +77,11 @@ What's worked out:
   their tray's number isn't used again. If they're put back they get a new tray, and a pick that
   was made from the old one is refused. So is a late request to take them off the old one.
 - Opening a session that a colleague has just opened is only refused if something else has changed.
-- Adding or removing a panelist doesn't make a new version of the pouring sheet.
+- Taking someone off, or adding them for the first time, makes no new version of the pouring sheet.
+  Putting back someone who was taken off that session does, even once it's open. Several at once make
+  just one, and nobody else's cups change.
+- Whoever puts them back is told which trays to pour anew, in a notice that stays until it's dismissed
+  or the page is reloaded. It lists only the trays of those who were put back.
 - A save that changes the ladder or either water's name makes just one new version, with the
   same cups. Any change to a name counts, even to its spelling.
 - The title, date, proposed blend and both TDS figures can be corrected until the close, and make no

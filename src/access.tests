@@ -53,7 +53,7 @@ test "until it's closed, only a session's crew can tell which cups are correct" 
   two_worlds.run(play, except: ["POST /_calls/sessions/join_crew"], worlds => {
     room = prepared(["ann"])
     ((tom, tom_id), (tim, _)) = (invited("tom", :technician), invited("tim", :technician))
-    room.tess.send(Server.panel.add(room.id, [tom_id]))
+    _ = room.tess.send(Server.panel.add(room.id, [tom_id]))
 
     // Both worlds reshuffle once, so their sheets have the same version but not the same cups.
     seen = room.seen()
@@ -108,7 +108,7 @@ test "until it's closed, nobody can tell whether someone has repeated a pick" wi
     study = earlier.tess.send(Server.studies.start(earlier.id))
 
     room = Room { ..earlier, id: planned(earlier.tess) }
-    room.tess.send(Server.panel.add(room.id, room.ids))
+    _ = room.tess.send(Server.panel.add(room.id, room.ids))
     room.tess.send(Server.sessions.open(room.seen()))
     _ = worlds.secretly_either(
       owner: ann,
@@ -140,7 +140,7 @@ test "until it's closed, a panelist can't tell how strong the blends are" with s
   two_worlds.run(play, worlds => {
     room = prepared(["ann"])
     (tom, tom_id) = invited("tom", :technician)
-    room.tess.send(Server.panel.add(room.id, [tom_id]))
+    _ = room.tess.send(Server.panel.add(room.id, [tom_id]))
     _ = worlds.secretly_either(
       owner: room.tess,
       outsiders: [copy room.panel[0], copy tom],
@@ -167,7 +167,7 @@ test "a study doesn't tell a technician the ladder of an open session that they'
     earlier.close()
     study = tom.send(Server.studies.start(earlier.id))
     room = Room { ..earlier, id: planned(earlier.tess) }
-    room.tess.send(Server.panel.add(room.id, [tom_id]))
+    _ = room.tess.send(Server.panel.add(room.id, [tom_id]))
     _ = worlds.secretly_either(
       owner: room.tess,
       outsiders: [copy tom],
@@ -246,7 +246,7 @@ fn set_up_users(name: Str) -> Customer {
   ((clerk, _), (leaver, leaver_id)) =
     (invited("clerk-{name}", :technician), invited("left-{name}", :technician))
   id = admin.send(Server.sessions.create(Plan { ..sample_plan(), title: "{name}'s session" }))
-  admin.send(Server.panel.add(id, [user_id, leaver_id]))
+  _ = admin.send(Server.panel.add(id, [user_id, leaver_id]))
   admin.send(Server.sessions.open(Seen.of(setup_of(admin, id))))
   user.send(Server.tasting.pick(id, 0, :a, 1))
   Customer {

@@ -49,7 +49,7 @@ pub fn prepared(names: [Str]) -> Room {
     ids: people.map(it => it.1),
   }
 
-  room.tess.send(Server.panel.add(room.id, room.ids))
+  _ = room.tess.send(Server.panel.add(room.id, room.ids))
   room
 }
 
@@ -68,7 +68,7 @@ pub fn Room.change_plan(self, change: fn(edit Plan)) {
 pub fn Room.reseat(self, panelist: Int) {
   tray = bench_of(@tess, @id).tasters.first_where(it => it.id == @ids[panelist])?.tray else never
   @tess.send(Server.panel.remove(@id, @ids[panelist], tray))
-  @tess.send(Server.panel.add(@id, [copy @ids[panelist]]))
+  _ = @tess.send(Server.panel.add(@id, [copy @ids[panelist]]))
 }
 
 pub fn opened(names: [Str]) -> Room {
@@ -126,7 +126,7 @@ pub fn Lab.sitting(edit self, plan: Plan, panel: [(Str, Str)]) -> Text {
     ids: people.map(it => it.1),
   }
 
-  room.tess.send(Server.panel.add(room.id, room.ids))
+  _ = room.tess.send(Server.panel.add(room.id, room.ids))
   room.tess.send(Server.sessions.open(room.seen()))
   for panelist, (_, marks) in panel { room.taste(panelist, marks) }
   room.close()

@@ -10,6 +10,7 @@ pub spec fn is_sound(db: State) -> Bool {
     and has_right_owners(db)
     and has_counted_trays(db)
     and has_no_shared_trays(db)
+    and has_sessions_for_taken_off(db)
 }
 
 pub proof fn a_new_server_is_sound() { claim is_sound(State {}) }
@@ -109,6 +110,22 @@ fn is_only_holder(db: State, key: SeatKey, tray: Int) -> Bool {
   }
 
   db.seats.keys_in(:under(key.0)).all(other => other == key or db.seats.get(other)?.tray != tray)
+}
+
+spec fn has_sessions_for_taken_off(db: State) -> Bool {
+  every key: SeatKey {
+    if db.taken_off.row(key) is not none { db.sessions.row(key.0) is not none }
+  }
+}
+
+pub inline fn taken_off_have_sessions(before: State, after: State) -> Bool {
+  rows_do = after.taken_off.all_changes(before.taken_off, (key, _, row) => {
+    row is none or after.sessions.has(key.0)
+  })
+
+  rows_do and after.sessions.all_changes(before.sessions, (id, _, session) => {
+    session is not none or after.taken_off.count_under(id) == 0
+  })
 }
 
 // A change to a session can't break this, since `rules` lets no closed one change.

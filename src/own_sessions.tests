@@ -25,7 +25,7 @@ test "a panelist's first screen leads to the open session, and then has their th
   play(() => {
     room = opened(["ann", "bo"])
     earlier = Plan { ..sample_plan(), title: "Postponed", day: time.Date.of(2020, 1, 1) else never }
-    room.tess.send(Server.panel.add(room.tess.send(Server.sessions.create(earlier)), [
+    _ = room.tess.send(Server.panel.add(room.tess.send(Server.sessions.create(earlier)), [
       copy room.ids[1],
     ]))
     room.taste(0, "++++")
@@ -54,7 +54,7 @@ test "a panelist's thresholds are listed with the latest first" with test_tabs {
     first = closed()
     earlier = Plan { ..sample_plan(), title: "Earlier", day: time.Date.of(2026, 6, 1) else never }
     second = Room { ..first, id: first.tess.send(Server.sessions.create(earlier)) }
-    second.tess.send(Server.panel.add(second.id, second.ids))
+    _ = second.tess.send(Server.panel.add(second.id, second.ids))
     second.tess.send(Server.sessions.open(second.seen()))
     second.taste(0, "+++-")
     second.close()

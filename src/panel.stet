@@ -39,8 +39,9 @@ pub fn draw_odd_cups() -> OddCups {
   cups
 }
 
-// A transaction can't draw random numbers, so they're drawn here and saved by Seating.
-export mutation add(_: Staff, id: Text, people: List<Text>) -> After<Seating, ()> {
+// A transaction can't draw random numbers, so they're drawn here and saved by Seating. Returns
+// the new trays of those who were put back, which have to be poured anew.
+export mutation add(_: Staff, id: Text, people: List<Text>) -> After<Seating, List<Int>> {
   // Each tray has a draw of its own.
   claim if succeeds {
     result.value.newcomers.map(it => some(it.1)) == draw_odd_cups.calls.map(draw => draw.result)
@@ -82,6 +83,26 @@ spec fn are_seated_in_turn(
   }
 }
 
+spec fn is_put_back(key: SeatKey, before: State, after: State) -> Bool {
+  before.taken_off.row(key) is not none
+    and before.seats.row(key) is none
+    and after.seats.row(key) is not none
+}
+
+spec fn are_trays_put_back(trays: [Int], before: State, after: State, id: Str) -> Bool {
+  has_each = every person: Text {
+    if is_put_back((id, person), before, after) and after.seats.row((id, person)) is some(seat) {
+      trays.has(seat.tray)
+    }
+  }
+
+  has_each and every tray in trays {
+    any person: Text {
+      is_put_back((id, person), before, after) and after.seats.row((id, person))?.tray == tray
+    }
+  }
+}
+
 // Whether nothing has changed but this session, its seats and its cups.
 pub spec fn differ_only_in(id: Str, before: State, after: State) -> Bool {
   identical(after, State {
@@ -99,7 +120,7 @@ pub spec fn differ_only_in(id: Str, before: State, after: State) -> Bool {
 }
 
 pub Seating is backend.Change {
-  fn save(self, _: Staff, edit db: State, edit tx: Tx) {
+  fn save(self, _: Staff, edit db: State, edit tx: Tx) -> List<Int> {
     // A fair choice is never refused.
     claim if (old db).sessions.row(@id) is some(was)
         and was.stage is not :closed
@@ -130,10 +151,18 @@ pub Seating is backend.Change {
       differ_only_in(@id, old db, db)
         and (old db).sessions.row(@id) is some(was)
         and db.sessions.row(@id) is some(now)
-        and now == Session { ..was, last_tray: now.last_tray }
+        and now == Session {
+          ..was,
+          last_tray: now.last_tray,
+          sheet_version: was.sheet_version + if result.is_empty() { 0 } else { 1 },
+        }
     }
 
+    // The reply has the trays of those who were put back, and no others.
+    claim if succeeds { are_trays_put_back(result, old db, db, @id) }
+
     var session = access.session_to_run(db, tx.user_id, @id)
+    var to_pour_anew = List<Int>()
     spec last_before = session.last_tray
     for done, (person, odd_cups) in @newcomers {
       // Trays that were there are left alone, and each new one has a later number.
@@ -143,6 +172,7 @@ pub Seating is backend.Change {
       }
 
       invariant has_own_draws(@newcomers, old db, db, @id)
+      invariant are_trays_put_back(to_pour_anew, old db, db, @id)
       invariant session.last_tray >= last_before
       invariant every key: SeatKey {
         identical(db.seats.row(key), (old db).seats.row(key))
@@ -183,9 +213,12 @@ pub Seating is backend.Change {
       session.last_tray += 1
       db.seats.insert((@id, person), Seat { tray: session.last_tray })
       db.odd_cups.insert((@id, person), Private(@id, odd_cups))
+      if db.taken_off.has((@id, person)) { to_pour_anew.push(session.last_tray) }
     }
 
+    if not to_pour_anew.is_empty() { session.sheet_version += 1 }
     db.sessions.put(@id, session)
+    to_pour_anew
   }
 }
 
@@ -198,8 +231,12 @@ export mutation remove(_: Staff, edit db: State, edit tx: Tx, id: Text, person: 
     }
   }
 
+  // It makes no new version of the sheet.
+  claim identical(db.sessions, (old db).sessions)
+
   _ = access.session_to_run(db, tx.user_id, id)
-  if db.seats.get((id, person)) is some(seat) and seat.tray != tray {
+  seat = db.seats.get((id, person)) else return
+  if seat.tray != tray {
     fail calls.invalid(
       "{account.name_of(db, person)} now has tray {seat.tray}, so wasn't taken off."
     )
@@ -211,4 +248,5 @@ export mutation remove(_: Staff, edit db: State, edit tx: Tx, id: Text, person: 
 
   db.seats.remove((id, person))
   db.odd_cups.remove((id, person))
+  db.taken_off.put((id, person), ())
 }

@@ -1,6 +1,6 @@
 import calls { Seen }
 import tasks
-import test_tabs { css, role }
+import test_tabs { BrowserTab, css, role }
 import server/scenarios { becomes_true, kill, start, wait }
 import ./account { signed_in }
 import ./helpers { Room, bench_of, opened, planned, prepared, sample_plan, setup_of }
@@ -16,12 +16,7 @@ test "a technician puts people on the panel, and takes one off" with test_tabs {
   play(() => {
     ((tess, _), _, _) = (invited("tess", :technician), invited("ann"), invited("bo"))
     tab = tess.open_tab("/sessions/{planned(tess)}")
-    for name in ["bo", "ann"] {
-      tab.type("People to add", name)
-      tab.click(role(:option, "{name} ({name}@example.com)"))
-    }
-
-    tab.click("Add to panel")
+    add_on_page(tab, ["bo", "ann"])
     expect tab.texts(css(".tasters .name")) == ["bo", "ann"]
     expect tab.texts(css(".tasters small")) == ["Tray 1", "Tray 2"]
 
@@ -36,11 +31,11 @@ test "a tray's number isn't used again, and someone who is taken off loses sight
   play(() => {
     ((tess, _), (ann, ann_id)) = (invited("tess", :technician), invited("ann"))
     id = planned(tess)
-    tess.send(Server.panel.add(id, [ann_id]))
+    _ = tess.send(Server.panel.add(id, [ann_id]))
     expect ann.send(Server.overview.of(id)).title == "Bore blend"
     tess.send(Server.panel.remove(id, ann_id, 1))
     expect ann.send(Server.overview.of(id)) fails e and e.kind is :not_found
-    tess.send(Server.panel.add(id, [ann_id]))
+    _ = tess.send(Server.panel.add(id, [ann_id]))
     expect setup_of(tess, id).trays == [2]
   })
 }
@@ -50,7 +45,7 @@ test "the crew, the panel and disabled people aren't offered, and can't be added
     (tess, tess_id) = invited("tess", :technician)
     ((_, ann_id), (_, bo_id)) = (invited("ann"), invited("bo"))
     id = planned(tess)
-    tess.send(Server.panel.add(id, [ann_id, ann_id]))
+    _ = tess.send(Server.panel.add(id, [ann_id, ann_id]))
     tess.send(Server.people.set_disabled(bo_id, true))
     expect tess.send(Server.panel.candidates(id)).map(it => it.name) == ["Admin"]
     expect tess.send(Server.panel.add(id, [tess_id])) fails e
@@ -68,7 +63,7 @@ test "a technician who is on a panel is only a panelist there" {
   play(() => {
     ((tess, _), (tom, tom_id)) = (invited("tess", :technician), invited("tom", :technician))
     id = planned(tess)
-    tess.send(Server.panel.add(id, [tom_id]))
+    _ = tess.send(Server.panel.add(id, [tom_id]))
     expect tom.send(Server.sessions.join_crew(id)) fails e and e.kind is :forbidden
     expect tom.send(Server.panel.remove(id, tom_id, 1)) fails e and e.kind is :forbidden
     expect tom.send(Server.overview.of(id)).body is not :bench(_)
@@ -90,7 +85,7 @@ test "a deleted session is gone for its panel too" {
   play(() => {
     ((tess, _), (ann, ann_id)) = (invited("tess", :technician), invited("ann"))
     id = planned(tess)
-    tess.send(Server.panel.add(id, [ann_id]))
+    _ = tess.send(Server.panel.add(id, [ann_id]))
     tess.send(Server.sessions.delete(Seen.of(setup_of(tess, id))))
     expect ann.send(Server.overview.of(id)) fails e and e.kind is :not_found
   })
@@ -102,7 +97,7 @@ test "someone can be given a tray before they accept, and it keeps their name if
     id = planned(tess)
     tess.send(Server.people.invite("Zoe", "zoe@example.com", :panelist))
     zoe = tess.send(Server.panel.candidates(id)).first_where(it => it.name == "Zoe") else never
-    tess.send(Server.panel.add(id, [copy zoe.id]))
+    _ = tess.send(Server.panel.add(id, [copy zoe.id]))
     tess.send(Server.people.withdraw(zoe.id))
     expect bench_of(tess, id).tasters.map(it => it.name) == ["Zoe"]
   })
@@ -165,13 +160,13 @@ test "putting someone back makes a new version, but taking them off or adding a 
   play(() => {
     room = prepared(["ann", "bo", "cy", "di"])
     room.tess.send(Server.panel.remove(room.id, room.ids[0], 1))
-    room.tess.send(Server.panel.add(room.id, [invited("ed").1]))
+    expect room.tess.send(Server.panel.add(room.id, [invited("ed").1])) == []
     expect version_and_trays(room) == (1, [2, 3, 4, 5])
     (seen, poured) = (room.seen(), room.trays())
 
     kill()
     start([])
-    room.tess.send(Server.panel.add(room.id, room.ids[..1]))
+    expect room.tess.send(Server.panel.add(room.id, room.ids[..1])) == [6]
     expect version_and_trays(room) == (2, [2, 3, 4, 5, 6])
     expect room.trays()[..4] == poured and room.trays()[4].name == "ann"
     expect room.tess.send(Server.sessions.open(seen)) fails e and e.code == "changed_elsewhere"
@@ -186,13 +181,13 @@ test "putting two people back in an open session makes one version, and picks st
       room.tess.send(Server.panel.remove(room.id, room.ids[i], i + 1))
     }
 
-    room.tess.send(Server.panel.add(room.id, room.ids[..2]))
+    expect room.tess.send(Server.panel.add(room.id, room.ids[..2])) == [5, 6]
     expect version_and_trays(room) == (2, [3, 4, 5, 6])
 
     // Cy never left, and Ann is already back.
     poured = room.trays()
     for i in [2, 0] {
-      room.tess.send(Server.panel.add(room.id, [copy room.ids[i]]))
+      expect room.tess.send(Server.panel.add(room.id, [copy room.ids[i]])) == []
     }
 
     expect room.trays() == poured and room.seen().value.sheet_version == 2
@@ -203,5 +198,61 @@ test "putting two people back in an open session makes one version, and picks st
       == [:unfinished, :threshold(5), :unfinished, :unfinished]
     again = room.tess.send(Server.reruns.start(room.id, sample_plan().day)).id
     expect version_and_trays(Room { ..room, id: again }) == (1, [1, 2, 3, 4])
+  })
+}
+
+test "someone who was taken off another session, or never seated, is a newcomer" {
+  play(() => {
+    (earlier, (_, bo_id)) = (prepared(["ann"]), invited("bo"))
+    earlier.tess.send(Server.panel.remove(earlier.id, earlier.ids[0], 1))
+    room = Room { ..earlier, id: planned(earlier.tess) }
+    room.tess.send(Server.panel.remove(room.id, bo_id, 1))
+    expect room.tess.send(Server.panel.add(room.id, room.ids + [bo_id])) == []
+    expect version_and_trays(room) == (1, [1, 2])
+  })
+}
+
+test "two technicians who put someone back at once make one version, and one is told to pour" {
+  play(() => {
+    room = opened(["ann"])
+    crew = [copy room.tess, signed_in("admin")]
+    crew[1].send(Server.sessions.join_crew(room.id))
+    room.tess.send(Server.panel.remove(room.id, room.ids[0], 1))
+    simulate(only: [], () => {
+      told = tasks.map_index(2, i => crew[i].send(Server.panel.add(room.id, room.ids)))
+      expect told.sorted() == [[], [2]] and version_and_trays(room) == (2, [2])
+    })
+  })
+}
+
+fn add_on_page(tab: BrowserTab, names: [Str]) {
+  for name in names {
+    tab.type("People to add", name)
+    tab.click(role(:option, "{name} ({name}@example.com)"))
+  }
+
+  tab.click("Add to panel")
+}
+
+test "the technician is told which trays to pour anew, even if the reply is lost" with test_tabs {
+  play(() => {
+    (room, _, _) = (opened(["ann", "bo", "cy"]), invited("ed"), invited("flo"))
+    for i in 0..3 {
+      room.tess.send(Server.panel.remove(room.id, room.ids[i], i + 1))
+    }
+
+    (tab, notice) = (room.tess.open_tab("/sessions/{room.id}"), css("[data-kind=warning]"))
+    add_on_page(tab, ["ed"])
+    expect tab.count(notice) == 0
+
+    tab.set_network(each(:ok, :lost_reply(1)), only: "panel/add")
+    add_on_page(tab, ["ann"])
+    wait(5m)
+    expect tab.has_text(notice, "Session 1's pouring sheet has a new version. Pour tray 5 anew")
+    tab.click("Dismiss")
+
+    add_on_page(tab, ["bo", "flo", "cy"])
+    expect tab.has_text(notice, "Pour trays 6 and 8 anew from it.")
+    expect version_and_trays(room) == (3, [4, 5, 6, 7, 8])
   })
 }

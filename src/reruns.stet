@@ -56,8 +56,12 @@ Copying is backend.Change {
         and db.sessions.row(result.id) is some(now)
         and now.plan == Plan { ..was.plan, day: @today }
         and now.stage is :preparing
-        and now.sheet_version == 1
         and now.crew == [tx.user_id]
+    }
+
+    // Nobody counts as put back, so its sheet is the first version.
+    claim if succeeds and invariants.is_sound(old db) {
+      db.sessions.row(result.id)?.sheet_version == 1
     }
 
     // Its panel is the old one, less the caller and anyone without an account.
@@ -92,8 +96,10 @@ Copying is backend.Change {
     id = sessions.save_new(edit db, edit tx, plan)
     newcomers = List.filled_by(kept.size, i => (copy kept[i].id, copy @draws[i]))
     prove if invariants.is_sound(old db) { panel.are_all_new(newcomers, db, id) }
+    prove every it in newcomers { stays(tx, it.0) }
     seating = Seating { id, newcomers }
-    seating.save(staff, edit db, edit tx)
+    put_back = seating.save(staff, edit db, edit tx)
+    prove if invariants.is_sound(old db) { put_back.first() is none }
     prove if invariants.is_sound(old db) {
       every i in 0..kept.size {
         seating.newcomers[i].0 == kept[i].id

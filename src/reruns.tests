@@ -31,7 +31,7 @@ fn monday() -> Room {
     ids: [cy.1, ann.1, ed.1, bo.1],
   }
 
-  tess.send(Server.panel.add(room.id, [cy.1, ann.1, di.1, ed.1, bo.1]))
+  _ = tess.send(Server.panel.add(room.id, [cy.1, ann.1, di.1, ed.1, bo.1]))
   tess.send(Server.panel.remove(room.id, di.1, 3))
   for _ in 0..2 { tess.send(Server.sheet.reshuffle(room.seen())) }
   expect room.seen().value.sheet_version == 3
@@ -62,7 +62,7 @@ test "the new session has the old plan and panel, takes a newcomer, and outlasts
     expect lost_accounts == [] and not is_runner_left_off
     expect trays_of(tess, id) == whole_panel
 
-    tess.send(Server.panel.add(id, [invited("flo").1]))
+    _ = tess.send(Server.panel.add(id, [invited("flo").1]))
     kill()
     scenarios.start([])
     plan = plan_for("Monday", 8)
@@ -123,7 +123,7 @@ test "with everyone disabled, the new session can't open until someone is added"
     room = Room { ..earlier, id: rerun.id }
     expect tess.send(Server.sessions.open(room.seen())) fails e
       and e.message == "Put someone on the panel first."
-    tess.send(Server.panel.add(room.id, [invited("flo").1]))
+    _ = tess.send(Server.panel.add(room.id, [invited("flo").1]))
     tess.send(Server.sessions.open(room.seen()))
     expect trays_of(tess, room.id) == ["flo 1"]
   })
@@ -135,7 +135,7 @@ test "someone who hasn't accepted keeps their place, unless their invitation is 
     tess = copy room.tess
     tess.send(Server.people.invite("Zoe", "zoe@example.com", :panelist))
     zoe = tess.send(Server.panel.candidates(room.id)).first_where(it => it.name == "Zoe") else never
-    tess.send(Server.panel.add(room.id, [copy zoe.id]))
+    _ = tess.send(Server.panel.add(room.id, [copy zoe.id]))
     room.close()
     expect trays_of(tess, run_again(tess, room.id).id) == ["ann 1", "Zoe 2"]
 
@@ -202,7 +202,7 @@ test "a panelist is refused, and so is a session that's being prepared, open or 
     expect run_again(room.panel[1], room.id) fails e and e.kind is :forbidden
 
     (tess, later) = (copy room.tess, Room { ..room, id: planned(room.tess) })
-    tess.send(Server.panel.add(later.id, later.ids))
+    _ = tess.send(Server.panel.add(later.id, later.ids))
     for is_open in [false, true] {
       if is_open { tess.send(Server.sessions.open(later.seen())) }
       expect run_again(tess, later.id) fails e
@@ -263,7 +263,7 @@ test "a request that races a latecomer and the close is refused, or gets the fin
           return room.tess.post_call(Server.reruns.start(room.id, eighth_of_march()))
         }
 
-        room.tess.send(Server.panel.add(room.id, [copy bo_id]))
+        _ = room.tess.send(Server.panel.add(room.id, [copy bo_id]))
         room.tess.post_call(Server.sessions.close(room.seen()))
       })
 

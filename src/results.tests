@@ -85,7 +85,7 @@ test "only its crew closes a session, once it's open and they've seen who is on 
       expect outsider.send(closing) fails e and e.kind is :forbidden
     }
 
-    room.tess.send(Server.panel.add(room.id, [invited("bo").1]))
+    _ = room.tess.send(Server.panel.add(room.id, [invited("bo").1]))
     expect room.tess.send(closing) fails e and e.code == "changed_elsewhere"
   })
 }
@@ -99,12 +99,13 @@ test "nothing about a closed session can be changed" {
       Server.sessions.open(seen),
       Server.sessions.delete(seen),
       Server.sheet.reshuffle(seen),
-      Server.panel.add(room.id, [tom_id]),
       Server.panel.remove(room.id, room.ids[0], 1),
     ] {
       expect room.tess.send(call) fails e and e.message == "This session has been closed."
     }
 
+    seating = Server.panel.add(room.id, [tom_id])
+    expect room.tess.send(seating) fails e and e.message == "This session has been closed."
     renaming = Server.sessions.change_plan(room.id, Edit.of(sample_plan(), sample_plan()))
     expect room.tess.send(renaming) fails e and e.message == "This session has been closed."
     expect tom.send(Server.sessions.join_crew(room.id)) fails _
@@ -175,7 +176,7 @@ test "the sheet and the results have a row for everyone, however large the panel
     }
 
     everyone = room.tess.send(Server.panel.candidates(room.id)).map(it => it.id)
-    room.tess.send(Server.panel.add(room.id, everyone))
+    _ = room.tess.send(Server.panel.add(room.id, everyone))
     tab = room.tess.open_tab("/sessions/{room.id}/sheet")
     expect tab.count(css(".trays tbody tr")) == 1 + everyone.size
     room.close()

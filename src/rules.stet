@@ -104,6 +104,21 @@ pub fn sheet_changes_make_a_new_version(before: State, after: State) -> Bool {
   })
 }
 
+// The rule above only sees cups that are replaced within one change.
+pub fn putting_back_makes_a_new_version(before: State, after: State) -> Bool {
+  seats_do = after.seats.all_changes(before.seats, (key, old_seat, new_seat) => {
+    (some(was), some(now)) =
+      (before.sessions.get(key.0), after.sessions.get(key.0)) else return true
+    if new_seat is none { return after.taken_off.has(key) }
+    old_seat is not none or not before.taken_off.has(key) or now.sheet_version > was.sheet_version
+  })
+
+  seats_do and after.taken_off.all_changes(before.taken_off, (key, _, row) => {
+    if row is none { return not after.sessions.has(key.0) }
+    before.seats.has(key) and not after.seats.has(key)
+  })
+}
+
 // A number stands for cups that may already be poured. Whoever was given it later would taste
 // those, and be scored against their own. `invariants.trays_are_counted` keeps `last_tray` right.
 pub fn tray_numbers_are_never_reused(before: State, after: State) -> Bool {

@@ -144,5 +144,6 @@ export mutation delete(_: Staff, edit db: State, edit tx: Tx, seen: Seen<Setup>)
 
   _ = db.seats.remove_range(:under(id))
   _ = db.odd_cups.remove_range(:under(id))
+  _ = db.taken_off.remove_range(:under(id))
   db.sessions.remove(id)
 }

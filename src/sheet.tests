@@ -82,7 +82,7 @@ test "no tray repeats another, whether it's a newcomer's or has been reshuffled"
           room.tess.send(Server.panel.remove(room.id, taster.id, taster.tray))
         }
 
-        room.tess.send(Server.panel.add(room.id, room.ids))
+        _ = room.tess.send(Server.panel.add(room.id, room.ids))
       }
 
       trays.append(room.trays().map(tray => tray.odd_cups))
@@ -98,7 +98,7 @@ test "poured trays stay right when the panel changes, or the server restarts" {
   play(() => {
     room = prepared(["ann", "bo"])
     poured = room.trays()
-    room.tess.send(Server.panel.add(room.id, [copy room.ids[0], invited("cy").1]))
+    _ = room.tess.send(Server.panel.add(room.id, [copy room.ids[0], invited("cy").1]))
     kill()
     start([])
     expect room.trays()[..2] == poured and room.seen().value.sheet_version == 1
@@ -170,7 +170,7 @@ test "only the technicians who run a session see its sheet, or reshuffle it" {
   play(() => {
     room = prepared(["ann"])
     ((tom, tom_id), (tim, _)) = (invited("tom", :technician), invited("tim", :technician))
-    room.tess.send(Server.panel.add(room.id, [tom_id]))
+    _ = room.tess.send(Server.panel.add(room.id, [tom_id]))
     for outsider in [copy room.panel[0], tom, tim] {
       expect outsider.send(Server.sheet.of(room.id)) fails e and e.kind is :forbidden
       expect outsider.send(Server.sheet.reshuffle(room.seen())) fails e and e.kind is :forbidden
@@ -228,7 +228,7 @@ fn take_step(edit room: Room, step: Step) {
     :plan_another | :delete_and_plan => {
       if step is :delete_and_plan { tess.send(Server.sessions.delete(room.seen())) }
       room.id = planned(tess)
-      tess.send(Server.panel.add(room.id, room.ids[..2]))
+      _ = tess.send(Server.panel.add(room.id, room.ids[..2]))
     }
     :run_again => if not tasters.is_empty() {
       tess.send(Server.sessions.open(room.seen()))
@@ -237,7 +237,7 @@ fn take_step(edit room: Room, step: Step) {
     }
     :reshuffle => if is_preparing { tess.send(Server.sheet.reshuffle(room.seen())) }
     :open => if not tasters.is_empty() { tess.send(Server.sessions.open(room.seen())) }
-    :add(person) => tess.send(Server.panel.add(room.id, [copy room.ids[Int(person)]]))
+    :add(person) => _ = tess.send(Server.panel.add(room.id, [copy room.ids[Int(person)]]))
     :take_off(person) => if tasters.first_where(it => it.id == room.ids[Int(person)]) is some(it) {
       tess.send(Server.panel.remove(room.id, it.id, it.tray))
     }

@@ -84,6 +84,9 @@ pub type State {
   pub seats: store.Table<SeatKey, Seat, store.InMemory, SeatIndexes> = store.Table(),
   pub odd_cups: store.Table<SeatKey, Private<OddCups>> = store.Table(),  // owned by the session
 
+  // Everyone who has ever been taken off a panel. A printed sheet may still have their old cups.
+  pub taken_off: store.Table<SeatKey, ()> = store.Table(),
+
   // By session, panelist and round, which counts from 0. Each is owned by its panelist.
   pub picks: store.Table<(Text, Text, Int), Private<Cup>> = store.Table(),
   pub studies: store.Table<Text, Study> = store.Table(),  // by id
@@ -116,7 +119,17 @@ pub State is saved_state.Stored {
   // nothing is saved. `stet prove` shows that no mutation breaks one that has a `proved require`.
   fn rules(before: State, after: State, edit tx: saved_state.Tx) {
     // A new table won't compile until it's listed here.
-    State { names, sessions: _, numbers: _, seats: _, odd_cups: _, picks: _, studies: _ } = after
+    State {
+      names,
+      sessions: _,
+      numbers: _,
+      seats: _,
+      odd_cups: _,
+      taken_off: _,
+      picks: _,
+      studies: _,
+    } = after
+
     actor = rules.Actor { id: tx.user_id, is_technician: tx.role >= Role.technician.rank() }
 
     only_own_name = names.all_changes(before.names, (id, _, _) => id == actor.id)
@@ -177,6 +190,12 @@ pub State is saved_state.Stored {
       rules.sheet_changes_make_a_new_version(before, after),
     )
     proved require kept_versions
+
+    kept_returns = tx.keeps_rule(
+      "whoever is taken off is remembered, and putting them back makes a later version of the sheet",
+      rules.putting_back_makes_a_new_version(before, after),
+    )
+    proved require kept_returns
 
     kept_numbers = tx.keeps_rule(
       "a tray keeps its number, and a newcomer's has never been used",
@@ -249,8 +268,12 @@ pub State is saved_state.Stored {
     is_unshared = invariants.trays_are_not_shared(before, after)
     checks.guard_rule("no two people share a tray", is_unshared)
 
+    have_sessions = invariants.taken_off_have_sessions(before, after)
+    kept_tidy = checks.keeps_rule("a deleted session forgets who was taken off it", have_sessions)
+    proved require kept_tidy
+
     // So the rows are always sound. The prover doesn't get these answers from `have_passed` alone.
-    all_hold = has_cups and has_owners and is_counted and is_unshared
+    all_hold = has_cups and has_owners and is_counted and is_unshared and have_sessions
     proved require if invariants.is_sound(before) and checks.have_passed() and all_hold {
       invariants.is_sound(after)
     }

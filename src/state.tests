@@ -28,6 +28,7 @@ fn seat(edit db: State, person: Str) {
 fn give_tray(edit db: State, person: Str, tray: Int) { db.seats.put(("s", person), Seat { tray }) }
 
 fn unseat(edit db: State, person: Str) {
+  db.taken_off.put(("s", person), ())
   db.seats.remove(("s", person))
   db.odd_cups.remove(("s", person))
 }
@@ -130,6 +131,7 @@ test "a session's number never changes, and outlasts it" {
     db.sessions.remove("s")
     db.numbers.remove("s")
     for person in ["ann", "cy"] { unseat(edit db, person) }
+    db.taken_off.clear()
   })
 }
 
@@ -236,6 +238,24 @@ test "new cups or a new ladder make a later version of the sheet, and it never g
   ) == (step >= 0)
 }
 
+test "putting someone back makes a later version of the sheet, and a newcomer needn't" {
+  (stage, person, step) = (each(Stage.preparing, :open), each("di", "bo"), each(0, 1))
+  expect is_allowed("tess", stage, db => {
+    seat(edit db, person)
+    change_session(edit db, it => it.sheet_version += step)
+  }) == (person == "bo" or step > 0)
+}
+
+test "whoever is taken off is remembered for as long as their session, and nobody else is" {
+  expect not is_allowed("tess", :open, db => {
+    unseat(edit db, "ann")
+    db.taken_off.remove(("s", "ann"))
+  })
+
+  expect not is_allowed("tess", :open, db => db.taken_off.remove(("s", "di")))
+  expect not is_allowed("tess", :open, db => db.taken_off.put(("s", each("ann", "bo")), ()))
+}
+
 test "a tray keeps its number, and a newcomer's has never been used" {
   (stage, tray) = (each(Stage.preparing, :open), each(0..=4))
   expect is_allowed("tess", stage, db => {
@@ -284,11 +304,15 @@ test "nobody who runs a session is on its panel" {
 }
 
 test "a deleted session leaves no panel behind" {
-  expect not is_allowed("tess", :preparing, db => db.sessions.remove("s"))
+  (unseats, forgets) = (each(true, false), each(true, false))
   expect is_allowed("tess", :preparing, db => {
     db.sessions.remove("s")
-    for person in ["ann", "cy"] { unseat(edit db, person) }
-  })
+    if unseats {
+      for person in ["ann", "cy"] { unseat(edit db, person) }
+    }
+
+    if forgets { db.taken_off.clear() }
+  }) == (unseats and forgets)
 }
 
 test "a session is prepared, then open, then closed, and then never changes" {
@@ -333,7 +357,10 @@ test "every seat has its cups, and no cups are left without a seat" {
 
   expect not is_allowed("tess", stage, db => db.odd_cups.remove(("s", "ann")))
   expect not is_allowed("tess", stage, db => pour(edit db, "bo", :a))
-  expect not is_allowed("tess", stage, db => db.seats.remove(("s", "ann")))
+  expect not is_allowed("tess", stage, db => {
+    db.seats.remove(("s", "ann"))
+    db.taken_off.put(("s", "ann"), ())
+  })
 }
 
 test "cups belong to their session, and a pick to its maker" {

@@ -156,7 +156,7 @@ test "a technician on an open session's panel is only told that it isn't closed"
     id = tom.send(Server.studies.start(done.id))
     room = Room { ..done, id: planned(done.tess), panel: [copy tom], ids: [tom_id] }
     room.change_plan(plan => plan.ladder[3] = each(50, 60))
-    room.tess.send(Server.panel.add(room.id, room.ids))
+    _ = room.tess.send(Server.panel.add(room.id, room.ids))
     room.tess.send(Server.sessions.open(room.seen()))
     room.taste(0, each("", "++++", "+-"))
 

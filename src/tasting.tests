@@ -145,7 +145,7 @@ test "once tasting has begun, a latecomer can join, but what was served can't be
     room = opened(["ann"])
     (tess, (bo, bo_id)) = (copy room.tess, invited("bo"))
     room.taste(0, "+")
-    tess.send(Server.panel.add(room.id, [bo_id]))
+    _ = tess.send(Server.panel.add(room.id, [bo_id]))
     bo.send(Server.tasting.pick(room.id, 0, :a, 2))
 
     new_ladder = Edit.of(sample_plan(), Plan { ..sample_plan(), ladder: [1, 2] })

@@ -1,11 +1,13 @@
 // The list in which technicians choose a session's panel.
 import avatar { Avatar }
 import icons { Icon }
+import locale
 import text_search
 import widgets/combobox { MultiSelect, Option }
 import widgets/dialog
 import ../../src/bench { Bench, Setup, Taster }
 import ../../src/panel
+import ./parts { warn }
 
 pub view PanelList(bench: Bench) {
   <section class="wide stack">
@@ -21,7 +23,7 @@ pub view PanelList(bench: Bench) {
         <TasterRow setup={bench.setup} taster={taster}/>
       }
     </ul>
-    <AddPanelists id={bench.setup.id}/>
+    <AddPanelists id={bench.setup.id} number={bench.setup.number}/>
   </section>
 }
 
@@ -71,7 +73,7 @@ view TasterRow(setup: Setup, taster: Taster) {
   </li>
 }
 
-view AddPanelists(id: Text) {
+view AddPanelists(id: Text, number: Int) {
   var chosen = List<Option>()
   var search = ""
   live candidates = Server.panel.candidates(id)
@@ -81,13 +83,17 @@ view AddPanelists(id: Text) {
       .filter(option => text_search.contains(option.label, @search))
   })
 
-  <form
-    class="add-panelists"
-    on.submit={
-      await Server.panel.add(id, @chosen.map(option => option.value))
-      @chosen = []
-    }
-  >
+  fn add() {
+    trays = await Server.panel.add(id, @chosen.map(option => option.value))
+    @chosen = []
+    if trays.is_empty() { return }
+    noun = if trays.size == 1 { "tray" } else { "trays" }
+    warn(
+      "Session {number}'s pouring sheet has a new version. Pour {noun} {locale.list(trays.map(it => "{it}"))} anew from it."
+    )
+  }
+
+  <form class="add-panelists" on.submit={await add()}>
     <MultiSelect
       aria-label="People to add"
       placeholder="Find people to add"

@@ -1,5 +1,6 @@
 // Small views that several screens draw.
 import extra/data_table { Column, Query }
+import widgets/toasts
 import ../../share/blend { Blend }
 import ../../share/plan { Stage }
 import ../../share/threshold { Outcome }
@@ -9,6 +10,9 @@ pub view StageBadge(stage: Stage) {
     {stage.label}
   </span>
 }
+
+// For something that's told just once, so it stays until it's dismissed.
+pub fn warn(text: Str) { toasts.show(text, kind: :warning, duration: 0s) }
 
 pub fn outcome_label(outcome: Outcome) -> Text {
   match outcome {

@@ -2,7 +2,6 @@
 import icons { Icon }
 import locale
 import router
-import widgets/toasts
 import ../../src/account
 import ../../src/overview
 import ../../src/reruns
@@ -10,7 +9,7 @@ import ../../src/sessions
 import ../../src/studies
 import ./bench { BenchBody }
 import ./layout { Shell }
-import ./parts { StageBadge }
+import ./parts { StageBadge, warn }
 import ./results { ResultsBody }
 import ./tasting { TastingBody }
 
@@ -59,9 +58,6 @@ view RunAgain(session_id: Text) {
     "Run it again"
   </button>
 }
-
-// It stays until it's dismissed, since nothing else says who is missing.
-fn warn(text: Str) { toasts.show(text, kind: :warning, duration: 0s) }
 
 view StartStudy(session_id: Text) {
   <button

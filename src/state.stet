@@ -10,6 +10,7 @@ import ../share/plan { Name, Plan, Stage }
 import ../share/threshold { Cup }
 import ./invariants
 import ./numbering
+import ./printouts
 import ./roles { Role }
 import ./rules
 
@@ -245,6 +246,9 @@ pub State is saved_state.Stored {
 
       // The table's unique index guards this.
       proved require if numbering.are_distinct(before) { numbering.are_distinct(after) }
+
+      // This is what the rules about numbers, versions and trays are for.
+      proved require if invariants.is_sound(before) { printouts.stay_accounted_for(before, after) }
     }
   }
 

@@ -1,7 +1,10 @@
-import test_tabs { open_tab }
-import server/scenarios { TestClient, anonymous, checkpoint }
+import test_tabs { css, open_tab }
+import server/scenarios { TestClient, anonymous, checkpoint, wait }
 import ./account { mailed_code, signed_in }
+import ./helpers { bench_of, planned }
 import ./main { play }
+import ./own_sessions
+import ./panel
 import ./people
 import ./reset
 import ./roles { Role }
@@ -69,5 +72,66 @@ test "an admin can disable another, even the first, but not themselves" with sce
     ann.send(Server.people.set_disabled(id_of(ann, "admin"), true))
     expect first.send(Server.people.list()) fails e and e.kind is :signed_out
     expect ann.send(Server.people.set_disabled(ann_id, true)) fails e and e.kind is :forbidden
+  })
+}
+
+// ## An address that's already invited
+
+fn accept(code: Str) {
+  anonymous().send(Server.reset.set_password(code, "a-password"))
+}
+
+test "someone else can't be invited at an address whose invitation is waiting"
+    with scenarios, test_tabs {
+  play(() => {
+    ((tess, _), before) = (invited("tess", :technician), checkpoint())
+    tess.send(Server.people.invite("Chris Lee", "lab@example.com", :panelist))
+    (code, id) = (mailed_code("lab", before), planned(tess))
+    _ = tess.send(Server.panel.add(id, [id_of(tess, "lab")]))
+
+    (tab, since) = (tess.open_tab("/people"), checkpoint())
+    tab.type("Their name", "Dana Wu")
+    tab.type("Their email", "LAB@example.com")
+    tab.click("Invite")
+    wait(1m)
+    expect bench_of(tess, id).tasters.map(it => (it.name, it.tray)) == [("Chris Lee", 1)]
+    expect tab.has_text(css("form"), "Chris Lee (panelist) is already invited at that address.")
+    expect since.outgoing_calls("MAIL") == []
+
+    accept(code)
+    expect signed_in("lab").send(Server.account.my_name()) == "Chris Lee"
+  })
+}
+
+test "a technician who is invited again as a panelist is still a technician" with scenarios {
+  play(() => {
+    admin = signed_in("admin")
+    admin.send(Server.people.invite("Tom", "tom@example.com", :technician))
+    expect admin.send(Server.people.invite("Tom", "tom@example.com", :panelist)) fails e
+      and e.message.starts_with("Tom (technician) is already invited at that address.")
+    expect admin.send(Server.people.list()).map(it => it.role) == [:admin, :technician]
+  })
+}
+
+test "the same person is sent a new link, and deleting their invitation frees the address"
+    with scenarios {
+  play(() => {
+    (tess, _) = invited("tess", :technician)
+    codes = List.filled_by(2, _ => {
+      since = checkpoint()
+      tess.send(Server.people.invite("Chris Lee", "lab@example.com", :panelist))
+      mailed_code("lab", since)
+    })
+
+    expect codes[0] != codes[1]
+    (id, chris) = (planned(tess), id_of(tess, "lab"))
+    _ = tess.send(Server.panel.add(id, [copy chris]))
+    tess.send(Server.people.withdraw(chris))
+
+    since = checkpoint()
+    tess.send(Server.people.invite("Dana Wu", "lab@example.com", :panelist))
+    accept(mailed_code("lab", since))
+    expect signed_in("lab").send(Server.own_sessions.list()) == []
+    expect bench_of(tess, id).tasters.map(it => it.name) == ["Chris Lee"]
   })
 }

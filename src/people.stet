@@ -61,6 +61,12 @@ data Invitation { name: UserName, email: Text, role: Role }
 
 Invitation is backend.Change {
   fn save(self, staff: Staff, edit db: State, edit tx: Tx) {
+    // Nobody's name or trays change.
+    claim identical(db, State { ..old db, names: db.names })
+    claim every id: Text {
+      (old db).names.row(id) is none or db.names.row(id) == (old db).names.row(id)
+    }
+
     if @role is not :panelist { roles.check_at_least(staff.role, :admin) }
     member = password_reset.invite(edit tx, @email, members.as_staff(staff), database)
     members.set_role(edit tx, member.id, @role.rank(), members.as_staff(staff), database)

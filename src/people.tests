@@ -135,3 +135,48 @@ test "the same person is sent a new link, and deleting their invitation frees th
     expect bench_of(tess, id).tasters.map(it => it.name) == ["Chris Lee"]
   })
 }
+
+table Invitee | name: Str   | role: Role {
+  chris       | "Chris Lee" | :panelist
+  in_capitals | "CHRIS LEE" | :panelist
+  technician  | "Chris Lee" | :technician
+  admin       | "Chris Lee" | :admin
+  dana        | "Dana Wu"   | :panelist
+}
+
+type Meanwhile = nothing | accepts | expires | is_disabled | is_made_technician
+
+test "no second invitation changes anyone, and only the very same one is sent" with scenarios {
+  play(() => {
+    ((tess, _), admin, before) = (invited("tess", :technician), signed_in("admin"), checkpoint())
+    admin.send(Server.people.invite("Chris Lee", "lab@example.com", :panelist))
+    (code, id) = (mailed_code("lab", before), id_of(admin, "lab"))
+    meanwhile = each(Meanwhile.all)
+    match meanwhile {
+      :nothing => {}
+      :accepts => accept(code)
+      :expires => wait(170h)
+      :is_disabled => admin.send(Server.people.set_disabled(id, true))
+      :is_made_technician => admin.send(Server.people.set_role(id, :technician))
+    }
+
+    everyone = admin.send(Server.people.list())
+    role: Role = if meanwhile is :is_made_technician { :technician } else { :panelist }
+    for (inviter, is_admin) in [(copy tess, false), (copy admin, true)] {
+      for invitee in Invitee.all {
+        for address in ["lab@example.com", "LAB@Example.com"] {
+          (name, since) = (UserName.of(invitee.name) else never, checkpoint())
+          reply = inviter.post_call(Server.people.invite(name, address, invitee.role))
+          wait(20s)
+          expect admin.send(Server.people.list()) == everyone
+
+          is_sent = (invitee.name, invitee.role) == ("Chris Lee", role)
+            and meanwhile is not :accepts | :is_disabled
+            and (is_admin or role is :panelist)
+          expect (reply.status() == 200) == is_sent
+          expect since.outgoing_calls("MAIL").size == if is_sent { 1 } else { 0 }
+        }
+      }
+    }
+  })
+}

@@ -140,6 +140,13 @@ pub State is saved_state.Stored {
     )
     proved require kept_names
 
+    // Trays and picks go by account, so another name on one would hand them to another person.
+    only_own_renaming = names.all_changes(before.names, (id, old_name, new_name) => {
+      old_name is none or new_name is none or id == actor.id
+    })
+    kept_identities = tx.keeps_rule("only you change your name", only_own_renaming)
+    proved require kept_identities
+
     kept_crew = tx.keeps_rule(
       "only the technicians who run a session change it",
       rules.only_crew_changes_sessions(before, after, actor),

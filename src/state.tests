@@ -62,6 +62,14 @@ test "only a technician can set someone else's name" {
   expect not is_allowed("bo", :open, db => db.names.put("ann", "Ann"))
 }
 
+test "only you change your name" {
+  var before = State {}
+  before.names.put("chris", "Chris Lee")
+  (who, role) = (each("chris", "tess"), each(Role.all))
+  expect (broken_rule(before, who, role, db => db.names.put("chris", "Dana Wu")) is none)
+    == (who == "chris")
+}
+
 test "only a technician plans a session, and only in their own name" {
   toms = Session { plan: sample_plan(), crew: ["tom"] }
   expect is_allowed("tom", :open, db => add_session(edit db, "new", toms))

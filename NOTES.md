@@ -21,6 +21,7 @@ Who may do what:
 - Only the technicians who run a session can change it, choose its panel, open it or close it.
 - Only you can make your picks, and only while you're on the panel of an open session.
 - Technicians invite and disable panelists. Only an admin gives roles. An admin is also a technician.
+- Inviting someone never changes another person's name, role or trays. Only you change your name.
 - An admin may be on a panel, and joining a crew needs no consent.
 - Only a technician can start, change or delete a study, and any of them can.
 
@@ -63,6 +64,10 @@ What's worked out:
 
 ## Other rules that a user would notice
 - Anyone can create an account, but sees nothing until a technician puts them on a panel.
+- While an address has an invitation that isn't accepted, even an expired one, inviting there with
+  exactly the same name and role sends a new link. Any other name or role is refused, with those that
+  are invited, and nothing is changed or mailed. Capitals don't count in the address, but do in the name.
+- Deleting an invitation frees its address. Whoever is invited there next is a new person, on no panel.
 - A blend is the percentage of new source, from 0.1 to 100, to one decimal place. A ladder has 2 to
   10 of them.
 - Sessions are numbered 1, 2, 3 and so on as they're made, across all technicians. Any that were saved

@@ -4,6 +4,7 @@
 //
 // Nothing here sets a password or an address, since whoever can do that can sign in as anyone, and
 // read what's private to them. People choose their own passwords, by a link that's mailed to them.
+import calls
 import server/backend { After, Staff, Tx }
 import server/members
 import server/password_reset
@@ -49,9 +50,9 @@ export query list(staff: Staff) -> List<Person> {
   })
 }
 
-// Adds a member, and mails them a link. Until they've used it, inviting them again sends a new one.
-// Checking the mail settings needs a port, which a transaction can't use. So this returns `After`,
-// and Invitation's `save` is the transaction.
+// Adds a member, and mails them a link. Until they've used it, inviting them again with the same
+// name and role sends a new one. Checking the mail settings needs a port, which a transaction can't
+// use. So this returns `After`, and Invitation's `save` is the transaction.
 export mutation invite(_: Staff, name: UserName, email: Text, role: Role) -> After<Invitation, ()> {
   account_mail.check_can_send()
   After(Invitation { name, email, role })
@@ -67,11 +68,26 @@ Invitation is backend.Change {
       (old db).names.row(id) is none or db.names.row(id) == (old db).names.row(id)
     }
 
+    // Every account has a name, so only a new one is given a role.
+    claim before members.set_role(id: given) { (old db).names.row(given) is none }
+
     if @role is not :panelist { roles.check_at_least(staff.role, :admin) }
+    if tx.members.by_name(@email) is some(holder) and holder.invited { @check_repeats(db, holder) }
     member = password_reset.invite(edit tx, @email, members.as_staff(staff), database)
+    if db.names.has(member.id) { return }  // They only needed a new link.
     members.set_role(edit tx, member.id, @role.rank(), members.as_staff(staff), database)
-    db.names.put(member.id, @name)
+    db.names.insert(member.id, @name)
   }
+}
+
+// A corrected spelling can't be told from another person, so any difference counts.
+fn Invitation.check_repeats(self, db: State, invited: members.Member) {
+  (name, role) = (account.name_of(db, invited.id), roles.with_rank(invited.role))
+  if name == @name and role == @role { return }
+  fail calls.invalid(
+    "{name} ({role.name}) is already invited at that address. To replace that invitation, delete it first.",
+    field: "email",
+  )
 }
 
 // Removes someone who hasn't accepted, which ends their link and frees their address.

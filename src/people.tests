@@ -174,6 +174,11 @@ test "no second invitation changes anyone, and only the very same one is sent" w
             and meanwhile is not :accepts | :is_disabled
             and (is_admin or role is :panelist)
           expect (reply.status() == 200) == is_sent
+          is_other = (invitee.name, invitee.role) != ("Chris Lee", role)
+          if is_other and meanwhile is not :accepts and (is_admin or invitee.role is :panelist) {
+            expect reply.contains("Chris Lee ({role.name}) is already invited")
+          }
+
           expect since.outgoing_calls("MAIL").size == if is_sent { 1 } else { 0 }
         }
       }

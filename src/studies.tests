@@ -10,6 +10,7 @@ import ./main { play }
 import ./overview
 import ./panel
 import ./people { invited }
+import ./reruns
 import ./studies
 
 with scenarios
@@ -324,5 +325,43 @@ test "a study is deleted after a question, and its sessions' results stay as the
     expect hers.address() == "/studies" and sizes(tom) == []
     expect becomes_true(15s, () => his.is_visible("That study has been deleted."))
     expect [monday, tuesday].map(it => tom.send(Server.overview.of(it))) == results
+  })
+}
+
+// ## Sittings of one day
+
+// Runs a closed session again that day, and closes it unedited.
+fn held_again(room: Room) -> Text {
+  again = Room { ..room, id: room.tess.send(Server.reruns.start(room.id, sample_plan().day)).id }
+  room.tess.send(Server.sessions.open(again.seen()))
+  again.close()
+  copy again.id
+}
+
+test "a study tells apart sittings that have the same title and date" with test_tabs {
+  play(() => {
+    room = opened(["ann"])
+    room.close()
+    (_, third) = (held_again(room), held_again(room))
+    id = room.tess.send(Server.studies.start(room.id))
+    tab = room.tess.open_tab("/studies/{id}")
+    tab.type("Sessions to add", "Bore")
+    expect tab.texts(css("[role=option]"))
+      == ["Session 2: Bore blend (1 Mar 2027)", "Session 3: Bore blend (1 Mar 2027)"]
+
+    add_on_page(tab, ["Session 3", "Session 2"])
+    shown = ["1", "2", "3"].map(number => "Bore blend Session {number} 1 Mar 2027")
+    expect tab.texts(css("th.sitting")) == shown
+    tab.click("Download CSV")
+    expect tab.downloads()[0]
+      .text()
+      .lines()[0]
+      .ends_with(
+        ",Session 1: Bore blend (2027-03-01),Session 2: Bore blend (2027-03-01),Session 3: Bore blend (2027-03-01)"
+      )
+
+    tab.click("Remove session 2: Bore blend (1 Mar 2027)")
+    expect tab.texts(css(".sittings small")) == ["Session 1 · 1 Mar 2027", "Session 3 · 1 Mar 2027"]
+    expect saved_outline(room.tess, id).sessions == [copy room.id, third]
   })
 }

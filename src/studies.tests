@@ -365,3 +365,39 @@ test "a study tells apart sittings that have the same title and date" with test_
     expect saved_outline(room.tess, id).sessions == [copy room.id, third]
   })
 }
+
+// Each place in which a technician reads of a session.
+type Place = listing | own_screen | offer | study_list | remove_button | table_heading | csv_heading
+
+test "wherever a technician reads of two sessions, they differ, even if their plans don't"
+    with test_tabs {
+  play(() => {
+    room = opened(["ann"])
+    room.close()
+    (twins, place) = (List.filled_by(2, _ => held_again(room)), each(Place.all))
+    id = room.tess.send(Server.studies.start(room.id))
+    if place is not :offer { room.tess.send(Server.studies.add_sessions(id, twins)) }
+    tab = room.tess.open_tab(if place is :listing { "/" } else { "/studies/{id}" })
+    labels = match place {
+      :listing => tab.texts(css("tbody tr"))
+      :own_screen => twins.flat_map(twin => {
+        tab.visit("/sessions/{twin}")
+        tab.texts(css("main > header hgroup"))
+      })
+      :offer => {
+        tab.type("Sessions to add", "Bore")
+        tab.texts(css("[role=option]"))
+      }
+      :study_list => tab.texts(css(".sittings li"))
+      :remove_button =>
+        List.filled_by(3, i => { tab.name_of(css(".sittings li:nth-child({i + 1}) button")) })
+      :table_heading => tab.texts(css("th.sitting"))
+      :csv_heading => {
+        tab.click("Download CSV")
+        tab.downloads()[0].text().lines()[0].split(',').list()[2..].map(it => Text(it))
+      }
+    }
+
+    expect labels.size >= 2 and Set.of(labels).size == labels.size
+  })
+}

@@ -72,6 +72,8 @@ What's worked out:
   10 of them.
 - Sessions are numbered 1, 2, 3 and so on as they're made, across all technicians. Any that were saved
   without a number get one as the server starts, in the order that they were made.
+- Technicians see the number in the list of sessions, on a session's screen, even one that they're
+  tasting, and wherever a study names a session. Panelists don't see it.
 - Every printed page of a pouring sheet has the session's number and the version, and the first has
   the date. The check before opening names the number and the version.
 - A session's date is only a label. It opens and closes when a technician says so, and needs at

@@ -6,6 +6,7 @@ import server/private_rows { Private }
 import ../share/blend { max_rounds }
 import ../share/threshold { Cup }
 import ./invariants
+import ./numbering
 import ./roles { Role }
 import ./state { OddCups, Seat, Session, State, Study }
 
@@ -23,6 +24,12 @@ pub fn part_in(db: State, user: User, id: Str) -> Part {
 pub fn session(db: State, user: User, id: Str) -> Session {
   if db.sessions.get(id) is some(saved) and part_in(db, user, id) is not :stranger { return saved }
   fail calls.not_found(not_yours)
+}
+
+// Only technicians are told a session's number.
+pub fn session_number(db: State, user: User, id: Str) -> Int? {
+  if user.role < Role.technician.rank() { return none }
+  numbering.number_of(db, id)
 }
 
 pub fn own_seat(db: State, person: Str, id: Str) -> Seat {

@@ -6,12 +6,13 @@ import ../share/plan { Plan }
 import ../share/threshold { Cup, Outcome }
 import ./access
 import ./account
+import ./numbering
 import ./results
 import ./state { State, Study }
 import ./studies { Outline, plan_of }
 
 // One of a study's sessions.
-pub data Sitting { key id: Text, title: Text, day: time.Date }
+pub data Sitting { key id: Text, number: Int, title: Text, day: time.Date }
 
 // `by_sitting` has an entry for each sitting, which is none if they weren't on its panel.
 pub data Participant { key id: Text, name: Text, outcome: Outcome, by_sitting: List<Outcome?> }
@@ -83,10 +84,11 @@ pub spec fn is_own_cell(cell: Outcome?, db: State, id: Str, person: Str) -> Bool
 fn sitting(db: State, id: Str) -> Sitting {
   claim db.sessions.row(id) is some(saved)
     and saved.stage is :closed
-    and result == Sitting { id, title: saved.plan.title, day: saved.plan.day }
+    and db.numbers.row(id) is some(number)
+    and result == Sitting { id, number, title: saved.plan.title, day: saved.plan.day }
 
   plan = plan_of(db, id)
-  Sitting { id, title: plan.title, day: plan.day }
+  Sitting { id, number: numbering.number_of(db, id), title: plan.title, day: plan.day }
 }
 
 // The earliest session's plan, which keeps its TDS figures only if all the others give the same.

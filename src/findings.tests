@@ -313,7 +313,7 @@ test "the table can be downloaded for a spreadsheet, which names the waters" wit
     rows = file.text().lines().map(line => line.replace(",", "|"))
     expect file.name == "study-2027-03-01.csv" and rows[1..] == week_rows
     expect rows[0].ends_with(
-      "Panelist|Threshold in the study (Leederville bore blended into Mundaring Weir)|Monday (2027-03-01)|Tuesday (2027-03-02)|Wednesday (2027-03-03)"
+      "Panelist|Threshold in the study (Leederville bore blended into Mundaring Weir)|Session 3: Monday (2027-03-01)|Session 1: Tuesday (2027-03-02)|Session 2: Wednesday (2027-03-03)"
     )
   })
 }

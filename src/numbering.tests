@@ -1,4 +1,5 @@
 import tasks
+import test_tabs { css }
 import server/scenarios
 import server/scenarios { TestClient, kill, start, wait }
 import ./account { signed_in }
@@ -48,6 +49,18 @@ test "sessions that are planned and run again at the same moment each get the ne
 
       expect numbers.sorted() == [2, 3, 4]
     })
+  })
+}
+
+test "a panelist isn't shown a session's number, or sent it" with test_tabs {
+  play(() => {
+    room = opened(["ann"])
+    if each(true, false) { room.close() }
+    expect room.panel[0].send(Server.overview.of(room.id)).number is none
+    tab = room.panel[0].open_tab("/")
+    expect not tab.screen().contains("Session 1") and not tab.is_visible("Number")
+    tab.visit("/sessions/{room.id}")
+    expect tab.texts(css("main > header p")) == ["Monday, 1 March 2027 · Run by tess"]
   })
 }
 

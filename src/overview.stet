@@ -10,7 +10,14 @@ import ./roles { Role }
 import ./state { State }
 import ./tasting { OwnTray }
 
-pub data Overview { title: Text, day: time.Date, stage: Stage, run_by: Text, body: Body }
+pub data Overview {
+  number: Int?,
+  title: Text,
+  day: time.Date,
+  stage: Stage,
+  run_by: Text,
+  body: Body,
+}
 
 pub type Body = bench(Bench) | tasting(OwnTray) | offer_to_help | results(Results)
 
@@ -19,6 +26,10 @@ export query of(user: User, db: State, id: Text) -> Overview {
   claim succeeds
     == (db.sessions.row(id) is not none
       and (db.seats.row((id, user.id)) is not none or user.role >= Role.technician.rank()))
+
+  claim if succeeds {
+    result.number == if user.role >= Role.technician.rank() { db.numbers.row(id) } else { none }
+  }
 
   // Once it's closed they get the results, in which each threshold is from that person's own rows.
   claim if succeeds {
@@ -42,6 +53,7 @@ export query of(user: User, db: State, id: Text) -> Overview {
   }
 
   Overview {
+    number: access.session_number(db, user, id),
     title: session.plan.title,
     day: session.plan.day,
     stage: session.stage,

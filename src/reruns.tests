@@ -290,7 +290,7 @@ test "one press goes to the new session, which has the date of the press" with t
     tab.click("Run it again")
     expect tab.address() == "/sessions/{room.tess.send(Server.sessions.list())[0].id}"
     expect tab.texts(css("main > header :is(h1, p, .badge)"))
-      == ["Monday", "Monday, 8 March 2027 · Run by tess", "Preparing"]
+      == ["Monday", "Session 2 · Monday, 8 March 2027 · Run by tess", "Preparing"]
     expect tab.texts(css(".facts dd"))
       == ["Mundaring Weir, 200 mg/L", "Leederville bore, 1,000 mg/L", "20% new source"]
     expect tab.texts(css(".ladder li")) == ["5%", "12.5%", "25%", "50%"]
@@ -307,7 +307,7 @@ test "at 7 am in Perth, the new session has Perth's date and not UTC's" with tes
     open_blank_tab(browser: "perth").set_time_zone("Australia/Perth")
     tab = tim.open_tab("/sessions/{room.id}", browser: "perth")
     tab.click("Run it again")
-    expect tab.is_visible("Tuesday, 9 March 2027 · Run by tim")
+    expect tab.is_visible("Session 2 · Tuesday, 9 March 2027 · Run by tim")
   })
 }
 

@@ -25,7 +25,7 @@ test "a technician plans a session, and it's listed" with test_tabs {
     tab.click("Create session")
     expect tab.texts(css(".ladder li")) == ["3%", "6%", "12.5%", "25%", "50%", "100%"]
     tab.click("Sessions")
-    expect tab.texts(css("tbody td")) == ["Summer blend", "1 Mar 2027", "Preparing", "tess"]
+    expect tab.texts(css("tbody td")) == ["Summer blend", "1", "1 Mar 2027", "Preparing", "tess"]
   })
 }
 
@@ -101,7 +101,7 @@ test "another technician can't change a session until they join in running it" w
 
     tab = tom.open_tab("/sessions/{id}")
     tab.click("Help run it")
-    expect tab.is_visible("Monday, 1 March 2027 · Run by tess, tom")
+    expect tab.is_visible("Session 1 · Monday, 1 March 2027 · Run by tess, tom")
     expect tom.send(renaming).title == "New"
   })
 }

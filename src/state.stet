@@ -144,6 +144,7 @@ pub State is saved_state.Stored {
     only_own_renaming = names.all_changes(before.names, (id, old_name, new_name) => {
       old_name is none or new_name is none or id == actor.id
     })
+
     kept_identities = tx.keeps_rule("only you change your name", only_own_renaming)
     proved require kept_identities
 

@@ -241,14 +241,14 @@ test "sessions are added and removed on the page, and the figures follow" with t
     tab = lab.tess.open_tab("/studies/{lab.study_of([monday])}")
     expect tab.count(css(".sittings button")) == 0
     tab.type("Sessions to add", "day")
-    expect tab.texts(css("[role=option]")).map(it => Text(it.cut(' ').0))
-      == ["Tuesday", "Wednesday", "Thursday"]
+    expect tab.texts(css("[role=option]")).map(it => Text(it.cut_text(" (").0))
+      == ["Session 1: Tuesday", "Session 2: Wednesday", "Session 4: Thursday"]
 
     add_on_page(tab, ["Wed", "Tue"])
     expect tab.is_visible("2 of 8 panelists would notice a blend of 20% (about 360 mg/L).")
     add_on_page(tab, ["Thu"])
     expect tab.is_visible("3 of 9 panelists would notice a blend of 20%.")
-    tab.click("Remove Thursday (4 Mar 2027)")
+    tab.click("Remove session 4: Thursday (4 Mar 2027)")
     expect tab.is_visible("2 of 8 panelists would notice a blend of 20% (about 360 mg/L).")
   })
 }

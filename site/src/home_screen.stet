@@ -34,6 +34,7 @@ view AllSessions() {
   live listings = Server.sessions.list()
   live columns = [
     column("title", "Session", cell_class: "named"),
+    column("number", "Number"),
     column("day", "Date"),
     column("stage", "Stage"),
     column("run_by", "Run by", cell_class: "named"),

@@ -59,6 +59,7 @@ pub view Participants(study: Findings) {
         if heading.field.to_int() is some(i) and study.sittings.get(i) is some(sitting) {
           <th scope="col" class="sitting">
             <a href="/sessions/{sitting.id}">{sitting.title}</a>
+            <small>"Session {sitting.number}"</small>
             <small>"{locale.date(sitting.day)}"</small>
           </th>
         } else {

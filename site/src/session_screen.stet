@@ -21,7 +21,10 @@ view SessionScreen(id: Text) at "/sessions/{id}" in Shell {
   <header>
     <hgroup>
       <h1>{@session.title}</h1>
-      <p>"{locale.date(@session.day, :full)} · Run by {@session.run_by}"</p>
+      <p>
+        if @session.number is some(number) { "Session {number} · " }
+        "{locale.date(@session.day, :full)} · Run by {@session.run_by}"
+      </p>
     </hgroup>
     <StageBadge stage={@session.stage}/>
     if @is_technician and @session.stage is :closed {

@@ -38,7 +38,8 @@ pub fn file_for_study(study: Findings, people: [Participant]) -> File {
   waters = "{study.plan.new_source.name} blended into {study.plan.usual_water.name}"
   heading: List<Text> = ["Panelist", "Threshold in the study ({waters})"]
   var sheet = csv.Writer.for_people(',', [:words])
-  sheet.write_row(heading + study.sittings.map(sitting => "{sitting.title} ({sitting.day})"))
+  sittings = study.sittings.map(it => "Session {it.number}: {it.title} ({it.day})")
+  sheet.write_row(heading + sittings)
   for person in people {
     cells: List<Text> = [copy person.name, outcome_label(person.outcome)]
     sheet.write_row(cells + person.by_sitting.map(outcome => outcome.map(outcome_label) else ""))

@@ -17,11 +17,13 @@ pub view SittingList(id: Text, sittings: List<Sitting>) {
     <ul class="list sittings">
       for sitting in sittings {
         <li tabindex="-1">
-          <div>{sitting.title} <small>"{locale.date(sitting.day)}"</small></div>
+          <div>
+            {sitting.title} <small>"Session {sitting.number} · {locale.date(sitting.day)}"</small>
+          </div>
           if sittings.size > 1 {
             <button
               class="ghost icon"
-              aria-label="Remove {sitting.title} ({locale.date(sitting.day)})"
+              aria-label="Remove session {sitting.number}: {sitting.title} ({locale.date(sitting.day)})"
               on.click={await Server.studies.remove_session(id, sitting.id)}
             >
               <Icon name={icons.x}/>
@@ -40,7 +42,10 @@ view AddSittings(id: Text) {
   live candidates = Server.studies.candidates(id)
   live options = @candidates.map(listings => {
     listings
-      .map(it => Option { value: it.id, label: "{it.title} ({locale.date(it.day)})" })
+      .map(it => Option {
+        value: it.id,
+        label: "Session {it.number}: {it.title} ({locale.date(it.day)})",
+      })
       .filter(option => text_search.contains(option.label, @search))
   })
 

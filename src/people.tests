@@ -103,6 +103,21 @@ test "someone else can't be invited at an address whose invitation is waiting"
   })
 }
 
+test "a refused invitation can be sent once the first is deleted, without typing it again"
+    with scenarios, test_tabs {
+  play(() => {
+    admin = signed_in("admin")
+    admin.send(Server.people.invite("Chris Lea", "lab@example.com", :panelist))
+    tab = admin.open_tab("/people")
+    tab.type("Their name", "Chris Lee")
+    tab.type("Their email", "lab@example.com")
+    tab.click("Invite")
+    tab.click("Delete lab@example.com")
+    tab.click("Invite")
+    expect admin.send(Server.people.list()).map(it => it.name) == ["Admin", "Chris Lee"]
+  })
+}
+
 test "a technician who is invited again as a panelist is still a technician" with scenarios {
   play(() => {
     admin = signed_in("admin")

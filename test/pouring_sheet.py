@@ -38,6 +38,26 @@ def check_paper(tab, trays, number):
     ], rows
 
 
+# How each cup of the first tray's first round is drawn. A canvas turns any color into a brightness.
+CUPS = """[...document.querySelector(".cups").children].map(cup => {
+  const style = getComputedStyle(cup), pen = document.createElement("canvas").getContext("2d")
+  for (const behind of [document.documentElement, document.body, cup]) {
+    pen.fillStyle = getComputedStyle(behind).backgroundColor
+    pen.fillRect(0, 0, 1, 1)
+  }
+  const [red, green, blue] = pen.getImageData(0, 0, 1, 1).data
+  return { letter: cup.textContent, dark: red + green + blue < 384 }
+})"""
+
+
+def check_instruction(tab, blend_cup):
+    tab.send("Emulation.setEmulatedMedia", features=[dict(name="prefers-color-scheme", value="dark")])
+    instruction = tab.value_of("document.querySelector('.trays hgroup p').textContent")
+    word = re.match(r"The (\w+) cup gets that round's blend", instruction)[1]
+    described = [cup["letter"] for cup in tab.value_of(CUPS) if cup[word]]
+    assert described == [blend_cup], (instruction, described, blend_cup)
+
+
 if not shutil.which("chromium"):
     with open(os.environ["SKIP_FILE"], "w") as reason:
         reason.write("there's no chromium on the PATH")
@@ -56,4 +76,6 @@ with tempfile.TemporaryDirectory() as folder:
         for number, name in enumerate(["Bore blend", "W" * 80], 1):
             id = prepare(admin, people, name)
             tab.visit(admin, f"/sessions/{id}/sheet", ".cups")
-            check_paper(tab, admin.call("sheet/of", id=id)["trays"], number)
+            trays = admin.call("sheet/of", id=id)["trays"]
+            check_paper(tab, trays, number)
+        check_instruction(tab, trays[0]["odd_cups"][0].upper())

@@ -1,10 +1,14 @@
 #!/usr/bin/env python3
-"""Prints a pouring sheet of 60 people and ten rounds from Chromium, and reads each page back."""
+"""Prints a pouring sheet of 60 people and ten rounds from Chromium, and reads each page back.
+
+Then it checks the instruction about the blend's cup, in light, dark and high contrast.
+"""
 import os
 import re
 import shutil
 import sys
 import tempfile
+from itertools import product
 
 from built_server import PASSWORD, Client, serving
 from chromium import open_tab
@@ -38,24 +42,24 @@ def check_paper(tab, trays, number):
     ], rows
 
 
-# How each cup of the first tray's first round is drawn. A canvas turns any color into a brightness.
+# What can be said of each cup in the first tray's first round, without relying on a color.
 CUPS = """[...document.querySelector(".cups").children].map(cup => {
-  const style = getComputedStyle(cup), pen = document.createElement("canvas").getContext("2d")
-  for (const behind of [document.documentElement, document.body, cup]) {
-    pen.fillStyle = getComputedStyle(behind).backgroundColor
-    pen.fillRect(0, 0, 1, 1)
-  }
-  const [red, green, blue] = pen.getImageData(0, 0, 1, 1).data
-  return { letter: cup.textContent, dark: red + green + blue < 384 }
+  const style = getComputedStyle(cup)
+  const has_ring = parseFloat(style.borderWidth) > 0 && style.borderRadius == "50%"
+  return { letter: cup.textContent, circled: cup.checkVisibility() && has_ring }
 })"""
 
 
 def check_instruction(tab, blend_cup):
-    tab.send("Emulation.setEmulatedMedia", features=[dict(name="prefers-color-scheme", value="dark")])
-    instruction = tab.value_of("document.querySelector('.trays hgroup p').textContent")
-    word = re.match(r"The (\w+) cup gets that round's blend", instruction)[1]
-    described = [cup["letter"] for cup in tab.value_of(CUPS) if cup[word]]
-    assert described == [blend_cup], (instruction, described, blend_cup)
+    """However the sheet is shown, it describes the blend's cup by a shape that only that one has."""
+    for media, scheme, forced in product(["screen", "print"], ["light", "dark"], ["none", "active"]):
+        tab.send("Emulation.setEmulatedMedia", media=media, features=[
+            dict(name="prefers-color-scheme", value=scheme), dict(name="forced-colors", value=forced),
+        ])
+        instruction = tab.value_of("document.querySelector('.trays hgroup p').textContent")
+        word = re.match(r"The (\w+) cup gets that round's blend", instruction)[1]
+        described = [cup["letter"] for cup in tab.value_of(CUPS) if cup.get(word)]
+        assert described == [blend_cup], (media, scheme, forced, word, described, blend_cup)
 
 
 if not shutil.which("chromium"):

@@ -76,6 +76,8 @@ What's worked out:
   tasting, and wherever a study names a session. Panelists don't see it.
 - Every printed page of a pouring sheet has the session's number and the version, and the first has
   the date. The check before opening names the number and the version.
+- On a sheet, only the blend's cup is circled, whatever the screen's colors. On paper, the other two
+  aren't drawn.
 - A session's date is only a label. It opens and closes when a technician says so, and needs at
   least one panelist to open.
 - A panelist isn't told the blends' strengths, or whether a pick was right, until the close. If a

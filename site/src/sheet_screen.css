@@ -17,14 +17,14 @@
   place-items: center;
   width: 1.4rem;
   height: 1.4rem;
-  border: 1px solid var(--border);
-  border-radius: 50%;
   color: var(--muted-foreground);
   font-size: .75rem;
 }
 
+/* Only the blend's cup has a ring, since a high-contrast screen drops colors and fills. */
 .cups .odd {
-  border-color: var(--primary);
+  border: 2px solid var(--primary);
+  border-radius: 50%;
   background: var(--primary);
   color: var(--primary-foreground);
   font-weight: 700;

@@ -100,7 +100,7 @@ view Trays(plan: Plan, trays: List<Tray>) {
   <section class="trays stack">
     <hgroup>
       <h2>"2. Pour the trays"</h2>
-      <p>"The dark cup gets that round's blend. The other two get {plan.usual_water.name}."</p>
+      <p>"The circled cup gets that round's blend. The other two get {plan.usual_water.name}."</p>
     </hgroup>
     <data_table.Table table={@table} label="Trays to pour" empty="Nobody is on the panel yet.">
       view cell(tray, field) {

@@ -4,8 +4,8 @@
     stet build && slow/largest_study.py tmp/main [EARLIER_BUILD]
 
 It checks each threshold against a plain model, and that each of a study's calls is quick. Then it
-runs one of the sessions again. Given an earlier build, it has that one save the sessions, which
-shows that saved data still loads.
+runs one of the sessions again, and takes a whole panel off and puts it back. Given an earlier
+build, it has that one save the sessions, which shows that saved data still loads.
 """
 import os
 import random
@@ -85,11 +85,24 @@ def check_study(admin, sessions, found):
     admin.timed("studies/set_limit", id=id, change=dict(was=25, now=10))
     study = admin.timed("findings/of", id=id)
     assert [sitting["id"] for sitting in study["sittings"]] == sessions
+    assert [sitting["number"] for sitting in study["sittings"]] == list(range(1, SESSIONS + 1))
     assert len(study["people"]) == PEOPLE
     assert all(person["outcome"] == expected(found[person["id"]]) for person in study["people"])
     admin.timed("studies/list")
     admin.timed("studies/remove_session", id=id, session_id=sessions[0])
     admin.timed("studies/delete", seen=admin.call("findings/of", id=id)["outline"])
+
+
+def check_putting_back(admin, closed_id, people):
+    id = admin.call("reruns/start", id=closed_id, today="2027-04-01")["id"]
+    for tray, person in enumerate(people, 1):
+        admin.call("panel/remove", id=id, person=person, tray=tray)
+    new_trays = admin.timed("panel/add", id=id, people=people)
+    assert new_trays == list(range(PEOPLE + 1, 2 * PEOPLE + 1))
+    setup = admin.timed("sheet/of", id=id)["setup"]
+    assert (setup["number"], setup["sheet_version"]) == (SESSIONS + 1, 2)
+    admin.timed("sessions/list")
+    admin.timed("sessions/delete", seen=setup)
 
 
 def check_reruns(admin, id, people):
@@ -122,4 +135,5 @@ with tempfile.TemporaryDirectory() as folder:
         sessions = [hold_session(admin, people, day, found) for day in range(1, SESSIONS + 1)]
     with serving(sys.argv[1], folder):
         check_study(admin, sessions, found)
+        check_putting_back(admin, sessions[0], list(people))
         check_reruns(admin, sessions[0], list(people))

@@ -1,10 +1,7 @@
 # Notes
 
 ## Open questions
-- What should happen when a technician runs a session again whose panel they were on? The ticket has
-  them run the new one and keeps the same panel, but nobody who runs a session may be on its panel.
-  For now the session is made, and they're left off and told so. To taste again, they ask a colleague
-  to press the button.
+None.
 
 ## Rules that must always hold
 Who may see what:
@@ -27,7 +24,7 @@ Who may do what:
 
 What's saved:
 - Each blend on a ladder is stronger than the one before.
-- No two sessions ever have the same number, even after a deletion, and a session's number never changes.
+- No two sessions ever have the same number, even after a deletion, and a session's never changes.
 - A session is prepared, then open, then closed, and never goes back.
 - Each round of each tray is drawn by itself, so a guess is right one time in three.
 - Everyone on a panel has cups, and a tray whose number doesn't change and is never anyone else's.

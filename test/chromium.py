@@ -10,10 +10,17 @@ import zlib
 from built_server import PORT, wait_for
 
 
+class NoChromium(Exception):
+    """It isn't installed, or can't start on this machine."""
+
+
 class Tab:
     def __init__(self, commands, replies):
         self.commands, self.replies, self.sent, self.session = commands, replies, 0, {}
-        target = self.send("Target.createTarget", url="about:blank")
+        try:
+            target = self.send("Target.createTarget", url="about:blank")
+        except (BrokenPipeError, EOFError) as cause:
+            raise NoChromium from cause
         self.session = self.send("Target.attachToTarget", flatten=True, **target)
 
     def send(self, method, **params):
@@ -28,7 +35,8 @@ class Tab:
 
     def next_byte(self):
         byte = self.replies.read(1)
-        assert byte, "Chromium has stopped"
+        if not byte:
+            raise EOFError("Chromium has stopped")
         return byte
 
     def value_of(self, script):
@@ -53,7 +61,10 @@ class Tab:
 @contextlib.contextmanager
 def open_tab(folder):
     (its_input, commands), (replies, its_output) = os.pipe(), os.pipe()
-    flags = ["--headless", "--remote-debugging-pipe", f"--user-data-dir={folder}/chromium"]
+    flags = [
+        "--headless", "--remote-debugging-pipe", "--disable-background-networking",
+        f"--user-data-dir={folder}/chromium",
+    ]
     if os.environ.get("STET_NO_BROWSER_SANDBOX"):
         flags.append("--no-sandbox")
 

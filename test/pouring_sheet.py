@@ -5,13 +5,11 @@ Then it checks the instruction about the blend's cup, in light, dark and high co
 """
 import os
 import re
-import shutil
-import sys
 import tempfile
 from itertools import product
 
 from built_server import PASSWORD, Client, serving
-from chromium import open_tab
+from chromium import NoChromium, open_tab
 
 PEOPLE = 60
 LADDER = [10.5, 20.5, 30.5, 40.5, 50.5, 60.5, 70.5, 80.5, 90.5, 99.5]
@@ -62,24 +60,27 @@ def check_instruction(tab, blend_cup):
         assert described == [blend_cup], (media, scheme, forced, word, described, blend_cup)
 
 
-if not shutil.which("chromium"):
+def check_sheets(tab):
+    admin = Client(0)
+    admin.call("account/sign_in", email="admin@example.com", password=PASSWORD)
+    for i in range(PEOPLE):
+        email = f"p{i}@example.com"
+        admin.call("people/invite", name=f"Taster {i:02}", email=email, role="panelist")
+    people = [it["id"] for it in admin.call("people/list") if it["is_invited"]]
+
+    # The longest names push the trays off the first page.
+    for number, name in enumerate(["Bore blend", "W" * 80], 1):
+        id = prepare(admin, people, name)
+        tab.visit(admin, f"/sessions/{id}/sheet", ".cups")
+        trays = admin.call("sheet/of", id=id)["trays"]
+        check_paper(tab, trays, number)
+    check_instruction(tab, trays[0]["odd_cups"][0].upper())
+
+
+try:
+    with tempfile.TemporaryDirectory() as folder:
+        with serving(os.environ["PROGRAM"], folder), open_tab(folder) as tab:
+            check_sheets(tab)
+except NoChromium:
     with open(os.environ["SKIP_FILE"], "w") as reason:
-        reason.write("there's no chromium on the PATH")
-    sys.exit()
-
-with tempfile.TemporaryDirectory() as folder:
-    with serving(os.environ["PROGRAM"], folder), open_tab(folder) as tab:
-        admin = Client(0)
-        admin.call("account/sign_in", email="admin@example.com", password=PASSWORD)
-        for i in range(PEOPLE):
-            email = f"p{i}@example.com"
-            admin.call("people/invite", name=f"Taster {i:02}", email=email, role="panelist")
-        people = [it["id"] for it in admin.call("people/list") if it["is_invited"]]
-
-        # The longest names push the trays off the first page.
-        for number, name in enumerate(["Bore blend", "W" * 80], 1):
-            id = prepare(admin, people, name)
-            tab.visit(admin, f"/sessions/{id}/sheet", ".cups")
-            trays = admin.call("sheet/of", id=id)["trays"]
-            check_paper(tab, trays, number)
-        check_instruction(tab, trays[0]["odd_cups"][0].upper())
+        reason.write("Chromium didn't start")

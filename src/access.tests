@@ -34,7 +34,7 @@ test "only technicians can tell what someone's email address is" with scenarios 
   set_time_limit(5m)
   two_worlds.run(play, worlds => {
     (admin, room) = (signed_in("admin"), opened(["bo"]))
-    bo = copy room.panel[0]
+    bo = copy room.panel[0].client
     _ = worlds.secretly_either(
       owner: admin,
       outsiders: [bo, anonymous()],
@@ -52,28 +52,28 @@ test "until it's closed, only a session's crew can tell which cups are correct" 
   set_time_limit(5m)
   two_worlds.run(play, except: ["POST /_calls/sessions/join_crew"], worlds => {
     room = prepared(["ann"])
-    ((tom, tom_id), (tim, _)) = (invited("tom", :technician), invited("tim", :technician))
-    _ = room.tess.send(Server.panel.add(room.id, [tom_id]))
+    (tom, tim) = (invited("tom", :technician), invited("tim", :technician).client)
+    _ = room.tess.send(Server.panel.add(room.id, [tom.id]))
 
     // Both worlds reshuffle once, so their sheets have the same version but not the same cups.
     seen = room.seen()
     _ = worlds.secretly_either(
       owner: room.tess,
-      outsiders: [copy room.panel[0], copy tom, tim, anonymous()],
+      outsiders: [copy room.panel[0].client, copy tom.client, tim, anonymous()],
       () => room.tess.post_call(Server.sheet.reshuffle(seen)),
       () => {
-        _ = room.tess.post_call(Server.panel.add(room.id, [copy room.ids[0]]))
+        _ = room.tess.post_call(Server.panel.add(room.id, [copy room.panel[0].id]))
         room.tess.post_call(Server.sheet.reshuffle(seen))
       },
     )
 
     room.tess.send(Server.sessions.open(room.seen()))
     for round in 0..4 {
-      room.panel[0].send(Server.tasting.pick(room.id, round, :a, 1))
+      room.panel[0].client.send(Server.tasting.pick(room.id, round, :a, 1))
     }
 
-    tom.send(Server.tasting.pick(room.id, 0, :b, 2))
-    for outsider in [copy room.panel[0], tom, tim] { try_running(outsider, room) }
+    tom.client.send(Server.tasting.pick(room.id, 0, :b, 2))
+    for outsider in [copy room.panel[0].client, tom.client, tim] { try_running(outsider, room) }
   })
 }
 
@@ -81,9 +81,9 @@ test "until it's closed, nobody can tell which cup someone else picked" with sce
   set_time_limit(5m)
   two_worlds.run(play, except: ["POST /_calls/sessions/close"], worlds => {
     room = opened(["ann", "bo"])
-    (ann, odd_cup) = (copy room.panel[0], room.trays()[0].odd_cups[3])
+    (ann, odd_cup) = (copy room.panel[0].client, room.trays()[0].odd_cups[3])
     room.taste(0, "+++")
-    outsiders = [copy room.panel[1], copy room.tess, signed_in("admin"), anonymous()]
+    outsiders = [copy room.panel[1].client, copy room.tess, signed_in("admin"), anonymous()]
     _ = worlds.secretly_either(
       owner: ann,
       outsiders: outsiders,
@@ -92,7 +92,7 @@ test "until it's closed, nobody can tell which cup someone else picked" with sce
     )
 
     room.taste(1, "++++")
-    _ = room.panel[1].post_call(Server.account.rename(Edit.of("bo", "Bo")))
+    _ = room.panel[1].client.post_call(Server.account.rename(Edit.of("bo", "Bo")))
     for outsider in outsiders { try_running_again(outsider, room) }
   })
 }
@@ -102,13 +102,13 @@ test "until it's closed, nobody can tell whether someone has repeated a pick" wi
   set_time_limit(5m)
   two_worlds.run(play, except: ["POST /_calls/sessions/close"], worlds => {
     earlier = opened(["ann"])
-    ann = copy earlier.panel[0]
+    ann = copy earlier.panel[0].client
     _ = pick_each(ann, earlier.id, [:a, :a, :a])
     earlier.close()
     study = earlier.tess.send(Server.studies.start(earlier.id))
 
     room = Room { ..earlier, id: planned(earlier.tess) }
-    _ = room.tess.send(Server.panel.add(room.id, room.ids))
+    _ = room.tess.send(Server.panel.add(room.id, room.ids()))
     room.tess.send(Server.sessions.open(room.seen()))
     _ = worlds.secretly_either(
       owner: ann,
@@ -118,7 +118,7 @@ test "until it's closed, nobody can tell whether someone has repeated a pick" wi
     )
 
     _ = room.tess.post_call(Server.account.rename(Edit.of("tess", "Tess")))
-    _ = room.tess.post_call(Server.people.withdraw(room.ids[0]))
+    _ = room.tess.post_call(Server.people.withdraw(room.panel[0].id))
     _ = room.tess.post_call(Server.studies.add_sessions(study, [copy room.id]))
     _ = room.tess.post_call(Server.findings.of(study))
   })
@@ -139,22 +139,22 @@ test "until it's closed, a panelist can't tell how strong the blends are" with s
   set_time_limit(5m)
   two_worlds.run(play, worlds => {
     room = prepared(["ann"])
-    (tom, tom_id) = invited("tom", :technician)
-    _ = room.tess.send(Server.panel.add(room.id, [tom_id]))
+    tom = invited("tom", :technician)
+    _ = room.tess.send(Server.panel.add(room.id, [tom.id]))
     _ = worlds.secretly_either(
       owner: room.tess,
-      outsiders: [copy room.panel[0], copy tom],
+      outsiders: [copy room.panel[0].client, copy tom.client],
       () => change_blends(room, [1, 2, 3, 4]),
       () => change_blends(room, [10, 20, 30, 40]),
     )
 
     room.tess.send(Server.sessions.open(room.seen()))
     for round in 0..4 {
-      room.panel[0].send(Server.tasting.pick(room.id, round, :a, 1))
+      room.panel[0].client.send(Server.tasting.pick(room.id, round, :a, 1))
     }
 
-    tom.send(Server.tasting.pick(room.id, 0, :b, 2))
-    for outsider in [copy room.panel[0], tom] { try_running(outsider, room) }
+    tom.client.send(Server.tasting.pick(room.id, 0, :b, 2))
+    for outsider in [copy room.panel[0].client, tom.client] { try_running(outsider, room) }
   })
 }
 
@@ -163,27 +163,27 @@ test "a study doesn't tell a technician the ladder of an open session that they'
     with scenarios {
   set_time_limit(5m)
   two_worlds.run(play, worlds => {
-    (earlier, (tom, tom_id)) = (opened(["ann"]), invited("tom", :technician))
+    (earlier, tom) = (opened(["ann"]), invited("tom", :technician))
     earlier.close()
-    study = tom.send(Server.studies.start(earlier.id))
+    study = tom.client.send(Server.studies.start(earlier.id))
     room = Room { ..earlier, id: planned(earlier.tess) }
-    _ = room.tess.send(Server.panel.add(room.id, [tom_id]))
+    _ = room.tess.send(Server.panel.add(room.id, [tom.id]))
     _ = worlds.secretly_either(
       owner: room.tess,
-      outsiders: [copy tom],
+      outsiders: [copy tom.client],
       () => change_blends(room, [5, 12.5, 25, 50]),
       () => change_blends(room, [5, 12.5, 25, 60]),
     )
 
     room.tess.send(Server.sessions.open(room.seen()))
-    tom.send(Server.tasting.pick(room.id, 0, :a, 1))
-    _ = tom.post_call(Server.studies.start(room.id))
-    _ = tom.post_call(Server.studies.add_sessions(study, [copy room.id]))
-    _ = tom.post_call(Server.studies.candidates(study))
-    _ = tom.post_call(Server.findings.of(study))
-    _ = tom.post_call(Server.account.rename(Edit.of("tom", "Tom")))
-    _ = tom.post_call(Server.people.withdraw(earlier.ids[0]))
-    try_running(tom, room)
+    tom.client.send(Server.tasting.pick(room.id, 0, :a, 1))
+    _ = tom.client.post_call(Server.studies.start(room.id))
+    _ = tom.client.post_call(Server.studies.add_sessions(study, [copy room.id]))
+    _ = tom.client.post_call(Server.studies.candidates(study))
+    _ = tom.client.post_call(Server.findings.of(study))
+    _ = tom.client.post_call(Server.account.rename(Edit.of("tom", "Tom")))
+    _ = tom.client.post_call(Server.people.withdraw(earlier.panel[0].id))
+    try_running(tom.client, room)
   })
 }
 
@@ -196,12 +196,12 @@ test "a technician who is demoted loses the sheet, and still can't be on that pa
     with scenarios {
   play(() => {
     room = prepared(["ann"])
-    (tom, tom_id) = invited("tom", :technician)
-    tom.send(Server.sessions.join_crew(room.id))
-    signed_in("admin").send(Server.people.set_role(tom_id, :panelist))
-    expect tom.send(Server.sheet.of(room.id)) fails e and e.kind is :forbidden
-    expect tom.send(Server.overview.of(room.id)) fails e and e.kind is :not_found
-    expect room.tess.send(Server.panel.add(room.id, [tom_id])) fails e
+    tom = invited("tom", :technician)
+    tom.client.send(Server.sessions.join_crew(room.id))
+    signed_in("admin").send(Server.people.set_role(tom.id, :panelist))
+    expect tom.client.send(Server.sheet.of(room.id)) fails e and e.kind is :forbidden
+    expect tom.client.send(Server.overview.of(room.id)) fails e and e.kind is :not_found
+    expect room.tess.send(Server.panel.add(room.id, [tom.id])) fails e
       and e.message.contains("runs this session")
   })
 }
@@ -241,22 +241,22 @@ const only_for_admins = """
 // This is called for each of two users, on one server. If the test can't make an export work, it
 // prints a line to add here, and a release waits for that.
 fn set_up_users(name: Str) -> Customer {
-  ((user, user_id), signed_out, admin) = (invited(name), joined("old-{name}"), signed_in("admin"))
+  (user, signed_out, admin) = (invited(name), joined("old-{name}"), signed_in("admin"))
   expect signed_out.post("/_calls/sign_out", "").status() == 204
-  ((clerk, _), (leaver, leaver_id)) =
-    (invited("clerk-{name}", :technician), invited("left-{name}", :technician))
+  (clerk, leaver) =
+    (invited("clerk-{name}", :technician).client, invited("left-{name}", :technician))
   id = admin.send(Server.sessions.create(Plan { ..sample_plan(), title: "{name}'s session" }))
-  _ = admin.send(Server.panel.add(id, [user_id, leaver_id]))
+  _ = admin.send(Server.panel.add(id, [user.id, leaver.id]))
   admin.send(Server.sessions.open(Seen.of(setup_of(admin, id))))
-  user.send(Server.tasting.pick(id, 0, :a, 1))
+  user.client.send(Server.tasting.pick(id, 0, :a, 1))
   Customer {
-    people: [user],
+    people: [user.client],
     staff: [copy admin, copy clerk],  // They may see every user's data.
     staff_only: [
       "/_calls/people/*", "/_calls/sessions/*", "/_calls/panel/*", "/_calls/sheet/*",
       "/_calls/studies/*", "/_calls/findings/*", "/_calls/reruns/*",
     ],
     refused: [(signed_out, "/_calls/account/my_name"), (clerk, only_for_admins)],
-    leavers: [(leaver, admin.new_call(Server.people.set_disabled(leaver_id, true)))],
+    leavers: [(leaver.client, admin.new_call(Server.people.set_disabled(leaver.id, true)))],
   }
 }

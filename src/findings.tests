@@ -99,11 +99,11 @@ fn expect_shut_out(client: TestClient, outline: Outline, other: Str, kind: calls
 
 test "a panelist, a visitor and a technician who was demoted can't see or change a study" {
   play(() => {
-    (Week { lab, monday, tuesday, .. }, (tom, tom_id)) = (week(), invited("tom", :technician))
-    found = tom.send(Server.findings.of(tom.send(Server.studies.start(monday))))
-    signed_in("admin").send(Server.people.set_role(tom_id, :panelist))
+    (Week { lab, monday, tuesday, .. }, tom) = (week(), invited("tom", :technician))
+    found = tom.client.send(Server.findings.of(tom.client.send(Server.studies.start(monday))))
+    signed_in("admin").send(Server.people.set_role(tom.id, :panelist))
     expect_shut_out(lab.client("ann"), found.outline, tuesday, :forbidden)
-    expect_shut_out(tom, found.outline, tuesday, :forbidden)
+    expect_shut_out(tom.client, found.outline, tuesday, :forbidden)
     expect_shut_out(anonymous(), found.outline, tuesday, :signed_out)
     expect lab.tess.send(Server.findings.of(found.outline.id)) == found
     expect lab.client("ann")
@@ -128,7 +128,7 @@ fn figures(tab: BrowserTab) -> List<Text> {
 
 test "a study starts with its session's figures, which move as more are added" with test_tabs {
   play(() => {
-    (Week { lab, monday, tuesday, wednesday }, (tom, _)) = (week(), invited("tom", :technician))
+    (Week { lab, monday, tuesday, wednesday }, tom) = (week(), invited("tom", :technician).client)
     tab = lab.tess.open_tab("/sessions/{monday}")
     mondays = figures(tab)
     tab.click("Start a study")
@@ -244,8 +244,8 @@ test "a study in which nobody finished has two sentences and no chart" with test
 test "only technicians are offered studies, and one who is demoted loses sight of them"
     with test_tabs {
   play(() => {
-    (Week { lab, monday, .. }, (tom, tom_id)) = (week(), invited("tom", :technician))
-    tab = tom.open_tab("/")
+    (Week { lab, monday, .. }, tom) = (week(), invited("tom", :technician))
+    tab = tom.client.open_tab("/")
     tab.click("Studies")
     expect tab.has_text(css("main"), "There are no studies.")
     id = lab.study_of([copy monday])
@@ -253,7 +253,7 @@ test "only technicians are offered studies, and one who is demoted loses sight o
     tab.click("Monday")
     expect tab.count(css(".advice")) == 1
 
-    signed_in("admin").send(Server.people.set_role(tom_id, :panelist))
+    signed_in("admin").send(Server.people.set_role(tom.id, :panelist))
     expect becomes_true(15s, () => tab.count(css(".advice")) == 0)
 
     ann = lab.client("ann").open_tab("/sessions/{monday}")
@@ -321,7 +321,7 @@ test "the table can be downloaded for a spreadsheet, which names the waters" wit
 test "a study whose only panel was empty still has a page" with test_tabs {
   play(() => {
     room = opened(["ann"])
-    room.tess.send(Server.panel.remove(room.id, room.ids[0], 1))
+    room.tess.send(Server.panel.remove(room.id, room.panel[0].id, 1))
     room.close()
     tab = room.tess.open_tab("/sessions/{room.id}")
     tab.click("Start a study")

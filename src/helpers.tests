@@ -7,7 +7,7 @@ import ../share/threshold { Cup }
 import ./bench { Bench, Setup }
 import ./overview
 import ./panel
-import ./people { invited }
+import ./people { TestUser, invited }
 import ./sessions
 import ./sheet { Tray }
 import ./studies
@@ -36,20 +36,17 @@ pub fn bench_of(technician: TestClient, id: Str) -> Bench {
 
 pub fn setup_of(technician: TestClient, id: Str) -> Setup { bench_of(technician, id).setup }
 
-// A session that Tess runs. `panel` and `ids` are in the order of the trays.
-pub data Room { id: Text, tess: TestClient, panel: List<TestClient>, ids: List<Text> }
+// A session that Tess runs. `panel` is in the order of the trays.
+pub data Room { id: Text, tess: TestClient, panel: List<TestUser> }
+
+pub fn Room.ids(self) -> List<Text> { @panel.map(it => it.id) }
 
 pub fn prepared(names: [Str]) -> Room {
-  (tess, _) = invited("tess", :technician)
+  tess = invited("tess", :technician).client
   people = names.map(name => invited(name))
-  room = Room {
-    id: planned(tess),
-    tess,
-    panel: people.map(it => it.0),
-    ids: people.map(it => it.1),
-  }
+  room = Room { id: planned(tess), tess, panel: people }
 
-  _ = room.tess.send(Server.panel.add(room.id, room.ids))
+  _ = room.tess.send(Server.panel.add(room.id, room.ids()))
   room
 }
 
@@ -66,9 +63,10 @@ pub fn Room.change_plan(self, change: fn(edit Plan)) {
 
 // Takes someone off and puts them back, which gives them a new tray with other cups.
 pub fn Room.reseat(self, panelist: Int) {
-  tray = bench_of(@tess, @id).tasters.first_where(it => it.id == @ids[panelist])?.tray else never
-  @tess.send(Server.panel.remove(@id, @ids[panelist], tray))
-  _ = @tess.send(Server.panel.add(@id, [copy @ids[panelist]]))
+  tray =
+    bench_of(@tess, @id).tasters.first_where(it => it.id == @panel[panelist].id)?.tray else never
+  @tess.send(Server.panel.remove(@id, @panel[panelist].id, tray))
+  _ = @tess.send(Server.panel.add(@id, [copy @panel[panelist].id]))
 }
 
 pub fn opened(names: [Str]) -> Room {
@@ -82,7 +80,7 @@ pub fn Room.taste(self, panelist: Int, marks: Str) {
   Tray { number, odd_cups, .. } = copy @trays()[panelist]
   for round, mark in marks.bytes {
     cup = if mark == '+' { odd_cups[round] } else { wrong_cup(odd_cups[round]) }
-    @panel[panelist].send(Server.tasting.pick(@id, round, cup, number))
+    @panel[panelist].client.send(Server.tasting.pick(@id, round, cup, number))
   }
 }
 
@@ -105,12 +103,12 @@ pub fn closed() -> Room {
 
 // ## Several sittings
 
-// Tess, and the client and the id of everyone whom she has put on a panel, by name.
-pub data Lab { tess: TestClient, people: Map<Text, (TestClient, Text)> = Map() }
+// Tess, and everyone whom she has put on a panel, by name.
+pub data Lab { tess: TestClient, people: Map<Text, TestUser> = Map() }
 
-pub fn new_lab() -> Lab { Lab { tess: invited("tess", :technician).0 } }
+pub fn new_lab() -> Lab { Lab { tess: invited("tess", :technician).client } }
 
-pub fn Lab.client(self, name: Str) -> TestClient { copy (@people.get(name) else never).0 }
+pub fn Lab.client(self, name: Str) -> TestClient { copy (@people.get(name) else never).client }
 
 // Has Tess run a session and close it, and returns its id. `panel` has each one's name and marks.
 pub fn Lab.sitting(edit self, plan: Plan, panel: [(Str, Str)]) -> Text {
@@ -119,14 +117,9 @@ pub fn Lab.sitting(edit self, plan: Plan, panel: [(Str, Str)]) -> Text {
   }
 
   people = panel.map(((name, _)) => copy (@people.get(name) else never))
-  room = Room {
-    id: @tess.send(Server.sessions.create(plan)),
-    tess: @tess,
-    panel: people.map(it => it.0),
-    ids: people.map(it => it.1),
-  }
+  room = Room { id: @tess.send(Server.sessions.create(plan)), tess: @tess, panel: people }
 
-  _ = room.tess.send(Server.panel.add(room.id, room.ids))
+  _ = room.tess.send(Server.panel.add(room.id, room.ids()))
   room.tess.send(Server.sessions.open(room.seen()))
   for panelist, (_, marks) in panel { room.taste(panelist, marks) }
   room.close()

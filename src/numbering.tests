@@ -16,7 +16,7 @@ with scenarios
 
 test "numbers count up across technicians, and a deleted session's isn't used again" {
   play(() => {
-    (room, (tim, _)) = (opened(["ann"]), invited("tim", :technician))
+    (room, tim) = (opened(["ann"]), invited("tim", :technician).client)
     (tess, running_again) = (copy room.tess, Server.reruns.start(room.id, sample_plan().day))
     expect room.seen().value.number == 1
     room.close()
@@ -56,8 +56,8 @@ test "a panelist isn't shown a session's number, or sent it" with test_tabs {
   play(() => {
     room = opened(["ann"])
     if each(true, false) { room.close() }
-    expect room.panel[0].send(Server.overview.of(room.id)).number is none
-    tab = room.panel[0].open_tab("/")
+    expect room.panel[0].client.send(Server.overview.of(room.id)).number is none
+    tab = room.panel[0].client.open_tab("/")
     expect not tab.screen().contains("Session 1") and not tab.is_visible("Number")
     tab.visit("/sessions/{room.id}")
     expect tab.texts(css("main > header p")) == ["Monday, 1 March 2027 · Run by tess"]
@@ -82,7 +82,7 @@ fn numbered(technician: TestClient) -> List<Text> {
   technician.send(Server.sessions.list()).map(it => "{it.number} {it.title}").sorted()
 }
 
-fn id_of(technician: TestClient, title: Str) -> Text {
+fn session_titled(technician: TestClient, title: Str) -> Text {
   technician.send(Server.sessions.list()).first_where(it => it.title == title)?.id else never
 }
 
@@ -90,7 +90,7 @@ test "earlier sessions are numbered in the order that they were made, for good" 
   play_on_earlier_data(() => {
     tess = signed_in("tess")
     expect numbered(tess) == ["1 Tuesday", "2 Wednesday", "3 Monday"]
-    first = Room { id: id_of(tess, "Tuesday"), tess, panel: [], ids: [] }
+    first = Room { id: session_titled(tess, "Tuesday"), tess, panel: [] }
     first.change_plan(plan => {
       (plan.title, plan.day) = ("Friday", plan.day.plus_days(3) else never)
     })
@@ -106,13 +106,13 @@ test "earlier sessions are numbered in the order that they were made, for good" 
 test "numbering them leaves their cups, versions, picks and results, and their study's" {
   play_on_earlier_data(() => {
     tess = signed_in("tess")
-    tuesday = Room { id: id_of(tess, "Tuesday"), tess, panel: [], ids: [] }
+    tuesday = Room { id: session_titled(tess, "Tuesday"), tess, panel: [] }
     expect tuesday.seen().value.sheet_version == 2
     expect tuesday.trays().map(it => (it.number, it.name, it.odd_cups))
       == [(1, "ann", [:a, :a, :b, :a]), (2, "bo", [:c, :c, :a, :a])]
 
     cards = ["Wednesday", "Monday"].flat_map(title => {
-      :results(results) = tess.send(Server.overview.of(id_of(tess, title))).body else never
+      :results(results) = tess.send(Server.overview.of(session_titled(tess, title))).body else never
       results.scorecards.map(it => (it.name, it.odd_cups, it.picks, it.outcome))
     })
 

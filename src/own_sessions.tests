@@ -26,12 +26,12 @@ test "a panelist's first screen leads to the open session, and then has their th
     room = opened(["ann", "bo"])
     earlier = Plan { ..sample_plan(), title: "Postponed", day: time.Date.of(2020, 1, 1) else never }
     _ = room.tess.send(Server.panel.add(room.tess.send(Server.sessions.create(earlier)), [
-      copy room.ids[1],
+      copy room.panel[1].id,
     ]))
     room.taste(0, "++++")
     room.taste(1, "+-+")
 
-    tab = room.panel[1].open_tab("/")
+    tab = room.panel[1].client.open_tab("/")
     expect tab.texts(css(".current h2")) == ["Bore blend", "Postponed"]
     expect tab.texts(css(".current p"))
       == ["1 Mar 2027 · Tray 2 · 3 of 4 rounds done", "1 Jan 2020 · Tray 1 · 0 of 4 rounds done"]
@@ -54,12 +54,12 @@ test "a panelist's thresholds are listed with the latest first" with test_tabs {
     first = closed()
     earlier = Plan { ..sample_plan(), title: "Earlier", day: time.Date.of(2026, 6, 1) else never }
     second = Room { ..first, id: first.tess.send(Server.sessions.create(earlier)) }
-    _ = second.tess.send(Server.panel.add(second.id, second.ids))
+    _ = second.tess.send(Server.panel.add(second.id, second.ids()))
     second.tess.send(Server.sessions.open(second.seen()))
     second.taste(0, "+++-")
     second.close()
 
-    tab = first.panel[0].open_tab("/")
+    tab = first.panel[0].client.open_tab("/")
     expect tab.texts(css(".past a")) == ["Bore blend", "Earlier"]
     expect tab.texts(css(".past strong")) == ["25%", "None found"]
   })

@@ -14,9 +14,9 @@ with scenarios
 
 test "a technician puts people on the panel, and takes one off" with test_tabs {
   play(() => {
-    ((tess, _), _, _) = (invited("tess", :technician), invited("ann"), invited("bo"))
+    (tess, _, _) = (invited("tess", :technician).client, invited("ann"), invited("bo"))
     tab = tess.open_tab("/sessions/{planned(tess)}")
-    add_on_page(tab, ["bo", "ann"])
+    add_people_on_page(tab, ["bo", "ann"])
     expect tab.texts(css(".tasters .name")) == ["bo", "ann"]
     expect tab.texts(css(".tasters small")) == ["Tray 1", "Tray 2"]
 
@@ -29,51 +29,51 @@ test "a technician puts people on the panel, and takes one off" with test_tabs {
 
 test "a tray's number isn't used again, and someone who is taken off loses sight of the session" {
   play(() => {
-    ((tess, _), (ann, ann_id)) = (invited("tess", :technician), invited("ann"))
+    (tess, ann) = (invited("tess", :technician).client, invited("ann"))
     id = planned(tess)
-    _ = tess.send(Server.panel.add(id, [ann_id]))
-    expect ann.send(Server.overview.of(id)).title == "Bore blend"
-    tess.send(Server.panel.remove(id, ann_id, 1))
-    expect ann.send(Server.overview.of(id)) fails e and e.kind is :not_found
-    _ = tess.send(Server.panel.add(id, [ann_id]))
+    _ = tess.send(Server.panel.add(id, [ann.id]))
+    expect ann.client.send(Server.overview.of(id)).title == "Bore blend"
+    tess.send(Server.panel.remove(id, ann.id, 1))
+    expect ann.client.send(Server.overview.of(id)) fails e and e.kind is :not_found
+    _ = tess.send(Server.panel.add(id, [ann.id]))
     expect setup_of(tess, id).trays == [2]
   })
 }
 
 test "the crew, the panel and disabled people aren't offered, and can't be added" {
   play(() => {
-    (tess, tess_id) = invited("tess", :technician)
-    ((_, ann_id), (_, bo_id)) = (invited("ann"), invited("bo"))
-    id = planned(tess)
-    _ = tess.send(Server.panel.add(id, [ann_id, ann_id]))
-    tess.send(Server.people.set_disabled(bo_id, true))
-    expect tess.send(Server.panel.candidates(id)).map(it => it.name) == ["Admin"]
-    expect tess.send(Server.panel.add(id, [tess_id])) fails e
+    tess = invited("tess", :technician)
+    (ann, bo) = (invited("ann"), invited("bo"))
+    id = planned(tess.client)
+    _ = tess.client.send(Server.panel.add(id, [ann.id, ann.id]))
+    tess.client.send(Server.people.set_disabled(bo.id, true))
+    expect tess.client.send(Server.panel.candidates(id)).map(it => it.name) == ["Admin"]
+    expect tess.client.send(Server.panel.add(id, [tess.id])) fails e
       and e.message == "tess runs this session, so can't be on its panel."
-    for person in [copy bo_id, "nobody"] {
-      expect tess.send(Server.panel.add(id, [person])) fails e
+    for person in [copy bo.id, "nobody"] {
+      expect tess.client.send(Server.panel.add(id, [person])) fails e
         and e.message == "Someone that you chose no longer has an account."
     }
 
-    expect setup_of(tess, id).trays == [1]
+    expect setup_of(tess.client, id).trays == [1]
   })
 }
 
 test "a technician who is on a panel is only a panelist there" {
   play(() => {
-    ((tess, _), (tom, tom_id)) = (invited("tess", :technician), invited("tom", :technician))
+    (tess, tom) = (invited("tess", :technician).client, invited("tom", :technician))
     id = planned(tess)
-    _ = tess.send(Server.panel.add(id, [tom_id]))
-    expect tom.send(Server.sessions.join_crew(id)) fails e and e.kind is :forbidden
-    expect tom.send(Server.panel.remove(id, tom_id, 1)) fails e and e.kind is :forbidden
-    expect tom.send(Server.overview.of(id)).body is not :bench(_)
+    _ = tess.send(Server.panel.add(id, [tom.id]))
+    expect tom.client.send(Server.sessions.join_crew(id)) fails e and e.kind is :forbidden
+    expect tom.client.send(Server.panel.remove(id, tom.id, 1)) fails e and e.kind is :forbidden
+    expect tom.client.send(Server.overview.of(id)).body is not :bench(_)
   })
 }
 
 test "two technicians who add the same people at once give each of them one tray" {
   play(() => {
-    crew = [invited("tess", :technician).0, signed_in("admin")]
-    people = [invited("ann").1, invited("bo").1]
+    crew = [invited("tess", :technician).client, signed_in("admin")]
+    people = [invited("ann").id, invited("bo").id]
     id = planned(crew[0])
     crew[1].send(Server.sessions.join_crew(id))
     _ = tasks.map_index(2, i => crew[i].post_call(Server.panel.add(id, people)))
@@ -83,17 +83,17 @@ test "two technicians who add the same people at once give each of them one tray
 
 test "a deleted session is gone for its panel too" {
   play(() => {
-    ((tess, _), (ann, ann_id)) = (invited("tess", :technician), invited("ann"))
+    (tess, ann) = (invited("tess", :technician).client, invited("ann"))
     id = planned(tess)
-    _ = tess.send(Server.panel.add(id, [ann_id]))
+    _ = tess.send(Server.panel.add(id, [ann.id]))
     tess.send(Server.sessions.delete(Seen.of(setup_of(tess, id))))
-    expect ann.send(Server.overview.of(id)) fails e and e.kind is :not_found
+    expect ann.client.send(Server.overview.of(id)) fails e and e.kind is :not_found
   })
 }
 
 test "someone can be given a tray before they accept, and it keeps their name if they never do" {
   play(() => {
-    (tess, _) = invited("tess", :technician)
+    tess = invited("tess", :technician).client
     id = planned(tess)
     tess.send(Server.people.invite("Zoe", "zoe@example.com", :panelist))
     zoe = tess.send(Server.panel.candidates(id)).first_where(it => it.name == "Zoe") else never
@@ -159,14 +159,14 @@ fn version_and_trays(room: Room) -> (Int, List<Int>) {
 test "putting someone back makes a new version, but taking them off or adding a newcomer doesn't" {
   play(() => {
     room = prepared(["ann", "bo", "cy", "di"])
-    room.tess.send(Server.panel.remove(room.id, room.ids[0], 1))
-    expect room.tess.send(Server.panel.add(room.id, [invited("ed").1])) == []
+    room.tess.send(Server.panel.remove(room.id, room.panel[0].id, 1))
+    expect room.tess.send(Server.panel.add(room.id, [invited("ed").id])) == []
     expect version_and_trays(room) == (1, [2, 3, 4, 5])
     (seen, poured) = (room.seen(), room.trays())
 
     kill()
     start([])
-    expect room.tess.send(Server.panel.add(room.id, room.ids[..1])) == [6]
+    expect room.tess.send(Server.panel.add(room.id, room.ids()[..1])) == [6]
     expect version_and_trays(room) == (2, [2, 3, 4, 5, 6])
     expect room.trays()[..4] == poured and room.trays()[4].name == "ann"
     expect room.tess.send(Server.sessions.open(seen)) fails e and e.code == "changed_elsewhere"
@@ -178,16 +178,16 @@ test "putting two people back in an open session makes one version, and picks st
     room = opened(["ann", "bo", "cy", "di"])
     room.taste(3, "++++")
     for i in 0..2 {
-      room.tess.send(Server.panel.remove(room.id, room.ids[i], i + 1))
+      room.tess.send(Server.panel.remove(room.id, room.panel[i].id, i + 1))
     }
 
-    expect room.tess.send(Server.panel.add(room.id, room.ids[..2])) == [5, 6]
+    expect room.tess.send(Server.panel.add(room.id, room.ids()[..2])) == [5, 6]
     expect version_and_trays(room) == (2, [3, 4, 5, 6])
 
     // Cy never left, and Ann is already back.
     poured = room.trays()
     for i in [2, 0] {
-      expect room.tess.send(Server.panel.add(room.id, [copy room.ids[i]])) == []
+      expect room.tess.send(Server.panel.add(room.id, [copy room.panel[i].id])) == []
     }
 
     expect room.trays() == poured and room.seen().value.sheet_version == 2
@@ -203,11 +203,11 @@ test "putting two people back in an open session makes one version, and picks st
 
 test "someone who was taken off another session, or never seated, is a newcomer" {
   play(() => {
-    (earlier, (_, bo_id)) = (prepared(["ann"]), invited("bo"))
-    earlier.tess.send(Server.panel.remove(earlier.id, earlier.ids[0], 1))
+    (earlier, bo) = (prepared(["ann"]), invited("bo"))
+    earlier.tess.send(Server.panel.remove(earlier.id, earlier.panel[0].id, 1))
     room = Room { ..earlier, id: planned(earlier.tess) }
-    room.tess.send(Server.panel.remove(room.id, bo_id, 1))
-    expect room.tess.send(Server.panel.add(room.id, room.ids + [bo_id])) == []
+    room.tess.send(Server.panel.remove(room.id, bo.id, 1))
+    expect room.tess.send(Server.panel.add(room.id, room.ids() + [bo.id])) == []
     expect version_and_trays(room) == (1, [1, 2])
   })
 }
@@ -217,15 +217,15 @@ test "two technicians who put someone back at once make one version, and one is 
     room = opened(["ann"])
     crew = [copy room.tess, signed_in("admin")]
     crew[1].send(Server.sessions.join_crew(room.id))
-    room.tess.send(Server.panel.remove(room.id, room.ids[0], 1))
+    room.tess.send(Server.panel.remove(room.id, room.panel[0].id, 1))
     simulate(only: [], () => {
-      told = tasks.map_index(2, i => crew[i].send(Server.panel.add(room.id, room.ids)))
+      told = tasks.map_index(2, i => crew[i].send(Server.panel.add(room.id, room.ids())))
       expect told.sorted() == [[], [2]] and version_and_trays(room) == (2, [2])
     })
   })
 }
 
-fn add_on_page(tab: BrowserTab, names: [Str]) {
+fn add_people_on_page(tab: BrowserTab, names: [Str]) {
   for name in names {
     tab.type("People to add", name)
     tab.click(role(:option, "{name} ({name}@example.com)"))
@@ -238,20 +238,20 @@ test "the technician is told which trays to pour anew, even if the reply is lost
   play(() => {
     (room, _, _) = (opened(["ann", "bo", "cy"]), invited("ed"), invited("flo"))
     for i in 0..3 {
-      room.tess.send(Server.panel.remove(room.id, room.ids[i], i + 1))
+      room.tess.send(Server.panel.remove(room.id, room.panel[i].id, i + 1))
     }
 
     (tab, notice) = (room.tess.open_tab("/sessions/{room.id}"), css("[data-kind=warning]"))
-    add_on_page(tab, ["ed"])
+    add_people_on_page(tab, ["ed"])
     expect tab.count(notice) == 0
 
     tab.set_network(each(:ok, :lost_reply(1)), only: "panel/add")
-    add_on_page(tab, ["ann"])
+    add_people_on_page(tab, ["ann"])
     wait(5m)
     expect tab.has_text(notice, "Session 1's pouring sheet has a new version. Pour tray 5 anew")
     tab.click("Dismiss")
 
-    add_on_page(tab, ["bo", "flo", "cy"])
+    add_people_on_page(tab, ["bo", "flo", "cy"])
     expect tab.has_text(notice, "Pour trays 6 and 8 anew from it.")
     expect version_and_trays(room) == (3, [4, 5, 6, 7, 8])
   })

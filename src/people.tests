@@ -9,17 +9,21 @@ import ./people
 import ./reset
 import ./roles { Role }
 
-// Returns someone whom the admin has invited, and their account's id.
-pub fn invited(name: Str, role: Role = :panelist) -> (TestClient, Text) {
+// Someone who is signed in, and the id of their account.
+pub data TestUser { id: Text, client: TestClient }
+
+// Returns someone whom the admin has invited, and who has accepted.
+pub fn invited(name: Str, role: Role = :panelist) -> TestUser {
   (admin, since) = (signed_in("admin"), checkpoint())
   admin.send(Server.people.invite(name, "{name}@example.com", role))
   anonymous().send(Server.reset.set_password(mailed_code(name, since), "a-password"))
-  (signed_in(name), id_of(admin, name))
+  TestUser { client: signed_in(name), id: account_id(admin, name) }
 }
 
-fn id_of(staff: TestClient, name: Str) -> Text {
+// `mailbox` is the part of their address before the @.
+fn account_id(staff: TestClient, mailbox: Str) -> Text {
   everyone = staff.send(Server.people.list())
-  copy (everyone.first_where(it => it.email == "{name}@example.com") else panic("not listed")).id
+  copy (everyone.first_where(it => it.email == "{mailbox}@example.com") else panic("not listed")).id
 }
 
 test "an admin invites a technician, demotes them, and disables them" with scenarios, test_tabs {
@@ -43,7 +47,7 @@ test "an admin invites a technician, demotes them, and disables them" with scena
 
 test "a technician can't give a role, or change their equals or an admin" with scenarios {
   play(() => {
-    ((ann, _), _) = (invited("ann", :technician), invited("bo", :technician))
+    (ann, _) = (invited("ann", :technician).client, invited("bo", :technician))
     inviting = Server.people.invite("cy", "cy@example.com", :technician)
     expect ann.send(inviting) fails e and e.kind is :forbidden
     for person in ann.send(Server.people.list()) {
@@ -55,7 +59,7 @@ test "a technician can't give a role, or change their equals or an admin" with s
 // An invitation sets a name and a role, so it mustn't be a way round those rules.
 test "inviting someone again doesn't let a technician demote or rename them" with scenarios {
   play(() => {
-    ((tess, _), admin, _) = (invited("tess", :technician), signed_in("admin"), invited("ann"))
+    (tess, admin, _) = (invited("tess", :technician).client, signed_in("admin"), invited("ann"))
     admin.send(Server.people.invite("tom", "tom@example.com", :technician))
     everyone = admin.send(Server.people.list())
     for name in ["tom", "admin", "ann"] {
@@ -68,10 +72,11 @@ test "inviting someone again doesn't let a technician demote or rename them" wit
 
 test "an admin can disable another, even the first, but not themselves" with scenarios {
   play(() => {
-    ((ann, ann_id), first) = (invited("ann", :admin), signed_in("admin"))
-    ann.send(Server.people.set_disabled(id_of(ann, "admin"), true))
+    (ann, first) = (invited("ann", :admin), signed_in("admin"))
+    ann.client.send(Server.people.set_disabled(account_id(ann.client, "admin"), true))
     expect first.send(Server.people.list()) fails e and e.kind is :signed_out
-    expect ann.send(Server.people.set_disabled(ann_id, true)) fails e and e.kind is :forbidden
+    expect ann.client.send(Server.people.set_disabled(ann.id, true)) fails e
+      and e.kind is :forbidden
   })
 }
 
@@ -84,10 +89,10 @@ fn accept(code: Str) {
 test "someone else can't be invited at an address whose invitation is waiting"
     with scenarios, test_tabs {
   play(() => {
-    ((tess, _), before) = (invited("tess", :technician), checkpoint())
+    (tess, before) = (invited("tess", :technician).client, checkpoint())
     tess.send(Server.people.invite("Chris Lee", "lab@example.com", :panelist))
     (code, id) = (mailed_code("lab", before), planned(tess))
-    _ = tess.send(Server.panel.add(id, [id_of(tess, "lab")]))
+    _ = tess.send(Server.panel.add(id, [account_id(tess, "lab")]))
 
     (tab, since) = (tess.open_tab("/people"), checkpoint())
     tab.type("Their name", "Dana Wu")
@@ -131,7 +136,7 @@ test "a technician who is invited again as a panelist is still a technician" wit
 test "the same person is sent a new link, and deleting their invitation frees the address"
     with scenarios {
   play(() => {
-    (tess, _) = invited("tess", :technician)
+    tess = invited("tess", :technician).client
     codes = List.filled_by(2, _ => {
       since = checkpoint()
       tess.send(Server.people.invite("Chris Lee", "lab@example.com", :panelist))
@@ -139,7 +144,7 @@ test "the same person is sent a new link, and deleting their invitation frees th
     })
 
     expect codes[0] != codes[1]
-    (id, chris) = (planned(tess), id_of(tess, "lab"))
+    (id, chris) = (planned(tess), account_id(tess, "lab"))
     _ = tess.send(Server.panel.add(id, [copy chris]))
     tess.send(Server.people.withdraw(chris))
 
@@ -163,9 +168,9 @@ type Meanwhile = nothing | accepts | expires | is_disabled | is_made_technician
 
 test "no second invitation changes anyone, and only the very same one is sent" with scenarios {
   play(() => {
-    ((tess, _), admin, before) = (invited("tess", :technician), signed_in("admin"), checkpoint())
+    (tess, admin, before) = (invited("tess", :technician).client, signed_in("admin"), checkpoint())
     admin.send(Server.people.invite("Chris Lee", "lab@example.com", :panelist))
-    (code, id) = (mailed_code("lab", before), id_of(admin, "lab"))
+    (code, id) = (mailed_code("lab", before), account_id(admin, "lab"))
     meanwhile = each(Meanwhile.all)
     match meanwhile {
       :nothing => {}

@@ -22,17 +22,16 @@ with scenarios
 // The ticket's session, whose sheet reached version 3. Cy had tray 1, Ann 2, Ed 4 and Bo 5. Di had
 // tray 3 and was taken off, and Ed didn't finish. Their accounts are made in another order.
 fn monday() -> Room {
-  (tess, _) = invited("tess", :technician)
+  tess = invited("tess", :technician).client
   [ann, bo, cy, di, ed] = ["ann", "bo", "cy", "di", "ed"].map(name => invited(name)) else never
   room = Room {
     id: tess.send(Server.sessions.create(plan_for("Monday", 1))),
     tess,
-    panel: [cy.0, ann.0, ed.0, bo.0],
-    ids: [cy.1, ann.1, ed.1, bo.1],
+    panel: [cy, ann, ed, bo],
   }
 
-  _ = tess.send(Server.panel.add(room.id, [cy.1, ann.1, di.1, ed.1, bo.1]))
-  tess.send(Server.panel.remove(room.id, di.1, 3))
+  _ = tess.send(Server.panel.add(room.id, [cy.id, ann.id, di.id, ed.id, bo.id]))
+  tess.send(Server.panel.remove(room.id, di.id, 3))
   for _ in 0..2 { tess.send(Server.sheet.reshuffle(room.seen())) }
   expect room.seen().value.sheet_version == 3
   tess.send(Server.sessions.open(room.seen()))
@@ -62,7 +61,7 @@ test "the new session has the old plan and panel, takes a newcomer, and outlasts
     expect lost_accounts == [] and not is_runner_left_off
     expect trays_of(tess, id) == whole_panel
 
-    _ = tess.send(Server.panel.add(id, [invited("flo").1]))
+    _ = tess.send(Server.panel.add(id, [invited("flo").id]))
     kill()
     scenarios.start([])
     plan = plan_for("Monday", 8)
@@ -75,7 +74,7 @@ test "the new session has the old plan and panel, takes a newcomer, and outlasts
 
 test "whoever ran it again runs it alone, until a colleague joins in" {
   play(() => {
-    (Room { id: old_id, tess, .. }, (tim, _)) = (monday(), invited("tim", :technician))
+    (Room { id: old_id, tess, .. }, tim) = (monday(), invited("tim", :technician).client)
     id = run_again(tim, old_id).id
     expect tess.send(Server.overview.of(id)).run_by == "tim"
     expect tess.send(Server.sheet.of(id)) fails e and e.kind is :forbidden
@@ -101,13 +100,13 @@ test "the new session can be edited and deleted, which leaves the old one alone"
 
 test "whoever is disabled is left off and named, and the other trays close up" {
   play(() => {
-    Room { id: old_id, tess, ids, .. } = monday()
-    tess.send(Server.people.set_disabled(ids[1], true))
+    Room { id: old_id, tess, panel, .. } = monday()
+    tess.send(Server.people.set_disabled(panel[1].id, true))
     rerun = run_again(tess, old_id)
     expect rerun.lost_accounts == ["ann"] and not rerun.is_runner_left_off
     expect trays_of(tess, rerun.id) == ["cy 1", "ed 2", "bo 3"]
 
-    tess.send(Server.people.set_disabled(ids[1], false))
+    tess.send(Server.people.set_disabled(panel[1].id, false))
     expect trays_of(tess, run_again(tess, old_id).id) == whole_panel
   })
 }
@@ -116,14 +115,14 @@ test "with everyone disabled, the new session can't open until someone is added"
   play(() => {
     earlier = monday()
     tess = copy earlier.tess
-    for person in earlier.ids { tess.send(Server.people.set_disabled(person, true)) }
+    for person in earlier.ids() { tess.send(Server.people.set_disabled(person, true)) }
     rerun = run_again(tess, earlier.id)
     expect rerun.lost_accounts == ["cy", "ann", "ed", "bo"] and trays_of(tess, rerun.id) == []
 
     room = Room { ..earlier, id: rerun.id }
     expect tess.send(Server.sessions.open(room.seen())) fails e
       and e.message == "Put someone on the panel first."
-    _ = tess.send(Server.panel.add(room.id, [invited("flo").1]))
+    _ = tess.send(Server.panel.add(room.id, [invited("flo").id]))
     tess.send(Server.sessions.open(room.seen()))
     expect trays_of(tess, room.id) == ["flo 1"]
   })
@@ -148,7 +147,7 @@ test "someone who hasn't accepted keeps their place, unless their invitation is 
 test "a technician who was on the panel is left off only if they run it again themselves" {
   play(() => {
     room = monday()
-    signed_in("admin").send(Server.people.set_role(room.ids[1], :technician))
+    signed_in("admin").send(Server.people.set_role(room.panel[1].id, :technician))
     ann = signed_in("ann")
     rerun = run_again(ann, room.id)
     expect rerun.is_runner_left_off and rerun.lost_accounts == []
@@ -199,10 +198,10 @@ test "the old results and their study stay as they were, and the study then acce
 test "a panelist is refused, and so is a session that's being prepared, open or deleted" {
   play(() => {
     room = monday()
-    expect run_again(room.panel[1], room.id) fails e and e.kind is :forbidden
+    expect run_again(room.panel[1].client, room.id) fails e and e.kind is :forbidden
 
     (tess, later) = (copy room.tess, Room { ..room, id: planned(room.tess) })
-    _ = tess.send(Server.panel.add(later.id, later.ids))
+    _ = tess.send(Server.panel.add(later.id, later.ids()))
     for is_open in [false, true] {
       if is_open { tess.send(Server.sessions.open(later.seen())) }
       expect run_again(tess, later.id) fails e
@@ -239,7 +238,7 @@ test "two technicians who run it again as someone is disabled each get a whole s
     simulate(only: [], () => {
       reruns = tasks.map_index(3, i => {
         if i < 2 { return some(run_again(crew[i], room.id)) }
-        crew[0].send(Server.people.set_disabled(room.ids[0], true))
+        crew[0].send(Server.people.set_disabled(room.panel[0].id, true))
         none
       })
 
@@ -256,14 +255,14 @@ test "two technicians who run it again as someone is disabled each get a whole s
 test "a request that races a latecomer and the close is refused, or gets the final panel" {
   set_time_limit(2m)
   play(() => {
-    (room, (_, bo_id)) = (opened(["ann"]), invited("bo"))
+    (room, bo) = (opened(["ann"]), invited("bo"))
     simulate(only: [], () => {
       replies = tasks.map_index(2, i => {
         if i == 0 {
           return room.tess.post_call(Server.reruns.start(room.id, eighth_of_march()))
         }
 
-        _ = room.tess.send(Server.panel.add(room.id, [copy bo_id]))
+        _ = room.tess.send(Server.panel.add(room.id, [copy bo.id]))
         room.tess.post_call(Server.sessions.close(room.seen()))
       })
 
@@ -301,7 +300,7 @@ test "one press goes to the new session, which has the date of the press" with t
 
 test "at 7 am in Perth, the new session has Perth's date and not UTC's" with test_tabs {
   play(() => {
-    (room, (tim, _)) = (monday(), invited("tim", :technician))
+    (room, tim) = (monday(), invited("tim", :technician).client)
     wait(182h)
     expect time.date(Clock.now()) == eighth_of_march()
     open_blank_tab(browser: "perth").set_time_zone("Australia/Perth")
@@ -314,7 +313,7 @@ test "at 7 am in Perth, the new session has Perth's date and not UTC's" with tes
 test "the technician is told who was left off, until they dismiss it" with test_tabs {
   play(() => {
     room = monday()
-    room.tess.send(Server.people.set_disabled(room.ids[1], true))
+    room.tess.send(Server.people.set_disabled(room.panel[1].id, true))
     tab = room.tess.open_tab("/sessions/{room.id}")
     tab.click("Run it again")
     wait(5m)
@@ -329,9 +328,9 @@ test "a technician who was on the panel is told that they were left off, and who
     with test_tabs {
   play(() => {
     room = monday()
-    signed_in("admin").send(Server.people.set_role(room.ids[1], :technician))
+    signed_in("admin").send(Server.people.set_role(room.panel[1].id, :technician))
     for i in [0, 2, 3] {
-      room.tess.send(Server.people.set_disabled(room.ids[i], true))
+      room.tess.send(Server.people.set_disabled(room.panel[i].id, true))
     }
 
     tab = signed_in("ann").open_tab("/sessions/{room.id}")
@@ -347,7 +346,7 @@ test "a technician who was on the panel is told that they were left off, and who
 test "a press that's sent twice makes one session, and a later press makes another" with test_tabs {
   play(() => {
     room = monday()
-    room.tess.send(Server.people.set_disabled(room.ids[1], true))
+    room.tess.send(Server.people.set_disabled(room.panel[1].id, true))
     tab = room.tess.open_tab("/sessions/{room.id}")
     tab.set_network(each(:lost_reply(1), :lost_request(1), :repeat(5s)))
     tab.click("Run it again")
@@ -383,8 +382,10 @@ test "pressing again on a slow connection, while the old screen still shows, mak
 test "a panelist has no button, and nor has a session that isn't closed" with test_tabs {
   play(() => {
     room = opened(["ann"])
-    (hers, anns) =
-      (room.tess.open_tab("/sessions/{room.id}"), room.panel[0].open_tab("/sessions/{room.id}"))
+    (hers, anns) = (
+      room.tess.open_tab("/sessions/{room.id}"),
+      room.panel[0].client.open_tab("/sessions/{room.id}"),
+    )
     expect not hers.is_visible("Run it again")
     room.close()
     expect becomes_true(15s, () => hers.is_visible("Run it again") and anns.is_visible("Closed"))
@@ -400,10 +401,10 @@ test "the button isn't printed, and on a phone it works and a long notice fits a
       (opened(["a", "b", "c", "d", "e", "f", "g"]), UserName.of("W".repeat(100)) else never)
     room.close()
     for i, person in room.panel {
-      _ = person.send(
-        Server.account.rename(Edit.of(person.send(Server.account.my_name()), long_name))
+      _ = person.client.send(
+        Server.account.rename(Edit.of(person.client.send(Server.account.my_name()), long_name))
       )
-      room.tess.send(Server.people.set_disabled(room.ids[i], true))
+      room.tess.send(Server.people.set_disabled(room.panel[i].id, true))
     }
 
     tab = room.tess.open_tab("/sessions/{room.id}")

@@ -26,7 +26,7 @@ test "closing warns of who hasn't finished, and shows a panelist their threshold
     room = opened(["ann", "bo"])
     room.taste(0, "+-++")
     room.taste(1, "+++")
-    ann = room.panel[0].open_tab("/sessions/{room.id}")
+    ann = room.panel[0].client.open_tab("/sessions/{room.id}")
     bench = room.tess.open_tab("/sessions/{room.id}")
     expect bench.is_visible("1 of 2 finished")
     bench.click("Close session")
@@ -40,7 +40,7 @@ test "closing warns of who hasn't finished, and shows a panelist their threshold
 test "the table has everyone's threshold and picks, keenest first" with test_tabs {
   play(() => {
     room = closed()
-    tab = room.panel[1].open_tab("/sessions/{room.id}")
+    tab = room.panel[1].client.open_tab("/sessions/{room.id}")
     expect tab.is_visible("No threshold was found for you")
     rows = tab.texts(css(".scorecards td")).chunks(6).map(row => {
       "{row[0]}: {row[1]} {row[2..].map(mark => Text(mark.cut(' ').0)).join("")}"
@@ -68,8 +68,8 @@ test "the panel and every technician see the results, even after a restart, and 
     expected = results_for(room.tess, room.id)
     kill()
     start([])
-    expect results_for(invited("tom", :technician).0, room.id) == expected
-    as_di = results_for(room.panel[3], room.id).scorecards
+    expect results_for(invited("tom", :technician).client, room.id) == expected
+    as_di = results_for(room.panel[3].client, room.id).scorecards
     expect as_di.map(card => card.picks) == expected.scorecards.map(card => card.picks)
     expect joined("mal").send(Server.overview.of(room.id)) fails e and e.kind is :not_found
   })
@@ -81,11 +81,11 @@ test "only its crew closes a session, once it's open and they've seen who is on 
     expect room.close() fails e and e.message == "This session hasn't been opened."
     room.tess.send(Server.sessions.open(room.seen()))
     closing = Server.sessions.close(room.seen())
-    for outsider in [copy room.panel[0], invited("tom", :technician).0] {
+    for outsider in [copy room.panel[0].client, invited("tom", :technician).client] {
       expect outsider.send(closing) fails e and e.kind is :forbidden
     }
 
-    _ = room.tess.send(Server.panel.add(room.id, [invited("bo").1]))
+    _ = room.tess.send(Server.panel.add(room.id, [invited("bo").id]))
     expect room.tess.send(closing) fails e and e.code == "changed_elsewhere"
   })
 }
@@ -93,22 +93,22 @@ test "only its crew closes a session, once it's open and they've seen who is on 
 test "nothing about a closed session can be changed" {
   play(() => {
     room = opened(["ann"])
-    (seen, (tom, tom_id)) = (room.seen(), invited("tom", :technician))
+    (seen, tom) = (room.seen(), invited("tom", :technician))
     room.close()
     for call in [
       Server.sessions.open(seen),
       Server.sessions.delete(seen),
       Server.sheet.reshuffle(seen),
-      Server.panel.remove(room.id, room.ids[0], 1),
+      Server.panel.remove(room.id, room.panel[0].id, 1),
     ] {
       expect room.tess.send(call) fails e and e.message == "This session has been closed."
     }
 
-    seating = Server.panel.add(room.id, [tom_id])
+    seating = Server.panel.add(room.id, [tom.id])
     expect room.tess.send(seating) fails e and e.message == "This session has been closed."
     renaming = Server.sessions.change_plan(room.id, Edit.of(sample_plan(), sample_plan()))
     expect room.tess.send(renaming) fails e and e.message == "This session has been closed."
-    expect tom.send(Server.sessions.join_crew(room.id)) fails _
+    expect tom.client.send(Server.sessions.join_crew(room.id)) fails _
   })
 }
 
@@ -116,7 +116,7 @@ test "a pick that arrives after the close isn't counted, and its maker is told" 
   play(() => {
     room = opened(["ann"])
     room.taste(0, "+++")
-    tab = room.panel[0].open_tab("/sessions/{room.id}")
+    tab = room.panel[0].client.open_tab("/sessions/{room.id}")
     tab.click("Cup A")
     tab.set_network(:late_request(2s))
     tab.click("Lock in cup A")
@@ -134,7 +134,7 @@ test "when last picks race with the close, the results have just those that were
     simulate(only: [], () => {
       replies = tasks.map_index(4, i => {
         if i == 3 { return room.tess.post_call(closing) }
-        room.panel[i].post_call(Server.tasting.pick(room.id, 3, :a, i + 1))
+        room.panel[i].client.post_call(Server.tasting.pick(room.id, 3, :a, i + 1))
       })
 
       finished =
@@ -218,7 +218,7 @@ test "the chart climbs at each threshold, and starts at the proposed blend" with
 test "any blend can be checked, by typing or sliding" with test_tabs {
   play(() => {
     room = closed()
-    tab = room.panel[0].open_tab("/sessions/{room.id}")
+    tab = room.panel[0].client.open_tab("/sessions/{room.id}")
     for (typed, headline) in [("4.9", "0%"), ("24.9", "20%"), ("25", "60%"), ("50", "80%")] {
       tab.type(css(".answer input"), typed)
       expect tab.texts(css(".headline")) == [headline]
@@ -515,8 +515,8 @@ test "one person's long name doesn't hide everyone's thresholds on a phone" with
   play(() => {
     room = closed()
     name: UserName = "Annabelle Rose Wickramasinghe-Featherstonehaugh"
-    _ = room.panel[0].send(Server.account.rename(Edit.of("ann", name)))
-    tab = room.panel[1].open_tab("/sessions/{room.id}")
+    _ = room.panel[0].client.send(Server.account.rename(Edit.of("ann", name)))
+    tab = room.panel[1].client.open_tab("/sessions/{room.id}")
     tab.resize(phone_width, 800)
 
     // The names stay put as the table scrolls, so whatever they cover can never be seen.
@@ -547,7 +547,7 @@ test "the longest names and ladder fit a session's screens and a study's, on a p
   play(() => {
     (room, piece) = (prepared(["ann"]), each("WWWWWWWWWW", "Wickrama W"))
     (person, name) = (UserName.of(piece.repeat(10)) else never, Name.of(piece.repeat(8)) else never)
-    _ = room.panel[0].send(Server.account.rename(Edit.of("ann", person)))
+    _ = room.panel[0].client.send(Server.account.rename(Edit.of("ann", person)))
     _ = room.tess.send(Server.account.rename(Edit.of("tess", person)))
     water = Water { name, solids: 35_000 }
     ladder: Ladder = [10.5, 20.5, 30.5, 40.5, 50.5, 60.5, 70.5, 80.5, 90.5, 99.5]
@@ -556,7 +556,7 @@ test "the longest names and ladder fit a session's screens and a study's, on a p
     room.tess.send(Server.sessions.open(room.seen()))
     room.taste(0, "---------+")
 
-    (tess, ann) = (room.tess.open_tab("/"), room.panel[0].open_tab("/"))
+    (tess, ann) = (room.tess.open_tab("/"), room.panel[0].client.open_tab("/"))
     screens: List<Text> = ["/", "/sessions/{room.id}"]
     expect too_wide(tess, screens + ["/sessions/{room.id}/sheet"]) + too_wide(ann, screens) == []
 

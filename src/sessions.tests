@@ -19,7 +19,7 @@ fn fill_in_plan(tab: BrowserTab) {
 
 test "a technician plans a session, and it's listed" with test_tabs {
   play(() => {
-    tab = invited("tess", :technician).0.open_tab("/")
+    tab = invited("tess", :technician).client.open_tab("/")
     expect tab.is_visible("No sessions have been planned.")
     fill_in_plan(tab)
     tab.click("Create session")
@@ -31,7 +31,7 @@ test "a technician plans a session, and it's listed" with test_tabs {
 
 test "a ladder that doesn't climb is explained, and what was typed stays" with test_tabs {
   play(() => {
-    tab = invited("tess", :technician).0.open_tab("/")
+    tab = invited("tess", :technician).client.open_tab("/")
     fill_in_plan(tab)
     tab.type("Round 2", each("3", "2", "13"))
     tab.click("Create session")
@@ -53,7 +53,7 @@ test "only a technician can plan a session" {
 
 test "a session is created once, even if it's sent again after the server is killed" {
   play(() => {
-    (tess, _) = invited("tess", :technician)
+    tess = invited("tess", :technician).client
     same_call = tess.with_header("idempotency-key", "k1")
     id = same_call.send(Server.sessions.create(sample_plan()))
     kill()
@@ -65,7 +65,7 @@ test "a session is created once, even if it's sent again after the server is kil
 
 test "a technician changes the plan, and then deletes the session" with test_tabs {
   play(() => {
-    (tess, _) = invited("tess", :technician)
+    tess = invited("tess", :technician).client
     tab = tess.open_tab("/sessions/{planned(tess)}")
     expect tab.texts(css(".facts dd"))
       == ["Mundaring Weir, 200 mg/L", "Leederville bore, 1,000 mg/L", "20% new source"]
@@ -88,7 +88,7 @@ test "a technician changes the plan, and then deletes the session" with test_tab
 
 test "another technician can't change a session until they join in running it" with test_tabs {
   play(() => {
-    ((tess, _), (tom, _)) = (invited("tess", :technician), invited("tom", :technician))
+    (tess, tom) = (invited("tess", :technician).client, invited("tom", :technician).client)
     id = planned(tess)
     renaming = Server.sessions.change_plan(id, Edit.of(sample_plan(), Plan {
       ..sample_plan(),
@@ -108,7 +108,7 @@ test "another technician can't change a session until they join in running it" w
 
 test "a plan isn't overwritten or deleted from a screen that's out of date" {
   play(() => {
-    (tess, _) = invited("tess", :technician)
+    tess = invited("tess", :technician).client
     id = planned(tess)
     seen = setup_of(tess, id)
     _ = tess.send(Server.sessions.change_plan(id, Edit.of(seen.plan, Plan {
@@ -180,7 +180,7 @@ test "whatever was done to a ladder when its session opens, the rest of the plan
 
 test "a session isn't opened for trays that were mixed before a water was renamed" with test_tabs {
   play(() => {
-    (room, (tom, _)) = (prepared(["ann"]), invited("tom", :technician))
+    (room, tom) = (prepared(["ann"]), invited("tom", :technician).client)
     tom.send(Server.sessions.join_crew(room.id))
     tab = room.tess.open_tab("/sessions/{room.id}")
     tab.click("Open session")
@@ -201,7 +201,7 @@ test "a session isn't opened for trays that were mixed before a water was rename
 test "if a session opens while a water is being renamed, the rest of the plan can be saved"
     with test_tabs {
   play(() => {
-    (room, (tom, _)) = (prepared(["ann"]), invited("tom", :technician))
+    (room, tom) = (prepared(["ann"]), invited("tom", :technician).client)
     tom.send(Server.sessions.join_crew(room.id))
     tab = room.tess.open_tab("/sessions/{room.id}/plan")
     tab.type("Title", "New")

@@ -38,7 +38,7 @@ test "each row of the sheet has the number that its panelist is told, and their 
     room.reseat(0)
     tab = room.tess.open_tab("/sessions/{room.id}/sheet")
     expect tab.texts(css(".trays td")).chunks(6).map(row => row[..2].join(" ")) == ["2 bo", "3 ann"]
-    expect room.panel[0].open_tab("/sessions/{room.id}").is_visible("Tray 3")
+    expect room.panel[0].client.open_tab("/sessions/{room.id}").is_visible("Tray 3")
     for row, tray in room.trays() {
       for round, cup in tray.odd_cups {
         cell = css(".trays tbody tr:nth-child({row + 1}) td:nth-child({round + 3}) .cups")
@@ -82,7 +82,7 @@ test "no tray repeats another, whether it's a newcomer's or has been reshuffled"
           room.tess.send(Server.panel.remove(room.id, taster.id, taster.tray))
         }
 
-        _ = room.tess.send(Server.panel.add(room.id, room.ids))
+        _ = room.tess.send(Server.panel.add(room.id, room.ids()))
       }
 
       trays.append(room.trays().map(tray => tray.odd_cups))
@@ -98,7 +98,7 @@ test "poured trays stay right when the panel changes, or the server restarts" {
   play(() => {
     room = prepared(["ann", "bo"])
     poured = room.trays()
-    _ = room.tess.send(Server.panel.add(room.id, [copy room.ids[0], invited("cy").1]))
+    _ = room.tess.send(Server.panel.add(room.id, [copy room.panel[0].id, invited("cy").id]))
     kill()
     start([])
     expect room.trays()[..2] == poured and room.seen().value.sheet_version == 1
@@ -169,9 +169,9 @@ test "an open session's waters keep their names, but their TDS can be corrected"
 test "only the technicians who run a session see its sheet, or reshuffle it" {
   play(() => {
     room = prepared(["ann"])
-    ((tom, tom_id), (tim, _)) = (invited("tom", :technician), invited("tim", :technician))
-    _ = room.tess.send(Server.panel.add(room.id, [tom_id]))
-    for outsider in [copy room.panel[0], tom, tim] {
+    (tom, tim) = (invited("tom", :technician), invited("tim", :technician).client)
+    _ = room.tess.send(Server.panel.add(room.id, [tom.id]))
+    for outsider in [copy room.panel[0].client, tom.client, tim] {
       expect outsider.send(Server.sheet.of(room.id)) fails e and e.kind is :forbidden
       expect outsider.send(Server.sheet.reshuffle(room.seen())) fails e and e.kind is :forbidden
     }
@@ -228,7 +228,7 @@ fn take_step(edit room: Room, step: Step) {
     :plan_another | :delete_and_plan => {
       if step is :delete_and_plan { tess.send(Server.sessions.delete(room.seen())) }
       room.id = planned(tess)
-      _ = tess.send(Server.panel.add(room.id, room.ids[..2]))
+      _ = tess.send(Server.panel.add(room.id, room.ids()[..2]))
     }
     :run_again => if not tasters.is_empty() {
       tess.send(Server.sessions.open(room.seen()))
@@ -237,8 +237,9 @@ fn take_step(edit room: Room, step: Step) {
     }
     :reshuffle => if is_preparing { tess.send(Server.sheet.reshuffle(room.seen())) }
     :open => if not tasters.is_empty() { tess.send(Server.sessions.open(room.seen())) }
-    :add(person) => _ = tess.send(Server.panel.add(room.id, [copy room.ids[Int(person)]]))
-    :take_off(person) => if tasters.first_where(it => it.id == room.ids[Int(person)]) is some(it) {
+    :add(person) => _ = tess.send(Server.panel.add(room.id, [copy room.panel[Int(person)].id]))
+    :take_off(person) => if tasters.first_where(it => it.id == room.panel[Int(person)].id)
+        is some(it) {
       tess.send(Server.panel.remove(room.id, it.id, it.tray))
     }
     :restart => {
@@ -253,7 +254,7 @@ test "sheets that are headed alike never give a person or a tray different cups"
   set_time_limit(3m)
   play(() => {
     var room = prepared(["ann", "bo"])
-    room.ids.push(invited("cy").1)
+    room.panel.push(invited("cy"))
     tab = room.tess.open_tab("/")
 
     // The first row that was seen under each heading for each name, and for each tray's number.

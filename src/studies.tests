@@ -21,7 +21,7 @@ fn new_outline(id: Str, room: Room) -> Outline {
 
 test "any technician starts a study from a closed session, and it's listed after a restart" {
   play(() => {
-    (room, (tom, _)) = (closed(), invited("tom", :technician))
+    (room, tom) = (closed(), invited("tom", :technician).client)
     expect tom.send(Server.studies.list()) == []
     id = tom.send(Server.studies.start(room.id))
     kill()
@@ -43,7 +43,7 @@ test "a study can't be started from a session that isn't closed, or doesn't exis
 
 test "changes to a study's title, proposed blend and limit at the same moment are all kept" {
   play(() => {
-    (room, (tom, _)) = (closed(), invited("tom", :technician))
+    (room, tom) = (closed(), invited("tom", :technician).client)
     id = tom.send(Server.studies.start(room.id))
     simulate(only: [], () => {
       replies = tasks.map_index(3, i => match i {
@@ -61,7 +61,7 @@ test "changes to a study's title, proposed blend and limit at the same moment ar
 
 test "a change to something that a colleague has just changed is refused" {
   play(() => {
-    (room, (tom, _)) = (closed(), invited("tom", :technician))
+    (room, tom) = (closed(), invited("tom", :technician).client)
     id = tom.send(Server.studies.start(room.id))
     _ = tom.send(Server.studies.rename(id, Edit.of("Bore blend", "Summer")))
     _ = tom.send(Server.studies.set_proposed(id, Edit.of(20, 12.5)))
@@ -104,7 +104,7 @@ fn sizes(technician: TestClient) -> List<Int> {
 
 test "a session can be in several studies, and adding or removing it twice changes nothing" {
   play(() => {
-    (Week { lab, monday, tuesday, wednesday }, (tom, _)) = (week(), invited("tom", :technician))
+    (Week { lab, monday, tuesday, wednesday }, tom) = (week(), invited("tom", :technician).client)
     (other, id) = (lab.study_of([copy tuesday]), lab.study_of([copy wednesday]))
     expect offered(tom, id) == ["Monday", "Tuesday"]
     for _ in 0..2 {
@@ -153,18 +153,19 @@ test is_same_water {
 
 test "a technician on an open session's panel is only told that it isn't closed" {
   play(() => {
-    (done, (tom, tom_id)) = (closed(), invited("tom", :technician))
-    id = tom.send(Server.studies.start(done.id))
-    room = Room { ..done, id: planned(done.tess), panel: [copy tom], ids: [tom_id] }
+    (done, tom) = (closed(), invited("tom", :technician))
+    id = tom.client.send(Server.studies.start(done.id))
+    room = Room { ..done, id: planned(done.tess), panel: [copy tom] }
     room.change_plan(plan => plan.ladder[3] = each(50, 60))
-    _ = room.tess.send(Server.panel.add(room.id, room.ids))
+    _ = room.tess.send(Server.panel.add(room.id, room.ids()))
     room.tess.send(Server.sessions.open(room.seen()))
     room.taste(0, each("", "++++", "+-"))
 
     reason = "That session isn't closed, so it can't be in a study."
-    expect tom.send(Server.studies.start(room.id)) fails e and e.message == reason
-    expect tom.send(Server.studies.add_sessions(id, [copy room.id])) fails e and e.message == reason
-    expect offered(tom, id) == [] and sizes(tom) == [1]
+    expect tom.client.send(Server.studies.start(room.id)) fails e and e.message == reason
+    expect tom.client.send(Server.studies.add_sessions(id, [copy room.id])) fails e
+      and e.message == reason
+    expect offered(tom.client, id) == [] and sizes(tom.client) == [1]
   })
 }
 
@@ -179,7 +180,7 @@ fn quiet_week() -> Week {
 
 test "when two technicians each remove one of two sessions, one is refused" {
   play(() => {
-    (Week { lab, monday, tuesday, .. }, (tom, _)) = (quiet_week(), invited("tom", :technician))
+    (Week { lab, monday, tuesday, .. }, tom) = (quiet_week(), invited("tom", :technician).client)
     id = lab.study_of([copy monday, copy tuesday])
     simulate(only: [], () => {
       replies = tasks.map_index(2, i => {
@@ -199,8 +200,8 @@ test "when two technicians each remove one of two sessions, one is refused" {
 
 test "sessions that are added and removed at the same moment as other changes are all kept" {
   play(() => {
-    (Week { lab, monday, tuesday, wednesday }, (tom, _)) =
-      (quiet_week(), invited("tom", :technician))
+    (Week { lab, monday, tuesday, wednesday }, tom) =
+      (quiet_week(), invited("tom", :technician).client)
     id = lab.study_of([copy monday, copy tuesday])
     simulate(only: [], () => {
       replies = tasks.map_index(3, i => match i {
@@ -223,7 +224,7 @@ fn saved_outline(technician: TestClient, id: Str) -> Outline {
 
 const limit_field = "Limit (% who may notice)"
 
-fn add_on_page(tab: BrowserTab, titles: [Str]) {
+fn add_sessions_on_page(tab: BrowserTab, titles: [Str]) {
   for title in titles {
     tab.type("Sessions to add", title)
     tab.click(css("[role=option]"))
@@ -244,9 +245,9 @@ test "sessions are added and removed on the page, and the figures follow" with t
     expect tab.texts(css("[role=option]")).map(it => Text(it.cut_text(" (").0))
       == ["Session 1: Tuesday", "Session 2: Wednesday", "Session 4: Thursday"]
 
-    add_on_page(tab, ["Wed", "Tue"])
+    add_sessions_on_page(tab, ["Wed", "Tue"])
     expect tab.is_visible("2 of 8 panelists would notice a blend of 20% (about 360 mg/L).")
-    add_on_page(tab, ["Thu"])
+    add_sessions_on_page(tab, ["Thu"])
     expect tab.is_visible("3 of 9 panelists would notice a blend of 20%.")
     tab.click("Remove session 4: Thursday (4 Mar 2027)")
     expect tab.is_visible("2 of 8 panelists would notice a blend of 20% (about 360 mg/L).")
@@ -256,7 +257,7 @@ test "sessions are added and removed on the page, and the figures follow" with t
 test "two technicians' forms for different settings are both saved at the first press"
     with test_tabs {
   play(() => {
-    (room, (tom, _)) = (closed(), invited("tom", :technician))
+    (room, tom) = (closed(), invited("tom", :technician).client)
     id = tom.send(Server.studies.start(room.id))
     (hers, his) = (room.tess.open_tab("/studies/{id}"), tom.open_tab("/studies/{id}"))
     hers.type("Title", "Summer")
@@ -277,7 +278,7 @@ test "two technicians' forms for different settings are both saved at the first 
 test "when two technicians change the same setting, the second is stopped and shown the other's"
     with test_tabs {
   play(() => {
-    (room, (tom, _)) = (closed(), invited("tom", :technician))
+    (room, tom) = (closed(), invited("tom", :technician).client)
     id = tom.send(Server.studies.start(room.id))
     tab = room.tess.open_tab("/studies/{id}")
     tab.type("Title", "Winter")
@@ -312,7 +313,7 @@ test "a limit that isn't a whole percentage from 1 to 99 is refused" with test_t
 test "a study is deleted after a question, and its sessions' results stay as they were"
     with test_tabs {
   play(() => {
-    (Week { lab, monday, tuesday, .. }, (tom, _)) = (week(), invited("tom", :technician))
+    (Week { lab, monday, tuesday, .. }, tom) = (week(), invited("tom", :technician).client)
     results = [copy monday, copy tuesday].map(it => tom.send(Server.overview.of(it)))
     id = lab.study_of([copy monday, copy tuesday])
     (hers, his) = (lab.tess.open_tab("/studies/{id}"), tom.open_tab("/studies/{id}"))
@@ -349,7 +350,7 @@ test "a study tells apart sittings that have the same title and date" with test_
     expect tab.texts(css("[role=option]"))
       == ["Session 2: Bore blend (1 Mar 2027)", "Session 3: Bore blend (1 Mar 2027)"]
 
-    add_on_page(tab, ["Session 3", "Session 2"])
+    add_sessions_on_page(tab, ["Session 3", "Session 2"])
     shown = ["1", "2", "3"].map(number => "Bore blend Session {number} 1 Mar 2027")
     expect tab.texts(css("th.sitting")) == shown
     tab.click("Download CSV")

@@ -24,8 +24,10 @@ test "a panelist's screen moves on when the session opens, and takes a pick in e
     with test_tabs {
   play(() => {
     room = prepared(["ann", "bo"])
-    (bench, bo) =
-      (room.tess.open_tab("/sessions/{room.id}"), room.panel[1].open_tab("/sessions/{room.id}"))
+    (bench, bo) = (
+      room.tess.open_tab("/sessions/{room.id}"),
+      room.panel[1].client.open_tab("/sessions/{room.id}"),
+    )
     expect bo.is_visible("Tray 2") and bo.is_visible("The session hasn't opened yet")
     bench.click("Open session")
     bench.click("Open")
@@ -59,22 +61,22 @@ test "the technician sees how far each person has got" with test_tabs {
 test "a pick is saved once, whatever the network does" with test_tabs {
   play(() => {
     room = opened(["ann"])
-    tab = room.panel[0].open_tab("/sessions/{room.id}")
+    tab = room.panel[0].client.open_tab("/sessions/{room.id}")
     tab.click("Cup C")
     tab.set_network(each(:lost_request(1), :lost_reply(1), :repeat(5s)))
     tab.click("Lock in cup C")
     wait(45s)
-    expect tab.is_visible("Round 2 of 4") and picks_of(room.panel[0], room.id) == [:c]
+    expect tab.is_visible("Round 2 of 4") and picks_of(room.panel[0].client, room.id) == [:c]
   })
 }
 
 test "a pick is saved once, even if the server crashes or its disk fails" {
   play(() => {
     room = opened(["ann"])
-    same_call = room.panel[0].with_header("idempotency-key", "first-pick")
+    same_call = room.panel[0].client.with_header("idempotency-key", "first-pick")
     _ = simulate(() => same_call.post_call(Server.tasting.pick(room.id, 0, :b, 1)))
     same_call.send(Server.tasting.pick(room.id, 0, :b, 1))
-    expect picks_of(room.panel[0], room.id) == [:b]
+    expect picks_of(room.panel[0].client, room.id) == [:b]
   })
 }
 
@@ -83,18 +85,18 @@ test "of three picks that race for one round, just one is kept" {
     room = opened(["ann"])
     replies = tasks.map_index(
       3,
-      i => room.panel[0].post_call(Server.tasting.pick(room.id, 0, Cup.all[i], 1)),
+      i => room.panel[0].client.post_call(Server.tasting.pick(room.id, 0, Cup.all[i], 1)),
     )
     expect replies.count(reply => reply.status() == 200) == 1
     winner = replies.find_where(reply => reply.status() == 200) else never
-    expect picks_of(room.panel[0], room.id) == [Cup.all[winner]]
+    expect picks_of(room.panel[0].client, room.id) == [Cup.all[winner]]
   })
 }
 
 test "a pick that's early, repeated, out of turn or off the ladder is refused with a reason" {
   play(() => {
     room = prepared(["ann"])
-    expect room.panel[0].send(Server.tasting.pick(room.id, 0, :a, 1)) fails e
+    expect room.panel[0].client.send(Server.tasting.pick(room.id, 0, :a, 1)) fails e
       and e.message == "This session hasn't opened yet."
     room.tess.send(Server.sessions.open(room.seen()))
     room.taste(0, "+")
@@ -104,7 +106,7 @@ test "a pick that's early, repeated, out of turn or off the ladder is refused wi
       (4, "There's no such round."),
       (-1, "There's no such round."),
     ] {
-      expect room.panel[0].send(Server.tasting.pick(room.id, round, :a, 1)) fails e
+      expect room.panel[0].client.send(Server.tasting.pick(room.id, round, :a, 1)) fails e
         and e.message == reason
     }
 
@@ -143,17 +145,17 @@ test "a technician who poured an old sheet is told so, even if a colleague has o
 test "once tasting has begun, a latecomer can join, but what was served can't be rewritten" {
   play(() => {
     room = opened(["ann"])
-    (tess, (bo, bo_id)) = (copy room.tess, invited("bo"))
+    (tess, bo) = (copy room.tess, invited("bo"))
     room.taste(0, "+")
-    _ = tess.send(Server.panel.add(room.id, [bo_id]))
-    bo.send(Server.tasting.pick(room.id, 0, :a, 2))
+    _ = tess.send(Server.panel.add(room.id, [bo.id]))
+    bo.client.send(Server.tasting.pick(room.id, 0, :a, 2))
 
     new_ladder = Edit.of(sample_plan(), Plan { ..sample_plan(), ladder: [1, 2] })
     expect tess.send(Server.sessions.change_plan(room.id, new_ladder)) fails e
       and e.message.contains("ladder can't change")
     expect tess.send(Server.sheet.reshuffle(room.seen())) fails e
       and e.message.contains("can't be reshuffled")
-    expect tess.send(Server.panel.remove(room.id, bo_id, 2)) fails e
+    expect tess.send(Server.panel.remove(room.id, bo.id, 2)) fails e
       and e.message.contains("bo has started tasting")
     expect tess.send(Server.sessions.delete(room.seen())) fails e
       and e.message.contains("can't be deleted")
@@ -164,14 +166,14 @@ test "a pick from a tray that has since been replaced isn't scored against the n
     with test_tabs {
   play(() => {
     room = opened(["ann"])
-    tab = room.panel[0].open_tab("/sessions/{room.id}")
+    tab = room.panel[0].client.open_tab("/sessions/{room.id}")
     tab.click("Cup A")
     tab.set_network(:late_request(2s))
     tab.click("Lock in cup A")
     room.reseat(0)
     tab.set_network(:ok)
     wait(5s)
-    expect picks_of(room.panel[0], room.id) == []
+    expect picks_of(room.panel[0].client, room.id) == []
     expect tab.has_text(css("body"), "You now have tray 2, so that pick wasn't saved.")
   })
 }
@@ -179,7 +181,7 @@ test "a pick from a tray that has since been replaced isn't scored against the n
 test "a cup that was chosen from one tray isn't still chosen on the next" with test_tabs {
   play(() => {
     room = opened(["ann"])
-    tab = room.panel[0].open_tab("/sessions/{room.id}")
+    tab = room.panel[0].client.open_tab("/sessions/{room.id}")
     tab.click("Cup A")
     tab.set_network(:offline)
     room.reseat(0)
@@ -188,7 +190,7 @@ test "a cup that was chosen from one tray isn't still chosen on the next" with t
     expect tab.is_disabled("Choose a cup")
     tab.click("Cup B")
     tab.click("Lock in cup B")
-    expect picks_of(room.panel[0], room.id) == [:b]
+    expect picks_of(room.panel[0].client, room.id) == [:b]
   })
 }
 
@@ -196,9 +198,9 @@ test "a pick that doesn't say which tray was tasted isn't scored against the new
   play(() => {
     room = opened(["ann"])
     room.reseat(0)
-    ann = room.panel[0].with_header("idempotency-key", "first-pick")
+    ann = room.panel[0].client.with_header("idempotency-key", "first-pick")
     refusal = ann.post("/_calls/tasting/pick", "\{\"id\":\"{room.id}\",\"round\":0,\"cup\":\"a\"}")
-    expect picks_of(room.panel[0], room.id) == []
+    expect picks_of(room.panel[0].client, room.id) == []
     expect refusal.status() == 400 and refusal.contains("tray")
   })
 }

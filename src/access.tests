@@ -6,7 +6,7 @@ import ../share/blend { Ladder }
 import ../share/plan { Plan }
 import ../share/threshold { Cup }
 import ./account { joined, signed_in }
-import ./helpers { Room, opened, planned, prepared, sample_plan, setup_of, wrong_cup }
+import ./helpers { Room, opened, prepared, prepared_by, sample_plan, wrong_cup }
 import ./main { play }
 import ./people { invited }
 import ./reruns
@@ -53,7 +53,7 @@ test "until it's closed, only a session's crew can tell which cups are correct" 
   two_worlds.run(play, except: ["POST /_calls/sessions/join_crew"], worlds => {
     room = prepared(["ann"])
     (tom, tim) = (invited("tom", :technician), invited("tim", :technician).client)
-    _ = room.tess.send(Server.panel.add(room.id, [tom.id]))
+    _ = room.add([tom.id])
 
     // Both worlds reshuffle once, so their sheets have the same version but not the same cups.
     seen = room.seen()
@@ -67,7 +67,7 @@ test "until it's closed, only a session's crew can tell which cups are correct" 
       },
     )
 
-    room.tess.send(Server.sessions.open(room.seen()))
+    room.open()
     for round in 0..4 {
       room.panel[0].client.send(Server.tasting.pick(room.id, round, :a, 1))
     }
@@ -107,9 +107,8 @@ test "until it's closed, nobody can tell whether someone has repeated a pick" wi
     earlier.close()
     study = earlier.tess.send(Server.studies.start(earlier.id))
 
-    room = Room { ..earlier, id: planned(earlier.tess) }
-    _ = room.tess.send(Server.panel.add(room.id, room.ids()))
-    room.tess.send(Server.sessions.open(room.seen()))
+    room = prepared_by(earlier.tess, earlier.panel)
+    room.open()
     _ = worlds.secretly_either(
       owner: ann,
       outsiders: [copy room.tess],
@@ -140,7 +139,7 @@ test "until it's closed, a panelist can't tell how strong the blends are" with s
   two_worlds.run(play, worlds => {
     room = prepared(["ann"])
     tom = invited("tom", :technician)
-    _ = room.tess.send(Server.panel.add(room.id, [tom.id]))
+    _ = room.add([tom.id])
     _ = worlds.secretly_either(
       owner: room.tess,
       outsiders: [copy room.panel[0].client, copy tom.client],
@@ -148,7 +147,7 @@ test "until it's closed, a panelist can't tell how strong the blends are" with s
       () => change_blends(room, [10, 20, 30, 40]),
     )
 
-    room.tess.send(Server.sessions.open(room.seen()))
+    room.open()
     for round in 0..4 {
       room.panel[0].client.send(Server.tasting.pick(room.id, round, :a, 1))
     }
@@ -166,8 +165,7 @@ test "a study doesn't tell a technician the ladder of an open session that they'
     (earlier, tom) = (opened(["ann"]), invited("tom", :technician))
     earlier.close()
     study = tom.client.send(Server.studies.start(earlier.id))
-    room = Room { ..earlier, id: planned(earlier.tess) }
-    _ = room.tess.send(Server.panel.add(room.id, [tom.id]))
+    room = prepared_by(earlier.tess, [copy tom])
     _ = worlds.secretly_either(
       owner: room.tess,
       outsiders: [copy tom.client],
@@ -175,7 +173,7 @@ test "a study doesn't tell a technician the ladder of an open session that they'
       () => change_blends(room, [5, 12.5, 25, 60]),
     )
 
-    room.tess.send(Server.sessions.open(room.seen()))
+    room.open()
     tom.client.send(Server.tasting.pick(room.id, 0, :a, 1))
     _ = tom.client.post_call(Server.studies.start(room.id))
     _ = tom.client.post_call(Server.studies.add_sessions(study, [copy room.id]))
@@ -188,8 +186,9 @@ test "a study doesn't tell a technician the ladder of an open session that they'
 }
 
 fn change_blends(room: Room, ladder: Ladder) -> Reply {
-  changed = Plan { ..sample_plan(), proposed: ladder[1], ladder }
-  room.tess.post_call(Server.sessions.change_plan(room.id, Edit.of(sample_plan(), changed)))
+  room.tess.post_call(room.plan_change(plan => {
+    (plan.proposed, plan.ladder) = (ladder[1], copy ladder)
+  }))
 }
 
 test "a technician who is demoted loses the sheet, and still can't be on that panel"
@@ -201,8 +200,7 @@ test "a technician who is demoted loses the sheet, and still can't be on that pa
     signed_in("admin").send(Server.people.set_role(tom.id, :panelist))
     expect tom.client.send(Server.sheet.of(room.id)) fails e and e.kind is :forbidden
     expect tom.client.send(Server.overview.of(room.id)) fails e and e.kind is :not_found
-    expect room.tess.send(Server.panel.add(room.id, [tom.id])) fails e
-      and e.message.contains("runs this session")
+    expect room.add([tom.id]) fails e and e.message.contains("runs this session")
   })
 }
 
@@ -210,9 +208,7 @@ test "a technician who is demoted loses the sheet, and still can't be on that pa
 fn try_running(outsider: TestClient, room: Room) {
   seen = room.seen()
   _ = outsider.post_call(Server.sessions.create(sample_plan()))
-  _ = outsider.post_call(
-    Server.sessions.change_plan(room.id, Edit.of(sample_plan(), sample_plan()))
-  )
+  _ = outsider.post_call(room.plan_change(_ => {}))
   try_running_again(outsider, room)
   for call in [
     Server.sessions.open(seen),
@@ -245,10 +241,10 @@ fn set_up_users(name: Str) -> Customer {
   expect signed_out.post("/_calls/sign_out", "").status() == 204
   (clerk, leaver) =
     (invited("clerk-{name}", :technician).client, invited("left-{name}", :technician))
-  id = admin.send(Server.sessions.create(Plan { ..sample_plan(), title: "{name}'s session" }))
-  _ = admin.send(Server.panel.add(id, [user.id, leaver.id]))
-  admin.send(Server.sessions.open(Seen.of(setup_of(admin, id))))
-  user.client.send(Server.tasting.pick(id, 0, :a, 1))
+  plan = Plan { ..sample_plan(), title: "{name}'s session" }
+  room = prepared_by(admin, [copy user, copy leaver], plan: plan)
+  room.open()
+  user.client.send(Server.tasting.pick(room.id, 0, :a, 1))
   Customer {
     people: [user.client],
     staff: [copy admin, copy clerk],  // They may see every user's data.

@@ -4,11 +4,9 @@ import server/scenarios { TestClient, anonymous, becomes_true, kill, start }
 import ../share/advice { Limit }
 import ../share/plan { Water }
 import ./account { signed_in }
-import ./helpers { Lab, Week, closed, new_lab, opened, plan_for, week }
+import ./helpers { Lab, Week, closed, new_lab, opened, plan_for, results_for, week }
 import ./main { play }
-import ./overview
 import ./own_sessions
-import ./panel
 import ./people { invited }
 
 with scenarios
@@ -27,7 +25,7 @@ test "a study of one session has that session's plan and thresholds, and a limit
   play(() => {
     room = closed()
     found = room.tess.send(Server.findings.of(room.tess.send(Server.studies.start(room.id))))
-    :results(results) = room.tess.send(Server.overview.of(room.id)).body else never
+    results = results_for(room.tess, room.id)
     expect found.plan == results.plan and found.outline.limit == 25
     expect thresholds(found) == results.scorecards.map(card => (copy card.name, card.outcome))
   })
@@ -321,7 +319,7 @@ test "the table can be downloaded for a spreadsheet, which names the waters" wit
 test "a study whose only panel was empty still has a page" with test_tabs {
   play(() => {
     room = opened(["ann"])
-    room.tess.send(Server.panel.remove(room.id, room.panel[0].id, 1))
+    room.take_off(room.panel[0].id)
     room.close()
     tab = room.tess.open_tab("/sessions/{room.id}")
     tab.click("Start a study")

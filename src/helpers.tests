@@ -1,5 +1,6 @@
-// What the scenes share.
-import calls { Edit, Seen }
+// What the scenes share. `prepared`, `opened`, `tasted` and `closed` each give a session at that
+// stage, as a Room, whose methods take it through any other step.
+import calls { Edit, ExportCall, Seen }
 import time
 import server/scenarios { TestClient }
 import ../share/plan { Name, Plan, Water }
@@ -8,6 +9,8 @@ import ./bench { Bench, Setup }
 import ./overview
 import ./panel
 import ./people { TestUser, invited }
+import ./reruns { Rerun }
+import ./results { Results }
 import ./sessions
 import ./sheet { Tray }
 import ./studies
@@ -24,9 +27,11 @@ pub fn sample_plan() -> Plan {
   }
 }
 
+// ## Calls that anyone might make
+
 // Returns the new session's id.
-pub fn planned(technician: TestClient) -> Text {
-  technician.send(Server.sessions.create(sample_plan()))
+pub fn planned(technician: TestClient, plan: Plan = sample_plan()) -> Text {
+  technician.send(Server.sessions.create(plan))
 }
 
 pub fn bench_of(technician: TestClient, id: Str) -> Bench {
@@ -36,44 +41,89 @@ pub fn bench_of(technician: TestClient, id: Str) -> Bench {
 
 pub fn setup_of(technician: TestClient, id: Str) -> Setup { bench_of(technician, id).setup }
 
+pub fn results_for(reader: TestClient, id: Str) -> Results {
+  :results(results) = reader.send(Server.overview.of(id)).body else panic("it isn't closed")
+  results
+}
+
+pub fn run_again(technician: TestClient, id: Str, today: time.Date = sample_plan().day) -> Rerun {
+  technician.send(Server.reruns.start(id, today))
+}
+
+// ## A session at each stage
+
 // A session that Tess runs. `panel` is in the order of the trays.
 pub data Room { id: Text, tess: TestClient, panel: List<TestUser> }
 
-pub fn Room.ids(self) -> List<Text> { @panel.map(it => it.id) }
-
-pub fn prepared(names: [Str]) -> Room {
-  tess = invited("tess", :technician).client
-  people = names.map(name => invited(name))
-  room = Room { id: planned(tess), tess, panel: people }
-
-  _ = room.tess.send(Server.panel.add(room.id, room.ids()))
+pub fn prepared_by(tess: TestClient, panel: [TestUser], plan: Plan = sample_plan()) -> Room {
+  room = Room { id: planned(tess, plan: plan), tess, panel }
+  _ = room.add(room.ids())
   room
 }
 
-pub fn Room.seen(self) -> Seen<Setup> { Seen.of(setup_of(@tess, @id)) }
-pub fn Room.trays(self) -> List<Tray> { @tess.send(Server.sheet.of(@id)).trays }
-
-// Has Tess save a change to the plan as it now stands.
-pub fn Room.change_plan(self, change: fn(edit Plan)) {
-  was = @seen().value.plan
-  var plan = copy was
-  change(edit plan)
-  _ = @tess.send(Server.sessions.change_plan(@id, Edit.of(was, plan)))
-}
-
-// Takes someone off and puts them back, which gives them a new tray with other cups.
-pub fn Room.reseat(self, panelist: Int) {
-  tray =
-    bench_of(@tess, @id).tasters.first_where(it => it.id == @panel[panelist].id)?.tray else never
-  @tess.send(Server.panel.remove(@id, @panel[panelist].id, tray))
-  _ = @tess.send(Server.panel.add(@id, [copy @panel[panelist].id]))
+// Invites Tess and a panelist with each of these names.
+pub fn prepared(names: [Str], plan: Plan = sample_plan()) -> Room {
+  prepared_by(invited("tess", :technician).client, names.map(name => invited(name)), plan: plan)
 }
 
 pub fn opened(names: [Str]) -> Room {
   room = prepared(names)
-  room.tess.send(Server.sessions.open(room.seen()))
+  room.open()
   room
 }
+
+// A closed session with a panelist for each of `marks`, named p0, p1 and so on.
+pub fn tasted(marks: [Str]) -> Room {
+  room = prepared(List.filled_by(marks.size, i => "p{i}").map(name => name[..]))
+  room.hold(marks)
+  room
+}
+
+// A closed session in which each kind of outcome comes up. The ladder is 5, 12.5, 25 and 50%.
+pub fn closed() -> Room {
+  room = prepared(["ann", "bo", "cy", "di", "ed", "flo"])
+  room.hold(["+-++", "+++-", "++++", "++", "--++", "-+-+"])
+  room
+}
+
+// ## What Tess sees of it
+
+pub fn Room.ids(self) -> List<Text> { @panel.map(it => it.id) }
+pub fn Room.setup(self) -> Setup { setup_of(@tess, @id) }
+pub fn Room.seen(self) -> Seen<Setup> { Seen.of(@setup()) }
+pub fn Room.trays(self) -> List<Tray> { @tess.send(Server.sheet.of(@id)).trays }
+
+// ## Its steps
+// Each acts on the session as it now stands. To act from a stale screen, keep a call or a `seen()`
+// and send it later.
+
+pub fn Room.plan_change(self, change: fn(edit Plan)) -> ExportCall<Plan> {
+  was = @setup().plan
+  var plan = copy was
+  change(edit plan)
+  Server.sessions.change_plan(@id, Edit.of(was, plan))
+}
+
+pub fn Room.change_plan(self, change: fn(edit Plan)) { _ = @tess.send(@plan_change(change)) }
+
+// Takes accounts' ids, and returns the trays to pour anew. It leaves `panel` as it is.
+pub fn Room.add(self, people: [Text]) -> List<Int> { @tess.send(Server.panel.add(@id, people)) }
+
+pub fn Room.take_off(self, person: Str) {
+  taster = bench_of(@tess, @id).tasters.first_where(it => it.id == person) else never
+  @tess.send(Server.panel.remove(@id, person, taster.tray))
+}
+
+// Takes someone off and puts them back, which gives them a new tray with other cups.
+pub fn Room.reseat(self, panelist: Int) {
+  @take_off(@panel[panelist].id)
+  _ = @add([copy @panel[panelist].id])
+}
+
+pub fn Room.reshuffle(self) { @tess.send(Server.sheet.reshuffle(@seen())) }
+pub fn Room.open(self) { @tess.send(Server.sessions.open(@seen())) }
+pub fn Room.close(self) { @tess.send(Server.sessions.close(@seen())) }
+pub fn Room.delete(self) { @tess.send(Server.sessions.delete(@seen())) }
 
 // Has a panelist taste from the first round on. In `marks`, + is a right pick and - a wrong one.
 pub fn Room.taste(self, panelist: Int, marks: Str) {
@@ -88,18 +138,15 @@ pub fn wrong_cup(odd_cup: Cup) -> Cup {
   if odd_cup is :a { :b } else { :a }
 }
 
-pub fn Room.close(self) { @tess.send(Server.sessions.close(@seen())) }
-
-// A closed session in which each kind of outcome comes up. The ladder is 5, 12.5, 25 and 50%.
-pub fn closed() -> Room {
-  room = opened(["ann", "bo", "cy", "di", "ed", "flo"])
-  for panelist, marks in ["+-++", "+++-", "++++", "++", "--++", "-+-+"] {
-    room.taste(panelist, marks)
-  }
-
-  room.close()
-  room
+// Opens it, has each panelist in turn taste with their `marks`, if they have any, and closes it.
+pub fn Room.hold(self, marks: [Str]) {
+  @open()
+  for panelist, own_marks in marks { @taste(panelist, own_marks) }
+  @close()
 }
+
+// Returns the new session.
+pub fn Room.run_again(self) -> Room { Room { ..self, id: run_again(@tess, @id).id } }
 
 // ## Several sittings
 
@@ -117,12 +164,8 @@ pub fn Lab.sitting(edit self, plan: Plan, panel: [(Str, Str)]) -> Text {
   }
 
   people = panel.map(((name, _)) => copy (@people.get(name) else never))
-  room = Room { id: @tess.send(Server.sessions.create(plan)), tess: @tess, panel: people }
-
-  _ = room.tess.send(Server.panel.add(room.id, room.ids()))
-  room.tess.send(Server.sessions.open(room.seen()))
-  for panelist, (_, marks) in panel { room.taste(panelist, marks) }
-  room.close()
+  room = prepared_by(@tess, people, plan: plan)
+  room.hold(panel.map(((_, marks)) => marks))
   copy room.id
 }
 

@@ -4,11 +4,10 @@ import server/scenarios
 import server/scenarios { TestClient, kill, start, wait }
 import ./account { signed_in }
 import ./findings
-import ./helpers { Room, opened, planned, sample_plan, setup_of }
+import ./helpers { Room, opened, planned, prepared, results_for, run_again, setup_of }
 import ./main { play, play_on }
 import ./overview
 import ./people { invited }
-import ./reruns
 import ./sessions
 import ./studies
 
@@ -17,19 +16,19 @@ with scenarios
 test "numbers count up across technicians, and a deleted session's isn't used again" {
   play(() => {
     (room, tim) = (opened(["ann"]), invited("tim", :technician).client)
-    (tess, running_again) = (copy room.tess, Server.reruns.start(room.id, sample_plan().day))
-    expect room.seen().value.number == 1
+    tess = copy room.tess
+    expect room.setup().number == 1
     room.close()
-    second = Room { ..room, id: tess.send(running_again).id }
-    expect second.seen().value.number == 2
-    tess.send(Server.sessions.delete(second.seen()))
+    second = room.run_again()
+    expect second.setup().number == 2
+    second.delete()
     kill()
     start([])
     expect setup_of(tim, planned(tim)).number == 3
 
     one_press = tess.with_header("idempotency-key", "one-press")
     for _ in 0..2 {
-      expect setup_of(tess, one_press.send(running_again).id).number == 4
+      expect setup_of(tess, run_again(one_press, room.id).id).number == 4
     }
 
     expect setup_of(tess, planned(tess)).number == 5
@@ -38,13 +37,13 @@ test "numbers count up across technicians, and a deleted session's isn't used ag
 
 test "sessions that are planned and run again at the same moment each get the next number" {
   play(() => {
-    room = opened(["ann"])
-    room.close()
+    room = prepared(["ann"])
+    room.hold([])
     crew = [copy room.tess, signed_in("admin"), copy room.tess]
     simulate(only: [], () => {
       numbers = tasks.map_index(3, i => {
         if i < 2 { return setup_of(crew[i], planned(crew[i])).number }
-        setup_of(crew[i], crew[i].send(Server.reruns.start(room.id, sample_plan().day)).id).number
+        setup_of(crew[i], run_again(crew[i], room.id).id).number
       })
 
       expect numbers.sorted() == [2, 3, 4]
@@ -107,12 +106,12 @@ test "numbering them leaves their cups, versions, picks and results, and their s
   play_on_earlier_data(() => {
     tess = signed_in("tess")
     tuesday = Room { id: session_titled(tess, "Tuesday"), tess, panel: [] }
-    expect tuesday.seen().value.sheet_version == 2
+    expect tuesday.setup().sheet_version == 2
     expect tuesday.trays().map(it => (it.number, it.name, it.odd_cups))
       == [(1, "ann", [:a, :a, :b, :a]), (2, "bo", [:c, :c, :a, :a])]
 
     cards = ["Wednesday", "Monday"].flat_map(title => {
-      :results(results) = tess.send(Server.overview.of(session_titled(tess, title))).body else never
+      results = results_for(tess, session_titled(tess, title))
       results.scorecards.map(it => (it.name, it.odd_cups, it.picks, it.outcome))
     })
 

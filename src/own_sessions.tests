@@ -3,10 +3,8 @@ import time
 import server/scenarios { wait }
 import ../share/plan { Plan }
 import ./account { join_by_form }
-import ./helpers { Room, closed, opened, sample_plan }
+import ./helpers { closed, opened, prepared_by, sample_plan }
 import ./main { play }
-import ./panel
-import ./sessions
 
 with scenarios
 
@@ -25,9 +23,7 @@ test "a panelist's first screen leads to the open session, and then has their th
   play(() => {
     room = opened(["ann", "bo"])
     earlier = Plan { ..sample_plan(), title: "Postponed", day: time.Date.of(2020, 1, 1) else never }
-    _ = room.tess.send(Server.panel.add(room.tess.send(Server.sessions.create(earlier)), [
-      copy room.panel[1].id,
-    ]))
+    _ = prepared_by(room.tess, room.panel[1..], plan: earlier)
     room.taste(0, "++++")
     room.taste(1, "+-+")
 
@@ -53,11 +49,7 @@ test "a panelist's thresholds are listed with the latest first" with test_tabs {
   play(() => {
     first = closed()
     earlier = Plan { ..sample_plan(), title: "Earlier", day: time.Date.of(2026, 6, 1) else never }
-    second = Room { ..first, id: first.tess.send(Server.sessions.create(earlier)) }
-    _ = second.tess.send(Server.panel.add(second.id, second.ids()))
-    second.tess.send(Server.sessions.open(second.seen()))
-    second.taste(0, "+++-")
-    second.close()
+    prepared_by(first.tess, first.panel, plan: earlier).hold(["+++-"])
 
     tab = first.panel[0].client.open_tab("/")
     expect tab.texts(css(".past a")) == ["Bore blend", "Earlier"]

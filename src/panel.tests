@@ -3,11 +3,10 @@ import tasks
 import test_tabs { BrowserTab, css, role }
 import server/scenarios { becomes_true, kill, start, wait }
 import ./account { signed_in }
-import ./helpers { Room, bench_of, opened, planned, prepared, sample_plan, setup_of }
+import ./helpers { Room, bench_of, opened, planned, prepared, prepared_by, results_for }
 import ./main { play }
 import ./people { invited }
 import ./overview
-import ./reruns
 import ./sessions
 
 with scenarios
@@ -29,14 +28,13 @@ test "a technician puts people on the panel, and takes one off" with test_tabs {
 
 test "a tray's number isn't used again, and someone who is taken off loses sight of the session" {
   play(() => {
-    (tess, ann) = (invited("tess", :technician).client, invited("ann"))
-    id = planned(tess)
-    _ = tess.send(Server.panel.add(id, [ann.id]))
-    expect ann.client.send(Server.overview.of(id)).title == "Bore blend"
-    tess.send(Server.panel.remove(id, ann.id, 1))
-    expect ann.client.send(Server.overview.of(id)) fails e and e.kind is :not_found
-    _ = tess.send(Server.panel.add(id, [ann.id]))
-    expect setup_of(tess, id).trays == [2]
+    room = prepared(["ann"])
+    ann = room.panel[0]
+    expect ann.client.send(Server.overview.of(room.id)).title == "Bore blend"
+    room.take_off(ann.id)
+    expect ann.client.send(Server.overview.of(room.id)) fails e and e.kind is :not_found
+    _ = room.add([copy ann.id])
+    expect room.setup().trays == [2]
   })
 }
 
@@ -44,26 +42,24 @@ test "the crew, the panel and disabled people aren't offered, and can't be added
   play(() => {
     tess = invited("tess", :technician)
     (ann, bo) = (invited("ann"), invited("bo"))
-    id = planned(tess.client)
-    _ = tess.client.send(Server.panel.add(id, [ann.id, ann.id]))
-    tess.client.send(Server.people.set_disabled(bo.id, true))
-    expect tess.client.send(Server.panel.candidates(id)).map(it => it.name) == ["Admin"]
-    expect tess.client.send(Server.panel.add(id, [tess.id])) fails e
+    room = prepared_by(tess.client, [ann, ann])
+    room.tess.send(Server.people.set_disabled(bo.id, true))
+    expect room.tess.send(Server.panel.candidates(room.id)).map(it => it.name) == ["Admin"]
+    expect room.add([tess.id]) fails e
       and e.message == "tess runs this session, so can't be on its panel."
     for person in [copy bo.id, "nobody"] {
-      expect tess.client.send(Server.panel.add(id, [person])) fails e
+      expect room.add([person]) fails e
         and e.message == "Someone that you chose no longer has an account."
     }
 
-    expect setup_of(tess.client, id).trays == [1]
+    expect room.setup().trays == [1]
   })
 }
 
 test "a technician who is on a panel is only a panelist there" {
   play(() => {
     (tess, tom) = (invited("tess", :technician).client, invited("tom", :technician))
-    id = planned(tess)
-    _ = tess.send(Server.panel.add(id, [tom.id]))
+    id = prepared_by(tess, [copy tom]).id
     expect tom.client.send(Server.sessions.join_crew(id)) fails e and e.kind is :forbidden
     expect tom.client.send(Server.panel.remove(id, tom.id, 1)) fails e and e.kind is :forbidden
     expect tom.client.send(Server.overview.of(id)).body is not :bench(_)
@@ -83,23 +79,21 @@ test "two technicians who add the same people at once give each of them one tray
 
 test "a deleted session is gone for its panel too" {
   play(() => {
-    (tess, ann) = (invited("tess", :technician).client, invited("ann"))
-    id = planned(tess)
-    _ = tess.send(Server.panel.add(id, [ann.id]))
-    tess.send(Server.sessions.delete(Seen.of(setup_of(tess, id))))
-    expect ann.client.send(Server.overview.of(id)) fails e and e.kind is :not_found
+    room = prepared(["ann"])
+    room.delete()
+    expect room.panel[0].client.send(Server.overview.of(room.id)) fails e and e.kind is :not_found
   })
 }
 
 test "someone can be given a tray before they accept, and it keeps their name if they never do" {
   play(() => {
-    tess = invited("tess", :technician).client
-    id = planned(tess)
+    room = prepared([])
+    tess = room.tess
     tess.send(Server.people.invite("Zoe", "zoe@example.com", :panelist))
-    zoe = tess.send(Server.panel.candidates(id)).first_where(it => it.name == "Zoe") else never
-    _ = tess.send(Server.panel.add(id, [copy zoe.id]))
+    zoe = tess.send(Server.panel.candidates(room.id)).first_where(it => it.name == "Zoe") else never
+    _ = room.add([copy zoe.id])
     tess.send(Server.people.withdraw(zoe.id))
-    expect bench_of(tess, id).tasters.map(it => it.name) == ["Zoe"]
+    expect bench_of(tess, room.id).tasters.map(it => it.name) == ["Zoe"]
   })
 }
 
@@ -144,7 +138,7 @@ test "a late request to take someone off doesn't take away the tray that they've
     room.reseat(0)
     tab.set_network(:ok)
     wait(5s)
-    expect setup_of(room.tess, room.id).trays == [2]
+    expect room.setup().trays == [2]
     expect tab.has_text(css("body"), "ann now has tray 2, so wasn't taken off.")
   })
 }
@@ -152,21 +146,21 @@ test "a late request to take someone off doesn't take away the tray that they've
 // ## Putting someone back
 
 fn version_and_trays(room: Room) -> (Int, List<Int>) {
-  setup = room.seen().value
+  setup = room.setup()
   (setup.sheet_version, setup.trays)
 }
 
 test "putting someone back makes a new version, but taking them off or adding a newcomer doesn't" {
   play(() => {
     room = prepared(["ann", "bo", "cy", "di"])
-    room.tess.send(Server.panel.remove(room.id, room.panel[0].id, 1))
-    expect room.tess.send(Server.panel.add(room.id, [invited("ed").id])) == []
+    room.take_off(room.panel[0].id)
+    expect room.add([invited("ed").id]) == []
     expect version_and_trays(room) == (1, [2, 3, 4, 5])
     (seen, poured) = (room.seen(), room.trays())
 
     kill()
     start([])
-    expect room.tess.send(Server.panel.add(room.id, room.ids()[..1])) == [6]
+    expect room.add(room.ids()[..1]) == [6]
     expect version_and_trays(room) == (2, [2, 3, 4, 5, 6])
     expect room.trays()[..4] == poured and room.trays()[4].name == "ann"
     expect room.tess.send(Server.sessions.open(seen)) fails e and e.code == "changed_elsewhere"
@@ -177,37 +171,31 @@ test "putting two people back in an open session makes one version, and picks st
   play(() => {
     room = opened(["ann", "bo", "cy", "di"])
     room.taste(3, "++++")
-    for i in 0..2 {
-      room.tess.send(Server.panel.remove(room.id, room.panel[i].id, i + 1))
-    }
+    for i in 0..2 { room.take_off(room.panel[i].id) }
 
-    expect room.tess.send(Server.panel.add(room.id, room.ids()[..2])) == [5, 6]
+    expect room.add(room.ids()[..2]) == [5, 6]
     expect version_and_trays(room) == (2, [3, 4, 5, 6])
 
     // Cy never left, and Ann is already back.
     poured = room.trays()
-    for i in [2, 0] {
-      expect room.tess.send(Server.panel.add(room.id, [copy room.panel[i].id])) == []
-    }
+    for i in [2, 0] { expect room.add([copy room.panel[i].id]) == [] }
 
-    expect room.trays() == poured and room.seen().value.sheet_version == 2
+    expect room.trays() == poured and room.setup().sheet_version == 2
 
     room.close()
-    :results(results) = room.tess.send(Server.overview.of(room.id)).body else never
-    expect results.scorecards.map(it => it.outcome)
+    expect results_for(room.tess, room.id).scorecards.map(it => it.outcome)
       == [:unfinished, :threshold(5), :unfinished, :unfinished]
-    again = room.tess.send(Server.reruns.start(room.id, sample_plan().day)).id
-    expect version_and_trays(Room { ..room, id: again }) == (1, [1, 2, 3, 4])
+    expect version_and_trays(room.run_again()) == (1, [1, 2, 3, 4])
   })
 }
 
 test "someone who was taken off another session, or never seated, is a newcomer" {
   play(() => {
     (earlier, bo) = (prepared(["ann"]), invited("bo"))
-    earlier.tess.send(Server.panel.remove(earlier.id, earlier.panel[0].id, 1))
+    earlier.take_off(earlier.panel[0].id)
     room = Room { ..earlier, id: planned(earlier.tess) }
     room.tess.send(Server.panel.remove(room.id, bo.id, 1))
-    expect room.tess.send(Server.panel.add(room.id, room.ids() + [bo.id])) == []
+    expect room.add(room.ids() + [bo.id]) == []
     expect version_and_trays(room) == (1, [1, 2])
   })
 }
@@ -217,7 +205,7 @@ test "two technicians who put someone back at once make one version, and one is 
     room = opened(["ann"])
     crew = [copy room.tess, signed_in("admin")]
     crew[1].send(Server.sessions.join_crew(room.id))
-    room.tess.send(Server.panel.remove(room.id, room.panel[0].id, 1))
+    room.take_off(room.panel[0].id)
     simulate(only: [], () => {
       told = tasks.map_index(2, i => crew[i].send(Server.panel.add(room.id, room.ids())))
       expect told.sorted() == [[], [2]] and version_and_trays(room) == (2, [2])
@@ -237,9 +225,7 @@ fn add_people_on_page(tab: BrowserTab, names: [Str]) {
 test "the technician is told which trays to pour anew, even if the reply is lost" with test_tabs {
   play(() => {
     (room, _, _) = (opened(["ann", "bo", "cy"]), invited("ed"), invited("flo"))
-    for i in 0..3 {
-      room.tess.send(Server.panel.remove(room.id, room.panel[i].id, i + 1))
-    }
+    for i in 0..3 { room.take_off(room.panel[i].id) }
 
     (tab, notice) = (room.tess.open_tab("/sessions/{room.id}"), css("[data-kind=warning]"))
     add_people_on_page(tab, ["ed"])

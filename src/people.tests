@@ -1,10 +1,9 @@
 import test_tabs { css, open_tab }
 import server/scenarios { TestClient, anonymous, checkpoint, wait }
 import ./account { mailed_code, signed_in }
-import ./helpers { bench_of, planned }
+import ./helpers { bench_of, prepared }
 import ./main { play }
 import ./own_sessions
-import ./panel
 import ./people
 import ./reset
 import ./roles { Role }
@@ -89,17 +88,18 @@ fn accept(code: Str) {
 test "someone else can't be invited at an address whose invitation is waiting"
     with scenarios, test_tabs {
   play(() => {
-    (tess, before) = (invited("tess", :technician).client, checkpoint())
+    room = prepared([])
+    (tess, before) = (copy room.tess, checkpoint())
     tess.send(Server.people.invite("Chris Lee", "lab@example.com", :panelist))
-    (code, id) = (mailed_code("lab", before), planned(tess))
-    _ = tess.send(Server.panel.add(id, [account_id(tess, "lab")]))
+    code = mailed_code("lab", before)
+    _ = room.add([account_id(tess, "lab")])
 
     (tab, since) = (tess.open_tab("/people"), checkpoint())
     tab.type("Their name", "Dana Wu")
     tab.type("Their email", "LAB@example.com")
     tab.click("Invite")
     wait(1m)
-    expect bench_of(tess, id).tasters.map(it => (it.name, it.tray)) == [("Chris Lee", 1)]
+    expect bench_of(tess, room.id).tasters.map(it => (it.name, it.tray)) == [("Chris Lee", 1)]
     expect tab.has_text(css("form"), "Chris Lee (panelist) is already invited at that address.")
     expect since.outgoing_calls("MAIL") == []
 
@@ -136,7 +136,8 @@ test "a technician who is invited again as a panelist is still a technician" wit
 test "the same person is sent a new link, and deleting their invitation frees the address"
     with scenarios {
   play(() => {
-    tess = invited("tess", :technician).client
+    room = prepared([])
+    tess = room.tess
     codes = List.filled_by(2, _ => {
       since = checkpoint()
       tess.send(Server.people.invite("Chris Lee", "lab@example.com", :panelist))
@@ -144,15 +145,15 @@ test "the same person is sent a new link, and deleting their invitation frees th
     })
 
     expect codes[0] != codes[1]
-    (id, chris) = (planned(tess), account_id(tess, "lab"))
-    _ = tess.send(Server.panel.add(id, [copy chris]))
+    chris = account_id(tess, "lab")
+    _ = room.add([copy chris])
     tess.send(Server.people.withdraw(chris))
 
     since = checkpoint()
     tess.send(Server.people.invite("Dana Wu", "lab@example.com", :panelist))
     accept(mailed_code("lab", since))
     expect signed_in("lab").send(Server.own_sessions.list()) == []
-    expect bench_of(tess, id).tasters.map(it => it.name) == ["Chris Lee"]
+    expect bench_of(tess, room.id).tasters.map(it => it.name) == ["Chris Lee"]
   })
 }
 

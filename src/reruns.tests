@@ -8,7 +8,7 @@ import ./account
 import ./account { UserName, signed_in }
 import ./bench { Setup }
 import ./findings
-import ./helpers { Room, bench_of, opened, plan_for, planned, prepared, setup_of }
+import ./helpers { Room, bench_of, opened, plan_for, prepared, prepared_by, run_again, setup_of }
 import ./main { play }
 import ./overview
 import ./people { invited }
@@ -19,32 +19,21 @@ import ./studies
 
 with scenarios
 
-// The ticket's session, whose sheet reached version 3. Cy had tray 1, Ann 2, Ed 4 and Bo 5. Di had
-// tray 3 and was taken off, and Ed didn't finish. Their accounts are made in another order.
+// A closed session whose trays have a gap, and whose sheet reached version 3. Cy had tray 1, Ann 2,
+// Ed 4 and Bo 5. Di had tray 3 and was taken off, and Ed didn't finish. Their accounts are made in
+// another order.
 fn monday() -> Room {
   tess = invited("tess", :technician).client
   [ann, bo, cy, di, ed] = ["ann", "bo", "cy", "di", "ed"].map(name => invited(name)) else never
-  room = Room {
-    id: tess.send(Server.sessions.create(plan_for("Monday", 1))),
-    tess,
-    panel: [cy, ann, ed, bo],
-  }
-
-  _ = tess.send(Server.panel.add(room.id, [cy.id, ann.id, di.id, ed.id, bo.id]))
-  tess.send(Server.panel.remove(room.id, di.id, 3))
-  for _ in 0..2 { tess.send(Server.sheet.reshuffle(room.seen())) }
-  expect room.seen().value.sheet_version == 3
-  tess.send(Server.sessions.open(room.seen()))
-  for panelist, marks in ["++++", "-+++", "++", "+++-"] { room.taste(panelist, marks) }
-  room.close()
+  var room = prepared_by(tess, [cy, ann, di, ed, bo], plan: plan_for("Monday", 1))
+  room.take_off(room.panel.remove(2).id)
+  for _ in 0..2 { room.reshuffle() }
+  expect room.setup().sheet_version == 3
+  room.hold(["++++", "-+++", "++", "+++-"])
   room
 }
 
 fn eighth_of_march() -> time.Date { time.Date.of(2027, 3, 8) else never }
-
-fn run_again(technician: TestClient, id: Str) -> Rerun {
-  technician.send(Server.reruns.start(id, eighth_of_march()))
-}
 
 fn trays_of(technician: TestClient, id: Str) -> List<Text> {
   technician.send(Server.sheet.of(id)).trays.map(it => "{it.name} {it.number}")
@@ -57,7 +46,8 @@ fn session_count(technician: TestClient) -> Int { technician.send(Server.session
 test "the new session has the old plan and panel, takes a newcomer, and outlasts a restart" {
   play(() => {
     Room { id: old_id, tess, .. } = monday()
-    Rerun { id, lost_accounts, is_runner_left_off } = run_again(tess, old_id)
+    Rerun { id, lost_accounts, is_runner_left_off } =
+      run_again(tess, old_id, today: eighth_of_march())
     expect lost_accounts == [] and not is_runner_left_off
     expect trays_of(tess, id) == whole_panel
 
@@ -87,10 +77,10 @@ test "the new session can be edited and deleted, which leaves the old one alone"
   play(() => {
     earlier = monday()
     results = earlier.tess.send(Server.overview.of(earlier.id))
-    room = Room { ..earlier, id: run_again(earlier.tess, earlier.id).id }
+    room = earlier.run_again()
     room.change_plan(plan => plan.ladder = [1, 2])
-    expect room.seen().value.sheet_version == 2
-    room.tess.send(Server.sessions.delete(room.seen()))
+    expect room.setup().sheet_version == 2
+    room.delete()
     expect session_count(room.tess) == 1
     expect room.tess.send(Server.overview.of(earlier.id)) == results
   })
@@ -120,10 +110,9 @@ test "with everyone disabled, the new session can't open until someone is added"
     expect rerun.lost_accounts == ["cy", "ann", "ed", "bo"] and trays_of(tess, rerun.id) == []
 
     room = Room { ..earlier, id: rerun.id }
-    expect tess.send(Server.sessions.open(room.seen())) fails e
-      and e.message == "Put someone on the panel first."
-    _ = tess.send(Server.panel.add(room.id, [invited("flo").id]))
-    tess.send(Server.sessions.open(room.seen()))
+    expect room.open() fails e and e.message == "Put someone on the panel first."
+    _ = room.add([invited("flo").id])
+    room.open()
     expect trays_of(tess, room.id) == ["flo 1"]
   })
 }
@@ -134,7 +123,7 @@ test "someone who hasn't accepted keeps their place, unless their invitation is 
     tess = copy room.tess
     tess.send(Server.people.invite("Zoe", "zoe@example.com", :panelist))
     zoe = tess.send(Server.panel.candidates(room.id)).first_where(it => it.name == "Zoe") else never
-    _ = tess.send(Server.panel.add(room.id, [copy zoe.id]))
+    _ = room.add([copy zoe.id])
     room.close()
     expect trays_of(tess, run_again(tess, room.id).id) == ["ann 1", "Zoe 2"]
 
@@ -180,8 +169,8 @@ test "the old results and their study stay as they were, and the study then acce
     study = tess.send(Server.studies.start(earlier.id))
     (results, found) =
       (tess.send(Server.overview.of(earlier.id)), tess.send(Server.findings.of(study)))
-    room = Room { ..earlier, id: run_again(tess, earlier.id).id }
-    tess.send(Server.sessions.open(room.seen()))
+    room = Room { ..earlier, id: run_again(tess, earlier.id, today: eighth_of_march()).id }
+    room.open()
     for panelist in 0..4 { room.taste(panelist, "--++") }
     for is_closed in [false, true] {
       if is_closed { room.close() }
@@ -200,15 +189,14 @@ test "a panelist is refused, and so is a session that's being prepared, open or 
     room = monday()
     expect run_again(room.panel[1].client, room.id) fails e and e.kind is :forbidden
 
-    (tess, later) = (copy room.tess, Room { ..room, id: planned(room.tess) })
-    _ = tess.send(Server.panel.add(later.id, later.ids()))
+    (tess, later) = (copy room.tess, prepared_by(room.tess, room.panel))
     for is_open in [false, true] {
-      if is_open { tess.send(Server.sessions.open(later.seen())) }
+      if is_open { later.open() }
       expect run_again(tess, later.id) fails e
         and e.message == "That session isn't closed, so it can't be run again."
     }
 
-    tess.send(Server.sessions.delete(later.seen()))
+    later.delete()
     expect run_again(tess, later.id) fails e and e.message == "That session has been deleted."
     expect session_count(tess) == 1
   })
@@ -217,14 +205,14 @@ test "a panelist is refused, and so is a session that's being prepared, open or 
 test "one request makes one whole session or none, even if the server crashes or its disk fails" {
   set_time_limit(2m)
   play(() => {
-    room = opened(["bo", "ann"])
-    room.close()
+    room = prepared(["bo", "ann"])
+    room.hold([])
     same_call = room.tess.with_header("idempotency-key", "one-press")
     _ = simulate(() => same_call.post_call(Server.reruns.start(room.id, eighth_of_march())))
     made = room.tess.send(Server.sessions.list()).filter(it => it.id != room.id)
     expect made.size <= 1 and made.all(it => trays_of(room.tess, it.id) == ["bo 1", "ann 2"])
 
-    id = run_again(same_call, room.id).id
+    id = run_again(same_call, room.id, today: eighth_of_march()).id
     expect session_count(room.tess) == 2 and trays_of(room.tess, id) == ["bo 1", "ann 2"]
   })
 }
@@ -232,8 +220,8 @@ test "one request makes one whole session or none, even if the server crashes or
 test "two technicians who run it again as someone is disabled each get a whole session" {
   set_time_limit(2m)
   play(() => {
-    room = opened(["bo", "ann"])
-    room.close()
+    room = prepared(["bo", "ann"])
+    room.hold([])
     crew = [copy room.tess, signed_in("admin")]
     simulate(only: [], () => {
       reruns = tasks.map_index(3, i => {
@@ -262,7 +250,7 @@ test "a request that races a latecomer and the close is refused, or gets the fin
           return room.tess.post_call(Server.reruns.start(room.id, eighth_of_march()))
         }
 
-        _ = room.tess.send(Server.panel.add(room.id, [copy bo.id]))
+        _ = room.add([copy bo.id])
         room.tess.post_call(Server.sessions.close(room.seen()))
       })
 

@@ -5,7 +5,7 @@ import server/scenarios { TestClient, becomes_true, kill, start }
 import ../share/blend { Ladder, Percent }
 import ../share/plan { Name, Water }
 import ./account { UserName, joined }
-import ./helpers { Lab, Room, closed, opened, prepared, sample_plan, wrong_cup }
+import ./helpers { Lab, closed, opened, prepared, results_for, sample_plan, tasted, wrong_cup }
 import ./main { play }
 import ./people { invited }
 import ./overview
@@ -15,11 +15,6 @@ import ./sheet
 import ./tasting
 
 with scenarios
-
-fn results_for(reader: TestClient, id: Str) -> Results {
-  :results(results) = reader.send(Server.overview.of(id)).body else panic("it isn't closed")
-  results
-}
 
 test "closing warns of who hasn't finished, and shows a panelist their threshold" with test_tabs {
   play(() => {
@@ -79,13 +74,13 @@ test "only its crew closes a session, once it's open and they've seen who is on 
   play(() => {
     room = prepared(["ann"])
     expect room.close() fails e and e.message == "This session hasn't been opened."
-    room.tess.send(Server.sessions.open(room.seen()))
+    room.open()
     closing = Server.sessions.close(room.seen())
     for outsider in [copy room.panel[0].client, invited("tom", :technician).client] {
       expect outsider.send(closing) fails e and e.kind is :forbidden
     }
 
-    _ = room.tess.send(Server.panel.add(room.id, [invited("bo").id]))
+    _ = room.add([invited("bo").id])
     expect room.tess.send(closing) fails e and e.code == "changed_elsewhere"
   })
 }
@@ -94,6 +89,7 @@ test "nothing about a closed session can be changed" {
   play(() => {
     room = opened(["ann"])
     (seen, tom) = (room.seen(), invited("tom", :technician))
+    renaming = room.plan_change(_ => {})
     room.close()
     for call in [
       Server.sessions.open(seen),
@@ -104,9 +100,7 @@ test "nothing about a closed session can be changed" {
       expect room.tess.send(call) fails e and e.message == "This session has been closed."
     }
 
-    seating = Server.panel.add(room.id, [tom.id])
-    expect room.tess.send(seating) fails e and e.message == "This session has been closed."
-    renaming = Server.sessions.change_plan(room.id, Edit.of(sample_plan(), sample_plan()))
+    expect room.add([copy tom.id]) fails e and e.message == "This session has been closed."
     expect room.tess.send(renaming) fails e and e.message == "This session has been closed."
     expect tom.client.send(Server.sessions.join_crew(room.id)) fails _
   })
@@ -176,7 +170,7 @@ test "the sheet and the results have a row for everyone, however large the panel
     }
 
     everyone = room.tess.send(Server.panel.candidates(room.id)).map(it => it.id)
-    _ = room.tess.send(Server.panel.add(room.id, everyone))
+    _ = room.add(everyone)
     tab = room.tess.open_tab("/sessions/{room.id}/sheet")
     expect tab.count(css(".trays tbody tr")) == 1 + everyone.size
     room.close()
@@ -275,9 +269,8 @@ test "whatever was typed, sliding never changes the scale, and going back restor
 test "a session in which nobody finished has no chart, and one where nobody noticed says so"
     with test_tabs {
   play(() => {
-    (room, marks) = (opened(["ann"]), each("+++", "+++-"))
-    room.taste(0, marks)
-    room.close()
+    marks = each("+++", "+++-")
+    room = tasted([marks])
     tab = room.tess.open_tab("/sessions/{room.id}")
     if marks == "+++" {
       expect tab.is_visible("Nobody finished this session, so there's nothing to chart.")
@@ -289,24 +282,13 @@ test "a session in which nobody finished has no chart, and one where nobody noti
 
 test "exactly half of the panel counts as half" with test_tabs {
   play(() => {
-    room = opened(["ann", "bo"])
-    room.taste(0, "-+++")
-    room.taste(1, "---+")
-    room.close()
+    room = tasted(["-+++", "---+"])
     tab = room.tess.open_tab("/sessions/{room.id}")
     expect tab.texts(css(".stats dd:first-of-type")) == ["12.5%", "12.5%", "0", "0"]
   })
 }
 
 // ## The customers' range
-
-// A closed session with a panelist for each of `marks`.
-fn tasted(marks: [Str]) -> Room {
-  room = opened(List.filled_by(marks.size, i => "p{i}").map(name => name[..]))
-  for panelist, own_marks in marks { room.taste(panelist, own_marks) }
-  room.close()
-  room
-}
 
 // Their thresholds are 5, 5, 12.5, 25, 25, 25 and 50%. One has none, and one didn't finish.
 const nine_panelists: [Str] = ["++++", "++++", "-+++", "--++", "--++", "--++", "---+", "+++-", "++"]
@@ -552,8 +534,8 @@ test "the longest names and ladder fit a session's screens and a study's, on a p
     water = Water { name, solids: 35_000 }
     ladder: Ladder = [10.5, 20.5, 30.5, 40.5, 50.5, 60.5, 70.5, 80.5, 90.5, 99.5]
     plan = Plan { ..sample_plan(), title: name, usual_water: water, new_source: water, ladder }
-    _ = room.tess.send(Server.sessions.change_plan(room.id, Edit.of(sample_plan(), plan)))
-    room.tess.send(Server.sessions.open(room.seen()))
+    room.change_plan(it => it = copy plan)
+    room.open()
     room.taste(0, "---------+")
 
     (tess, ann) = (room.tess.open_tab("/"), room.panel[0].client.open_tab("/"))

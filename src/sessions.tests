@@ -3,7 +3,7 @@ import test_tabs { BrowserTab, css }
 import server/scenarios { anonymous, kill, start, wait }
 import ../share/plan { Water }
 import ./account { joined }
-import ./helpers { opened, planned, prepared, sample_plan, setup_of }
+import ./helpers { opened, planned, prepared, sample_plan }
 import ./main { play }
 import ./people { invited }
 
@@ -88,18 +88,12 @@ test "a technician changes the plan, and then deletes the session" with test_tab
 
 test "another technician can't change a session until they join in running it" with test_tabs {
   play(() => {
-    (tess, tom) = (invited("tess", :technician).client, invited("tom", :technician).client)
-    id = planned(tess)
-    renaming = Server.sessions.change_plan(id, Edit.of(sample_plan(), Plan {
-      ..sample_plan(),
-      title: "New",
-    }))
-
+    (room, tom) = (prepared([]), invited("tom", :technician).client)
+    renaming = room.plan_change(plan => plan.title = "New")
     expect tom.send(renaming) fails e and e.kind is :forbidden
-    expect tom.send(Server.sessions.delete(Seen.of(setup_of(tess, id)))) fails e
-      and e.kind is :forbidden
+    expect tom.send(Server.sessions.delete(room.seen())) fails e and e.kind is :forbidden
 
-    tab = tom.open_tab("/sessions/{id}")
+    tab = tom.open_tab("/sessions/{room.id}")
     tab.click("Help run it")
     expect tab.is_visible("Session 1 · Monday, 1 March 2027 · Run by tess, tom")
     expect tom.send(renaming).title == "New"
@@ -108,19 +102,11 @@ test "another technician can't change a session until they join in running it" w
 
 test "a plan isn't overwritten or deleted from a screen that's out of date" {
   play(() => {
-    tess = invited("tess", :technician).client
-    id = planned(tess)
-    seen = setup_of(tess, id)
-    _ = tess.send(Server.sessions.change_plan(id, Edit.of(seen.plan, Plan {
-      ..seen.plan,
-      proposed: 30,
-    })))
-
-    late_edit = Edit.of(seen.plan, Plan { ..seen.plan, proposed: 40 })
-    expect tess.send(Server.sessions.change_plan(id, late_edit)) fails e
-      and e.code == "changed_elsewhere"
-    expect tess.send(Server.sessions.delete(Seen.of(seen))) fails e
-      and e.code == "changed_elsewhere"
+    room = prepared([])
+    (seen, late_edit) = (room.seen(), room.plan_change(plan => plan.proposed = 40))
+    room.change_plan(plan => plan.proposed = 30)
+    expect room.tess.send(late_edit) fails e and e.code == "changed_elsewhere"
+    expect room.tess.send(Server.sessions.delete(seen)) fails e and e.code == "changed_elsewhere"
   })
 }
 
@@ -143,12 +129,12 @@ test "a decision that arrives after its trays have changed does nothing, and its
     tab.set_network(:late_request(2s))
     tab.click(decision.answer)
     room.reseat(0)
-    if colleague_opens { room.tess.send(Server.sessions.open(room.seen())) }
-    before = (room.seen().value, room.trays())
+    if colleague_opens { room.open() }
+    before = (room.setup(), room.trays())
 
     tab.set_network(:ok)
     wait(5s)
-    expect (room.seen().value, room.trays()) == before
+    expect (room.setup(), room.trays()) == before
     expect tab.is_visible("Dismiss")
   })
 }
@@ -166,15 +152,15 @@ test "whatever was done to a ladder when its session opens, the rest of the plan
     }
 
     served = each(sample_plan(), Plan { ..sample_plan(), ladder: [1, 2, 3] })
-    _ = room.tess.send(Server.sessions.change_plan(room.id, Edit.of(sample_plan(), served)))
-    room.tess.send(Server.sessions.open(room.seen()))
+    room.change_plan(plan => plan.ladder = copy served.ladder)
+    room.open()
     wait(5s)
     expect tab.is_visible("The ladder can't change now that the session is open.")
 
     // A colleague's change stops the first press.
     if served != sample_plan() { tab.click("Save") }
     tab.click("Save")
-    expect room.seen().value.plan == Plan { ..served, title: "New" }
+    expect room.setup().plan == Plan { ..served, title: "New" }
   })
 }
 
@@ -186,13 +172,12 @@ test "a session isn't opened for trays that were mixed before a water was rename
     tab.click("Open session")
     expect tab.has_text(css("dialog"), "poured from the sheet for session 1, version 1.")
 
-    renamed = Plan { ..sample_plan(), new_source: Water { name: "Desal plant", solids: 1000 } }
-    _ = tom.send(Server.sessions.change_plan(room.id, Edit.of(sample_plan(), renamed)))
+    _ = tom.send(room.plan_change(plan => plan.new_source.name = "Desal plant"))
 
     // Her page may or may not have heard by the time that she answers.
     if each(true, false) { wait(5s) }
     tab.click("Open")
-    expect room.seen().value.stage is :preparing and tab.is_visible("Dismiss")
+    expect room.setup().stage is :preparing and tab.is_visible("Dismiss")
     tab.click("Open session")
     expect tab.has_text(css("dialog"), "poured from the sheet for session 1, version 2.")
   })
@@ -215,7 +200,7 @@ test "if a session opens while a water is being renamed, the rest of the plan ca
 
     expect tab.is_visible("The waters' names can't change now that the session is open.")
     tab.click("Save")
-    expect room.seen().value.plan == Plan { ..sample_plan(), title: "New" }
+    expect room.setup().plan == Plan { ..sample_plan(), title: "New" }
   })
 }
 
@@ -238,8 +223,8 @@ test "however a form learns that its session has opened, a typed name doesn't bl
       :goes_away_and_back => tab.click("Sessions")
     }
 
-    room.tess.send(Server.sessions.open(room.seen()))
-    served = room.seen().value.plan
+    room.open()
+    served = room.setup().plan
     tab.set_network(:ok)
     if meanwhile is :page_reloads { tab.reload() }
     if meanwhile is :goes_away_and_back { tab.back() }
@@ -250,6 +235,6 @@ test "however a form learns that its session has opened, a typed name doesn't bl
     // A colleague's change stops the first press.
     if meanwhile is :colleague_renames { tab.click("Save") }
     tab.click("Save")
-    expect room.seen().value.plan == Plan { ..served, title: "New" }
+    expect room.setup().plan == Plan { ..served, title: "New" }
   })
 }

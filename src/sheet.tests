@@ -1,12 +1,10 @@
 import calls { Edit }
 import test_tabs { BrowserTab, css }
 import server/scenarios { kill, start }
-import ../share/plan { Plan }
-import ./helpers { Room, bench_of, opened, planned, prepared, sample_plan }
+import ./bench { Bench }
+import ./helpers { Room, bench_of, opened, prepared, prepared_by }
 import ./main { play }
 import ./people { invited }
-import ./reruns
-import ./sessions
 
 with scenarios
 
@@ -51,7 +49,7 @@ test "each row of the sheet has the number that its panelist is told, and their 
 test "opening a session names the version that the trays have to be poured from" with test_tabs {
   play(() => {
     room = prepared(["ann"])
-    room.tess.send(Server.sheet.reshuffle(room.seen()))
+    room.reshuffle()
     tab = room.tess.open_tab("/sessions/{room.id}")
     tab.click("Open session")
     expect tab.has_text(css("dialog"), "poured from the sheet for session 1, version 2.")
@@ -71,18 +69,14 @@ test "trays differ from one another, and use every cup" {
 test "no tray repeats another, whether it's a newcomer's or has been reshuffled" {
   play(() => {
     (room, is_reshuffled) = (prepared(["ann", "bo", "cy"]), each(false, true))
-    longest = Plan { ..sample_plan(), ladder: [1, 2, 3, 4, 5, 6, 7, 8, 9, 10] }
-    _ = room.tess.send(Server.sessions.change_plan(room.id, Edit.of(sample_plan(), longest)))
+    room.change_plan(plan => plan.ladder = [1, 2, 3, 4, 5, 6, 7, 8, 9, 10])
     var trays = List<List<Cup>>()
     for _ in 0..20 {
       if is_reshuffled {
-        room.tess.send(Server.sheet.reshuffle(room.seen()))
+        room.reshuffle()
       } else {
-        for taster in bench_of(room.tess, room.id).tasters {
-          room.tess.send(Server.panel.remove(room.id, taster.id, taster.tray))
-        }
-
-        _ = room.tess.send(Server.panel.add(room.id, room.ids()))
+        for person in room.panel { room.take_off(person.id) }
+        _ = room.add(room.ids())
       }
 
       trays.append(room.trays().map(tray => tray.odd_cups))
@@ -98,10 +92,10 @@ test "poured trays stay right when the panel changes, or the server restarts" {
   play(() => {
     room = prepared(["ann", "bo"])
     poured = room.trays()
-    _ = room.tess.send(Server.panel.add(room.id, [copy room.panel[0].id, invited("cy").id]))
+    _ = room.add([copy room.panel[0].id, invited("cy").id])
     kill()
     start([])
-    expect room.trays()[..2] == poured and room.seen().value.sheet_version == 1
+    expect room.trays()[..2] == poured and room.setup().sheet_version == 1
   })
 }
 
@@ -114,9 +108,8 @@ test "reshuffling or changing the ladder makes a new version of the sheet" with 
     expect tab.is_visible("Bore blend · 1 March 2027 · Session 1 · Version 2")
       and room.trays() != poured
 
-    longer = Plan { ..sample_plan(), ladder: [1, 2, 3, 4, 5, 6, 7, 8, 9, 10] }
-    _ = room.tess.send(Server.sessions.change_plan(room.id, Edit.of(sample_plan(), longer)))
-    expect room.seen().value.sheet_version == 3 and room.trays()[0].odd_cups.size == 10
+    room.change_plan(plan => plan.ladder = [1, 2, 3, 4, 5, 6, 7, 8, 9, 10])
+    expect room.setup().sheet_version == 3 and room.trays()[0].odd_cups.size == 10
   })
 }
 
@@ -136,20 +129,20 @@ test "a save that renames a water makes one new version, with the same cups" wit
       plan.ladder = [1, 2, 3, 4]
     })
 
-    expect room.seen().value.sheet_version == 3 and room.trays() == poured
+    expect room.setup().sheet_version == 3 and room.trays() == poured
     room.change_plan(plan => {
       (plan.title, plan.proposed) = ("New", 30)
       (plan.usual_water.solids, plan.new_source.solids) = (250, 950)
     })
 
-    expect room.seen().value.sheet_version == 3
+    expect room.setup().sheet_version == 3
   })
 }
 
 test "an open session's waters keep their names, but their TDS can be corrected" {
   play(() => {
     (room, is_usual) = (opened(["ann"]), each(true, false))
-    before = room.seen().value
+    before = room.setup()
     expect room.change_plan(plan => {
       plan.title = "New"
       if is_usual {
@@ -159,10 +152,10 @@ test "an open session's waters keep their names, but their TDS can be corrected"
       }
     }) fails e and e.message == "The waters' names can't change now that the session is open."
 
-    expect room.seen().value == before
+    expect room.setup() == before
 
     room.change_plan(plan => plan.new_source.solids = 950)
-    expect room.seen().value.plan.new_source.solids == 950 and room.seen().value.sheet_version == 1
+    expect room.setup().plan.new_source.solids == 950 and room.setup().sheet_version == 1
   })
 }
 
@@ -170,7 +163,7 @@ test "only the technicians who run a session see its sheet, or reshuffle it" {
   play(() => {
     room = prepared(["ann"])
     (tom, tim) = (invited("tom", :technician), invited("tim", :technician).client)
-    _ = room.tess.send(Server.panel.add(room.id, [tom.id]))
+    _ = room.add([tom.id])
     for outsider in [copy room.panel[0].client, tom.client, tim] {
       expect outsider.send(Server.sheet.of(room.id)) fails e and e.kind is :forbidden
       expect outsider.send(Server.sheet.reshuffle(room.seen())) fails e and e.kind is :forbidden
@@ -196,10 +189,9 @@ test "a session that's run again that day has another sheet, and asks for that o
     tab = room.tess.open_tab("/sessions/{room.id}/sheet")
     expect heading(tab) == "Bore blend · 1 March 2027 · Session 1 · Version 1"
     expect question_before_opening(tab, room.id).contains("the sheet for session 1, version 1.")
-    room.tess.send(Server.sessions.open(room.seen()))
-    room.close()
+    room.hold([])
 
-    id = room.tess.send(Server.reruns.start(room.id, sample_plan().day)).id
+    id = room.run_again().id
     tab.visit("/sessions/{id}/sheet")
     expect heading(tab) == "Bore blend · 1 March 2027 · Session 2 · Version 1"
     expect question_before_opening(tab, id).contains("the sheet for session 2, version 1.")
@@ -222,25 +214,22 @@ type Steps = List<Step> where it.size <= 12
 
 // Every session has the same plan, so only what's meant to tell sheets apart can do so.
 fn take_step(edit room: Room, step: Step) {
-  (tess, is_preparing) = (copy room.tess, room.seen().value.stage is :preparing)
-  tasters = bench_of(tess, room.id).tasters
+  Bench { setup, tasters } = bench_of(room.tess, room.id)
   match step {
     :plan_another | :delete_and_plan => {
-      if step is :delete_and_plan { tess.send(Server.sessions.delete(room.seen())) }
-      room.id = planned(tess)
-      _ = tess.send(Server.panel.add(room.id, room.ids()[..2]))
+      if step is :delete_and_plan { room.delete() }
+      room.id = prepared_by(room.tess, room.panel[..2]).id
     }
     :run_again => if not tasters.is_empty() {
-      tess.send(Server.sessions.open(room.seen()))
-      room.close()
-      room.id = tess.send(Server.reruns.start(room.id, sample_plan().day)).id
+      room.hold([])
+      room = room.run_again()
     }
-    :reshuffle => if is_preparing { tess.send(Server.sheet.reshuffle(room.seen())) }
-    :open => if not tasters.is_empty() { tess.send(Server.sessions.open(room.seen())) }
-    :add(person) => _ = tess.send(Server.panel.add(room.id, [copy room.panel[Int(person)].id]))
-    :take_off(person) => if tasters.first_where(it => it.id == room.panel[Int(person)].id)
-        is some(it) {
-      tess.send(Server.panel.remove(room.id, it.id, it.tray))
+    :reshuffle => if setup.stage is :preparing { room.reshuffle() }
+    :open => if not tasters.is_empty() { room.open() }
+    :add(person) => _ = room.add([copy room.panel[Int(person)].id])
+    :take_off(person) => {
+      id = room.panel[Int(person)].id
+      if tasters.any(it => it.id == id) { room.take_off(id) }
     }
     :restart => {
       kill()

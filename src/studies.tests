@@ -4,13 +4,11 @@ import server/scenarios
 import server/scenarios { TestClient, becomes_true, kill }
 import ./findings
 import ./helpers {
-  Room, Week, closed, new_lab, opened, plan_for, planned, prepared, sample_plan, week,
+  Room, Week, closed, new_lab, opened, plan_for, prepared, prepared_by, sample_plan, week,
 }
 import ./main { play }
 import ./overview
-import ./panel
 import ./people { invited }
-import ./reruns
 import ./studies
 
 with scenarios
@@ -155,10 +153,9 @@ test "a technician on an open session's panel is only told that it isn't closed"
   play(() => {
     (done, tom) = (closed(), invited("tom", :technician))
     id = tom.client.send(Server.studies.start(done.id))
-    room = Room { ..done, id: planned(done.tess), panel: [copy tom] }
+    room = prepared_by(done.tess, [copy tom])
     room.change_plan(plan => plan.ladder[3] = each(50, 60))
-    _ = room.tess.send(Server.panel.add(room.id, room.ids()))
-    room.tess.send(Server.sessions.open(room.seen()))
+    room.open()
     room.taste(0, each("", "++++", "+-"))
 
     reason = "That session isn't closed, so it can't be in a study."
@@ -333,16 +330,15 @@ test "a study is deleted after a question, and its sessions' results stay as the
 
 // Runs a closed session again that day, and closes it unedited.
 fn held_again(room: Room) -> Text {
-  again = Room { ..room, id: room.tess.send(Server.reruns.start(room.id, sample_plan().day)).id }
-  room.tess.send(Server.sessions.open(again.seen()))
-  again.close()
+  again = room.run_again()
+  again.hold([])
   copy again.id
 }
 
 test "a study tells apart sittings that have the same title and date" with test_tabs {
   play(() => {
-    room = opened(["ann"])
-    room.close()
+    room = prepared(["ann"])
+    room.hold([])
     (_, third) = (held_again(room), held_again(room))
     id = room.tess.send(Server.studies.start(room.id))
     tab = room.tess.open_tab("/studies/{id}")
@@ -373,8 +369,8 @@ type Place = listing | own_screen | offer | study_list | remove_button | table_h
 test "wherever a technician reads of two sessions, they differ, even if their plans don't"
     with test_tabs {
   play(() => {
-    room = opened(["ann"])
-    room.close()
+    room = prepared(["ann"])
+    room.hold([])
     (twins, place) = (List.filled_by(2, _ => held_again(room)), each(Place.all))
     id = room.tess.send(Server.studies.start(room.id))
     if place is not :offer { room.tess.send(Server.studies.add_sessions(id, twins)) }

@@ -2,16 +2,13 @@ import calls { Edit, Seen }
 import tasks
 import test_tabs { css }
 import server/scenarios { TestClient, becomes_true, wait }
-import ../share/plan { Plan }
 import ../share/threshold { Cup }
 import ./account { joined }
-import ./helpers { opened, planned, prepared, sample_plan, setup_of }
+import ./helpers { opened, prepared, prepared_by }
 import ./main { play }
 import ./people { invited }
 import ./overview
 import ./sessions
-import ./sheet
-import ./panel
 
 with scenarios
 
@@ -98,7 +95,7 @@ test "a pick that's early, repeated, out of turn or off the ladder is refused wi
     room = prepared(["ann"])
     expect room.panel[0].client.send(Server.tasting.pick(room.id, 0, :a, 1)) fails e
       and e.message == "This session hasn't opened yet."
-    room.tess.send(Server.sessions.open(room.seen()))
+    room.open()
     room.taste(0, "+")
     for (round, reason) in [
       (0, "You've already picked a cup in round 1, and that pick stands."),
@@ -119,11 +116,10 @@ test "a pick that's early, repeated, out of turn or off the ladder is refused wi
 test "a session doesn't open with no panel, or after a reshuffle that the technician hasn't seen" {
   play(() => {
     room = prepared(["ann"])
-    empty = Seen.of(setup_of(room.tess, planned(room.tess)))
-    expect room.tess.send(Server.sessions.open(empty)) fails e
+    expect prepared_by(room.tess, []).open() fails e
       and e.message == "Put someone on the panel first."
     seen = room.seen()
-    room.tess.send(Server.sheet.reshuffle(seen))
+    room.reshuffle()
     expect room.tess.send(Server.sessions.open(seen)) fails e and e.code == "changed_elsewhere"
   })
 }
@@ -132,7 +128,7 @@ test "a technician who poured an old sheet is told so, even if a colleague has o
   play(() => {
     room = prepared(["ann"])
     poured = room.seen()
-    room.tess.send(Server.sheet.reshuffle(poured))
+    room.reshuffle()
     opening = Server.sessions.open(room.seen())
     room.tess.send(opening)
     expect room.tess.send(Server.sessions.open(poured)) fails e and e.code == "changed_elsewhere"
@@ -145,20 +141,16 @@ test "a technician who poured an old sheet is told so, even if a colleague has o
 test "once tasting has begun, a latecomer can join, but what was served can't be rewritten" {
   play(() => {
     room = opened(["ann"])
-    (tess, bo) = (copy room.tess, invited("bo"))
+    bo = invited("bo")
     room.taste(0, "+")
-    _ = tess.send(Server.panel.add(room.id, [bo.id]))
+    _ = room.add([bo.id])
     bo.client.send(Server.tasting.pick(room.id, 0, :a, 2))
 
-    new_ladder = Edit.of(sample_plan(), Plan { ..sample_plan(), ladder: [1, 2] })
-    expect tess.send(Server.sessions.change_plan(room.id, new_ladder)) fails e
+    expect room.change_plan(plan => plan.ladder = [1, 2]) fails e
       and e.message.contains("ladder can't change")
-    expect tess.send(Server.sheet.reshuffle(room.seen())) fails e
-      and e.message.contains("can't be reshuffled")
-    expect tess.send(Server.panel.remove(room.id, bo.id, 2)) fails e
-      and e.message.contains("bo has started tasting")
-    expect tess.send(Server.sessions.delete(room.seen())) fails e
-      and e.message.contains("can't be deleted")
+    expect room.reshuffle() fails e and e.message.contains("can't be reshuffled")
+    expect room.take_off(bo.id) fails e and e.message.contains("bo has started tasting")
+    expect room.delete() fails e and e.message.contains("can't be deleted")
   })
 }
 

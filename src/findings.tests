@@ -265,7 +265,7 @@ test "only technicians are offered studies, and one who is demoted loses sight o
 
 // ## The table
 
-const week_rows: List<Text> = [
+pub const week_rows: List<Text> = [
   "ann|12.5%|5%|25%|12.5%",
   "bo|12.5%|12.5%|12.5%|",
   "cy|25%|25%|None found|5%",
@@ -299,20 +299,6 @@ test "the table has each person's thresholds, under sessions that are in date or
     expect table_rows(tab)[0] == "bo|12.5%|12.5%|" and table_rows(tab).has("ann|25%|25%|12.5%")
     tab.click(css("th a", text: "Tuesday"))
     expect tab.address() == "/sessions/{tuesday}" and tab.is_visible("Everyone's picks")
-  })
-}
-
-test "the table can be downloaded for a spreadsheet, which names the waters" with test_tabs {
-  play(() => {
-    Week { lab, monday, tuesday, wednesday } = week()
-    tab = lab.tess.open_tab("/studies/{lab.study_of([wednesday, tuesday, monday])}")
-    tab.click("Download CSV")
-    file = copy tab.downloads()[0]
-    rows = file.text().lines().map(line => line.replace(",", "|"))
-    expect file.name == "study-2027-03-01.csv" and rows[1..] == week_rows
-    expect rows[0].ends_with(
-      "Panelist|Threshold in the study (Leederville bore blended into Mundaring Weir)|Session 3: Monday (2027-03-01)|Session 1: Tuesday (2027-03-02)|Session 2: Wednesday (2027-03-03)"
-    )
   })
 }
 

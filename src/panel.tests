@@ -1,4 +1,3 @@
-import calls { Seen }
 import tasks
 import test_tabs { BrowserTab, css, role }
 import server/scenarios { becomes_true, kill, start, wait }

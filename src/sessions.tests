@@ -1,7 +1,7 @@
-import calls { Edit, Seen }
+import calls { Edit }
 import test_tabs { BrowserTab, css }
 import server/scenarios { anonymous, kill, start, wait }
-import ../share/plan { Water }
+import ../share/plan
 import ./account { joined }
 import ./helpers { opened, planned, prepared, sample_plan }
 import ./main { play }

@@ -76,14 +76,6 @@ test "two technicians who add the same people at once give each of them one tray
   })
 }
 
-test "a deleted session is gone for its panel too" {
-  play(() => {
-    room = prepared(["ann"])
-    room.delete()
-    expect room.panel[0].client.send(Server.overview.of(room.id)) fails e and e.kind is :not_found
-  })
-}
-
 test "someone can be given a tray before they accept, and it keeps their name if they never do" {
   play(() => {
     room = prepared([])

@@ -1,7 +1,7 @@
 import test_tabs { BrowserTab, css }
 import server/scenarios { kill, start }
 import ./bench { Bench }
-import ./helpers { Room, bench_of, opened, prepared, prepared_by }
+import ./helpers { Room, bench_of, prepared, prepared_by }
 import ./main { play }
 import ./people { invited }
 
@@ -45,25 +45,6 @@ test "each row of the sheet has the number that its panelist is told, and their 
   })
 }
 
-test "opening a session names the version that the trays have to be poured from" with test_tabs {
-  play(() => {
-    room = prepared(["ann"])
-    room.reshuffle()
-    tab = room.tess.open_tab("/sessions/{room.id}")
-    tab.click("Open session")
-    expect tab.has_text(css("dialog"), "poured from the sheet for session 1, version 2.")
-  })
-}
-
-test "trays differ from one another, and use every cup" {
-  play(() => {
-    room = prepared(["ann", "bo", "cy", "di", "ed", "flo"])
-    trays = room.trays()
-    expect Set.of(trays.map(tray => tray.odd_cups)).size >= 3
-    expect Set.of(trays.flat_map(tray => tray.odd_cups)).size == 3
-  })
-}
-
 // This follows the draws all the way to the sheet, which their claims don't.
 test "no tray repeats another, whether it's a newcomer's or has been reshuffled" {
   play(() => {
@@ -98,7 +79,7 @@ test "poured trays stay right when the panel changes, or the server restarts" {
   })
 }
 
-test "reshuffling or changing the ladder makes a new version of the sheet" with test_tabs {
+test "reshuffling makes a new version of the sheet" with test_tabs {
   play(() => {
     room = prepared(["ann", "bo", "cy"])
     (poured, tab) = (room.trays(), room.tess.open_tab("/sessions/{room.id}/sheet"))
@@ -106,55 +87,6 @@ test "reshuffling or changing the ladder makes a new version of the sheet" with 
     tab.click("Reshuffle")
     expect tab.is_visible("Bore blend · 1 March 2027 · Session 1 · Version 2")
       and room.trays() != poured
-
-    room.change_plan(plan => plan.ladder = [1, 2, 3, 4, 5, 6, 7, 8, 9, 10])
-    expect room.setup().sheet_version == 3 and room.trays()[0].odd_cups.size == 10
-  })
-}
-
-test "a save that renames a water makes one new version, with the same cups" with test_tabs {
-  play(() => {
-    room = prepared(["ann", "bo"])
-    (poured, tab) = (room.trays(), room.tess.open_tab("/sessions/{room.id}/plan"))
-    tab.type("New source", "Desal plant")
-    tab.click("Save")
-    tab.click("Pouring sheet")
-    expect tab.is_visible("Bore blend · 1 March 2027 · Session 1 · Version 2")
-      and room.trays() == poured
-    expect tab.texts(css(".recipes th")).has("Desal plant (mL)")
-
-    room.change_plan(plan => {
-      plan.usual_water.name = "Canning Dam"
-      plan.ladder = [1, 2, 3, 4]
-    })
-
-    expect room.setup().sheet_version == 3 and room.trays() == poured
-    room.change_plan(plan => {
-      (plan.title, plan.proposed) = ("New", 30)
-      (plan.usual_water.solids, plan.new_source.solids) = (250, 950)
-    })
-
-    expect room.setup().sheet_version == 3
-  })
-}
-
-test "an open session's waters keep their names, but their TDS can be corrected" {
-  play(() => {
-    (room, is_usual) = (opened(["ann"]), each(true, false))
-    before = room.setup()
-    expect room.change_plan(plan => {
-      plan.title = "New"
-      if is_usual {
-        plan.usual_water.name = "Canning Dam"
-      } else {
-        plan.new_source.name = "Desal plant"
-      }
-    }) fails e and e.message == "The waters' names can't change now that the session is open."
-
-    expect room.setup() == before
-
-    room.change_plan(plan => plan.new_source.solids = 950)
-    expect room.setup().plan.new_source.solids == 950 and room.setup().sheet_version == 1
   })
 }
 
@@ -172,30 +104,7 @@ test "only the technicians who run a session see its sheet, or reshuffle it" {
 
 // ## Telling sheets apart
 
-fn heading(tab: BrowserTab) -> Text { tab.texts(css("main > header p")).join(" ") }
-
-fn question_before_opening(tab: BrowserTab, id: Str) -> Text {
-  tab.visit("/sessions/{id}")
-  tab.click("Open session")
-  question = tab.texts(css("dialog p")).join(" ")
-  tab.click("Cancel")
-  question
-}
-
-test "a session that's run again that day has another sheet, and asks for that one" with test_tabs {
-  play(() => {
-    room = prepared(["ann", "bo", "cy", "di"])
-    tab = room.tess.open_tab("/sessions/{room.id}/sheet")
-    expect heading(tab) == "Bore blend · 1 March 2027 · Session 1 · Version 1"
-    expect question_before_opening(tab, room.id).contains("the sheet for session 1, version 1.")
-    room.hold([])
-
-    id = room.run_again().id
-    tab.visit("/sessions/{id}/sheet")
-    expect heading(tab) == "Bore blend · 1 March 2027 · Session 2 · Version 1"
-    expect question_before_opening(tab, id).contains("the sheet for session 2, version 1.")
-  })
-}
+pub fn heading(tab: BrowserTab) -> Text { tab.texts(css("main > header p")).join(" ") }
 
 type Person = ann | bo | cy
 

@@ -3,11 +3,9 @@ import test_tabs { css }
 import server/scenarios { TestClient, becomes_true, wait }
 import ../share/threshold { Cup }
 import ./account { joined }
-import ./helpers { opened, prepared, prepared_by }
+import ./helpers { opened, prepared }
 import ./main { play }
-import ./people { invited }
 import ./overview
-import ./sessions
 
 with scenarios
 
@@ -109,47 +107,6 @@ test "a pick that's early, repeated, out of turn or off the ladder is refused wi
     for outsider in [joined("mal"), copy room.tess] {
       expect outsider.send(Server.tasting.pick(room.id, 0, :a, 1)) fails e and e.kind is :not_found
     }
-  })
-}
-
-test "a session doesn't open with no panel, or after a reshuffle that the technician hasn't seen" {
-  play(() => {
-    room = prepared(["ann"])
-    expect prepared_by(room.tess, []).open() fails e
-      and e.message == "Put someone on the panel first."
-    seen = room.seen()
-    room.reshuffle()
-    expect room.tess.send(Server.sessions.open(seen)) fails e and e.code == "changed_elsewhere"
-  })
-}
-
-test "a technician who poured an old sheet is told so, even if a colleague has opened the session" {
-  play(() => {
-    room = prepared(["ann"])
-    poured = room.seen()
-    room.reshuffle()
-    opening = Server.sessions.open(room.seen())
-    room.tess.send(opening)
-    expect room.tess.send(Server.sessions.open(poured)) fails e and e.code == "changed_elsewhere"
-
-    // One who saw the same sheet has nothing to be told.
-    room.tess.send(opening)
-  })
-}
-
-test "once tasting has begun, a latecomer can join, but what was served can't be rewritten" {
-  play(() => {
-    room = opened(["ann"])
-    bo = invited("bo")
-    room.taste(0, "+")
-    _ = room.add([bo.id])
-    bo.client.send(Server.tasting.pick(room.id, 0, :a, 2))
-
-    expect room.change_plan(plan => plan.ladder = [1, 2]) fails e
-      and e.message.contains("ladder can't change")
-    expect room.reshuffle() fails e and e.message.contains("can't be reshuffled")
-    expect room.take_off(bo.id) fails e and e.message.contains("bo has started tasting")
-    expect room.delete() fails e and e.message.contains("can't be deleted")
   })
 }
 

@@ -1,8 +1,11 @@
 // A closed session's chart and totals, and the customers' range.
 import test_tabs { BrowserTab, css }
 import server/scenarios
-import ./helpers { closed, tasted }
+import ./helpers { Room, closed, tasted }
 import ./main { play }
+import ./people { invited }
+import ./planning { fill_in_plan }
+import ./sessions
 
 with scenarios
 
@@ -31,6 +34,36 @@ test "the chart climbs at each threshold, and starts at the proposed blend" with
     ]
     expect tab.count(css(".people span")) == 5 and tab.count(css(".notices")) == 1
     expect tab.texts(css(".stats dd:first-of-type")) == ["5%", "25%", "1", "1"]
+  })
+}
+
+test "a ladder that stops short of the proposed blend is warned of, and gives only a least share"
+    with test_tabs {
+  play(() => {
+    tess = invited("tess", :technician).client
+    tab = tess.open_tab("/")
+    fill_in_plan(tab)
+    tab.type("Usual water TDS (mg/L)", "200")
+    tab.type("New source TDS (mg/L)", "1000")
+    tab.click("Faint blends")
+    tab.click("Create session")
+    expect tab.texts(css(".ladder li")) == ["1%", "2%", "4%", "8%", "16%"]
+    expect tab.is_visible("The ladder stops short of the proposed blend.")
+
+    panel = ["ann", "bo", "cy"].map(name => invited(name))
+    room = Room { id: tess.send(Server.sessions.list())[0].id, tess, panel }
+    _ = room.add(room.ids())
+    room.hold(["--+++", "+++-+", "++++-"])
+    tab.reload()
+    expect tab.texts(css(".answer p")) == [
+      "At least 67%",
+      "2 of 3 panelists would notice a blend of 20% (about 360 mg/L).",
+      "That's stronger than any blend that was tasted, so more may notice.",
+    ]
+    expect tab.texts(css(".tick")).last() == "20%"
+    expect tab.texts(css(".untested")) == ["Not tasted"]
+    expect tab.attribute(css(".untested"), "style") == "left: 80%;"
+    expect tab.texts(css(".stats dd:first-of-type")) == ["4%", "16%", "1", "0"]
   })
 }
 

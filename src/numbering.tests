@@ -63,6 +63,31 @@ test "a panelist isn't shown a session's number, or sent it" with test_tabs {
   })
 }
 
+test "a technician who is tasting is told the session's number, but not its ladder" with test_tabs {
+  play(() => {
+    (room, tom) = (opened(["ann"]), invited("tom", :technician))
+    _ = room.add([copy tom.id])
+    tab = tom.client.open_tab("/sessions/{room.id}")
+    expect tab.texts(css("main > header p")) == ["Session 1 · Monday, 1 March 2027 · Run by tess"]
+    expect tab.is_visible("Round 1 of 4") and not tab.screen().contains("%")
+
+    reply = tom.client.post_call(Server.overview.of(room.id))
+    expect reply.int_at("number") == 1 and not reply.contains("12.5")
+  })
+}
+
+test "the sessions of one day are listed newest first, and their numbers sort as numbers"
+    with test_tabs {
+  play(() => {
+    tess = invited("tess", :technician).client
+    for _ in 0..11 { _ = planned(tess) }
+    (tab, numbers) = (tess.open_tab("/"), List.filled_by(11, i => "{i + 1}"))
+    expect tab.texts(css("tbody td:nth-child(2)")) == numbers.reversed()
+    tab.click("Number")
+    expect tab.texts(css("tbody td:nth-child(2)")) == numbers
+  })
+}
+
 // ## Sessions that were saved before there were numbers
 
 // The last release that had no numbers wrote these in a scene. Tess planned Tuesday and reshuffled

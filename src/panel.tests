@@ -180,6 +180,26 @@ test "putting two people back in an open session makes one version, and picks st
   })
 }
 
+test "adding a newcomer with someone disabled seats neither, and spends no tray or version" {
+  play(() => {
+    room = opened(["ann", "bo", "cy"])
+    (bo, ed) = (room.panel[1], invited("ed"))
+    room.reseat(1)
+    expect version_and_trays(room) == (2, [1, 3, 4])
+    room.take_off(bo.id)
+    room.tess.send(Server.people.set_disabled(bo.id, true))
+
+    both = [copy ed.id, copy bo.id]
+    expect room.add(both) fails e
+      and e.message == "Someone that you chose no longer has an account."
+    expect version_and_trays(room) == (2, [1, 3])
+
+    room.tess.send(Server.people.set_disabled(bo.id, false))
+    expect room.add(both) == [6] and version_and_trays(room) == (3, [1, 3, 5, 6])
+    expect room.trays().map(it => it.name) == ["ann", "cy", "ed", "bo"]
+  })
+}
+
 test "someone who was taken off another session, or never seated, is a newcomer" {
   play(() => {
     (earlier, bo) = (prepared(["ann"]), invited("bo"))

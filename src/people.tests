@@ -1,4 +1,4 @@
-import test_tabs { css }
+import test_tabs { css, open_tab }
 import server/scenarios { TestClient, anonymous, checkpoint, wait }
 import ./account { mailed_code, signed_in }
 import ./helpers { bench_of, prepared }
@@ -105,6 +105,33 @@ test "someone else can't be invited at an address whose invitation is waiting"
 
     accept(code)
     expect signed_in("lab").send(Server.account.my_name()) == "Chris Lee"
+  })
+}
+
+test "nobody can create an account at an address whose invitation is waiting"
+    with scenarios, test_tabs {
+  play(() => {
+    (room, admin) = (prepared([]), signed_in("admin"))
+    admin.send(Server.people.invite("Chris Lee", "lab@example.com", :technician))
+    _ = room.add([account_id(admin, "lab")])
+    wait(1m)  // so that the next mail to that address is the code
+
+    (tab, since) = (open_tab("/"), checkpoint())
+    tab.click("Create an account")
+    tab.type("Email", "lab@example.com")
+    tab.type("Name", "Dana Wu")
+    tab.type("Password", "a-password")
+    tab.click("Join")
+    tab.type("Code", mailed_code("lab", since))
+    tab.click("Join")
+    expect tab.texts(css("[role=alert]")).any(it => it.starts_with("You've already been invited."))
+    tab.reload()
+    expect tab.is_visible("Sign in") and not tab.is_visible("Sign out")
+    expect anonymous().send(Server.account.sign_in("lab@example.com", "a-password")) fails _
+
+    listed = admin.send(Server.people.list()).filter(it => it.email == "lab@example.com")
+    expect listed.map(it => (it.name, it.role, it.is_invited)) == [("Chris Lee", :technician, true)]
+    expect room.trays().map(it => (it.name, it.number)) == [("Chris Lee", 1)]
   })
 }
 

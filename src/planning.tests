@@ -10,7 +10,7 @@ import ./sessions
 
 with scenarios
 
-fn fill_in_plan(tab: BrowserTab) {
+pub fn fill_in_plan(tab: BrowserTab) {
   tab.click("Plan a session")
   tab.type("Title", "Summer blend")
   tab.type("Usual water", "Mundaring Weir")

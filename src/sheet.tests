@@ -27,6 +27,28 @@ test "the sheet says how to mix each blend, and which cup it goes in" with test_
   })
 }
 
+test "a fresher source lowers each recipe's TDS, and clearing its figure drops that column"
+    with test_tabs {
+  play(() => {
+    room = prepared(["ann"])
+    room.change_plan(plan => {
+      (plan.usual_water.solids, plan.new_source.solids) = (800, 50)
+    })
+
+    tab = room.tess.open_tab("/sessions/{room.id}/sheet")
+    expect tab.texts(css(".recipes td:nth-child(5)")) == ["763", "706", "613", "425"]
+
+    tab.visit("/sessions/{room.id}/plan")
+    tab.type("New source TDS (mg/L)", "")
+    tab.click("Save")
+    tab.click("Pouring sheet")
+    expect tab.texts(css(".recipes th"))
+      == ["Round", "Blend", "Leederville bore (mL)", "Mundaring Weir (mL)"]
+    expect tab.texts(css(".recipes td")).size == 4 * 4
+    expect heading(tab) == "Bore blend · 1 March 2027 · Session 1 · Version 1"
+  })
+}
+
 // Ann is put back last, so the trays' numbers match neither their rows nor the order of the names.
 test "each row of the sheet has the number that its panelist is told, and their cups"
     with test_tabs {

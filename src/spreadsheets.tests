@@ -1,8 +1,10 @@
 // The CSV files of a session and of a study.
-import test_tabs
+import calls { Edit }
+import test_tabs { BrowserTab, css }
 import server/scenarios
+import ./account
 import ./findings { week_rows }
-import ./helpers { Week, closed, results_for, week, wrong_cup }
+import ./helpers { Room, Week, closed, prepared, results_for, week, wrong_cup }
 import ./main { play }
 
 with scenarios
@@ -41,5 +43,58 @@ test "the table can be downloaded for a spreadsheet, which names the waters" wit
     expect rows[0].ends_with(
       "Panelist|Threshold in the study (Leederville bore blended into Mundaring Weir)|Session 3: Monday (2027-03-01)|Session 1: Tuesday (2027-03-02)|Session 2: Wednesday (2027-03-03)"
     )
+  })
+}
+
+// ## Awkward names, and the order of the rows
+
+const zoe = `Zoë "Z" O'Neil, Jr`
+
+// Ann, Bo and Cy have trays 1 to 3, and get 25%, 5% and "None found". After the close, Ann takes a
+// name with quotes and a comma, and Bo one that a spreadsheet would run.
+fn with_awkward_names() -> Room {
+  room = prepared(["ann", "bo", "cy"])
+  room.hold(["--++", "++++", "+++-"])
+  _ = room.panel[0].client.send(Server.account.rename(Edit.of("ann", zoe)))
+  _ = room.panel[1].client.send(Server.account.rename(Edit.of("bo", "=1+1")))
+  room
+}
+
+// Downloads the screen's CSV, and returns the lines below its heading.
+fn downloaded_rows(tab: BrowserTab) -> List<Text> {
+  tab.click("Download CSV")
+  (tab.downloads().last() else never).text().lines()[1..].map(line => Text(line))
+}
+
+// Each row's name and thresholds, in a study of that session. A formula's row is all in quotes.
+const zoe_row = `"Zoë ""Z"" O'Neil, Jr",25%,25%`
+const bo_row = `"'=1+1","5%","5%"`
+const cy_row = "cy,None found,None found"
+
+test "a session's CSV keeps each new name whole and inert, and the trays' order however it's sorted"
+    with test_tabs {
+  play(() => {
+    room = with_awkward_names()
+    tab = room.tess.open_tab("/sessions/{room.id}")
+    expect tab.texts(css(".scorecards td.named")) == ["=1+1", zoe, "cy"]
+    rows = downloaded_rows(tab)
+    expect rows.size == 3 and rows[0].starts_with(`1,"Zoë ""Z"" O'Neil, Jr",25%,`)
+    expect rows[1].starts_with(`"2","'=1+1","5%",`) and rows[2].starts_with("3,cy,None found,")
+
+    tab.click("Panelist")
+    expect tab.texts(css(".scorecards td.named")) == ["=1+1", "cy", zoe]
+    expect downloaded_rows(tab) == rows
+  })
+}
+
+test "a study's CSV keeps each new name whole and inert, and follows the table's order"
+    with test_tabs {
+  play(() => {
+    room = with_awkward_names()
+    tab = room.tess.open_tab("/sessions/{room.id}")
+    tab.click("Start a study")
+    expect downloaded_rows(tab) == [bo_row, zoe_row, cy_row]
+    tab.click("Panelist")
+    expect downloaded_rows(tab) == [bo_row, cy_row, zoe_row]
   })
 }

@@ -2,10 +2,12 @@ import tasks
 import test_tabs { css }
 import server/scenarios { TestClient, becomes_true, wait }
 import ../share/threshold { Cup }
-import ./account { joined }
-import ./helpers { opened, prepared }
+import ./account { joined, signed_in }
+import ./bench { Bench }
+import ./helpers { bench_of, opened, prepared }
 import ./main { play }
 import ./overview
+import ./people
 
 with scenarios
 
@@ -49,6 +51,32 @@ test "the technician sees how far each person has got" with test_tabs {
     expect bench.texts(css(".tasters .status")) == ["3 of 4", "Not started", "Finished"]
     expect bench.is_visible("Remove bo") and not bench.is_visible("Remove ann")
     expect not bench.is_visible("Delete session")
+  })
+}
+
+test "someone who is disabled partway keeps their tray and picks, and carries on once enabled"
+    with test_tabs {
+  play(() => {
+    room = opened(["ann"])
+    (ann, odd_cups) = (room.panel[0], copy room.trays()[0].odd_cups)
+    room.taste(0, "++")
+    room.tess.send(Server.people.set_disabled(ann.id, true))
+    expect ann.client.send(Server.tasting.pick(room.id, 2, odd_cups[2], 1)) fails e
+      and e.kind is :signed_out
+    Bench { setup, tasters } = bench_of(room.tess, room.id)
+    expect tasters.map(it => (it.name, it.tray, it.rounds_done)) == [("ann", 1, 2)]
+    expect setup.sheet_version == 1
+
+    room.tess.send(Server.people.set_disabled(ann.id, false))
+    tab = signed_in("ann").open_tab("/sessions/{room.id}")
+    expect tab.is_visible("Round 3 of 4")
+    for cup in odd_cups[2..] {
+      tab.click("Cup {cup.letter}")
+      tab.click("Lock in cup {cup.letter}")
+    }
+
+    room.close()
+    expect becomes_true(15s, () => tab.is_visible("Your threshold is 5%"))
   })
 }
 

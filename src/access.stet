@@ -59,39 +59,38 @@ pub fn session_to_join(db: State, technician_id: Str, id: Str) -> Session {
   saved
 }
 
-// Returns a session that any technician may run again. They may be on the panel of one that isn't
-// closed, so are told nothing else about it.
-pub fn session_to_run_again(db: State, id: Str) -> Session {
-  saved = db.sessions.get(id) else fail calls.not_found("That session has been deleted.")
+// What any technician may do with a closed session.
+pub table Purpose | words: Str {
+  run_again       | "be run again"
+  study           | "be in a study"
+}
+
+// It's for exports that take `Staff`. A technician may be on the panel of a session that isn't
+// closed, so is told nothing else about it.
+pub fn closed_session(db: State, id: Str, purpose: Purpose) -> Session {
+  saved = existing_session(db, id)
   if saved.stage is not :closed {
-    fail calls.invalid("That session isn't closed, so it can't be run again.")
+    fail calls.invalid("That session isn't closed, so it can't {purpose.words}.")
   }
 
   saved
 }
 
 fn unclosed_session(db: State, id: Str) -> Session {
-  saved = db.sessions.get(id) else fail calls.not_found("That session has been deleted.")
+  saved = existing_session(db, id)
   if saved.stage is :closed { fail calls.invalid("This session has been closed.") }
   saved
 }
 
-// ## Studies
-// These are for exports that take `Staff`, since every technician may see and change every study.
-
-pub fn study(db: State, id: Str) -> Study {
-  db.studies.get(id) else fail calls.not_found("That study has been deleted.")
+fn existing_session(db: State, id: Str) -> Session {
+  db.sessions.get(id) else fail calls.not_found("That session has been deleted.")
 }
 
-// A technician may be on the panel of a session that isn't closed, so is told nothing else about
-// it.
-pub fn session_to_study(db: State, id: Str) -> Session {
-  saved = db.sessions.get(id) else fail calls.not_found("That session has been deleted.")
-  if saved.stage is not :closed {
-    fail calls.invalid("That session isn't closed, so it can't be in a study.")
-  }
+// ## Studies
 
-  saved
+// This is for exports that take `Staff`, since every technician may see and change every study.
+pub fn study(db: State, id: Str) -> Study {
+  db.studies.get(id) else fail calls.not_found("That study has been deleted.")
 }
 
 // ## Secrets

@@ -27,7 +27,7 @@ export mutation start(_: Staff, id: Text, today: time.Date) -> After<Copying, Re
 
   // Once it's closed its panel can't grow, so these draws will be enough when they're saved.
   db = database.state()
-  _ = access.session_to_run_again(db, id)
+  _ = access.closed_session(db, id, :run_again)
   draws = List.filled_by(db.seats.count_under(id), _ => panel.draw_odd_cups())
   After(Copying { old_id: id, today, draws })
 }
@@ -89,7 +89,7 @@ Copying is backend.Change {
       }
     }
 
-    plan = Plan { ..access.session_to_run_again(db, @old_id).plan, day: @today }
+    plan = Plan { ..access.closed_session(db, @old_id, :run_again).plan, day: @today }
     kept = kept_panel(db, tx, @old_id)
     lost_accounts = names_without_accounts(db, tx, @old_id)
 

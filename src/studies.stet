@@ -48,7 +48,7 @@ pub fn plan_of(db: State, session_id: Str) -> Plan {
 export mutation start(_: Staff, edit db: State, edit tx: Tx, session_id: Text) -> Text {
   claim succeeds == ((old db).sessions.row(session_id)?.stage == :closed)
 
-  plan = access.session_to_study(db, session_id).plan
+  plan = access.closed_session(db, session_id, :study).plan
   id = tx.new_id()
   db.studies.insert(id, Study {
     title: plan.title,
@@ -110,7 +110,7 @@ export mutation add_sessions(_: Staff, edit db: State, id: Text, session_ids: Li
 
   study = access.study(db, id)
   for session_id in session_ids {
-    if mismatch(db, study, access.session_to_study(db, session_id).plan) is some(part) {
+    if mismatch(db, study, access.closed_session(db, session_id, :study).plan) is some(part) {
       fail calls.invalid("That session's {part} isn't the same as this study's.")
     }
   }

@@ -2,6 +2,7 @@
 import ../share/plan { Plan, Stage }
 import ./account
 import ./numbering
+import ./seats { Seated }
 import ./state { Session, State }
 
 // What a technician's decision about a session rests on. If a colleague changes any of it first,
@@ -24,7 +25,7 @@ pub fn of(db: State, id: Str, session: Session) -> Bench {
 }
 
 pub fn setup_of(db: State, id: Str, session: Session) -> Setup {
-  trays = panelists(db, id).map(panelist => panelist.tray)
+  trays = seats.in_order(db, id).map(seated => seated.tray)
   Setup {
     id,
     number: numbering.number_of(db, id),
@@ -35,55 +36,15 @@ pub fn setup_of(db: State, id: Str, session: Session) -> Setup {
   }
 }
 
-pub fn tasters(db: State, id: Str) -> List<Taster> {
-  panelists(db, id).map(panelist => Taster {
-    id: panelist.id,
-    name: panelist.name,
-    tray: panelist.tray,
-    rounds_done: db.rounds_done(id, panelist.id),
+fn tasters(db: State, id: Str) -> List<Taster> {
+  // It has the whole panel, each with their own tray and name.
+  claim result.map(it => Seated { person: it.id, tray: it.tray }) == seats.in_order(db, id)
+  claim every it in result { it.name == account.name_of(db, it.id) }
+
+  seats.in_order(db, id).map(seated => Taster {
+    id: seated.person,
+    name: account.name_of(db, seated.person),
+    tray: seated.tray,
+    rounds_done: db.rounds_done(id, seated.person),
   })
-}
-
-pub data Panelist { id: Text, name: Text, tray: Int }
-
-// A session's panel, in the order of their trays.
-pub fn panelists(db: State, id: Str) -> List<Panelist> {
-  // It has everyone on the panel just once, with their own tray and name.
-  claim result.size == db.seats.count_in(:under(id))
-  claim every person: Text {
-    if db.seats.row((id, person)) is not none {
-      any panelist in result { panelist.id == person }
-    }
-  }
-
-  claim every panelist in result {
-    db.seats.row((id, panelist.id))?.tray == panelist.tray
-      and panelist.name == account.name_of(db, panelist.id)
-  }
-
-  claim result.all_distinct(panelist => panelist.id)
-  claim every i in 1..result.size { result[i - 1].tray <= result[i].tray }
-
-  keys = db.seats.keys_in(:under(id))
-  panel = keys.map(key => Panelist {
-    id: key.1,
-    name: account.name_of(db, key.1),
-    tray: db.seats.get(key)?.tray else never,
-  })
-
-  prove every person: Text {
-    if db.seats.row((id, person)) is not none { keys.has((id, person)) }
-  }
-
-  prove every key in keys {
-    any panelist in panel { panelist.id == key.1 }
-  }
-
-  prove panel.all_distinct(panelist => panelist.id)
-  proof permutation_distinct(
-    panel.sorted_by(panelist => panelist.tray),
-    panel,
-    panelist => panelist.id,
-  )
-  panel.sorted_by(panelist => panelist.tray)
 }

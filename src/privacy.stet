@@ -7,11 +7,11 @@ import server/backend { Staff, Tx, User }
 import server/private_rows { Private }
 import ../share/threshold { Cup, Outcome }
 import ./access
-import ./bench
 import ./findings { Findings, is_own_cell, is_own_row }
 import ./invariants
 import ./overview
 import ./own_sessions
+import ./seats
 import ./sheet
 import ./state { OddCups, State }
 import ./tasting
@@ -119,10 +119,10 @@ pub fn overview_hides_picks(edit db: State, user: User, id: Text, other: OtherPi
       and (one.body, two.body) is (:results(a), :results(b)) {
     (was, now) = (a.scorecards, b.scorecards)
     prove id != other.id and was.size == now.size
-    spec panel = bench.panelists(db, id)
-    prove identical(panel, bench.panelists(old db, id))
+    spec panel = seats.in_order(db, id)
+    prove identical(panel, seats.in_order(old db, id))
     prove every i in 0..was.size { was[i].picks == now[i].picks } by {
-      same_picks(was[i].picks, old db, now[i].picks, db, id, panel[i].id)
+      same_picks(was[i].picks, old db, now[i].picks, db, id, panel[i].person)
     }
 
     prove every i in 0..was.size { identical(was[i], now[i]) }

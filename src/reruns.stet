@@ -3,9 +3,10 @@ import time
 import server/backend { After, Staff, Tx }
 import ../share/plan { Plan }
 import ./access
-import ./bench { Panelist }
+import ./account
 import ./invariants
 import ./panel { Seating }
+import ./seats { Seated }
 import ./sessions
 import ./state { database, OddCups, State }
 
@@ -74,18 +75,18 @@ Copying is backend.Change {
 
     // They have trays from 1 in the old order, and each has the cups that were drawn for that tray.
     claim if succeeds and invariants.is_sound(old db) {
-      every i, panelist in bench.panelists(old db, @old_id).filter(it => stays(old tx, it.id)) {
-        db.seats.row((result.id, panelist.id))?.tray == i + 1
-          and access.saved_cups(db, result.id, panelist.id) == @draws.get(i)
+      every i, seated in seats.in_order(old db, @old_id).filter(it => stays(old tx, it.person)) {
+        db.seats.row((result.id, seated.person))?.tray == i + 1
+          and access.saved_cups(db, result.id, seated.person) == @draws.get(i)
       }
     }
 
     // Nobody is left off without a word.
     claim if succeeds {
-      every it in bench.panelists(old db, @old_id) {
-        stays(old tx, it.id)
-          or result.lost_accounts.has(it.name)
-          or (it.id == tx.user_id and result.is_runner_left_off)
+      every it in seats.in_order(old db, @old_id) {
+        stays(old tx, it.person)
+          or result.lost_accounts.has(account.name_of(old db, it.person))
+          or (it.person == tx.user_id and result.is_runner_left_off)
       }
     }
 
@@ -94,7 +95,7 @@ Copying is backend.Change {
     lost_accounts = names_without_accounts(db, tx, @old_id)
 
     id = sessions.save_new(edit db, edit tx, plan)
-    newcomers = List.filled_by(kept.size, i => (copy kept[i].id, copy @draws[i]))
+    newcomers = List.filled_by(kept.size, i => (copy kept[i].person, copy @draws[i]))
     prove if invariants.is_sound(old db) { panel.are_all_new(newcomers, db, id) }
     prove every it in newcomers { stays(tx, it.0) }
     seating = Seating { id, newcomers }
@@ -102,7 +103,7 @@ Copying is backend.Change {
     prove if invariants.is_sound(old db) { put_back.first() is none }
     prove if invariants.is_sound(old db) {
       every i in 0..kept.size {
-        seating.newcomers[i].0 == kept[i].id
+        seating.newcomers[i].0 == kept[i].person
           and db.seats.row((id, seating.newcomers[i].0))?.tray == i + 1
       }
     }
@@ -112,23 +113,30 @@ Copying is backend.Change {
 }
 
 // Those on a session's panel who can be on the caller's new one, in the order of their trays.
-fn kept_panel(db: State, tx: Tx, id: Str) -> List<Panelist> {
-  claim identical(result, bench.panelists(db, id).filter(it => stays(tx, it.id)))
-  claim result.all_distinct(it => it.id)
-  claim every it in result { db.seats.row((id, it.id)) is not none and stays(tx, it.id) }
+fn kept_panel(db: State, tx: Tx, id: Str) -> List<Seated> {
+  claim identical(result, seats.in_order(db, id).filter(it => stays(tx, it.person)))
+  claim result.all_distinct(it => it.person)
+  claim every it in result {
+    db.seats.row((id, it.person)) is not none and stays(tx, it.person)
+  }
+
   claim every person: Text {
     if db.seats.row((id, person)) is not none and stays(tx, person) {
-      any it in result { it.id == person }
+      any it in result { it.person == person }
     }
   }
 
-  bench.panelists(db, id).filter(it => has_account(tx, it.id) and it.id != tx.user_id)
+  seats.in_order(db, id).filter(it => has_account(tx, it.person) and it.person != tx.user_id)
 }
 
 fn names_without_accounts(db: State, tx: Tx, id: Str) -> List<Text> {
-  claim every it in bench.panelists(db, id) { has_account(tx, it.id) or result.has(it.name) }
+  claim every it in seats.in_order(db, id) {
+    has_account(tx, it.person) or result.has(account.name_of(db, it.person))
+  }
 
-  bench.panelists(db, id).filter(it => not has_account(tx, it.id)).map(it => it.name)
+  seats.in_order(db, id)
+    .filter(it => not has_account(tx, it.person))
+    .map(it => account.name_of(db, it.person))
 }
 
 fn has_account(tx: Tx, person: Str) -> Bool { tx.members.get(person)?.disabled == false }

@@ -5,7 +5,7 @@ import ../share/plan { Plan }
 import ../share/threshold { Cup, Outcome }
 import ./access
 import ./account
-import ./bench
+import ./seats
 import ./state { Session, State }
 
 // One person's tray, and what they made of it. `picks` is short if they didn't finish.
@@ -38,10 +38,10 @@ spec fn is_card_of(card: Scorecard, db: State, user: User, id: Str, person: Str)
 
 // There's one card for each person on the panel, and no others.
 pub spec fn are_results_of(results: Results, db: State, user: User, id: Str) -> Bool {
-  (cards, panel) = (results.scorecards, bench.panelists(db, id))
+  (cards, panel) = (results.scorecards, seats.in_order(db, id))
   db.sessions.row(id)?.plan == results.plan
     and cards.size == panel.size
-    and every i in 0..panel.size { is_card_of(cards[i], db, user, id, panel[i].id) }
+    and every i in 0..panel.size { is_card_of(cards[i], db, user, id, panel[i].person) }
 }
 
 pub fn of(db: State, user: User, id: Str, session: Session) -> Results {
@@ -50,14 +50,14 @@ pub fn of(db: State, user: User, id: Str, session: Session) -> Results {
   claim are_results_of(result, db, user, id)
 
   ladder = session.plan.ladder
-  scorecards = bench.panelists(db, id).map(panelist => {
+  scorecards = seats.in_order(db, id).map(seated => {
     odd_cups =
-      access.odd_cups(db, user, id, panelist.id) else panic("a closed session has no secrets")
-    picks = access.picks(db, user, id, panelist.id)
+      access.odd_cups(db, user, id, seated.person) else panic("a closed session has no secrets")
+    picks = access.picks(db, user, id, seated.person)
     Scorecard {
-      tray: panelist.tray,
-      name: panelist.name,
-      is_yours: panelist.id == user.id,
+      tray: seated.tray,
+      name: account.name_of(db, seated.person),
+      is_yours: seated.person == user.id,
       odd_cups: odd_cups[..ladder.size],
       picks,
       outcome: threshold.outcome(ladder, odd_cups, picks),

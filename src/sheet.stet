@@ -9,6 +9,7 @@ import ./account
 import ./bench { Setup }
 import ./invariants
 import ./panel
+import ./seats
 import ./state { database, OddCups, SeatKey, State }
 
 pub data Tray { key number: Int, name: Text, odd_cups: List<Cup> }
@@ -26,9 +27,9 @@ spec fn is_tray_of(tray: Tray, db: State, id: Str, person: Str) -> Bool {
 export query of(staff: Staff, db: State, id: Text) -> Sheet {
   // Each tray is poured with the cups that its panelist will be scored against.
   claim if succeeds {
-    (trays, panelists) = (result.trays, bench.panelists(db, id))
+    (trays, panelists) = (result.trays, seats.in_order(db, id))
     trays.size == panelists.size
-      and every i in 0..trays.size { is_tray_of(trays[i], db, id, panelists[i].id) }
+      and every i in 0..trays.size { is_tray_of(trays[i], db, id, panelists[i].person) }
   }
 
   claim if succeeds {
@@ -39,12 +40,12 @@ export query of(staff: Staff, db: State, id: Text) -> Sheet {
   }
 
   session = access.session_to_run(db, staff.id, id)
-  trays = bench.panelists(db, id).map(panelist => {
-    odd_cups = access.odd_cups(db, User.of_staff(staff), id, panelist.id)
+  trays = seats.in_order(db, id).map(seated => {
+    odd_cups = access.odd_cups(db, User.of_staff(staff), id, seated.person)
       else panic("the crew can see every tray")
     Tray {
-      number: panelist.tray,
-      name: panelist.name,
+      number: seated.tray,
+      name: account.name_of(db, seated.person),
       odd_cups: odd_cups[..session.plan.ladder.size],
     }
   })

@@ -1,10 +1,25 @@
 // The rules about saved data. Each compares the State before a change with the State after it, and
-// `State.rules` applies them all to every change.
+// `State.rules` applies them all to every change, in the order that they have here.
 import ../share/plan { Plan, Stage }
 import ./state { Session, State }
 
 // Whoever is making a change.
 pub data Actor { id: Text, is_technician: Bool }
+
+// ## People's names
+
+pub fn only_technicians_name_others(before: State, after: State, actor: Actor) -> Bool {
+  actor.is_technician or after.names.all_changes(before.names, (id, _, _) => id == actor.id)
+}
+
+// Trays and picks go by account, so another name on one would hand them to another person.
+pub fn only_you_change_your_name(before: State, after: State, actor: Actor) -> Bool {
+  after.names.all_changes(before.names, (id, old_name, new_name) => {
+    old_name is none or new_name is none or id == actor.id
+  })
+}
+
+// ## A session's crew
 
 pub fn only_crew_changes_sessions(before: State, after: State, actor: Actor) -> Bool {
   after.sessions.all_changes(before.sessions, (_, old_session, new_session) => {
@@ -30,6 +45,8 @@ pub fn nobody_leaves_a_crew(before: State, after: State) -> Bool {
   })
 }
 
+// ## A session's number
+
 // A session that was saved before there were numbers is given one later, as the server starts.
 pub fn sessions_are_numbered_in_turn(before: State, after: State) -> Bool {
   have_numbers = after.sessions.all_changes(before.sessions, (id, old_session, _) => {
@@ -45,6 +62,24 @@ pub fn sessions_are_numbered_in_turn(before: State, after: State) -> Bool {
 // A printed sheet can outlast its session, and mustn't pass for a later one's.
 pub fn session_numbers_are_final(before: State, after: State) -> Bool {
   after.numbers.all_old_rows(before.numbers, _ => false)
+}
+
+// ## Its stages, and what opening it fixes
+
+pub fn stages_only_advance(before: State, after: State) -> Bool {
+  after.sessions.all_changes(before.sessions, (_, old_session, new_session) => {
+    may_follow(old_session?.stage, new_session?.stage)
+  })
+}
+
+// A session has no stage before it's planned, or after it's deleted.
+table may_follow(was: Stage?, now: Stage?) -> Bool {
+  some(:closed)    | _                => false
+  none             | some(:preparing) => true
+  none             | some(_)          => false
+  some(:preparing) | some(:closed)    => false
+  some(:open)      | some(:preparing) => false
+  _                | _                => true
 }
 
 pub fn open_ladders_are_fixed(before: State, after: State) -> Bool {
@@ -66,6 +101,15 @@ fn names_same_waters(was: Plan, now: Plan) -> Bool {
   now.usual_water.name == was.usual_water.name and now.new_source.name == was.new_source.name
 }
 
+// A latecomer can still be given a tray, and someone who never came can lose theirs.
+pub fn open_trays_are_fixed(before: State, after: State) -> Bool {
+  after.odd_cups.all_changes(before.odd_cups, (key, old_cups, _) => {
+    before.sessions.get(key.0)?.stage == :preparing or old_cups is none or not after.seats.has(key)
+  })
+}
+
+// ## Its panel and their trays
+
 pub fn only_crew_changes_trays(before: State, after: State, actor: Actor) -> Bool {
   after.seats.all_changes(before.seats, (key, _, _) => may_run(before, after, key.0, actor))
     and after.odd_cups.all_changes(
@@ -80,12 +124,30 @@ fn may_run(before: State, after: State, id: Str, actor: Actor) -> Bool {
   actor.is_technician and session.crew.has(actor.id) and session.stage is not :closed
 }
 
-// A latecomer can still be given a tray, and someone who never came can lose theirs.
-pub fn open_trays_are_fixed(before: State, after: State) -> Bool {
-  after.odd_cups.all_changes(before.odd_cups, (key, old_cups, _) => {
-    before.sessions.get(key.0)?.stage == :preparing or old_cups is none or not after.seats.has(key)
+// This could be broken from either side: by seating one of the crew, or by a panelist joining it.
+pub fn crew_is_not_on_panel(before: State, after: State) -> Bool {
+  seats_no_crew = after.seats.all_changes(before.seats, (key, _, seat) => {
+    seat is none or (after.sessions.get(key.0) is some(session) and not session.crew.has(key.1))
+  })
+
+  seats_no_crew and after.sessions.all_changes(before.sessions, (id, old_session, new_session) => {
+    (some(was), some(now)) = (old_session, new_session) else return true
+    now.crew.all(member => was.crew.has(member) or not after.seats.has((id, member)))
   })
 }
+
+// A number stands for cups that may already be poured. Whoever was given it later would taste
+// those, and be scored against their own. `invariants.trays_are_counted` keeps `last_tray` right.
+pub fn tray_numbers_are_never_reused(before: State, after: State) -> Bool {
+  after.seats.all_changes(before.seats, (key, old_seat, new_seat) => {
+    seat = new_seat else return true
+    if old_seat is some(was) { return seat.tray == was.tray }
+    if before.sessions.get(key.0) is some(session) { return seat.tray > session.last_tray }
+    after.sessions.has(key.0) and seat.tray > 0  // A new session has used none.
+  })
+}
+
+// ## Its sheet's version
 
 // The version is how a technician can tell that a printed sheet, or a poured tray, is out of date.
 pub fn sheet_changes_make_a_new_version(before: State, after: State) -> Bool {
@@ -119,44 +181,7 @@ pub fn putting_back_makes_a_new_version(before: State, after: State) -> Bool {
   })
 }
 
-// A number stands for cups that may already be poured. Whoever was given it later would taste
-// those, and be scored against their own. `invariants.trays_are_counted` keeps `last_tray` right.
-pub fn tray_numbers_are_never_reused(before: State, after: State) -> Bool {
-  after.seats.all_changes(before.seats, (key, old_seat, new_seat) => {
-    seat = new_seat else return true
-    if old_seat is some(was) { return seat.tray == was.tray }
-    if before.sessions.get(key.0) is some(session) { return seat.tray > session.last_tray }
-    after.sessions.has(key.0) and seat.tray > 0  // A new session has used none.
-  })
-}
-
-// This could be broken from either side: by seating one of the crew, or by a panelist joining it.
-pub fn crew_is_not_on_panel(before: State, after: State) -> Bool {
-  seats_no_crew = after.seats.all_changes(before.seats, (key, _, seat) => {
-    seat is none or (after.sessions.get(key.0) is some(session) and not session.crew.has(key.1))
-  })
-
-  seats_no_crew and after.sessions.all_changes(before.sessions, (id, old_session, new_session) => {
-    (some(was), some(now)) = (old_session, new_session) else return true
-    now.crew.all(member => was.crew.has(member) or not after.seats.has((id, member)))
-  })
-}
-
-pub fn stages_only_advance(before: State, after: State) -> Bool {
-  after.sessions.all_changes(before.sessions, (_, old_session, new_session) => {
-    may_follow(old_session?.stage, new_session?.stage)
-  })
-}
-
-// A session has no stage before it's planned, or after it's deleted.
-table may_follow(was: Stage?, now: Stage?) -> Bool {
-  some(:closed)    | _                => false
-  none             | some(:preparing) => true
-  none             | some(_)          => false
-  some(:preparing) | some(:closed)    => false
-  some(:open)      | some(:preparing) => false
-  _                | _                => true
-}
+// ## Picks
 
 pub fn picks_are_made_in_turn(before: State, after: State, actor: Actor) -> Bool {
   after.picks.all_changes(before.picks, (key, _, _) => {
@@ -176,6 +201,8 @@ pub fn picks_are_final(before: State, after: State) -> Bool {
       old_seat is none or not after.picks.has((key.0, key.1, 0))
     })
 }
+
+// ## Studies
 
 pub fn only_technicians_change_studies(before: State, after: State, actor: Actor) -> Bool {
   after.studies.all_changes(before.studies, (_, _, _) => actor.is_technician)

@@ -118,10 +118,11 @@ pub State is saved_state.Stored {
 
   // This runs after every change, whichever mutation, job or sign-up made it. If a rule is broken,
   // nothing is saved. `stet prove` shows that no mutation breaks one that has a `proved require`.
+  // The rules themselves are in rules.stet, under the same headings and names.
   fn rules(before: State, after: State, edit tx: saved_state.Tx) {
     // A new table won't compile until it's listed here.
     State {
-      names,
+      names: _,
       sessions: _,
       numbers: _,
       seats: _,
@@ -133,123 +134,129 @@ pub State is saved_state.Stored {
 
     actor = rules.Actor { id: tx.user_id, is_technician: tx.role >= Role.technician.rank() }
 
-    only_own_name = names.all_changes(before.names, (id, _, _) => id == actor.id)
-    kept_names = tx.keeps_rule(
+    // ## People's names
+    only_technicians_name_others = tx.keeps_rule(
       "only a technician can set someone else's name",
-      only_own_name or actor.is_technician,
+      rules.only_technicians_name_others(before, after, actor),
     )
-    proved require kept_names
+    proved require only_technicians_name_others
 
-    // Trays and picks go by account, so another name on one would hand them to another person.
-    only_own_renaming = names.all_changes(before.names, (id, old_name, new_name) => {
-      old_name is none or new_name is none or id == actor.id
-    })
+    only_you_change_your_name = tx.keeps_rule(
+      "only you change your name",
+      rules.only_you_change_your_name(before, after, actor),
+    )
+    proved require only_you_change_your_name
 
-    kept_identities = tx.keeps_rule("only you change your name", only_own_renaming)
-    proved require kept_identities
-
-    kept_crew = tx.keeps_rule(
+    // ## A session's crew
+    only_crew_changes_sessions = tx.keeps_rule(
       "only the technicians who run a session change it",
       rules.only_crew_changes_sessions(before, after, actor),
     )
-    proved require kept_crew
+    proved require only_crew_changes_sessions
 
-    kept_in_crew =
+    nobody_leaves_a_crew =
       tx.keeps_rule("nobody leaves a session's crew", rules.nobody_leaves_a_crew(before, after))
-    proved require kept_in_crew
+    proved require nobody_leaves_a_crew
 
-    kept_numbered = tx.keeps_rule(
+    // ## A session's number
+    sessions_are_numbered_in_turn = tx.keeps_rule(
       "a new session takes the next number",
       rules.sessions_are_numbered_in_turn(before, after),
     )
-    proved require kept_numbered
+    proved require sessions_are_numbered_in_turn
 
-    kept_for_good = tx.keeps_rule(
+    session_numbers_are_final = tx.keeps_rule(
       "a session's number never changes, and outlasts it",
       rules.session_numbers_are_final(before, after),
     )
-    proved require kept_for_good
+    proved require session_numbers_are_final
 
-    kept_ladders = tx.keeps_rule(
-      "a ladder doesn't change once its session is open",
-      rules.open_ladders_are_fixed(before, after),
-    )
-    proved require kept_ladders
-
-    kept_waters = tx.keeps_rule(
-      "a session's waters keep their names once it's open",
-      rules.open_waters_keep_their_names(before, after),
-    )
-    proved require kept_waters
-
-    kept_panels = tx.keeps_rule(
-      "only the technicians who run a session choose its panel and its cups, until it's closed",
-      rules.only_crew_changes_trays(before, after, actor),
-    )
-    proved require kept_panels
-
-    kept_trays = tx.keeps_rule(
-      "a tray's cups don't change once its session is open",
-      rules.open_trays_are_fixed(before, after),
-    )
-    proved require kept_trays
-
-    kept_versions = tx.keeps_rule(
-      "new cups, a new ladder or a renamed water make a later version of the sheet, and it never goes back",
-      rules.sheet_changes_make_a_new_version(before, after),
-    )
-    proved require kept_versions
-
-    kept_returns = tx.keeps_rule(
-      "whoever is taken off is remembered, and putting them back makes a later version of the sheet",
-      rules.putting_back_makes_a_new_version(before, after),
-    )
-    proved require kept_returns
-
-    kept_numbers = tx.keeps_rule(
-      "a tray keeps its number, and a newcomer's has never been used",
-      rules.tray_numbers_are_never_reused(before, after),
-    )
-    proved require kept_numbers
-
-    kept_apart = tx.keeps_rule(
-      "nobody who runs a session is on its panel",
-      rules.crew_is_not_on_panel(before, after),
-    )
-    proved require kept_apart
-
-    kept_stages = tx.keeps_rule(
+    // ## Its stages, and what opening it fixes
+    stages_only_advance = tx.keeps_rule(
       "a session is prepared, then open, then closed, and then never changes",
       rules.stages_only_advance(before, after),
     )
-    proved require kept_stages
+    proved require stages_only_advance
 
-    kept_picks = tx.keeps_rule(
+    open_ladders_are_fixed = tx.keeps_rule(
+      "a ladder doesn't change once its session is open",
+      rules.open_ladders_are_fixed(before, after),
+    )
+    proved require open_ladders_are_fixed
+
+    open_waters_keep_their_names = tx.keeps_rule(
+      "a session's waters keep their names once it's open",
+      rules.open_waters_keep_their_names(before, after),
+    )
+    proved require open_waters_keep_their_names
+
+    open_trays_are_fixed = tx.keeps_rule(
+      "a tray's cups don't change once its session is open",
+      rules.open_trays_are_fixed(before, after),
+    )
+    proved require open_trays_are_fixed
+
+    // ## Its panel and their trays
+    only_crew_changes_trays = tx.keeps_rule(
+      "only the technicians who run a session choose its panel and its cups, until it's closed",
+      rules.only_crew_changes_trays(before, after, actor),
+    )
+    proved require only_crew_changes_trays
+
+    crew_is_not_on_panel = tx.keeps_rule(
+      "nobody who runs a session is on its panel",
+      rules.crew_is_not_on_panel(before, after),
+    )
+    proved require crew_is_not_on_panel
+
+    tray_numbers_are_never_reused = tx.keeps_rule(
+      "a tray keeps its number, and a newcomer's has never been used",
+      rules.tray_numbers_are_never_reused(before, after),
+    )
+    proved require tray_numbers_are_never_reused
+
+    // ## Its sheet's version
+    sheet_changes_make_a_new_version = tx.keeps_rule(
+      "new cups, a new ladder or a renamed water make a later version of the sheet, and it never goes back",
+      rules.sheet_changes_make_a_new_version(before, after),
+    )
+    proved require sheet_changes_make_a_new_version
+
+    putting_back_makes_a_new_version = tx.keeps_rule(
+      "whoever is taken off is remembered, and putting them back makes a later version of the sheet",
+      rules.putting_back_makes_a_new_version(before, after),
+    )
+    proved require putting_back_makes_a_new_version
+
+    // ## Picks
+    picks_are_made_in_turn = tx.keeps_rule(
       "only you make your picks, in order, while you're on the panel of an open session",
       rules.picks_are_made_in_turn(before, after, actor),
     )
-    proved require kept_picks
+    proved require picks_are_made_in_turn
 
-    kept_final = tx.keeps_rule(
+    picks_are_final = tx.keeps_rule(
       "a pick is never changed or removed, and its maker stays on the panel",
       rules.picks_are_final(before, after),
     )
-    proved require kept_final
+    proved require picks_are_final
 
-    kept_studies = tx.keeps_rule(
+    // ## Studies
+    only_technicians_change_studies = tx.keeps_rule(
       "only technicians change a study",
       rules.only_technicians_change_studies(before, after, actor),
     )
-    proved require kept_studies
+    proved require only_technicians_change_studies
 
-    kept_sessions = tx.keeps_rule(
+    studies_change_no_session = tx.keeps_rule(
       "a change to a study changes no session",
       rules.studies_change_no_session(before, after),
     )
-    proved require kept_sessions
+    proved require studies_change_no_session
 
-    // `invariants` guards this. Its proof rests on the rows that a change doesn't read.
+    // ## What follows from them
     if not tx.skips_proof {
+      // `invariants` guards this. Its proof rests on the rows that a change doesn't read.
       proved require if invariants.is_sound(before) { invariants.has_no_shared_trays(after) }
 
       // The table's unique index guards this.

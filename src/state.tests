@@ -57,6 +57,8 @@ fn is_allowed(user_id: Str, stage: Stage, make_edit: fn(edit State)) -> Bool {
 
 fn change_session(edit db: State, change: fn(edit Session)) { _ = db.sessions.update("s", change) }
 
+// ## People's names
+
 test "only a technician can set someone else's name" {
   expect is_allowed(each("ann", "tess"), :open, db => db.names.put("ann", "Ann"))
   expect not is_allowed("bo", :open, db => db.names.put("ann", "Ann"))
@@ -69,6 +71,8 @@ test "only you change your name" {
   expect (broken_rule(before, who, role, db => db.names.put("chris", "Dana Wu")) is none)
     == (who == "chris")
 }
+
+// ## A session's crew
 
 test "only a technician plans a session, and only in their own name" {
   toms = Session { plan: sample_plan(), crew: ["tom"] }
@@ -117,6 +121,8 @@ test "nobody leaves a session's crew" {
   })
 }
 
+// ## A session's number
+
 test "a new session takes the next number, and not a deleted one's" {
   var before = sample_state(:open)
   before.numbers.insert("deleted", 2)
@@ -143,6 +149,21 @@ test "a session's number never changes, and outlasts it" {
   })
 }
 
+// ## Its stages, and what opening it fixes
+
+test "a session is prepared, then open, then closed, and then never changes" {
+  (was, now) = (each(Stage.all), each(Stage.all))
+  is_permitted = is_allowed("tess", was, db => change_session(edit db, it => {
+    it.stage = now
+    it.plan.title = "New"
+  }))
+
+  expect is_permitted == (was is not :closed and Int(now) - Int(was) is 0 | 1)
+  expect is_allowed("tess", :open, db => {
+    add_session(edit db, "new", Session { plan: sample_plan(), stage: now, crew: ["tess"] })
+  }) == (now is :preparing)
+}
+
 test "a ladder doesn't change once its session is open" {
   stage = each(Stage.all)
   expect is_allowed("tess", stage, db => change_session(edit db, it => {
@@ -164,13 +185,15 @@ test "a session's waters keep their names once it's open" {
   })) == (stage is :preparing)
 }
 
-test "a renamed water makes a later version of the sheet" {
-  (step, is_usual) = (each(-1, 0, 1), each(true, false))
-  expect is_allowed("tess", :preparing, db => change_session(edit db, it => {
-    rename_water(edit it, is_usual)
-    it.sheet_version += step
-  })) == (step > 0)
+test "a tray's cups don't change once its session is open" {
+  (who, stage) = (each("tess", "tom", "ann"), each(Stage.all))
+  expect is_allowed(who, stage, db => {
+    pour(edit db, "ann", :b)
+    change_session(edit db, it => it.sheet_version += 1)
+  }) == (who == "tess" and stage is :preparing)
 }
+
+// ## Its panel and their trays
 
 test "only the technicians who run a session choose its panel and its cups, until it's closed" {
   (who, stage) = (each("tess", "tom", "ann"), each(Stage.all))
@@ -219,13 +242,30 @@ test "nobody is seated in a session that doesn't exist, or by a technician who j
   }) == rule
 }
 
-test "a tray's cups don't change once its session is open" {
-  (who, stage) = (each("tess", "tom", "ann"), each(Stage.all))
-  expect is_allowed(who, stage, db => {
-    pour(edit db, "ann", :b)
-    change_session(edit db, it => it.sheet_version += 1)
-  }) == (who == "tess" and stage is :preparing)
+test "nobody who runs a session is on its panel" {
+  expect not is_allowed("tess", :open, db => seat(edit db, "tess"))
+  expect not is_allowed("tess", :open, db => change_session(edit db, it => it.crew.push("ann")))
+
+  // Ann is a technician here, who tries to join the crew herself.
+  expect broken_rule(sample_state(:open), "ann", :technician, db => {
+    change_session(edit db, it => it.crew.push("ann"))
+  }) == "nobody who runs a session is on its panel"
 }
+
+test "a tray keeps its number, and a newcomer's has never been used" {
+  (stage, tray) = (each(Stage.preparing, :open), each(0..=4))
+  expect is_allowed("tess", stage, db => {
+    change_session(edit db, it => it.last_tray = 4)
+    give_tray(edit db, "ann", tray)
+  }) == (tray == 1)
+
+  expect is_allowed("tess", stage, db => {
+    seat(edit db, "bo")
+    give_tray(edit db, "bo", tray)
+  }) == (tray == 4)
+}
+
+// ## Its sheet's version
 
 test "new cups or a new ladder make a later version of the sheet, and it never goes back" {
   step = each(-1, 0, 1)
@@ -246,6 +286,14 @@ test "new cups or a new ladder make a later version of the sheet, and it never g
   ) == (step >= 0)
 }
 
+test "a renamed water makes a later version of the sheet" {
+  (step, is_usual) = (each(-1, 0, 1), each(true, false))
+  expect is_allowed("tess", :preparing, db => change_session(edit db, it => {
+    rename_water(edit it, is_usual)
+    it.sheet_version += step
+  })) == (step > 0)
+}
+
 test "putting someone back makes a later version of the sheet, and a newcomer needn't" {
   (stage, person, step) = (each(Stage.preparing, :open), each("di", "bo"), each(0, 1))
   expect is_allowed("tess", stage, db => {
@@ -264,18 +312,29 @@ test "whoever is taken off is remembered for as long as their session, and nobod
   expect not is_allowed("tess", :open, db => db.taken_off.put(("s", each("ann", "bo")), ()))
 }
 
-test "a tray keeps its number, and a newcomer's has never been used" {
-  (stage, tray) = (each(Stage.preparing, :open), each(0..=4))
-  expect is_allowed("tess", stage, db => {
-    change_session(edit db, it => it.last_tray = 4)
-    give_tray(edit db, "ann", tray)
-  }) == (tray == 1)
+// ## Picks
 
-  expect is_allowed("tess", stage, db => {
-    seat(edit db, "bo")
-    give_tray(edit db, "bo", tray)
-  }) == (tray == 4)
+test "only you make your picks, in order, while you're on the panel of an open session" {
+  (who, stage, round) = (each("ann", "cy", "tess"), each(Stage.all), each(-1, 0, 1))
+  expect is_allowed(who, stage, db => pick(edit db, "ann", round))
+    == (who == "ann" and stage is :open and round == 0)
+  expect not is_allowed("bo", :open, db => pick(edit db, "bo", 0))
 }
+
+test "nobody picks beyond the end of the ladder" {
+  var before = sample_state(:open)
+  for round in 1..4 { pick(edit before, "cy", round) }
+  expect broken_rule(before, "cy", :panelist, db => pick(edit db, "cy", 4)) is not none
+}
+
+test "a pick is never changed or removed, and its maker stays on the panel" {
+  expect is_allowed("cy", :open, db => pick(edit db, "cy", 1))
+  expect not is_allowed("cy", :open, db => pick(edit db, "cy", 0, cup: :b))
+  expect not is_allowed("cy", :open, db => db.picks.remove(("s", "cy", 0)))
+  expect not is_allowed("tess", :open, db => unseat(edit db, "cy"))
+}
+
+// ## How the rows agree, which invariants.stet tests
 
 test "a session counts every tray that it has given out" {
   expect not is_allowed("tess", :open, db => change_session(edit db, it => it.last_tray = 2))
@@ -301,16 +360,6 @@ test "a release doesn't start on rows in which two people share a tray" {
   expect not invariants.trays_are_not_shared(State {}, stored)
 }
 
-test "nobody who runs a session is on its panel" {
-  expect not is_allowed("tess", :open, db => seat(edit db, "tess"))
-  expect not is_allowed("tess", :open, db => change_session(edit db, it => it.crew.push("ann")))
-
-  // Ann is a technician here, who tries to join the crew herself.
-  expect broken_rule(sample_state(:open), "ann", :technician, db => {
-    change_session(edit db, it => it.crew.push("ann"))
-  }) == "nobody who runs a session is on its panel"
-}
-
 test "a deleted session leaves no panel behind" {
   (unseats, forgets) = (each(true, false), each(true, false))
   expect is_allowed("tess", :preparing, db => {
@@ -321,39 +370,6 @@ test "a deleted session leaves no panel behind" {
 
     if forgets { db.taken_off.clear() }
   }) == (unseats and forgets)
-}
-
-test "a session is prepared, then open, then closed, and then never changes" {
-  (was, now) = (each(Stage.all), each(Stage.all))
-  is_permitted = is_allowed("tess", was, db => change_session(edit db, it => {
-    it.stage = now
-    it.plan.title = "New"
-  }))
-
-  expect is_permitted == (was is not :closed and Int(now) - Int(was) is 0 | 1)
-  expect is_allowed("tess", :open, db => {
-    add_session(edit db, "new", Session { plan: sample_plan(), stage: now, crew: ["tess"] })
-  }) == (now is :preparing)
-}
-
-test "only you make your picks, in order, while you're on the panel of an open session" {
-  (who, stage, round) = (each("ann", "cy", "tess"), each(Stage.all), each(-1, 0, 1))
-  expect is_allowed(who, stage, db => pick(edit db, "ann", round))
-    == (who == "ann" and stage is :open and round == 0)
-  expect not is_allowed("bo", :open, db => pick(edit db, "bo", 0))
-}
-
-test "nobody picks beyond the end of the ladder" {
-  var before = sample_state(:open)
-  for round in 1..4 { pick(edit before, "cy", round) }
-  expect broken_rule(before, "cy", :panelist, db => pick(edit db, "cy", 4)) is not none
-}
-
-test "a pick is never changed or removed, and its maker stays on the panel" {
-  expect is_allowed("cy", :open, db => pick(edit db, "cy", 1))
-  expect not is_allowed("cy", :open, db => pick(edit db, "cy", 0, cup: :b))
-  expect not is_allowed("cy", :open, db => db.picks.remove(("s", "cy", 0)))
-  expect not is_allowed("tess", :open, db => unseat(edit db, "cy"))
 }
 
 test "every seat has its cups, and no cups are left without a seat" {

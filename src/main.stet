@@ -22,6 +22,7 @@ import ./people
 import ./privacy
 import ./reruns
 import ./routes
+import ./seats
 import ./sheet
 import ./state { database }
 import ./tasting
@@ -41,14 +42,11 @@ claim never uses own_sessions.list except [own_sessions.add_routes]
 claim never uses sheet.of except [sheet.add_routes]
 
 // `==` on a row that's made up would test a guess, and a pick has only three.
-claim never uses private_rows.Private.new except [
-  panel.Seating.save,
-  sheet.Reshuffle.save,
-  tasting.pick,
-]
+claim never uses private_rows.Private.new except [seats.add, sheet.Reshuffle.save, tasting.pick]
 
-// This makes such a row from any cups that it's given.
-claim never uses panel.Seating.save except [panel.add_routes, reruns.Copying.save]
+// These make such a row from any cups that they're given.
+claim never uses seats.add except [panel.Seating.save, reruns.Copying.save]
+claim never uses panel.Seating.save except [panel.add_routes]
 
 fn main() {
   system.private_file_modes()  // so that this machine's other users can't read what it saves

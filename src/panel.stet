@@ -2,13 +2,12 @@
 // of cups, so that watching a neighbour doesn't help.
 import calls
 import server/backend { After, Staff, Tx }
-import server/private_rows { Private }
 import ../share/blend { max_rounds }
 import ../share/threshold { Cup }
 import ./access
 import ./account
-import ./invariants
-import ./state { database, OddCups, Seat, SeatKey, Session, State }
+import ./seats { Newcomer }
+import ./state { database, OddCups, SeatKey, Session, State }
 
 pub data Candidate { id: Text, name: Text, email: Text }
 
@@ -39,56 +38,127 @@ pub fn draw_odd_cups() -> OddCups {
   cups
 }
 
+// ## Adding people
+
 // A transaction can't draw random numbers, so they're drawn here and saved by Seating. Returns
 // the new trays of those who were put back, which have to be poured anew.
 export mutation add(_: Staff, id: Text, people: List<Text>) -> After<Seating, List<Int>> {
   // Each tray has a draw of its own.
   claim if succeeds {
-    result.value.newcomers.map(it => some(it.1)) == draw_odd_cups.calls.map(draw => draw.result)
+    result.value.chosen.map(it => some(it.odd_cups)) == draw_odd_cups.calls.map(draw => draw.result)
   }
 
-  After(Seating { id, newcomers: people.map(person => (copy person, draw_odd_cups())) })
+  After(Seating {
+    id,
+    chosen: people.map(person => Newcomer { person, odd_cups: draw_odd_cups() }),
+  })
 }
 
-pub data Seating { id: Text, newcomers: List<(Text, OddCups)> }
+data Seating { id: Text, chosen: List<Newcomer> }
 
-spec fn has_own_draws(newcomers: [(Text, OddCups)], before: State, after: State, id: Str) -> Bool {
+Seating is backend.Change {
+  fn save(self, _: Staff, edit db: State, edit tx: Tx) -> List<Int> {
+    // The rules would all hold if everyone were refused, so this says that a fair choice isn't.
+    claim if @is_fair(old db, old tx) { succeeds }
+
+    // Only those who were chosen are seated, in turn, each with the cups that were drawn for them.
+    claim if succeeds { @gives_own_draws(old db, db) and @seats_in_turn(old db, db) }
+
+    // The reply names just the trays to pour anew, and there's a new version just if it names any.
+    claim if succeeds { are_trays_put_back(result, old db, db, @id) }
+    claim if succeeds {
+      @changes_only(old db, db, if result.is_empty() { 0 } else { 1 })
+    }
+
+    session = access.session_to_run(db, tx.user_id, @id)
+    newcomers = not_yet_seated(db, @id, @chosen)
+    for newcomer in newcomers { check_may_sit(db, tx, session, newcomer.person) }
+    seats.add(edit db, @id, newcomers)
+    to_pour_anew = trays_put_back(db, @id, newcomers)
+    if not to_pour_anew.is_empty() { _ = db.sessions.update(@id, it => it.sheet_version += 1) }
+    to_pour_anew
+  }
+}
+
+// A colleague may have just added someone, and poured their tray. Anyone who is chosen twice is
+// listed once.
+fn not_yet_seated(db: State, id: Str, chosen: [Newcomer]) -> List<Newcomer> {
+  claim every it in result { chosen.has(it) }
+  claim if are_all_new(chosen, db, id) { result == chosen }
+
+  var newcomers = List<Newcomer>(), listed = Set<Text>()
+  for done, it in chosen {
+    // The claims are true so far, and only someone who came earlier can be listed.
+    invariant every kept in newcomers { chosen.has(kept) }
+    invariant if are_all_new(chosen, db, id) { newcomers == chosen[..done] }
+    invariant every person: Text {
+      if listed.has(person) { chosen[..done].any(earlier => earlier.person == person) }
+    }
+
+    if not db.seats.has((id, it.person)) and listed.add(it.person) { newcomers.push(it) }
+  }
+
+  newcomers
+}
+
+fn check_may_sit(db: State, tx: Tx, session: Session, person: Str) {
+  if not has_account(tx, person) {
+    fail calls.invalid("Someone that you chose no longer has an account.")
+  }
+
+  if session.crew.has(person) {
+    fail calls.invalid("{account.name_of(db, person)} runs this session, so can't be on its panel.")
+  }
+}
+
+pub fn has_account(tx: Tx, person: Str) -> Bool { tx.members.get(person)?.disabled == false }
+
+// A printed sheet may still have the old cups of anyone who was once taken off.
+fn trays_put_back(db: State, id: Str, newcomers: [Newcomer]) -> List<Int> {
+  newcomers
+    .filter(it => db.taken_off.has((id, it.person)))
+    .map(it => db.seats.get((id, it.person))?.tray else panic("they've just been seated"))
+}
+
+// ## What the claims about adding people mean
+
+// Whether the caller runs a session that isn't closed, and chose only people who may sit in it.
+spec fn Seating.is_fair(self, db: State, tx: Tx) -> Bool {
+  db.sessions.row(@id) is some(session)
+    and session.stage is not :closed
+    and session.crew.has(tx.user_id)
+    and @chosen.all(it => {
+      tx.members.get(it.person)?.disabled == false and not session.crew.has(it.person)
+    })
+}
+
+// Whether everyone with a new tray was chosen, and has a draw that was made for them.
+spec fn Seating.gives_own_draws(self, before: State, after: State) -> Bool {
   every person: Text {
-    if before.seats.row((id, person)) is none and after.seats.row((id, person)) is not none {
-      any newcomer in newcomers {
-        newcomer.0 == person and access.saved_cups(after, id, person) == newcomer.1
+    if before.seats.row((@id, person)) is none and after.seats.row((@id, person)) is not none {
+      any it in @chosen {
+        it.person == person and access.saved_cups(after, @id, person) == it.odd_cups
       }
     }
   }
 }
 
+// Whether they have the next trays in the order that they were chosen, provided that all are new.
+spec fn Seating.seats_in_turn(self, before: State, after: State) -> Bool {
+  if not are_all_new(@chosen, before, @id) { return true }
+  before.sessions.row(@id) is some(was)
+    and seats.are_seated_in_turn(@chosen, after, @id, was.last_tray)
+}
+
 // Whether none of them has a tray yet, and none is listed twice.
-pub spec fn are_all_new(newcomers: [(Text, OddCups)], db: State, id: Str) -> Bool {
-  every i in 0..newcomers.size {
-    db.seats.row((id, newcomers[i].0)) is none
-      and every j in 0..i { newcomers[j].0 != newcomers[i].0 }
+spec fn are_all_new(chosen: [Newcomer], db: State, id: Str) -> Bool {
+  every i in 0..chosen.size {
+    db.seats.row((id, chosen[i].person)) is none
+      and every j in 0..i { chosen[j].person != chosen[i].person }
   }
 }
 
-// Whether they have the trays that follow `last_tray`, in order, each with its own draw.
-spec fn are_seated_in_turn(
-  newcomers: [(Text, OddCups)],
-  db: State,
-  id: Str,
-  last_tray: Int,
-) -> Bool {
-  every i in 0..newcomers.size {
-    db.seats.row((id, newcomers[i].0))?.tray == last_tray + i + 1
-      and access.saved_cups(db, id, newcomers[i].0) == newcomers[i].1
-  }
-}
-
-spec fn is_put_back(key: SeatKey, before: State, after: State) -> Bool {
-  before.taken_off.row(key) is not none
-    and before.seats.row(key) is none
-    and after.seats.row(key) is not none
-}
-
+// Whether these are the trays of everyone who was put back, and no others.
 spec fn are_trays_put_back(trays: [Int], before: State, after: State, id: Str) -> Bool {
   has_each = every person: Text {
     if is_put_back((id, person), before, after) and after.seats.row((id, person)) is some(seat) {
@@ -103,124 +173,26 @@ spec fn are_trays_put_back(trays: [Int], before: State, after: State, id: Str) -
   }
 }
 
-// Whether nothing has changed but this session, its seats and its cups.
-pub spec fn differ_only_in(id: Str, before: State, after: State) -> Bool {
-  identical(after, State {
-    ..before,
-    sessions: after.sessions,
-    seats: after.seats,
-    odd_cups: after.odd_cups,
-  })
-    and after.sessions.differs_only_at(before.sessions, id)
-    and every key: SeatKey {
-      key.0 == id
-        or (identical(after.seats.row(key), before.seats.row(key))
-          and identical(after.odd_cups.row(key), before.odd_cups.row(key)))
+spec fn is_put_back(key: SeatKey, before: State, after: State) -> Bool {
+  before.taken_off.row(key) is not none
+    and before.seats.row(key) is none
+    and after.seats.row(key) is not none
+}
+
+// Whether all that changed is the session's panel, its count of trays and its sheet's version.
+spec fn Seating.changes_only(self, before: State, after: State, new_versions: Int) -> Bool {
+  seats.differ_only_in(@id, before, after)
+    and identical(after.numbers, before.numbers)
+    and before.sessions.row(@id) is some(was)
+    and after.sessions.row(@id) is some(now)
+    and now == Session {
+      ..was,
+      last_tray: now.last_tray,
+      sheet_version: was.sheet_version + new_versions,
     }
 }
 
-pub Seating is backend.Change {
-  fn save(self, _: Staff, edit db: State, edit tx: Tx) -> List<Int> {
-    // A fair choice is never refused.
-    claim if (old db).sessions.row(@id) is some(was)
-        and was.stage is not :closed
-        and was.crew.has(tx.user_id)
-        and @newcomers.all(
-          it => (old tx).members.get(it.0)?.disabled == false and not was.crew.has(it.0)
-        ) {
-      succeeds
-    }
-
-    // Each new tray is given a draw that was made for its panelist.
-    claim if succeeds { has_own_draws(@newcomers, old db, db, @id) }
-    claim if succeeds and are_all_new(@newcomers, old db, @id) {
-      (old db).sessions.row(@id) is some(was)
-        and are_seated_in_turn(@newcomers, db, @id, was.last_tray)
-    }
-
-    // Nobody else is seated, and nothing else changes.
-    claim if succeeds {
-      every person: Text {
-        if db.seats.row((@id, person)) is not none {
-          (old db).seats.row((@id, person)) is not none or @newcomers.any(it => it.0 == person)
-        }
-      }
-    }
-
-    claim if succeeds {
-      differ_only_in(@id, old db, db)
-        and (old db).sessions.row(@id) is some(was)
-        and db.sessions.row(@id) is some(now)
-        and now == Session {
-          ..was,
-          last_tray: now.last_tray,
-          sheet_version: was.sheet_version + if result.is_empty() { 0 } else { 1 },
-        }
-    }
-
-    // The reply has the trays of those who were put back, and no others.
-    claim if succeeds { are_trays_put_back(result, old db, db, @id) }
-
-    var session = access.session_to_run(db, tx.user_id, @id)
-    var to_pour_anew = List<Int>()
-    spec last_before = session.last_tray
-    for done, (person, odd_cups) in @newcomers {
-      // Trays that were there are left alone, and each new one has a later number.
-      invariant every key: SeatKey {
-        (old db).odd_cups.row(key) is none
-          or identical(db.odd_cups.row(key), (old db).odd_cups.row(key))
-      }
-
-      invariant has_own_draws(@newcomers, old db, db, @id)
-      invariant are_trays_put_back(to_pour_anew, old db, db, @id)
-      invariant session.last_tray >= last_before
-      invariant every key: SeatKey {
-        identical(db.seats.row(key), (old db).seats.row(key))
-          or ((old db).seats.row(key) is none
-            and key.0 == @id
-            and db.seats.row(key) is some(seat)
-            and last_before < seat.tray <= session.last_tray)
-      }
-
-      invariant every other: Text {
-        if db.seats.row((@id, other)) is not none {
-          (old db).seats.row((@id, other)) is not none
-            or any i in 0..done { @newcomers[i].0 == other }
-        }
-      }
-
-      invariant if are_all_new(@newcomers, old db, @id) {
-        session.last_tray == last_before + done
-          and are_seated_in_turn(@newcomers[..done], db, @id, last_before)
-      }
-
-      invariant if invariants.is_sound(old db) { invariants.has_no_shared_trays(db) }
-      invariant if invariants.is_sound(old db) { invariants.has_cups_for_each_seat(db) }
-      invariant if invariants.is_sound(old db) { invariants.has_right_owners(db) }
-
-      // A colleague may have just added them, and poured their tray.
-      if db.seats.has((@id, person)) { continue }
-      if tx.members.get(person)?.disabled != false {
-        fail calls.invalid("Someone that you chose no longer has an account.")
-      }
-
-      if session.crew.has(person) {
-        fail calls.invalid(
-          "{account.name_of(db, person)} runs this session, so can't be on its panel."
-        )
-      }
-
-      session.last_tray += 1
-      db.seats.insert((@id, person), Seat { tray: session.last_tray })
-      db.odd_cups.insert((@id, person), Private(@id, odd_cups))
-      if db.taken_off.has((@id, person)) { to_pour_anew.push(session.last_tray) }
-    }
-
-    if not to_pour_anew.is_empty() { session.sheet_version += 1 }
-    db.sessions.put(@id, session)
-    to_pour_anew
-  }
-}
+// ## Taking someone off
 
 // `tray` is the one that the technician was told won't be used.
 export mutation remove(_: Staff, edit db: State, edit tx: Tx, id: Text, person: Text, tray: Int) {

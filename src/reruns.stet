@@ -5,8 +5,8 @@ import ../share/plan { Plan }
 import ./access
 import ./account
 import ./invariants
-import ./panel { Seating }
-import ./seats { Seated }
+import ./panel { has_account }
+import ./seats { Newcomer, Seated }
 import ./sessions
 import ./state { database, OddCups, State }
 
@@ -40,29 +40,24 @@ spec fn stays(tx: Tx, person: Str) -> Bool {
 }
 
 Copying is backend.Change {
-  fn save(self, staff: Staff, edit db: State, edit tx: Tx) -> Rerun {
+  fn save(self, _: Staff, edit db: State, edit tx: Tx) -> Rerun {
     claim succeeds == ((old db).sessions.row(@old_id)?.stage == :closed)
 
     // It makes one new session, and leaves every other and every study as it was.
     claim if succeeds {
-      (old db).sessions.row(result.id) is none
-        and db.numbers.differs_only_at((old db).numbers, result.id)
-        and panel.differ_only_in(result.id, State { ..old db, numbers: db.numbers }, db)
+      (old db).sessions.row(result.id) is none and seats.differ_only_in(result.id, old db, db)
     }
 
-    // It has a closed session's plan, but for the date, and just the caller runs it.
+    // It has a closed session's plan, but for the date, and the first version of the sheet. Just
+    // the caller runs it.
     claim if succeeds {
       (old db).sessions.row(@old_id) is some(was)
         and was.stage is :closed
         and db.sessions.row(result.id) is some(now)
         and now.plan == Plan { ..was.plan, day: @today }
         and now.stage is :preparing
+        and now.sheet_version == 1
         and now.crew == [tx.user_id]
-    }
-
-    // Nobody counts as put back, so its sheet is the first version.
-    claim if succeeds and invariants.is_sound(old db) {
-      db.sessions.row(result.id)?.sheet_version == 1
     }
 
     // Its panel is the old one, less the caller and anyone without an account.
@@ -95,19 +90,10 @@ Copying is backend.Change {
     lost_accounts = names_without_accounts(db, tx, @old_id)
 
     id = sessions.save_new(edit db, edit tx, plan)
-    newcomers = List.filled_by(kept.size, i => (copy kept[i].person, copy @draws[i]))
-    prove if invariants.is_sound(old db) { panel.are_all_new(newcomers, db, id) }
-    prove every it in newcomers { stays(tx, it.0) }
-    seating = Seating { id, newcomers }
-    put_back = seating.save(staff, edit db, edit tx)
-    prove if invariants.is_sound(old db) { put_back.first() is none }
-    prove if invariants.is_sound(old db) {
-      every i in 0..kept.size {
-        seating.newcomers[i].0 == kept[i].person
-          and db.seats.row((id, seating.newcomers[i].0))?.tray == i + 1
-      }
-    }
+    newcomers =
+      List.filled_by(kept.size, i => Newcomer { person: kept[i].person, odd_cups: @draws[i] })
 
+    seats.add(edit db, id, newcomers)
     Rerun { id, lost_accounts, is_runner_left_off: db.seats.has((@old_id, tx.user_id)) }
   }
 }
@@ -138,5 +124,3 @@ fn names_without_accounts(db: State, tx: Tx, id: Str) -> List<Text> {
     .filter(it => not has_account(tx, it.person))
     .map(it => account.name_of(db, it.person))
 }
-
-fn has_account(tx: Tx, person: Str) -> Bool { tx.members.get(person)?.disabled == false }

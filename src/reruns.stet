@@ -85,6 +85,9 @@ Copying is backend.Change {
       }
     }
 
+    // The proof of `State.invariants` needs this.
+    claim if succeeds and invariants.is_sound(old db) { invariants.is_sound(db) }
+
     plan = Plan { ..access.closed_session(db, @old_id, :run_again).plan, day: @today }
     kept = kept_panel(db, tx, @old_id)
     lost_accounts = names_without_accounts(db, tx, @old_id)

@@ -1,6 +1,7 @@
 // Who is on a session's panel, and how each of them is given a tray.
 import server/private_rows { Private }
 import ./access
+import ./invariants
 import ./state { OddCups, Seat, SeatKey, Session, State }
 
 pub data Seated { person: Text, tray: Int }
@@ -51,6 +52,9 @@ pub fn add(edit db: State, id: Str, newcomers: [Newcomer]) {
   claim (old db).sessions.row(id) is some(was)
     and db.sessions.row(id) == Session { ..was, last_tray: was.last_tray + newcomers.size }
   claim differ_only_in(id, old db, db) and identical(db.numbers, (old db).numbers)
+
+  // So the rows still agree with one another, which the proof of `State.invariants` needs.
+  claim if invariants.is_sound(old db) { invariants.is_sound(db) }
 
   var session = db.sessions.get(id) else panic("only a saved session has a panel")
   spec last_before = session.last_tray

@@ -253,3 +253,36 @@ test "the technician is told which trays to pour anew, even if the reply is lost
     expect version_and_trays(room) == (3, [4, 5, 6, 7, 8])
   })
 }
+
+test "the technician is told which trays to pour anew, even if they've left the screen"
+    with test_tabs {
+  play(() => {
+    room = prepared(["ann"])
+    room.take_off(room.panel[0].id)
+    tab = room.tess.open_tab("/sessions/{room.id}")
+    tab.set_network(:late_reply(3s), only: "panel/add")
+    add_people_on_page(tab, ["ann"])
+    tab.click("Studies")
+    wait(10s)
+    expect tab.address() == "/studies"
+    expect tab.has_text(css("[data-kind=warning]"), "Pour tray 2 anew from it.")
+  })
+}
+
+test "a refused choice is explained in its form and stays chosen, until it's accepted"
+    with test_tabs {
+  play(() => {
+    (room, ann) = (prepared([]), invited("ann"))
+    tab = room.tess.open_tab("/sessions/{room.id}")
+    tab.set_network(:late_request(2s), only: "panel/add")
+    add_people_on_page(tab, ["ann"])
+    room.tess.send(Server.people.set_disabled(ann.id, true))
+    tab.set_network(:ok)
+    wait(5s)
+    expect tab.has_text(css("main form"), "Someone that you chose no longer has an account.")
+
+    room.tess.send(Server.people.set_disabled(ann.id, false))
+    tab.click("Add to panel")
+    expect tab.texts(css(".tasters .name")) == ["ann"] and tab.is_disabled("Add to panel")
+  })
+}

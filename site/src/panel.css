@@ -1,4 +1,3 @@
-.add-panelists { display: grid; grid-template-columns: minmax(0, 1fr) auto; gap: .5rem; align-items: start }
 .tasters progress { width: 8rem }
 .tasters .status { min-width: 6.5rem }
 .tasters .remove { min-width: 2.5rem }

@@ -2,12 +2,12 @@
 import avatar { Avatar }
 import icons { Icon }
 import locale
-import text_search
-import widgets/combobox { MultiSelect, Option }
+import widgets/combobox { Option }
 import widgets/dialog
 import ../../src/bench { Bench, Setup, Taster }
 import ../../src/panel
 import ./parts { warn }
+import ./search_and_add { SearchAndAdd }
 
 pub view PanelList(bench: Bench) {
   <section class="wide stack">
@@ -74,18 +74,13 @@ view TasterRow(setup: Setup, taster: Taster) {
 }
 
 view AddPanelists(id: Text, number: Int) {
-  var chosen = List<Option>()
-  var search = ""
   live candidates = Server.panel.candidates(id)
   live options = @candidates.map(people => {
-    people
-      .map(person => Option { value: person.id, label: "{person.name} ({person.email})" })
-      .filter(option => text_search.contains(option.label, @search))
+    people.map(person => Option { value: person.id, label: "{person.name} ({person.email})" })
   })
 
-  fn add() {
-    trays = await Server.panel.add(id, @chosen.map(option => option.value))
-    @chosen = []
+  fn add(people: List<Text>) {
+    trays = await Server.panel.add(id, people)
     if trays.is_empty() { return }
     noun = if trays.size == 1 { "tray" } else { "trays" }
     warn(
@@ -93,17 +88,13 @@ view AddPanelists(id: Text, number: Int) {
     )
   }
 
-  <form class="add-panelists" on.submit={await add()}>
-    <MultiSelect
-      aria-label="People to add"
-      placeholder="Find people to add"
-      chosen={@chosen}
-      options={@options}
-      no_options="Nobody else matches."
-      on.search={@search = value}
-      on.change={@chosen = value}
-    />
-    <button disabled={@chosen.is_empty()}>"Add to panel"</button>
-  </form>
+  <SearchAndAdd
+    label="People to add"
+    placeholder="Find people to add"
+    options={@options}
+    no_options="Nobody else matches."
+    button="Add to panel"
+    on.add={await add(value)}
+  />
   <p class="muted">"Is someone missing? " <a href="/people">"Invite them"</a> " first."</p>
 }

@@ -1,4 +1,4 @@
-.with-button, .setting { display: grid; grid-template-columns: minmax(0, 1fr) auto; gap: .5rem; align-items: start }
+.setting { display: grid; grid-template-columns: minmax(0, 1fr) auto; gap: .5rem; align-items: start }
 .sittings li > * { align-self: center }
 
 /* The button stays beside the field when a message comes in below it. */

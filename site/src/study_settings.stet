@@ -4,12 +4,12 @@ import editing { Draft }
 import icons { Icon }
 import locale
 import router
-import text_search
-import widgets/combobox { MultiSelect, Option }
+import widgets/combobox { Option }
 import widgets/dialog
 import widgets/toasts
 import ../../src/findings { Sitting }
 import ../../src/studies { Outline }
+import ./search_and_add { SearchAndAdd }
 
 pub view SittingList(id: Text, sittings: List<Sitting>) {
   <section class="stack">
@@ -37,36 +37,22 @@ pub view SittingList(id: Text, sittings: List<Sitting>) {
 }
 
 view AddSittings(id: Text) {
-  var chosen = List<Option>()
-  var search = ""
   live candidates = Server.studies.candidates(id)
   live options = @candidates.map(listings => {
-    listings
-      .map(it => Option {
-        value: it.id,
-        label: "Session {it.number}: {it.title} ({locale.date(it.day)})",
-      })
-      .filter(option => text_search.contains(option.label, @search))
+    listings.map(it => Option {
+      value: it.id,
+      label: "Session {it.number}: {it.title} ({locale.date(it.day)})",
+    })
   })
 
-  <form
-    class="with-button"
-    on.submit={
-      await Server.studies.add_sessions(id, @chosen.map(option => option.value))
-      @chosen = []
-    }
-  >
-    <MultiSelect
-      aria-label="Sessions to add"
-      placeholder="Find sessions to add"
-      chosen={@chosen}
-      options={@options}
-      no_options="No other session matches."
-      on.search={@search = value}
-      on.change={@chosen = value}
-    />
-    <button disabled={@chosen.is_empty()}>"Add to study"</button>
-  </form>
+  <SearchAndAdd
+    label="Sessions to add"
+    placeholder="Find sessions to add"
+    options={@options}
+    no_options="No other session matches."
+    button="Add to study"
+    on.add={await Server.studies.add_sessions(id, value)}
+  />
   <p class="muted">
     "A session can join once it's closed, if it has this study's ladder, usual water and new source."
   </p>

@@ -1,4 +1,4 @@
-// Small views that several screens draw.
+// Small things that several screens share: a badge, a warning, some labels and a table's columns.
 import extra/data_table { Column, Query }
 import widgets/toasts
 import ../../share/blend { Blend }
@@ -20,6 +20,11 @@ pub fn outcome_label(outcome: Outcome) -> Text {
     :not_found => "None found"
     :unfinished => "Didn't finish"
   }
+}
+
+// As in "Session 2: Bore blend (1 Mar 2027)". Within a sentence, pass `noun` in lower case.
+pub fn session_label(number: Int, title: Str, date: Str, noun: Str = "Session") -> Text {
+  "{noun} {number}: {title} ({date})"
 }
 
 // A panel is read all at once, and printed, so its table has just one page, of the largest size.

@@ -1,5 +1,5 @@
-// The pouring sheet. It has a screen of its own, so that the session's screen can be left in view
-// of the panel.
+// The pouring sheet. It has a screen of its own, so that it can be printed, and so that the correct
+// cups show only when a technician asks for them.
 import calls
 import fields
 import icons { Icon }

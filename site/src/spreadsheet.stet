@@ -4,7 +4,7 @@ import csv
 import ../../share/blend
 import ../../src/findings { Findings, Participant }
 import ../../src/results { Results, Scorecard }
-import ./parts { outcome_label }
+import ./parts { outcome_label, session_label }
 
 pub fn file_for(results: Results) -> File {
   var heading: List<Text> = ["Tray", "Panelist", "Threshold"]
@@ -38,7 +38,7 @@ pub fn file_for_study(study: Findings, people: [Participant]) -> File {
   waters = "{study.plan.new_source.name} blended into {study.plan.usual_water.name}"
   heading: List<Text> = ["Panelist", "Threshold in the study ({waters})"]
   var sheet = csv.Writer.for_people(',', [:words])
-  sittings = study.sittings.map(it => "Session {it.number}: {it.title} ({it.day})")
+  sittings = study.sittings.map(it => session_label(it.number, it.title, "{it.day}"))
   sheet.write_row(heading + sittings)
   for person in people {
     cells: List<Text> = [copy person.name, outcome_label(person.outcome)]

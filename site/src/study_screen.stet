@@ -5,9 +5,10 @@ import ../../share/threshold { Outcome }
 import ../../src/findings
 import ./explorer { Explorer }
 import ./layout { Shell }
+import ./method { Method }
 import ./participants { Participants }
-import ./results { Method, Totals }
 import ./study_settings { Settings, SittingList }
+import ./totals { Totals }
 
 view StudyScreen(id: Text) at "/studies/{id}" in Shell {
   live study = await Server.findings.of(id)

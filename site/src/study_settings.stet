@@ -9,6 +9,7 @@ import widgets/dialog
 import widgets/toasts
 import ../../src/findings { Sitting }
 import ../../src/studies { Outline }
+import ./parts { session_label }
 import ./search_and_add { SearchAndAdd }
 
 pub view SittingList(id: Text, sittings: List<Sitting>) {
@@ -21,9 +22,15 @@ pub view SittingList(id: Text, sittings: List<Sitting>) {
             {sitting.title} <small>"Session {sitting.number} · {locale.date(sitting.day)}"</small>
           </div>
           if sittings.size > 1 {
+            label = session_label(
+              sitting.number,
+              sitting.title,
+              locale.date(sitting.day),
+              noun: "session",
+            )
             <button
               class="ghost icon"
-              aria-label="Remove session {sitting.number}: {sitting.title} ({locale.date(sitting.day)})"
+              aria-label="Remove {label}"
               on.click={await Server.studies.remove_session(id, sitting.id)}
             >
               <Icon name={icons.x}/>
@@ -41,7 +48,7 @@ view AddSittings(id: Text) {
   live options = @candidates.map(listings => {
     listings.map(it => Option {
       value: it.id,
-      label: "Session {it.number}: {it.title} ({locale.date(it.day)})",
+      label: session_label(it.number, it.title, locale.date(it.day)),
     })
   })
 

@@ -1,0 +1,1 @@
+.method ul { max-width: 48rem; color: var(--muted-foreground) }

@@ -41,8 +41,9 @@ What's saved:
 What's worked out:
 - A person's threshold is the weakest blend that they got right along with every stronger one, going
   by their own picks and the cups that the pouring sheet gives their tray.
-- Someone who missed the strongest blend has no threshold, and counts as not noticing. Someone who
-  finished no sitting has none either, is listed as "Didn't finish", and is left out of the share.
+- Someone who missed the strongest blend has no threshold, and counts as not noticing. Someone who stops
+  early has none either, is listed as "Didn't finish", and is left out of the share. In a study, that's
+  someone who finished none of its sessions.
 - The panel's share counts those whose threshold is at or below a blend, so it never falls as the blend
   gets stronger. Nothing is interpolated, or corrected for lucky guesses. The results say the latter.
 - For an untasted blend above 0% and within the ladder, the customers' likely range covers the ranges
@@ -63,7 +64,8 @@ People:
 
 Sessions:
 - A blend is from 0.1% to 100%, to one decimal place, and a ladder has 2 to 10 of them.
-- Numbers count from 1, across all technicians, who see them wherever a session is named.
+- Sessions are numbered from 1, across all technicians, who see the number in the list of sessions, on a
+  session's screen, and wherever a study names a session.
 - A session's date is only a label. It needs at least one panelist to open, and can be deleted until
   someone has picked a cup, or it's closed.
 - Opening a session that a colleague has just opened is only refused if something else has changed.
@@ -75,6 +77,7 @@ Sessions:
 - A panelist isn't told the blends' strengths, or whether a pick was right, until the close.
 - A latecomer can be added to an open session, and anyone who hasn't picked can be taken off. If
   they're put back they get a new tray, and a late pick or removal that names the old one is refused.
+  Nobody else's cups change.
 - "Run it again" takes the date from the device, at the moment of the press. The new session is in no
   study, and its panel includes anyone who didn't finish or hasn't accepted their invitation. It's made
   even if everyone is left off.
